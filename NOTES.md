@@ -1,0 +1,13 @@
+# Notes
+
+## Open questions
+- **How often is "often enough"?** SPEC.md gives no number. The caller chooses, and the default is 10 meetings. They add up across the texts of a path, and a text is read only once.
+- **Which words are an unreachable goal's "missing words"?** We take them to be the goal's words that would still be unknown after all the reading that's open to the learner, since those are the ones that a teacher has to teach.
+- **Which suitable text is best?** We put first the one with the largest share of new words, since a text with none teaches nothing.
+
+## Rules that must always hold
+1. My coverage of a text is exactly what I'd get by counting its words one by one.
+2. I can read every text on my path, at my own threshold, with only the words that I know by then.
+3. A text that's recommended to my class suits every one of us, and no text that suits us all is left out.
+4. I'm told that a book is out of reach only if no order of reading gets me there, and then I'm told which words I'm missing.
+5. No text on my path is a waste of time: without it, I couldn't read one of the later ones.
