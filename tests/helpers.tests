@@ -1,0 +1,14 @@
+import nextbook { LearnerId, Percent, School, TextId, Threshold, WordCount }
+
+// Adds a text whose title is its running words.
+pub fn add_text(edit school: School, words: Str) -> TextId {
+  school.add_text(words, words.words().map(word => (word, 1)))
+}
+
+pub fn add_learner(edit school: School, known: Str, percent: Percent) -> LearnerId {
+  school.add_learner("learner", known.words().list(), Threshold.percent(percent))
+}
+
+pub fn show(counts: [WordCount]) -> Text {
+  counts.map(item => "{item.word}:{item.count}").join(" ")
+}
