@@ -4,6 +4,7 @@
 
 pub module
 
+import ./core/coverage_table
 import ./core/learners as people
 import ./core/library as catalog
 import ./core/threshold as shares
@@ -16,6 +17,7 @@ pub type Threshold = shares.Threshold
 pub type Percent = shares.Percent
 pub type BasisPoints = shares.BasisPoints
 pub type Coverage = shares.Coverage
+pub type CoverageTable = coverage_table.CoverageTable
 
 // Texts and learners, which can be added in any order. Each kind of id counts up from 0, and only
 // means something to the school that gave it out.
@@ -58,6 +60,10 @@ pub fn School.set_threshold(edit self, learner: LearnerId, threshold: Threshold)
   @roster.learners[learner].threshold = threshold
 }
 
+pub fn School.texts(self) -> List<TextId> { @library.text_ids() }
+
+pub fn School.learners(self) -> List<LearnerId> { @roster.ids() }
+
 pub fn School.title(self, text: TextId) -> Str { @library.texts[text].title }
 
 pub fn School.name(self, learner: LearnerId) -> Str { @roster.learners[learner].name }
@@ -75,4 +81,11 @@ pub fn School.coverage(self, learner: LearnerId, text: TextId) -> Coverage {
 pub fn School.unknown_words(self, learner: LearnerId, text: TextId) -> List<WordCount> {
   vocabulary = @roster.learners[learner].vocabulary
   @library.word_counts(@library.texts[text].entries.filter(entry => not vocabulary.has(entry.word)))
+}
+
+// Counts how much of every text each of these learners can read. Pass `learners()` for the whole
+// school. 512 learners take little longer than one does, so ask for them together. The table takes
+// four bytes for each learner and text.
+pub fn School.coverage_table(self, learners: [LearnerId]) -> CoverageTable {
+  coverage_table.count(@library, @roster, learners)
 }

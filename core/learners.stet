@@ -9,6 +9,10 @@ pub data Learner { name: Text, threshold: Threshold, vocabulary: BitSet }
 
 pub data Roster { learners: List<Learner> = [] }
 
+pub fn Roster.ids(self) -> List<LearnerId> {
+  List.filled_by(@learners.size, at => LearnerId.at(@learners, at))
+}
+
 // Adds a learner who doesn't know any words yet.
 pub fn Roster.add(edit self, name: Str, threshold: Threshold) -> LearnerId {
   @learners.push(Learner { name, threshold, vocabulary: BitSet.new() })

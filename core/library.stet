@@ -1,4 +1,5 @@
 // A school's texts, with each dictionary form replaced by a number.
+import ./bitslice { SlicedText }
 
 pub type TextId = index of Library.texts
 
@@ -12,7 +13,7 @@ pub data Appearance { text: TextId, count: u32 }
 pub data Word { spelling: Text, appearances: List<Appearance> = [] }
 
 // There's one entry for each distinct word, and their counts add up to the length.
-pub data Document { title: Text, length: u32, entries: List<Entry> }
+pub data Document { title: Text, length: u32, entries: List<Entry>, sliced: SlicedText }
 
 pub data WordCount { word: Text, count: Int }
 
@@ -37,6 +38,10 @@ InvalidText is Shown {
 
 pub fn Library.new() -> Library { Library {} }
 
+pub fn Library.text_ids(self) -> List<TextId> {
+  List.filled_by(@texts.size, at => TextId.at(@texts, at))
+}
+
 pub fn Library.find_word(self, spelling: Str) -> WordId? { try @ids.get(spelling) }
 
 pub fn Library.find_or_add_word(edit self, spelling: Str) -> WordId {
@@ -52,7 +57,7 @@ pub fn Library.add_text(edit self, title: Str, counts: [(Str, Int)]) -> TextId f
 
   length = checked_length(counts)
   entries = @entries_for(counts)
-  @texts.push(Document { title, length, entries })
+  @texts.push(Document { title, length, sliced: SlicedText.new(entries), entries })
   text = TextId.at(@texts, @texts.size - 1)
   for entry in @texts[text].entries {
     @words[entry.word].appearances.push(Appearance { text, count: entry.count })

@@ -1,0 +1,36 @@
+// Times the package on a large school, and checks its answers at that size and on real threads.
+import nextbook { CoverageTable, School }
+import ./synthetic
+
+const text_count = 10_000
+const learner_count = 5_000
+
+fn main() {
+  school = timed("make up and load {text_count} texts and {learner_count} learners", () => {
+    synthetic.school(text_count, learner_count)
+  })
+
+  learners = school.learners()
+  _ = timed("table for one learner", () => school.coverage_table(learners[..1]))
+  _ = timed("table for a class of 30", () => school.coverage_table(learners[..30]))
+  everyone = timed("table for everyone", () => school.coverage_table(learners))
+  timed("recount 1% of the learners, a pair at a time", () => recount_sample(school, everyone))
+}
+
+fn recount_sample(school: School, everyone: CoverageTable) {
+  learners = school.learners()
+  for text in school.texts() {
+    for at in 0..learners.size by 101 {
+      if everyone.get(learners[at], text) != school.coverage(learners[at], text) {
+        panic("the table differs from a plain count")
+      }
+    }
+  }
+}
+
+fn timed<T, E>(label: Str, work: fn() -> T fails E) -> T fails E {
+  start = Clock.monotonic()
+  answer = work()
+  Console.print("{label}: {Clock.monotonic() - start}")
+  answer
+}
