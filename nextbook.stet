@@ -9,6 +9,8 @@ import ./core/learners as people
 import ./core/library as catalog
 import ./core/threshold as shares
 
+pub type Recommendation = coverage_table.Recommendation
+
 pub type TextId = catalog.TextId
 pub type WordCount = catalog.WordCount
 pub type InvalidText = catalog.InvalidText

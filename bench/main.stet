@@ -15,6 +15,13 @@ fn main() {
   _ = timed("table for a class of 30", () => school.coverage_table(learners[..30]))
   everyone = timed("table for everyone", () => school.coverage_table(learners))
   timed("recount 1% of the learners, a pair at a time", () => recount_sample(school, everyone))
+
+  found =
+    timed("recommend to each learner", () => learners.sum(one => everyone.recommend(one).size))
+  shared = timed("recommend to a class of 30", () => everyone.recommend_for_class(learners[..30]))
+  Console.print(
+    "{found / learners.size} texts suit the average learner, and {shared.size} the class"
+  )
 }
 
 fn recount_sample(school: School, everyone: CoverageTable) {

@@ -1,8 +1,8 @@
-// How much of every text each of some learners can read.
+// How much of every text each of some learners can read, and which texts to recommend to them.
 import ./bitslice { Masks, block_size }
 import ./learners { LearnerId, Roster }
 import ./library { Library, TextId }
-import ./threshold { Coverage }
+import ./threshold { Coverage, Threshold }
 
 // A snapshot, which later changes to the school don't affect.
 pub type CoverageTable {
@@ -12,14 +12,20 @@ pub type CoverageTable {
 }
 
 type TextRow { text: TextId, length: u32 }
-type Column { position: Size }
+type Column { position: Size, threshold: Threshold }
+
+pub data Recommendation {
+  text: TextId,
+  coverage: Coverage,  // In a class, this is for the member who knows the least of the text.
+  total_unknown: Int,  // The unknown running words, added up over the members.
+}
 
 pub fn count(library: Library, roster: Roster, learners: [LearnerId]) -> CoverageTable {
   var columns = Map<LearnerId, Column>(), vocabularies = List<[u64]>()
   for id in learners {
     if columns.has(id) { continue }
     learner = roster.learners[id]
-    columns[id] = Column { position: vocabularies.size }
+    columns[id] = Column { position: vocabularies.size, threshold: learner.threshold }
     vocabularies.push(learner.vocabulary.key())
   }
 
@@ -54,4 +60,47 @@ pub fn CoverageTable.get(self, learner: LearnerId, text: TextId) -> Coverage {
 
 fn CoverageTable.cell(self, row: Size, column: Column) -> Coverage {
   Coverage { known: @known[row * @columns.size + column.position], length: @rows[row].length }
+}
+
+// Lists every text that meets a learner's threshold. The one with the largest share of new words
+// comes first, and ties are in the order that the texts were added.
+pub fn CoverageTable.recommend(self, learner: LearnerId) -> List<Recommendation> {
+  require @has_learner(learner)
+
+  @recommend_for_class([learner])
+}
+
+// Lists every text that meets each member's own threshold, ordered by the members' mean share of
+// new words. A member who's listed twice counts once, and an empty class gets no texts.
+pub fn CoverageTable.recommend_for_class(self, members: [LearnerId]) -> List<Recommendation> {
+  require every member in members { @has_learner(member) }
+
+  columns = Set.of(members).map(member => @columns[member])
+  var found = List<Recommendation>()
+  if columns.is_empty() { return found }
+  for row in 0..@rows.size {
+    if @judge(row, columns) is some(recommendation) { found.push(recommendation) }
+  }
+
+  found.sort_with(has_more_to_learn)
+  found
+}
+
+// Returns none if the text is too hard for any of the members.
+fn CoverageTable.judge(self, row: Size, members: [Column]) -> Recommendation? {
+  TextRow { text, length } = @rows[row]
+  var least_known = length, total_unknown = 0
+  for member in members {
+    coverage = @cell(row, member)
+    if not coverage.meets(member.threshold) { return none }
+    least_known = min(least_known, coverage.known)
+    total_unknown += length - coverage.known
+  }
+
+  Recommendation { text, coverage: Coverage { known: least_known, length }, total_unknown }
+}
+
+// Compares the shares by cross-multiplying, which is exact.
+fn has_more_to_learn(a: Recommendation, b: Recommendation) -> Bool {
+  i128(a.total_unknown) * b.coverage.length > i128(b.total_unknown) * a.coverage.length
 }

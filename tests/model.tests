@@ -8,6 +8,10 @@ pub data World { texts: List<List<Text>>, readers: List<Reader> }
 
 pub fn Reader.count_known(self, text: [Text]) -> Int { text.count(word => @known.has(word)) }
 
+pub fn Reader.can_read(self, text: [Text]) -> Bool {
+  @count_known(text) * 10_000 >= @basis_points * text.size
+}
+
 pub fn World.school(self) -> School {
   var school = School.new()
   for text in @texts { _ = school.add_text("text", text.map(word => (word[..], 1))) }
