@@ -8,8 +8,14 @@ import ./core/coverage_table
 import ./core/learners as people
 import ./core/library as catalog
 import ./core/threshold as shares
+import ./paths/memory
+import ./paths/planner
 
 pub type Recommendation = coverage_table.Recommendation
+pub type Meetings = memory.Meetings
+pub type Plan = planner.Plan
+pub type Step = planner.Step
+pub type Gap = planner.Gap
 
 pub type TextId = catalog.TextId
 pub type WordCount = catalog.WordCount
@@ -73,10 +79,7 @@ pub fn School.name(self, learner: LearnerId) -> Str { @roster.learners[learner].
 // Counts how much of one text one learner can read.
 pub fn School.coverage(self, learner: LearnerId, text: TextId) -> Coverage {
   vocabulary = @roster.learners[learner].vocabulary
-  document = @library.texts[text]
-  known =
-    document.entries.sum(entry => if vocabulary.has(entry.word) { Int(entry.count) } else { 0 })
-  Coverage { known: u32(known), length: document.length }
+  @library.texts[text].coverage(word => vocabulary.has(word))
 }
 
 // Lists the words of a text that a learner doesn't know today, commonest first.
@@ -90,4 +93,19 @@ pub fn School.unknown_words(self, learner: LearnerId, text: TextId) -> List<Word
 // four bytes for each learner and text.
 pub fn School.coverage_table(self, learners: [LearnerId]) -> CoverageTable {
   coverage_table.count(@library, @roster, learners)
+}
+
+// Plans what a learner should read to be ready for a goal, or says which words are in the way.
+//
+// A word becomes known at the end of the text in which it's met for the `meetings`th time, counting
+// from the start of the path. No text is read twice. The texts in `skip`, such as those already
+// read or out on loan, aren't used on the way.
+pub fn School.plan(
+  self,
+  learner: LearnerId,
+  goal: TextId,
+  meetings: Meetings = 10,
+  skip: [TextId] = [],
+) -> Plan {
+  planner.plan(@library, @roster.learners[learner], goal, meetings, skip)
 }

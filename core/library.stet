@@ -1,5 +1,6 @@
 // A school's texts, with each dictionary form replaced by a number.
 import ./bitslice { SlicedText }
+import ./threshold { Coverage }
 
 pub type TextId = index of Library.texts
 
@@ -14,6 +15,11 @@ pub data Word { spelling: Text, appearances: List<Appearance> = [] }
 
 // There's one entry for each distinct word, and their counts add up to the length.
 pub data Document { title: Text, length: u32, entries: List<Entry>, sliced: SlicedText }
+
+pub fn Document.coverage(self, is_known: fn(WordId) -> Bool) -> Coverage {
+  known = @entries.sum(entry => if is_known(entry.word) { Int(entry.count) } else { 0 })
+  Coverage { known: u32(known), length: @length }
+}
 
 pub data WordCount { word: Text, count: Int }
 

@@ -12,6 +12,35 @@ pub fn Reader.can_read(self, text: [Text]) -> Bool {
   @count_known(text) * 10_000 >= @basis_points * text.size
 }
 
+// Returns the reader as they'd be after reading these texts, a word at a time.
+pub fn Reader.after_reading(self, texts: [List<Text>], meetings: Int) -> Reader {
+  var later = copy self, met = Map<Text, Int>()
+  for word in texts.flatten() {
+    met.increment(word)
+    if met[word] >= meetings { later.known.add(word) }
+  }
+
+  later
+}
+
+// Tries every order of every choice of the other texts.
+pub fn Reader.can_reach(
+  self,
+  goal: [Text],
+  done: [List<Text>],
+  others: [List<Text>],
+  meetings: Int,
+) -> Bool {
+  now = @after_reading(done, meetings)
+  if now.can_read(goal) { return true }
+  for at, text in others {
+    rest = others[..at] + others[at + 1..]
+    if now.can_read(text) and @can_reach(goal, done + [text], rest, meetings) { return true }
+  }
+
+  false
+}
+
 pub fn World.school(self) -> School {
   var school = School.new()
   for text in @texts { _ = school.add_text("text", text.map(word => (word[..], 1))) }
@@ -40,4 +69,16 @@ fn any_reader(edit rng: Rng, words: Size) -> Reader {
 
 fn any_words(edit rng: Rng, count: Size, words: Size) -> List<Text> {
   List.filled_by(count, _ => "w{rng.below(rng.between(1, words))}")
+}
+
+// Makes one beginner, and texts that each go a little beyond the one before, so that paths are
+// often long. The hardest text is the last, and the others are shuffled.
+pub fn any_course(edit rng: Rng, text_count: Size) -> World {
+  var texts = List.filled_by(text_count, level => {
+    List.filled_by(rng.between(4, 16), _ => "w{level + rng.below(5)}")
+  })
+
+  rng.shuffle(edit texts[..text_count - 1])
+  known = Set.of(List.filled_by(rng.between(3, 5), word => "w{word}"))
+  World { texts, readers: [Reader { known, basis_points: 1000 * rng.between(2, 8) }] }
 }

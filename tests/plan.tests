@@ -1,0 +1,59 @@
+import nextbook { Coverage, Plan, School, Step, TextId }
+import ./helpers { add_learner, add_text, show }
+
+fn texts_on(plan: Plan) -> List<TextId> {
+  :path(steps) = plan else return []
+  steps.map(step => step.text)
+}
+
+test "a text can be on the path without sharing a word with the goal" {
+  var school = School.new()
+  goal = add_text(edit school, "lur")
+  second = add_text(edit school, "su su lur lur")
+  first = add_text(edit school, "ur ur su su")
+  ane = add_learner(edit school, "ur", 50)
+  expect school.plan(ane, goal, meetings: 2) == :path([
+    Step { text: first, coverage: Coverage { known: 2, length: 4 }, learned: ["su"] },
+    Step { text: second, coverage: Coverage { known: 2, length: 4 }, learned: ["lur"] },
+    Step { text: goal, coverage: Coverage { known: 1, length: 1 }, learned: [] },
+  ])
+}
+
+test "meetings add up across texts, but no text is read twice" {
+  var school = School.new()
+  goal = add_text(edit school, "su")
+  first = add_text(edit school, "ur su")
+  _ = add_text(edit school, "ur ur su")
+  ane = add_learner(edit school, "ur", 50)
+  expect texts_on(school.plan(ane, goal, meetings: 2)).size == 3
+  expect school.plan(ane, goal, meetings: each(3, Int.max_value())) is :unreachable(_)
+  expect school.plan(ane, goal, meetings: 2, skip: [first]) is :unreachable(_)
+}
+
+test "a goal that's readable today is the whole path, even if it's to be skipped" {
+  var school = School.new()
+  _ = add_text(edit school, "ur")
+  goal = add_text(edit school, "ur su")
+  learner = each(add_learner(edit school, "ur", 50), add_learner(edit school, "", 0))
+  expect texts_on(school.plan(learner, goal)) == [goal]
+  expect texts_on(school.plan(learner, goal, skip: [goal, goal])) == [goal]
+}
+
+test "a text doesn't prepare the way for itself" {
+  var school = School.new()
+  _ = add_text(edit school, "ur su su su")
+  goal = add_text(edit school, "ur su su")
+  ane = add_learner(edit school, "ur", 50)
+  expect school.plan(ane, goal, meetings: 1) is :unreachable(_)
+}
+
+test "the missing words leave out those that reading would teach" {
+  var school = School.new()
+  _ = add_text(edit school, "ur ur ur ur su")
+  goal = add_text(edit school, "ur su su lur lur lur haize haize izar elur")
+  ane = add_learner(edit school, "ur", 80)
+  :unreachable(gap) = school.plan(ane, goal, meetings: 1) else panic("it's out of reach")
+  expect gap.coverage == Coverage { known: 3, length: 10 }
+  expect show(gap.missing) == "lur:3 haize:2 elur:1 izar:1"
+  expect gap.words_to_teach == 2
+}
