@@ -1,9 +1,11 @@
 // Times the package on a large school, and checks its answers at that size and on real threads.
 import nextbook { CoverageTable, School }
+import random
 import ./synthetic
 
 const text_count = 10_000
 const learner_count = 5_000
+const plan_count = 100
 
 fn main() {
   school = timed("make up and load {text_count} texts and {learner_count} learners", () => {
@@ -22,6 +24,24 @@ fn main() {
   Console.print(
     "{found / learners.size} texts suit the average learner, and {shared.size} the class"
   )
+
+  timed("plan {plan_count} paths", () => plan_sample(school, everyone))
+}
+
+// Gives each of some learners a goal that they can't read today.
+fn plan_sample(school: School, everyone: CoverageTable) {
+  var rng = random.new(2), paths = 0, texts = 0, words = 0
+  for learner in school.learners()[..plan_count] {
+    readable = Set.of(everyone.recommend(learner).map(item => item.text))
+    too_hard = school.texts().filter(text => not readable.has(text))
+    goal = rng.choice(too_hard) else panic("nobody in this school can read everything")
+    :path(steps) = school.plan(learner, goal) else continue
+    paths += 1
+    texts += steps.size
+    words += steps.sum(step => Int(step.coverage.length))
+  }
+
+  Console.print("{paths} goals are reachable, by {texts} texts of {words} running words in all")
 }
 
 fn recount_sample(school: School, everyone: CoverageTable) {

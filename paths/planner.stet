@@ -3,6 +3,7 @@ import ../core/learners { Learner }
 import ../core/library { Document, Library, TextId, WordCount }
 import ../core/threshold { Coverage, Threshold }
 import ./memory { Meetings, Memory }
+import ./prune
 import ./search { Search }
 
 // A path ends with the goal, so it has just one step if the learner can read that today.
@@ -35,7 +36,8 @@ pub fn plan(
     return :unreachable(find_gap(library, search.memory, learner.threshold, library.texts[goal]))
   }
 
-  :path(walk(library, today, learner.threshold, order + [goal]))
+  needed = prune.needed_texts(library, today, learner.threshold, order, goal)
+  :path(walk(library, today, learner.threshold, needed + [goal]))
 }
 
 // Describes each step. It counts each text afresh, so a mistake in the running totals that chose

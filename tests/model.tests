@@ -23,6 +23,14 @@ pub fn Reader.after_reading(self, texts: [List<Text>], meetings: Int) -> Reader 
   later
 }
 
+pub fn Reader.can_read_in_turn(self, texts: [List<Text>], meetings: Int) -> Bool {
+  for at, text in texts {
+    if not @after_reading(texts[..at], meetings).can_read(text) { return false }
+  }
+
+  true
+}
+
 // Tries every order of every choice of the other texts.
 pub fn Reader.can_reach(
   self,

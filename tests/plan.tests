@@ -47,6 +47,17 @@ test "a text doesn't prepare the way for itself" {
   expect school.plan(ane, goal, meetings: 1) is :unreachable(_)
 }
 
+test "a long chain keeps every link, and none of the texts beside it" {
+  var school = School.new(), chain = List<TextId>()
+  for n in 0..2000 {
+    _ = add_text(edit school, "w{n} aside{n}")
+    chain.push(add_text(edit school, "w{n} w{n + 1}"))
+  }
+
+  ane = add_learner(edit school, "w0", 50)
+  expect texts_on(school.plan(ane, chain[1999], meetings: 1)) == chain
+}
+
 test "the missing words leave out those that reading would teach" {
   var school = School.new()
   _ = add_text(edit school, "ur ur ur ur su")

@@ -22,6 +22,13 @@ fn check_path(world: World, meetings: Int, steps: [Step]) {
       == Coverage { known: u32(reader.count_known(texts[at])), length: u32(texts[at].size) }
     expect step.learned == later.known.difference(reader.known).keys().sorted()
   }
+
+  for left_out in 0..texts.size - 1 {
+    expect not world.readers[0].can_read_in_turn(
+      texts[..left_out] + texts[left_out + 1..],
+      meetings,
+    )
+  }
 }
 
 fn check_gap(world: World, meetings: Int, gap: Gap) {
@@ -47,7 +54,7 @@ fn check_gap(world: World, meetings: Int, gap: Gap) {
   expect plan_for(taught, meetings) is :path(_)
 }
 
-test "every step can be read in its turn, and every gap has the right words" (seed: u64) {
+test "every step is readable and needed, and every gap has the right words" (seed: u64) {
   var rng = random.new(seed)
   for world in [
     any_course(edit rng, rng.between(1, 20)),
