@@ -4,6 +4,7 @@ import ../core/library { Document, Library, TextId, WordCount }
 import ../core/threshold { Coverage, Threshold }
 import ./memory { Meetings, Memory }
 import ./prune
+import ./route
 import ./search { Search }
 
 // A path ends with the goal, so it has just one step if the learner can read that today.
@@ -30,12 +31,14 @@ pub fn plan(
   skip: [TextId],
 ) -> Plan {
   today = Memory.new(library, learner.vocabulary, meetings)
-  var search = Search.new(library, today, learner.threshold, skip + [goal])
-  order = search.read_toward(library, goal)
-  if not search.can_read(goal) {
-    return :unreachable(find_gap(library, search.memory, learner.threshold, library.texts[goal]))
+  start = Search.new(library, today, learner.threshold, skip + [goal])
+  var eventual = copy start
+  if not start.can_read(goal) { eventual.read_everything(library) }
+  if not eventual.can_read(goal) {
+    return :unreachable(find_gap(library, eventual.memory, learner.threshold, library.texts[goal]))
   }
 
+  order = route.choose(library, start, eventual.memory, goal)
   needed = prune.needed_texts(library, today, learner.threshold, order, goal)
   :path(walk(library, today, learner.threshold, needed + [goal]))
 }

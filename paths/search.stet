@@ -39,20 +39,15 @@ pub fn Search.new(
 
 pub fn Search.can_read(self, text: TextId) -> Bool { @shortfall[text] <= 0 }
 
-// Reads until the goal is readable or there's nothing left, and returns the texts in order.
-pub fn Search.read_toward(edit self, library: Library, goal: TextId) -> List<TextId> {
-  var order = List<TextId>()
-  while not @can_read(goal) {
-    text = @opened.pop() else break
-    @read_text(library, text)
-    order.push(text)
-  }
+// Returns a readable text that hasn't been returned before.
+pub fn Search.next_opened(edit self) -> TextId? { @opened.pop() }
 
-  order
+pub fn Search.read_everything(edit self, library: Library) {
+  while @next_opened() is some(text) { @read_text(library, text) }
 }
 
 // Only the texts that have a newly learned word are counted again.
-fn Search.read_text(edit self, library: Library, text: TextId) {
+pub fn Search.read_text(edit self, library: Library, text: TextId) {
   for word in @memory.read_text(library.texts[text]) {
     for appearance in library.words[word].appearances {
       edit shortfall = @shortfall[appearance.text]

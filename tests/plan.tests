@@ -47,6 +47,25 @@ test "a text doesn't prepare the way for itself" {
   expect school.plan(ane, goal, meetings: 1) is :unreachable(_)
 }
 
+test "of texts that teach the same, the shortest is chosen" {
+  var school = School.new()
+  goal = add_text(edit school, "su")
+  _ = add_text(edit school, "ur ur ur ur su su")
+  short = add_text(edit school, "ur ur ur su")
+  _ = add_text(edit school, "ur ur ur su lur")
+  ane = add_learner(edit school, "ur", 50)
+  expect texts_on(school.plan(ane, goal, meetings: 1)) == [short, goal]
+}
+
+test "texts of the greatest length can be planned with" {
+  var school = School.new()
+  goal = school.add_text("goal", [("su", 0xffff_ffff)])
+  first = school.add_text("first", [("ur", 0x0fff_ffff), ("su", 0xf000_0000)])
+  ane = add_learner(edit school, "ur", 6)
+  expect texts_on(school.plan(ane, goal, meetings: 0xf000_0000)) == [first, goal]
+  expect school.plan(ane, goal, meetings: 0xf000_0001) is :unreachable(_)
+}
+
 test "a long chain keeps every link, and none of the texts beside it" {
   var school = School.new(), chain = List<TextId>()
   for n in 0..2000 {
