@@ -10,6 +10,7 @@ pub type CoverageTable {
   columns: Map<LearnerId, Column>,
   known: List<u32>,  // One row follows another.
 }
+  claim every at, row in @rows { Int(row.text) == at }
 
 type TextRow { text: TextId, length: u32 }
 type Column { position: Size, threshold: Threshold }
@@ -66,6 +67,10 @@ fn CoverageTable.cell(self, row: Size, column: Column) -> Coverage {
 // comes first, and ties are in the order that the texts were added.
 pub fn CoverageTable.recommend(self, learner: LearnerId) -> List<Recommendation> {
   require @has_learner(learner)
+  claim every item in result { @suits(Int(item.text), @columns[learner]) }
+  claim every row in 0..@rows.size {
+    if @suits(row, @columns[learner]) { lists_row(result, row) }
+  }
 
   @recommend_for_class([learner])
 }
@@ -74,11 +79,22 @@ pub fn CoverageTable.recommend(self, learner: LearnerId) -> List<Recommendation>
 // new words. A member who's listed twice counts once, and an empty class gets no texts.
 pub fn CoverageTable.recommend_for_class(self, members: [LearnerId]) -> List<Recommendation> {
   require every member in members { @has_learner(member) }
+  claim every item in result {
+    every member in members { @suits(Int(item.text), @columns[member]) }
+  }
+
+  claim members.is_empty() or every row in 0..@rows.size {
+    lists_row(result, row) or any member in members { not @suits(row, @columns[member]) }
+  }
 
   columns = Set.of(members).map(member => @columns[member])
   var found = List<Recommendation>()
   if columns.is_empty() { return found }
   for row in 0..@rows.size {
+    invariant every done in 0..row {
+      lists_row(found, done) or any column in columns { not @suits(done, column) }
+    }
+
     if @judge(row, columns) is some(recommendation) { found.push(recommendation) }
   }
 
@@ -88,6 +104,9 @@ pub fn CoverageTable.recommend_for_class(self, members: [LearnerId]) -> List<Rec
 
 // Returns none if the text is too hard for any of the members.
 fn CoverageTable.judge(self, row: Size, members: [Column]) -> Recommendation? {
+  claim (result is not none) == every member in members { @suits(row, member) }
+  claim if result is some(item) { Int(item.text) == row }
+
   TextRow { text, length } = @rows[row]
   var least_known = length, total_unknown = 0
   for member in members {
@@ -103,4 +122,14 @@ fn CoverageTable.judge(self, row: Size, members: [Column]) -> Recommendation? {
 // Compares the shares by cross-multiplying, which is exact.
 fn has_more_to_learn(a: Recommendation, b: Recommendation) -> Bool {
   i128(a.total_unknown) * b.coverage.length > i128(b.total_unknown) * a.coverage.length
+}
+
+spec fn CoverageTable.suits(self, row: Int, column: Column) -> Bool {
+  @rows.get(row) is some(text)
+    and @known.get(row * @columns.size + column.position) is some(known)
+    and known * 10_000 >= column.threshold.basis_points * text.length
+}
+
+spec fn lists_row(found: [Recommendation], row: Int) -> Bool {
+  any item in found { Int(item.text) == row }
 }
