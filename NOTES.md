@@ -11,3 +11,11 @@
 3. A text that's recommended to my class suits every one of us, and no text that suits us all is left out.
 4. I'm told that a book is out of reach only if no order of reading gets me there, and then I'm told which words I'm missing.
 5. No text on my path is a waste of time: without it, I couldn't read one of the later ones.
+
+## Other rules
+- Coverage counts running words, and a text that's exactly on a threshold meets it.
+- A word whose count is 0 isn't in the text.
+- An empty class gets no recommendations, and a member who's listed twice counts once.
+- Texts that tie are recommended in the order that they were added.
+- The school keeps no reading history. Planning doesn't change a learner, each plan counts meetings from 0, and a text that's been read is still recommended.
+- The goal is never used to prepare for itself, and it ends the path even if it's in `skip`.
