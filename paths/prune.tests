@@ -1,0 +1,30 @@
+// The planner's own orders seldom leave a close call, so these are wasteful ones.
+import bitset { BitSet }
+import random
+import ../tests/model { Reader, any_world }
+
+test "what's left of any readable order is readable, and all needed" (seed: u64) {
+  var rng = random.new(seed), library = Library.new(), texts = List<List<Text>>()
+  meetings = rng.between(1, 4)
+  reader = Reader { known: Set.of(["w0", "w1", "w2"]), basis_points: 1000 * rng.between(5, 8) }
+  for text in any_world(edit rng, 20, 0, 12).texts {
+    if not reader.after_reading(texts, meetings).can_read(text) { continue }
+    _ = library.add_text("text", text.map(word => (word[..], 1)))
+    texts.push(text)
+  }
+
+  var vocabulary = BitSet.new()
+  for word in reader.known { vocabulary.add(library.find_or_add_word(word)) }
+  today = Memory.new(library, vocabulary, meetings)
+  threshold = Threshold { basis_points: reader.basis_points }
+
+  order = library.text_ids()
+  for at, goal in order {
+    needed = needed_texts(library, today, threshold, order[..at], goal)
+    path = (needed + [goal]).map(text => texts[Int(text)])
+    expect reader.can_read_in_turn(path, meetings)
+    for left_out in 0..needed.size {
+      expect not reader.can_read_in_turn(path[..left_out] + path[left_out + 1..], meetings)
+    }
+  }
+}
