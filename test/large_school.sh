@@ -6,4 +6,4 @@ folder=$(mktemp -d)
 trap 'rm -r "$folder"' EXIT
 
 stet build bench/main.stet -o "$folder/bench"
-"$folder/bench"
+"$folder/bench" check
