@@ -1,0 +1,153 @@
+// The package's answers, worked out plainly from spellings. It has no index and no running totals,
+// and shares only the types of its answers with the package.
+import nextbook { Coverage, Gap, Plan, Recommendation, Step, TextId, WordCount }
+
+pub data Book { id: TextId, counts: Map<Text, Int>, length: Int }
+
+// `met` is how often each word has been met along a path.
+pub data Reader { known: Set<Text>, basis_points: Int, met: Map<Text, Int> = Map() }
+
+pub fn Book.new(id: TextId, listed: [(Str, Int)]) -> Book {
+  var counts = Map<Text, Int>()
+  for (word, count) in listed {
+    if count > 0 { counts.get_or_insert(word, 0) += count }
+  }
+
+  Book { id, counts, length: listed.sum(((_, count)) => count) }
+}
+
+pub fn Reader.coverage(self, book: Book) -> Coverage {
+  var known = 0
+  for word, count in book.counts {
+    if @known.has(word) { known += count }
+  }
+
+  Coverage { known: u32(known), length: u32(book.length) }
+}
+
+fn Reader.can_read(self, book: Book) -> Bool {
+  Int(@coverage(book).known) * 10_000 >= @basis_points * book.length
+}
+
+pub fn Reader.unknown_words(self, book: Book) -> List<WordCount> {
+  all = book.counts.map((word, count) => WordCount { word, count })
+  all.filter(item => not @known.has(item.word)).sorted_by(item => (-item.count, item.word[..]))
+}
+
+// Returns the words that become known.
+fn Reader.read_book(edit self, book: Book, meetings: Int) -> List<Text> {
+  var learned = List<Text>()
+  for word, count in book.counts {
+    if @known.has(word) { continue }
+    @met.get_or_insert(word, 0) += count
+    if @met[word] >= meetings { learned.push(word) }
+  }
+
+  @known.extend(learned)
+  learned.sorted()
+}
+
+pub fn recommend(books: [Book], members: [Reader]) -> List<Recommendation> {
+  var found = List<Recommendation>()
+  for book in books {
+    if not members.all(member => member.can_read(book)) { continue }
+    known = members.map(member => member.coverage(book).known)
+    coverage = Coverage { known: known.min() else continue, length: u32(book.length) }
+    total_unknown = known.sum(count => book.length - count)
+    found.push(Recommendation { text: book.id, coverage, total_unknown })
+  }
+
+  found.sort_with((a, b) => {
+    i128(a.total_unknown) * b.coverage.length > i128(b.total_unknown) * a.coverage.length
+  })
+
+  found
+}
+
+pub fn plan(books: [Book], reader: Reader, goal: Book, meetings: Int, skip: [TextId]) -> Plan {
+  if reader.can_read(goal) { return :path(walk(books, reader, [Int(goal.id)], meetings)) }
+  others = books.map(book => book.id).filter(id => id != goal.id and not skip.has(id))
+  allowed = others.map(id => Int(id))
+  eventual = read_everything(books, reader, allowed, meetings)
+  if not eventual.can_read(goal) { return :unreachable(find_gap(eventual, goal)) }
+
+  var order = choose(books, reader, eventual, allowed, goal, meetings) + [Int(goal.id)]
+  for at in reverse 0..order.size - 1 {
+    without = order[..at] + order[at + 1..]
+    if walk(books, reader, without, meetings).size == without.size { order = without }
+  }
+
+  :path(walk(books, reader, order, meetings))
+}
+
+fn read_everything(
+  books: [Book],
+  take reader: Reader,
+  take unread: List<Int>,
+  meetings: Int,
+) -> Reader {
+  loop {
+    readable = unread.filter(at => reader.can_read(books[at]))
+    if readable.is_empty() { return reader }
+    unread.retain(at => not reader.can_read(books[at]))
+    for at in readable { _ = reader.read_book(books[at], meetings) }
+  }
+}
+
+fn choose(
+  books: [Book],
+  take reader: Reader,
+  eventual: Reader,
+  take unread: List<Int>,
+  goal: Book,
+  meetings: Int,
+) -> List<Int> {
+  var order = List<Int>()
+  while not reader.can_read(goal) {
+    readable = unread.filter(at => reader.can_read(books[at]))
+    ranked = readable.map(at => (value_of(books[at], reader, eventual, goal, meetings), -at))
+    best = -(ranked.max() else panic("the goal is reachable")).1
+    _ = reader.read_book(books[best], meetings)
+    unread.retain(at => at != best)
+    order.push(best)
+  }
+
+  order
+}
+
+fn value_of(book: Book, reader: Reader, eventual: Reader, goal: Book, meetings: Int) -> (F64, F64) {
+  var toward_goal: u64 = 0, in_all: u64 = 0
+  for word, count in book.counts {
+    if reader.known.has(word) { continue }
+    useful = u64(min(count, meetings - (reader.met.get(word) else 0)))
+    in_all += useful
+    if eventual.known.has(word) { toward_goal += useful * u64(goal.counts.get(word) else 0) }
+  }
+
+  (F64(toward_goal) / F64(book.length), F64(in_all) / F64(book.length))
+}
+
+// Stops at the first text that's too hard.
+fn walk(books: [Book], today: Reader, order: [Int], meetings: Int) -> List<Step> {
+  var reader = copy today, steps = List<Step>()
+  for at in order {
+    book = books[at]
+    if not reader.can_read(book) { break }
+    coverage = reader.coverage(book)
+    steps.push(Step { text: book.id, coverage, learned: reader.read_book(book, meetings) })
+  }
+
+  steps
+}
+
+fn find_gap(reader: Reader, goal: Book) -> Gap {
+  coverage = reader.coverage(goal)
+  missing = reader.unknown_words(goal)
+  var known = Int(coverage.known), words_to_teach: Size = 0
+  while known * 10_000 < reader.basis_points * goal.length {
+    known += missing[words_to_teach].count
+    words_to_teach += 1
+  }
+
+  Gap { coverage, missing, words_to_teach }
+}

@@ -1,0 +1,8 @@
+#!/bin/sh
+# Compares the built package with the plain version. The program panics if an answer differs.
+set -e
+folder=$(mktemp -d)
+trap 'rm -r "$folder"' EXIT
+
+stet build compare/main.stet -o "$folder/compare"
+"$folder/compare"
