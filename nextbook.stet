@@ -52,15 +52,15 @@ pub fn School.add_learner(edit self, name: Str, known: [Str], threshold: Thresho
 
 // Adds words to a learner's vocabulary.
 pub fn School.learn(edit self, learner: LearnerId, words: [Str]) {
-  for word in words {
-    @roster.learners[learner].vocabulary.add(@library.find_or_add_word(word))
-  }
+  for word in @library.find_or_add_words(words) { @roster.learners[learner].vocabulary.add(word) }
 }
 
 // Takes words out of a learner's vocabulary, if they're in it.
 pub fn School.forget(edit self, learner: LearnerId, words: [Str]) {
   for word in words {
-    if @library.find_word(word) is some(id) { @roster.learners[learner].vocabulary.remove(id) }
+    if @library.dictionary.find(word) is some(id) {
+      @roster.learners[learner].vocabulary.remove(id)
+    }
   }
 }
 

@@ -1,17 +1,15 @@
 // A school's texts, with each dictionary form replaced by a number.
 import ./bitslice { SlicedText }
+import ./dictionary { Dictionary, WordId }
 import ./threshold { Coverage }
 
 pub type TextId = index of Library.texts
-
-// A word's number is its position in Library.words.
-pub type WordId = u32
 
 // How often a word appears in a text, as seen from the text and from the word. A count is never 0.
 pub data Entry { word: WordId, count: u32 }
 pub data Appearance { text: TextId, count: u32 }
 
-pub data Word { spelling: Text, appearances: List<Appearance> = [] }
+pub data Word { appearances: List<Appearance> = [] }
 
 // There's one entry for each distinct word, and their counts add up to the length.
 pub data Document { title: Text, length: u32, entries: List<Entry>, sliced: SlicedText }
@@ -26,7 +24,7 @@ pub data WordCount { word: Text, count: Int }
 pub type Library {
   pub readonly texts: List<Document> = [],
   pub readonly words: List<Word> = [],
-  ids: Map<Text, WordId> = Map(),
+  pub readonly dictionary: Dictionary = Dictionary.new(),
 }
 
 // An empty text is refused because it would meet every threshold, and be recommended to everyone.
@@ -48,14 +46,10 @@ pub fn Library.text_ids(self) -> List<TextId> {
   List.filled_by(@texts.size, at => TextId.at(@texts, at))
 }
 
-pub fn Library.find_word(self, spelling: Str) -> WordId? { try @ids.get(spelling) }
-
-pub fn Library.find_or_add_word(edit self, spelling: Str) -> WordId {
-  if @find_word(spelling) is some(found) { return found }
-  word = WordId(@words.size)
-  @ids[spelling] = word
-  @words.push(Word { spelling })
-  word
+pub fn Library.find_or_add_words(edit self, spellings: [Str]) -> List<WordId> {
+  words = @dictionary.find_or_add_all(spellings)
+  @words.grow_to(@dictionary.word_count(), Word {})
+  words
 }
 
 pub fn Library.add_text(edit self, title: Str, counts: [(Str, Int)]) -> TextId fails InvalidText {
@@ -86,13 +80,10 @@ fn checked_length(counts: [(Str, Int)]) -> u32 fails InvalidText {
 
 // Numbers the words, and adds together the counts of one that's listed more than once.
 fn Library.entries_for(edit self, counts: [(Str, Int)]) -> List<Entry> {
-  var listed = List<Entry>()
-  for (spelling, count) in counts {
-    if count > 0 {
-      listed.push(Entry { word: @find_or_add_word(spelling), count: u32(count) })
-    }
-  }
-
+  present = counts.filter(((_, count)) => count > 0)
+  words = @find_or_add_words(present.map(((spelling, _)) => spelling))
+  var listed =
+    List.filled_by(words.size, at => Entry { word: words[at], count: u32(present[at].1) })
   listed.sort_by_int(entry => entry.word)
   listed.chunks_by(entry => entry.word).map(same => {
     Entry { word: same[0].word, count: u32(same.sum(entry => Int(entry.count))) }
@@ -102,7 +93,7 @@ fn Library.entries_for(edit self, counts: [(Str, Int)]) -> List<Entry> {
 // Spells out some entries, commonest first. Ties are in the order of the words' bytes.
 pub fn Library.word_counts(self, entries: [Entry]) -> List<WordCount> {
   var counts = entries.map(entry => {
-    WordCount { word: @words[entry.word].spelling, count: entry.count }
+    WordCount { word: @dictionary.spelling(entry.word), count: entry.count }
   })
 
   counts.sort_by(item => (-item.count, item.word[..]))

@@ -1,6 +1,7 @@
 // What a learner would know partway along a reading path.
 import bitset { BitSet }
-import ../core/library { Document, Library, WordId }
+import ../core/dictionary { WordId }
+import ../core/library { Document, Library }
 import ../core/threshold { Coverage }
 
 // How many times someone has to meet a word before they know it.

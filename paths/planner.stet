@@ -56,7 +56,7 @@ fn walk(
     document = library.texts[text]
     coverage = memory.coverage(document)
     if not coverage.meets(threshold) { panic("a text on the path is too hard") }
-    learned = memory.read_text(document).map(word => library.words[word].spelling)
+    learned = memory.read_text(document).map(word => copy library.dictionary.spelling(word))
     steps.push(Step { text, coverage, learned: learned.sorted() })
   }
 

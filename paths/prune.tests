@@ -14,7 +14,7 @@ test "what's left of any readable order is readable, and all needed" (seed: u64)
   }
 
   var vocabulary = BitSet.new()
-  for word in reader.known { vocabulary.add(library.find_or_add_word(word)) }
+  for word in reader.known { vocabulary.add(library.find_or_add_words([word])[0]) }
   today = Memory.new(library, vocabulary, meetings)
   threshold = Threshold { basis_points: reader.basis_points }
 
