@@ -40,19 +40,29 @@ pub fn School.new() -> School {
 pub fn School.add_text(edit self, title: Str, counts: [(Str, Int)]) -> TextId fails InvalidText {
   claim if fails { identical(self, old self) }
 
-  @library.add_text(title, counts)
+  text = @library.add_text(title, counts)
+  @catch_up()
+  text
+}
+
+// Nothing can be asked until there's a learner, so a library that's loaded first is indexed once.
+fn School.catch_up(edit self) {
+  if @roster.learners.is_empty() { return }
+  if @library.should_renumber(@roster.words_taught) { @roster.renumber(@library.renumber()) }
 }
 
 // Adds a learner. They may know words that aren't in any text yet.
 pub fn School.add_learner(edit self, name: Str, known: [Str], threshold: Threshold) -> LearnerId {
   learner = @roster.add(name, threshold)
+  @catch_up()
   @learn(learner, known)
   learner
 }
 
 // Adds words to a learner's vocabulary.
 pub fn School.learn(edit self, learner: LearnerId, words: [Str]) {
-  for word in @library.find_or_add_words(words) { @roster.learners[learner].vocabulary.add(word) }
+  numbered = @library.find_or_add_words(words)
+  @roster.teach(learner, numbered, @library.dictionary.word_count())
 }
 
 // Takes words out of a learner's vocabulary, if they're in it.

@@ -22,16 +22,16 @@ pub data Recommendation {
 }
 
 pub fn count(library: Library, roster: Roster, learners: [LearnerId]) -> CoverageTable {
-  var columns = Map<LearnerId, Column>(), vocabularies = List<[u64]>()
+  var columns = Map<LearnerId, Column>(), vocabularies = List<List<u64>>()
   for id in learners {
     if columns.has(id) { continue }
     learner = roster.learners[id]
     columns[id] = Column { position: vocabularies.size, threshold: learner.threshold }
-    vocabularies.push(learner.vocabulary.key())
+    vocabularies.push(learner.vocabulary.all_bits(library.words.size))
   }
 
   rows = library.text_ids().map(text => TextRow { text, length: library.texts[text].length })
-  CoverageTable { rows, columns, known: count_blocks(library, vocabularies) }
+  CoverageTable { rows, columns, known: count_blocks(library, vocabularies.map(bits => bits[..])) }
 }
 
 // Takes one block of learners through all the texts before the next, so that its masks stay cached.

@@ -108,15 +108,31 @@ fn Dictionary.add(edit self, spelling: Str) -> WordId {
   @spellings.add(spelling)
   @starts.push(@spellings.size)
   @keys.push(if has_key(spelling) { key_of(spelling.bytes) } else { no_key })
-  if 3 * @keys.size <= @slots.size {
-    @place(word)
-    return word
+  if 3 * @keys.size <= @slots.size { @place(word) } else { @place_all(4 * @slots.size) }
+  word
+}
+
+// Gives word order[n] the number n.
+pub fn Dictionary.renumber(edit self, order: [WordId]) {
+  require order.size == @word_count()
+
+  var spellings = "", starts: List<Int> = [0]
+  for word in order {
+    spellings.add(@spelling(word))
+    starts.push(spellings.size)
   }
 
-  @slots = List.filled(4 * @slots.size, vacant)
+  @spellings = spellings
+  @starts = starts
+  @keys = order.map(word => @keys[word])
+  @place_all(@slots.size)
+}
+
+// The words with the lowest numbers get their first choice of slot.
+fn Dictionary.place_all(edit self, slot_count: Int) {
+  @slots = List.filled(slot_count, vacant)
   @overflow = Map()
-  for earlier in 0..@keys.size { @place(WordId(earlier)) }
-  word
+  for word in 0..@keys.size { @place(WordId(word)) }
 }
 
 fn Dictionary.place(edit self, word: WordId) {

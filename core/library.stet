@@ -21,10 +21,14 @@ pub fn Document.coverage(self, is_known: fn(WordId) -> Bool) -> Coverage {
 
 pub data WordCount { word: Text, count: Int }
 
+// Counting is fastest when common words have low numbers. So texts are only stored as they come,
+// until `renumber` is first called, and nothing can be counted before that.
 pub type Library {
   pub readonly texts: List<Document> = [],
   pub readonly words: List<Word> = [],
   pub readonly dictionary: Dictionary = Dictionary.new(),
+  entry_count: Int = 0,
+  entries_when_numbered: Int? = none,
 }
 
 // An empty text is refused because it would meet every threshold, and be recommended to everyone.
@@ -56,14 +60,57 @@ pub fn Library.add_text(edit self, title: Str, counts: [(Str, Int)]) -> TextId f
   claim if fails { identical(self, old self) }
 
   length = checked_length(counts)
-  entries = @entries_for(counts)
-  @texts.push(Document { title, length, sliced: SlicedText.new(entries), entries })
+  listed = if counts.all(is_present) {
+    @entries_for(counts)
+  } else {
+    @entries_for(counts.filter(is_present))
+  }
+
+  @entry_count += listed.size
+  is_numbered = @entries_when_numbered is not none
+  entries = if is_numbered { merged(listed) } else { listed }
+  @texts.push(Document { title, length, sliced: SlicedText.new([]), entries })
   text = TextId.at(@texts, @texts.size - 1)
+  if is_numbered { @index_text(text) }
+  text
+}
+
+fn Library.index_text(edit self, text: TextId) {
+  @texts[text].sliced = SlicedText.new(@texts[text].entries)
   for entry in @texts[text].entries {
     @words[entry.word].appearances.push(Appearance { text, count: entry.count })
   }
+}
 
-  text
+// Renumbering rewrites every text and vocabulary, so it waits until the new texts are a good share
+// of all that. Its cost for each text that's added is then bounded.
+pub fn Library.should_renumber(self, words_taught: Int) -> Bool {
+  earlier = @entries_when_numbered else return true
+  @entry_count - earlier > earlier + words_taught / 8
+}
+
+// Numbers the words by how many texts have them, and returns the new number for each old one.
+pub fn Library.renumber(edit self) -> List<WordId> {
+  var text_counts = List.filled(@dictionary.word_count(), 0)
+  for document in @texts {
+    for entry in document.entries { text_counts[entry.word] += 1 }
+  }
+
+  var order = List.filled_by(text_counts.size, word => WordId(word))
+  order.sort_by_int(word => -text_counts[word])
+  var numbers = List.filled(order.size, WordId(0))
+  for number, word in order { numbers[word] = WordId(number) }
+
+  @dictionary.renumber(order)
+  @texts.parallel_each((_, edit document) => {
+    document.entries =
+      merged(document.entries.map(entry => Entry { ..entry, word: numbers[entry.word] }))
+  })
+
+  @words = List.filled(order.size, Word {})
+  for text in @text_ids() { @index_text(text) }
+  @entries_when_numbered = @entry_count
+  numbers
 }
 
 fn checked_length(counts: [(Str, Int)]) -> u32 fails InvalidText {
@@ -78,12 +125,15 @@ fn checked_length(counts: [(Str, Int)]) -> u32 fails InvalidText {
   length
 }
 
-// Numbers the words, and adds together the counts of one that's listed more than once.
+fn is_present(listed: (Str, Int)) -> Bool { listed.1 > 0 }
+
 fn Library.entries_for(edit self, counts: [(Str, Int)]) -> List<Entry> {
-  present = counts.filter(((_, count)) => count > 0)
-  words = @find_or_add_words(present.map(((spelling, _)) => spelling))
-  var listed =
-    List.filled_by(words.size, at => Entry { word: words[at], count: u32(present[at].1) })
+  words = @find_or_add_words(counts.map(((spelling, _)) => spelling))
+  List.filled_by(words.size, at => Entry { word: words[at], count: u32(counts[at].1) })
+}
+
+// Puts the words in order, and adds together the counts of one that's listed more than once.
+fn merged(take listed: List<Entry>) -> List<Entry> {
   listed.sort_by_int(entry => entry.word)
   listed.chunks_by(entry => entry.word).map(same => {
     Entry { word: same[0].word, count: u32(same.sum(entry => Int(entry.count))) }

@@ -1,5 +1,5 @@
 // What a learner would know partway along a reading path.
-import bitset { BitSet }
+import ../core/vocabulary { Vocabulary }
 import ../core/dictionary { WordId }
 import ../core/library { Document, Library }
 import ../core/threshold { Coverage }
@@ -10,9 +10,9 @@ pub type Meetings = Int where it >= 1
 // For each word, how many more times it has to be met. That's 0 for a word that's known.
 pub type Memory { pub readonly meetings_left: List<Int> }
 
-pub fn Memory.new(library: Library, vocabulary: BitSet, meetings: Meetings) -> Memory {
+pub fn Memory.new(library: Library, vocabulary: Vocabulary, meetings: Meetings) -> Memory {
   meetings_left = List.filled_by(library.words.size, word => {
-    if vocabulary.has(word) { 0 } else { meetings }
+    if vocabulary.has(u32(word)) { 0 } else { meetings }
   })
 
   Memory { meetings_left }

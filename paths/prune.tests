@@ -1,6 +1,6 @@
 // The planner's own orders seldom leave a close call, so these are wasteful ones.
-import bitset { BitSet }
 import random
+import ../core/vocabulary { Vocabulary }
 import ../tests/model { Reader, any_world }
 
 test "what's left of any readable order is readable, and all needed" (seed: u64) {
@@ -13,8 +13,9 @@ test "what's left of any readable order is readable, and all needed" (seed: u64)
     texts.push(text)
   }
 
-  var vocabulary = BitSet.new()
-  for word in reader.known { vocabulary.add(library.find_or_add_words([word])[0]) }
+  _ = library.renumber()
+  var vocabulary = Vocabulary.new()
+  vocabulary.add_all(library.find_or_add_words(["w0", "w1", "w2"]), library.dictionary.word_count())
   today = Memory.new(library, vocabulary, meetings)
   threshold = Threshold { basis_points: reader.basis_points }
 
