@@ -27,7 +27,7 @@ pub fn count(library: Library, roster: Roster, learners: [LearnerId]) -> Coverag
     if columns.has(id) { continue }
     learner = roster.learners[id]
     columns[id] = Column { position: vocabularies.size, threshold: learner.threshold }
-    vocabularies.push(learner.vocabulary.all_bits(library.words.size))
+    vocabularies.push(learner.vocabulary.all_bits(library.dictionary.word_count()))
   }
 
   rows = library.text_ids().map(text => TextRow { text, length: library.texts[text].length })
@@ -40,7 +40,7 @@ fn count_blocks(library: Library, vocabularies: [[u64]]) -> List<u32> {
   var known = List.filled(library.texts.size * width, u32(0))
   for first in 0..width by block_size {
     end = min(first + block_size, width)
-    masks = Masks.new(vocabularies[first..end], library.words.size)
+    masks = Masks.new(vocabularies[first..end], library.dictionary.word_count())
     known.parallel_chunks(width, (start, edit row) => {
       bitslice.count_known(library.texts[start / width].sliced, masks, edit row[first..end])
     })

@@ -1,15 +1,13 @@
 // A school's texts, with each dictionary form replaced by a number.
 import ./bitslice { SlicedText }
 import ./dictionary { Dictionary, WordId }
+import ./index { Index }
 import ./threshold { Coverage }
 
 pub type TextId = index of Library.texts
 
-// How often a word appears in a text, as seen from the text and from the word. A count is never 0.
+// How often a word appears in a text. A count is never 0.
 pub data Entry { word: WordId, count: u32 }
-pub data Appearance { text: TextId, count: u32 }
-
-pub data Word { appearances: List<Appearance> = [] }
 
 // There's one entry for each distinct word, and their counts add up to the length.
 pub data Document { title: Text, length: u32, entries: List<Entry>, sliced: SlicedText }
@@ -25,7 +23,7 @@ pub data WordCount { word: Text, count: Int }
 // until `renumber` is first called, and nothing can be counted before that.
 pub type Library {
   pub readonly texts: List<Document> = [],
-  pub readonly words: List<Word> = [],
+  pub readonly index: Index = Index.new([], 0),
   pub readonly dictionary: Dictionary = Dictionary.new(),
   entry_count: Int = 0,
   entries_when_numbered: Int? = none,
@@ -52,7 +50,7 @@ pub fn Library.text_ids(self) -> List<TextId> {
 
 pub fn Library.find_or_add_words(edit self, spellings: [Str]) -> List<WordId> {
   words = @dictionary.find_or_add_all(spellings)
-  @words.grow_to(@dictionary.word_count(), Word {})
+  if @entries_when_numbered is not none { @index.grow_to(@dictionary.word_count()) }
   words
 }
 
@@ -77,9 +75,7 @@ pub fn Library.add_text(edit self, title: Str, counts: [(Str, Int)]) -> TextId f
 
 fn Library.index_text(edit self, text: TextId) {
   @texts[text].sliced = SlicedText.new(@texts[text].entries)
-  for entry in @texts[text].entries {
-    @words[entry.word].appearances.push(Appearance { text, count: entry.count })
-  }
+  @index.add_text(u32(Int(text)), @texts[text].entries)
 }
 
 // Renumbering rewrites every text and vocabulary, so it waits until the new texts are a good share
@@ -107,7 +103,7 @@ pub fn Library.renumber(edit self) -> List<WordId> {
       merged(document.entries.map(entry => Entry { ..entry, word: numbers[entry.word] }))
   })
 
-  @words = List.filled(order.size, Word {})
+  @index = Index.new(order.map(word => text_counts[word]), @texts.size)
   for text in @text_ids() { @index_text(text) }
   @entries_when_numbered = @entry_count
   numbers

@@ -18,6 +18,36 @@ pub fn Vocabulary.has(self, word: WordId) -> Bool {
 
 pub fn Vocabulary.count(self) -> Int { @bits.sum(bits => bits.count_ones()) + @rare.size }
 
+// Counts the words in a range, leaving out the rare ones. Its ends are multiples of 64.
+pub simd fn Vocabulary.count_bits(self, start: Size, end: Size) -> Int {
+  @bits[min(start / 64, @bits.size)..min(end / 64, @bits.size)].sum(bits => bits.count_ones())
+}
+
+// Lists the words that aren't known, up to a multiple of 64.
+pub fn Vocabulary.missing_before(self, end: Size) -> List<WordId> {
+  var missing = List<WordId>()
+  for at, bits in @bits.first_items(end / 64) {
+    each_bit(~bits, bit => missing.push(WordId(64 * at + bit)))
+  }
+
+  for word in 64 * @bits.size..end {
+    if not @has(WordId(word)) { missing.push(WordId(word)) }
+  }
+
+  missing
+}
+
+// Lists the words that are known, from a multiple of 64.
+pub fn Vocabulary.words_from(self, start: Size) -> List<WordId> {
+  var words = List<WordId>()
+  for at in start / 64..@bits.size {
+    each_bit(@bits[at], bit => words.push(WordId(64 * at + bit)))
+  }
+
+  words.extend(@rare[@rare.partition_point(word => word < start)..])
+  words
+}
+
 pub fn Vocabulary.add_all(edit self, words: [WordId], word_count: Size) {
   // Dividing afresh reads a bit for each word of the dictionary, so it isn't done for a few words.
   if @rare.size + words.count(word => word / 64 >= @bits.size) > @most_rare {
@@ -55,8 +85,7 @@ pub fn Vocabulary.all_bits(self, word_count: Size) -> List<u64> {
 
 // Replaces each word w by numbers[w].
 pub fn Vocabulary.renumber(edit self, numbers: [WordId]) {
-  var words = @rare.map(word => numbers[word])
-  for at, bits in @bits { each_bit(bits, bit => words.push(numbers[64 * at + bit])) }
+  words = @words_from(0).map(word => numbers[word])
   self = Vocabulary.new()
   @add_all(words, numbers.size)
 }

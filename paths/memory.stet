@@ -11,7 +11,7 @@ pub type Meetings = Int where it >= 1
 pub type Memory { pub readonly meetings_left: List<Int> }
 
 pub fn Memory.new(library: Library, vocabulary: Vocabulary, meetings: Meetings) -> Memory {
-  meetings_left = List.filled_by(library.words.size, word => {
+  meetings_left = List.filled_by(library.dictionary.word_count(), word => {
     if vocabulary.has(u32(word)) { 0 } else { meetings }
   })
 

@@ -31,7 +31,7 @@ pub fn plan(
   skip: [TextId],
 ) -> Plan {
   today = Memory.new(library, learner.vocabulary, meetings)
-  start = Search.new(library, today, learner.threshold, skip + [goal])
+  start = Search.new(library, today, learner, skip + [goal])
   var eventual = copy start
   if not start.can_read(goal) { eventual.read_everything(library) }
   if not eventual.can_read(goal) {

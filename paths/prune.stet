@@ -29,7 +29,11 @@ pub fn needed_texts(
   order: [TextId],
   goal: TextId,
 ) -> List<TextId> {
-  var pass = Pass { meetings_left: today.meetings_left, uses: List.filled(library.words.size, []) }
+  var pass = Pass {
+    meetings_left: today.meetings_left,
+    uses: List.filled(library.dictionary.word_count(), []),
+  }
+
   for text in order {
     for entry in library.texts[text].entries { pass.meetings_left[entry.word] -= entry.count }
   }

@@ -20,7 +20,7 @@ pub fn choose(
   goal: TextId,
 ) -> List<TextId> {
   // There's no use in meeting a word that can't be met often enough.
-  var weights = List.filled(library.words.size, u32(0))
+  var weights = List.filled(library.dictionary.word_count(), u32(0))
   for entry in library.texts[goal].entries {
     if eventual.knows(entry.word) { weights[entry.word] = entry.count }
   }

@@ -2,58 +2,62 @@
 //
 // Reading never makes a text harder, so no choice is a dead end. A goal can be reached in some
 // order exactly if it's readable after everything else that can be read, in any order.
+import ../core/dictionary { WordId }
+import ../core/learners { Learner }
 import ../core/library { Library, TextId }
-import ../core/threshold { Threshold }
 import ./memory { Memory }
 
 pub type Search {
   pub readonly memory: Memory,
-  // The running words left to learn. It's readable at 0 or less.
-  shortfall: SideTable<TextId, Int>,
-  is_allowed: SideTable<TextId, Bool>,
+  // For each text, one less than the running words left to learn. It wraps when the text becomes
+  // readable, and can't wrap twice.
+  countdown: List<u32>,
+  is_readable: List<Bool>,
+  is_allowed: List<Bool>,
   opened: List<TextId>,  // Each allowed text is put here once, when it becomes readable.
 }
 
 pub fn Search.new(
   library: Library,
   take memory: Memory,
-  threshold: Threshold,
+  learner: Learner,
   excluded: [TextId],
 ) -> Search {
-  var is_allowed = SideTable<TextId, Bool>.filled(library.texts, true)
-  for text in excluded { is_allowed[text] = false }
+  var is_allowed = List.filled(library.texts.size, true), is_readable = List<Bool>()
+  for text in excluded { is_allowed[Int(text)] = false }
 
-  // Unknown words are the rare ones, so it's quicker to count those than the known ones.
-  var shortfall = SideTable<TextId, Int>.filled_by(library.texts, document => {
-    threshold.words_needed(document.length) - document.length
-  })
-
-  for id, word in library.words {
-    if memory.knows(u32(id)) { continue }
-    for appearance in word.appearances { shortfall[appearance.text] += appearance.count }
+  var countdown = library.index.count_unknown(learner.vocabulary)
+  for text, document in library.texts {
+    most_unknown = u32(document.length - learner.threshold.words_needed(document.length))
+    is_readable.push(countdown[text] <= most_unknown)
+    countdown[text] = countdown[text] -% most_unknown -% 1
   }
 
-  opened = library.text_ids().filter(text => is_allowed[text] and shortfall[text] <= 0)
-  Search { memory, shortfall, is_allowed, opened }
+  opened = library.text_ids().filter(text => is_allowed[Int(text)] and is_readable[Int(text)])
+  Search { memory, countdown, is_readable, is_allowed, opened }
 }
 
-pub fn Search.can_read(self, text: TextId) -> Bool { @shortfall[text] <= 0 }
+pub fn Search.can_read(self, text: TextId) -> Bool { @is_readable[Int(text)] }
 
 // Returns a readable text that hasn't been returned before.
 pub fn Search.next_opened(edit self) -> TextId? { @opened.pop() }
 
 pub fn Search.read_everything(edit self, library: Library) {
-  while @next_opened() is some(text) { @read_text(library, text) }
+  while not @opened.is_empty() {
+    texts = @opened.take()
+    @learn(library, texts.flat_map(text => @memory.read_text(library.texts[text])))
+  }
 }
 
-// Only the texts that have a newly learned word are counted again.
 pub fn Search.read_text(edit self, library: Library, text: TextId) {
-  for word in @memory.read_text(library.texts[text]) {
-    for appearance in library.words[word].appearances {
-      edit shortfall = @shortfall[appearance.text]
-      opens = (0 < shortfall) & (shortfall <= appearance.count)
-      if opens and @is_allowed[appearance.text] { @opened.push(appearance.text) }
-      shortfall -= appearance.count
-    }
+  @learn(library, @memory.read_text(library.texts[text]))
+}
+
+fn Search.learn(edit self, library: Library, words: [WordId]) {
+  var passed = List<u32>()
+  library.index.count_down(words, edit @countdown, edit passed)
+  for text in passed {
+    @is_readable[text] = true
+    if @is_allowed[text] { @opened.push(TextId(text)) }
   }
 }

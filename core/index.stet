@@ -1,0 +1,126 @@
+// Goes from words to the texts that have them, to count one vocabulary against every text.
+//
+// A learner knows nearly all the words up to some number, and few after it. So each text's running
+// words from each of some "cuts" onward are added up beforehand. A count starts from the best cut's
+// sums, and corrects them for the unknown words before it and the known words after it.
+import ./columns { Columns, texts_per_row }
+import ./dictionary { WordId }
+import ./library { Entry }
+import ./postings { Postings }
+import ./vocabulary { Vocabulary }
+
+// A column takes about as long to read as postings for one text in this many.
+const column_share = 24
+
+// It takes about as long to start on a word as to read this many postings.
+const cost_of_a_word = 30
+
+pub data Cut {
+  word: Size,       // A multiple of 64.
+  tail: List<u32>,  // For each text, its running words that are numbered `word` or more.
+  text_count: Int,  // How many texts have a typical word between this cut and the next.
+}
+
+// A word's count in a text is what its column has, plus what its postings have.
+pub type Index { pub readonly cuts: List<Cut>, columns: Columns, postings: Postings }
+
+// Makes room for some texts, given how many of them have each word, in falling order.
+pub fn Index.new(text_counts: [Int], texts: Size) -> Index {
+  var cuts = List<Cut>(), word: Size = 0
+  while word == 0 or word < text_counts.size {
+    next = (word + word / 6 + 1).round_up(64)
+    text_count = text_counts.get((word + min(next, text_counts.size)) / 2) else 0
+    cuts.push(Cut { word, tail: List.filled(texts.round_up(texts_per_row), 0), text_count })
+    word = next
+  }
+
+  common = text_counts.partition_point(count => count >= max(16, texts / column_share))
+  var index = Index { cuts, columns: Columns.new(common, texts), postings: Postings.new() }
+  index.grow_to(text_counts.size)
+  index
+}
+
+pub fn Index.grow_to(edit self, word_count: Size) { @postings.grow_to(word_count) }
+
+// A list of counters has one for each text, and some spare ones that fill up the last row.
+pub fn Index.counter_count(self) -> Size { @cuts[0].tail.size }
+
+// Texts have to be added in order, and so do their entries.
+pub fn Index.add_text(edit self, text: u32, entries: [Entry]) {
+  if text == @counter_count() {
+    @columns.add_row()
+    for edit cut in @cuts { cut.tail.grow_by(texts_per_row, 0) }
+  }
+
+  for entry in entries {
+    in_column = if entry.word < @columns.word_count() {
+      min(entry.count, columns.most_count)
+    } else {
+      0
+    }
+
+    if in_column > 0 { @columns.set(entry.word, text, in_column) }
+    if entry.count > in_column { @postings.add(entry.word, text, entry.count - in_column) }
+  }
+
+  var end = entries.size, sum: u32 = 0
+  for at in reverse 0..@cuts.size {
+    while end > 0 and entries[end - 1].word >= @cuts[at].word {
+      end -= 1
+      sum += entries[end].count
+    }
+
+    @cuts[at].tail[text] = sum
+  }
+}
+
+// Returns a list of counters, with each text's running words that aren't in the vocabulary.
+pub fn Index.count_unknown(self, vocabulary: Vocabulary) -> List<u32> {
+  cut = @cuts[@best_cut(vocabulary)]
+  var unknown = copy cut.tail
+  @add_to(vocabulary.missing_before(cut.word), edit unknown)
+  @subtract_from(vocabulary.words_from(cut.word), edit unknown)
+  unknown
+}
+
+// Returns the position of the cut that takes the least correcting.
+pub fn Index.best_cut(self, vocabulary: Vocabulary) -> Size {
+  var best: Size = 0, saved = 0, most_saved = 0
+  for at in 1..@cuts.size {
+    (start, end) = (@cuts[at - 1].word, @cuts[at].word)
+    saved += (2 * vocabulary.count_bits(start, end) - (end - start)) * @word_cost(at - 1)
+    if saved > most_saved { (best, most_saved) = (at, saved) }
+  }
+
+  best
+}
+
+// Estimates the time to correct for one of the words that follow a cut, in postings.
+pub fn Index.word_cost(self, cut: Size) -> Int {
+  cost_of_a_word + min(@cuts[cut].text_count, @counter_count() / column_share)
+}
+
+// Adds these words' counts to each text's counter. Counters wrap.
+pub fn Index.add_to(self, words: [WordId], edit counters: [u32]) {
+  @columns.add_to(@with_columns(words), edit counters)
+  @postings.each(words, (_, text, count) => { counters[text] = counters[text] +% count })
+}
+
+pub fn Index.subtract_from(self, words: [WordId], edit counters: [u32]) {
+  @columns.subtract_from(@with_columns(words), edit counters)
+  @postings.each(words, (_, text, count) => { counters[text] = counters[text] -% count })
+}
+
+// Subtracts, and lists the texts whose counters go below 0.
+pub fn Index.count_down(self, words: [WordId], edit counters: [u32], edit passed: List<u32>) {
+  @columns.count_down(@with_columns(words), edit counters, edit passed)
+  @postings.each(words, (_, text, count) => {
+    before = counters[text]
+    counters[text] = before -% count
+    if before < count { passed.push(text) }
+  })
+}
+
+fn Index.with_columns(self, words: [WordId]) -> List<WordId> {
+  words.filter(word => word < @columns.word_count())
+}

@@ -1,0 +1,25 @@
+import random
+
+test "every text gets the plain count, wherever the vocabulary is cut" (seed: u64) {
+  var rng = random.new(seed)
+  words = rng.between(1, 300)
+  texts = List.filled_by(rng.below(140), _ => {
+    chosen = Set.of(List.filled_by(10, _ => WordId(rng.below(rng.between(1, words))))).keys()
+    chosen.sorted().map(word => Entry { word, count: u32(rng.between(1, 1 << rng.below(20))) })
+  })
+
+  var index = Index.new(List.filled_by(words, word => 1000 / (word + 1)), rng.below(texts.size + 1))
+  for text, entries in texts { index.add_text(u32(text), entries) }
+  level = rng.below(words + 1)
+  known =
+    List.filled_by(words, word => WordId(word)).filter(word => (word < level) == rng.chance(0.8))
+  var vocabulary = Vocabulary.new()
+  vocabulary.add_all(known, words)
+
+  expected = texts.map(
+    entries => entries
+      .filter(entry => not vocabulary.has(entry.word))
+      .sum(entry => Int(entry.count))
+  )
+  expect index.count_unknown(vocabulary)[..texts.size].map(count => Int(count)) == expected
+}
