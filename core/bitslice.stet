@@ -1,130 +1,236 @@
-// Counts how much of a text each of 512 learners knows, all at once.
+// Counts how much of each text each of 512 learners knows, all at once, within a range of words.
 //
 // Each word has a mask, with a bit for each learner who knows it. The learners' totals are kept
 // the same way, as "planes": plane p has bit p of everyone's total. Adding a mask to the totals
 // then takes a few logic instructions, however many learners know the word.
 //
 // A word's count is split into powers of two, so a word that appears 5 times is added once at plane
-// 0 and once at plane 2. At the end, a bit transpose turns the planes into ordinary numbers.
-import ./library { Entry }
+// 0 and once at plane 2. At the end, transposes turn the planes into each learner's numbers.
+import parallel
+import cpu/simd512
+import ./columns { Row, lanes }
+import ./entries { Entry }
+import ./index { Cut }
+import ./library { Document }
 
-const lanes = 16
-const group_size = 16
 pub const block_size = 32 * lanes
 
-// One bit for each learner of a block. Learner i is bit i / 16 of lane i % 16, so that a transpose
-// within each lane leaves the totals in the learners' order.
-type Row = [u32; lanes]
+// The learners are in "quads" of four. Learner h of quad q is bit 8 * h + q / 16 of lane q % 16, so
+// that the transposes leave a quad's numbers in the four bytes of a lane.
+const quad_count = block_size / 4
+
+// This many masks are added at once.
+const group_size = 16
+
+// This many texts are counted together, on one core.
+const tile_size = 8 * lanes
 
 // A total has 32 bits. A group always updates four planes, so there are three spare ones, which
 // stay 0.
 type Planes = [Row; 35]
 
-// Sixteen masks that are all added at one plane. No total is longer than `width` bits afterward.
-type Group { slots: [u32; group_size], plane: u8 where it < 32, width: u8 where it <= 32 }
+// The words from one cut up to another. Word w's mask is in slot w - start.word. Nobody knows the
+// last slot, which fills up a group that's short.
+type Zone { start: read Cut, end: read Cut, masks: List<Row> }
 
-// A text's counts, arranged for count_known.
-pub type SlicedText { groups: List<Group> }
+// One byte of the totals of 16 texts, which are in a row's lanes.
+type Digit { first_text: Size, place: Int where 0 <= it < 4 }
 
-// Word w's mask is in slot w + 1. Nobody knows slot 0, which fills up a group that's short.
-pub type Masks { slots: List<Row> }
+// For each quad in turn, there's a row for each of the digits.
+type Tile { digits: List<Digit>, rows: List<Row> }
 
-// The counts have to add up to a u32.
-pub fn SlicedText.new(entries: [Entry]) -> SlicedText {
-  var groups = List<Group>(), most_known: u32 = 0, left = copy entries
-  for plane in 0..32 {
-    slots = left.filter_map(entry => {
-      if ((entry.count >> plane) & 1) == 1 { entry.word + 1 } else { none }
-    })
+pub type BlockTotals { tiles: List<Tile> }
 
-    for chunk in slots.chunks(group_size) {
-      var padded = [u32(0); group_size]
-      padded[..chunk.size].copy_from(chunk)
-      most_known += u32(chunk.size << plane)
-      groups.push(Group { slots: padded, plane: u8(plane), width: u8(most_known.bit_width()) })
-    }
-
-    left.retain(entry => (entry.count >> plane) > 1)
-  }
-
-  SlicedText { groups }
-}
-
-// Turns a bit set of words for each learner into a mask of learners for each word. A bit set may
-// end early, and the learner then knows none of the later words.
-pub fn Masks.new(vocabularies: [[u64]], word_count: Size) -> Masks {
+// A bit set of words may end early, and the learner then knows none of the later ones.
+pub fn count_known(texts: [Document], vocabularies: [[u64]], start: Cut, end: Cut) -> BlockTotals {
   require vocabularies.size <= block_size
 
-  var slots = List.filled(1 + word_count.round_up(64), [u32(0); lanes])
-  slots[1..].parallel_chunks(64, (first, edit masks) => {
-    fill_masks(vocabularies, first / 64, edit masks)
+  var masks = List.filled(end.word - start.word + 1, [u32(0); lanes])
+  masks[..end.word - start.word].parallel_chunks(512, (first, edit some_masks) => {
+    for at in 0..some_masks.size / 64 {
+      fill_masks(vocabularies, (start.word + first) / 64 + at, edit some_masks.chunk(at, 64))
+    }
   })
 
-  Masks { slots }
+  zone = Zone { start, end, masks }
+  tiles = parallel.filled_by(texts.size.ceil_div(tile_size), tile => {
+    count_tile(texts, zone, tile * tile_size)
+  })
+
+  BlockTotals { tiles }
+}
+
+// Takes what one of the block's learners knows of each text away from that text's counter.
+pub simd fn BlockTotals.subtract_from(self, learner: Size, edit counters: [u32]) {
+  require learner < block_size
+
+  (quad, shift) = (learner / 4, learner % 4 * 8)
+  for at, tile in @tiles {
+    if shift == 0 and @tiles.get(at + 3) is some(later) {
+      for row in 0..later.digits.size { later.rows.prefetch(quad * later.digits.size + row) }
+    }
+
+    rows = tile.rows.chunk(quad, tile.digits.size)
+    for row, digit in tile.digits {
+      bytes = rows[row]
+      edit some_counters = counters[digit.first_text..digit.first_text + lanes]
+      var left: Row = [0; lanes]
+      for k in 0..lanes {
+        left[k] = some_counters[k] -% (((bytes[k] >> shift) & 0xff) << (8 * digit.place))
+      }
+
+      some_counters.copy_from(left)
+    }
+  }
 }
 
 // Writes the masks of the 64 words that are in item `at` of each bit set.
 simd fn fill_masks(vocabularies: [[u64]], at: Int, edit masks: [Row]) {
   require vocabularies.size <= block_size, masks.size == 64
 
-  var low: Planes = [[0; lanes]; 35], high: Planes = [[0; lanes]; 35]
   for learner, vocabulary in vocabularies {
     bits = vocabulary.get(at) else continue
-    low[learner / lanes][learner % lanes] = u32.wrap(bits)
-    high[learner / lanes][learner % lanes] = u32(bits >> 32)
+    (bit, lane) = (learner % 4 * 8 + learner / 4 / lanes, learner / 4 % lanes)
+    masks[bit][lane] = u32.wrap(bits)
+    masks[32 + bit][lane] = u32(bits >> 32)
   }
 
-  transpose(edit low)
-  transpose(edit high)
-  masks[..32].copy_from(low[..32])
-  masks[32..].copy_from(high[..32])
+  swap_corners(edit masks, 16, 0x0000_ffff)
+  swap_corners(edit masks, 8, 0x00ff_00ff)
+  transpose_bytes(edit masks)
 }
 
-// Sets totals[i] to the number of the text's running words that learner i knows.
-pub simd fn count_known(text: SlicedText, masks: Masks, edit totals: [u32]) {
-  require totals.size <= block_size
+simd fn count_tile(texts: [Document], zone: Zone, first: Size) -> Tile {
+  simd512.enable()
+  end = min(first + tile_size, texts.size)
+  var digits = List<Digit>()
+  for first_text in first..end by lanes {
+    var most: u32 = 0
+    for text in first_text..min(first_text + lanes, end) { most |= zone.running_words(text) }
+    for place in 0..most.bit_width().ceil_div(8) { digits.push(Digit { first_text, place }) }
+  }
 
-  groups = text.groups[..]
-  slots = masks.slots[..]
-  var planes: Planes = [[0; lanes]; 35]
-  for at, group in groups {
-    // A real dictionary's masks don't fit in a core's cache. Without these hints, waiting for them
-    // takes about as long as the counting.
-    groups.prefetch(at + 24)
-    if groups.get(at + 2) is some(upcoming) {
-      for slot in upcoming.slots { slots.prefetch(slot) }
+  var rows = List.filled(quad_count * digits.size, [u32(0); lanes])
+  var totals: [Planes; lanes] = [[[0; lanes]; 35]; lanes], scratch = Scratch {}
+  for at, digit in digits {
+    if digit.place == 0 {
+      for text in digit.first_text..min(digit.first_text + lanes, end) {
+        if text + 4 < texts.size { zone.prefetch(texts[text + 4], text + 4) }
+        zone.count_text(texts[text], text, edit scratch, edit totals[text % lanes])
+      }
     }
 
-    add_group(edit planes, group, slots)
+    for edit planes in totals { transpose_bytes(edit planes.chunk(digit.place, 8)) }
+    for bit in 0..8 {
+      var square = [[u32(0); lanes]; lanes]
+      for text in 0..lanes {
+        square[text] = replace(edit totals[text][8 * digit.place + bit], [0; lanes])
+      }
+
+      transposed = interleave(interleave(interleave(interleave(square))))
+      for lane in 0..lanes {
+        rows[(lanes * bit + lane) * digits.size + at] = transposed[lane]
+      }
+    }
   }
 
-  transpose(edit planes)
-  for row in 0..totals.size / lanes { totals.chunk(row, lanes).copy_from(planes[row]) }
+  Tile { digits, rows }
+}
 
-  for learner in totals.size / lanes * lanes..totals.size {
-    totals[learner] = planes[learner / lanes][learner % lanes]
+fn Zone.running_words(self, text: Size) -> u32 { @start.tail[text] - @end.tail[text] }
+
+// Returns a text's singles and pairs that are in the zone.
+inline fn Zone.runs(self, document: Document, text: Size) -> ([u16], [u16]) {
+  (singles_start, pairs_start) = @start.place_in(document.entries, text)
+  (singles_end, pairs_end) = @end.place_in(document.entries, text)
+  (
+    document.entries.singles()[singles_start..singles_end],
+    document.entries.pairs()[pairs_start..pairs_end],
+  )
+}
+
+inline fn Zone.prefetch(self, document: Document, text: Size) {
+  (singles, pairs) = @runs(document, text)
+  for line in 0..6 { singles.prefetch(min(32 * line, singles.size - 1)) }
+  for line in 0..3 { pairs.prefetch(min(32 * line, pairs.size - 1)) }
+}
+
+// The slots to add at the current plane, and what's left of the counts for the higher planes.
+type Scratch { slots: List<u32> = [], left: List<Entry> = [] }
+
+// Adds what each learner knows of a text to the planes, which start at 0.
+inline fn Zone.count_text(
+  self,
+  document: Document,
+  text: Size,
+  edit scratch: Scratch,
+  edit planes: Planes,
+) {
+  running_words = @running_words(text)
+  if running_words == 0 { return }
+  scratch.slots.grow_to(document.entries.count() + group_size, 0)
+  scratch.left.grow_to(document.entries.count(), Entry { word: 0, count: 0 })
+  edit slots = scratch.slots[..]
+  edit left = scratch.left[..]
+
+  (singles, pairs) = @runs(document, text)
+  first_word = u32(@start.word)
+  var slot_count = singles.size, left_count = pairs.size / 2
+  for at, edit slot in slots[..singles.size] { slot = u32(singles[at]) - first_word }
+  for at, edit entry in left[..left_count] {
+    entry = Entry { word: pairs[2 * at], count: pairs[2 * at + 1] }
+  }
+
+  if max(running_words, @end.word) > u16.max_value() {
+    document.entries.each_wide(entry => {
+      if @start.word <= entry.word < @end.word {
+        left[left_count] = entry
+        left_count += 1
+      }
+    })
+  }
+
+  width = running_words.bit_width()
+  for plane in 0..width {
+    var kept = 0
+    for at in 0..left_count {
+      Entry { word, count } = left[at]
+      slots[slot_count] = word - first_word
+      slot_count += count & 1
+      left[kept] = Entry { word, count: count >> 1 }
+      kept += Int(count > 1)
+    }
+
+    slots[slot_count..slot_count + group_size].copy_from([u32(@masks.size - 1); group_size])
+    add_masks(edit planes, plane, width, slots[..slot_count.round_up(group_size)], @masks)
+    if kept == 0 { break }
+    (slot_count, left_count) = (0, kept)
   }
 }
 
-// This is a Harley-Seal tree of adders. Only one carry comes out of it for all 16 masks, and has to
-// ripple through the higher planes.
-inline fn add_group(edit planes: Planes, group: Group, masks: [Row]) {
-  plane = Int(group.plane)
+// This is a Harley-Seal tree of adders. Only one carry comes out of it for each 16 masks, and has
+// to ripple through the higher planes. No total has more than `width` bits.
+inline fn add_masks(edit planes: Planes, plane: Int, width: Int, slots: [u32], masks: [Row]) {
+  require 0 <= plane < width <= 32
+
   var ones = planes[plane], twos = planes[plane + 1]
   var fours = planes[plane + 2], eights = planes[plane + 3]
-  first = add_eight(edit ones, edit twos, edit fours, group.slots[..8], masks)
-  second = add_eight(edit ones, edit twos, edit fours, group.slots[8..], masks)
-  var carry = add_two(edit eights, first, second)
+  for at in 0..slots.size / group_size {
+    group = slots.chunk(at, group_size)
+    first = add_eight(edit ones, edit twos, edit fours, group[..8], masks)
+    second = add_eight(edit ones, edit twos, edit fours, group[8..], masks)
+    var carry = add_two(edit eights, first, second)
+    for higher in plane + 4..width {
+      var sum = planes[higher]
+      for k in 0..lanes { (sum[k], carry[k]) = (sum[k] ^ carry[k], sum[k] & carry[k]) }
+      planes[higher] = sum
+    }
+  }
+
   planes[plane] = ones
   planes[plane + 1] = twos
   planes[plane + 2] = fours
   planes[plane + 3] = eights
-
-  for higher in plane + 4..Int(group.width) {
-    var sum = planes[higher]
-    for k in 0..lanes { (sum[k], carry[k]) = (sum[k] ^ carry[k], sum[k] & carry[k]) }
-    planes[higher] = sum
-  }
 }
 
 // Adds eight masks to three planes, and returns the carry out of them.
@@ -158,20 +264,31 @@ inline fn add_two(edit sum: Row, a: Row, b: Row) -> Row {
   carry
 }
 
-// In each lane, swaps bit j of row i with bit i of row j, for the first 32 rows.
-inline fn transpose(edit rows: Planes) {
-  swap_corners(edit rows, 16, 0x0000_ffff)
-  swap_corners(edit rows, 8, 0x00ff_00ff)
+// Four of these swap lane j of row i with lane i of row j.
+inline fn interleave(rows: [Row; lanes]) -> [Row; lanes] {
+  var mixed = [[u32(0); lanes]; lanes]
+  for row in 0..lanes {
+    (even, odd) = (rows[row / 2], rows[row / 2 + 8])
+    for k in 0..lanes {
+      mixed[row][k] = if k % 2 == 0 { even[row % 2 * 8 + k / 2] } else { odd[row % 2 * 8 + k / 2] }
+    }
+  }
+
+  mixed
+}
+
+// In each byte of each eight rows, swaps bit j of row i with bit i of row j.
+inline fn transpose_bytes(edit rows: [Row]) {
   swap_corners(edit rows, 4, 0x0f0f_0f0f)
   swap_corners(edit rows, 2, 0x3333_3333)
   swap_corners(edit rows, 1, 0x5555_5555)
 }
 
 // Divides the bits into squares of twice `side`, and swaps two opposite quarters of each.
-inline fn swap_corners(edit rows: Planes, side: Int, low_bits: u32) {
+inline fn swap_corners(edit rows: [Row], side: Int, low_bits: u32) {
   require 1 <= side <= 16
 
-  for pair in 0..16 {
+  for pair in 0..rows.size / 2 {
     at = pair / side * 2 * side + pair % side
     var upper = rows[at], lower = rows[at + side]
     for k in 0..lanes {

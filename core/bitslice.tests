@@ -1,10 +1,19 @@
 import random
+import ./entries { Entries }
+import ./index { Index }
 
 fn fast_totals(entries: [Entry], vocabularies: [List<u64>], word_count: Size) -> List<u32> {
-  var totals = List.filled(vocabularies.size, u32(0xdead))
-  masks = Masks.new(vocabularies.map(bits => bits[..]), word_count)
-  count_known(SlicedText.new(entries), masks, edit totals)
-  totals
+  length = u32(entries.sum(entry => Int(entry.count)))
+  document = Document { title: "", length, entries: Entries.new(entries) }
+  var index = Index.new(List.filled(word_count, 1), 1)
+  index.add_text(0, document.entries)
+  bit_sets = vocabularies.map(bits => bits[..])
+  totals = count_known([document], bit_sets, index.cuts[0], index.cuts[index.cuts.size - 1])
+  List.filled_by(vocabularies.size, learner => {
+    var unknown = [length; lanes]
+    totals.subtract_from(learner, edit unknown)
+    length - unknown[0]
+  })
 }
 
 fn plain_total(entries: [Entry], vocabulary: [u64]) -> u32 {

@@ -1,5 +1,5 @@
 // How much of every text each of some learners can read, and which texts to recommend to them.
-import ./bitslice { Masks, block_size }
+import ./counting
 import ./learners { LearnerId, Roster }
 import ./library { Library, TextId }
 import ./threshold { Coverage, Threshold }
@@ -8,9 +8,9 @@ import ./threshold { Coverage, Threshold }
 pub type CoverageTable {
   rows: List<TextRow>,
   columns: Map<LearnerId, Column>,
-  known: List<u32>,  // One row follows another.
+  unknown: List<List<u32>>,  // By column, and then by row.
 }
-  claim every at, row in @rows { Int(row.text) == at }
+  tested claim every at, row in @rows { Int(row.text) == at }
 
 type TextRow { text: TextId, length: u32 }
 type Column { position: Size, threshold: Threshold }
@@ -22,31 +22,15 @@ pub data Recommendation {
 }
 
 pub fn count(library: Library, roster: Roster, learners: [LearnerId]) -> CoverageTable {
-  var columns = Map<LearnerId, Column>(), vocabularies = List<List<u64>>()
-  for id in learners {
-    if columns.has(id) { continue }
-    learner = roster.learners[id]
-    columns[id] = Column { position: vocabularies.size, threshold: learner.threshold }
-    vocabularies.push(learner.vocabulary.all_bits(library.dictionary.word_count()))
+  var columns = Map<LearnerId, Column>(), unknown = List<List<u32>>()
+  counted = counting.count_all(library, roster, Set.of(learners).keys(), (_, counts) => copy counts)
+  for (id, counts) in take counted {
+    columns[id] = Column { position: unknown.size, threshold: roster.learners[id].threshold }
+    unknown.push(counts)
   }
 
   rows = library.text_ids().map(text => TextRow { text, length: library.texts[text].length })
-  CoverageTable { rows, columns, known: count_blocks(library, vocabularies.map(bits => bits[..])) }
-}
-
-// Takes one block of learners through all the texts before the next, so that its masks stay cached.
-fn count_blocks(library: Library, vocabularies: [[u64]]) -> List<u32> {
-  width = vocabularies.size
-  var known = List.filled(library.texts.size * width, u32(0))
-  for first in 0..width by block_size {
-    end = min(first + block_size, width)
-    masks = Masks.new(vocabularies[first..end], library.dictionary.word_count())
-    known.parallel_chunks(width, (start, edit row) => {
-      bitslice.count_known(library.texts[start / width].sliced, masks, edit row[first..end])
-    })
-  }
-
-  known
+  CoverageTable { rows, columns, unknown }
 }
 
 pub fn CoverageTable.has_learner(self, learner: LearnerId) -> Bool { @columns.has(learner) }
@@ -60,15 +44,16 @@ pub fn CoverageTable.get(self, learner: LearnerId, text: TextId) -> Coverage {
 }
 
 fn CoverageTable.cell(self, row: Size, column: Column) -> Coverage {
-  Coverage { known: @known[row * @columns.size + column.position], length: @rows[row].length }
+  length = @rows[row].length
+  Coverage { known: length - @unknown[column.position][row], length }
 }
 
 // Lists every text that meets a learner's threshold. The one with the largest share of new words
 // comes first, and ties are in the order that the texts were added.
 pub fn CoverageTable.recommend(self, learner: LearnerId) -> List<Recommendation> {
   require @has_learner(learner)
-  claim every item in result { @suits(Int(item.text), @columns[learner]) }
-  claim every row in 0..@rows.size {
+  tested claim every item in result { @suits(Int(item.text), @columns[learner]) }
+  tested claim every row in 0..@rows.size {
     if @suits(row, @columns[learner]) { lists_row(result, row) }
   }
 
@@ -79,11 +64,11 @@ pub fn CoverageTable.recommend(self, learner: LearnerId) -> List<Recommendation>
 // new words. A member who's listed twice counts once, and an empty class gets no texts.
 pub fn CoverageTable.recommend_for_class(self, members: [LearnerId]) -> List<Recommendation> {
   require every member in members { @has_learner(member) }
-  claim every item in result {
+  tested claim every item in result {
     every member in members { @suits(Int(item.text), @columns[member]) }
   }
 
-  claim members.is_empty() or every row in 0..@rows.size {
+  tested claim members.is_empty() or every row in 0..@rows.size {
     lists_row(result, row) or any member in members { not @suits(row, @columns[member]) }
   }
 
@@ -104,8 +89,8 @@ pub fn CoverageTable.recommend_for_class(self, members: [LearnerId]) -> List<Rec
 
 // Returns none if the text is too hard for any of the members.
 fn CoverageTable.judge(self, row: Size, members: [Column]) -> Recommendation? {
-  claim (result is not none) == every member in members { @suits(row, member) }
-  claim if result is some(item) { Int(item.text) == row }
+  tested claim (result is not none) == every member in members { @suits(row, member) }
+  tested claim if result is some(item) { Int(item.text) == row }
 
   TextRow { text, length } = @rows[row]
   var least_known = length, total_unknown = 0
@@ -126,8 +111,9 @@ fn has_more_to_learn(a: Recommendation, b: Recommendation) -> Bool {
 
 spec fn CoverageTable.suits(self, row: Int, column: Column) -> Bool {
   @rows.get(row) is some(text)
-    and @known.get(row * @columns.size + column.position) is some(known)
-    and known * 10_000 >= column.threshold.basis_points * text.length
+    and @unknown.get(column.position) is some(counts)
+    and counts.get(row) is some(unknown)
+    and (text.length - unknown) * 10_000 >= column.threshold.basis_points * text.length
 }
 
 spec fn lists_row(found: [Recommendation], row: Int) -> Bool {

@@ -5,7 +5,7 @@
 // sums, and corrects them for the unknown words before it and the known words after it.
 import ./columns { Columns, texts_per_row }
 import ./dictionary { WordId }
-import ./library { Entry }
+import ./entries { Entries }
 import ./postings { Postings }
 import ./vocabulary { Vocabulary }
 
@@ -16,9 +16,19 @@ const column_share = 24
 const cost_of_a_word = 30
 
 pub data Cut {
-  word: Size,       // A multiple of 64.
-  tail: List<u32>,  // For each text, its running words that are numbered `word` or more.
-  text_count: Int,  // How many texts have a typical word between this cut and the next.
+  word: Size,           // A multiple of 64.
+  tail: List<u32>,      // For each text, its running words that are numbered `word` or more.
+  text_count: Int,      // How many texts have a typical word between this cut and the next.
+  places: List<Place>,  // One for each text, if `word` fits in 16 bits.
+}
+
+// How many of a text's singles and pairs come before a cut.
+pub data Place { singles: u16, pairs: u16 }
+
+// Returns where the cut falls in the items of a text's singles, and of its pairs.
+pub inline fn Cut.place_in(self, entries: Entries, text: Size) -> (Size, Size) {
+  if @word > u16.max_value() { return (entries.singles().size, entries.pairs().size) }
+  (@places[text].singles, 2 * Int(@places[text].pairs))
 }
 
 // A word's count in a text is what its column has, plus what its postings have.
@@ -27,10 +37,13 @@ pub type Index { pub readonly cuts: List<Cut>, columns: Columns, postings: Posti
 // Makes room for some texts, given how many of them have each word, in falling order.
 pub fn Index.new(text_counts: [Int], texts: Size) -> Index {
   var cuts = List<Cut>(), word: Size = 0
-  while word == 0 or word < text_counts.size {
-    next = (word + word / 6 + 1).round_up(64)
+  end = text_counts.size.round_up(64)
+  loop {
+    next = min((word + word / 6 + 1).round_up(64), end)
     text_count = text_counts.get((word + min(next, text_counts.size)) / 2) else 0
-    cuts.push(Cut { word, tail: List.filled(texts.round_up(texts_per_row), 0), text_count })
+    tail = List.filled(texts.round_up(texts_per_row), u32(0))
+    cuts.push(Cut { word, tail, text_count, places: [] })
+    if word == end { break }
     word = next
   }
 
@@ -40,37 +53,40 @@ pub fn Index.new(text_counts: [Int], texts: Size) -> Index {
   index
 }
 
-pub fn Index.grow_to(edit self, word_count: Size) { @postings.grow_to(word_count) }
+// The last cut may be a little past the last word, and the numbers before it need postings too.
+pub fn Index.grow_to(edit self, word_count: Size) { @postings.grow_to(word_count.round_up(64)) }
 
 // A list of counters has one for each text, and some spare ones that fill up the last row.
 pub fn Index.counter_count(self) -> Size { @cuts[0].tail.size }
 
-// Texts have to be added in order, and so do their entries.
-pub fn Index.add_text(edit self, text: u32, entries: [Entry]) {
+// Texts have to be added in order, and their entries have to be in the order of their words.
+pub fn Index.add_text(edit self, text: u32, entries: Entries) {
   if text == @counter_count() {
     @columns.add_row()
     for edit cut in @cuts { cut.tail.grow_by(texts_per_row, 0) }
   }
 
-  for entry in entries {
-    in_column = if entry.word < @columns.word_count() {
-      min(entry.count, columns.most_count)
-    } else {
-      0
-    }
-
-    if in_column > 0 { @columns.set(entry.word, text, in_column) }
+  entries.each(entry => {
+    has_column = entry.word < @columns.word_count()
+    in_column = if has_column { min(entry.count, columns.most_count) } else { 0 }
+    if has_column { @columns.set(entry.word, text, in_column) }
     if entry.count > in_column { @postings.add(entry.word, text, entry.count - in_column) }
-  }
+  })
 
-  var end = entries.size, sum: u32 = 0
+  var singles = entries.singles(), pairs = entries.pairs(), in_pairs: u32 = 0
   for at in reverse 0..@cuts.size {
-    while end > 0 and entries[end - 1].word >= @cuts[at].word {
-      end -= 1
-      sum += entries[end].count
+    edit cut = @cuts[at]
+    singles = singles[..singles.partition_point(word => word < cut.word)]
+    while pairs.size >= 2 and pairs[pairs.size - 2] >= cut.word {
+      in_pairs += pairs[pairs.size - 1]
+      pairs = pairs[..pairs.size - 2]
     }
 
-    @cuts[at].tail[text] = sum
+    cut.tail[text] = u32(entries.singles().size - singles.size) + in_pairs
+    entries.each_wide(entry => if entry.word >= cut.word { cut.tail[text] += entry.count })
+    if cut.word <= u16.max_value() {
+      cut.places.push(Place { singles: u16(singles.size), pairs: u16(pairs.size / 2) })
+    }
   }
 }
 

@@ -1,20 +1,23 @@
 // A school's texts, with each dictionary form replaced by a number.
-import ./bitslice { SlicedText }
+import sorted/numbers as sorting
 import ./dictionary { Dictionary, WordId }
+import ./entries { Entries, Entry }
 import ./index { Index }
 import ./threshold { Coverage }
 
 pub type TextId = index of Library.texts
 
-// How often a word appears in a text. A count is never 0.
-pub data Entry { word: WordId, count: u32 }
-
-// There's one entry for each distinct word, and their counts add up to the length.
-pub data Document { title: Text, length: u32, entries: List<Entry>, sliced: SlicedText }
+// The counts add up to the length. Once the library is numbered, there's one entry for each
+// distinct word, in the order of their numbers.
+pub data Document { title: Text, length: u32, entries: Entries }
 
 pub fn Document.coverage(self, is_known: fn(WordId) -> Bool) -> Coverage {
-  known = @entries.sum(entry => if is_known(entry.word) { Int(entry.count) } else { 0 })
-  Coverage { known: u32(known), length: @length }
+  var known: u32 = 0
+  @entries.each(entry => {
+    known += if is_known(entry.word) { entry.count } else { 0 }
+  })
+
+  Coverage { known, length: @length }
 }
 
 pub data WordCount { word: Text, count: Int }
@@ -66,16 +69,10 @@ pub fn Library.add_text(edit self, title: Str, counts: [(Str, Int)]) -> TextId f
 
   @entry_count += listed.size
   is_numbered = @entries_when_numbered is not none
-  entries = if is_numbered { merged(listed) } else { listed }
-  @texts.push(Document { title, length, sliced: SlicedText.new([]), entries })
-  text = TextId.at(@texts, @texts.size - 1)
-  if is_numbered { @index_text(text) }
-  text
-}
-
-fn Library.index_text(edit self, text: TextId) {
-  @texts[text].sliced = SlicedText.new(@texts[text].entries)
-  @index.add_text(u32(Int(text)), @texts[text].entries)
+  entries = if is_numbered { merged(listed.map(packed)) } else { Entries.new(listed) }
+  if is_numbered { @index.add_text(u32(@texts.size), entries) }
+  @texts.push(Document { title, length, entries })
+  TextId.at(@texts, @texts.size - 1)
 }
 
 // Renumbering rewrites every text and vocabulary, so it waits until the new texts are a good share
@@ -89,7 +86,7 @@ pub fn Library.should_renumber(self, words_taught: Int) -> Bool {
 pub fn Library.renumber(edit self) -> List<WordId> {
   var text_counts = List.filled(@dictionary.word_count(), 0)
   for document in @texts {
-    for entry in document.entries { text_counts[entry.word] += 1 }
+    document.entries.each(entry => { text_counts[entry.word] += 1 })
   }
 
   var order = List.filled_by(text_counts.size, word => WordId(word))
@@ -99,12 +96,18 @@ pub fn Library.renumber(edit self) -> List<WordId> {
 
   @dictionary.renumber(order)
   @texts.parallel_each((_, edit document) => {
-    document.entries =
-      merged(document.entries.map(entry => Entry { ..entry, word: numbers[entry.word] }))
+    var listed = List<u64>()
+    listed.reserve(document.entries.count())
+    document.entries.each(entry => listed.push(packed(Entry {
+      ..entry,
+      word: numbers[entry.word],
+    })))
+
+    document.entries = merged(listed)
   })
 
   @index = Index.new(order.map(word => text_counts[word]), @texts.size)
-  for text in @text_ids() { @index_text(text) }
+  for text, document in @texts { @index.add_text(u32(text), document.entries) }
   @entries_when_numbered = @entry_count
   numbers
 }
@@ -128,12 +131,24 @@ fn Library.entries_for(edit self, counts: [(Str, Int)]) -> List<Entry> {
   List.filled_by(words.size, at => Entry { word: words[at], count: u32(counts[at].1) })
 }
 
-// Puts the words in order, and adds together the counts of one that's listed more than once.
-fn merged(take listed: List<Entry>) -> List<Entry> {
-  listed.sort_by_int(entry => entry.word)
-  listed.chunks_by(entry => entry.word).map(same => {
-    Entry { word: same[0].word, count: u32(same.sum(entry => Int(entry.count))) }
-  })
+fn packed(entry: Entry) -> u64 { (u64(entry.word) << 32) | entry.count }
+
+// Puts packed entries in order, and adds together the counts of a word that's listed more than
+// once.
+fn merged(take listed: List<u64>) -> Entries {
+  sorting.sort_u64s(edit listed)
+  var entries = List<Entry>()
+  entries.reserve(listed.size)
+  for item in listed {
+    entry = Entry { word: u32(item >> 32), count: u32.wrap(item) }
+    if edit entries.last() is some(last) and last.word == entry.word {
+      last.count += entry.count
+    } else {
+      entries.push(entry)
+    }
+  }
+
+  Entries.new(entries)
 }
 
 // Spells out some entries, commonest first. Ties are in the order of the words' bytes.

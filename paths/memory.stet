@@ -27,11 +27,11 @@ pub fn Memory.coverage(self, document: Document) -> Coverage {
 // Meets all of a text's words, and returns those that become known.
 pub fn Memory.read_text(edit self, document: Document) -> List<WordId> {
   var learned = List<WordId>()
-  for entry in document.entries {
+  document.entries.each(entry => {
     edit left = @meetings_left[entry.word]
     if (0 < left) & (left <= entry.count) { learned.push(entry.word) }
     left = max(left - entry.count, 0)
-  }
+  })
 
   learned
 }

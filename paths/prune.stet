@@ -35,14 +35,19 @@ pub fn needed_texts(
   }
 
   for text in order {
-    for entry in library.texts[text].entries { pass.meetings_left[entry.word] -= entry.count }
+    for entry in library.texts[text].entries.filter(_ => true) {
+      pass.meetings_left[entry.word] -= entry.count
+    }
   }
 
   pass.keep(library.texts[goal], threshold)
   var needed = List<TextId>()
   for text in reverse order {
     document = library.texts[text]
-    for entry in document.entries { pass.meetings_left[entry.word] += entry.count }
+    for entry in document.entries.filter(_ => true) {
+      pass.meetings_left[entry.word] += entry.count
+    }
+
     if pass.try_to_drop(document) { continue }
     pass.keep(document, threshold)
     needed.push(text)
@@ -52,7 +57,7 @@ pub fn needed_texts(
 }
 
 fn Pass.keep(edit self, document: Document, threshold: Threshold) {
-  for entry in document.entries {
+  for entry in document.entries.filter(_ => true) {
     @uses[entry.word].push(Use { kept: @margins.size, count: entry.count })
   }
 
@@ -72,7 +77,7 @@ fn Pass.try_to_drop(edit self, document: Document) -> Bool {
 // Returns the uses at which a word is known if this text is read, and isn't otherwise.
 fn Pass.uses_that_depend_on(self, document: Document) -> List<Use> {
   var dependent = List<Use>()
-  for entry in document.entries {
+  for entry in document.entries.filter(_ => true) {
     var left = @meetings_left[entry.word]
     for later in reverse @uses[entry.word] {
       if left <= 0 { break }

@@ -1,6 +1,7 @@
 // Chooses what to read toward a goal. Finding the least reading is NP-hard, as it includes set
 // cover, so each step greedily takes the text that helps most for its length.
-import ../core/library { Document, Entry, Library, TextId }
+import ../core/entries { Entry }
+import ../core/library { Document, Library, TextId }
 import ./memory { Memory }
 import ./search { Search }
 
@@ -21,7 +22,7 @@ pub fn choose(
 ) -> List<TextId> {
   // There's no use in meeting a word that can't be met often enough.
   var weights = List.filled(library.dictionary.word_count(), u32(0))
-  for entry in library.texts[goal].entries {
+  for entry in library.texts[goal].entries.filter(_ => true) {
     if eventual.knows(entry.word) { weights[entry.word] = entry.count }
   }
 
