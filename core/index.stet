@@ -18,6 +18,7 @@ const cost_of_a_word = 30
 pub data Cut {
   word: Size,           // A multiple of 64.
   tail: List<u32>,      // For each text, its running words that are numbered `word` or more.
+  total: Int,           // The sum of the tail.
   text_count: Int,      // How many texts have a typical word between this cut and the next.
   places: List<Place>,  // One for each text, if `word` fits in 16 bits.
 }
@@ -42,7 +43,7 @@ pub fn Index.new(text_counts: [Int], texts: Size) -> Index {
     next = min((word + word / 6 + 1).round_up(64), end)
     text_count = text_counts.get((word + min(next, text_counts.size)) / 2) else 0
     tail = List.filled(texts.round_up(texts_per_row), u32(0))
-    cuts.push(Cut { word, tail, text_count, places: [] })
+    cuts.push(Cut { word, tail, total: 0, text_count, places: [] })
     if word == end { break }
     word = next
   }
@@ -58,6 +59,14 @@ pub fn Index.grow_to(edit self, word_count: Size) { @postings.grow_to(word_count
 
 // A list of counters has one for each text, and some spare ones that fill up the last row.
 pub fn Index.counter_count(self) -> Size { @cuts[0].tail.size }
+
+pub fn Index.lengths(self) -> [u32] { @cuts[0].tail }
+
+// Returns the position of the cut whose tail is the most like these counters.
+pub simd fn Index.nearest_cut(self, counters: [u32]) -> Size {
+  total = counters.sum(count => Int(count))
+  @cuts.find_min_by(cut => (cut.total - total).abs()) else panic("there's a cut at word 0")
+}
 
 // Texts have to be added in order, and their entries have to be in the order of their words.
 pub fn Index.add_text(edit self, text: u32, entries: Entries) {
@@ -84,6 +93,7 @@ pub fn Index.add_text(edit self, text: u32, entries: Entries) {
 
     cut.tail[text] = u32(entries.singles().size - singles.size) + in_pairs
     entries.each_wide(entry => if entry.word >= cut.word { cut.tail[text] += entry.count })
+    cut.total += cut.tail[text]
     if cut.word <= u16.max_value() {
       cut.places.push(Place { singles: u16(singles.size), pairs: u16(pairs.size / 2) })
     }

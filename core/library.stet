@@ -28,6 +28,7 @@ pub type Library {
   pub readonly texts: List<Document> = [],
   pub readonly index: Index = Index.new([], 0),
   pub readonly dictionary: Dictionary = Dictionary.new(),
+  pub readonly longest: u32 = 0,
   entry_count: Int = 0,
   entries_when_numbered: Int? = none,
 }
@@ -67,6 +68,7 @@ pub fn Library.add_text(edit self, title: Str, counts: [(Str, Int)]) -> TextId f
     @entries_for(counts.filter(is_present))
   }
 
+  @longest = max(@longest, length)
   @entry_count += listed.size
   is_numbered = @entries_when_numbered is not none
   entries = if is_numbered { merged(listed.map(packed)) } else { Entries.new(listed) }

@@ -24,6 +24,13 @@ pub fn Threshold.words_needed(self, length: u32) -> Int {
   (@basis_points * length).ceil_div(all_basis_points)
 }
 
+// The same rule with no division, for vector code.
+pub inline fn Threshold.allows(self, unknown: u32, length: u32) -> Bool {
+  claim result == ((length - unknown) * 10_000 >= @basis_points * length)
+
+  u64(unknown) * all_basis_points <= u64(length) * u32(all_basis_points - @basis_points)
+}
+
 // How much of a text someone can read. Both numbers are running words, so a word that appears five
 // times counts five times.
 pub data Coverage { known: u32, length: u32 }
