@@ -37,16 +37,10 @@ pub fn Columns.set(edit self, word: WordId, text: u32, count: u32) {
   @columns[word][text / texts_per_row][text % lanes] |= count << Int(text / lanes % 8 * 4)
 }
 
-// Adds these words' counts to each text's counter. Counters wrap.
-pub simd fn Columns.add_to(self, words: [WordId], edit counters: [u32]) {
+// Adds a multiple of these words' counts to each text's counter. Counters wrap.
+pub simd fn Columns.add_to(self, words: [WordId], factor: u32, edit counters: [u32]) {
   @each_sum(words, edit counters, (_, edit some_counters, sums) => {
-    for k in 0..lanes { some_counters[k] = some_counters[k] +% sums[k] }
-  })
-}
-
-pub simd fn Columns.subtract_from(self, words: [WordId], edit counters: [u32]) {
-  @each_sum(words, edit counters, (_, edit some_counters, sums) => {
-    for k in 0..lanes { some_counters[k] = some_counters[k] -% sums[k] }
+    for k in 0..lanes { some_counters[k] = some_counters[k] +% factor *% sums[k] }
   })
 }
 

@@ -67,3 +67,13 @@ pub fn Entries.filter(self, keep: fn(Entry) -> Bool) -> List<Entry> {
   @each(entry => if keep(entry) { kept.push(entry) })
   kept
 }
+
+pub inline fn Entries.prefetch_all(self) {
+  for at in 0..min(@items.size, 2048) by 32 { @items.prefetch(at) }
+}
+
+// Fetches the end of each run, which is where the rare words are.
+pub inline fn Entries.prefetch_rare(self) {
+  for line in 0..6 { @items.prefetch(Int(@singles_end) - 32 * line) }
+  for line in 0..4 { @items.prefetch(@items.size - 1 - 32 * line) }
+}

@@ -5,7 +5,7 @@
 // sums, and corrects them for the unknown words before it and the known words after it.
 import ./columns { Columns, texts_per_row }
 import ./dictionary { WordId }
-import ./entries { Entries }
+import ./entries { Entries, Entry }
 import ./postings { Postings }
 import ./vocabulary { Vocabulary }
 
@@ -128,23 +128,42 @@ pub fn Index.word_cost(self, cut: Size) -> Int {
 
 // Adds these words' counts to each text's counter. Counters wrap.
 pub fn Index.add_to(self, words: [WordId], edit counters: [u32]) {
-  @columns.add_to(@with_columns(words), edit counters)
-  @postings.each(words, (_, text, count) => { counters[text] = counters[text] +% count })
+  @columns.add_to(@with_columns(words), 1, edit counters)
+  @postings.each(words, (text, count) => { counters[text] = counters[text] +% count })
 }
 
 pub fn Index.subtract_from(self, words: [WordId], edit counters: [u32]) {
-  @columns.subtract_from(@with_columns(words), edit counters)
-  @postings.each(words, (_, text, count) => { counters[text] = counters[text] -% count })
+  @columns.add_to(@with_columns(words), u32.wrap(-1), edit counters)
+  @postings.each(words, (text, count) => { counters[text] = counters[text] -% count })
 }
 
 // Subtracts, and lists the texts whose counters go below 0.
 pub fn Index.count_down(self, words: [WordId], edit counters: [u32], edit passed: List<u32>) {
   @columns.count_down(@with_columns(words), edit counters, edit passed)
-  @postings.each(words, (_, text, count) => {
+  @postings.each(words, (text, count) => {
     before = counters[text]
     counters[text] = before -% count
     if before < count { passed.push(text) }
   })
+}
+
+// For each text, returns no less than the sum over these entries of the entry's count times the
+// word's count in the text, up to `most`. If that might not fit, every text gets the greatest u32.
+pub fn Index.weigh(self, entries: [Entry], most: Int) -> List<u32> {
+  if i128(entries.sum(entry => Int(entry.count))) * (i128(most) + columns.most_count)
+      >= u32.max_value() {
+    return List.filled(@counter_count(), u32.max_value())
+  }
+
+  var sums = List.filled(@counter_count(), u32(0))
+  for same in entries.sorted_by(entry => entry.count).chunks_by(entry => entry.count) {
+    words = same.map(entry => entry.word)
+    weight = same[0].count
+    @columns.add_to(@with_columns(words), weight, edit sums)
+    @postings.each(words, (text, count) => { sums[text] += weight * u32(min(Int(count), most)) })
+  }
+
+  sums
 }
 
 fn Index.with_columns(self, words: [WordId]) -> List<WordId> {

@@ -1,5 +1,4 @@
 import random
-import ./entries { Entry }
 
 test "every text gets the plain count, wherever the vocabulary is cut" (seed: u64) {
   var rng = random.new(seed)

@@ -52,6 +52,19 @@ pub fn Library.text_ids(self) -> List<TextId> {
   List.filled_by(@texts.size, at => TextId.at(@texts, at))
 }
 
+pub fn Library.entries(self, text: u32) -> read Entries { @texts[TextId(text)].entries }
+
+// For a loop that reads the rare words of these texts in turn, and has come to position `at`.
+pub inline fn Library.prefetch_texts(self, texts: [u32], at: Size) {
+  if at == 0 {
+    for text in texts.first_items(8) { @texts.prefetch(text) }
+    for text in texts.first_items(4) { @entries(text).prefetch_rare() }
+  }
+
+  if texts.get(at + 8) is some(later) { @texts.prefetch(later) }
+  if texts.get(at + 4) is some(later) { @entries(later).prefetch_rare() }
+}
+
 pub fn Library.find_or_add_words(edit self, spellings: [Str]) -> List<WordId> {
   words = @dictionary.find_or_add_all(spellings)
   if @entries_when_numbered is not none { @index.grow_to(@dictionary.word_count()) }

@@ -1,37 +1,66 @@
 // What a learner would know partway along a reading path.
-import ../core/vocabulary { Vocabulary }
 import ../core/dictionary { WordId }
-import ../core/library { Document, Library }
-import ../core/threshold { Coverage }
+import ../core/entries { Entry }
+import ../core/vocabulary { Vocabulary }
 
 // How many times someone has to meet a word before they know it.
 pub type Meetings = Int where it >= 1
 
-// For each word, how many more times it has to be met. That's 0 for a word that's known.
-pub type Memory { pub readonly meetings_left: List<Int> }
+const many = 255
 
-pub fn Memory.new(library: Library, vocabulary: Vocabulary, meetings: Meetings) -> Memory {
-  meetings_left = List.filled_by(library.dictionary.word_count(), word => {
-    if vocabulary.has(u32(word)) { 0 } else { meetings }
-  })
-
-  Memory { meetings_left }
+pub type Memory {
+  // For each word, how many more times it has to be met, up to `many`. That's 0 if it's known.
+  pub readonly left: List<u8>,
+  // The whole number, for each word that has `many`.
+  exactly_left: List<Int>,
 }
 
-pub fn Memory.knows(self, word: WordId) -> Bool { @meetings_left[word] == 0 }
+pub simd fn Memory.new(word_count: Size, vocabulary: Vocabulary, meetings: Meetings) -> Memory {
+  at_first = u8(min(meetings, many))
+  var left = List.filled(word_count.round_up(64), at_first)
+  for at, bits in vocabulary.bits {
+    edit some_left = left.chunk(at, 64)
+    for k in 0..64 {
+      some_left[k] = if ((bits >> k) & 1) == 1 { 0 } else { at_first }
+    }
+  }
 
-pub fn Memory.coverage(self, document: Document) -> Coverage {
-  document.coverage(word => @knows(word))
+  for word in vocabulary.rare { left[word] = 0 }
+  Memory {
+    left,
+    exactly_left: List.filled(if meetings >= many { word_count } else { 0 }, meetings),
+  }
 }
 
-// Meets all of a text's words, and returns those that become known.
-pub fn Memory.read_text(edit self, document: Document) -> List<WordId> {
-  var learned = List<WordId>()
-  document.entries.each(entry => {
-    edit left = @meetings_left[entry.word]
-    if (0 < left) & (left <= entry.count) { learned.push(entry.word) }
-    left = max(left - entry.count, 0)
-  })
+pub fn Memory.knows(self, word: WordId) -> Bool { @left[word] == 0 }
 
-  learned
+pub inline fn Memory.meetings_left(self, word: WordId) -> Int {
+  if @exactly_left.is_empty() or @left[word] < many { @left[word] } else { @exactly_left[word] }
+}
+
+pub inline fn Memory.set_meetings_left(edit self, word: WordId, left: Int) {
+  @left[word] = u8(min(left, many))
+  if left >= many { @exactly_left[word] = left }
+}
+
+// Meets a text's unknown words, and lists those that become known. Each count is cut down to the
+// meetings that were still needed, so that `unmeet` can undo it.
+pub fn Memory.meet(edit self, edit unknown: [Entry], edit learned: List<WordId>) {
+  var count = learned.size
+  learned.grow_by(unknown.size, 0)
+  for edit entry in unknown {
+    left = @meetings_left(entry.word)
+    entry.count = u32(min(left, Int(entry.count)))
+    @set_meetings_left(entry.word, left - entry.count)
+    learned[count] = entry.word
+    count += Int((left == entry.count) & (left > 0))
+  }
+
+  learned.truncate(count)
+}
+
+pub fn Memory.unmeet(edit self, met: [Entry]) {
+  for entry in met {
+    @set_meetings_left(entry.word, @meetings_left(entry.word) + entry.count)
+  }
 }

@@ -1,4 +1,5 @@
 // Plans a learner's reading toward a hard text.
+import ../core/dictionary { WordId }
 import ../core/learners { Learner }
 import ../core/library { Document, Library, TextId, WordCount }
 import ../core/threshold { Coverage, Threshold }
@@ -6,6 +7,7 @@ import ./memory { Meetings, Memory }
 import ./prune
 import ./route
 import ./search { Search }
+import ./sieve { Sieve }
 
 // A path ends with the goal, so it has just one step if the learner can read that today.
 pub type Plan = path(List<Step>) | unreachable(Gap)
@@ -30,41 +32,50 @@ pub fn plan(
   meetings: Meetings,
   skip: [TextId],
 ) -> Plan {
-  today = Memory.new(library, learner.vocabulary, meetings)
-  start = Search.new(library, today, learner, skip + [goal])
-  var eventual = copy start
-  if not start.can_read(goal) { eventual.read_everything(library) }
-  if not eventual.can_read(goal) {
-    return :unreachable(find_gap(library, eventual.memory, learner.threshold, library.texts[goal]))
+  excluded = (skip + [goal]).map(text => u32(Int(TextId.at(library.texts, Int(text)))))
+  today = Memory.new(library.dictionary.word_count(), learner.vocabulary, meetings)
+  book = library.texts[goal]
+  if book.coverage(word => today.knows(word)).meets(learner.threshold) {
+    return :path(walk(library, today, learner.threshold, excluded.last_items(1)))
   }
 
-  order = route.choose(library, start, eventual.memory, goal)
-  needed = prune.needed_texts(library, today, learner.threshold, order, goal)
-  :path(walk(library, today, learner.threshold, needed + [goal]))
+  unknown = book.entries.filter(entry => not today.knows(entry.word))
+  start = Search.new(library, today, learner.vocabulary, learner.threshold, excluded)
+  var explored = copy start
+  explored.read_toward(library, unknown)
+  eventual = explored.memory
+  if not book.coverage(word => eventual.knows(word)).meets(learner.threshold) {
+    return :unreachable(find_gap(library, eventual, learner.threshold, book))
+  }
+
+  // There's no use in meeting a word that can't be met often enough.
+  wanted = unknown.filter(entry => eventual.knows(entry.word))
+  chosen = route.choose(library, start, wanted, u32(Int(goal)), meetings)
+  needed = prune.needed_texts(library, today, chosen)
+  :path(walk(library, today, learner.threshold, needed))
 }
 
 // Describes each step. It counts each text afresh, so a mistake in the running totals that chose
 // the path can't hand a learner a text that's too hard.
-fn walk(
-  library: Library,
-  take memory: Memory,
-  threshold: Threshold,
-  order: [TextId],
-) -> List<Step> {
-  var steps = List<Step>()
-  for text in order {
+fn walk(library: Library, take memory: Memory, threshold: Threshold, order: [u32]) -> List<Step> {
+  var sieve = Sieve.new(), words = List<WordId>()
+  List.filled_by(order.size, at => {
+    if order.get(at + 2) is some(later) { library.entries(later).prefetch_all() }
+    text = TextId(order[at])
     document = library.texts[text]
-    coverage = memory.coverage(document)
+    unknown = sieve.sift_all(document.entries, memory)
+    coverage = Coverage { known: u32(document.length - unknown), length: document.length }
     if not coverage.meets(threshold) { panic("a text on the path is too hard") }
-    learned = memory.read_text(document).map(word => copy library.dictionary.spelling(word))
-    steps.push(Step { text, coverage, learned: learned.sorted() })
-  }
 
-  steps
+    words.clear()
+    memory.meet(edit sieve.found(), edit words)
+    learned = words.map(word => copy library.dictionary.spelling(word))
+    Step { text, coverage, learned: learned.sorted() }
+  })
 }
 
 fn find_gap(library: Library, memory: Memory, threshold: Threshold, goal: Document) -> Gap {
-  coverage = memory.coverage(goal)
+  coverage = goal.coverage(word => memory.knows(word))
   missing = library.word_counts(goal.entries.filter(entry => not memory.knows(entry.word)))
   var shortfall = threshold.words_needed(goal.length) - coverage.known, words_to_teach: Size = 0
   while shortfall > 0 {

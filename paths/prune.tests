@@ -1,5 +1,6 @@
 // The planner's own orders seldom leave a close call, so these are wasteful ones.
 import random
+import ../core/threshold { Threshold }
 import ../core/vocabulary { Vocabulary }
 import ../tests/model { Reader, any_world }
 
@@ -16,15 +17,23 @@ test "what's left of any readable order is readable, and all needed" (seed: u64)
   _ = library.renumber()
   var vocabulary = Vocabulary.new()
   vocabulary.add_all(library.find_or_add_words(["w0", "w1", "w2"]), library.dictionary.word_count())
-  today = Memory.new(library, vocabulary, meetings)
+  today = Memory.new(library.dictionary.word_count(), vocabulary, meetings)
   threshold = Threshold { basis_points: reader.basis_points }
 
-  order = library.text_ids()
-  for at, goal in order {
-    needed = needed_texts(library, today, threshold, order[..at], goal)
-    path = (needed + [goal]).map(text => texts[Int(text)])
+  var wasteful = Route { picks: [], met: [], memory: today }
+  var sieve = Sieve.new()
+  var learned = List<u32>()
+  for goal, document in library.texts {
+    known = document.length - sieve.sift_all(document.entries, wasteful.memory)
+    margin = u32(known - threshold.words_needed(document.length))
+    wasteful.picks.push(route.Pick { text: u32(goal), margin, first_met: wasteful.met.size })
+    path = needed_texts(library, today, copy wasteful).map(text => texts[text])
+    wasteful.memory.meet(edit sieve.found(), edit learned)
+    wasteful.met.extend(sieve.found())
+
+    expect path.last() == texts[goal]
     expect reader.can_read_in_turn(path, meetings)
-    for left_out in 0..needed.size {
+    for left_out in 0..path.size - 1 {
       expect not reader.can_read_in_turn(path[..left_out] + path[left_out + 1..], meetings)
     }
   }
