@@ -8,6 +8,7 @@ import ./core/coverage_table
 import ./core/learners as people
 import ./core/library as catalog
 import ./core/threshold as shares
+import ./paths/ladders { Ladders }
 import ./paths/memory
 import ./paths/planner
 
@@ -29,10 +30,10 @@ pub type CoverageTable = coverage_table.CoverageTable
 
 // Texts and learners, which can be added in any order. Each kind of id counts up from 0, and only
 // means something to the school that gave it out.
-pub type School { library: catalog.Library, roster: people.Roster }
+pub type School { library: catalog.Library, roster: people.Roster, ladders: Ladders }
 
 pub fn School.new() -> School {
-  School { library: catalog.Library.new(), roster: people.Roster {} }
+  School { library: catalog.Library.new(), roster: people.Roster {}, ladders: Ladders.new() }
 }
 
 // Adds a text, given how often each word appears in it. If a word is listed more than once, its
@@ -41,6 +42,7 @@ pub fn School.add_text(edit self, title: Str, counts: [(Str, Int)]) -> TextId fa
   claim if fails { identical(self, old self) }
 
   text = @library.add_text(title, counts)
+  @ladders.add_text(@library)
   @catch_up()
   text
 }
@@ -48,13 +50,17 @@ pub fn School.add_text(edit self, title: Str, counts: [(Str, Int)]) -> TextId fa
 // Nothing can be asked until there's a learner, so a library that's loaded first is indexed once.
 fn School.catch_up(edit self) {
   if @roster.learners.is_empty() { return }
-  if @library.should_renumber(@roster.words_taught) { @roster.renumber(@library.renumber()) }
+  if @library.should_renumber(@roster.words_taught) {
+    @roster.renumber(@library.renumber())
+    @ladders.rebuild(@library)
+  }
 }
 
 // Adds a learner. They may know words that aren't in any text yet.
 pub fn School.add_learner(edit self, name: Str, known: [Str], threshold: Threshold) -> LearnerId {
   learner = @roster.add(name, threshold)
   @catch_up()
+  @ladders.add_threshold(@library, threshold)
   @learn(learner, known)
   learner
 }
@@ -76,6 +82,7 @@ pub fn School.forget(edit self, learner: LearnerId, words: [Str]) {
 
 pub fn School.set_threshold(edit self, learner: LearnerId, threshold: Threshold) {
   @roster.learners[learner].threshold = threshold
+  @ladders.add_threshold(@library, threshold)
 }
 
 pub fn School.texts(self) -> List<TextId> { @library.text_ids() }
@@ -114,8 +121,8 @@ pub fn School.plan(
   self,
   learner: LearnerId,
   goal: TextId,
-  meetings: Meetings = 10,
+  meetings: Meetings = memory.usual_meetings,
   skip: [TextId] = [],
 ) -> Plan {
-  planner.plan(@library, @roster.learners[learner], goal, meetings, skip)
+  planner.plan(@library, @ladders, @roster.learners[learner], goal, meetings, skip)
 }

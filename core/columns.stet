@@ -37,6 +37,35 @@ pub fn Columns.set(edit self, word: WordId, text: u32, count: u32) {
   @columns[word][text / texts_per_row][text % lanes] |= count << Int(text / lanes % 8 * 4)
 }
 
+// Calls `visit(text, count)` for each text that has the word, and whose mark is above `floor`.
+pub inline fn Columns.each_marked(
+  self,
+  word: WordId,
+  marks: [u32],
+  floor: u32,
+  visit: fn(u32, u32),
+) {
+  for row, nibbles in @columns[word] {
+    for half in 0..2 {
+      some_marks = marks.chunk(2 * row + half, 64)
+      var found: u64 = 0
+      for nibble in 0..4 {
+        wanted = masks.bitmask_x16(k => {
+          (some_marks[lanes * nibble + k] > floor)
+            & (((nibbles[k] >> (16 * half + 4 * nibble)) & 15) != 0)
+        })
+
+        found |= u64(wanted) << (lanes * nibble)
+      }
+
+      each_bit(found, bit => {
+        text = 64 * half + bit
+        visit(u32(texts_per_row * row + text), (nibbles[text % lanes] >> (text / lanes * 4)) & 15)
+      })
+    }
+  }
+}
+
 // Adds a multiple of these words' counts to each text's counter. Counters wrap.
 pub simd fn Columns.add_to(self, words: [WordId], factor: u32, edit counters: [u32]) {
   @each_sum(words, edit counters, (_, edit some_counters, sums) => {

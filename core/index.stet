@@ -166,6 +166,13 @@ pub fn Index.weigh(self, entries: [Entry], most: Int) -> List<u32> {
   sums
 }
 
+// Calls `visit(text, count)` for each text that has the word, and whose mark is above `floor`. A
+// count may come in two parts.
+pub inline fn Index.each_marked(self, word: WordId, marks: [u32], floor: u32, visit: fn(u32, u32)) {
+  if word < @columns.word_count() { @columns.each_marked(word, marks, floor, visit) }
+  @postings.each([word], (text, count) => if marks[text] > floor { visit(text, count) })
+}
+
 fn Index.with_columns(self, words: [WordId]) -> List<WordId> {
   words.filter(word => word < @columns.word_count())
 }

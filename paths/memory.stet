@@ -1,10 +1,13 @@
 // What a learner would know partway along a reading path.
+import masks
 import ../core/dictionary { WordId }
 import ../core/entries { Entry }
-import ../core/vocabulary { Vocabulary }
+import ../core/vocabulary { Vocabulary, each_bit }
 
 // How many times someone has to meet a word before they know it.
 pub type Meetings = Int where it >= 1
+
+pub const usual_meetings = 10
 
 const many = 255
 
@@ -30,6 +33,24 @@ pub simd fn Memory.new(word_count: Size, vocabulary: Vocabulary, meetings: Meeti
     left,
     exactly_left: List.filled(if meetings >= many { word_count } else { 0 }, meetings),
   }
+}
+
+// The new words need the usual number of meetings.
+pub fn Memory.grow_to(edit self, word_count: Size) {
+  @left.grow_to(word_count.round_up(64), usual_meetings)
+}
+
+// Learns all that another memory knows, and returns the words that are new.
+pub simd fn Memory.learn_from(edit self, other: Memory) -> List<WordId> {
+  var learned = List<WordId>()
+  for block in 0..@left.size / 64 {
+    (ours, theirs) = (@left.chunk(block, 64), other.left.chunk(block, 64))
+    are_new = masks.bitmask_x64(k => theirs[k] == 0) & masks.bitmask_x64(k => ours[k] != 0)
+    each_bit(are_new, k => learned.push(WordId(64 * block + k)))
+  }
+
+  for word in learned { @left[word] = 0 }
+  learned
 }
 
 pub fn Memory.knows(self, word: WordId) -> Bool { @left[word] == 0 }

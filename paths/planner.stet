@@ -3,6 +3,8 @@ import ../core/dictionary { WordId }
 import ../core/learners { Learner }
 import ../core/library { Document, Library, TextId, WordCount }
 import ../core/threshold { Coverage, Threshold }
+import ./ladder { Ladder }
+import ./ladders { Ladders }
 import ./memory { Meetings, Memory }
 import ./prune
 import ./route
@@ -27,6 +29,7 @@ pub data Gap {
 
 pub fn plan(
   library: Library,
+  ladders: Ladders,
   learner: Learner,
   goal: TextId,
   meetings: Meetings,
@@ -41,9 +44,8 @@ pub fn plan(
 
   unknown = book.entries.filter(entry => not today.knows(entry.word))
   start = Search.new(library, today, learner.vocabulary, learner.threshold, excluded)
-  var explored = copy start
-  explored.read_toward(library, unknown)
-  eventual = explored.memory
+  shortcuts = ladders.find(learner.threshold, meetings)
+  eventual = explore(library, shortcuts, copy start, unknown.map(entry => entry.word), excluded)
   if not book.coverage(word => eventual.knows(word)).meets(learner.threshold) {
     return :unreachable(find_gap(library, eventual, learner.threshold, book))
   }
@@ -53,6 +55,28 @@ pub fn plan(
   chosen = route.choose(library, start, wanted, u32(Int(goal)), meetings)
   needed = prune.needed_texts(library, today, chosen)
   :path(walk(library, today, learner.threshold, needed))
+}
+
+// Returns a memory that knows each of these words exactly if reading can teach it.
+fn explore(
+  library: Library,
+  shortcuts: [Ladder],
+  take search: Search,
+  words: [WordId],
+  excluded: [u32],
+) -> Memory {
+  // Reading soon teaches the rest of a seed that's nearly all known.
+  first = shortcuts.find_last_where(
+    ladder => 10 * ladder.missing_seed(search.memory).size < ladder.seed_size
+  )
+  for ladder in shortcuts[(first else 0)..] {
+    seed = ladder.missing_seed(search.memory)
+    known = search.read_toward(library, seed)
+    if not seed.all(word => known.knows(word)) { return known }
+    search = ladder.join(library, known, excluded)
+  }
+
+  search.read_toward(library, words)
 }
 
 // Describes each step. It counts each text afresh, so a mistake in the running totals that chose

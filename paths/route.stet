@@ -56,7 +56,7 @@ pub fn choose(
   var picks = List<Pick>(), met = List<Entry>(), learned = List<WordId>()
   loop {
     text = if chooser.search.can_read(goal) { goal } else { chooser.pop_best(library) }
-    margin = chooser.search.allowance[text] - chooser.search.unknown_in(text)
+    margin = chooser.search.margin_of(text)
     first_met = met.size
     picks.push(Pick { text, margin, first_met })
     if text == goal { return Route { picks, met, memory: chooser.search.memory } }

@@ -4,9 +4,8 @@
 // order exactly if it's readable after everything else that can be read, in any order.
 import masks
 import ../core/dictionary { WordId }
-import ../core/entries { Entry }
-import ../core/library { Library }
-import ../core/threshold { Threshold }
+import ../core/library { Library, TextId }
+import ../core/threshold { Coverage, Threshold }
 import ../core/vocabulary { Vocabulary, each_bit }
 import ./memory { Memory }
 import ./sieve { Sieve }
@@ -42,7 +41,22 @@ pub simd fn Search.new(
   search
 }
 
-simd fn Search.open_readable(edit self) {
+// Takes in the library's newest text.
+pub fn Search.add_text(edit self, library: Library, threshold: Threshold) {
+  @memory.grow_to(library.dictionary.word_count())
+  @allowance.grow_to(library.index.counter_count(), 0)
+  @countdown.grow_to(library.index.counter_count(), 0)
+  @is_allowed.grow_to(library.index.counter_count(), false)
+
+  text = u32(library.texts.size - 1)
+  Coverage { known, length } = library.texts[TextId(text)].coverage(word => @memory.knows(word))
+  @allowance[text] = u32(length - threshold.words_needed(length))
+  @countdown[text] = (length - known) -% @allowance[text] -% 1
+  @is_allowed[text] = true
+  if @can_read(text) { @opened.push(text) }
+}
+
+pub simd fn Search.open_readable(edit self) {
   for block in 0..@countdown.size / 64 {
     countdown = @countdown.chunk(block, 64)
     allowance = @allowance.chunk(block, 64)
@@ -59,21 +73,26 @@ pub fn Search.unknown_in(self, text: u32) -> u32 { @countdown[text] +% @allowanc
 
 pub fn Search.can_read(self, text: u32) -> Bool { @unknown_in(text) <= @allowance[text] }
 
-// Reads all that can be read, but stops early once all of these words are known.
-pub fn Search.read_toward(edit self, library: Library, wanted: [Entry]) {
+// How many more of a readable text's running words could be unknown.
+pub fn Search.margin_of(self, text: u32) -> u32 { @allowance[text] - @unknown_in(text) }
+
+// Returns what's known after reading all that can be read, or as soon as it includes these words.
+pub fn Search.read_toward(take self, library: Library, wanted: [WordId]) -> Memory {
   var sieve = Sieve.new(), learned = List<WordId>(), missing = wanted
   while not @opened.is_empty() {
     texts = @opened.take()
     for at, text in texts {
+      missing = missing[(missing.find_where(word => not @memory.knows(word)) else return @memory)..]
       library.prefetch_texts(texts, at)
       _ = sieve.sift(library.entries(text), @memory, @unknown_in(text))
       @memory.meet(edit sieve.found(), edit learned)
     }
 
-    missing = missing[(missing.find_where(entry => not @memory.knows(entry.word)) else return)..]
     @learn(library, learned)
     learned.clear()
   }
+
+  @memory
 }
 
 // Counts again the texts that have these words, which the memory has just learned.

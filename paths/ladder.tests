@@ -1,0 +1,29 @@
+import random
+import ../tests/model { any_course }
+
+// In a course, each text depends on a few before it, so taking one out sets off a long cascade.
+test "a search that joins a ladder ends as one that reads everything itself" (seed: u64) {
+  var rng = random.new(seed), library = Library.new(), ladder: Ladder? = none
+  world = any_course(edit rng, rng.between(2, 30))
+  threshold = Threshold { basis_points: world.readers[0].basis_points }
+  _ = library.renumber()
+  _ = library.find_or_add_words(["w0", "w1", "w2", "w3"])
+  texts = world.texts + any_course(edit rng, rng.between(1, 30)).texts
+  built_at = rng.below(texts.size)
+  for at, text in texts {
+    repeats = rng.choice([1, 2, 3, 5, 100]) else 1
+    _ = library.add_text("text", text.map(word => (word[..], repeats)))
+    if edit ladder is some(built) { built.add_text(library) }
+    if at == built_at { ladder = Ladder.new(library, threshold, 4) }
+  }
+
+  word_count = library.dictionary.word_count()
+  var vocabulary = Vocabulary.new()
+  vocabulary.add_all([0, 1, 2, 3, WordId(rng.below(word_count))], word_count)
+  today = Memory.new(word_count, vocabulary, usual_meetings)
+  excluded = List.filled_by(rng.below(6), _ => u32(rng.below(texts.size)))
+  words = List.filled_by(word_count, word => WordId(word))
+  expected = Search.new(library, today, vocabulary, threshold, excluded).read_toward(library, words)
+  joined = (ladder else panic("it was built")).join(library, today, excluded)
+  expect joined.read_toward(library, words).left == expected.left
+}
