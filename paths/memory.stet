@@ -1,5 +1,4 @@
 // What a learner would know partway along a reading path.
-import masks
 import ../core/dictionary { WordId }
 import ../core/entries { Entry }
 import ../core/vocabulary { Vocabulary, each_bit }
@@ -16,40 +15,43 @@ pub type Memory {
   pub readonly left: List<u8>,
   // The whole number, for each word that has `many`.
   exactly_left: List<Int>,
+  // A bit for each word that isn't known. A vector can be loaded from any word's item.
+  pub readonly unknown_bits: List<u32>,
 }
 
 pub simd fn Memory.new(word_count: Size, vocabulary: Vocabulary, meetings: Meetings) -> Memory {
   at_first = u8(min(meetings, many))
   var left = List.filled(word_count.round_up(64), at_first)
+  var unknown_bits = List.filled(left.size / 32 + 16, u32.max_value())
   for at, bits in vocabulary.bits {
+    unknown_bits[2 * at] = ~u32.wrap(bits)
+    unknown_bits[2 * at + 1] = ~u32(bits >> 32)
     edit some_left = left.chunk(at, 64)
     for k in 0..64 {
       some_left[k] = if ((bits >> k) & 1) == 1 { 0 } else { at_first }
     }
   }
 
-  for word in vocabulary.rare { left[word] = 0 }
-  Memory {
-    left,
-    exactly_left: List.filled(if meetings >= many { word_count } else { 0 }, meetings),
-  }
+  exactly_left = List.filled(if meetings >= many { word_count } else { 0 }, meetings)
+  var memory = Memory { left, exactly_left, unknown_bits }
+  for word in vocabulary.rare { memory.set_meetings_left(word, 0) }
+  memory
 }
 
 // The new words need the usual number of meetings.
 pub fn Memory.grow_to(edit self, word_count: Size) {
   @left.grow_to(word_count.round_up(64), usual_meetings)
+  @unknown_bits.grow_to(@left.size / 32 + 16, u32.max_value())
 }
 
 // Learns all that another memory knows, and returns the words that are new.
-pub simd fn Memory.learn_from(edit self, other: Memory) -> List<WordId> {
+pub fn Memory.learn_from(edit self, other: Memory) -> List<WordId> {
   var learned = List<WordId>()
-  for block in 0..@left.size / 64 {
-    (ours, theirs) = (@left.chunk(block, 64), other.left.chunk(block, 64))
-    are_new = masks.bitmask_x64(k => theirs[k] == 0) & masks.bitmask_x64(k => ours[k] != 0)
-    each_bit(are_new, k => learned.push(WordId(64 * block + k)))
+  for at, bits in @unknown_bits {
+    each_bit(bits & ~other.unknown_bits[at], bit => learned.push(WordId(32 * at + bit)))
   }
 
-  for word in learned { @left[word] = 0 }
+  for word in learned { @set_meetings_left(word, 0) }
   learned
 }
 
@@ -60,6 +62,13 @@ pub inline fn Memory.meetings_left(self, word: WordId) -> Int {
 }
 
 pub inline fn Memory.set_meetings_left(edit self, word: WordId, left: Int) {
+  @store(word, left)
+  bit = u32(1) << Int(word % 32)
+  @unknown_bits[word / 32] = (@unknown_bits[word / 32] & ~bit) | (bit * u32(Int(left > 0)))
+}
+
+// This leaves the word's bit alone.
+inline fn Memory.store(edit self, word: WordId, left: Int) {
   @left[word] = u8(min(left, many))
   if left >= many { @exactly_left[word] = left }
 }
@@ -67,17 +76,19 @@ pub inline fn Memory.set_meetings_left(edit self, word: WordId, left: Int) {
 // Meets a text's unknown words, and lists those that become known. Each count is cut down to the
 // meetings that were still needed, so that `unmeet` can undo it.
 pub fn Memory.meet(edit self, edit unknown: [Entry], edit learned: List<WordId>) {
-  var count = learned.size
+  first = learned.size
+  var count = first
   learned.grow_by(unknown.size, 0)
   for edit entry in unknown {
     left = @meetings_left(entry.word)
     entry.count = u32(min(left, Int(entry.count)))
-    @set_meetings_left(entry.word, left - entry.count)
+    @store(entry.word, left - entry.count)
     learned[count] = entry.word
     count += Int((left == entry.count) & (left > 0))
   }
 
   learned.truncate(count)
+  for word in learned[first..] { @set_meetings_left(word, 0) }
 }
 
 pub fn Memory.unmeet(edit self, met: [Entry]) {

@@ -1,5 +1,9 @@
 // Picks out the words of a text that a learner doesn't know.
+import masks
+import cpu/simd
+import cpu/simd512
 import ../core/entries { Entries, Entry }
+import ../core/vocabulary { each_bit }
 import ./memory { Memory }
 
 // What was found in the last text, and room for more.
@@ -17,56 +21,79 @@ pub fn Sieve.sift_all(edit self, entries: Entries, memory: Memory) -> Int {
 // Unknown words are mostly rare, so this starts from the rarest, and stops once it has found the
 // number of running words that are expected.
 pub simd fn Sieve.sift(edit self, entries: Entries, memory: Memory, expected: Int) -> Int {
-  @room.grow_to(entries.count() + 16, Entry { word: 0, count: 0 })
+  simd512.enable()
+  simd.enable_gathers()
+  @room.grow_to(entries.count(), Entry { word: 0, count: 0 })
   edit room = @room[..]
-  left = memory.left[..]
-  var singles = entries.singles(), pairs = entries.pairs(), size: Size = 0, extra = 0
-  entries.each_wide(entry => consider(entry, left, edit room, edit size, edit extra))
-  while size + extra < expected and singles.size >= 16 {
-    for word in singles.last_items(16) {
-      consider(Entry { word, count: 1 }, left, edit room, edit size, edit extra)
-    }
+  bits = memory.unknown_bits[..]
+  var singles = entries.singles(), pairs = entries.pairs(), size: Size = 0, repeats = 0
+  entries.each_wide(entry => if not memory.knows(entry.word) {
+    room[size] = entry
+    size += 1
+    repeats += entry.count - 1
+  })
 
-    singles = singles[..singles.size - 16]
-    if pairs.size < 8 { continue }
-    some_pairs = pairs[pairs.size - 8..]
-    for at in 0..4 {
-      consider(
-        Entry { word: some_pairs[2 * at], count: some_pairs[2 * at + 1] },
-        left,
-        edit room,
-        edit size,
-        edit extra,
-      )
-    }
+  while size + repeats < expected and singles.size + pairs.size > 0 {
+    (singles_start, unknown_singles) = last_unknown(singles, 1, 4, bits)
+    each_bit(unknown_singles, at => {
+      room[size] = Entry { word: singles[singles_start + at], count: 1 }
+      size += 1
+    })
 
-    pairs = pairs[..pairs.size - 8]
-  }
+    (pairs_start, unknown_pairs) = last_unknown(pairs, 2, 2, bits)
+    each_bit(unknown_pairs, at => {
+      entry = Entry { word: pairs[pairs_start + 2 * at], count: pairs[pairs_start + 2 * at + 1] }
+      room[size] = entry
+      size += 1
+      repeats += entry.count - 1
+    })
 
-  if size + extra < expected {
-    for word in singles {
-      consider(Entry { word, count: 1 }, left, edit room, edit size, edit extra)
-    }
-
-    for at in 0..pairs.size / 2 {
-      consider(
-        Entry { word: pairs[2 * at], count: pairs[2 * at + 1] },
-        left,
-        edit room,
-        edit size,
-        edit extra,
-      )
-    }
+    singles = singles[..singles_start]
+    pairs = pairs[..pairs_start]
   }
 
   @size = size
-  size + extra
+  size + repeats
 }
 
-// Keeps an entry if it's unknown, with no branch. `extra` counts the repeats of the words kept.
-inline fn consider(entry: Entry, left: [u8], edit room: [Entry], edit size: Size, edit extra: Int) {
-  is_unknown = Int(left[entry.word] != 0)
-  room[size] = entry
-  size += is_unknown
-  extra += is_unknown * (entry.count - 1)
+// Looks at up to `rows` times 16 of the last entries of a run, which each take `stride` items.
+// Returns the item at which they start, and a bit for each that's unknown.
+inline fn last_unknown(run: [u16], stride: Int, rows: Int, bits: [u32]) -> (Int, u64) {
+  require 1 <= stride <= 2, 1 <= rows <= 4
+
+  var found: u64 = 0, start = run.size
+  if start < 16 * stride {
+    for at in 0..start / stride {
+      word = run[stride * at]
+      found |= u64((bits[word / 32] >> Int(word % 32)) & 1) << at
+    }
+
+    return (0, found)
+  }
+
+  for _ in 0..rows {
+    if start < 16 * stride { break }
+    start -= 16 * stride
+    found = (found <<% 16) | unknown_in_row(run[start..start + 16 * stride], stride, bits)
+  }
+
+  (start, found)
+}
+
+// The 16 words are in order. Unless they're rare, their bits are all within one vector.
+inline fn unknown_in_row(items: [u16], stride: Int, bits: [u32]) -> u16 {
+  require 1 <= stride <= 2, items.size == 16 * stride
+
+  var words = [u32(0); 16], nearby = [u32(0); 16]
+  for k in 0..16 { words[k] = items[stride * k] }
+  first = u32(items[0] / 32)
+  if items[15 * stride] / 32 < first + 16 {
+    var window = [u32(0); 16]
+    window.copy_from(bits[first..first + 16])
+    for k in 0..16 { nearby[k] = window[(words[k] / 32 -% first) & 15] }
+  } else {
+    for k in 0..16 { nearby[k] = bits[words[k] / 32] }
+  }
+
+  masks.bitmask_x16(k => ((nearby[k] >> Int(words[k] & 31)) & 1) == 1)
 }
