@@ -96,13 +96,13 @@ pub fn School.name(self, learner: LearnerId) -> Str { @roster.learners[learner].
 // Counts how much of one text one learner can read.
 pub fn School.coverage(self, learner: LearnerId, text: TextId) -> Coverage {
   vocabulary = @roster.learners[learner].vocabulary
-  @library.texts[text].coverage(word => vocabulary.has(word))
+  @library.coverage(text, word => vocabulary.has(word))
 }
 
 // Lists the words of a text that a learner doesn't know today, commonest first.
 pub fn School.unknown_words(self, learner: LearnerId, text: TextId) -> List<WordCount> {
   vocabulary = @roster.learners[learner].vocabulary
-  @library.word_counts(@library.texts[text].entries.filter(entry => not vocabulary.has(entry.word)))
+  @library.unknown_words(text, word => vocabulary.has(word))
 }
 
 // Counts how much of every text each of these learners can read. Pass `learners()` for the whole

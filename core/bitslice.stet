@@ -9,9 +9,8 @@
 import parallel
 import cpu/simd512
 import ./columns { Row, lanes }
-import ./entries { Entry }
+import ./entries { Entries, Entry, Shelf }
 import ./index { Cut }
-import ./library { Document }
 
 pub const block_size = 32 * lanes
 
@@ -42,7 +41,7 @@ type Tile { digits: List<Digit>, rows: List<Row> }
 pub type BlockTotals { tiles: List<Tile> }
 
 // A bit set of words may end early, and the learner then knows none of the later ones.
-pub fn count_known(texts: [Document], vocabularies: [[u64]], start: Cut, end: Cut) -> BlockTotals {
+pub fn count_known(shelf: Shelf, vocabularies: [[u64]], start: Cut, end: Cut) -> BlockTotals {
   require vocabularies.size <= block_size
 
   var masks = List.filled(end.word - start.word + 1, [u32(0); lanes])
@@ -53,8 +52,8 @@ pub fn count_known(texts: [Document], vocabularies: [[u64]], start: Cut, end: Cu
   })
 
   zone = Zone { start, end, masks }
-  tiles = parallel.filled_by(texts.size.ceil_div(tile_size), tile => {
-    count_tile(texts, zone, tile * tile_size)
+  tiles = parallel.filled_by(shelf.text_count().ceil_div(tile_size), tile => {
+    count_tile(shelf, zone, tile * tile_size)
   })
 
   BlockTotals { tiles }
@@ -100,9 +99,9 @@ simd fn fill_masks(vocabularies: [[u64]], at: Int, edit masks: [Row]) {
   transpose_bytes(edit masks)
 }
 
-simd fn count_tile(texts: [Document], zone: Zone, first: Size) -> Tile {
+simd fn count_tile(shelf: Shelf, zone: Zone, first: Size) -> Tile {
   simd512.enable()
-  end = min(first + tile_size, texts.size)
+  end = min(first + tile_size, shelf.text_count())
   var digits = List<Digit>()
   for first_text in first..end by lanes {
     var most: u32 = 0
@@ -115,8 +114,8 @@ simd fn count_tile(texts: [Document], zone: Zone, first: Size) -> Tile {
   for at, digit in digits {
     if digit.place == 0 {
       for text in digit.first_text..min(digit.first_text + lanes, end) {
-        if text + 4 < texts.size { zone.prefetch(texts[text + 4], text + 4) }
-        zone.count_text(texts[text], text, edit scratch, edit totals[text % lanes])
+        if text + 4 < shelf.text_count() { zone.prefetch(shelf.entries(text + 4), text + 4) }
+        zone.count_text(shelf.entries(text), text, edit scratch, edit totals[text % lanes])
       }
     }
 
@@ -140,17 +139,14 @@ simd fn count_tile(texts: [Document], zone: Zone, first: Size) -> Tile {
 fn Zone.running_words(self, text: Size) -> u32 { @start.tail[text] - @end.tail[text] }
 
 // Returns a text's singles and pairs that are in the zone.
-inline fn Zone.runs(self, document: Document, text: Size) -> ([u16], [u16]) {
-  (singles_start, pairs_start) = @start.place_in(document.entries, text)
-  (singles_end, pairs_end) = @end.place_in(document.entries, text)
-  (
-    document.entries.singles()[singles_start..singles_end],
-    document.entries.pairs()[pairs_start..pairs_end],
-  )
+inline fn Zone.runs(self, entries: Entries, text: Size) -> ([u16], [u16]) {
+  (singles_start, pairs_start) = @start.place_in(entries, text)
+  (singles_end, pairs_end) = @end.place_in(entries, text)
+  (entries.singles[singles_start..singles_end], entries.pairs[pairs_start..pairs_end])
 }
 
-inline fn Zone.prefetch(self, document: Document, text: Size) {
-  (singles, pairs) = @runs(document, text)
+inline fn Zone.prefetch(self, entries: Entries, text: Size) {
+  (singles, pairs) = @runs(entries, text)
   for line in 0..6 { singles.prefetch(min(32 * line, singles.size - 1)) }
   for line in 0..3 { pairs.prefetch(min(32 * line, pairs.size - 1)) }
 }
@@ -161,19 +157,19 @@ type Scratch { slots: List<u32> = [], left: List<Entry> = [] }
 // Adds what each learner knows of a text to the planes, which start at 0.
 inline fn Zone.count_text(
   self,
-  document: Document,
+  entries: Entries,
   text: Size,
   edit scratch: Scratch,
   edit planes: Planes,
 ) {
   running_words = @running_words(text)
   if running_words == 0 { return }
-  scratch.slots.grow_to(document.entries.count() + group_size, 0)
-  scratch.left.grow_to(document.entries.count(), Entry { word: 0, count: 0 })
+  scratch.slots.grow_to(entries.count() + group_size, 0)
+  scratch.left.grow_to(entries.count(), Entry { word: 0, count: 0 })
   edit slots = scratch.slots[..]
   edit left = scratch.left[..]
 
-  (singles, pairs) = @runs(document, text)
+  (singles, pairs) = @runs(entries, text)
   first_word = u32(@start.word)
   var slot_count = singles.size, left_count = pairs.size / 2
   for at, edit slot in slots[..singles.size] { slot = u32(singles[at]) - first_word }
@@ -182,7 +178,7 @@ inline fn Zone.count_text(
   }
 
   if max(running_words, @end.word) > u16.max_value() {
-    document.entries.each_wide(entry => {
+    entries.each_wide(entry => {
       if @start.word <= entry.word < @end.word {
         left[left_count] = entry
         left_count += 1

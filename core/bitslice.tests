@@ -1,14 +1,14 @@
 import random
-import ./entries { Entries }
 import ./index { Index }
 
 fn fast_totals(entries: [Entry], vocabularies: [List<u64>], word_count: Size) -> List<u32> {
   length = u32(entries.sum(entry => Int(entry.count)))
-  document = Document { title: "", length, entries: Entries.new(entries) }
+  var shelf = Shelf.new()
+  shelf.add(entries)
   var index = Index.new(List.filled(word_count, 1), 1)
-  index.add_text(0, document.entries)
+  index.add_text(0, shelf.entries(0))
   bit_sets = vocabularies.map(bits => bits[..])
-  totals = count_known([document], bit_sets, index.cuts[0], index.cuts[index.cuts.size - 1])
+  totals = count_known(shelf, bit_sets, index.cuts[0], index.cuts[index.cuts.size - 1])
   List.filled_by(vocabularies.size, learner => {
     var unknown = [length; lanes]
     totals.subtract_from(learner, edit unknown)

@@ -50,7 +50,7 @@ fn count_block<R: Owned>(
   start = index.cuts[first]
   end = index.cuts[last]
   bit_sets = block.map(id => roster.learners[id].vocabulary.bits[..])
-  totals = bitslice.count_known(library.texts, bit_sets, start, end)
+  totals = bitslice.count_known(library.shelf, bit_sets, start, end)
   parallel.filled_by(block.size, at => {
     learner = roster.learners[block[at]]
     var unknown = copy start.tail

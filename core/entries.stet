@@ -1,17 +1,28 @@
-// A text's words and their counts, in under three bytes for each.
+// Texts' words and their counts, in under three bytes for each.
 import ./dictionary { WordId }
 
 // How often a word appears in a text. A count is never 0.
 pub data Entry { word: WordId, count: u32 }
 
-// The items are in three runs, each in the order that the entries were given:
-// - singles, which are the words that appear once
-// - pairs of a word and its count
-// - wide entries, whose word or count doesn't fit in 16 bits, and which take four items each
-pub type Entries { items: List<u16>, singles_end: u32, pairs_end: u32 }
+// One text's entries are in three runs, each in the order that they were given.
+pub data Entries {
+  singles: [u16],  // The words that appear once.
+  pairs: [u16],    // A word and then its count.
+  wide: [u16],     // Four items for each entry whose word or count doesn't fit in one.
+}
 
-// The counts have to add up to a u32.
-pub fn Entries.new(entries: [Entry]) -> Entries {
+// Every text's runs, end to end. One large list gets huge pages, which makes it quicker to jump
+// from text to text.
+pub type Shelf { items: List<u16> = [], spans: List<Span> = [] }
+
+type Span { start: Size, singles_size: u32, pairs_size: u32 }
+
+pub fn Shelf.new() -> Shelf { Shelf {} }
+
+pub fn Shelf.text_count(self) -> Size { @spans.size }
+
+// Adds a text, whose counts have to add up to a u32.
+pub fn Shelf.add(edit self, entries: [Entry]) {
   // Each entry is written as a single and as a pair, since a branch would often be mispredicted.
   var singles = List.filled(entries.size, u16(0)), pairs = List.filled(2 * entries.size, u16(0))
   var wide = List<u16>(), singles_size = 0, pairs_size = 0
@@ -28,20 +39,52 @@ pub fn Entries.new(entries: [Entry]) -> Entries {
     pairs_size += 2 * Int(count != 1)
   }
 
-  var items = List<u16>()
-  items.reserve_exact(singles_size + pairs_size + wide.size)
-  items.extend(singles[..singles_size])
-  items.extend(pairs[..pairs_size])
-  items.extend(wide)
-  Entries { items, singles_end: u32(singles_size), pairs_end: u32(singles_size + pairs_size) }
+  @spans.push(Span {
+    start: @items.size,
+    singles_size: u32(singles_size),
+    pairs_size: u32(pairs_size),
+  })
+
+  @items.extend(singles[..singles_size])
+  @items.extend(pairs[..pairs_size])
+  @items.extend(wide)
 }
 
-pub fn Entries.singles(self) -> [u16] { @items[..@singles_end] }
+// Replaces the texts by those of some other shelves.
+pub fn Shelf.refill(edit self, take parts: List<Shelf>) {
+  @items.clear()
+  @spans.clear()
+  for part in take parts {
+    for span in part.spans {
+      @spans.push(Span { ..span, start: @items.size + span.start })
+    }
 
-pub fn Entries.pairs(self) -> [u16] { @items[@singles_end..@pairs_end] }
+    @items.extend(part.items)
+  }
+}
+
+pub inline fn Shelf.entries(self, text: Size) -> Entries {
+  span = @spans[text]
+  items = @items[span.start..(@spans.get(text + 1)?.start else @items.size)]
+  rest = items[span.singles_size..]
+  Entries {
+    singles: items[..span.singles_size],
+    pairs: rest[..span.pairs_size],
+    wide: rest[span.pairs_size..],
+  }
+}
+
+// For a loop that reads the rare words of these texts in turn, and has come to position `at`.
+pub inline fn Shelf.prefetch_ahead(self, texts: [u32], at: Size) {
+  if at == 0 {
+    for text in texts.first_items(3) { @entries(text).prefetch_rare() }
+  }
+
+  if texts.get(at + 3) is some(later) { @entries(later).prefetch_rare() }
+}
 
 pub inline fn Entries.each_wide(self, visit: fn(Entry)) {
-  for wide in @items[@pairs_end..].chunks(4) {
+  for wide in @wide.chunks(4) {
     visit(Entry { word: join(wide[0], wide[1]), count: join(wide[2], wide[3]) })
   }
 }
@@ -49,18 +92,15 @@ pub inline fn Entries.each_wide(self, visit: fn(Entry)) {
 fn join(low: u16, high: u16) -> u32 { u32(low) | (u32(high) << 16) }
 
 pub inline fn Entries.each(self, visit: fn(Entry)) {
-  for word in @singles() { visit(Entry { word, count: 1 }) }
-  pairs = @pairs()
-  for at in 0..pairs.size / 2 {
-    visit(Entry { word: pairs[2 * at], count: pairs[2 * at + 1] })
+  for word in @singles { visit(Entry { word, count: 1 }) }
+  for at in 0..@pairs.size / 2 {
+    visit(Entry { word: @pairs[2 * at], count: @pairs[2 * at + 1] })
   }
 
   @each_wide(visit)
 }
 
-pub fn Entries.count(self) -> Size {
-  @singles().size + @pairs().size / 2 + @items[@pairs_end..].size / 4
-}
+pub fn Entries.count(self) -> Size { @singles.size + @pairs.size / 2 + @wide.size / 4 }
 
 pub fn Entries.filter(self, keep: fn(Entry) -> Bool) -> List<Entry> {
   var kept = List<Entry>()
@@ -68,12 +108,18 @@ pub fn Entries.filter(self, keep: fn(Entry) -> Bool) -> List<Entry> {
   kept
 }
 
-pub inline fn Entries.prefetch_all(self) {
-  for at in 0..min(@items.size, 2048) by 32 { @items.prefetch(at) }
-}
+// These fetch from the end of each run, which is where the rare words are.
+pub inline fn Entries.prefetch_rare(self) { @prefetch_last(8, 3) }
 
-// Fetches the end of each run, which is where the rare words are.
-pub inline fn Entries.prefetch_rare(self) {
-  for line in 0..6 { @items.prefetch(Int(@singles_end) - 32 * line) }
-  for line in 0..4 { @items.prefetch(@items.size - 1 - 32 * line) }
+pub inline fn Entries.prefetch_most(self) { @prefetch_last(32, 24) }
+
+inline fn Entries.prefetch_last(self, lines_of_singles: Size, lines_of_pairs: Size) {
+  @wide.prefetch(0)
+  for line in 0..min(lines_of_singles, @singles.size / 32 + 1) {
+    @singles.prefetch(@singles.size - 1 - 32 * line)
+  }
+
+  for line in 0..min(lines_of_pairs, @pairs.size / 32 + 1) {
+    @pairs.prefetch(@pairs.size - 1 - 32 * line)
+  }
 }

@@ -28,7 +28,7 @@ pub data Place { singles: u16, pairs: u16 }
 
 // Returns where the cut falls in the items of a text's singles, and of its pairs.
 pub inline fn Cut.place_in(self, entries: Entries, text: Size) -> (Size, Size) {
-  if @word > u16.max_value() { return (entries.singles().size, entries.pairs().size) }
+  if @word > u16.max_value() { return (entries.singles.size, entries.pairs.size) }
   (@places[text].singles, 2 * Int(@places[text].pairs))
 }
 
@@ -82,7 +82,7 @@ pub fn Index.add_text(edit self, text: u32, entries: Entries) {
     if entry.count > in_column { @postings.add(entry.word, text, entry.count - in_column) }
   })
 
-  var singles = entries.singles(), pairs = entries.pairs(), in_pairs: u32 = 0
+  var singles = entries.singles, pairs = entries.pairs, in_pairs: u32 = 0
   for at in reverse 0..@cuts.size {
     edit cut = @cuts[at]
     singles = singles[..singles.partition_point(word => word < cut.word)]
@@ -91,7 +91,7 @@ pub fn Index.add_text(edit self, text: u32, entries: Entries) {
       pairs = pairs[..pairs.size - 2]
     }
 
-    cut.tail[text] = u32(entries.singles().size - singles.size) + in_pairs
+    cut.tail[text] = u32(entries.singles.size - singles.size) + in_pairs
     entries.each_wide(entry => if entry.word >= cut.word { cut.tail[text] += entry.count })
     cut.total += cut.tail[text]
     if cut.word <= u16.max_value() {

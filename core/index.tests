@@ -1,4 +1,5 @@
 import random
+import ./entries { Shelf }
 
 test "every text gets the plain count, wherever the vocabulary is cut" (seed: u64) {
   var rng = random.new(seed)
@@ -9,7 +10,9 @@ test "every text gets the plain count, wherever the vocabulary is cut" (seed: u6
   })
 
   var index = Index.new(List.filled_by(words, word => 1000 / (word + 1)), rng.below(texts.size + 1))
-  for text, entries in texts { index.add_text(u32(text), Entries.new(entries)) }
+  var shelf = Shelf.new()
+  for entries in texts { shelf.add(entries) }
+  for text in 0..texts.size { index.add_text(u32(text), shelf.entries(text)) }
   level = rng.below(words + 1)
   known =
     List.filled_by(words, word => WordId(word)).filter(word => (word < level) == rng.chance(0.8))

@@ -1,24 +1,14 @@
 // A school's texts, with each dictionary form replaced by a number.
+import parallel
 import sorted/numbers as sorting
 import ./dictionary { Dictionary, WordId }
-import ./entries { Entries, Entry }
+import ./entries { Entry, Shelf }
 import ./index { Index }
 import ./threshold { Coverage }
 
 pub type TextId = index of Library.texts
 
-// The counts add up to the length. Once the library is numbered, there's one entry for each
-// distinct word, in the order of their numbers.
-pub data Document { title: Text, length: u32, entries: Entries }
-
-pub fn Document.coverage(self, is_known: fn(WordId) -> Bool) -> Coverage {
-  var known: u32 = 0
-  @entries.each(entry => {
-    known += if is_known(entry.word) { entry.count } else { 0 }
-  })
-
-  Coverage { known, length: @length }
-}
+pub data Document { title: Text, length: u32 }
 
 pub data WordCount { word: Text, count: Int }
 
@@ -26,6 +16,9 @@ pub data WordCount { word: Text, count: Int }
 // until `renumber` is first called, and nothing can be counted before that.
 pub type Library {
   pub readonly texts: List<Document> = [],
+  // A text's counts add up to its length. Once the library is numbered, it has one entry for each
+  // distinct word, in the order of their numbers.
+  pub readonly shelf: Shelf = Shelf.new(),
   pub readonly index: Index = Index.new([], 0),
   pub readonly dictionary: Dictionary = Dictionary.new(),
   pub readonly longest: u32 = 0,
@@ -52,17 +45,13 @@ pub fn Library.text_ids(self) -> List<TextId> {
   List.filled_by(@texts.size, at => TextId.at(@texts, at))
 }
 
-pub fn Library.entries(self, text: u32) -> read Entries { @texts[TextId(text)].entries }
+pub fn Library.coverage(self, text: TextId, is_known: fn(WordId) -> Bool) -> Coverage {
+  var known: u32 = 0
+  @shelf.entries(Int(text)).each(entry => {
+    known += if is_known(entry.word) { entry.count } else { 0 }
+  })
 
-// For a loop that reads the rare words of these texts in turn, and has come to position `at`.
-pub inline fn Library.prefetch_texts(self, texts: [u32], at: Size) {
-  if at == 0 {
-    for text in texts.first_items(8) { @texts.prefetch(text) }
-    for text in texts.first_items(4) { @entries(text).prefetch_rare() }
-  }
-
-  if texts.get(at + 8) is some(later) { @texts.prefetch(later) }
-  if texts.get(at + 4) is some(later) { @entries(later).prefetch_rare() }
+  Coverage { known, length: @texts[text].length }
 }
 
 pub fn Library.find_or_add_words(edit self, spellings: [Str]) -> List<WordId> {
@@ -83,10 +72,14 @@ pub fn Library.add_text(edit self, title: Str, counts: [(Str, Int)]) -> TextId f
 
   @longest = max(@longest, length)
   @entry_count += listed.size
-  is_numbered = @entries_when_numbered is not none
-  entries = if is_numbered { merged(listed.map(packed)) } else { Entries.new(listed) }
-  if is_numbered { @index.add_text(u32(@texts.size), entries) }
-  @texts.push(Document { title, length, entries })
+  if @entries_when_numbered is none {
+    @shelf.add(listed)
+  } else {
+    @shelf.add(merged(listed.map(packed)))
+    @index.add_text(u32(@texts.size), @shelf.entries(@texts.size))
+  }
+
+  @texts.push(Document { title, length })
   TextId.at(@texts, @texts.size - 1)
 }
 
@@ -100,8 +93,8 @@ pub fn Library.should_renumber(self, words_taught: Int) -> Bool {
 // Numbers the words by how many texts have them, and returns the new number for each old one.
 pub fn Library.renumber(edit self) -> List<WordId> {
   var text_counts = List.filled(@dictionary.word_count(), 0)
-  for document in @texts {
-    document.entries.each(entry => { text_counts[entry.word] += 1 })
+  for text in 0..@texts.size {
+    @shelf.entries(text).each(entry => { text_counts[entry.word] += 1 })
   }
 
   var order = List.filled_by(text_counts.size, word => WordId(word))
@@ -110,19 +103,24 @@ pub fn Library.renumber(edit self) -> List<WordId> {
   for number, word in order { numbers[word] = WordId(number) }
 
   @dictionary.renumber(order)
-  @texts.parallel_each((_, edit document) => {
-    var listed = List<u64>()
-    listed.reserve(document.entries.count())
-    document.entries.each(entry => listed.push(packed(Entry {
-      ..entry,
-      word: numbers[entry.word],
-    })))
+  parts = parallel.filled_by(@texts.size.ceil_div(64), part => {
+    var shelf = Shelf.new()
+    for text in 64 * part..min(64 * (part + 1), @texts.size) {
+      var listed = List<u64>()
+      listed.reserve(@shelf.entries(text).count())
+      @shelf.entries(text).each(entry => {
+        listed.push(packed(Entry { ..entry, word: numbers[entry.word] }))
+      })
 
-    document.entries = merged(listed)
+      shelf.add(merged(listed))
+    }
+
+    shelf
   })
 
+  @shelf.refill(parts)
   @index = Index.new(order.map(word => text_counts[word]), @texts.size)
-  for text, document in @texts { @index.add_text(u32(text), document.entries) }
+  for text in 0..@texts.size { @index.add_text(u32(text), @shelf.entries(text)) }
   @entries_when_numbered = @entry_count
   numbers
 }
@@ -150,7 +148,7 @@ fn packed(entry: Entry) -> u64 { (u64(entry.word) << 32) | entry.count }
 
 // Puts packed entries in order, and adds together the counts of a word that's listed more than
 // once.
-fn merged(take listed: List<u64>) -> Entries {
+fn merged(take listed: List<u64>) -> List<Entry> {
   sorting.sort_u64s(edit listed)
   var entries = List<Entry>()
   entries.reserve(listed.size)
@@ -163,12 +161,12 @@ fn merged(take listed: List<u64>) -> Entries {
     }
   }
 
-  Entries.new(entries)
+  entries
 }
 
-// Spells out some entries, commonest first. Ties are in the order of the words' bytes.
-pub fn Library.word_counts(self, entries: [Entry]) -> List<WordCount> {
-  var counts = entries.map(entry => {
+// Lists a text's unknown words, commonest first. Ties are in the order of the words' bytes.
+pub fn Library.unknown_words(self, text: TextId, is_known: fn(WordId) -> Bool) -> List<WordCount> {
+  var counts = @shelf.entries(Int(text)).filter(entry => not is_known(entry.word)).map(entry => {
     WordCount { word: @dictionary.spelling(entry.word), count: entry.count }
   })
 

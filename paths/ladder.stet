@@ -89,11 +89,11 @@ fn Ladder.climb(edit self, library: Library) {
     most_risk = if ripe.is_empty() { max(2 * (risks.min() else 0), safe_risk) } else { safe_risk }
     texts = take_where(edit @top.opened, (at, _) => is_hasty or risks[at] <= most_risk)
     for at, text in texts {
-      library.prefetch_texts(texts, at)
+      library.shelf.prefetch_ahead(texts, at)
       @text_rounds[text] = @round
       @margins[text] = @top.margin_of(text)
       @top.is_allowed[text] = false
-      _ = sieve.sift(library.entries(text), @top.memory, @top.unknown_in(text))
+      _ = sieve.sift(library.shelf.entries(text), @top.memory, @top.unknown_in(text))
       for entry in sieve.found() {
         (before, count) = (@meetings[entry.word], u8(min(entry.count, 255)))
         @meetings[entry.word] = before.saturating_add(count)
@@ -174,8 +174,8 @@ simd fn Ladder.take_out(
   while not texts.is_empty() {
     first_lost = lost.size
     for at, text in texts {
-      if texts.get(at + 1) is some(later) { library.entries(later).prefetch_all() }
-      _ = sieve.sift_all(library.entries(text), known)
+      if texts.get(at + 1) is some(later) { library.shelf.entries(later).prefetch_most() }
+      _ = sieve.sift_all(library.shelf.entries(text), known)
       for Entry { word, count } in sieve.found() {
         if @word_rounds[word] == no_round {
           memory.set_meetings_left(word, memory.meetings_left(word) + count)

@@ -1,7 +1,7 @@
 // Plans a learner's reading toward a hard text.
 import ../core/dictionary { WordId }
 import ../core/learners { Learner }
-import ../core/library { Document, Library, TextId, WordCount }
+import ../core/library { Library, TextId, WordCount }
 import ../core/threshold { Coverage, Threshold }
 import ./ladder { Ladder }
 import ./ladders { Ladders }
@@ -37,17 +37,16 @@ pub fn plan(
 ) -> Plan {
   excluded = (skip + [goal]).map(text => u32(Int(TextId.at(library.texts, Int(text)))))
   today = Memory.new(library.dictionary.word_count(), learner.vocabulary, meetings)
-  book = library.texts[goal]
-  if book.coverage(word => today.knows(word)).meets(learner.threshold) {
+  if library.coverage(goal, word => today.knows(word)).meets(learner.threshold) {
     return :path(walk(library, today, learner.threshold, excluded.last_items(1)))
   }
 
-  unknown = book.entries.filter(entry => not today.knows(entry.word))
+  unknown = library.shelf.entries(Int(goal)).filter(entry => not today.knows(entry.word))
   start = Search.new(library, today, learner.vocabulary, learner.threshold, excluded)
   shortcuts = ladders.find(learner.threshold, meetings)
   eventual = explore(library, shortcuts, copy start, unknown.map(entry => entry.word), excluded)
-  if not book.coverage(word => eventual.knows(word)).meets(learner.threshold) {
-    return :unreachable(find_gap(library, eventual, learner.threshold, book))
+  if not library.coverage(goal, word => eventual.knows(word)).meets(learner.threshold) {
+    return :unreachable(find_gap(library, eventual, learner.threshold, goal))
   }
 
   // There's no use in meeting a word that can't be met often enough.
@@ -84,10 +83,10 @@ fn explore(
 fn walk(library: Library, take memory: Memory, threshold: Threshold, order: [u32]) -> List<Step> {
   var sieve = Sieve.new(), words = List<WordId>()
   List.filled_by(order.size, at => {
-    if order.get(at + 2) is some(later) { library.entries(later).prefetch_all() }
+    if order.get(at + 2) is some(later) { library.shelf.entries(later).prefetch_most() }
     text = TextId(order[at])
     document = library.texts[text]
-    unknown = sieve.sift_all(document.entries, memory)
+    unknown = sieve.sift_all(library.shelf.entries(order[at]), memory)
     coverage = Coverage { known: u32(document.length - unknown), length: document.length }
     if not coverage.meets(threshold) { panic("a text on the path is too hard") }
 
@@ -98,10 +97,10 @@ fn walk(library: Library, take memory: Memory, threshold: Threshold, order: [u32
   })
 }
 
-fn find_gap(library: Library, memory: Memory, threshold: Threshold, goal: Document) -> Gap {
-  coverage = goal.coverage(word => memory.knows(word))
-  missing = library.word_counts(goal.entries.filter(entry => not memory.knows(entry.word)))
-  var shortfall = threshold.words_needed(goal.length) - coverage.known, words_to_teach: Size = 0
+fn find_gap(library: Library, memory: Memory, threshold: Threshold, goal: TextId) -> Gap {
+  coverage = library.coverage(goal, word => memory.knows(word))
+  missing = library.unknown_words(goal, word => memory.knows(word))
+  var shortfall = threshold.words_needed(coverage.length) - coverage.known, words_to_teach: Size = 0
   while shortfall > 0 {
     shortfall -= missing[words_to_teach].count
     words_to_teach += 1

@@ -29,12 +29,12 @@ pub fn needed_texts(library: Library, today: Memory, take route: Route) -> List<
   var pass = Pass { memory, first_use: List.filled(today.left.size, 0) }
   var needed = List<u32>(), sieve = Sieve.new(), end = met.size
   for at, pick in reverse picks {
-    if at >= 2 { library.entries(picks[at - 2].text).prefetch_all() }
+    if at >= 2 { library.shelf.entries(picks[at - 2].text).prefetch_most() }
     meetings = met[pick.first_met..end]
     end = pick.first_met
     pass.memory.unmeet(meetings)
     if not needed.is_empty() and pass.try_to_drop(meetings) { continue }
-    _ = sieve.sift_all(library.entries(pick.text), today)
+    _ = sieve.sift_all(library.shelf.entries(pick.text), today)
     pass.keep(sieve.found(), pick.margin)
     needed.push(pick.text)
   }

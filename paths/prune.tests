@@ -24,7 +24,7 @@ test "what's left of any readable order is readable, and all needed" (seed: u64)
   var sieve = Sieve.new()
   var learned = List<u32>()
   for goal, document in library.texts {
-    known = document.length - sieve.sift_all(document.entries, wasteful.memory)
+    known = document.length - sieve.sift_all(library.shelf.entries(goal), wasteful.memory)
     margin = u32(known - threshold.words_needed(document.length))
     wasteful.picks.push(route.Pick { text: u32(goal), margin, first_met: wasteful.met.size })
     path = needed_texts(library, today, copy wasteful).map(text => texts[text])

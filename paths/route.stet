@@ -73,7 +73,7 @@ pub fn choose(
 // Makes candidates of the texts that have become readable.
 fn Chooser.admit(edit self, library: Library, bounds: [u32]) {
   lengths = library.index.lengths()
-  library.prefetch_texts(@search.opened, 0)
+  library.shelf.prefetch_ahead(@search.opened, 0)
   var helpful = List<Candidate>()
   for text in @search.opened {
     length = F64(lengths[text])
@@ -118,7 +118,7 @@ fn Chooser.value(edit self, library: Library, earlier: Candidate) -> Candidate {
   text = earlier.text
   memory = @search.memory
   if @spans[text].size == 0 {
-    _ = @sieve.sift(library.entries(text), memory, @search.unknown_in(text))
+    _ = @sieve.sift(library.shelf.entries(text), memory, @search.unknown_in(text))
     @spans[text] = Span { start: u32(@unknown.size), size: u32(@sieve.found().size) }
     @unknown.extend(@sieve.found())
   }

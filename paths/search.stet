@@ -49,7 +49,7 @@ pub fn Search.add_text(edit self, library: Library, threshold: Threshold) {
   @is_allowed.grow_to(library.index.counter_count(), false)
 
   text = u32(library.texts.size - 1)
-  Coverage { known, length } = library.texts[TextId(text)].coverage(word => @memory.knows(word))
+  Coverage { known, length } = library.coverage(TextId(text), word => @memory.knows(word))
   @allowance[text] = u32(length - threshold.words_needed(length))
   @countdown[text] = (length - known) -% @allowance[text] -% 1
   @is_allowed[text] = true
@@ -83,8 +83,8 @@ pub fn Search.read_toward(take self, library: Library, wanted: [WordId]) -> Memo
     texts = @opened.take()
     for at, text in texts {
       missing = missing[(missing.find_where(word => not @memory.knows(word)) else return @memory)..]
-      library.prefetch_texts(texts, at)
-      _ = sieve.sift(library.entries(text), @memory, @unknown_in(text))
+      library.shelf.prefetch_ahead(texts, at)
+      _ = sieve.sift(library.shelf.entries(text), @memory, @unknown_in(text))
       @memory.meet(edit sieve.found(), edit learned)
     }
 

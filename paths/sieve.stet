@@ -26,7 +26,7 @@ pub simd fn Sieve.sift(edit self, entries: Entries, memory: Memory, expected: In
   @room.grow_to(entries.count(), Entry { word: 0, count: 0 })
   edit room = @room[..]
   bits = memory.unknown_bits[..]
-  var singles = entries.singles(), pairs = entries.pairs(), size: Size = 0, repeats = 0
+  var singles = entries.singles, pairs = entries.pairs, size: Size = 0, repeats = 0
   entries.each_wide(entry => if not memory.knows(entry.word) {
     room[size] = entry
     size += 1

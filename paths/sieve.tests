@@ -1,4 +1,5 @@
 import random
+import ../core/entries { Shelf }
 import ../core/vocabulary { Vocabulary }
 
 test "the sieve finds just the unknown words, however they're spread" (seed: u64) {
@@ -9,13 +10,14 @@ test "the sieve finds just the unknown words, however they're spread" (seed: u64
     word += u32(rng.between(1, widest_gap))
   }
 
-  var vocabulary = Vocabulary.new(), sieve = Sieve.new()
+  var vocabulary = Vocabulary.new(), sieve = Sieve.new(), shelf = Shelf.new()
+  shelf.add(listed)
   vocabulary.add_all(listed.filter(_ => rng.chance(known_share)).map(entry => entry.word), word)
   memory = Memory.new(word, vocabulary, 10)
   expected = listed.filter(entry => not vocabulary.has(entry.word))
   total = expected.sum(entry => Int(entry.count))
   for limit in [total, Int.max_value()] {
-    expect sieve.sift(Entries.new(listed), memory, limit) == total
+    expect sieve.sift(shelf.entries(0), memory, limit) == total
     expect sieve.found().sorted_by(entry => entry.word) == expected
   }
 }
