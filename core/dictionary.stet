@@ -37,6 +37,14 @@ pub fn Dictionary.spelling(self, word: WordId) -> Str {
   @spellings[@starts[word]..@starts[Int(word) + 1]]
 }
 
+pub fn Dictionary.spell_all(self, words: [WordId]) -> List<Str> {
+  List.filled_by(words.size, at => {
+    if words.get(at + 32) is some(later) { @starts.prefetch(later) }
+    if words.get(at + 16) is some(later) { @spellings.bytes.prefetch(@starts[later]) }
+    @spelling(words[at])
+  })
+}
+
 pub fn Dictionary.find(self, spelling: Str) -> WordId? {
   if has_key(spelling) {
     key = key_of(spelling.bytes)

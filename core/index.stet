@@ -5,7 +5,7 @@
 // sums, and corrects them for the unknown words before it and the known words after it.
 import ./columns { Columns, texts_per_row }
 import ./dictionary { WordId }
-import ./entries { Entries, Entry }
+import ./entries { Entries }
 import ./postings { Postings }
 import ./vocabulary { Vocabulary }
 
@@ -147,23 +147,12 @@ pub fn Index.count_down(self, words: [WordId], edit counters: [u32], edit passed
   })
 }
 
-// For each text, returns no less than the sum over these entries of the entry's count times the
-// word's count in the text, up to `most`. If that might not fit, every text gets the greatest u32.
-pub fn Index.weigh(self, entries: [Entry], most: Int) -> List<u32> {
-  if i128(entries.sum(entry => Int(entry.count))) * (i128(most) + columns.most_count)
-      >= u32.max_value() {
-    return List.filled(@counter_count(), u32.max_value())
-  }
-
-  var sums = List.filled(@counter_count(), u32(0))
-  for same in entries.sorted_by(entry => entry.count).chunks_by(entry => entry.count) {
-    words = same.map(entry => entry.word)
-    weight = same[0].count
-    @columns.add_to(@with_columns(words), weight, edit sums)
-    @postings.each(words, (text, count) => { sums[text] += weight * u32(min(Int(count), most)) })
-  }
-
-  sums
+// Adds a multiple of each count, of which the part in the postings is first cut down to `most`.
+pub fn Index.add_weighted(self, words: [WordId], factor: u32, most: Int, edit counters: [u32]) {
+  @columns.add_to(@with_columns(words), factor, edit counters)
+  @postings.each(words, (text, count) => {
+    counters[text] = counters[text] +% factor *% u32(min(Int(count), most))
+  })
 }
 
 // Calls `visit(text, count)` for each text that has the word, and whose mark is above `floor`. A

@@ -1,5 +1,5 @@
 import random
-import ./entries { Shelf }
+import ./entries { Entry, Shelf }
 
 test "every text gets the plain count, wherever the vocabulary is cut" (seed: u64) {
   var rng = random.new(seed)

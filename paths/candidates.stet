@@ -15,6 +15,9 @@ pub fn Candidates.new() -> Candidates { Candidates {} }
 
 pub fn Candidates.top(self) -> Candidate? { try @heap.first() }
 
+// The best candidate, and the two of which one is second.
+pub fn Candidates.leaders(self) -> [Candidate] { @heap.first_items(3) }
+
 pub fn Candidates.add_all(edit self, more: [Candidate]) {
   if more.size <= @heap.size {
     for candidate in more { @add(candidate) }

@@ -176,6 +176,7 @@ simd fn Ladder.take_out(
     for at, text in texts {
       if texts.get(at + 1) is some(later) { library.shelf.entries(later).prefetch_most() }
       _ = sieve.sift_all(library.shelf.entries(text), known)
+      for entry in sieve.found() { @word_rounds.prefetch(entry.word) }
       for Entry { word, count } in sieve.found() {
         if @word_rounds[word] == no_round {
           memory.set_meetings_left(word, memory.meetings_left(word) + count)

@@ -73,26 +73,18 @@ inline fn Memory.store(edit self, word: WordId, left: Int) {
   if left >= many { @exactly_left[word] = left }
 }
 
-// Meets a text's unknown words, and lists those that become known. Each count is cut down to the
-// meetings that were still needed, so that `unmeet` can undo it.
-pub fn Memory.meet(edit self, edit unknown: [Entry], edit learned: List<WordId>) {
+// Meets some of a text's words, and lists those that become known.
+pub fn Memory.meet(edit self, entries: [Entry], edit learned: List<WordId>) {
   first = learned.size
   var count = first
-  learned.grow_by(unknown.size, 0)
-  for edit entry in unknown {
+  learned.grow_by(entries.size, 0)
+  for entry in entries {
     left = @meetings_left(entry.word)
-    entry.count = u32(min(left, Int(entry.count)))
-    @store(entry.word, left - entry.count)
+    @store(entry.word, max(left - entry.count, 0))
     learned[count] = entry.word
-    count += Int((left == entry.count) & (left > 0))
+    count += Int((0 < left) & (left <= entry.count))
   }
 
   learned.truncate(count)
   for word in learned[first..] { @set_meetings_left(word, 0) }
-}
-
-pub fn Memory.unmeet(edit self, met: [Entry]) {
-  for entry in met {
-    @set_meetings_left(entry.word, @meetings_left(entry.word) + entry.count)
-  }
 }

@@ -20,17 +20,13 @@ test "what's left of any readable order is readable, and all needed" (seed: u64)
   today = Memory.new(library.dictionary.word_count(), vocabulary, meetings)
   threshold = Threshold { basis_points: reader.basis_points }
 
-  var wasteful = Route { picks: [], met: [], memory: today }
-  var sieve = Sieve.new()
-  var learned = List<u32>()
+  var picks = List<Pick>(), memory = copy today, sieve = Sieve.new(), learned = List<u32>()
   for goal, document in library.texts {
-    known = document.length - sieve.sift_all(library.shelf.entries(goal), wasteful.memory)
+    known = document.length - sieve.sift_all(library.shelf.entries(goal), memory)
     margin = u32(known - threshold.words_needed(document.length))
-    wasteful.picks.push(route.Pick { text: u32(goal), margin, first_met: wasteful.met.size })
-    path = needed_texts(library, today, copy wasteful).map(text => texts[text])
-    wasteful.memory.meet(edit sieve.found(), edit learned)
-    wasteful.met.extend(sieve.found())
-
+    met = route.meet_all(edit memory, sieve.found(), edit learned)
+    picks.push(Pick { text: u32(goal), margin, meetings: met })
+    path = needed_texts(library, today, picks).map(kept => texts[kept.text])
     expect path.last() == texts[goal]
     expect reader.can_read_in_turn(path, meetings)
     for left_out in 0..path.size - 1 {

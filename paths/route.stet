@@ -10,81 +10,103 @@ import ./candidates { Candidate, Candidates }
 import ./memory { Meetings, Memory }
 import ./search { Search }
 import ./sieve { Sieve }
+import ./worth { Worth }
 
 pub data Pick {
   text: u32,
-  margin: u32,  // How many more running words are known than the threshold needs.
-  first_met: Size,
+  margin: u32,              // How many more running words are known than the threshold needs.
+  meetings: List<Meeting>,  // This has every unknown word, and may have others.
 }
 
-// Texts that can be read in turn. `met` has the meetings that each of them added to the memory, one
-// text after another.
-pub data Route { picks: List<Pick>, met: List<Entry>, memory: Memory }
+// A word's appearances in a text, and how many meetings it had left before them.
+pub data Meeting { word: WordId, count: u32, left: Int }
+
+// Reads a text, given its unknown words, and returns what was met.
+pub fn meet_all(
+  edit memory: Memory,
+  unknown: [Entry],
+  edit learned: List<WordId>,
+) -> List<Meeting> {
+  meetings = unknown.map(entry => {
+    Meeting { word: entry.word, count: entry.count, left: memory.meetings_left(entry.word) }
+  })
+
+  memory.meet(unknown, edit learned)
+  meetings
+}
 
 // Where a text's entries are in `unknown`. It's empty until the text is first valued.
 type Span { start: u32, size: u32 }
 
 type Chooser {
   search: Search,
-  weights: List<u32>,  // For each word, its count in the goal if it's wanted.
+  worth: Worth,
   helpful: Candidates = Candidates.new(),
   // The texts that teach nothing of the goal. Most paths need none, so they wait in a list.
   others: Candidates = Candidates.new(),
-  waiting: List<Candidate> = [],
+  waiting: List<u32> = [],
   // A readable text has few unknown words, so valuing it again by just those is much quicker.
   spans: List<Span>,
   unknown: List<Entry> = [],
   sieve: Sieve = Sieve.new(),
 }
 
-// Returns a route that ends with the goal. `wanted` has the goal's unknown words that reading can
-// teach, and they have to be enough.
+// Returns texts that can be read in turn, ending with the goal. `wanted` has the goal's unknown
+// words that reading can teach, and they have to be enough.
 pub fn choose(
   library: Library,
   take search: Search,
   wanted: [Entry],
   goal: u32,
   meetings: Meetings,
-) -> Route {
-  var weights = List.filled(library.dictionary.word_count(), u32(0))
-  for entry in wanted { weights[entry.word] = entry.count }
+) -> List<Pick> {
   spans = List.filled(library.texts.size, Span { start: 0, size: 0 })
-  var chooser = Chooser { search, weights, spans }
-  bounds = library.index.weigh(wanted, meetings)
-  chooser.admit(library, bounds)
-
-  var picks = List<Pick>(), met = List<Entry>(), learned = List<WordId>()
-  loop {
-    text = if chooser.search.can_read(goal) { goal } else { chooser.pop_best(library) }
-    margin = chooser.search.margin_of(text)
-    first_met = met.size
-    picks.push(Pick { text, margin, first_met })
-    if text == goal { return Route { picks, met, memory: chooser.search.memory } }
+  var chooser = Chooser { search, worth: Worth.new(library, wanted, meetings), spans }
+  var picks = List<Pick>(), learned = List<WordId>()
+  while not chooser.search.can_read(goal) {
+    chooser.admit(library)
+    text = chooser.pop_best(library)
+    chooser.prefetch_rivals(library)
 
     Span { start, size } = chooser.spans[text]
-    met.extend(chooser.unknown[start..][..size])
     learned.clear()
-    chooser.search.memory.meet(edit met[first_met..], edit learned)
+    met = meet_all(edit chooser.search.memory, chooser.unknown[start..][..size], edit learned)
+    picks.push(Pick { text, margin: chooser.search.margin_of(text), meetings: met })
     chooser.search.learn(library, learned)
-    chooser.admit(library, bounds)
+    library.shelf.prefetch_ahead(chooser.search.opened, 0)
+    chooser.worth.learn(library, learned)
+  }
+
+  picks.push(Pick { text: goal, margin: chooser.search.margin_of(goal), meetings: [] })
+  picks
+}
+
+fn Chooser.prefetch_rivals(self, library: Library) {
+  rivals = if @helpful.top() is none { @others.leaders() } else { @helpful.leaders() }
+  for rival in rivals {
+    if @spans[rival.text].size == 0 { library.shelf.entries(rival.text).prefetch_rare() }
+  }
+}
+
+// Returns a bound on a text's value, from the running totals.
+inline fn Chooser.estimate(self, library: Library, text: u32) -> Candidate {
+  length = F64(library.index.lengths()[text])
+  Candidate {
+    toward_goal: @worth.bound(text) / length,
+    in_all: F64(@search.unknown_in(text)) / length,
+    text,
   }
 }
 
 // Makes candidates of the texts that have become readable.
-fn Chooser.admit(edit self, library: Library, bounds: [u32]) {
-  lengths = library.index.lengths()
-  library.shelf.prefetch_ahead(@search.opened, 0)
+fn Chooser.admit(edit self, library: Library) {
   var helpful = List<Candidate>()
   for text in @search.opened {
-    length = F64(lengths[text])
-    bound = if bounds[text] == u32.max_value() { F64.infinity() } else { F64(bounds[text]) }
-    candidate = Candidate {
-      toward_goal: bound / length,
-      in_all: F64(@search.unknown_in(text)) / length,
-      text,
+    if @worth.bound(text) > 0.0 {
+      helpful.push(@estimate(library, text))
+    } else {
+      @waiting.push(text)
     }
-
-    if bound > 0.0 { helpful.push(candidate) } else { @waiting.push(candidate) }
   }
 
   @helpful.add_all(helpful)
@@ -93,21 +115,26 @@ fn Chooser.admit(edit self, library: Library, bounds: [u32]) {
 
 fn Chooser.pop_best(edit self, library: Library) -> u32 {
   while @helpful.top() is some(top) {
-    valued = @value(library, top)
-    if valued.toward_goal == 0.0 {
+    estimate = @estimate(library, top.text)
+    is_stale = estimate.toward_goal < top.toward_goal
+    fresh = if is_stale { estimate } else { @value(library, top) }
+    if fresh.toward_goal == 0.0 {
       @helpful.remove_top()
-      @waiting.push(valued)
-    } else if @helpful.replace_top(valued) {
+      @waiting.push(top.text)
+    } else if @helpful.replace_top(fresh) and not is_stale {
       @helpful.remove_top()
       return top.text
     }
   }
 
-  @others.add_all(@waiting)
+  @others.add_all(@waiting.map(text => Candidate { ..@estimate(library, text), toward_goal: 0.0 }))
   @waiting.clear()
   loop {
     top = @others.top() else panic("the goal is known to be reachable")
-    if @others.replace_top(@value(library, top)) {
+    in_all = @estimate(library, top.text).in_all
+    if in_all < top.in_all {
+      _ = @others.replace_top(Candidate { ..top, in_all })
+    } else if @others.replace_top(@value(library, top)) {
       @others.remove_top()
       return top.text
     }
@@ -133,7 +160,7 @@ fn Chooser.value(edit self, library: Library, earlier: Candidate) -> Candidate {
   } else {
     for entry in entries {
       useful = u64(min(Int(entry.count), memory.meetings_left(entry.word)))
-      toward_goal += useful * @weights[entry.word]
+      toward_goal += useful * @worth.weights[entry.word]
       in_all += useful
     }
   }

@@ -79,13 +79,17 @@ pub fn Search.margin_of(self, text: u32) -> u32 { @allowance[text] - @unknown_in
 // Returns what's known after reading all that can be read, or as soon as it includes these words.
 pub fn Search.read_toward(take self, library: Library, wanted: [WordId]) -> Memory {
   var sieve = Sieve.new(), learned = List<WordId>(), missing = wanted
-  while not @opened.is_empty() {
-    texts = @opened.take()
+  while not @opened.is_empty() and not missing.is_empty() {
+    // The texts with much to learn go first, since they may be enough.
+    opened = @opened.take()
+    much = 2 * opened.sum(text => Int(@unknown_in(text))) / opened.size
+    texts = opened.filter(text => @unknown_in(text) > much)
+      + opened.filter(text => @unknown_in(text) <= much)
     for at, text in texts {
       missing = missing[(missing.find_where(word => not @memory.knows(word)) else return @memory)..]
       library.shelf.prefetch_ahead(texts, at)
       _ = sieve.sift(library.shelf.entries(text), @memory, @unknown_in(text))
-      @memory.meet(edit sieve.found(), edit learned)
+      @memory.meet(sieve.found(), edit learned)
     }
 
     @learn(library, learned)
