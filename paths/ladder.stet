@@ -17,7 +17,6 @@ import ./memory { Memory, usual_meetings }
 import ./search { Search }
 import ./sieve { Sieve }
 
-// A text's risk is its allowance of unknown words over its margin.
 const safe_risk = 12
 
 // After this many rounds of one climb, nothing more is put off, since each round looks at all that
@@ -85,7 +84,7 @@ fn Ladder.climb(edit self, library: Library) {
   while not (@top.opened.is_empty() and ripe.is_empty()) {
     @round += 1
     is_hasty = @round - first_round > patience
-    risks = @top.opened.map(text => Int(@top.allowance[text]) / (Int(@top.margin_of(text)) + 1))
+    risks = @top.opened.map(text => @risk_of(text))
     most_risk = if ripe.is_empty() { max(2 * (risks.min() else 0), safe_risk) } else { safe_risk }
     texts = take_where(edit @top.opened, (at, _) => is_hasty or risks[at] <= most_risk)
     for at, text in texts {
@@ -117,6 +116,12 @@ fn Ladder.climb(edit self, library: Library) {
 
     @top.learn(library, words)
   }
+}
+
+// A text is at risk if its margin is small beside the words that it could lose. A longer text has
+// more of those, but even a short one may repeat a word many times.
+fn Ladder.risk_of(self, text: u32) -> Int {
+  (Int(@top.allowance[text]) + 40) / (Int(@top.margin_of(text)) + 1)
 }
 
 fn take_where(edit items: List<u32>, is_taken: fn(Int, u32) -> Bool) -> List<u32> {

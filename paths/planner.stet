@@ -1,15 +1,15 @@
 // Plans a learner's reading toward a hard text.
 import ../core/dictionary { WordId }
-import ../core/entries { Entry }
 import ../core/learners { Learner }
 import ../core/library { Library, TextId, WordCount }
 import ../core/threshold { Coverage, Threshold }
 import ./ladder { Ladder }
 import ./ladders { Ladders }
 import ./memory { Meetings, Memory }
-import ./prune { Kept }
+import ./prune
 import ./route
 import ./search { Search }
+import ./sieve { Sieve }
 
 // A path ends with the goal, so it has just one step if the learner can read that today.
 pub type Plan = path(List<Step>) | unreachable(Gap)
@@ -38,10 +38,7 @@ pub fn plan(
   excluded = (skip + [goal]).map(text => u32(Int(TextId.at(library.texts, Int(text)))))
   today = Memory.new(library.dictionary.word_count(), learner.vocabulary, meetings)
   if library.coverage(goal, word => today.knows(word)).meets(learner.threshold) {
-    alone = prune.needed_texts(library, today, [
-      route.Pick { text: u32(Int(goal)), margin: 0, meetings: [] },
-    ])
-    return :path(walk(library, today, learner.threshold, alone))
+    return :path(walk(library, today, learner.threshold, [u32(Int(goal))]))
   }
 
   unknown = library.shelf.entries(Int(goal)).filter(entry => not today.knows(entry.word))
@@ -83,18 +80,15 @@ fn explore(
 
 // Describes each step. It counts each text afresh, so a mistake in the running totals that chose
 // the path can't hand a learner a text that's too hard.
-fn walk(library: Library, take memory: Memory, threshold: Threshold, order: [Kept]) -> List<Step> {
-  var room = List<Entry>(), learned = List<WordId>(), starts: List<Int> = [0]
+fn walk(library: Library, take memory: Memory, threshold: Threshold, order: [u32]) -> List<Step> {
+  var sieve = Sieve.new(), learned = List<WordId>(), starts: List<Int> = [0]
   coverages = List.filled_by(order.size, at => {
-    if order.get(at + 1) is some(next) {
-      for line in 0..8 { next.uses.prefetch(4 * line) }
-    }
-
-    size = copy_unknown(order[at].uses, memory, edit room)
-    length = library.index.lengths()[order[at].text]
-    coverage = Coverage { known: u32(length - room[..size].sum(entry => Int(entry.count))), length }
+    if order.get(at + 1) is some(next) { library.shelf.entries(next).prefetch_most() }
+    unknown = sieve.sift_all(library.shelf.entries(order[at]), memory)
+    length = library.index.lengths()[order[at]]
+    coverage = Coverage { known: u32(length - unknown), length }
     if not coverage.meets(threshold) { panic("a text on the path is too hard") }
-    memory.meet(room[..size], edit learned)
+    memory.meet(sieve.found(), edit learned)
     starts.push(learned.size)
     coverage
   })
@@ -103,26 +97,8 @@ fn walk(library: Library, take memory: Memory, threshold: Threshold, order: [Kep
   List.filled_by(order.size, at => {
     edit words = spellings[starts[at]..starts[at + 1]]
     words.sort()
-    Step {
-      text: TextId(order[at].text),
-      coverage: coverages[at],
-      learned: words.map(word => copy word),
-    }
+    Step { text: TextId(order[at]), coverage: coverages[at], learned: words.map(word => copy word) }
   })
-}
-
-// Returns how many entries it wrote.
-fn copy_unknown(uses: [prune.Use], memory: Memory, edit room: List<Entry>) -> Size {
-  room.grow_to(uses.size, Entry { word: 0, count: 0 })
-  edit entries = room[..]
-  left = memory.left[..]
-  var size: Size = 0
-  for used in uses {
-    entries[size] = Entry { word: used.word, count: used.count }
-    size += Int(left[used.word] != 0)
-  }
-
-  size
 }
 
 fn find_gap(library: Library, memory: Memory, threshold: Threshold, goal: TextId) -> Gap {

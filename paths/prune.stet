@@ -2,26 +2,26 @@
 //
 // One pass from the end is enough. A text is kept because a later one that was kept needs it, and
 // dropping earlier texts can only make that need greater.
-import ../core/dictionary { WordId }
+import ../core/entries { Entry }
 import ../core/library { Library }
 import ./memory { Memory }
 import ./route { Meeting, Pick }
 import ./sieve { Sieve }
 
-// A text that's needed, with all of its words that are unknown at the start of the path.
-pub data Kept { text: u32, uses: List<Use> }
+// A word's appearances in a kept text, and the position of its next use along the path. Position 0
+// has no use, and marks the end.
+type Use { count: u32, next: u32 }
 
-// A word's appearances in a kept text, and where it's next used.
-pub data Use { word: WordId, count: u32, next: Link }
-
-// Kept texts are numbered from the end of the path, starting at 1. A link to 0 leads nowhere.
-pub data Link { kept: u32, position: u32 }
+// Each kept text's uses start at a multiple of this.
+const block_size = 16
 
 // The pass has a position in the path. It has decided on the texts after that, and it assumes for
 // now that all those before it are read.
 type Pass {
-  first_uses: List<Link>,  // For each word.
-  kept: List<Kept> = [],
+  first_uses: List<u32>,  // For each word.
+  uses: List<Use> = [Use { count: 0, next: 0 }],
+  // For each block of uses, its text. They're numbered from the path's end.
+  owners: List<u32> = [0],
   // For each kept text, how many more running words are known than its threshold needs.
   margins: List<u32> = [],
   lost: List<(u32, u32)> = [],
@@ -29,9 +29,10 @@ type Pass {
 
 // Given texts that can be read in turn, returns some of them that still lead to the last, and of
 // which no one can be left out.
-pub fn needed_texts(library: Library, today: Memory, picks: [Pick]) -> List<Kept> {
-  var pass = Pass { first_uses: List.filled(today.left.size, Link { kept: 0, position: 0 }) }
-  var sieve = Sieve.new()
+pub fn needed_texts(library: Library, today: Memory, picks: [Pick]) -> List<u32> {
+  var pass = Pass { first_uses: List.filled(today.left.size, 0) }
+  pass.uses.reserve(picks.sum(pick => library.shelf.entries(pick.text).count()) / 2)
+  var needed = List<u32>(), sieve = Sieve.new()
   for at, pick in reverse picks {
     if at >= 2 {
       library.shelf.entries(picks[at - 2].text).prefetch_most()
@@ -40,23 +41,25 @@ pub fn needed_texts(library: Library, today: Memory, picks: [Pick]) -> List<Kept
 
     if at < picks.size - 1 and pass.try_to_drop(pick.meetings) { continue }
     _ = sieve.sift_all(library.shelf.entries(pick.text), today)
-    pass.keep(pick, sieve)
+    pass.keep(sieve.found(), pick.margin)
+    needed.push(pick.text)
   }
 
-  pass.kept.reverse()
-  pass.kept
+  needed.reversed()
 }
 
-fn Pass.keep(edit self, pick: Pick, sieve: Sieve) {
-  (kept, unknown) = (u32(@kept.size + 1), sieve.found())
-  edit first_uses = @first_uses[..]
-  uses = List.filled_by(unknown.size, at => {
-    next = replace(edit first_uses[unknown[at].word], Link { kept, position: u32(at) })
-    Use { word: unknown[at].word, count: unknown[at].count, next }
-  })
+fn Pass.keep(edit self, unknown_today: [Entry], margin: u32) {
+  first = @uses.size.round_up(block_size)
+  @uses.grow_to(first + unknown_today.size, Use { count: 0, next: 0 })
+  @owners.grow_to(@uses.size.ceil_div(block_size), u32(@margins.size))
+  @margins.push(margin)
 
-  @kept.push(Kept { text: pick.text, uses })
-  @margins.push(pick.margin)
+  edit added = @uses[first..][..unknown_today.size]
+  edit first_uses = @first_uses[..]
+  for at, entry in unknown_today {
+    added[at] = Use { count: entry.count, next: first_uses[entry.word] }
+    first_uses[entry.word] = u32(first + at)
+  }
 }
 
 // Drops the text that follows the position, unless that would make a kept text too hard.
@@ -73,10 +76,10 @@ fn Pass.try_to_drop(edit self, meetings: [Meeting]) -> Bool {
 
 // Gives up the uses at which a word is known with this meeting, and isn't without it.
 inline fn Pass.try_to_lose(edit self, meeting: Meeting) -> Bool {
-  var left = meeting.left, link = @first_uses[meeting.word]
-  while link.kept != 0 and left > 0 {
-    kept = link.kept - 1
-    Use { count, next, .. } = @kept[kept].uses[link.position]
+  var left = meeting.left, position = @first_uses[meeting.word]
+  while position != 0 and left > 0 {
+    kept = @owners[position / block_size]
+    Use { count, next } = @uses[position]
     if left <= meeting.count {
       if @margins[kept] < count { return false }
       @margins[kept] -= count
@@ -84,7 +87,7 @@ inline fn Pass.try_to_lose(edit self, meeting: Meeting) -> Bool {
     }
 
     left -= count
-    link = next
+    position = next
   }
 
   true

@@ -26,7 +26,7 @@ test "what's left of any readable order is readable, and all needed" (seed: u64)
     margin = u32(known - threshold.words_needed(document.length))
     met = route.meet_all(edit memory, sieve.found(), edit learned)
     picks.push(Pick { text: u32(goal), margin, meetings: met })
-    path = needed_texts(library, today, picks).map(kept => texts[kept.text])
+    path = needed_texts(library, today, picks).map(text => texts[text])
     expect path.last() == texts[goal]
     expect reader.can_read_in_turn(path, meetings)
     for left_out in 0..path.size - 1 {

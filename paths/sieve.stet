@@ -86,14 +86,15 @@ inline fn unknown_in_row(items: [u16], stride: Int, bits: [u32]) -> u16 {
 
   var words = [u32(0); 16], nearby = [u32(0); 16]
   for k in 0..16 { words[k] = items[stride * k] }
-  first = u32(items[0] / 32)
+  first = Int(items[0] / 32)
   if items[15 * stride] / 32 < first + 16 {
     var window = [u32(0); 16]
-    window.copy_from(bits[first..first + 16])
-    for k in 0..16 { nearby[k] = window[(words[k] / 32 -% first) & 15] }
+    some_bits = bits[first..first + 16]
+    for k in 0..16 { window[k] = some_bits[k] }
+    for k in 0..16 { nearby[k] = window[(words[k] / 32 -% u32(first)) & 15] }
   } else {
     for k in 0..16 { nearby[k] = bits[words[k] / 32] }
   }
 
-  masks.bitmask_x16(k => ((nearby[k] >> Int(words[k] & 31)) & 1) == 1)
+  masks.bitmask_x16(k => i32.wrap(nearby[k] <<% Int(~words[k] & 31)) < 0)
 }
