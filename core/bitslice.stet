@@ -6,6 +6,7 @@
 //
 // A word's count is split into powers of two, so a word that appears 5 times is added once at plane
 // 0 and once at plane 2. At the end, transposes turn the planes into each learner's numbers.
+import hint
 import parallel
 import cpu/simd512
 import ./columns { Row, lanes }
@@ -65,7 +66,7 @@ pub simd fn BlockTotals.subtract_from(self, learner: Size, edit counters: [u32])
 
   (quad, shift) = (learner / 4, learner % 4 * 8)
   for at, tile in @tiles {
-    if shift == 0 and @tiles.get(at + 3) is some(later) {
+    if @tiles.get(at + 4) is some(later) {
       for row in 0..later.digits.size { later.rows.prefetch(quad * later.digits.size + row) }
     }
 
@@ -99,8 +100,7 @@ simd fn fill_masks(vocabularies: [[u64]], at: Int, edit masks: [Row]) {
   transpose_bytes(edit masks)
 }
 
-simd fn count_tile(shelf: Shelf, zone: Zone, first: Size) -> Tile {
-  simd512.enable()
+fn count_tile(shelf: Shelf, zone: Zone, first: Size) -> Tile {
   end = min(first + tile_size, shelf.text_count())
   var digits = List<Digit>()
   for first_text in first..end by lanes {
@@ -119,21 +119,38 @@ simd fn count_tile(shelf: Shelf, zone: Zone, first: Size) -> Tile {
       }
     }
 
-    for edit planes in totals { transpose_bytes(edit planes.chunk(digit.place, 8)) }
-    for bit in 0..8 {
-      var square = [[u32(0); lanes]; lanes]
-      for text in 0..lanes {
-        square[text] = replace(edit totals[text][8 * digit.place + bit], [0; lanes])
-      }
-
-      transposed = interleave(interleave(interleave(interleave(square))))
-      for lane in 0..lanes {
-        rows[(lanes * bit + lane) * digits.size + at] = transposed[lane]
-      }
-    }
+    move_digit(edit totals, digit.place, edit rows[at..], digits.size)
   }
 
   Tile { digits, rows }
+}
+
+// Writes a byte of 16 texts' totals to a row for each quad, and leaves its planes at 0.
+simd fn move_digit(edit totals: [Planes; lanes], place: Int, edit rows: [Row], stride: Size) {
+  require 0 <= place < 4
+
+  simd512.enable()
+  for edit planes in totals {
+    var byte = [[u32(0); lanes]; 8]
+    for bit in 0..8 { byte[bit] = planes[8 * place + bit] }
+    transpose_bytes(edit byte)
+    for bit in 0..8 { planes[8 * place + bit] = byte[bit] }
+  }
+
+  for bit in 0..8 {
+    move_square(edit totals, 8 * place + bit, edit rows[lanes * bit * stride..], stride)
+  }
+}
+
+simd fn move_square(edit totals: [Planes; lanes], plane: Int, edit rows: [Row], stride: Size) {
+  require 0 <= plane < 32
+
+  hint.no_inline()
+  simd512.enable()
+  var square = [[u32(0); lanes]; lanes]
+  for text in 0..lanes { square[text] = replace(edit totals[text][plane], [0; lanes]) }
+  transposed = interleave(interleave(interleave(interleave(square))))
+  for lane in 0..lanes { rows[lane * stride] = transposed[lane] }
 }
 
 fn Zone.running_words(self, text: Size) -> u32 { @start.tail[text] - @end.tail[text] }
@@ -147,15 +164,15 @@ inline fn Zone.runs(self, entries: Entries, text: Size) -> ([u16], [u16]) {
 
 inline fn Zone.prefetch(self, entries: Entries, text: Size) {
   (singles, pairs) = @runs(entries, text)
-  for line in 0..6 { singles.prefetch(min(32 * line, singles.size - 1)) }
-  for line in 0..3 { pairs.prefetch(min(32 * line, pairs.size - 1)) }
+  for line in 0..min(singles.size / 32 + 2, 16) { singles.prefetch(32 * line) }
+  for line in 0..min(pairs.size / 32 + 2, 8) { pairs.prefetch(32 * line) }
 }
 
 // The slots to add at the current plane, and what's left of the counts for the higher planes.
 type Scratch { slots: List<u32> = [], left: List<Entry> = [] }
 
 // Adds what each learner knows of a text to the planes, which start at 0.
-inline fn Zone.count_text(
+simd fn Zone.count_text(
   self,
   entries: Entries,
   text: Size,
@@ -206,9 +223,11 @@ inline fn Zone.count_text(
 
 // This is a Harley-Seal tree of adders. Only one carry comes out of it for each 16 masks, and has
 // to ripple through the higher planes. No total has more than `width` bits.
-inline fn add_masks(edit planes: Planes, plane: Int, width: Int, slots: [u32], masks: [Row]) {
+simd fn add_masks(edit planes: Planes, plane: Int, width: Int, slots: [u32], masks: [Row]) {
   require 0 <= plane < width <= 32
 
+  hint.no_inline()
+  simd512.enable()
   var ones = planes[plane], twos = planes[plane + 1]
   var fours = planes[plane + 2], eights = planes[plane + 3]
   for at in 0..slots.size / group_size {
@@ -252,9 +271,8 @@ inline fn add_eight(
 inline fn add_two(edit sum: Row, a: Row, b: Row) -> Row {
   var carry: Row = [0; lanes]
   for k in 0..lanes {
-    odd = a[k] ^ b[k]
-    carry[k] = (a[k] & b[k]) | (odd & sum[k])
-    sum[k] ^= odd
+    carry[k] = (a[k] & b[k]) | ((a[k] | b[k]) & sum[k])
+    sum[k] ^= a[k] ^ b[k]
   }
 
   carry

@@ -10,7 +10,7 @@ import ./learners { Learner, LearnerId, Roster }
 import ./library { Library }
 
 // What a zone costs, as the number of postings that take as long to read.
-const cost_of_an_entry = 2
+const cost_of_an_entry = 3
 const cost_of_a_mask = 30
 const cost_of_a_text = 300
 
