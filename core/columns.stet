@@ -2,6 +2,7 @@
 // the counts for 128 texts.
 import masks
 import ./dictionary { WordId }
+import ./entries { Shelf }
 import ./vocabulary { each_bit }
 
 pub const lanes = 16
@@ -13,28 +14,41 @@ const batch_size = 16
 
 pub type Row = [u32; lanes]
 
-// A row's text t is in nibble t / 16 of lane t % 16.
-pub type Columns { columns: List<List<Row>> }
-
-pub fn Columns.new(word_count: Size, text_count: Size) -> Columns {
-  rows = text_count.ceil_div(texts_per_row)
-  Columns { columns: List.filled_by(word_count, _ => List.filled(rows, [u32(0); lanes])) }
+pub type Columns {
+  pub readonly word_count: Size,  // The words below this number have columns.
+  stride: Size = 0,               // How many rows each column has room for.
+  rows: List<Row> = [],           // A row's text t is in nibble t / 16 of lane t % 16.
 }
 
-// The words below this number have columns.
-pub fn Columns.word_count(self) -> Size { @columns.size }
+pub fn Columns.new(word_count: Size) -> Columns { Columns { word_count } }
 
-pub fn Columns.add_row(edit self) {
-  for edit column in @columns {
-    column.reserve_exact(1)
-    column.push([0; lanes])
+fn Columns.column(self, word: WordId) -> [Row] { @rows.chunk(word, @stride) }
+
+// Takes in a shelf's texts from the first that's new. A count over 15 is stored as 15.
+pub fn Columns.add_texts(edit self, shelf: Shelf, first: Size) {
+  @make_room(shelf.text_count().ceil_div(texts_per_row))
+  (word_count, stride) = (@word_count, @stride)
+  edit rows = @rows[..]
+  for text in first..shelf.text_count() {
+    (row, lane, shift) = (text / texts_per_row, text % lanes, text / lanes % 8 * 4)
+    shelf.entries(text).each(entry => if entry.word < word_count {
+      rows[entry.word * stride + row][lane] |= min(entry.count, most_count) << shift
+    })
   }
 }
 
-pub fn Columns.set(edit self, word: WordId, text: u32, count: u32) {
-  require count <= most_count
+fn Columns.make_room(edit self, row_count: Size) {
+  if row_count <= @stride { return }
 
-  @columns[word][text / texts_per_row][text % lanes] |= count << Int(text / lanes % 8 * 4)
+  // An odd stride spreads the columns over the cache's sets.
+  stride = (row_count + row_count / 24) | 1
+  var rows = List.filled(@word_count * stride, [u32(0); lanes])
+  for word in 0..@word_count {
+    rows.chunk(word, stride)[..@stride].copy_from(@column(WordId(word)))
+  }
+
+  @stride = stride
+  @rows = rows
 }
 
 // Calls `visit(text, count)` for each text that has the word, and whose mark is above `floor`.
@@ -45,7 +59,7 @@ pub inline fn Columns.each_marked(
   floor: u32,
   visit: fn(u32, u32),
 ) {
-  for row, nibbles in @columns[word] {
+  for row, nibbles in @column(word)[..marks.size / texts_per_row] {
     for half in 0..2 {
       some_marks = marks.chunk(2 * row + half, 64)
       var found: u64 = 0
@@ -96,7 +110,7 @@ inline fn Columns.each_sum(
 ) {
   rows = counters.size / texts_per_row
   for batch in words.chunks(batch_size) {
-    columns = batch.map(word => @columns[word][..rows])
+    columns = batch.map(word => @column(word)[..rows])
     ahead = 4 + 32 / batch.size
     for row in 0..ahead {
       for column in columns { column.prefetch(row) }

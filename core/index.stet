@@ -3,9 +3,10 @@
 // A learner knows nearly all the words up to some number, and few after it. So each text's running
 // words from each of some "cuts" onward are added up beforehand. A count starts from the best cut's
 // sums, and corrects them for the unknown words before it and the known words after it.
+import parallel
 import ./columns { Columns, texts_per_row }
 import ./dictionary { WordId }
-import ./entries { Entries }
+import ./entries { Entries, Shelf }
 import ./postings { Postings }
 import ./vocabulary { Vocabulary }
 
@@ -35,22 +36,26 @@ pub inline fn Cut.place_in(self, entries: Entries, text: Size) -> (Size, Size) {
 // A word's count in a text is what its column has, plus what its postings have.
 pub type Index { pub readonly cuts: List<Cut>, columns: Columns, postings: Postings }
 
-// Makes room for some texts, given how many of them have each word, in falling order.
+// Makes an empty index that suits some texts, given how many of them have each word, in falling
+// order.
 pub fn Index.new(text_counts: [Int], texts: Size) -> Index {
   var cuts = List<Cut>(), word: Size = 0
   end = text_counts.size.round_up(64)
   loop {
     next = min((word + word / 6 + 1).round_up(64), end)
     text_count = text_counts.get((word + min(next, text_counts.size)) / 2) else 0
-    tail = List.filled(texts.round_up(texts_per_row), u32(0))
-    cuts.push(Cut { word, tail, total: 0, text_count, places: [] })
+    cuts.push(Cut { word, tail: [], total: 0, text_count, places: [] })
     if word == end { break }
     word = next
   }
 
   common = text_counts.partition_point(count => count >= max(16, texts / column_share))
-  var index = Index { cuts, columns: Columns.new(common, texts), postings: Postings.new() }
+  var index = Index { cuts, columns: Columns.new(common), postings: Postings.new() }
   index.grow_to(text_counts.size)
+  for rare in common..text_counts.size {
+    if text_counts[rare] > 0 { index.postings.reserve(WordId(rare), text_counts[rare]) }
+  }
+
   index
 }
 
@@ -64,27 +69,56 @@ pub fn Index.lengths(self) -> [u32] { @cuts[0].tail }
 
 // Returns the position of the cut whose tail is the most like these counters.
 pub simd fn Index.nearest_cut(self, counters: [u32]) -> Size {
-  total = counters.sum(count => Int(count))
-  @cuts.find_min_by(cut => (cut.total - total).abs()) else panic("there's a cut at word 0")
+  var total: u64 = 0
+  for count in counters { total += count }
+  @cuts.find_min_by(cut => (F64(cut.total) - F64(total)).abs())
+    else panic("there's a cut at word 0")
 }
 
-// Texts have to be added in order, and their entries have to be in the order of their words.
-pub fn Index.add_text(edit self, text: u32, entries: Entries) {
-  if text == @counter_count() {
-    @columns.add_row()
-    for edit cut in @cuts { cut.tail.grow_by(texts_per_row, 0) }
+// Takes in a shelf's texts from the first that's new. Their entries have to be in the order of
+// their words.
+pub fn Index.add_texts(edit self, shelf: Shelf, first: Size) {
+  common = @columns.word_count
+  edit by_column = @columns
+  edit by_posting = @postings
+  edit cuts = @cuts
+  if shelf.text_count() - first < texts_per_row {
+    by_column.add_texts(shelf, first)
+    add_postings(edit by_posting, shelf, first, common)
+    add_tails(edit cuts, shelf, first)
+    return
   }
 
-  entries.each(entry => {
-    has_column = entry.word < @columns.word_count()
-    in_column = if has_column { min(entry.count, columns.most_count) } else { 0 }
-    if has_column { @columns.set(entry.word, text, in_column) }
-    if entry.count > in_column { @postings.add(entry.word, text, entry.count - in_column) }
-  })
+  _ = parallel.both_complete(
+    () => add_postings(edit by_posting, shelf, first, common),
+    () => parallel.both_complete(
+      () => by_column.add_texts(shelf, first),
+      () => add_tails(edit cuts, shelf, first),
+    ),
+  )
+}
 
+fn add_postings(edit lists: Postings, shelf: Shelf, first: Size, words_with_columns: Size) {
+  for text in first..shelf.text_count() {
+    shelf.entries(text).each(entry => {
+      in_column: u32 = if entry.word < words_with_columns { columns.most_count } else { 0 }
+      if entry.count > in_column { lists.add(entry.word, u32(text), entry.count - in_column) }
+    })
+  }
+}
+
+fn add_tails(edit cuts: List<Cut>, shelf: Shelf, first: Size) {
+  for edit cut in cuts {
+    cut.tail.grow_to(shelf.text_count().round_up(texts_per_row), 0)
+  }
+
+  for text in first..shelf.text_count() { add_to_cuts(edit cuts, text, shelf.entries(text)) }
+}
+
+fn add_to_cuts(edit cuts: [Cut], text: Size, entries: Entries) {
   var singles = entries.singles, pairs = entries.pairs, in_pairs: u32 = 0
-  for at in reverse 0..@cuts.size {
-    edit cut = @cuts[at]
+  for at in reverse 0..cuts.size {
+    edit cut = cuts[at]
     singles = singles[..singles.partition_point(word => word < cut.word)]
     while pairs.size >= 2 and pairs[pairs.size - 2] >= cut.word {
       in_pairs += pairs[pairs.size - 1]
@@ -158,10 +192,10 @@ pub fn Index.add_weighted(self, words: [WordId], factor: u32, most: Int, edit co
 // Calls `visit(text, count)` for each text that has the word, and whose mark is above `floor`. A
 // count may come in two parts.
 pub inline fn Index.each_marked(self, word: WordId, marks: [u32], floor: u32, visit: fn(u32, u32)) {
-  if word < @columns.word_count() { @columns.each_marked(word, marks, floor, visit) }
+  if word < @columns.word_count { @columns.each_marked(word, marks, floor, visit) }
   @postings.each([word], (text, count) => if marks[text] > floor { visit(text, count) })
 }
 
 fn Index.with_columns(self, words: [WordId]) -> List<WordId> {
-  words.filter(word => word < @columns.word_count())
+  words.filter(word => word < @columns.word_count)
 }

@@ -11,8 +11,14 @@ test "every text gets the plain count, wherever the vocabulary is cut" (seed: u6
 
   var index = Index.new(List.filled_by(words, word => 1000 / (word + 1)), rng.below(texts.size + 1))
   var shelf = Shelf.new()
-  for entries in texts { shelf.add(entries) }
-  for text in 0..texts.size { index.add_text(u32(text), shelf.entries(text)) }
+  at_once = rng.below(texts.size + 1)
+  for entries in texts[..at_once] { shelf.add(entries) }
+  index.add_texts(shelf, 0)
+  for text in at_once..texts.size {
+    shelf.add(texts[text])
+    index.add_texts(shelf, text)
+  }
+
   level = rng.below(words + 1)
   known =
     List.filled_by(words, word => WordId(word)).filter(word => (word < level) == rng.chance(0.8))

@@ -76,7 +76,7 @@ pub fn Library.add_text(edit self, title: Str, counts: [(Str, Int)]) -> TextId f
     @shelf.add(listed)
   } else {
     @shelf.add(merged(listed.map(packed)))
-    @index.add_text(u32(@texts.size), @shelf.entries(@texts.size))
+    @index.add_texts(@shelf, @texts.size)
   }
 
   @texts.push(Document { title, length })
@@ -120,7 +120,7 @@ pub fn Library.renumber(edit self) -> List<WordId> {
 
   @shelf.refill(parts)
   @index = Index.new(order.map(word => text_counts[word]), @texts.size)
-  for text in 0..@texts.size { @index.add_text(u32(text), @shelf.entries(text)) }
+  @index.add_texts(@shelf, 0)
   @entries_when_numbered = @entry_count
   numbers
 }

@@ -13,7 +13,11 @@ pub fn Postings.new() -> Postings { Postings {} }
 
 pub fn Postings.grow_to(edit self, word_count: Size) { @lists.grow_to(word_count, ShortList {}) }
 
-pub fn Postings.add(edit self, word: WordId, text: u32, count: u32) {
+pub fn Postings.reserve(edit self, word: WordId, text_count: Size) {
+  @lists[word].items.reserve_exact(text_count + text_count / 4 + 2)
+}
+
+pub inline fn Postings.add(edit self, word: WordId, text: u32, count: u32) {
   edit list = @lists[word]
   if max(text, count) > u16.max_value() {
     list.has_wide = true

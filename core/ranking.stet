@@ -76,8 +76,7 @@ pub simd fn rank(
 
   sorting.sort_u32s(edit keys[..count])
   text_mask = u32((1 << text_bits) - 1)
-  var order = List.filled(count, u16(0))
-  for at, key in keys[..count] { order[at] = u16.wrap(key & text_mask) }
+  var order = keys[..count].map(key => u16.wrap(key & text_mask))
 
   var settled = 0
   for first in 0..count by 64 {
