@@ -163,18 +163,19 @@ pub fn Index.word_cost(self, cut: Size) -> Int {
 // Adds these words' counts to each text's counter. Counters wrap.
 pub fn Index.add_to(self, words: [WordId], edit counters: [u32]) {
   @columns.add_to(@with_columns(words), 1, edit counters)
-  @postings.each(words, (text, count) => { counters[text] = counters[text] +% count })
+  @postings.each(words, (_, text, count) => { counters[text] = counters[text] +% count })
 }
 
 pub fn Index.subtract_from(self, words: [WordId], edit counters: [u32]) {
   @columns.add_to(@with_columns(words), u32.wrap(-1), edit counters)
-  @postings.each(words, (text, count) => { counters[text] = counters[text] -% count })
+  @postings.each(words, (_, text, count) => { counters[text] = counters[text] -% count })
 }
 
 // Subtracts, and lists the texts whose counters go below 0.
 pub fn Index.count_down(self, words: [WordId], edit counters: [u32], edit passed: List<u32>) {
+  @postings.prefetch(words)
   @columns.count_down(@with_columns(words), edit counters, edit passed)
-  @postings.each(words, (text, count) => {
+  @postings.each(words, (_, text, count) => {
     before = counters[text]
     counters[text] = before -% count
     if before < count { passed.push(text) }
@@ -184,16 +185,26 @@ pub fn Index.count_down(self, words: [WordId], edit counters: [u32], edit passed
 // Adds a multiple of each count, of which the part in the postings is first cut down to `most`.
 pub fn Index.add_weighted(self, words: [WordId], factor: u32, most: Int, edit counters: [u32]) {
   @columns.add_to(@with_columns(words), factor, edit counters)
-  @postings.each(words, (text, count) => {
+  @postings.each(words, (_, text, count) => {
     counters[text] = counters[text] +% factor *% u32(min(Int(count), most))
   })
 }
 
-// Calls `visit(text, count)` for each text that has the word, and whose mark is above `floor`. A
-// count may come in two parts.
-pub inline fn Index.each_marked(self, word: WordId, marks: [u32], floor: u32, visit: fn(u32, u32)) {
-  if word < @columns.word_count { @columns.each_marked(word, marks, floor, visit) }
-  @postings.each([word], (text, count) => if marks[text] > floor { visit(text, count) })
+// Calls `visit(at, text, count)` for each text that has words[at], and whose mark is above that
+// word's floor. A count may come in two parts.
+pub inline fn Index.each_marked(
+  self,
+  words: [WordId],
+  marks: [u32],
+  floors: [u32],
+  visit: fn(Int, u32, u32),
+) {
+  for at, word in words {
+    if word >= @columns.word_count { continue }
+    @columns.each_marked(word, marks, floors[at], (text, count) => visit(at, text, count))
+  }
+
+  @postings.each(words, (at, text, count) => if marks[text] > floors[at] { visit(at, text, count) })
 }
 
 fn Index.with_columns(self, words: [WordId]) -> List<WordId> {

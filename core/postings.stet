@@ -33,20 +33,24 @@ pub inline fn Postings.add(edit self, word: WordId, text: u32, count: u32) {
   }
 }
 
-// Calls `visit(text, count)` for each posting of each of these words.
-pub inline fn Postings.each(self, words: [WordId], visit: fn(u32, u32)) {
+pub inline fn Postings.prefetch(self, words: [WordId]) {
+  for word in words.first_items(8) { @lists.prefetch(word) }
+}
+
+// Calls `visit(at, text, count)` for each posting of each words[at].
+pub inline fn Postings.each(self, words: [WordId], visit: fn(Int, u32, u32)) {
   lists = @lists[..]
-  for word in words.first_items(8) { lists.prefetch(word) }
+  @prefetch(words)
   for word in words.first_items(4) { lists[word].prefetch() }
   for at, word in words {
     if words.get(at + 8) is some(later) { lists.prefetch(later) }
     if words.get(at + 4) is some(later) { lists[later].prefetch() }
     list = lists[word]
     pairs = list.items[..list.pairs_end]
-    for pair in 0..pairs.size / 2 { visit(pairs[2 * pair], pairs[2 * pair + 1]) }
-    for text in list.items[list.pairs_end..] { visit(text, 1) }
+    for pair in 0..pairs.size / 2 { visit(at, pairs[2 * pair], pairs[2 * pair + 1]) }
+    for text in list.items[list.pairs_end..] { visit(at, text, 1) }
     if list.has_wide {
-      for wide in @wide[word] { visit(wide.text, wide.count) }
+      for wide in @wide[word] { visit(at, wide.text, wide.count) }
     }
   }
 }

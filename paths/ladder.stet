@@ -146,14 +146,16 @@ pub simd fn Ladder.join(self, library: Library, known: Memory, excluded: [u32]) 
   lost = @take_out(library, known, excluded, edit rounds, edit search.memory)
 
   // A word that isn't known in time for its round may well be by the top.
-  forgotten = lost.filter(word => {
-    var left = usual_meetings
-    library.index.each_marked(word, rounds, unread, (_, count) => { left -= count })
-    search.memory.set_meetings_left(word, max(left, 0))
-    left > 0
+  var met = List.filled(lost.size, 0)
+  library.index.each_marked(lost, rounds, List.filled(lost.size, unread), (at, _, count) => {
+    met[at] += count
   })
 
-  library.index.add_to(forgotten, edit search.countdown)
+  for at, word in lost {
+    search.memory.set_meetings_left(word, max(usual_meetings - met[at], 0))
+  }
+
+  library.index.add_to(lost.filter(word => not search.memory.knows(word)), edit search.countdown)
   library.index.subtract_from(search.memory.learn_from(known), edit search.countdown)
   for text, edit is_allowed in search.is_allowed[..library.texts.size] {
     is_allowed = rounds[text] == unread
@@ -192,21 +194,21 @@ simd fn Ladder.take_out(
       }
     }
 
+    var users = List<(u32, u32)>()
+    words = lost[first_lost..]
+    library.index.each_marked(
+      words,
+      rounds,
+      words.map(word => @word_rounds[word]),
+      (_, text, count) => { users.push((text, count)) },
+    )
+
     texts.clear()
-    for word in lost[first_lost..] {
-      var users = List<(u32, u32)>()
-      library.index.each_marked(
-        word,
-        rounds,
-        @word_rounds[word],
-        (text, count) => users.push((text, count)),
-      )
-      for (text, count) in users {
-        if count <= margins[text] {
-          margins[text] -= count
-        } else if replace(edit rounds[text], unread) != unread {
-          texts.push(text)
-        }
+    for (text, count) in users {
+      if count <= margins[text] {
+        margins[text] -= count
+      } else if replace(edit rounds[text], unread) != unread {
+        texts.push(text)
       }
     }
   }
