@@ -1,7 +1,7 @@
 import random
 import ./entries { Entry, Shelf }
 
-test "every text gets the plain count, wherever the vocabulary is cut" (seed: u64) {
+test "the index has the plain counts, for a vocabulary or for one word" (seed: u64) {
   var rng = random.new(seed)
   words = rng.between(1, 300)
   texts = List.filled_by(rng.below(140), _ => {
@@ -31,4 +31,15 @@ test "every text gets the plain count, wherever the vocabulary is cut" (seed: u6
       .sum(entry => Int(entry.count))
   )
   expect index.count_unknown(vocabulary)[..texts.size].map(count => Int(count)) == expected
+
+  marks = List.filled_by(index.counter_count(), _ => u32(rng.below(3)))
+  asked = [0, WordId(rng.below(words))]
+  var found = List.filled(2, List.filled(texts.size, u32(0)))
+  index.each_marked(asked, marks, [0, 1], (at, text, count) => { found[at][text] += count })
+  for at, word in asked {
+    for text, entries in texts {
+      count = entries.first_where(entry => entry.word == word)?.count else 0
+      expect found[at][text] == if marks[text] > at { count } else { 0 }
+    }
+  }
 }

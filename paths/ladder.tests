@@ -27,3 +27,14 @@ test "a search that joins a ladder ends as one that reads everything itself" (se
   joined = (ladder else panic("it was built")).join(library, today, excluded)
   expect joined.read_toward(library, words).left == expected.left
 }
+
+test "a word is lost with the texts of the very round that taught it" {
+  var library = Library.new(), vocabulary = Vocabulary.new()
+  for _ in 0..2 { _ = library.add_text("text", [("ur", 1000), ("su", 11)]) }
+  _ = library.renumber()
+  vocabulary.add_all([0], 2)
+  today = Memory.new(2, vocabulary, usual_meetings)
+  ladder = Ladder.new(library, Threshold.percent(50), 1)
+  expect ladder.join(library, today, [0]).memory.knows(1)
+  expect not ladder.join(library, today, [0, 1]).memory.knows(1)
+}

@@ -87,3 +87,39 @@ test "the missing words leave out those that reading would teach" {
   expect show(gap.missing) == "lur:3 haize:2 elur:1 izar:1"
   expect gap.words_to_teach == 2
 }
+
+test "meetings are counted exactly on both sides of what a byte holds" {
+  var school = School.new()
+  goal = add_text(edit school, "su")
+  second = each(1, 254, 255, 256)
+  for count in [300, second] { _ = school.add_text("", [("ur", 1000), ("su", count)]) }
+  ane = add_learner(edit school, "ur", 50)
+  expect texts_on(school.plan(ane, goal, meetings: 300 + second)).size == 3
+  expect school.plan(ane, goal, meetings: 301 + second) is :unreachable(_)
+}
+
+test "the best text is chosen even if its value is a multiple of 2 to the 32" {
+  var school = School.new()
+  goal = school.add_text("goal", [("su", 1 << 16)])
+  _ = school.add_text("long", [("ur", 1 << 20), ("su", 1 << 16), ("lur", 1 << 22)])
+  short = school.add_text("short", [("ur", 1 << 16), ("su", 1 << 16)])
+  for _ in 0..2 {
+    _ = school.add_text("half", [("ur", 1 << 20), ("su", 1 << 15)])
+  }
+
+  ane = add_learner(edit school, "ur", 10)
+  expect texts_on(school.plan(ane, goal, meetings: 1 << 16)) == [short, goal]
+}
+
+test "a skipped text can't lead anywhere, though others with the same threshold could use it" {
+  var school = School.new(), chain = List<TextId>()
+  ane = add_learner(edit school, "w0", 50)
+  for n in 0..200 {
+    (known, taught) = ("w{n}", "w{n + 1}")
+    chain.push(school.add_text("", [(known[..], 10), (taught[..], 10)]))
+  }
+
+  _ = add_learner(edit school, "w0", 50)
+  expect texts_on(school.plan(ane, chain[199])) == chain
+  expect school.plan(ane, chain[199], skip: [chain[each(0, 100, 198)]]) is :unreachable(_)
+}
