@@ -170,8 +170,20 @@ simd fn CoverageTable.judge_all(self, members: [LearnerId]) -> List<Recommendati
 
 // This is slower than judge_all, but works for any number of texts of any length.
 fn CoverageTable.judge_each(self, members: [LearnerId]) -> List<Recommendation> {
+  claim every item in result {
+    every member in members { @suits(Int(item.text), @column(member)) }
+  }
+
+  claim every row in 0..@text_count {
+    lists_row(result, row) or any member in members { not @suits(row, @column(member)) }
+  }
+
   var found = List<Recommendation>()
   for row in 0..@text_count {
+    invariant every done in 0..row {
+      lists_row(found, done) or any member in members { not @suits(done, @column(member)) }
+    }
+
     if @judge(row, members) is some(recommendation) { found.push(recommendation) }
   }
 
@@ -181,8 +193,8 @@ fn CoverageTable.judge_each(self, members: [LearnerId]) -> List<Recommendation> 
 
 // Returns none if the text is too hard for any of the members.
 fn CoverageTable.judge(self, row: Size, members: [LearnerId]) -> Recommendation? {
-  tested claim (result is not none) == every member in members { @suits(row, @column(member)) }
-  tested claim if result is some(item) { Int(item.text) == row }
+  claim (result is not none) == every member in members { @suits(row, @column(member)) }
+  claim if result is some(item) { Int(item.text) == row }
 
   length = @lengths[row]
   var least_known = length, total_unknown = 0
