@@ -6,7 +6,6 @@
 //
 // A word's count is split into powers of two, so a word that appears 5 times is added once at plane
 // 0 and once at plane 2. At the end, transposes turn the planes into each learner's numbers.
-import hint
 import parallel
 import cpu/simd512
 import ./columns { Row, lanes }
@@ -145,7 +144,6 @@ simd fn move_digit(edit totals: [Planes; lanes], place: Int, edit rows: [Row], s
 simd fn move_square(edit totals: [Planes; lanes], plane: Int, edit rows: [Row], stride: Size) {
   require 0 <= plane < 32
 
-  hint.no_inline()
   simd512.enable()
   var square = [[u32(0); lanes]; lanes]
   for text in 0..lanes { square[text] = replace(edit totals[text][plane], [0; lanes]) }
@@ -223,10 +221,11 @@ simd fn Zone.count_text(
 
 // This is a Harley-Seal tree of adders. Only one carry comes out of it for each 16 masks, and has
 // to ripple through the higher planes. No total has more than `width` bits.
+//
+// Keep it a function of its own. Inlined in count_text, it only got 256-bit instructions.
 simd fn add_masks(edit planes: Planes, plane: Int, width: Int, slots: [u32], masks: [Row]) {
   require 0 <= plane < width <= 32
 
-  hint.no_inline()
   simd512.enable()
   var ones = planes[plane], twos = planes[plane + 1]
   var fours = planes[plane + 2], eights = planes[plane + 3]
