@@ -219,8 +219,10 @@ fn has_more_to_learn(a: Recommendation, b: Recommendation) -> Bool {
 }
 
 spec fn CoverageTable.suits(self, row: Size, column: Column) -> Bool {
-  coverage = @cell(row, column)
-  coverage.known * 10_000 >= column.threshold.basis_points * coverage.length
+  @lengths.get(row) is some(length)
+    and @bases.get(column.base) is some(base)
+    and column.unknown.stored(base, row) is some(unknown)
+    and (length - unknown) * 10_000 >= column.threshold.basis_points * length
 }
 
 spec fn lists_row(found: [Recommendation], row: Int) -> Bool {

@@ -40,10 +40,26 @@ pub simd fn PackedCounts.new(counts: [u32], base: [u32]) -> PackedCounts {
   PackedCounts { offsets, outliers }
 }
 
+// What the lists say that a text's count is.
+pub spec fn PackedCounts.stored(self, base: [u32], text: Size) -> Int? {
+  if text >= @offsets.size { return Int(try @whole.get(text)) }
+  if @offsets[text] != 0 {
+    return (Int(try base.get(text)) + @offsets[text] - 128).floor_mod(1 << 32)
+  }
+
+  Int((try @outliers.get(@outlier_position(text))).count)
+}
+
+fn PackedCounts.outlier_position(self, text: Size) -> Int {
+  @outliers.partition_point(outlier => outlier.text < text)
+}
+
 pub fn PackedCounts.get(self, base: [u32], text: Size) -> u32 {
+  claim @stored(base, text) == Int(result)
+
   offset = @offsets.get(text) else return @whole[text]
   if offset != 0 { return base[text] +% u32(offset) -% bias }
-  @outliers[@outliers.partition_point(outlier => outlier.text < text)].count
+  @outliers[@outlier_position(text)].count
 }
 
 // Calls `visit(text, count)` for each text. An outlier is first visited with a count of 0.
