@@ -45,26 +45,36 @@ A path is found whenever one exists, and none of its texts can be left out. It a
 
 ## Speed
 
-Each word has a mask with one bit for each of 512 learners, and vector adders sum a text's counts for all of them at once ([core/bitslice.stet](core/bitslice.stet)). These times are from [bench/main.stet](bench/main.stet), on four Xeon cores with AVX-512. Its made-up school has 10,000 texts, 5,000 learners and a dictionary of 60,000 words, and takes under 600 MB, of which the table is 200.
+[bench/main.stet](bench/main.stet) runs ten weeks at a made-up school of 10,000 texts and 5,000 learners, with a dictionary of 60,000 words and 20,000 names. On four EPYC cores with AVX-512, the package's calls take 4.2 s and the peak is about 250 MB, of which a table of everyone is 90. They take 4.4 s without AVX-512, and 5.6 s on one core.
 
-| Job | Time |
-|-|-|
-| The table of all 50 million pairs | 0.17 s, where a pair at a time would take about 60 s |
-| A table for one learner, or a class of 30 | 15 ms |
-| Recommending from a table, to a learner or a class | Under 1 ms |
-| Planning a path, on one core | About 80 ms |
+| Job | Each time | In ten weeks |
+|-|-|-|
+| Loading the texts and learners | 0.34 s | 0.34 s |
+| Adding 20 texts, and teaching everyone 20 words | 5 ms | 0.05 s |
+| The table of all 50 million pairs | 63 ms | 0.63 s |
+| Recommending from it to a learner, or a class of 20 | 6 µs, or 52 µs | 0.42 s |
+| A new table and recommendations for a learner, or a class | 0.12 ms, or 0.7 ms | 0.13 s |
+| Planning a path | 2.7 ms on average | 2.7 s |
+
+- **Add the texts before the learners, if you can.** The first `add_learner` indexes the library. After that each new text is indexed as it comes, and the whole library again whenever it has at least doubled.
+- **Plans are quickest with the default `meetings`,** and for the first eight thresholds that are each given out twice. For those, the school keeps the reading that's open to nearly everyone ([paths/ladder.stet](paths/ladder.stet)). Other plans take about three times as long.
+- **A plan uses one core,** and only reads the school, so `parallel.map` can make several at once.
+
+Where learners of a like level differ, each word has a mask with one bit for each of 512 of them, and vector adders sum a text's counts for all at once ([core/bitslice.stet](core/bitslice.stet)). The words that they agree on come from stored sums ([core/index.stet](core/index.stet)).
 
 ## What's proved, and what's tested
 
 **Proved:**
-- A threshold is applied exactly, with no rounding.
-- By the counts and thresholds in its table, a recommended text suits the learner, or every member of the class. No text that does so is left out, unless the class is empty. Filling in the table is only tested.
+- Whether a count meets a threshold is decided exactly, with no rounding.
 - A text that's refused leaves the school as it was.
 
 **Checked on every call:** each text on a path meets the learner's threshold with only the words known by then. `plan` counts each step afresh, and would panic before it returned one that's too hard.
 
 **Tested** against a slow model that reads a word at a time ([tests/model.tests](tests/model.tests)):
-- Coverage equals a word-by-word count. A script also compares half a million pairs of the built vector code's table with a scalar count.
+- Coverage equals a word-by-word count. A script also compares a million pairs of the benchmark's tables with a scalar count.
+- A recommended text suits the learner, or every member of the class, and no text that does so is left out, unless the class is empty. That's proved only for the plain loop that takes over when there are over 65,536 texts, or very long ones.
 - Recommendations are in the right order, and have the right numbers.
 - Every step of a path is readable and needed.
 - A goal is unreachable only if every order of reading fails, and teaching the suggested words makes it reachable.
+
+Every kind of answer, down to which path is chosen, is also tested against a plain version with no index ([compare/plain.stet](compare/plain.stet)), on made-up schools of many shapes that change as they go.

@@ -106,8 +106,8 @@ pub fn School.unknown_words(self, learner: LearnerId, text: TextId) -> List<Word
 }
 
 // Counts how much of every text each of these learners can read. Pass `learners()` for the whole
-// school. 512 learners take little longer than one does, so ask for them together. The table takes
-// four bytes for each learner and text.
+// school. Learners are counted faster together than one at a time. The table usually takes a little
+// over a byte for each learner and text, and two more if the text suits them.
 pub fn School.coverage_table(self, learners: [LearnerId]) -> CoverageTable {
   coverage_table.count(@library, @roster, learners)
 }

@@ -6,4 +6,8 @@ folder=$(mktemp -d)
 trap 'rm -r "$folder"' EXIT
 
 stet build bench/main.stet -o "$folder/bench"
-"$folder/bench" check
+"$folder/bench" check > "$folder/report"
+cat "$folder/report"
+
+# This is the digest of all the answers that the package gave before it was tuned.
+grep -qx 'digest: fa3ffd9a0789a411' "$folder/report"
