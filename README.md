@@ -57,7 +57,7 @@ A path is found whenever one exists, and none of its texts can be left out. It a
 | Planning a path | 2.7 ms on average | 2.7 s |
 
 - **Add the texts before the learners, if you can.** The first `add_learner` indexes the library. After that each new text is indexed as it comes, and the whole library again whenever it has at least doubled.
-- **Plans are quickest with the default `meetings`,** and for the first eight thresholds that are each given out twice. For those, the school keeps the reading that's open to nearly everyone ([paths/ladder.stet](paths/ladder.stet)). Other plans take about three times as long.
+- **Plans are quickest with the default `meetings`,** and for the first eight thresholds that are each given out twice. For those, the school keeps the reading that's open to nearly everyone ([paths/ladder.stet](paths/ladder.stet)). Other plans can take three times as long.
 - **A plan uses one core,** and only reads the school, so `parallel.map` can make several at once.
 
 Where learners of a like level differ, each word has a mask with one bit for each of 512 of them, and vector adders sum a text's counts for all at once ([core/bitslice.stet](core/bitslice.stet)). The words that they agree on come from stored sums ([core/index.stet](core/index.stet)).
