@@ -1,11 +1,12 @@
 #!/bin/sh
 # The other tests run on one thread, a lane at a time. This runs the real vector code on all cores.
 # The benchmark panics if a count is wrong or a step on a path is too hard.
+# Any arguments are passed on to `stet build`.
 set -e
 folder=$(mktemp -d)
 trap 'rm -r "$folder"' EXIT
 
-stet build bench/main.stet -o "$folder/bench"
+stet build bench/main.stet "$@" -o "$folder/bench"
 "$folder/bench" check > "$folder/report"
 cat "$folder/report"
 
