@@ -49,16 +49,22 @@ pub fn Reader.can_reach(
   false
 }
 
-pub fn World.school(self) -> School {
+// The last `late` texts are added after the learners.
+pub fn World.school(self, late: Size = 0) -> School {
   var school = School.new()
-  for text in @texts { _ = school.add_text("text", text.map(word => (word[..], 1))) }
+  for text in @texts[..@texts.size - late] { add_words(edit school, text) }
   for reader in @readers {
     known = reader.known.keys()
     threshold = Threshold { basis_points: reader.basis_points }
     _ = school.add_learner("learner", known.map(word => word[..]), threshold)
   }
 
+  for text in @texts.last_items(late) { add_words(edit school, text) }
   school
+}
+
+fn add_words(edit school: School, text: [Text]) {
+  _ = school.add_text("text", text.map(word => (word[..], 1)))
 }
 
 // Words with low numbers are commoner, both in texts and in vocabularies.
@@ -89,4 +95,27 @@ pub fn any_course(edit rng: Rng, text_count: Size) -> World {
   rng.shuffle(edit texts[..text_count - 1])
   known = Set.of(List.filled_by(rng.between(3, 5), word => "w{word}"))
   World { texts, readers: [Reader { known, basis_points: 1000 * rng.between(2, 8) }] }
+}
+
+// Makes a course that's large enough for a ladder, and whose words come often enough to be learned
+// in ten meetings. Every text has the same 64 common words, and the first few have little else. The
+// two readers share a threshold, and may each lack a few of those words.
+pub fn any_graded_course(edit rng: Rng, text_count: Size) -> World {
+  common = List.filled_by(64, word => "common{word}")
+  var texts = List.filled_by(text_count, at => {
+    var words = copy common
+    level = at / 3
+    for word in max(level - 2, 0)..=level { words.grow_by(rng.between(4, 6), "w{word}") }
+    words.grow_by(rng.below(2), "w{rng.below(text_count)}")
+    words
+  })
+
+  rng.shuffle(edit texts[..text_count - 1])
+  basis_points = 100 * rng.between(87, 91)
+  readers = List.filled_by(2, _ => {
+    known = Set.of(common[rng.below(2)..] + ["w{rng.below(text_count)}"])
+    Reader { known, basis_points }
+  })
+
+  World { texts, readers }
 }

@@ -1,0 +1,20 @@
+import random
+import ./tests/model { any_graded_course }
+
+// tests/plan_model.tests counts on this, but can't see inside a school.
+test "graded courses have ladders, long paths, and goals that one skipped text cuts off" {
+  var with_ladders = 0, long_paths = 0, cut_off = 0
+  for seed in 0..40 {
+    var rng = random.new(u64(seed))
+    school = any_graded_course(edit rng, 16).school()
+    (learner, goal) = (school.learners()[0], school.texts()[15])
+    ladders = school.ladders.find(school.roster.learners[learner].threshold, 10)
+    with_ladders += Int(ladders.any(ladder => ladder.texts_read() >= 4))
+    if school.plan(learner, goal) is :path(steps) and steps.size >= 3 {
+      long_paths += 1
+      cut_off += Int(school.plan(learner, goal, skip: [steps[0].text]) is :unreachable(_))
+    }
+  }
+
+  expect with_ladders >= 30 and long_paths >= 10 and cut_off >= 4
+}
