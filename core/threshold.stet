@@ -16,6 +16,10 @@ pub fn Threshold.percent(percent: Percent) -> Threshold {
   Threshold { basis_points: percent * 100 }
 }
 
+pub spec fn Threshold.is_met(self, known: Int, length: Int) -> Bool {
+  known * 10_000 >= @basis_points * length
+}
+
 // Returns the fewest running words that someone has to know in a text of this length.
 pub fn Threshold.words_needed(self, length: u32) -> Int {
   claim 0 <= result <= length
