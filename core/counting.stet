@@ -8,43 +8,41 @@ import ./bitslice { block_size }
 import ./index { Index }
 import ./learners { Learner, LearnerId, Roster }
 import ./library { Library }
+import ./table_column { Column }
 
 // What a zone costs, as the number of postings that take as long to read.
 const cost_of_an_entry = 3
 const cost_of_a_mask = 30
 const cost_of_a_text = 300
 
-// Returns `finish(learner, counters)` for each learner, by level. The counters have the running
-// words of each text that the learner doesn't know.
-pub fn count_all<R: Owned>(
+// Returns each learner's column, by level.
+pub fn count_all(
   library: Library,
   roster: Roster,
   learners: [LearnerId],
-  finish: pure fn(Learner, [u32]) -> R,
-) -> List<(LearnerId, R)> {
+) -> List<(LearnerId, Column)> {
+  claim every (_, column) in result { column.fits(library.index) }
+
   var by_level = learners.map(id => (roster.learners[id].vocabulary.count(), id))
   by_level.sort_by_int(((level, _)) => level)
   ids = by_level.map(((_, id)) => id)
   blocks = ids.size.ceil_div(block_size)
-  var finished = List<(LearnerId, R)>()
+  var finished = List<(LearnerId, Column)>()
   for at in 0..blocks {
     block = ids[ids.size * at / blocks..ids.size * (at + 1) / blocks]
-    finished.append(count_block(library, roster, block, finish))
+    finished.append(count_block(library, roster, block))
   }
 
   finished
 }
 
-fn count_block<R: Owned>(
-  library: Library,
-  roster: Roster,
-  block: [LearnerId],
-  finish: pure fn(Learner, [u32]) -> R,
-) -> List<(LearnerId, R)> {
+fn count_block(library: Library, roster: Roster, block: [LearnerId]) -> List<(LearnerId, Column)> {
+  claim every (_, column) in result { column.fits(library.index) }
+
   index = library.index
   (first, last) = best_zone(index, roster, block) else return parallel.map(block, id => {
     learner = roster.learners[id]
-    (id, finish(learner, index.count_unknown(learner.vocabulary)))
+    (id, Column.new(library, learner.threshold, index.count_unknown(learner.vocabulary)))
   })
 
   start = index.cuts[first]
@@ -60,7 +58,7 @@ fn count_block<R: Owned>(
     // The masks only have the words that are in the bit set.
     masks_end = (64 * bit_sets[at].size).clamp(start.word, end.word)
     index.subtract_from(learner.vocabulary.words_from(masks_end), edit unknown)
-    (block[at], finish(learner, unknown))
+    (block[at], Column.new(library, learner.threshold, unknown))
   })
 }
 

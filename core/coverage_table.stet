@@ -1,13 +1,16 @@
 // How much of every text each of some learners can read, and which texts to recommend to them.
+part proofs/coverage_table
+
 import cpu/simd512
 import ./counting
 import ./learners { LearnerId, Roster }
 import ./library { Library, TextId }
-import ./packed_counts { PackedCounts }
 import ./ranking
+import ./table_column { Column }
 import ./threshold { Coverage, Threshold }
 
 const absent = u32.max_value()
+const too_hard = u32.max_value()
 
 // A snapshot, which later changes to the school don't affect.
 pub type CoverageTable {
@@ -18,13 +21,17 @@ pub type CoverageTable {
   positions: List<u32>,    // For each learner's id, where their column is.
   columns: List<Column>,
 }
+  claim are_lengths(@lengths, @text_count, @longest)
+  claim every column in @columns {
+    column.base < @bases.size
+      and @bases[column.base] == column.unknown.base
+      and column.is_ranked_by(@lengths)
+  }
 
-type Column {
-  threshold: Threshold,
-  base: Size,
-  unknown: PackedCounts,
-  // The texts to recommend. They're put in order as the table is made, since that's on all cores.
-  ranked: List<u16>?,
+fn are_lengths(lengths: [u32], text_count: Size, longest: u32) -> Bool {
+  text_count <= lengths.size and every row in 0..lengths.size {
+    lengths[row] <= longest and (lengths[row] > 0) == (row < text_count)
+  }
 }
 
 pub data Recommendation {
@@ -37,25 +44,17 @@ pub fn count(library: Library, roster: Roster, learners: [LearnerId]) -> Coverag
   cuts = library.index.cuts
   lengths = library.index.lengths()
   longest = library.longest
-  counted = counting.count_all(library, roster, Set.of(learners).keys(), (learner, unknown) => {
-    base = library.index.nearest_cut(unknown)
-    ranked = if ranking.can_rank(lengths.size, longest) {
-      ranking.rank(lengths, unknown, learner.threshold, unknown, 1)
-    } else {
-      none
-    }
-
-    Column {
-      threshold: learner.threshold,
-      base,
-      unknown: PackedCounts.new(unknown, cuts[base].tail),
-      ranked,
-    }
-  })
-
+  if not are_lengths(lengths, library.texts.size, longest) { panic("the index is out of date") }
+  counted = counting.count_all(library, roster, Set.of(learners).keys())
   var positions = List.filled(roster.learners.size, absent), columns = List<Column>()
   var bases = List.filled(cuts.size, List<u32>())
   for (id, column) in take counted {
+    invariant bases.size == cuts.size
+      and every at, base in bases { base.is_empty() or base == cuts[at].tail }
+    invariant every done in columns {
+      done.fits(library.index) and bases[done.base] == cuts[done.base].tail
+    }
+
     if bases[column.base].is_empty() { bases[column.base] = cuts[column.base].tail }
     positions[Int(id)] = u32(columns.size)
     columns.push(column)
@@ -72,65 +71,84 @@ pub fn CoverageTable.has_text(self, text: TextId) -> Bool { Int(text) < @text_co
 
 pub fn CoverageTable.get(self, learner: LearnerId, text: TextId) -> Coverage {
   require @has_learner(learner), @has_text(text)
+  claim result.known == @known(learner, Int(text)), result.length == @length(Int(text))
 
-  @cell(Int(text), @column(learner))
+  column = @column(learner)
+  row = Int(text)
+  length = @lengths[row]
+  Coverage { known: length - column.unknown.get(@bases[column.base], row), length }
 }
 
 fn CoverageTable.column(self, learner: LearnerId) -> read Column {
   @columns[@positions[Int(learner)]]
 }
 
-fn CoverageTable.cell(self, row: Size, column: Column) -> Coverage {
-  length = @lengths[row]
-  Coverage { known: length - column.unknown.get(@bases[column.base], row), length }
-}
-
 // Lists every text that meets a learner's threshold. The one with the largest share of new words
 // comes first, and ties are in the order that the texts were added.
 pub fn CoverageTable.recommend(self, learner: LearnerId) -> List<Recommendation> {
   require @has_learner(learner)
-  tested claim every item in result { @suits(Int(item.text), @column(learner)) }
-  tested claim every row in 0..@text_count {
-    if @suits(row, @column(learner)) { lists_row(result, row) }
+  claim every item in result { @suits(learner, Int(item.text)) }
+  claim every row in 0..@text_count {
+    if @suits(learner, row) { times_listed(result, row) == 1 }
   }
 
   column = @column(learner)
   ranked = column.ranked else return @judge_each([learner])
-  describe(ranked, column.unknown, @bases[column.base], @lengths)
+  found = describe(ranked, column, @bases[column.base], @lengths)
+  prove every item in found { @suits(learner, Int(item.text)) } by {
+    prove times_listed(found, Int(item.text)) > 0
+  }
+
+  found
 }
 
 simd fn describe(
   ranked: [u16],
-  counts: PackedCounts,
+  column: Column,
   base: [u32],
   lengths: [u32],
 ) -> List<Recommendation> {
   require base.size == lengths.size
+  proved require base == column.unknown.base
+  claim lists_rows(result, ranked)
 
   simd512.enable()
-  var unknown = List.filled(base.size, u32(0))
-  counts.each(base, (row, count) => { unknown[row] = count })
-  ranked.map(row => {
-    coverage = Coverage { known: lengths[row] - unknown[row], length: lengths[row] }
-    Recommendation { text: TextId(row), coverage, total_unknown: unknown[row] }
+  unknown = column.unknown.unpack(base)
+  describe_rows(ranked, lengths, unknown, unknown)
+}
+
+inline fn describe_rows(
+  ranked: [u16],
+  lengths: [u32],
+  most: [u32],
+  total: [u32],
+) -> List<Recommendation> {
+  claim lists_rows(result, ranked)
+
+  found = ranked.map(row => {
+    coverage = Coverage { known: lengths[row] - most[row], length: lengths[row] }
+    Recommendation { text: TextId(row), coverage, total_unknown: total[row] }
   })
+
+  proof same_rows(found, ranked)
+  found
 }
 
 // Lists every text that meets each member's own threshold, ordered by the members' mean share of
 // new words. A member who's listed twice counts once, and an empty class gets no texts.
 pub fn CoverageTable.recommend_for_class(self, members: [LearnerId]) -> List<Recommendation> {
   require every member in members { @has_learner(member) }
-  tested claim every item in result {
-    every member in members { @suits(Int(item.text), @column(member)) }
+  claim every item in result { @suits_all(members, Int(item.text)) }
+  claim members.is_empty() or every row in 0..@text_count {
+    if @suits_all(members, row) { times_listed(result, row) == 1 }
   }
 
-  tested claim members.is_empty() or every row in 0..@text_count {
-    lists_row(result, row) or any member in members { not @suits(row, @column(member)) }
-  }
+  claim if members.is_empty() { result.is_empty() }
 
   if members.is_empty() { return [] }
-  strictest_first =
-    Set.of(members).keys().sorted_by(member => -@column(member).threshold.basis_points)
+  strictest_first = @strictest_first(members)
+  prove every row: Int { @suits_all(members, row) == @suits_all(strictest_first, row) }
+  prove strictest_first.has(members[0])
   if ranking.can_rank(@lengths.size, i128(strictest_first.size) * @longest) {
     @judge_all(strictest_first)
   } else {
@@ -138,53 +156,91 @@ pub fn CoverageTable.recommend_for_class(self, members: [LearnerId]) -> List<Rec
   }
 }
 
-// Takes one member at a time through all the texts, with vectors. The strictest come first.
+fn CoverageTable.strictest_first(self, members: [LearnerId]) -> List<LearnerId> {
+  proved require every member in members { @has_learner(member) }
+  claim every member in members { result.has(member) }
+  claim every member in result { members.has(member) }
+  claim @is_strictest_first(result)
+
+  Set.of(members).keys().sorted_by(member => -@column(member).threshold.basis_points)
+}
+
+// Takes one member at a time through all the texts, with vectors.
 simd fn CoverageTable.judge_all(self, members: [LearnerId]) -> List<Recommendation> {
+  proved require every member in members { @has_learner(member) }
+  proved require @is_strictest_first(members), @longest < too_hard
+  claim @is_verdict(members, result)
+
   simd512.enable()
   lengths = @lengths[..]
   var most = List.filled(lengths.size, u32(0)), total = List.filled(lengths.size, u32(0))
   var threshold = @column(members[0]).threshold
-  for member in members {
+  for at, member in members {
+    invariant most.size == lengths.size and threshold == @threshold(members[max(at - 1, 0)])
+    invariant every row in 0..@text_count {
+      ranking.is_suitable(lengths, most, threshold, row) == @suits_all(members[..at], row)
+    }
+
     column = @column(member)
     if column.threshold != threshold {
-      // A text that's too hard for the members so far has to fail the easier thresholds too.
-      for row, edit count in most {
-        count = if threshold.allows(count, lengths[row]) { count } else { u32.max_value() }
-      }
-
+      ease(edit most, lengths, threshold, proof_only(column.threshold))
       threshold = column.threshold
     }
 
     // `can_rank` has shown that the totals fit.
-    column.unknown.each(@bases[column.base][..lengths.size], (row, count) => {
-      most[row] = max(most[row], count)
-      total[row] = total[row] +% count
-    })
+    spec before = most
+    column.unknown.add_to(@bases[column.base], edit most, edit total)
+    prove every row in 0..@text_count {
+      ranking.is_suitable(lengths, most, threshold, row)
+        == (ranking.is_suitable(lengths, before, threshold, row) and @suits(member, row))
+    }
+
+    prove every row in 0..@text_count {
+      @suits_all(members[..at + 1], row) == (@suits_all(members[..at], row) and @suits(member, row))
+    }
   }
 
-  ranking.rank(lengths, most, threshold, total, members.size).map(row => {
-    coverage = Coverage { known: lengths[row] - most[row], length: lengths[row] }
-    Recommendation { text: TextId(row), coverage, total_unknown: total[row] }
-  })
+  found =
+    describe_rows(ranking.rank(lengths, most, threshold, total, members.size), lengths, most, total)
+  prove every item in found { @suits_all(members, Int(item.text)) } by {
+    prove times_listed(found, Int(item.text)) > 0
+  }
+
+  found
+}
+
+// A text that's too hard for the members so far has to fail the easier threshold too.
+inline fn ease(
+  edit most: [u32],
+  lengths: [u32],
+  threshold: Threshold,
+  easier: ProofOnly<Threshold>,
+) {
+  require most.size == lengths.size
+  proved require easier.basis_points <= threshold.basis_points,
+    every length in lengths { length < too_hard }
+  claim every row in 0..lengths.size {
+    ranking.is_suitable(lengths, most, easier, row)
+      == ranking.is_suitable(lengths, old most, threshold, row)
+  }
+
+  for row, edit count in most {
+    count = if threshold.allows(count, lengths[row]) { count } else { too_hard }
+  }
 }
 
 // This is slower than judge_all, but works for any number of texts of any length.
 fn CoverageTable.judge_each(self, members: [LearnerId]) -> List<Recommendation> {
-  claim every item in result {
-    every member in members { @suits(Int(item.text), @column(member)) }
-  }
-
-  claim every row in 0..@text_count {
-    lists_row(result, row) or any member in members { not @suits(row, @column(member)) }
-  }
+  claim @is_verdict(members, result)
 
   var found = List<Recommendation>()
   for row in 0..@text_count {
-    invariant every done in 0..row {
-      lists_row(found, done) or any member in members { not @suits(done, @column(member)) }
+    invariant every item in found { @suits_all(members, Int(item.text)) }
+    invariant every other in 0..@text_count {
+      times_listed(found, other) == Int(other < row and @suits_all(members, other))
     }
 
-    if @judge(row, members) is some(recommendation) { found.push(recommendation) }
+    if @judge(TextId(row), members) is some(recommendation) { found.push(recommendation) }
   }
 
   found.sort_with(has_more_to_learn)
@@ -192,25 +248,20 @@ fn CoverageTable.judge_each(self, members: [LearnerId]) -> List<Recommendation> 
 }
 
 // Returns none if the text is too hard for any of the members.
-fn CoverageTable.judge(self, row: Size, members: [LearnerId]) -> Recommendation? {
-  claim (result is not none) == every member in members { @suits(row, @column(member)) }
-  claim if result is some(item) { Int(item.text) == row }
+fn CoverageTable.judge(self, text: TextId, members: [LearnerId]) -> Recommendation? {
+  claim (result is not none) == @suits_all(members, Int(text))
+  claim if result is some(item) { item.text == text }
 
-  length = @lengths[row]
+  length = @lengths[Int(text)]
   var least_known = length, total_unknown = 0
   for member in members {
-    column = @column(member)
-    coverage = @cell(row, column)
-    if not coverage.meets(column.threshold) { return none }
+    coverage = @get(member, text)
+    if not coverage.meets(@column(member).threshold) { return none }
     least_known = min(least_known, coverage.known)
     total_unknown += length - coverage.known
   }
 
-  Recommendation {
-    text: TextId(row),
-    coverage: Coverage { known: least_known, length },
-    total_unknown,
-  }
+  Recommendation { text, coverage: Coverage { known: least_known, length }, total_unknown }
 }
 
 // Compares the shares by cross-multiplying, which is exact.
@@ -218,13 +269,27 @@ fn has_more_to_learn(a: Recommendation, b: Recommendation) -> Bool {
   i128(a.total_unknown) * b.coverage.length > i128(b.total_unknown) * a.coverage.length
 }
 
-spec fn CoverageTable.suits(self, row: Size, column: Column) -> Bool {
-  @lengths.get(row) is some(length)
-    and @bases.get(column.base) is some(base)
-    and column.unknown.stored(base, row) is some(unknown)
-    and (length - unknown) * 10_000 >= column.threshold.basis_points * length
+// The claims speak of a table in these terms. A text's row is its id.
+pub spec fn CoverageTable.length(self, row: Int) -> Int { @lengths.get(row) else 0 }
+
+pub spec fn CoverageTable.known(self, learner: LearnerId, row: Int) -> Int {
+  if not @has_learner(learner) { return 0 }
+  @length(row) - (@columns[@positions[Int(learner)]].unknown.counts.get(row) else 0)
 }
 
-spec fn lists_row(found: [Recommendation], row: Int) -> Bool {
-  any item in found { Int(item.text) == row }
+pub spec fn CoverageTable.threshold(self, learner: LearnerId) -> Threshold {
+  if not @has_learner(learner) { return Threshold { basis_points: 0 } }
+  @columns[@positions[Int(learner)]].threshold
+}
+
+pub spec fn CoverageTable.suits(self, learner: LearnerId, row: Int) -> Bool {
+  @has_learner(learner) and @columns[@positions[Int(learner)]].suits(@lengths, row)
+}
+
+pub spec fn CoverageTable.suits_all(self, members: [LearnerId], row: Int) -> Bool {
+  every member in members { @suits(member, row) }
+}
+
+pub spec fn times_listed(found: [Recommendation], row: Int) -> Int {
+  found.count(item => Int(item.text) == row)
 }

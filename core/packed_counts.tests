@@ -8,7 +8,10 @@ test "every count comes back, however far it is from its base" (seed: u64) {
   packed = PackedCounts.new(counts, base)
   expect List.filled_by(128, text => packed.get(base, text)) == counts
 
-  var sums = List.filled(128, u32(0))
-  packed.each(base, (text, count) => { sums[text] += count })
-  expect sums == counts
+  expect packed.unpack(base) == counts
+
+  var most = List.filled(128, u32(7)), totals = List.filled(128, u32(7))
+  packed.add_to(base, edit most, edit totals)
+  expect most == counts.map(count => max(count, 7))
+  expect totals == counts.map(count => count +% 7)
 }
