@@ -1,6 +1,7 @@
 // Gives each spelling a number. Loading a school is mostly tens of millions of these lookups, so a
 // short spelling is turned into a key of a fixed size, which is hashed and compared with no branch
 // on its length.
+part proofs/dictionary
 
 // Words are numbered from 0, with no gaps.
 pub type WordId = u32
@@ -19,21 +20,50 @@ const no_key = SpellingKey { start: 0, middle: 0, end: 0, size_and_sample: 0 }
 const unmatched_key = SpellingKey { ..no_key, start: 1 }
 
 pub type Dictionary {
-  spellings: Text = "",  // One follows another.
+  pub readonly words: ProofOnly<List<Text>> = proof_only([]),  // Each number's spelling.
+  spellings: Text = "",                                        // One follows another.
   starts: List<Int> = [0],
   keys: List<SpellingKey> = [],
+  lookup: Lookup = Lookup { slots: [vacant] },
+}
+  claim are_different(@words)
+  claim are_spelled(@words, @spellings, @starts)
+  claim are_keys(@keys, @words)
+  claim @lookup.has_first(@words.size, @keys, @words)
+
+type Lookup {
   // A hash table with linear probing, which is at most a third full.
-  slots: List<WordId> = [vacant],
+  slots: List<WordId>,
   // The words that have no key, or found no vacant slot nearby. So spellings that were chosen to
   // collide cost little more than they would in a Map.
   overflow: Map<Text, WordId> = Map(),
 }
 
-pub fn Dictionary.new() -> Dictionary { Dictionary {} }
+pub spec fn are_different(words: [Text]) -> Bool {
+  every i, a in words {
+    every j, b in words { i == j or a != b }
+  }
+}
 
-pub fn Dictionary.word_count(self) -> Size { @keys.size }
+pub spec fn Dictionary.spells(self, word: WordId, spelling: [u8]) -> Bool {
+  word < @words.size and @words[word] == spelling
+}
+
+pub fn Dictionary.new() -> Dictionary {
+  claim result.words.is_empty()
+
+  Dictionary {}
+}
+
+pub fn Dictionary.word_count(self) -> Size {
+  claim result == @words.size
+
+  @keys.size
+}
 
 pub fn Dictionary.spelling(self, word: WordId) -> Str {
+  claim @spells(word, result)
+
   @spellings[@starts[word]..@starts[Int(word) + 1]]
 }
 
@@ -46,33 +76,95 @@ pub fn Dictionary.spell_all(self, words: [WordId]) -> List<Str> {
 }
 
 pub fn Dictionary.find(self, spelling: Str) -> WordId? {
+  claim if result is some(word) {
+    @spells(word, spelling)
+  } else {
+    every other in @words { other != spelling }
+  }
+
   if has_key(spelling) {
     key = key_of(spelling.bytes)
+    prove every word, other in @words { (@keys[word] == key) == (other == spelling) } by {
+      keys_tell_apart(other, spelling)
+    }
+
     for probe in 0..most_probes {
-      word = @slots[key.slot(probe, @slots.size)]
-      if word == vacant { return none }
+      invariant every earlier in 0..probe {
+        @lookup.probed(key, earlier) != vacant
+          and not @spells(@lookup.probed(key, earlier), spelling)
+      }
+
+      word = @lookup.slots[key.slot(probe, @lookup.slots.size)]
+      prove word == @lookup.probed(key, probe)
+      if word == vacant {
+        prove every at, other in @words { other != spelling } by {
+          vacancy_ends_search(@lookup, at, key, other, probe)
+        }
+
+        return none
+      }
+
       if @keys[word] == key { return word }
+    }
+
+    prove every at, other in @words { other != spelling or @lookup.overflow.has(other) } by {
+      vacancy_ends_search(@lookup, at, key, other, most_probes)
     }
   }
 
-  try @overflow.get(spelling)
+  prove every other in @words { other != spelling or @lookup.overflow.has(other) } by {
+    unfold key_or(other, no_key)
+  }
+
+  try @lookup.overflow.get(spelling)
 }
 
 // Numbers each spelling, adding those that are new.
 pub fn Dictionary.find_or_add_all(edit self, spellings: [Str]) -> List<WordId> {
+  claim (old @words).is_prefix_of(@words)
+  claim result.size == spellings.size and every at, word in result { @spells(word, spellings[at]) }
+
   var words = List.filled(spellings.size, vacant), wanted = [no_key; batch_size]
   for spelling in spellings.first_items(batch_size) { spelling.bytes.prefetch(0) }
-  for first in 0..spellings.size by batch_size {
-    edit batch = words[first..min(first + batch_size, spellings.size)]
-    if guess_words(spellings[first..], @slots, @keys, edit wanted, edit batch) { continue }
-    for at, edit word in batch {
-      if word == vacant {
-        word = @find(spellings[first + at]) else @add(spellings[first + at])
-      }
-    }
+  var first: Size = 0
+  while first < spellings.size {
+    invariant (old @words).is_prefix_of(@words) and first <= words.size == spellings.size
+    invariant every at in 0..first { @spells(words[at], spellings[at]) }
+
+    end = min(first + batch_size, spellings.size)
+    @number_batch(spellings[first..], edit wanted, edit words[first..end])
+    first = end
   }
 
   words
+}
+
+// Numbers as many of the spellings as `batch` has room for.
+inline fn Dictionary.number_batch(
+  edit self,
+  spellings: [Str],
+  edit wanted: [SpellingKey; batch_size],
+  edit batch: [WordId],
+) {
+  claim (old @words).is_prefix_of(@words)
+  claim every at, word in batch { @spells(word, spellings[at]) }
+
+  is_complete = guess_words(spellings, @lookup.slots, @keys, edit wanted, edit batch)
+  prove every at, word in batch {
+    if is_match(@keys, word, spellings[at]) { @spells(word, spellings[at]) }
+  } by {
+    keys_tell_apart(@words[word], spellings[at])
+  }
+
+  if is_complete { return }
+  for at in 0..batch.size {
+    invariant (old @words).is_prefix_of(@words)
+    invariant every other, word in batch {
+      (other >= at and word == vacant) or @spells(word, spellings[other])
+    }
+
+    if batch[at] == vacant { batch[at] = @find(spellings[at]) else @add(spellings[at]) }
+  }
 }
 
 // Looks in the first slot of each of a batch of spellings, and writes `vacant` for one that isn't
@@ -86,9 +178,14 @@ simd fn guess_words(
   edit words: [WordId],
 ) -> Bool {
   require words.size <= batch_size, words.size <= spellings.size
+  claim every at, word in words {
+    is_match(keys, word, spellings[at]) or (word == vacant and not result)
+  }
 
   var homes = [0; batch_size], is_complete = true
   for at in 0..words.size {
+    invariant every done in 0..at { wanted[done] == key_or(spellings[done], unmatched_key) }
+
     if spellings.get(at + batch_size) is some(later) { later.bytes.prefetch(0) }
     bytes = spellings[at].bytes
     key = if 1 <= bytes.size <= longest_keyed { key_of(bytes) } else { unmatched_key }
@@ -103,6 +200,10 @@ simd fn guess_words(
   }
 
   for at, edit word in words {
+    invariant every done in 0..at {
+      is_match(keys, words[done], spellings[done]) or (words[done] == vacant and not is_complete)
+    }
+
     if word < keys.size and keys[word] == wanted[at] { continue }
     word = vacant
     is_complete = false
@@ -112,50 +213,120 @@ simd fn guess_words(
 }
 
 fn Dictionary.add(edit self, spelling: Str) -> WordId {
+  require @keys.size < vacant
+  proved require every other in @words { other != spelling }
+  claim (old @words).is_prefix_of(@words) and @spells(result, spelling)
+
   word = WordId(@keys.size)
-  @spellings.add(spelling)
-  @starts.push(@spellings.size)
+  append(edit @spellings, edit @starts, spelling, @words)
+  @words = proof_only(@words + [spelling])
   @keys.push(if has_key(spelling) { key_of(spelling.bytes) } else { no_key })
-  if 3 * @keys.size <= @slots.size { @place(word) } else { @place_all(4 * @slots.size) }
+  prove @lookup.has_first(word, @keys, @words)
+  if 3 * @keys.size <= @lookup.slots.size {
+    @lookup.place(word, @keys, spelling, @words)
+  } else {
+    @lookup = Lookup.new(4 * @lookup.slots.size, @keys, @spellings, @starts, @words)
+  }
+
   word
 }
 
 // Gives word order[n] the number n.
 pub fn Dictionary.renumber(edit self, order: [WordId]) {
   require order.size == @word_count()
-
-  var spellings = "", starts: List<Int> = [0]
-  for word in order {
-    spellings.add(@spelling(word))
-    starts.push(spellings.size)
+  proved require every i, a in order {
+    every j, b in order { i == j or a != b }
   }
 
-  @spellings = spellings
-  @starts = starts
-  @keys = order.map(word => @keys[word])
-  @place_all(@slots.size)
+  claim @words.size == order.size
+    and every number, word in order { (old self).spells(word, @words[number]) }
+
+  var spellings = "", starts: List<Int> = [0]
+  spec var words = List<Text>()
+  for at, word in order {
+    invariant are_spelled(words, spellings, starts) and words.size == at
+    invariant every done in 0..at { @spells(order[done], words[done]) }
+
+    spelling = @spelling(word)
+    append(edit spellings, edit starts, spelling, proof_only(words))
+    spec words = words + [spelling]
+  }
+
+  keys = order.map(word => @keys[word])
+  lookup = Lookup.new(@lookup.slots.size, keys, spellings, starts, proof_only(words))
+  self = Dictionary { words: proof_only(words), spellings, starts, keys, lookup }
+}
+
+inline fn append(
+  edit spellings: Text,
+  edit starts: List<Int>,
+  spelling: Str,
+  words: ProofOnly<List<Text>>,
+) {
+  proved require are_spelled(words, spellings, starts)
+  claim are_spelled(words + [spelling], spellings, starts)
+
+  spellings.add(spelling)
+  starts.push(spellings.size)
 }
 
 // The words with the lowest numbers get their first choice of slot.
-fn Dictionary.place_all(edit self, slot_count: Int) {
-  @slots = List.filled(slot_count, vacant)
-  @overflow = Map()
-  for word in 0..@keys.size { @place(WordId(word)) }
+fn Lookup.new(
+  slot_count: Size,
+  keys: [SpellingKey],
+  spellings: Str,
+  starts: [Int],
+  words: ProofOnly<List<Text>>,
+) -> Lookup {
+  proved require are_spelled(words, spellings, starts),
+    keys.size == words.size,
+    words.size <= vacant
+  claim result.has_first(words.size, keys, words)
+
+  var lookup = Lookup { slots: List.filled(slot_count, vacant) }
+  for word in 0..keys.size {
+    invariant lookup.has_first(word, keys, words)
+
+    lookup.place(WordId(word), keys, spellings[starts[word]..starts[word + 1]], words)
+  }
+
+  lookup
 }
 
-fn Dictionary.place(edit self, word: WordId) {
-  key = @keys[word]
+fn Lookup.place(
+  edit self,
+  word: WordId,
+  keys: [SpellingKey],
+  spelling: Str,
+  words: ProofOnly<List<Text>>,
+) {
+  proved require @has_first(word, keys, words),
+    word < min(words.size, vacant),
+    words[word] == spelling
+  claim @has_first(word + 1, keys, words)
+
+  key = keys[word]
   if key != no_key {
     for probe in 0..most_probes {
+      invariant identical(self, old self) and @is_full(key, probe)
+
       slot = key.slot(probe, @slots.size)
       if @slots[slot] == vacant {
         @slots[slot] = word
+        prove @probed(key, probe) == word and @is_full(key, probe)
+        prove every other in 0..word { @finds(other, keys[other], words[other]) } by {
+          still_found(old self, self, other, keys[other], words[other])
+        }
+
         return
       }
     }
   }
 
-  @overflow[copy @spelling(word)] = word
+  @overflow[copy spelling] = word
+  prove every other in 0..word { @finds(other, keys[other], words[other]) } by {
+    still_found(old self, self, other, keys[other], words[other])
+  }
 }
 
 fn has_key(spelling: Str) -> Bool { 1 <= spelling.size <= longest_keyed }

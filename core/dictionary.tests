@@ -34,5 +34,5 @@ test "spellings that differ in one byte, or only in length, are different words"
 test "spellings that all want one slot are still found" {
   colliding =
     List.filled_by(20_000, n => "w{n}").filter(word => key_of(word.bytes).slot(0, 256) == 255)
-  expect check_numbers(colliding[..40]).overflow.size > 0
+  expect check_numbers(colliding[..40]).lookup.overflow.size > 0
 }
