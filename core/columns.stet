@@ -31,7 +31,7 @@ pub fn Columns.add_texts(edit self, shelf: Shelf, first: Size) {
   edit rows = @rows[..]
   for text in first..shelf.text_count() {
     (row, lane, shift) = (text / texts_per_row, text % lanes, text / lanes % 8 * 4)
-    shelf.entries(text).each(entry => if entry.word < word_count {
+    shelf.entries(text).each((_, entry) => if entry.word < word_count {
       rows[entry.word * stride + row][lane] |= min(entry.count, most_count) << shift
     })
   }

@@ -1,4 +1,6 @@
 // Texts' words and their counts, in under three bytes for each.
+part proofs/entries
+
 import ./dictionary { WordId }
 
 // How often a word appears in a text. A count is never 0.
@@ -11,67 +13,163 @@ pub data Entries {
   wide: [u16],     // Four items for each entry whose word or count doesn't fit in one.
 }
 
+// What those runs stand for.
+pub spec data Runs { singles: List<Entry>, pairs: List<Entry>, wide: List<Entry> }
+
+pub spec fn Runs.all(self) -> [Entry] { @singles + @pairs + @wide }
+
+pub spec fn Runs.of(entries: [Entry]) -> Runs {
+  Runs {
+    singles: entries.filter(entry => not is_wide(entry) and entry.count == 1),
+    pairs: entries.filter(entry => not is_wide(entry) and entry.count != 1),
+    wide: entries.filter(entry => is_wide(entry)),
+  }
+}
+
+pub spec fn is_wide(entry: Entry) -> Bool { entry.word > 0xffff or entry.count > 0xffff }
+
+pub spec fn Entries.runs(self) -> Runs {
+  Runs { singles: singles_in(@singles), pairs: pairs_in(@pairs), wide: wide_in(@wide) }
+}
+
+pub spec fn singles_in(items: [u16]) -> [Entry] { items.map(word => Entry { word, count: 1 }) }
+
+pub spec fn pairs_in(items: [u16]) -> [Entry] {
+  range_list(0, items.size / 2).map(at => Entry { word: items[2 * at], count: items[2 * at + 1] })
+}
+
+pub spec fn wide_in(items: [u16]) -> [Entry] {
+  range_list(0, items.size / 4).map(at => {
+    Entry {
+      word: join(items[4 * at], items[4 * at + 1]),
+      count: join(items[4 * at + 2], items[4 * at + 3]),
+    }
+  })
+}
+
 // Every text's runs, end to end. One large list gets huge pages, which makes it quicker to jump
 // from text to text.
-pub type Shelf { items: List<u16> = [], spans: List<Span> = [] }
+pub type Shelf {
+  items: List<u16> = [],
+  spans: List<Span> = [],
+  pub readonly texts: ProofOnly<List<Runs>> = proof_only([]),
+}
+  claim are_stored(@texts, @items, @spans)
 
-type Span { start: Size, singles_size: u32, pairs_size: u32 }
+type Span { start: Size, end: Size, singles_size: u32, pairs_size: u32 }
 
-pub fn Shelf.new() -> Shelf { Shelf {} }
+pub fn Shelf.new() -> Shelf {
+  claim result.texts.is_empty()
 
-pub fn Shelf.text_count(self) -> Size { @spans.size }
+  Shelf {}
+}
+
+pub fn Shelf.text_count(self) -> Size {
+  claim result == @texts.size
+
+  @spans.size
+}
 
 // Adds a text, whose counts have to add up to a u32.
 pub fn Shelf.add(edit self, entries: [Entry]) {
+  claim @texts == old @texts + [Runs.of(entries)]
+
   // Each entry is written as a single and as a pair, since a branch would often be mispredicted.
   var singles = List.filled(entries.size, u16(0)), pairs = List.filled(2 * entries.size, u16(0))
   var wide = List<u16>(), singles_size = 0, pairs_size = 0
-  for Entry { word, count } in entries {
+  for at, entry in entries {
+    invariant 0 <= singles_size <= at and 0 <= pairs_size <= 2 * at and pairs_size % 2 == 0
+    invariant singles.size == entries.size and pairs.size == 2 * entries.size and wide.size % 4 == 0
+    invariant singles_in(singles[..singles_size]) == Runs.of(entries[..at]).singles
+    invariant pairs_in(pairs[..pairs_size]) == Runs.of(entries[..at]).pairs
+    invariant wide_in(wide) == Runs.of(entries[..at]).wide
+
+    Entry { word, count } = entry
+    prove ((word | count) > 0xffff) == is_wide(entry)
     if (word | count) > u16.max_value() {
+      proof one_more_wide(wide, entry)
       wide.extend([u16.wrap(word), u16(word >> 16), u16.wrap(count), u16(count >> 16)])
       continue
     }
 
+    proof one_more_pair(pairs[..pairs_size], u16(word), u16(count))
+    spec earlier_pairs = pairs[..pairs_size]
     singles[singles_size] = u16(word)
     pairs[pairs_size] = u16(word)
     pairs[pairs_size + 1] = u16(count)
+    prove pairs[..pairs_size] == earlier_pairs
+      and pairs[..pairs_size + 2] == earlier_pairs + [u16(word), u16(count)]
     singles_size += Int(count == 1)
     pairs_size += 2 * Int(count != 1)
   }
 
-  @spans.push(Span {
-    start: @items.size,
-    singles_size: u32(singles_size),
-    pairs_size: u32(pairs_size),
-  })
+  @push(Entries { singles: singles[..singles_size], pairs: pairs[..pairs_size], wide })
+}
 
-  @items.extend(singles[..singles_size])
-  @items.extend(pairs[..pairs_size])
-  @items.extend(wide)
+fn Shelf.push(edit self, entries: Entries) {
+  proved require entries.is_whole()
+  claim @texts == old @texts + [entries.runs()]
+
+  start = @items.size
+  @items.extend(entries.singles)
+  @items.extend(entries.pairs)
+  @items.extend(entries.wide)
+  span = Span {
+    start,
+    end: @items.size,
+    singles_size: u32(entries.singles.size),
+    pairs_size: u32(entries.pairs.size),
+  }
+
+  prove every text, earlier in @spans { earlier.has(@items, @texts[text]) } by {
+    span_is_kept(earlier, old @items, @items, @texts[text])
+  }
+
+  prove span.has(@items, entries.runs()) by {
+    prove @items[start..start + span.singles_size] == entries.singles
+    prove @items[start + span.singles_size..start + span.singles_size + span.pairs_size]
+      == entries.pairs
+    prove @items[start + span.singles_size + span.pairs_size..span.end] == entries.wide
+  }
+
+  @spans.push(span)
+  @texts = proof_only(@texts + [entries.runs()])
 }
 
 // Replaces the texts by those of some other shelves.
 pub fn Shelf.refill(edit self, take parts: List<Shelf>) {
+  claim @texts == parts.flat_map(part => part.texts)
+
   @items.clear()
   @spans.clear()
-  for part in take parts {
-    for span in part.spans {
-      @spans.push(Span { ..span, start: @items.size + span.start })
-    }
+  @texts = proof_only([])
+  for at, part in take parts {
+    invariant @texts == (old parts)[..at].flat_map(done => done.texts)
 
-    @items.extend(part.items)
+    spec earlier = @texts
+    for text in 0..part.text_count() {
+      invariant @texts == earlier + part.texts[..text]
+
+      @push(part.entries(text))
+    }
   }
 }
 
 pub inline fn Shelf.entries(self, text: Size) -> Entries {
+  claim text < @texts.size and result.runs() == @texts[text] and result.is_whole()
+
   span = @spans[text]
-  items = @items[span.start..(@spans.get(text + 1)?.start else @items.size)]
-  rest = items[span.singles_size..]
+  pairs_start = span.start + span.singles_size
+  wide_start = pairs_start + span.pairs_size
   Entries {
-    singles: items[..span.singles_size],
-    pairs: rest[..span.pairs_size],
-    wide: rest[span.pairs_size..],
+    singles: @items[span.start..pairs_start],
+    pairs: @items[pairs_start..wide_start],
+    wide: @items[wide_start..span.end],
   }
+}
+
+pub spec fn Entries.is_whole(self) -> Bool {
+  @pairs.size % 2 == 0 and every entry in wide_in(@wide) { is_wide(entry) }
 }
 
 // For a loop that reads the rare words of these texts in turn, and has come to position `at`.
@@ -83,28 +181,52 @@ pub inline fn Shelf.prefetch_ahead(self, texts: [u32], at: Size) {
   if texts.get(at + 3) is some(later) { @entries(later).prefetch_rare() }
 }
 
-pub inline fn Entries.each_wide(self, visit: fn(Entry)) {
-  for wide in @wide.chunks(4) {
-    visit(Entry { word: join(wide[0], wide[1]), count: join(wide[2], wide[3]) })
+pub inline fn Entries.wide_entry(self, at: Size) -> Entry {
+  claim at < @wide.size / 4 and result == wide_in(@wide)[at]
+
+  Entry {
+    word: join(@wide[4 * at], @wide[4 * at + 1]),
+    count: join(@wide[4 * at + 2], @wide[4 * at + 3]),
   }
+}
+
+pub inline fn Entries.each_wide(self, visit: fn(Entry)) {
+  for at in 0..@wide.size / 4 { visit(@wide_entry(at)) }
 }
 
 fn join(low: u16, high: u16) -> u32 { u32(low) | (u32(high) << 16) }
 
-pub inline fn Entries.each(self, visit: fn(Entry)) {
-  for word in @singles { visit(Entry { word, count: 1 }) }
+// Calls `visit(position, entry)` for each entry. A proof uses the position to say which are done.
+pub inline fn Entries.each(self, visit: fn(Int, Entry)) {
+  for at, word in @singles { visit(at, Entry { word, count: 1 }) }
   for at in 0..@pairs.size / 2 {
-    visit(Entry { word: @pairs[2 * at], count: @pairs[2 * at + 1] })
+    visit(@singles.size + at, Entry { word: @pairs[2 * at], count: @pairs[2 * at + 1] })
   }
 
-  @each_wide(visit)
+  for at in 0..@wide.size / 4 { visit(@singles.size + @pairs.size / 2 + at, @wide_entry(at)) }
+}
+
+// Counts the running words that pass a test.
+pub inline fn Entries.count_where(self, is_counted: fn(WordId) -> Bool) -> u32 {
+  claim result == @runs().all().sum(entry => if is_counted(entry.word) { entry.count } else { 0 })
+
+  var total: u32 = 0
+  @each((at, entry) => {
+    invariant total
+      == @runs().all()[..at].sum(done => if is_counted(done.word) { done.count } else { 0 })
+
+    prove entry == @runs().all()[at]
+    total += if is_counted(entry.word) { entry.count } else { 0 }
+  })
+
+  total
 }
 
 pub fn Entries.count(self) -> Size { @singles.size + @pairs.size / 2 + @wide.size / 4 }
 
 pub fn Entries.filter(self, keep: fn(Entry) -> Bool) -> List<Entry> {
   var kept = List<Entry>()
-  @each(entry => if keep(entry) { kept.push(entry) })
+  @each((_, entry) => if keep(entry) { kept.push(entry) })
   kept
 }
 

@@ -100,7 +100,7 @@ pub fn Index.add_texts(edit self, shelf: Shelf, first: Size) {
 
 fn add_postings(edit lists: Postings, shelf: Shelf, first: Size, words_with_columns: Size) {
   for text in first..shelf.text_count() {
-    shelf.entries(text).each(entry => {
+    shelf.entries(text).each((_, entry) => {
       in_column: u32 = if entry.word < words_with_columns { columns.most_count } else { 0 }
       if entry.count > in_column { lists.add(entry.word, u32(text), entry.count - in_column) }
     })

@@ -46,11 +46,7 @@ pub fn Library.text_ids(self) -> List<TextId> {
 }
 
 pub fn Library.coverage(self, text: TextId, is_known: fn(WordId) -> Bool) -> Coverage {
-  var known: u32 = 0
-  @shelf.entries(Int(text)).each(entry => {
-    known += if is_known(entry.word) { entry.count } else { 0 }
-  })
-
+  known = @shelf.entries(Int(text)).count_where(is_known)
   Coverage { known, length: @texts[text].length }
 }
 
@@ -94,7 +90,7 @@ pub fn Library.should_renumber(self, words_taught: Int) -> Bool {
 pub fn Library.renumber(edit self) -> List<WordId> {
   var text_counts = List.filled(@dictionary.word_count(), 0)
   for text in 0..@texts.size {
-    @shelf.entries(text).each(entry => { text_counts[entry.word] += 1 })
+    @shelf.entries(text).each((_, entry) => { text_counts[entry.word] += 1 })
   }
 
   var order = List.filled_by(text_counts.size, word => WordId(word))
@@ -108,7 +104,7 @@ pub fn Library.renumber(edit self) -> List<WordId> {
     for text in 64 * part..min(64 * (part + 1), @texts.size) {
       var listed = List<u64>()
       listed.reserve(@shelf.entries(text).count())
-      @shelf.entries(text).each(entry => {
+      @shelf.entries(text).each((_, entry) => {
         listed.push(packed(Entry { ..entry, word: numbers[entry.word] }))
       })
 
