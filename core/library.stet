@@ -1,9 +1,8 @@
 // A school's texts, with each dictionary form replaced by a number.
-import parallel
-import sorted/numbers as sorting
 import ./dictionary { Dictionary, WordId }
 import ./entries { Entry, Shelf }
 import ./index { Index }
+import ./renumbering
 import ./threshold { Coverage }
 
 pub type TextId = index of Library.texts
@@ -71,7 +70,7 @@ pub fn Library.add_text(edit self, title: Str, counts: [(Str, Int)]) -> TextId f
   if @entries_when_numbered is none {
     @shelf.add(listed)
   } else {
-    @shelf.add(merged(listed.map(packed)))
+    @shelf.add(renumbering.merge(listed))
     @index.add_texts(@shelf, @texts.size)
   }
 
@@ -93,28 +92,9 @@ pub fn Library.renumber(edit self) -> List<WordId> {
     @shelf.entries(text).each((_, entry) => { text_counts[entry.word] += 1 })
   }
 
-  var order = List.filled_by(text_counts.size, word => WordId(word))
-  order.sort_by_int(word => -text_counts[word])
-  var numbers = List.filled(order.size, WordId(0))
-  for number, word in order { numbers[word] = WordId(number) }
-
+  (order, numbers) = renumbering.by_falling_count(text_counts)
   @dictionary.renumber(order)
-  parts = parallel.filled_by(@texts.size.ceil_div(64), part => {
-    var shelf = Shelf.new()
-    for text in 64 * part..min(64 * (part + 1), @texts.size) {
-      var listed = List<u64>()
-      listed.reserve(@shelf.entries(text).count())
-      @shelf.entries(text).each((_, entry) => {
-        listed.push(packed(Entry { ..entry, word: numbers[entry.word] }))
-      })
-
-      shelf.add(merged(listed))
-    }
-
-    shelf
-  })
-
-  @shelf.refill(parts)
+  renumbering.rewrite(edit @shelf, numbers)
   @index = Index.new(order.map(word => text_counts[word]), @texts.size)
   @index.add_texts(@shelf, 0)
   @entries_when_numbered = @entry_count
@@ -138,26 +118,6 @@ fn is_present(listed: (Str, Int)) -> Bool { listed.1 > 0 }
 fn Library.entries_for(edit self, counts: [(Str, Int)]) -> List<Entry> {
   words = @find_or_add_words(counts.map(((spelling, _)) => spelling))
   List.filled_by(words.size, at => Entry { word: words[at], count: u32(counts[at].1) })
-}
-
-fn packed(entry: Entry) -> u64 { (u64(entry.word) << 32) | entry.count }
-
-// Puts packed entries in order, and adds together the counts of a word that's listed more than
-// once.
-fn merged(take listed: List<u64>) -> List<Entry> {
-  sorting.sort_u64s(edit listed)
-  var entries = List<Entry>()
-  entries.reserve(listed.size)
-  for item in listed {
-    entry = Entry { word: u32(item >> 32), count: u32.wrap(item) }
-    if edit entries.last() is some(last) and last.word == entry.word {
-      last.count += entry.count
-    } else {
-      entries.push(entry)
-    }
-  }
-
-  entries
 }
 
 // Lists a text's unknown words, commonest first. Ties are in the order of the words' bytes.

@@ -1,0 +1,92 @@
+// Sums over a text's entries, for claims.
+import ./dictionary { WordId }
+import ./entries { Entry, Runs }
+
+pub spec fn total(entries: [Entry]) -> Int {
+  claim result >= 0
+
+  entries.sum(entry => entry.count)
+}
+
+pub spec fn count_in(entries: [Entry], word: Int) -> Int {
+  claim result >= 0
+
+  entries.sum(entry => if entry.word == word { entry.count } else { 0 })
+}
+
+pub spec fn same_counts(a: [Entry], b: [Entry]) -> Bool {
+  every word: WordId { count_in(a, word) == count_in(b, word) }
+}
+
+// There's one entry for each distinct word, in the order of their numbers.
+pub spec fn is_ordered(entries: [Entry]) -> Bool {
+  every j in 0..entries.size {
+    every i in 0..j { entries[i].word < entries[j].word }
+  }
+}
+
+pub spec fn is_merged(runs: Runs) -> Bool {
+  opaque
+  is_ordered(runs.singles) and is_ordered(runs.pairs) and has_no_repeats(runs.all())
+}
+
+pub spec fn has_no_repeats(entries: [Entry]) -> Bool { entries.all_distinct(entry => entry.word) }
+
+pub proof fn same_sums(a: [Entry], b: [Entry], is_counted: fn(WordId) -> Bool) {
+  require same_counts(a, b)
+  claim a.sum(entry => if is_counted(entry.word) { entry.count } else { 0 })
+    == b.sum(entry => if is_counted(entry.word) { entry.count } else { 0 })
+
+  same_sums_below(a, b, is_counted, 1 << 32)
+}
+
+proof fn same_sums_below(a: [Entry], b: [Entry], is_counted: fn(WordId) -> Bool, end: Int) {
+  require same_counts(a, b), 0 <= end <= 1 << 32
+  decreases end
+  claim sum_below(a, is_counted, end) == sum_below(b, is_counted, end)
+
+  if end > 0 {
+    same_sums_below(a, b, is_counted, end - 1)
+    one_more_word(a, is_counted, WordId(end - 1))
+    one_more_word(b, is_counted, WordId(end - 1))
+  }
+}
+
+spec fn sum_below(entries: [Entry], is_counted: fn(WordId) -> Bool, end: Int) -> Int {
+  entries.sum(entry => if entry.word < end and is_counted(entry.word) { entry.count } else { 0 })
+}
+
+proof fn one_more_word(entries: [Entry], is_counted: fn(WordId) -> Bool, word: WordId) {
+  claim sum_below(entries, is_counted, word + 1)
+    == sum_below(entries, is_counted, word)
+      + if is_counted(word) { count_in(entries, word) } else { 0 }
+}
+
+pub proof fn same_total(a: [Entry], b: [Entry]) {
+  require same_counts(a, b)
+  claim total(a) == total(b)
+
+  same_sums(a, b, _ => true)
+}
+
+pub proof fn runs_keep_counts(entries: [Entry]) {
+  claim same_counts(Runs.of(entries).all(), entries)
+}
+
+pub proof fn runs_keep_order(entries: [Entry]) {
+  require is_ordered(entries)
+  claim is_merged(Runs.of(entries))
+
+  runs_keep_entries(entries)
+  permutation_distinct(Runs.of(entries).all(), entries, entry => entry.word)
+  prove is_ordered(Runs.of(entries).singles)
+  prove is_ordered(Runs.of(entries).pairs)
+}
+
+proof fn runs_keep_entries(entries: [Entry]) {
+  claim is_permutation(Runs.of(entries).all(), entries)
+
+  prove every entry: Entry {
+    Runs.of(entries).all().count_of(entry) == entries.count_of(entry)
+  }
+}
