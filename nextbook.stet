@@ -4,10 +4,13 @@
 
 pub module
 
+part proofs/nextbook
+
 import ./core/coverage_table
 import ./core/learners as people
 import ./core/library as catalog
 import ./core/threshold as shares
+import ./core/vocabulary { Vocabulary }
 import ./paths/ladders { Ladders }
 import ./paths/memory
 import ./paths/planner
@@ -31,56 +34,177 @@ pub type CoverageTable = coverage_table.CoverageTable
 // Texts and learners, which can be added in any order. Each kind of id counts up from 0, and only
 // means something to the school that gave it out.
 pub type School { library: catalog.Library, roster: people.Roster, ladders: Ladders }
+  claim @roster.learners.is_empty() or @library.is_numbered()
+  claim every learner in @roster.learners {
+    people.is_within(learner.vocabulary, @library.dictionary.words.size)
+  }
+  claim every pub method except [add_text] { @counts() == (old self).counts() }
+
+// The claims speak of a school in the next few terms, which have spellings and no word numbers.
+//
+// This is each text's words and counts as they were given, without those whose count is 0.
+pub spec fn School.counts(self) -> [List<(Text, Int)>] { @library.given }
+
+pub spec fn School.knows(self, learner: LearnerId, word: Text) -> Bool {
+  @roster.learners.get(Int(learner)) is some(found)
+    and people.knows(found.vocabulary, @library.dictionary.words, word)
+}
+
+// This is none if there's no such learner.
+pub spec fn School.threshold(self, learner: LearnerId) -> Threshold? {
+  @roster.learners.get(Int(learner))?.threshold
+}
+
+// The word-by-word count of a text's running words that a learner knows.
+pub spec fn School.count_known(self, learner: LearnerId, counts: [(Text, Int)]) -> Int {
+  counts.sum(item => if @knows(learner, item.0) { item.1 } else { 0 })
+}
+
+pub spec fn School.has_vocabularies_of(self, other: School) -> Bool {
+  every learner: LearnerId {
+    every word: Text { @knows(learner, word) == other.knows(learner, word) }
+  }
+}
+
+pub spec fn School.has_thresholds_of(self, other: School) -> Bool {
+  every learner: LearnerId { @threshold(learner) == other.threshold(learner) }
+}
 
 pub fn School.new() -> School {
+  claim result.counts().is_empty(), every learner: LearnerId { result.threshold(learner) is none }
+
   School { library: catalog.Library.new(), roster: people.Roster {}, ladders: Ladders.new() }
 }
 
 // Adds a text, given how often each word appears in it. If a word is listed more than once, its
 // counts are added up. A text that's refused changes nothing.
 pub fn School.add_text(edit self, title: Str, counts: [(Str, Int)]) -> TextId fails InvalidText {
+  claim succeeds == catalog.is_valid(counts)
   claim if fails { identical(self, old self) }
+  claim if succeeds {
+    Int(result) == (old self).counts().size
+      and @counts() == (old self).counts() + [catalog.present(counts)]
+  }
+
+  claim @has_vocabularies_of(old self), @has_thresholds_of(old self)
 
   text = @library.add_text(title, counts)
   @ladders.add_text(@library)
-  @catch_up()
+  proof new_words_are_unknown(old self, self)
+
+  // Nothing can be asked until there's a learner, so a library that's loaded first is indexed once.
+  if not @roster.learners.is_empty() { @catch_up() }
   text
 }
 
-// Nothing can be asked until there's a learner, so a library that's loaded first is indexed once.
 fn School.catch_up(edit self) {
-  if @roster.learners.is_empty() { return }
+  claim @library.is_numbered(), @counts() == (old self).counts()
+  claim @has_vocabularies_of(old self), @has_thresholds_of(old self)
+
   if @library.should_renumber(@roster.words_taught) {
-    @roster.renumber(@library.renumber())
+    numbers = @library.renumber()
+    @roster.renumber(numbers)
+    prove every at, learner in @roster.learners {
+      people.is_within(learner.vocabulary, @library.dictionary.words.size) and every word: Text {
+        people.knows(learner.vocabulary, @library.dictionary.words, word) == people.knows(
+          (old @roster.learners)[at].vocabulary,
+          old @library.dictionary.words,
+          word,
+        )
+      }
+    } by {
+      people.renumbering_keeps_words(
+        (old @roster.learners)[at].vocabulary,
+        learner.vocabulary,
+        old @library.dictionary.words,
+        @library.dictionary.words,
+        numbers,
+      )
+    }
+
     @ladders.rebuild(@library)
   }
 }
 
 // Adds a learner. They may know words that aren't in any text yet.
 pub fn School.add_learner(edit self, name: Str, known: [Str], threshold: Threshold) -> LearnerId {
-  learner = @roster.add(name, threshold)
+  claim (old self).threshold(result) is none
+  claim every id: LearnerId {
+    @threshold(id) == if id == result { threshold } else { (old self).threshold(id) }
+  }
+
+  claim every id: LearnerId {
+    every word: Text {
+      @knows(id, word) == if id == result { known.has(word) } else { (old self).knows(id, word) }
+    }
+  }
+
   @catch_up()
+  spec before = self
+  learner = @roster.add(name, threshold)
   @ladders.add_threshold(@library, threshold)
+  prove every word: Text { not @knows(learner, word) }
+  prove @has_vocabularies_of(before)
   @learn(learner, known)
   learner
 }
 
 // Adds words to a learner's vocabulary.
 pub fn School.learn(edit self, learner: LearnerId, words: [Str]) {
+  claim @has_thresholds_of(old self)
+  claim every id: LearnerId {
+    every word: Text {
+      @knows(id, word) == ((old self).knows(id, word) or (id == learner and words.has(word)))
+    }
+  }
+
   numbered = @library.find_or_add_words(words)
+  proof new_words_are_unknown(old self, self)
+  spec before = self
   @roster.teach(learner, numbered, @library.dictionary.word_count())
+  proof if not words.is_empty() {
+    people.teaching_adds_words(
+      before.roster.learners[learner].vocabulary,
+      @roster.learners[learner].vocabulary,
+      @library.dictionary.words,
+      numbered,
+      words,
+    )
+  }
 }
 
 // Takes words out of a learner's vocabulary, if they're in it.
 pub fn School.forget(edit self, learner: LearnerId, words: [Str]) {
-  for word in words {
+  claim @has_thresholds_of(old self)
+  claim @has_forgotten(old self, learner, words)
+
+  for at, word in words {
+    invariant identical(@library, old @library) and @has_thresholds_of(old self)
+    invariant @has_forgotten(old self, learner, words[..at])
+
     if @library.dictionary.find(word) is some(id) {
-      @roster.learners[learner].vocabulary.remove(id)
+      edit vocabulary = @roster.learners[learner].vocabulary
+      spec before = vocabulary
+      vocabulary.remove(id)
+      proof people.forgetting_takes_one_word(before, vocabulary, old @library.dictionary.words, id)
+    }
+  }
+}
+
+pub spec fn School.has_forgotten(self, before: School, learner: LearnerId, words: [Text]) -> Bool {
+  every id: LearnerId {
+    every word: Text {
+      @knows(id, word) == (before.knows(id, word) and not (id == learner and words.has(word)))
     }
   }
 }
 
 pub fn School.set_threshold(edit self, learner: LearnerId, threshold: Threshold) {
+  claim @has_vocabularies_of(old self)
+  claim every id: LearnerId {
+    @threshold(id) == if id == learner { threshold } else { (old self).threshold(id) }
+  }
+
   @roster.learners[learner].threshold = threshold
   @ladders.add_threshold(@library, threshold)
 }
@@ -95,8 +219,14 @@ pub fn School.name(self, learner: LearnerId) -> Str { @roster.learners[learner].
 
 // Counts how much of one text one learner can read.
 pub fn School.coverage(self, learner: LearnerId, text: TextId) -> Coverage {
+  claim @counts().get(Int(text)) is some(counts)
+    and result.known == @count_known(learner, counts)
+    and result.length == catalog.length_of(counts)
+
   vocabulary = @roster.learners[learner].vocabulary
-  @library.coverage(text, word => vocabulary.has(word))
+  coverage = @library.coverage(text, word => vocabulary.has(word))
+  proof counts_agree(self, learner, vocabulary, Int(text))
+  coverage
 }
 
 // Lists the words of a text that a learner doesn't know today, commonest first.

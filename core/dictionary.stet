@@ -49,6 +49,11 @@ pub spec fn Dictionary.spells(self, word: WordId, spelling: [u8]) -> Bool {
   word < @words.size and @words[word] == spelling
 }
 
+pub spec fn is_renumbered(after: [Text], before: [Text], numbers: [WordId]) -> Bool {
+  after.size == before.size == numbers.size
+    and every word, number in numbers { number < after.size and after[number] == before[word] }
+}
+
 pub fn Dictionary.new() -> Dictionary {
   claim result.words.is_empty()
 

@@ -1,8 +1,11 @@
 // A school's texts, with each dictionary form replaced by a number.
+part proofs/library
+
 import ./dictionary { Dictionary, WordId }
-import ./entries { Entry, Shelf }
+import ./entries { Entry, Runs, Shelf }
 import ./index { Index }
 import ./renumbering
+import ./sums { is_merged, same_counts }
 import ./threshold { Coverage }
 
 pub type TextId = index of Library.texts
@@ -15,15 +18,35 @@ pub data WordCount { word: Text, count: Int }
 // until `renumber` is first called, and nothing can be counted before that.
 pub type Library {
   pub readonly texts: List<Document> = [],
-  // A text's counts add up to its length. Once the library is numbered, it has one entry for each
-  // distinct word, in the order of their numbers.
   pub readonly shelf: Shelf = Shelf.new(),
   pub readonly index: Index = Index.new([], 0),
   pub readonly dictionary: Dictionary = Dictionary.new(),
   pub readonly longest: u32 = 0,
   entry_count: Int = 0,
   entries_when_numbered: Int? = none,
+  // Each text's spellings and counts as the caller gave them, and then with numbers for spellings.
+  pub readonly given: ProofOnly<List<List<(Text, Int)>>> = proof_only([]),
+  listed: ProofOnly<List<List<Entry>>> = proof_only([]),
 }
+  claim @given.size == @listed.size == @shelf.texts.size == @texts.size
+  claim every text, listed in @listed { are_numbers_for(listed, @given[text], @dictionary.words) }
+  claim every text, listed in @listed {
+    is_shelved(listed, @shelf.texts[text], @texts[text].length)
+  }
+  claim every document in @texts { 0 < document.length <= @longest }
+  claim @entries_when_numbered is none or every runs in @shelf.texts { is_merged(runs) }
+
+pub spec fn Library.is_numbered(self) -> Bool { @entries_when_numbered is not none }
+
+// Every word has the number that it had.
+pub spec fn Library.keeps_numbers(self, before: Library) -> Bool {
+  before.dictionary.words.is_prefix_of(@dictionary.words) and @is_numbered() == before.is_numbered()
+}
+
+// A word whose count is 0 isn't in the text.
+pub spec fn present(counts: [(Text, Int)]) -> [(Text, Int)] { counts.filter(item => item.1 > 0) }
+
+pub spec fn length_of(counts: [(Text, Int)]) -> Int { counts.sum(item => item.1) }
 
 // An empty text is refused because it would meet every threshold, and be recommended to everyone.
 pub type InvalidText = empty | too_long | negative_count(Text)
@@ -38,44 +61,77 @@ InvalidText is Shown {
   }
 }
 
-pub fn Library.new() -> Library { Library {} }
+pub fn Library.new() -> Library {
+  claim result.given.is_empty()
+
+  Library {}
+}
 
 pub fn Library.text_ids(self) -> List<TextId> {
   List.filled_by(@texts.size, at => TextId.at(@texts, at))
 }
 
 pub fn Library.coverage(self, text: TextId, is_known: fn(WordId) -> Bool) -> Coverage {
+  claim Int(text) < @texts.size and result.length == @texts[text].length
+  claim result.known == @shelf.texts[Int(text)].all()
+    .sum(entry => if is_known(entry.word) { entry.count } else { 0 })
+
   known = @shelf.entries(Int(text)).count_where(is_known)
   Coverage { known, length: @texts[text].length }
 }
 
 pub fn Library.find_or_add_words(edit self, spellings: [Str]) -> List<WordId> {
+  claim @keeps_numbers(old self), @given == old @given
+  claim result.size == spellings.size
+    and every at, word in result { @dictionary.spells(word, spellings[at]) }
+
   words = @dictionary.find_or_add_all(spellings)
+  prove every text, listed in @listed {
+    are_numbers_for(listed, @given[text], @dictionary.words)
+  } by {
+    numbers_are_kept(listed, @given[text], old @dictionary.words, @dictionary.words)
+  }
+
   if @entries_when_numbered is not none { @index.grow_to(@dictionary.word_count()) }
   words
 }
 
 pub fn Library.add_text(edit self, title: Str, counts: [(Str, Int)]) -> TextId fails InvalidText {
   claim if fails { identical(self, old self) }
+  claim if succeeds {
+    Int(result) == (old @given).size and @given == old @given + [present(counts)]
+  }
+
+  claim @keeps_numbers(old self)
+  claim succeeds == is_valid(counts)
 
   length = checked_length(counts)
-  listed = if counts.all(is_present) {
-    @entries_for(counts)
-  } else {
-    @entries_for(counts.filter(is_present))
-  }
-
+  listed = @entries_for_present(counts)
   @longest = max(@longest, length)
   @entry_count += listed.size
-  if @entries_when_numbered is none {
-    @shelf.add(listed)
-  } else {
-    @shelf.add(renumbering.merge(listed))
-    @index.add_texts(@shelf, @texts.size)
-  }
-
+  shelve(edit @shelf, listed, @entries_when_numbered is not none)
+  if @entries_when_numbered is not none { @index.add_texts(@shelf, @texts.size) }
   @texts.push(Document { title, length })
+  @given = proof_only(@given + [present(counts)])
+  @listed = proof_only(@listed + [listed])
   TextId.at(@texts, @texts.size - 1)
+}
+
+fn shelve(edit shelf: Shelf, listed: [Entry], should_merge: Bool) {
+  claim shelf.texts.last() is some(added)
+    and shelf.texts == old shelf.texts + [added]
+    and is_shelved(listed, added, sums.total(listed))
+    and (not should_merge or is_merged(added))
+
+  if should_merge {
+    merged = renumbering.merge(listed)
+    proof sums.runs_keep_counts(merged)
+    proof sums.runs_keep_order(merged)
+    shelf.add(merged)
+  } else {
+    proof sums.runs_keep_counts(listed)
+    shelf.add(listed)
+  }
 }
 
 // Renumbering rewrites every text and vocabulary, so it waits until the new texts are a good share
@@ -87,23 +143,62 @@ pub fn Library.should_renumber(self, words_taught: Int) -> Bool {
 
 // Numbers the words by how many texts have them, and returns the new number for each old one.
 pub fn Library.renumber(edit self) -> List<WordId> {
-  var text_counts = List.filled(@dictionary.word_count(), 0)
-  for text in 0..@texts.size {
-    @shelf.entries(text).each((_, entry) => { text_counts[entry.word] += 1 })
-  }
+  claim @is_numbered(), @given == old @given
+  claim dictionary.is_renumbered(@dictionary.words, old @dictionary.words, result)
 
+  text_counts = count_texts(@shelf, @dictionary.word_count())
   (order, numbers) = renumbering.by_falling_count(text_counts)
   @dictionary.renumber(order)
+  prove dictionary.is_renumbered(@dictionary.words, old @dictionary.words, numbers)
   renumbering.rewrite(edit @shelf, numbers)
+  @listed = proof_only(@listed.map(listed => renumbering.renumbered(listed, numbers)))
+  prove every text, listed in @listed {
+    are_numbers_for(listed, @given[text], @dictionary.words)
+  } by {
+    numbers_are_replaced(
+      (old @listed)[text],
+      @given[text],
+      old @dictionary.words,
+      @dictionary.words,
+      numbers,
+    )
+  }
+
+  prove every text, runs in @shelf.texts {
+    is_shelved(@listed[text], runs, @texts[text].length) and is_merged(runs)
+  } by {
+    shelved_again((old @listed)[text], (old @shelf.texts)[text], runs, @texts[text].length, numbers)
+  }
+
   @index = Index.new(order.map(word => text_counts[word]), @texts.size)
   @index.add_texts(@shelf, 0)
   @entries_when_numbered = @entry_count
   numbers
 }
 
+// Returns how many entries each word has.
+fn count_texts(shelf: Shelf, word_count: Size) -> List<Int> {
+  var text_counts = List.filled(word_count, 0)
+  for text in 0..shelf.text_count() {
+    shelf.entries(text).each((_, entry) => { text_counts[entry.word] += 1 })
+  }
+
+  text_counts
+}
+
+pub spec fn is_valid(counts: [(Text, Int)]) -> Bool {
+  (every item in counts { item.1 >= 0 }) and 0 < length_of(counts) <= 0xffff_ffff
+}
+
 fn checked_length(counts: [(Str, Int)]) -> u32 fails InvalidText {
+  claim succeeds == is_valid(counts)
+  claim if succeeds { result == length_of(present(counts)) == length_of(counts) }
+
   var length: u32 = 0
-  for (word, count) in counts {
+  for at, (word, count) in counts {
+    invariant length == length_of(counts[..at]) == length_of(present(counts[..at]))
+    invariant every item in counts[..at] { item.1 >= 0 }
+
     if count < 0 { fail :negative_count(word) }
     if count > u32.max_value() - length { fail :too_long }
     length += u32(count)
@@ -115,9 +210,28 @@ fn checked_length(counts: [(Str, Int)]) -> u32 fails InvalidText {
 
 fn is_present(listed: (Str, Int)) -> Bool { listed.1 > 0 }
 
+fn Library.entries_for_present(edit self, counts: [(Str, Int)]) -> List<Entry> {
+  claim @keeps_numbers(old self), @given == old @given
+  claim are_numbers_for(result, present(counts), @dictionary.words),
+    sums.total(result) == length_of(present(counts))
+
+  if counts.all(is_present) {
+    prove present(counts) == counts
+    @entries_for(counts)
+  } else {
+    @entries_for(counts.filter(is_present))
+  }
+}
+
 fn Library.entries_for(edit self, counts: [(Str, Int)]) -> List<Entry> {
+  claim @keeps_numbers(old self), @given == old @given
+  claim are_numbers_for(result, counts, @dictionary.words), sums.total(result) == length_of(counts)
+
   words = @find_or_add_words(counts.map(((spelling, _)) => spelling))
-  List.filled_by(words.size, at => Entry { word: words[at], count: u32(counts[at].1) })
+  listed = List.filled_by(words.size, at => Entry { word: words[at], count: u32(counts[at].1) })
+  prove every at, entry in listed { entry.count == counts[at].1 }
+  prove every n in 0..=listed.size { sums.total(listed[..n]) == length_of(counts[..n]) }
+  listed
 }
 
 // Lists a text's unknown words, commonest first. Ties are in the order of the words' bytes.
