@@ -5,6 +5,7 @@
 // sums, and corrects them for the unknown words before it and the known words after it.
 import parallel
 import ./columns { Columns, texts_per_row }
+import ./counters { minus_one }
 import ./dictionary { WordId }
 import ./entries { Entries, Shelf }
 import ./postings { Postings }
@@ -163,12 +164,12 @@ pub fn Index.word_cost(self, cut: Size) -> Int {
 // Adds these words' counts to each text's counter. Counters wrap.
 pub fn Index.add_to(self, words: [WordId], edit counters: [u32]) {
   @columns.add_to(@with_columns(words), 1, edit counters)
-  @postings.each(words, (_, text, count) => { counters[text] = counters[text] +% count })
+  @postings.add_to(words, 1, edit counters)
 }
 
 pub fn Index.subtract_from(self, words: [WordId], edit counters: [u32]) {
-  @columns.add_to(@with_columns(words), u32.wrap(-1), edit counters)
-  @postings.each(words, (_, text, count) => { counters[text] = counters[text] -% count })
+  @columns.add_to(@with_columns(words), minus_one, edit counters)
+  @postings.add_to(words, minus_one, edit counters)
 }
 
 // Subtracts, and lists the texts whose counters go below 0.

@@ -1,35 +1,159 @@
 // For each word, a list of texts and how often each has it.
+part proofs/postings
+
+import ./counters { add_times, moved }
 import ./dictionary { WordId }
 
 // Pairs of a text and a count come first, and then the texts that have the word once.
 type ShortList { items: List<u16> = [], pairs_end: u32 = 0, has_wide: Bool = false }
+  claim @pairs_end % 2 == 0 and @pairs_end <= @items.size
 
 // A posting whose text or count doesn't fit in 16 bits.
 type Wide { text: u32, count: u32 }
 
 pub type Postings { lists: List<ShortList> = [], wide: Map<WordId, List<Wide>> = Map() }
+  claim every word, _ in @wide { word < @lists.size and @lists[word].has_wide }
 
-pub fn Postings.new() -> Postings { Postings {} }
+pub spec fn Postings.count(self, word: WordId, text: Int) -> Int {
+  list = @lists.get(word) else return 0
+  list.count(text) + if @wide.get(word) is some(wide) { in_wide(wide, text) } else { 0 }
+}
 
-pub fn Postings.grow_to(edit self, word_count: Size) { @lists.grow_to(word_count, ShortList {}) }
+pub spec fn Postings.counts_as(self, other: Postings) -> Bool {
+  every word: WordId {
+    every text: Size { @count(word, text) == other.count(word, text) }
+  }
+}
+
+pub fn Postings.new() -> Postings {
+  claim every word: WordId {
+    every text: Size { result.count(word, text) == 0 }
+  }
+
+  Postings {}
+}
+
+pub fn Postings.grow_to(edit self, word_count: Size) {
+  claim @counts_as(old self)
+
+  @lists.grow_to(word_count, ShortList {})
+}
 
 pub fn Postings.reserve(edit self, word: WordId, text_count: Size) {
+  claim @counts_as(old self)
+
   @lists[word].items.reserve_exact(text_count + text_count / 4 + 2)
 }
 
 pub inline fn Postings.add(edit self, word: WordId, text: u32, count: u32) {
-  edit list = @lists[word]
-  if max(text, count) > u16.max_value() {
-    list.has_wide = true
-    @wide.get_or_insert(word, []).push(Wide { text, count })
-  } else if count == 1 {
-    list.items.push(u16(text))
-  } else {
-    for item in [u16(text), u16(count)] {
-      list.items.push(item)
-      list.items.swap(list.pairs_end, list.items.size - 1)
-      list.pairs_end += 1
+  claim every any_word: WordId {
+    every any_text: Size {
+      @count(any_word, any_text)
+        == (old self).count(any_word, any_text)
+          + if any_word == word and any_text == text { count } else { 0 }
     }
+  }
+
+  if max(text, count) > u16.max_value() {
+    @lists[word].has_wide = true
+    @wide.get_or_insert(word, []).push(Wide { text, count })
+  } else {
+    @lists[word].add(u16(text), u16(count))
+  }
+}
+
+inline fn ShortList.add(edit self, text: u16, count: u16) {
+  claim every other: Size {
+    @count(other) == (old self).count(other) + if other == text { count } else { 0 }
+  }
+
+  if count == 1 {
+    @items.push(text)
+    prove @items[..@pairs_end] == (old @items)[..@pairs_end]
+    prove @items[@pairs_end..] == (old @items)[@pairs_end..] + [text]
+  } else {
+    spec pairs = @items[..@pairs_end]
+    put_at(edit @items, @pairs_end, text)
+    put_at(edit @items, Int(@pairs_end) + 1, count)
+    @pairs_end += 2
+    prove @items[..@pairs_end] == pairs + [text, count]
+    proof one_more_pair(pairs, text, count)
+  }
+}
+
+// The item that was there moves to the end.
+inline fn put_at(edit items: List<u16>, at: Size, item: u16) {
+  claim at < items.size == (old items).size + 1 and items[..at + 1] == (old items)[..at] + [item]
+  claim every text: Size {
+    in_singles(items[at + 1..], text) == in_singles((old items)[at..], text)
+  }
+
+  items.push(item)
+  items.swap(at, items.size - 1)
+  prove at == items.size - 1 or items[at + 1..] == (old items)[at + 1..] + [(old items)[at]]
+}
+
+// Adds a multiple of these words' counts to each text's counter.
+pub inline fn Postings.add_to(self, words: [WordId], factor: u32, edit counters: [u32]) {
+  claim every text, counter in counters {
+    counter == moved((old counters)[text], factor, words.sum(word => @count(word, text)))
+  }
+
+  lists = @lists[..]
+  @prefetch_first(words)
+  for at, word in words {
+    invariant every text, counter in counters {
+      counter == moved((old counters)[text], factor, words[..at].sum(done => @count(done, text)))
+    }
+
+    prefetch_ahead(lists, words, at)
+    list = lists[word]
+    add_pairs(list.items[..list.pairs_end], factor, edit counters)
+    add_singles(list.items[list.pairs_end..], factor, edit counters)
+    if list.has_wide { add_wide(@wide[word], factor, edit counters) }
+  }
+}
+
+inline fn add_pairs(pairs: [u16], factor: u32, edit counters: [u32]) {
+  claim every text, counter in counters {
+    counter == moved((old counters)[text], factor, in_pairs(pairs, pairs.size / 2, text))
+  }
+
+  for at in 0..pairs.size / 2 {
+    invariant every text, counter in counters {
+      counter == moved((old counters)[text], factor, in_pairs(pairs, at, text))
+    }
+
+    text = pairs[2 * at]
+    counters[text] = add_times(counters[text], factor, pairs[2 * at + 1])
+  }
+}
+
+inline fn add_singles(texts: [u16], factor: u32, edit counters: [u32]) {
+  claim every text, counter in counters {
+    counter == moved((old counters)[text], factor, in_singles(texts, text))
+  }
+
+  for at, next in texts {
+    invariant every text, counter in counters {
+      counter == moved((old counters)[text], factor, in_singles(texts[..at], text))
+    }
+
+    counters[next] = add_times(counters[next], factor, 1)
+  }
+}
+
+fn add_wide(wide: [Wide], factor: u32, edit counters: [u32]) {
+  claim every text, counter in counters {
+    counter == moved((old counters)[text], factor, in_wide(wide, text))
+  }
+
+  for at, next in wide {
+    invariant every text, counter in counters {
+      counter == moved((old counters)[text], factor, in_wide(wide[..at], text))
+    }
+
+    counters[next.text] = add_times(counters[next.text], factor, next.count)
   }
 }
 
@@ -40,11 +164,9 @@ pub inline fn Postings.prefetch(self, words: [WordId]) {
 // Calls `visit(at, text, count)` for each posting of each words[at].
 pub inline fn Postings.each(self, words: [WordId], visit: fn(Int, u32, u32)) {
   lists = @lists[..]
-  @prefetch(words)
-  for word in words.first_items(4) { lists[word].prefetch() }
+  @prefetch_first(words)
   for at, word in words {
-    if words.get(at + 8) is some(later) { lists.prefetch(later) }
-    if words.get(at + 4) is some(later) { lists[later].prefetch() }
+    prefetch_ahead(lists, words, at)
     list = lists[word]
     pairs = list.items[..list.pairs_end]
     for pair in 0..pairs.size / 2 { visit(at, pairs[2 * pair], pairs[2 * pair + 1]) }
@@ -53,6 +175,16 @@ pub inline fn Postings.each(self, words: [WordId], visit: fn(Int, u32, u32)) {
       for wide in @wide[word] { visit(at, wide.text, wide.count) }
     }
   }
+}
+
+inline fn Postings.prefetch_first(self, words: [WordId]) {
+  @prefetch(words)
+  for word in words.first_items(4) { @lists[word].prefetch() }
+}
+
+inline fn prefetch_ahead(lists: [ShortList], words: [WordId], at: Size) {
+  if words.get(at + 8) is some(later) { lists.prefetch(later) }
+  if words.get(at + 4) is some(later) { lists[later].prefetch() }
 }
 
 inline fn ShortList.prefetch(self) {
