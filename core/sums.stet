@@ -2,6 +2,11 @@
 import ./dictionary { WordId }
 import ./entries { Entry, Runs }
 
+// A list of counters has some spare ones at its end, which stand for empty texts.
+pub spec fn text_at(texts: [Runs], text: Int) -> [Entry] {
+  if 0 <= text < texts.size { texts[text].all() } else { [] }
+}
+
 pub spec fn total(entries: [Entry]) -> Int {
   claim result >= 0
 
@@ -89,4 +94,15 @@ proof fn runs_keep_entries(entries: [Entry]) {
   prove every entry: Entry {
     Runs.of(entries).all().count_of(entry) == entries.count_of(entry)
   }
+}
+
+pub proof fn word_is_new(entries: [Entry], at: Int) {
+  require has_no_repeats(entries), 0 <= at < entries.size
+  claim count_in(entries[..at], entries[at].word) == 0
+  claim every word: WordId {
+    count_in(entries[..at + 1], word)
+      == if word == entries[at].word { entries[at].count } else { count_in(entries[..at], word) }
+  }
+
+  prove every entry in entries[..at] { entry.word != entries[at].word }
 }
