@@ -9,8 +9,8 @@
 import parallel
 import cpu/simd512
 import ./columns { Row, lanes }
+import ./cuts { Cut }
 import ./entries { Entries, Entry, Shelf }
-import ./index { Cut }
 
 pub const block_size = 32 * lanes
 
@@ -157,7 +157,7 @@ fn Zone.running_words(self, text: Size) -> u32 { @start.tail[text] - @end.tail[t
 inline fn Zone.runs(self, entries: Entries, text: Size) -> ([u16], [u16]) {
   (singles_start, pairs_start) = @start.place_in(entries, text)
   (singles_end, pairs_end) = @end.place_in(entries, text)
-  (entries.singles[singles_start..singles_end], entries.pairs[pairs_start..pairs_end])
+  (entries.singles[singles_start..singles_end], entries.pairs[2 * pairs_start..2 * pairs_end])
 }
 
 inline fn Zone.prefetch(self, entries: Entries, text: Size) {

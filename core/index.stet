@@ -3,12 +3,16 @@
 // A learner knows nearly all the words up to some number, and few after it. So each text's running
 // words from each of some "cuts" onward are added up beforehand. A count starts from the best cut's
 // sums, and corrects them for the unknown words before it and the known words after it.
+part proofs/index
+
 import parallel
 import ./columns { Columns, texts_per_row }
-import ./counters { minus_one }
+import ./counters { minus_one, moved }
+import ./cuts as cutting { Cut, tail_of }
 import ./dictionary { WordId }
-import ./entries { Entries, Shelf }
+import ./entries { Entries, Entry, Runs, Shelf }
 import ./postings { Postings }
+import ./sums { count_in, count_of_words, is_merged, text_at }
 import ./vocabulary { Vocabulary }
 
 // A column takes about as long to read as postings for one text in this many.
@@ -17,43 +21,29 @@ const column_share = 24
 // It takes about as long to start on a word as to read this many postings.
 const cost_of_a_word = 30
 
-pub data Cut {
-  word: Size,           // A multiple of 64.
-  tail: List<u32>,      // For each text, its running words that are numbered `word` or more.
-  total: Int,           // The sum of the tail.
-  text_count: Int,      // How many texts have a typical word between this cut and the next.
-  places: List<Place>,  // One for each text, if `word` fits in 16 bits.
-}
-
-// How many of a text's singles and pairs come before a cut.
-pub data Place { singles: u16, pairs: u16 }
-
-// Returns where the cut falls in the items of a text's singles, and of its pairs.
-pub inline fn Cut.place_in(self, entries: Entries, text: Size) -> (Size, Size) {
-  if @word > u16.max_value() { return (entries.singles.size, entries.pairs.size) }
-  (@places[text].singles, 2 * Int(@places[text].pairs))
-}
-
 // A word's count in a text is what its column has, plus what its postings have.
-pub type Index { pub readonly cuts: List<Cut>, columns: Columns, postings: Postings }
+pub type Index {
+  pub readonly cuts: List<Cut>,
+  columns: Columns,
+  postings: Postings,
+  pub readonly texts: ProofOnly<List<Runs>> = proof_only([]),
+}
+  claim cutting.are_cuts(@cuts, @texts)
+  claim @columns.has_texts(@texts)
+  claim has_the_rest(@postings, @texts, @columns.word_count)
 
 // Makes an empty index that suits some texts, given how many of them have each word, in falling
 // order.
 pub fn Index.new(text_counts: [Int], texts: Size) -> Index {
-  var cuts = List<Cut>(), word: Size = 0
-  end = text_counts.size.round_up(64)
-  loop {
-    next = min((word + word / 6 + 1).round_up(64), end)
-    text_count = text_counts.get((word + min(next, text_counts.size)) / 2) else 0
-    cuts.push(Cut { word, tail: [], total: 0, text_count, places: [] })
-    if word == end { break }
-    word = next
-  }
+  claim result.texts.is_empty()
 
+  cuts = cutting.space_out(text_counts)
   common = text_counts.partition_point(count => count >= max(16, texts / column_share))
   var index = Index { cuts, columns: Columns.new(common), postings: Postings.new() }
   index.grow_to(text_counts.size)
   for rare in common..text_counts.size {
+    invariant has_the_rest(index.postings, [], common)
+
     if text_counts[rare] > 0 { index.postings.reserve(WordId(rare), text_counts[rare]) }
   }
 
@@ -79,6 +69,11 @@ pub simd fn Index.nearest_cut(self, counters: [u32]) -> Size {
 // Takes in a shelf's texts from the first that's new. Their entries have to be in the order of
 // their words.
 pub fn Index.add_texts(edit self, shelf: Shelf, first: Size) {
+  proved require @texts.size == first, @texts.is_prefix_of(shelf.texts)
+  proved require every runs in shelf.texts { is_merged(runs) }
+  claim @texts == shelf.texts
+
+  prove @texts == shelf.texts[..first]
   common = @columns.word_count
   edit by_column = @columns
   edit by_posting = @postings
@@ -86,62 +81,94 @@ pub fn Index.add_texts(edit self, shelf: Shelf, first: Size) {
   if shelf.text_count() - first < texts_per_row {
     by_column.add_texts(shelf, first)
     add_postings(edit by_posting, shelf, first, common)
-    add_tails(edit cuts, shelf, first)
-    return
+    cutting.add_texts(edit cuts, shelf, first)
+  } else {
+    _ = parallel.both_complete(
+      () => add_postings(edit by_posting, shelf, first, common),
+      () => parallel.both_complete(
+        () => by_column.add_texts(shelf, first),
+        () => cutting.add_texts(edit cuts, shelf, first),
+      ),
+    )
   }
 
-  _ = parallel.both_complete(
-    () => add_postings(edit by_posting, shelf, first, common),
-    () => parallel.both_complete(
-      () => by_column.add_texts(shelf, first),
-      () => add_tails(edit cuts, shelf, first),
-    ),
-  )
+  @texts = shelf.texts
 }
 
-fn add_postings(edit lists: Postings, shelf: Shelf, first: Size, words_with_columns: Size) {
+fn add_postings(edit lists: Postings, shelf: Shelf, first: Size, common: Size) {
+  proved require first <= shelf.texts.size and has_the_rest(lists, shelf.texts[..first], common)
+  proved require every runs in shelf.texts { is_merged(runs) }
+  claim has_the_rest(lists, shelf.texts, common)
+
   for text in first..shelf.text_count() {
-    shelf.entries(text).each((_, entry) => {
-      in_column: u32 = if entry.word < words_with_columns { columns.most_count } else { 0 }
-      if entry.count > in_column { lists.add(entry.word, u32(text), entry.count - in_column) }
-    })
+    invariant has_the_rest(lists, shelf.texts[..text], common)
+
+    post_text(edit lists, shelf.entries(text), u32(text), common)
   }
 }
 
-fn add_tails(edit cuts: List<Cut>, shelf: Shelf, first: Size) {
-  for edit cut in cuts {
-    cut.tail.grow_to(shelf.text_count().round_up(texts_per_row), 0)
-  }
+// The words below `common` have columns.
+inline fn post_text(edit lists: Postings, entries: Entries, text: u32, common: Size) {
+  spec all = entries.runs().all()
 
-  for text in first..shelf.text_count() { add_to_cuts(edit cuts, text, shelf.entries(text)) }
-}
+  proved require sums.has_no_repeats(all), every word: WordId { lists.count(word, text) == 0 }
+  claim has_posted(lists, old lists, all, text, common)
 
-fn add_to_cuts(edit cuts: [Cut], text: Size, entries: Entries) {
-  var singles = entries.singles, pairs = entries.pairs, in_pairs: u32 = 0
-  for at in reverse 0..cuts.size {
-    edit cut = cuts[at]
-    singles = singles[..singles.partition_point(word => word < cut.word)]
-    while pairs.size >= 2 and pairs[pairs.size - 2] >= cut.word {
-      in_pairs += pairs[pairs.size - 1]
-      pairs = pairs[..pairs.size - 2]
-    }
+  entries.each((at, entry) => {
+    invariant has_posted(lists, old lists, all[..at], text, common)
 
-    cut.tail[text] = u32(entries.singles.size - singles.size) + in_pairs
-    entries.each_wide(entry => if entry.word >= cut.word { cut.tail[text] += entry.count })
-    cut.total += cut.tail[text]
-    if cut.word <= u16.max_value() {
-      cut.places.push(Place { singles: u16(singles.size), pairs: u16(pairs.size / 2) })
-    }
-  }
+    prove entry == all[at]
+    proof sums.word_is_new(all, at)
+    in_column: u32 = if entry.word < common { columns.most_count } else { 0 }
+    if entry.count > in_column { lists.add(entry.word, text, entry.count - in_column) }
+  })
 }
 
 // Returns a list of counters, with each text's running words that aren't in the vocabulary.
 pub fn Index.count_unknown(self, vocabulary: Vocabulary) -> List<u32> {
+  claim sums.are_unknown(result, @texts, vocabulary)
+
   cut = @cuts[@best_cut(vocabulary)]
   var unknown = copy cut.tail
-  @add_to(vocabulary.missing_before(cut.word), edit unknown)
-  @subtract_from(vocabulary.words_from(cut.word), edit unknown)
+  @finish_count(vocabulary, cut.word, cut.word, edit unknown)
   unknown
+}
+
+// Takes counters that have each text's tail from `start`, less its known words from there to `end`,
+// and leaves them with its unknown words.
+pub fn Index.finish_count(
+  self,
+  vocabulary: Vocabulary,
+  start: Size,
+  end: Size,
+  edit counters: [u32],
+) {
+  proved require start <= end, @texts.size <= counters.size
+  proved require every text, runs in @texts {
+    counters[text] == left_to_count(runs.all(), vocabulary, start, end)
+  }
+
+  claim sums.are_unknown(counters, @texts, vocabulary)
+
+  missing = vocabulary.missing_before(start)
+  known = vocabulary.words_from(end)
+  @add_to(missing, edit counters)
+  @subtract_from(known, edit counters)
+  prove every text, runs in @texts {
+    counters[text] == sums.total(runs.all()) - sums.known_in(runs.all(), vocabulary)
+  } by {
+    corrections_add_up(runs.all(), vocabulary, start, end, missing, known)
+  }
+}
+
+pub spec fn left_to_count(entries: [Entry], vocabulary: Vocabulary, start: Int, end: Int) -> Int {
+  entries.sum(
+    entry => if entry.word >= start and (entry.word >= end or not vocabulary.holds(entry.word)) {
+      entry.count
+    } else {
+      0
+    }
+  )
 }
 
 // Returns the position of the cut that takes the least correcting.
@@ -163,13 +190,39 @@ pub fn Index.word_cost(self, cut: Size) -> Int {
 
 // Adds these words' counts to each text's counter. Counters wrap.
 pub fn Index.add_to(self, words: [WordId], edit counters: [u32]) {
-  @columns.add_to(@with_columns(words), 1, edit counters)
-  @postings.add_to(words, 1, edit counters)
+  claim @has_moved(counters, old counters, words, 1)
+
+  @add_multiple(words, 1, edit counters)
 }
 
 pub fn Index.subtract_from(self, words: [WordId], edit counters: [u32]) {
-  @columns.add_to(@with_columns(words), minus_one, edit counters)
-  @postings.add_to(words, minus_one, edit counters)
+  claim @has_moved(counters, old counters, words, minus_one)
+
+  @add_multiple(words, minus_one, edit counters)
+}
+
+inline fn Index.add_multiple(self, words: [WordId], factor: u32, edit counters: [u32]) {
+  claim @has_moved(counters, old counters, words, factor)
+
+  @columns.add_to(@with_columns(words), factor, edit counters)
+  @postings.add_to(words, factor, edit counters)
+  prove every text, counter in counters {
+    counter == moved((old counters)[text], factor, count_of_words(text_at(@texts, text), words))
+  } by {
+    parts_add_up(self, words, text)
+  }
+}
+
+pub spec fn Index.has_moved(
+  self,
+  after: [u32],
+  before: [u32],
+  words: [WordId],
+  factor: u32,
+) -> Bool {
+  after.size == before.size and every text, counter in after {
+    counter == moved(before[text], factor, count_of_words(text_at(@texts, text), words))
+  }
 }
 
 // Subtracts, and lists the texts whose counters go below 0.

@@ -35,6 +35,7 @@ pub type Library {
   }
   claim every document in @texts { 0 < document.length <= @longest }
   claim @entries_when_numbered is none or every runs in @shelf.texts { is_merged(runs) }
+  claim @entries_when_numbered is none or @index.texts == @shelf.texts
 
 pub spec fn Library.is_numbered(self) -> Bool { @entries_when_numbered is not none }
 

@@ -1,6 +1,7 @@
 // Sums over a text's entries, for claims.
 import ./dictionary { WordId }
 import ./entries { Entry, Runs }
+import ./vocabulary { Vocabulary }
 
 // A list of counters has some spare ones at its end, which stand for empty texts.
 pub spec fn text_at(texts: [Runs], text: Int) -> [Entry] {
@@ -17,6 +18,24 @@ pub spec fn count_in(entries: [Entry], word: Int) -> Int {
   claim result >= 0
 
   entries.sum(entry => if entry.word == word { entry.count } else { 0 })
+}
+
+// A word that's listed twice counts twice.
+pub spec fn count_of_words(entries: [Entry], words: [WordId]) -> Int {
+  words.sum(word => count_in(entries, word))
+}
+
+pub spec fn known_in(entries: [Entry], vocabulary: Vocabulary) -> Int {
+  claim 0 <= result <= total(entries)
+
+  entries.sum(entry => if vocabulary.holds(entry.word) { entry.count } else { 0 })
+}
+
+// The counters have each text's running words that aren't in the vocabulary.
+pub spec fn are_unknown(counters: [u32], texts: [Runs], vocabulary: Vocabulary) -> Bool {
+  texts.size <= counters.size and every text, runs in texts {
+    counters[text] == total(runs.all()) - known_in(runs.all(), vocabulary)
+  }
 }
 
 pub spec fn same_counts(a: [Entry], b: [Entry]) -> Bool {
@@ -105,4 +124,23 @@ pub proof fn word_is_new(entries: [Entry], at: Int) {
   }
 
   prove every entry in entries[..at] { entry.word != entries[at].word }
+}
+
+pub proof fn listed_words_add_up(entries: [Entry], words: [WordId], is_listed: fn(WordId) -> Bool) {
+  require every word: WordId { words.count_of(word) == Int(is_listed(word)) }
+  claim count_of_words(entries, words)
+    == entries.sum(entry => if is_listed(entry.word) { entry.count } else { 0 })
+
+  if entries.last() is some(last) {
+    listed_words_add_up(entries[..entries.size - 1], words, is_listed)
+    one_more_entry(entries[..entries.size - 1], last, words)
+    prove entries == entries[..entries.size - 1] + [last]
+  }
+}
+
+proof fn one_more_entry(entries: [Entry], last: Entry, words: [WordId]) {
+  claim count_of_words(entries + [last], words)
+    == count_of_words(entries, words) + words.count_of(last.word) * last.count
+
+  if words.size > 0 { one_more_entry(entries, last, words[..words.size - 1]) }
 }
