@@ -1,8 +1,7 @@
 // Counts how much of each text each of 512 learners knows, all at once, within a range of words.
 //
 // Each word has a mask, with a bit for each learner who knows it. The learners' totals are kept
-// the same way, as "planes": plane p has bit p of everyone's total. Adding a mask to the totals
-// then takes a few logic instructions, however many learners know the word.
+// the same way, as planes.
 //
 // A word's count is split into powers of two, so a word that appears 5 times is added once at plane
 // 0 and once at plane 2. At the end, transposes turn the planes into each learner's numbers.
@@ -11,22 +10,12 @@ import cpu/simd512
 import ./columns { Row, lanes }
 import ./cuts { Cut }
 import ./entries { Entries, Entry, Shelf }
+import ./planes { Planes, add_masks, block_size, group_size }
 
-pub const block_size = 32 * lanes
-
-// The learners are in "quads" of four. Learner h of quad q is bit 8 * h + q / 16 of lane q % 16, so
-// that the transposes leave a quad's numbers in the four bytes of a lane.
 const quad_count = block_size / 4
-
-// This many masks are added at once.
-const group_size = 16
 
 // This many texts are counted together, on one core.
 const tile_size = 8 * lanes
-
-// A total has 32 bits. A group always updates four planes, so there are three spare ones, which
-// stay 0.
-type Planes = [Row; 35]
 
 // The words from one cut up to another. Word w's mask is in slot w - start.word. Nobody knows the
 // last slot, which fills up a group that's short.
@@ -217,64 +206,6 @@ simd fn Zone.count_text(
     if kept == 0 { break }
     (slot_count, left_count) = (0, kept)
   }
-}
-
-// This is a Harley-Seal tree of adders. Only one carry comes out of it for each 16 masks, and has
-// to ripple through the higher planes. No total has more than `width` bits.
-//
-// Keep it a function of its own. Inlined in count_text, it only got 256-bit instructions.
-simd fn add_masks(edit planes: Planes, plane: Int, width: Int, slots: [u32], masks: [Row]) {
-  require 0 <= plane < width <= 32
-
-  simd512.enable()
-  var ones = planes[plane], twos = planes[plane + 1]
-  var fours = planes[plane + 2], eights = planes[plane + 3]
-  for at in 0..slots.size / group_size {
-    group = slots.chunk(at, group_size)
-    first = add_eight(edit ones, edit twos, edit fours, group[..8], masks)
-    second = add_eight(edit ones, edit twos, edit fours, group[8..], masks)
-    var carry = add_two(edit eights, first, second)
-    for higher in plane + 4..width {
-      var sum = planes[higher]
-      for k in 0..lanes { (sum[k], carry[k]) = (sum[k] ^ carry[k], sum[k] & carry[k]) }
-      planes[higher] = sum
-    }
-  }
-
-  planes[plane] = ones
-  planes[plane + 1] = twos
-  planes[plane + 2] = fours
-  planes[plane + 3] = eights
-}
-
-// Adds eight masks to three planes, and returns the carry out of them.
-inline fn add_eight(
-  edit ones: Row,
-  edit twos: Row,
-  edit fours: Row,
-  slots: [u32],
-  masks: [Row],
-) -> Row {
-  require slots.size == 8
-
-  a = add_two(edit ones, masks[slots[0]], masks[slots[1]])
-  b = add_two(edit ones, masks[slots[2]], masks[slots[3]])
-  first = add_two(edit twos, a, b)
-  c = add_two(edit ones, masks[slots[4]], masks[slots[5]])
-  d = add_two(edit ones, masks[slots[6]], masks[slots[7]])
-  second = add_two(edit twos, c, d)
-  add_two(edit fours, first, second)
-}
-
-// A full adder for each learner. It adds two bits to `sum`, and returns the carry.
-inline fn add_two(edit sum: Row, a: Row, b: Row) -> Row {
-  var carry: Row = [0; lanes]
-  for k in 0..lanes {
-    carry[k] = (a[k] & b[k]) | ((a[k] | b[k]) & sum[k])
-    sum[k] ^= a[k] ^ b[k]
-  }
-
-  carry
 }
 
 // Four of these swap lane j of row i with lane i of row j.

@@ -4,10 +4,11 @@
 // zone of words where they differ, and each learner's few exceptions outside it go through the
 // index.
 import parallel
-import ./bitslice { block_size }
+import ./bitslice
 import ./index { Index }
 import ./learners { Learner, LearnerId, Roster }
 import ./library { Library }
+import ./planes { block_size }
 import ./table_column { Column }
 
 // What a zone costs, as the number of postings that take as long to read.
