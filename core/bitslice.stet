@@ -11,6 +11,7 @@ import ./columns { Row, lanes }
 import ./cuts { Cut }
 import ./entries { Entries, Entry, Shelf }
 import ./planes { Planes, add_masks, block_size, group_size }
+import ./transposes { transpose_bytes, transpose_lanes, transpose_words }
 
 const quad_count = block_size / 4
 
@@ -83,9 +84,7 @@ simd fn fill_masks(vocabularies: [[u64]], at: Int, edit masks: [Row]) {
     masks[32 + bit][lane] = u32(bits >> 32)
   }
 
-  swap_corners(edit masks, 16, 0x0000_ffff)
-  swap_corners(edit masks, 8, 0x00ff_00ff)
-  transpose_bytes(edit masks)
+  transpose_words(edit masks)
 }
 
 fn count_tile(shelf: Shelf, zone: Zone, first: Size) -> Tile {
@@ -136,7 +135,7 @@ simd fn move_square(edit totals: [Planes; lanes], plane: Int, edit rows: [Row], 
   simd512.enable()
   var square = [[u32(0); lanes]; lanes]
   for text in 0..lanes { square[text] = replace(edit totals[text][plane], [0; lanes]) }
-  transposed = interleave(interleave(interleave(interleave(square))))
+  transposed = transpose_lanes(square)
   for lane in 0..lanes { rows[lane * stride] = transposed[lane] }
 }
 
@@ -205,43 +204,5 @@ simd fn Zone.count_text(
     add_masks(edit planes, plane, width, slots[..slot_count.round_up(group_size)], @masks)
     if kept == 0 { break }
     (slot_count, left_count) = (0, kept)
-  }
-}
-
-// Four of these swap lane j of row i with lane i of row j.
-inline fn interleave(rows: [Row; lanes]) -> [Row; lanes] {
-  var mixed = [[u32(0); lanes]; lanes]
-  for row in 0..lanes {
-    (even, odd) = (rows[row / 2], rows[row / 2 + 8])
-    for k in 0..lanes {
-      mixed[row][k] = if k % 2 == 0 { even[row % 2 * 8 + k / 2] } else { odd[row % 2 * 8 + k / 2] }
-    }
-  }
-
-  mixed
-}
-
-// In each byte of each eight rows, swaps bit j of row i with bit i of row j.
-inline fn transpose_bytes(edit rows: [Row]) {
-  swap_corners(edit rows, 4, 0x0f0f_0f0f)
-  swap_corners(edit rows, 2, 0x3333_3333)
-  swap_corners(edit rows, 1, 0x5555_5555)
-}
-
-// Divides the bits into squares of twice `side`, and swaps two opposite quarters of each.
-inline fn swap_corners(edit rows: [Row], side: Int, low_bits: u32) {
-  require 1 <= side <= 16
-
-  for pair in 0..rows.size / 2 {
-    at = pair / side * 2 * side + pair % side
-    var upper = rows[at], lower = rows[at + side]
-    for k in 0..lanes {
-      different = ((upper[k] >> side) ^ lower[k]) & low_bits
-      lower[k] ^= different
-      upper[k] ^= different <<% side
-    }
-
-    rows[at] = upper
-    rows[at + side] = lower
   }
 }
