@@ -1,26 +1,19 @@
 // Counts how much of each text each of 512 learners knows, all at once, within a range of words.
 //
-// Each word has a mask, with a bit for each learner who knows it. The learners' totals are kept
-// the same way, as planes.
-//
-// A word's count is split into powers of two, so a word that appears 5 times is added once at plane
-// 0 and once at plane 2. At the end, transposes turn the planes into each learner's numbers.
+// Each text is counted into planes, and transposes then turn those into each learner's numbers.
 import parallel
 import cpu/simd512
 import ./columns { Row, lanes }
 import ./cuts { Cut }
-import ./entries { Entries, Entry, Shelf }
-import ./planes { Planes, add_masks, block_size, group_size }
-import ./transposes { transpose_bytes, transpose_lanes, transpose_words }
+import ./entries { Shelf }
+import ./planes { Planes, block_size }
+import ./transposes { transpose_bytes, transpose_lanes }
+import ./zone { Scratch, Zone }
 
 const quad_count = block_size / 4
 
 // This many texts are counted together, on one core.
 const tile_size = 8 * lanes
-
-// The words from one cut up to another. Word w's mask is in slot w - start.word. Nobody knows the
-// last slot, which fills up a group that's short.
-type Zone { start: read Cut, end: read Cut, masks: List<Row> }
 
 // One byte of the totals of 16 texts, which are in a row's lanes.
 type Digit { first_text: Size, place: Int where 0 <= it < 4 }
@@ -33,15 +26,9 @@ pub type BlockTotals { tiles: List<Tile> }
 // A bit set of words may end early, and the learner then knows none of the later ones.
 pub fn count_known(shelf: Shelf, vocabularies: [[u64]], start: Cut, end: Cut) -> BlockTotals {
   require vocabularies.size <= block_size
+  proved require start.has_texts(shelf.texts), end.has_texts(shelf.texts)
 
-  var masks = List.filled(end.word - start.word + 1, [u32(0); lanes])
-  masks[..end.word - start.word].parallel_chunks(512, (first, edit some_masks) => {
-    for at in 0..some_masks.size / 64 {
-      fill_masks(vocabularies, (start.word + first) / 64 + at, edit some_masks.chunk(at, 64))
-    }
-  })
-
-  zone = Zone { start, end, masks }
+  zone = Zone.new(vocabularies, start, end, shelf.texts)
   tiles = parallel.filled_by(shelf.text_count().ceil_div(tile_size), tile => {
     count_tile(shelf, zone, tile * tile_size)
   })
@@ -71,20 +58,6 @@ pub simd fn BlockTotals.subtract_from(self, learner: Size, edit counters: [u32])
       some_counters.copy_from(left)
     }
   }
-}
-
-// Writes the masks of the 64 words that are in item `at` of each bit set.
-simd fn fill_masks(vocabularies: [[u64]], at: Int, edit masks: [Row]) {
-  require vocabularies.size <= block_size, masks.size == 64
-
-  for learner, vocabulary in vocabularies {
-    bits = vocabulary.get(at) else continue
-    (bit, lane) = (learner % 4 * 8 + learner / 4 / lanes, learner / 4 % lanes)
-    masks[bit][lane] = u32.wrap(bits)
-    masks[32 + bit][lane] = u32(bits >> 32)
-  }
-
-  transpose_words(edit masks)
 }
 
 fn count_tile(shelf: Shelf, zone: Zone, first: Size) -> Tile {
@@ -137,72 +110,4 @@ simd fn move_square(edit totals: [Planes; lanes], plane: Int, edit rows: [Row], 
   for text in 0..lanes { square[text] = replace(edit totals[text][plane], [0; lanes]) }
   transposed = transpose_lanes(square)
   for lane in 0..lanes { rows[lane * stride] = transposed[lane] }
-}
-
-fn Zone.running_words(self, text: Size) -> u32 { @start.tail[text] - @end.tail[text] }
-
-// Returns a text's singles and pairs that are in the zone.
-inline fn Zone.runs(self, entries: Entries, text: Size) -> ([u16], [u16]) {
-  (singles_start, pairs_start) = @start.place_in(entries, text)
-  (singles_end, pairs_end) = @end.place_in(entries, text)
-  (entries.singles[singles_start..singles_end], entries.pairs[2 * pairs_start..2 * pairs_end])
-}
-
-inline fn Zone.prefetch(self, entries: Entries, text: Size) {
-  (singles, pairs) = @runs(entries, text)
-  for line in 0..min(singles.size / 32 + 2, 16) { singles.prefetch(32 * line) }
-  for line in 0..min(pairs.size / 32 + 2, 8) { pairs.prefetch(32 * line) }
-}
-
-// The slots to add at the current plane, and what's left of the counts for the higher planes.
-type Scratch { slots: List<u32> = [], left: List<Entry> = [] }
-
-// Adds what each learner knows of a text to the planes, which start at 0.
-simd fn Zone.count_text(
-  self,
-  entries: Entries,
-  text: Size,
-  edit scratch: Scratch,
-  edit planes: Planes,
-) {
-  running_words = @running_words(text)
-  if running_words == 0 { return }
-  scratch.slots.grow_to(entries.count() + group_size, 0)
-  scratch.left.grow_to(entries.count(), Entry { word: 0, count: 0 })
-  edit slots = scratch.slots[..]
-  edit left = scratch.left[..]
-
-  (singles, pairs) = @runs(entries, text)
-  first_word = u32(@start.word)
-  var slot_count = singles.size, left_count = pairs.size / 2
-  for at, edit slot in slots[..singles.size] { slot = u32(singles[at]) - first_word }
-  for at, edit entry in left[..left_count] {
-    entry = Entry { word: pairs[2 * at], count: pairs[2 * at + 1] }
-  }
-
-  if max(running_words, @end.word) > u16.max_value() {
-    entries.each_wide(entry => {
-      if @start.word <= entry.word < @end.word {
-        left[left_count] = entry
-        left_count += 1
-      }
-    })
-  }
-
-  width = running_words.bit_width()
-  for plane in 0..width {
-    var kept = 0
-    for at in 0..left_count {
-      Entry { word, count } = left[at]
-      slots[slot_count] = word - first_word
-      slot_count += count & 1
-      left[kept] = Entry { word, count: count >> 1 }
-      kept += Int(count > 1)
-    }
-
-    slots[slot_count..slot_count + group_size].copy_from([u32(@masks.size - 1); group_size])
-    add_masks(edit planes, plane, width, slots[..slot_count.round_up(group_size)], @masks)
-    if kept == 0 { break }
-    (slot_count, left_count) = (0, kept)
-  }
 }

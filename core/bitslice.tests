@@ -1,4 +1,5 @@
 import random
+import ./entries { Entry }
 import ./index { Index }
 
 fn fast_totals(entries: [Entry], vocabularies: [List<u64>], word_count: Size) -> List<u32> {
