@@ -60,6 +60,11 @@ pub spec fn School.count_known(self, learner: LearnerId, counts: [(Text, Int)]) 
   counts.sum(item => if @knows(learner, item.0) { item.1 } else { 0 })
 }
 
+pub spec fn School.can_read(self, learner: LearnerId, counts: [(Text, Int)]) -> Bool {
+  @threshold(learner) is some(threshold)
+    and threshold.is_met(@count_known(learner, counts), catalog.length_of(counts))
+}
+
 pub spec fn School.has_vocabularies_of(self, other: School) -> Bool {
   every learner: LearnerId {
     every word: Text { @knows(learner, word) == other.knows(learner, word) }
@@ -239,7 +244,33 @@ pub fn School.unknown_words(self, learner: LearnerId, text: TextId) -> List<Word
 // school. Learners are counted faster together than one at a time. The table usually takes a little
 // over a byte for each learner and text, and two more if the text suits them.
 pub fn School.coverage_table(self, learners: [LearnerId]) -> CoverageTable {
-  coverage_table.count(@library, @roster, learners)
+  claim every id: LearnerId { result.has_learner(id) == learners.has(id) }
+  claim every id: TextId { result.has_text(id) == (Int(id) < @counts().size) }
+  claim every learner in learners {
+    every row, counts in @counts() {
+      result.known(learner, row) == @count_known(learner, counts)
+        and result.length(row) == catalog.length_of(counts)
+    }
+  }
+
+  claim every learner in learners {
+    every row: Int {
+      result.suits(learner, row)
+        == (@counts().get(row) is some(counts) and @can_read(learner, counts))
+    }
+  }
+
+  counted = coverage_table.count(@library, @roster, learners)
+  prove every learner in learners {
+    every row, counts in @counts() {
+      counted.known(learner, row) == @count_known(learner, counts)
+        and counted.length(row) == catalog.length_of(counts)
+    }
+  } by {
+    counts_agree(self, learner, @roster.learners[learner].vocabulary, row)
+  }
+
+  counted
 }
 
 // Plans what a learner should read to be ready for a goal, or says which words are in the way.

@@ -4,12 +4,17 @@
 // zone of words where they differ, and each learner's few exceptions outside it go through the
 // index.
 import parallel
-import ./bitslice
-import ./index { Index }
+import ./bitslice { BlockTotals }
+import ./counters { minus_one, moved }
+import ./cuts { Cut, tail_of }
+import ./entries { Entry }
+import ./index { Index, left_to_count }
 import ./learners { Learner, LearnerId, Roster }
 import ./library { Library }
-import ./planes { block_size }
+import ./planes { Seat, block_size }
 import ./table_column { Column }
+import ./vocabulary { Vocabulary, is_set }
+import ./zone { count_between }
 
 // What a zone costs, as the number of postings that take as long to read.
 const cost_of_an_entry = 3
@@ -22,45 +27,95 @@ pub fn count_all(
   roster: Roster,
   learners: [LearnerId],
 ) -> List<(LearnerId, Column)> {
-  claim every (_, column) in result { column.fits(library.index) }
+  proved require library.is_numbered() or roster.learners.is_empty()
+  claim is_permutation(result.map(item => item.0), learners)
+  claim are_columns(result, library, roster)
 
-  var by_level = learners.map(id => (roster.learners[id].vocabulary.count(), id))
-  by_level.sort_by_int(((level, _)) => level)
-  ids = by_level.map(((_, id)) => id)
+  ids = by_level(roster, learners)
   blocks = ids.size.ceil_div(block_size)
   var finished = List<(LearnerId, Column)>()
   for at in 0..blocks {
-    block = ids[ids.size * at / blocks..ids.size * (at + 1) / blocks]
-    finished.append(count_block(library, roster, block))
+    invariant finished.size <= ids.size and (at < blocks or finished.size == ids.size)
+    invariant are_columns(finished, library, roster)
+      and every done, item in finished { item.0 == ids[done] }
+
+    finished.append(count_block(library, roster, ids[finished.size..ids.size * (at + 1) / blocks]))
   }
 
+  prove finished.map(item => item.0) == ids
   finished
 }
 
+pub spec fn are_columns(counted: [(LearnerId, Column)], library: Library, roster: Roster) -> Bool {
+  every (id, column) in counted {
+    Int(id) < roster.learners.size and column.is_for(roster.learners[id], library.index)
+  }
+}
+
+fn by_level(roster: Roster, learners: [LearnerId]) -> List<LearnerId> {
+  claim is_permutation(result, learners), learners.is_empty() or not roster.learners.is_empty()
+
+  var levels = learners.map(id => (roster.learners[id].vocabulary.count(), id))
+  spec unsorted = levels
+  levels.sort_by_int(((level, _)) => level)
+  prove unsorted.map(item => item.1) == learners
+  proof permutation_map(levels, unsorted, item => item.1)
+  levels.map(item => item.1)
+}
+
 fn count_block(library: Library, roster: Roster, block: [LearnerId]) -> List<(LearnerId, Column)> {
-  claim every (_, column) in result { column.fits(library.index) }
+  proved require library.is_numbered()
+  claim result.size == block.size and every at, item in result { item.0 == block[at] }
+  claim are_columns(result, library, roster)
 
   index = library.index
-  (first, last) = best_zone(index, roster, block) else return parallel.map(block, id => {
-    learner = roster.learners[id]
-    (id, Column.new(library, learner.threshold, index.count_unknown(learner.vocabulary)))
-  })
+  (first, last) = best_zone(index, roster, block)
+    else return parallel.map(block, id => { (id, count_alone(library, roster.learners[id])) })
 
   start = index.cuts[first]
   end = index.cuts[last]
   bit_sets = block.map(id => roster.learners[id].vocabulary.bits[..])
   totals = bitslice.count_known(library.shelf, bit_sets, start, end)
   parallel.filled_by(block.size, at => {
-    learner = roster.learners[block[at]]
-    var unknown = copy start.tail
-    totals.subtract_from(at, edit unknown)
-    index.add_to(learner.vocabulary.missing_before(start.word), edit unknown)
-
-    // The masks only have the words that are in the bit set.
-    masks_end = (64 * bit_sets[at].size).clamp(start.word, end.word)
-    index.subtract_from(learner.vocabulary.words_from(masks_end), edit unknown)
-    (block[at], Column.new(library, learner.threshold, unknown))
+    (block[at], count_from_totals(library, roster.learners[block[at]], totals, at, start, end.word))
   })
+}
+
+fn count_alone(library: Library, learner: Learner) -> Column {
+  claim result.is_for(learner, library.index)
+
+  Column.new(library, learner.threshold, library.index.count_unknown(learner.vocabulary))
+}
+
+fn count_from_totals(
+  library: Library,
+  learner: Learner,
+  totals: BlockTotals,
+  seat: Seat,
+  start: Cut,
+  end: Size,
+) -> Column {
+  proved require start.has_texts(library.index.texts)
+  proved require every text, runs in library.index.texts {
+    totals.known.by(seat, text)
+      == count_between(runs.all(), learner.vocabulary.bits, start.word, end)
+  }
+
+  claim result.is_for(learner, library.index)
+
+  var unknown = copy start.tail
+  totals.subtract_from(seat, edit unknown)
+
+  // The masks only have the words that are in the bit set.
+  masks_end = (64 * learner.vocabulary.bits.size).clamp(start.word, end)
+  prove every text, runs in library.index.texts {
+    unknown[text] == left_to_count(runs.all(), learner.vocabulary, start.word, masks_end)
+  } by {
+    masks_leave_the_rest(runs.all(), learner.vocabulary, start.word, end, masks_end)
+  }
+
+  library.index.finish_count(learner.vocabulary, start.word, masks_end, edit unknown)
+  Column.new(library, learner.threshold, unknown)
 }
 
 // Returns the positions of the two cuts between which masks save the most time, or none if it's
@@ -90,4 +145,30 @@ fn best_zone(index: Index, roster: Roster, block: [LearnerId]) -> (Size, Size)? 
   } else {
     none
   }
+}
+
+proof fn masks_leave_the_rest(
+  entries: [Entry],
+  known: Vocabulary,
+  start: Int,
+  end: Int,
+  masks_end: Int,
+) {
+  spec masked = count_between(entries, known.bits, start, end)
+
+  require start <= end,
+    masks_end == max(start, min(64 * known.bits.size, end)),
+    tail_of(entries, start) < 1 << 32
+
+  claim moved(tail_of(entries, start), minus_one, masked)
+    == left_to_count(entries, known, start, masks_end)
+
+  prove every entry in entries {
+    (start <= entry.word < end and is_set(known.bits, entry.word))
+      == (start <= entry.word < masks_end and known.holds(entry.word))
+  }
+
+  prove tail_of(entries, start) - masked == left_to_count(entries, known, start, masks_end) >= 0
+  prove masked >= 0
+  counters.wraps_cancel(tail_of(entries, start), 0, masked)
 }

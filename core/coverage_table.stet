@@ -4,8 +4,9 @@ part proofs/coverage_table
 import cpu/simd512
 import ./counting
 import ./learners { LearnerId, Roster }
-import ./library { Library, TextId }
+import ./library { Library, TextId, lengths_agree }
 import ./ranking
+import ./sums
 import ./table_column { Column }
 import ./threshold { Coverage, Threshold }
 
@@ -21,18 +22,13 @@ pub type CoverageTable {
   positions: List<u32>,    // For each learner's id, where their column is.
   columns: List<Column>,
 }
-  claim are_lengths(@lengths, @text_count, @longest)
+  claim @columns.is_empty() or are_lengths(@lengths, @text_count, @longest)
   claim every column in @columns {
     column.base < @bases.size
       and @bases[column.base] == column.unknown.base
+      and column.unknown.counts.size == @lengths.size
       and column.is_ranked_by(@lengths)
   }
-
-fn are_lengths(lengths: [u32], text_count: Size, longest: u32) -> Bool {
-  text_count <= lengths.size and every row in 0..lengths.size {
-    lengths[row] <= longest and (lengths[row] > 0) == (row < text_count)
-  }
-}
 
 pub data Recommendation {
   text: TextId,
@@ -41,26 +37,62 @@ pub data Recommendation {
 }
 
 pub fn count(library: Library, roster: Roster, learners: [LearnerId]) -> CoverageTable {
+  proved require library.is_numbered() or roster.learners.is_empty()
+  claim every id: LearnerId { result.has_learner(id) == learners.has(id) }
+  claim result.text_count == library.texts.size
+  claim every id in learners {
+    Int(id) < roster.learners.size
+      and result.threshold(id) == roster.learners[id].threshold
+      and every row, runs in library.shelf.texts {
+        result.length(row) == library.texts[row].length
+          and result.known(id, row) == sums.known_in(runs.all(), roster.learners[id].vocabulary)
+      }
+  }
+
   cuts = library.index.cuts
-  lengths = library.index.lengths()
-  longest = library.longest
-  if not are_lengths(lengths, library.texts.size, longest) { panic("the index is out of date") }
-  counted = counting.count_all(library, roster, Set.of(learners).keys())
+  ids = Set.of(learners).keys()
+  counted = counting.count_all(library, roster, ids)
+  spec all = counted
+  spec owners = counted.map(item => item.0)
+  prove every id: LearnerId { owners.has(id) == learners.has(id) }
+  prove all.is_empty() or library.is_numbered()
+  proof if library.is_numbered() { first_cut_has_lengths(library) }
+
   var positions = List.filled(roster.learners.size, absent), columns = List<Column>()
   var bases = List.filled(cuts.size, List<u32>())
-  for (id, column) in take counted {
+  for at, (id, column) in take counted {
     invariant bases.size == cuts.size
-      and every at, base in bases { base.is_empty() or base == cuts[at].tail }
-    invariant every done in columns {
-      done.fits(library.index) and bases[done.base] == cuts[done.base].tail
+      and every cut, base in bases { base.is_empty() or base == cuts[cut].tail }
+    invariant columns.size == at and every position, done in columns {
+      identical(done, all[position].1)
+        and done.fits(library.index)
+        and bases[done.base] == cuts[done.base].tail
     }
 
+    invariant positions.size == roster.learners.size and are_positions(positions, owners[..at])
+
     if bases[column.base].is_empty() { bases[column.base] = cuts[column.base].tail }
-    positions[Int(id)] = u32(columns.size)
+    positions[Int(id)] = u32(at)
     columns.push(column)
   }
 
-  CoverageTable { text_count: library.texts.size, longest, lengths, bases, positions, columns }
+  counts = CoverageTable {
+    text_count: library.texts.size,
+    longest: library.longest,
+    lengths: library.index.lengths(),
+    bases,
+    positions,
+    columns,
+  }
+
+  prove every id: LearnerId { counts.has_learner(id) == owners.has(id) }
+  prove every id in learners {
+    Int(id) < roster.learners.size
+      and counts.has_learner(id)
+      and counts.columns[counts.positions[Int(id)]].is_for(roster.learners[id], library.index)
+  }
+
+  counts
 }
 
 pub fn CoverageTable.has_learner(self, learner: LearnerId) -> Bool {
@@ -88,7 +120,7 @@ fn CoverageTable.column(self, learner: LearnerId) -> read Column {
 pub fn CoverageTable.recommend(self, learner: LearnerId) -> List<Recommendation> {
   require @has_learner(learner)
   claim every item in result { @suits(learner, Int(item.text)) }
-  claim every row in 0..@text_count {
+  claim every row: Int {
     if @suits(learner, row) { times_listed(result, row) == 1 }
   }
 
@@ -139,7 +171,7 @@ inline fn describe_rows(
 pub fn CoverageTable.recommend_for_class(self, members: [LearnerId]) -> List<Recommendation> {
   require every member in members { @has_learner(member) }
   claim every item in result { @suits_all(members, Int(item.text)) }
-  claim members.is_empty() or every row in 0..@text_count {
+  claim members.is_empty() or every row: Int {
     if @suits_all(members, row) { times_listed(result, row) == 1 }
   }
 
@@ -283,6 +315,11 @@ pub spec fn CoverageTable.threshold(self, learner: LearnerId) -> Threshold {
 }
 
 pub spec fn CoverageTable.suits(self, learner: LearnerId, row: Int) -> Bool {
+  claim result
+    == (@has_learner(learner)
+      and 0 <= row < @text_count
+      and @threshold(learner).is_met(@known(learner, row), @length(row)))
+
   @has_learner(learner) and @columns[@positions[Int(learner)]].suits(@lengths, row)
 }
 

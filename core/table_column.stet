@@ -1,8 +1,10 @@
 // One learner's part of a coverage table.
 import ./index { Index }
+import ./learners { Learner }
 import ./library { Library }
 import ./packed_counts { PackedCounts }
 import ./ranking
+import ./sums
 import ./threshold { Threshold }
 
 pub data Column {
@@ -32,6 +34,12 @@ pub fn Column.new(library: Library, threshold: Threshold, unknown: [u32]) -> Col
     unknown: PackedCounts.new(unknown, library.index.cuts[base].tail),
     ranked,
   }
+}
+
+pub spec fn Column.is_for(self, learner: Learner, index: Index) -> Bool {
+  @fits(index)
+    and @threshold == learner.threshold
+    and sums.are_unknown(@unknown.counts, index.texts, learner.vocabulary)
 }
 
 pub spec fn Column.fits(self, index: Index) -> Bool {

@@ -44,3 +44,10 @@ test "a table has only the learners who were asked for, and what was true at the
   expect earlier.get(ane, first).known == 1
   expect school.coverage_table([ane]).get(ane, first).known == 2
 }
+
+test "a school with no learners yet has a table too" {
+  var school = School.new()
+  text = add_text(edit school, "ur su")
+  counted = school.coverage_table([])
+  expect counted.has_text(text) and counted.recommend_for_class([]) == []
+}

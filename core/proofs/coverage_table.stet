@@ -25,3 +25,37 @@ proof fn same_rows(found: [Recommendation], rows: [u16]) {
     prove every n in 0..=rows.size { times_listed(found[..n], row) == rows[..n].count_of(row) }
   }
 }
+
+spec fn are_lengths(lengths: [u32], text_count: Size, longest: u32) -> Bool {
+  text_count <= lengths.size and every row in 0..lengths.size {
+    lengths[row] <= longest and (lengths[row] > 0) == (row < text_count)
+  }
+}
+
+// Each owner's position is that of their column, and everyone else is absent.
+spec fn are_positions(positions: [u32], owners: [LearnerId]) -> Bool {
+  (every id, position in positions {
+    position == absent or (position < owners.size and Int(owners[position]) == id)
+  })
+    and every owner in owners {
+      Int(owner) < positions.size and positions[Int(owner)] < owners.size
+    }
+}
+
+proof fn first_cut_has_lengths(library: Library) {
+  spec lengths = library.index.cuts[0].tail
+
+  require library.is_numbered()
+
+  claim are_lengths(lengths, library.texts.size, library.longest)
+  claim every row, runs in library.shelf.texts {
+    lengths[row] == library.texts[row].length == sums.total(runs.all())
+  }
+
+  prove library.index.cuts[0].has_texts(library.shelf.texts)
+  prove every row, runs in library.shelf.texts {
+    lengths[row] == library.texts[row].length == sums.total(runs.all())
+  } by {
+    lengths_agree(library, row)
+  }
+}
