@@ -15,7 +15,7 @@ pub spec fn total(entries: [Entry]) -> Int {
 }
 
 pub spec fn count_in(entries: [Entry], word: Int) -> Int {
-  claim result >= 0
+  claim 0 <= result <= total(entries)
 
   entries.sum(entry => if entry.word == word { entry.count } else { 0 })
 }
@@ -53,6 +53,9 @@ pub spec fn is_merged(runs: Runs) -> Bool {
   opaque
   is_ordered(runs.singles) and is_ordered(runs.pairs) and has_no_repeats(runs.all())
 }
+
+// This is true of each text of a library that's been numbered.
+pub spec fn is_text(runs: Runs) -> Bool { is_merged(runs) and total(runs.all()) < 1 << 32 }
 
 pub spec fn has_no_repeats(entries: [Entry]) -> Bool { entries.all_distinct(entry => entry.word) }
 

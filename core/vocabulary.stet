@@ -196,7 +196,7 @@ inline fn words_in(all: [u64], first: Size) -> List<WordId> {
 }
 
 // Lists the words of item `at` of a bit set.
-inline fn push_words(edit words: List<WordId>, bits: u64, at: Size) {
+pub inline fn push_words(edit words: List<WordId>, bits: u64, at: Size) {
   spec was_rising = is_rising(old words) and every word in old words { word < 64 * at }
 
   claim every word: WordId {

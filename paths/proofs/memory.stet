@@ -1,0 +1,34 @@
+part of memory
+
+spec fn needed(bytes: [u8], exact: [Int], meetings: Int, word: WordId) -> Int {
+  byte = bytes.get(word) else return meetings
+  if byte < many { byte } else { exact.get(word) else many }
+}
+
+// A word that needed `before` meetings has had `met`, and has been listed if that was enough.
+spec fn has_met(after: Int, before: Int, met: Int, times_listed: Int) -> Bool {
+  after == max(before - met, 0) and times_listed == Int(after == 0) - Int(before == 0)
+}
+
+proof fn halves_have_its_bits(bits: u64) {
+  claim every k in 0..32 { has_bit(~u32.wrap(bits), k) == not has_bit(bits, k) } by bits
+  claim every k in 0..32 { has_bit(~u32(bits >> 32), k) == not has_bit(bits, 32 + k) } by bits
+}
+
+pub proof fn learning_lowers_counts(
+  before: Memory,
+  after: Memory,
+  words: [WordId],
+  entries: [Entry],
+) {
+  require after.has_learned(before, words)
+  claim after.unknown_in(entries)
+    == before.unknown_in(entries) - sums.count_of_words(entries, words)
+
+  sums.listed_words_add_up(
+    entries,
+    words,
+    word => after.needs(word) == 0 and before.needs(word) > 0,
+  )
+  prove every entry in entries { after.needs(entry.word) == 0 or before.needs(entry.word) > 0 }
+}
