@@ -7,18 +7,22 @@ pub module
 part proofs/nextbook
 
 import ./core/coverage_table
+import ./core/dictionary { WordId }
 import ./core/learners as people
 import ./core/library as catalog
+import ./core/sums
 import ./core/threshold as shares
 import ./core/vocabulary { Vocabulary }
 import ./paths/ladders { Ladders }
 import ./paths/memory
 import ./paths/planner
+import ./paths/reading { Reader }
+import ./paths/walk
 
 pub type Recommendation = coverage_table.Recommendation
 pub type Meetings = memory.Meetings
 pub type Plan = planner.Plan
-pub type Step = planner.Step
+pub type Step = walk.Step
 pub type Gap = planner.Gap
 
 pub type TextId = catalog.TextId
@@ -57,12 +61,56 @@ pub spec fn School.threshold(self, learner: LearnerId) -> Threshold? {
 
 // The word-by-word count of a text's running words that a learner knows.
 pub spec fn School.count_known(self, learner: LearnerId, counts: [(Text, Int)]) -> Int {
-  counts.sum(item => if @knows(learner, item.0) { item.1 } else { 0 })
+  catalog.count_where(counts, word => @knows(learner, word))
 }
 
 pub spec fn School.can_read(self, learner: LearnerId, counts: [(Text, Int)]) -> Bool {
   @threshold(learner) is some(threshold)
     and threshold.is_met(@count_known(learner, counts), catalog.length_of(counts))
+}
+
+pub spec fn School.counts_of(self, text: TextId) -> [(Text, Int)] {
+  if Int(text) < @counts().size { @counts()[Int(text)] } else { [] }
+}
+
+pub spec fn School.times_in(self, text: TextId, word: Text) -> Int {
+  catalog.count_where(@counts_of(text), other => other == word)
+}
+
+// Whether a learner would know a word after reading some texts.
+pub spec fn School.knows_after(
+  self,
+  learner: LearnerId,
+  done: [TextId],
+  meetings: Int,
+  word: Text,
+) -> Bool {
+  @knows(learner, word) or done.sum(text => @times_in(text, word)) >= meetings
+}
+
+pub spec fn School.count_known_after(
+  self,
+  learner: LearnerId,
+  done: [TextId],
+  meetings: Int,
+  text: TextId,
+) -> Int {
+  opaque
+  catalog.count_where(@counts_of(text), word => @knows_after(learner, done, meetings, word))
+}
+
+pub spec fn School.can_read_after(
+  self,
+  learner: LearnerId,
+  done: [TextId],
+  meetings: Int,
+  text: TextId,
+) -> Bool {
+  @threshold(learner) is some(threshold)
+    and threshold.is_met(
+      @count_known_after(learner, done, meetings, text),
+      catalog.length_of(@counts_of(text)),
+    )
 }
 
 pub spec fn School.has_vocabularies_of(self, other: School) -> Bool {
@@ -285,5 +333,22 @@ pub fn School.plan(
   meetings: Meetings = memory.usual_meetings,
   skip: [TextId] = [],
 ) -> Plan {
-  planner.plan(@library, @ladders, @roster.learners[learner], goal, meetings, skip)
+  claim if result is :path(steps) { walk.is_route(steps.map(step => step.text), goal, skip) }
+
+  // Each step meets the threshold with only the words that are known by then.
+  claim if result is :path(steps) {
+    order = steps.map(step => step.text)
+    every at, step in steps {
+      @can_read_after(learner, order[..at], meetings, step.text)
+        and step.coverage.known == @count_known_after(learner, order[..at], meetings, step.text)
+        and step.coverage.length == catalog.length_of(@counts_of(step.text))
+    }
+  }
+
+  plan = planner.plan(@library, @ladders, @roster.learners[learner], goal, meetings, skip)
+  proof if plan is :path(steps) {
+    readers_agree_along(self, learner, steps.map(step => step.text), meetings)
+  }
+
+  plan
 }

@@ -37,7 +37,19 @@ pub type Library {
   claim @entries_when_numbered is none or every runs in @shelf.texts { is_merged(runs) }
   claim @entries_when_numbered is none or @index.texts == @shelf.texts
 
-pub spec fn Library.is_numbered(self) -> Bool { @entries_when_numbered is not none }
+pub spec fn Library.is_numbered(self) -> Bool {
+  claim if result {
+    every text, runs in @shelf.texts {
+      sums.is_text(runs) and sums.total(runs.all()) == @texts[text].length
+    }
+  } by {
+    prove every text, runs in @shelf.texts { sums.total(runs.all()) == @texts[text].length } by {
+      lengths_agree(self, text)
+    }
+  }
+
+  @entries_when_numbered is not none
+}
 
 // Every word has the number that it had.
 pub spec fn Library.keeps_numbers(self, before: Library) -> Bool {
@@ -46,6 +58,10 @@ pub spec fn Library.keeps_numbers(self, before: Library) -> Bool {
 
 // A word whose count is 0 isn't in the text.
 pub spec fn present(counts: [(Text, Int)]) -> [(Text, Int)] { counts.filter(item => item.1 > 0) }
+
+pub spec fn count_where(counts: [(Text, Int)], is_counted: fn(Text) -> Bool) -> Int {
+  counts.sum(item => if is_counted(item.0) { item.1 } else { 0 })
+}
 
 pub spec fn length_of(counts: [(Text, Int)]) -> Int { counts.sum(item => item.1) }
 

@@ -7,18 +7,13 @@ import ./ladder { Ladder }
 import ./ladders { Ladders }
 import ./memory { Meetings, Memory }
 import ./prune
+import ./reading { Reader }
 import ./route
 import ./search { Search }
-import ./sieve { Sieve }
+import ./walk { Step }
 
 // A path ends with the goal, so it has just one step if the learner can read that today.
 pub type Plan = path(List<Step>) | unreachable(Gap)
-
-pub data Step {
-  text: TextId,
-  coverage: Coverage,   // This counts only the words that are known before the text is started.
-  learned: List<Text>,  // The words that become known by its end, in the order of their bytes.
-}
 
 // What would still keep a learner from the goal after all the reading that's open to them.
 pub data Gap {
@@ -35,10 +30,43 @@ pub fn plan(
   meetings: Meetings,
   skip: [TextId],
 ) -> Plan {
-  excluded = (skip + [goal]).map(text => u32(Int(TextId.at(library.texts, Int(text)))))
+  spec reader = Reader.of(library, learner, meetings)
+
+  proved require library.is_numbered()
+  claim if result is :path(steps) {
+    order = steps.map(step => step.text)
+    walk.is_route(order, goal, skip) and every at, step in steps {
+      walk.is_coverage(step.coverage, reader, order[..at], step.text)
+    }
+  }
+
   today = Memory.new(library.dictionary.word_count(), learner.vocabulary, meetings)
+  match find_order(library, ladders, learner, today, goal, meetings, skip) {
+    :found(order) => {
+      walk.check_route(order, goal, skip, library.texts.size)
+      steps = walk.describe(library, today, learner.threshold, order, proof_only(reader))
+      prove steps.map(step => step.text) == order
+      :path(steps)
+    }
+    :stuck(eventual) => :unreachable(find_gap(library, eventual, learner.threshold, goal))
+  }
+}
+
+// If no order gets to the goal, this has what's known after all the reading that's open.
+type Outcome = found(List<TextId>) | stuck(Memory)
+
+fn find_order(
+  library: Library,
+  ladders: Ladders,
+  learner: Learner,
+  today: Memory,
+  goal: TextId,
+  meetings: Meetings,
+  skip: [TextId],
+) -> Outcome {
+  excluded = (skip + [goal]).map(text => u32(Int(TextId.at(library.texts, Int(text)))))
   if library.coverage(goal, word => today.knows(word)).meets(learner.threshold) {
-    return :path(walk(library, today, learner.threshold, [u32(Int(goal))]))
+    return :found([goal])
   }
 
   unknown = library.shelf.entries(Int(goal)).filter(entry => not today.knows(entry.word))
@@ -46,14 +74,13 @@ pub fn plan(
   shortcuts = ladders.find(learner.threshold, meetings)
   eventual = explore(library, shortcuts, copy start, unknown.map(entry => entry.word), excluded)
   if not library.coverage(goal, word => eventual.knows(word)).meets(learner.threshold) {
-    return :unreachable(find_gap(library, eventual, learner.threshold, goal))
+    return :stuck(eventual)
   }
 
   // There's no use in meeting a word that can't be met often enough.
   wanted = unknown.filter(entry => eventual.knows(entry.word))
   chosen = route.choose(library, start, wanted, u32(Int(goal)), meetings)
-  needed = prune.needed_texts(library, today, chosen)
-  :path(walk(library, today, learner.threshold, needed))
+  :found(prune.needed_texts(library, today, chosen).map(text => TextId(text)))
 }
 
 // Returns a memory that knows each of these words exactly if reading can teach it.
@@ -76,29 +103,6 @@ fn explore(
   }
 
   search.read_toward(library, words)
-}
-
-// Describes each step. It counts each text afresh, so a mistake in the running totals that chose
-// the path can't hand a learner a text that's too hard.
-fn walk(library: Library, take memory: Memory, threshold: Threshold, order: [u32]) -> List<Step> {
-  var sieve = Sieve.new(), learned = List<WordId>(), starts: List<Int> = [0]
-  coverages = List.filled_by(order.size, at => {
-    if order.get(at + 1) is some(next) { library.shelf.entries(next).prefetch_most() }
-    unknown = sieve.sift_all(library.shelf.entries(order[at]), memory)
-    length = library.index.lengths()[order[at]]
-    coverage = Coverage { known: u32(length - unknown), length }
-    if not coverage.meets(threshold) { panic("a text on the path is too hard") }
-    memory.meet(sieve.found(), edit learned)
-    starts.push(learned.size)
-    coverage
-  })
-
-  var spellings = library.dictionary.spell_all(learned)
-  List.filled_by(order.size, at => {
-    edit words = spellings[starts[at]..starts[at + 1]]
-    words.sort()
-    Step { text: TextId(order[at]), coverage: coverages[at], learned: words.map(word => copy word) }
-  })
 }
 
 fn find_gap(library: Library, memory: Memory, threshold: Threshold, goal: TextId) -> Gap {

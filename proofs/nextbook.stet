@@ -36,3 +36,103 @@ proof fn counts_agree(school: School, learner: LearnerId, vocabulary: Vocabulary
     word => school.knows(learner, word),
   )
 }
+
+// The planner's claims are about a Reader, who goes by word numbers. The next lemmas show that
+// going by spellings comes to the same.
+spec fn School.reader(self, learner: LearnerId, meetings: Meetings) -> Reader {
+  require Int(learner) < @roster.learners.size
+
+  Reader.of(@library, @roster.learners[learner], meetings)
+}
+
+proof fn one_word_agrees(school: School, text: TextId, word: WordId) {
+  spec words = school.library.dictionary.words
+
+  require word < words.size
+
+  claim sums.count_in(sums.text_at(school.library.shelf.texts, Int(text)), word)
+    == school.times_in(text, words[word])
+
+  if Int(text) < school.counts().size {
+    spelling = words[word]
+    catalog.counts_by_spelling(
+      school.library,
+      Int(text),
+      other => other == word,
+      other => other == spelling,
+    )
+  }
+}
+
+proof fn knowledge_agrees(school: School, learner: LearnerId, done: [TextId], meetings: Meetings) {
+  spec words = school.library.dictionary.words
+
+  require Int(learner) < school.roster.learners.size
+
+  claim every word: WordId {
+    if word < words.size {
+      school.reader(learner, meetings).knows(done, word)
+        == school.knows_after(learner, done, meetings, words[word])
+    }
+  } by {
+    people.knows_by_number(school.roster.learners[learner].vocabulary, words)
+    prove every text in done {
+      sums.count_in(school.reader(learner, meetings).entries(text), word)
+        == school.times_in(text, words[word])
+    } by {
+      one_word_agrees(school, text, word)
+    }
+  }
+}
+
+spec fn School.agrees_on(
+  self,
+  learner: LearnerId,
+  done: [TextId],
+  meetings: Meetings,
+  text: TextId,
+) -> Bool {
+  require Int(learner) < @roster.learners.size
+
+  reader = @reader(learner, meetings)
+  reader.count_known(done, text) == @count_known_after(learner, done, meetings, text)
+    and sums.total(reader.entries(text)) == catalog.length_of(@counts_of(text))
+    and reader.can_read(done, text) == @can_read_after(learner, done, meetings, text)
+}
+
+proof fn readers_agree(
+  school: School,
+  learner: LearnerId,
+  done: [TextId],
+  meetings: Meetings,
+  text: TextId,
+) {
+  require Int(learner) < school.roster.learners.size
+  claim school.agrees_on(learner, done, meetings, text)
+
+  reader = school.reader(learner, meetings)
+  if Int(text) < school.counts().size {
+    knowledge_agrees(school, learner, done, meetings)
+    catalog.lengths_agree(school.library, Int(text))
+    catalog.counts_by_spelling(
+      school.library,
+      Int(text),
+      word => reader.knows(done, word),
+      word => school.knows_after(learner, done, meetings, word),
+    )
+    prove reader.count_known(done, text) == school.count_known_after(learner, done, meetings, text)
+    prove sums.total(reader.entries(text)) == catalog.length_of(school.counts_of(text))
+  }
+}
+
+proof fn readers_agree_along(
+  school: School,
+  learner: LearnerId,
+  order: [TextId],
+  meetings: Meetings,
+) {
+  require Int(learner) < school.roster.learners.size
+  claim every at, text in order { school.agrees_on(learner, order[..at], meetings, text) } by {
+    readers_agree(school, learner, order[..at], meetings, text)
+  }
+}

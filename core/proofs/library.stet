@@ -16,7 +16,7 @@ pub proof fn counts_by_spelling(
 
   claim library.shelf.texts[text].all()
       .sum(entry => if by_number(entry.word) { entry.count } else { 0 })
-    == library.given[text].sum(item => if by_spelling(item.0) { item.1 } else { 0 })
+    == count_where(library.given[text], by_spelling)
 
   listed = library.listed[text]
   given = library.given[text]

@@ -1,0 +1,63 @@
+// What a learner knows after reading some texts, for claims.
+import ../core/dictionary { WordId }
+import ../core/entries { Entry, Runs }
+import ../core/learners { Learner }
+import ../core/library { Library, TextId }
+import ../core/sums { count_in, text_at, total }
+import ../core/threshold { Threshold }
+import ../core/vocabulary { Vocabulary }
+import ./memory { Meetings, Memory }
+
+pub spec data Reader {
+  texts: List<Runs>,
+  vocabulary: Vocabulary,
+  threshold: Threshold,
+  meetings: Meetings,
+}
+
+pub spec fn Reader.of(library: Library, learner: Learner, meetings: Meetings) -> Reader {
+  Reader {
+    texts: library.shelf.texts,
+    vocabulary: learner.vocabulary,
+    threshold: learner.threshold,
+    meetings,
+  }
+}
+
+pub spec fn Reader.entries(self, text: TextId) -> [Entry] { text_at(@texts, Int(text)) }
+
+pub spec fn Reader.times_met(self, done: [TextId], word: WordId) -> Int {
+  claim result >= 0
+
+  done.sum(text => count_in(@entries(text), word))
+}
+
+pub spec fn Reader.knows(self, done: [TextId], word: WordId) -> Bool {
+  @vocabulary.holds(word) or @times_met(done, word) >= @meetings
+}
+
+pub spec fn Reader.count_known(self, done: [TextId], text: TextId) -> Int {
+  opaque
+  @entries(text).sum(entry => if @knows(done, entry.word) { entry.count } else { 0 })
+}
+
+pub spec fn Reader.can_read(self, done: [TextId], text: TextId) -> Bool {
+  @threshold.is_met(@count_known(done, text), total(@entries(text)))
+}
+
+pub spec fn Reader.remembers(self, done: [TextId], memory: Memory) -> Bool {
+  every word: WordId {
+    memory.needs(word)
+      == if @vocabulary.holds(word) { 0 } else { max(@meetings - @times_met(done, word), 0) }
+  }
+}
+
+pub proof fn memory_gives_coverage(reader: Reader, done: [TextId], memory: Memory, text: TextId) {
+  require reader.remembers(done, memory)
+  claim reader.count_known(done, text)
+    == total(reader.entries(text)) - memory.unknown_in(reader.entries(text))
+
+  prove every entry in reader.entries(text) {
+    reader.knows(done, entry.word) == (memory.needs(entry.word) == 0)
+  }
+}

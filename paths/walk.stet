@@ -1,0 +1,100 @@
+// Describes each step of a path. It counts each text afresh, and that count is proved, so no
+// mistake in choosing or pruning the path can hand a learner a text that's too hard.
+import ../core/dictionary { WordId }
+import ../core/library { Library, TextId }
+import ../core/sums { total }
+import ../core/threshold { Coverage, Threshold }
+import ./memory { Memory }
+import ./reading { Reader }
+import ./sieve { Sieve }
+
+pub data Step {
+  text: TextId,
+  coverage: Coverage,   // This counts only the words that are known before the text is started.
+  learned: List<Text>,  // The words that become known by its end, in the order of their bytes.
+}
+
+// It's what the reader knows of the text after the earlier ones, and that's enough.
+pub spec fn is_coverage(coverage: Coverage, reader: Reader, done: [TextId], text: TextId) -> Bool {
+  Int(text) < reader.texts.size
+    and coverage.known == reader.count_known(done, text)
+    and coverage.length == total(reader.entries(text))
+    and reader.can_read(done, text)
+}
+
+// It ends with the goal, has no text twice, and has no skipped text on the way.
+pub spec fn is_route(order: [TextId], goal: TextId, skip: [TextId]) -> Bool {
+  order.last() == goal
+    and order.all_distinct(text => text)
+    and every text in order { text == goal or not skip.has(text) }
+}
+
+pub fn check_route(order: [TextId], goal: TextId, skip: [TextId], text_count: Size) {
+  claim is_route(order, goal, skip)
+
+  if order.last() != goal { panic("the path doesn't end with its goal") }
+  var is_used = List.filled(text_count, false)
+  for at, next in order {
+    invariant order[..at].all_distinct(text => text)
+      and every text in order[..at] { is_used.get(Int(text)) == true }
+
+    if replace(edit is_used[Int(next)], true) { panic("the path has a text twice") }
+  }
+
+  if skip.any(text => text != goal and is_used[Int(text)]) { panic("the path has a skipped text") }
+}
+
+pub fn describe(
+  library: Library,
+  take memory: Memory,
+  threshold: Threshold,
+  order: [TextId],
+  reader: ProofOnly<Reader>,
+) -> List<Step> {
+  proved require library.is_numbered(), reader.texts == library.shelf.texts
+  proved require reader.threshold == threshold, reader.remembers([], memory)
+  claim result.size == order.size and every at, step in result {
+    step.text == order[at] and is_coverage(step.coverage, reader, order[..at], order[at])
+  }
+
+  var sieve = Sieve.new()
+  var learned = List<WordId>()
+  var starts: List<Int> = [0]
+  var coverages = List<Coverage>()
+  for at, text in order {
+    invariant reader.remembers(order[..at], memory)
+    invariant coverages.size == at and every done, coverage in coverages {
+      is_coverage(coverage, reader, order[..done], order[done])
+    }
+
+    if order.get(at + 1) is some(next) { library.shelf.entries(Int(next)).prefetch_most() }
+    unknown = sieve.sift_all(library.shelf.entries(Int(text)), memory)
+    length = library.texts[text].length
+    coverage = Coverage { known: u32(length - unknown), length }
+    if not coverage.meets(threshold) { panic("a text on the path is too hard") }
+    proof reading.memory_gives_coverage(reader, order[..at], memory, text)
+    coverages.push(coverage)
+    memory.meet(sieve.found(), edit learned)
+    starts.push(learned.size)
+  }
+
+  spellings = spell(library, learned, starts)
+  var steps = List<Step>()
+  for at, words in take spellings {
+    steps.push(Step { text: order[at], coverage: coverages[at], learned: words })
+  }
+
+  steps
+}
+
+// Spells and sorts the words between each start and the next.
+fn spell(library: Library, learned: [WordId], starts: [Int]) -> List<List<Text>> {
+  claim result.size == starts.size - 1
+
+  var spellings = library.dictionary.spell_all(learned)
+  List.filled_by(starts.size - 1, at => {
+    edit words = spellings[starts[at]..starts[at + 1]]
+    words.sort()
+    words.map(word => copy word)
+  })
+}
