@@ -3,7 +3,7 @@
 part proofs/columns
 
 import masks
-import ./counters { add_times, moved }
+import ./counters { add_times, is_down, is_listed, keeps_listed, list_texts, moved, subtract }
 import ./dictionary { WordId }
 import ./entries { Entries, Runs, Shelf }
 import ./sums { count_in, is_merged, text_at }
@@ -275,23 +275,96 @@ pub simd fn Columns.count_down(
   edit counters: [u32],
   edit passed: List<u32>,
 ) {
-  rows = counters.size / texts_per_row
-  for batch in words.chunks(batch_size) {
-    (columns, ahead) = @start_batch(batch, rows)
-    for row in 0..rows {
-      row_sums = sum_row(columns, row, ahead)
-      edit row_counters = counters.chunk(row, texts_per_row)
-      for nibble in 0..8 {
-        some_sums = sums_of_nibble(row_sums, nibble)
-        var updated: Row = [0; lanes]
-        for k in 0..lanes { updated[k] = row_counters[lanes * nibble + k] }
-        wrapped = masks.bitmask_x16(k => updated[k] < some_sums[k])
-        for k in 0..lanes { updated[k] = updated[k] -% some_sums[k] }
-        each_bit(wrapped, k => passed.push(u32(texts_per_row * row + lanes * nibble + k)))
-        for k in 0..lanes { row_counters[lanes * nibble + k] = updated[k] }
-      }
-    }
+  require counters.size % texts_per_row == 0
+  proved require every word in words { word < @word_count }
+  claim keeps_listed(passed, old passed) and every text, counter in counters {
+    is_down(counter, (old counters)[text], @sum(words, text), is_listed(passed, text))
   }
+
+  var first: Size = 0
+  while first < words.size {
+    invariant first <= words.size
+      and keeps_listed(passed, old passed)
+      and every text, counter in counters {
+        is_down(counter, (old counters)[text], @sum(words[..first], text), is_listed(passed, text))
+      }
+
+    end = min(first + batch_size, words.size)
+    @take_batch(words[first..end], edit counters, edit passed)
+    prove words[..end] == words[..first] + words[first..end]
+    first = end
+  }
+}
+
+inline fn Columns.take_batch(self, batch: [WordId], edit counters: [u32], edit passed: List<u32>) {
+  require counters.size % texts_per_row == 0
+  proved require batch.size <= batch_size, every word in batch { word < @word_count }
+  claim keeps_listed(passed, old passed) and every text, counter in counters {
+    is_down(counter, (old counters)[text], @sum(batch, text), is_listed(passed, text))
+  }
+
+  rows = counters.size / texts_per_row
+  (columns, ahead) = @start_batch(batch, rows)
+  for row in 0..rows {
+    invariant keeps_listed(passed, old passed) and every text, counter in counters {
+      is_down(
+        counter,
+        (old counters)[text],
+        if text < texts_per_row * row { @sum(batch, text) } else { 0 },
+        is_listed(passed, text),
+      )
+    }
+
+    first = texts_per_row * row
+    row_sums = sum_row(columns, row, ahead)
+    prove every text in first..first + texts_per_row {
+      sum_at(row_sums, text - first) == @sum(batch, text)
+    } by {
+      columns_add_up(self, batch, columns, rows, row, text - first)
+    }
+
+    take_row(edit counters[first..first + texts_per_row], first, row_sums, edit passed)
+  }
+}
+
+// The counters are for the texts from `first`.
+inline fn take_row(edit counters: [u32], first: Size, row_sums: RowSums, edit passed: List<u32>) {
+  require counters.size == texts_per_row
+  claim keeps_listed(passed, old passed) and every text, counter in counters {
+    is_down(counter, (old counters)[text], sum_at(row_sums, text), is_listed(passed, first + text))
+  }
+
+  for nibble in 0..8 {
+    invariant keeps_listed(passed, old passed) and every text, counter in counters {
+      is_down(
+        counter,
+        (old counters)[text],
+        if text < lanes * nibble { sum_at(row_sums, text) } else { 0 },
+        is_listed(passed, first + text),
+      )
+    }
+
+    wrapped = take_sums(
+      edit counters[lanes * nibble..lanes * nibble + lanes],
+      sums_of_nibble(row_sums, nibble),
+    )
+    list_texts(edit passed, wrapped, first + lanes * nibble)
+  }
+}
+
+// Returns a bit for each counter that goes below 0.
+inline fn take_sums(edit counters: [u32], some_sums: Row) -> u16 {
+  require counters.size == lanes
+  claim every k, counter in counters {
+    is_down(counter, (old counters)[k], some_sums[k], has_bit(result, k))
+  }
+
+  var before: Row = [0; lanes], after: Row = [0; lanes]
+  for k in 0..lanes { before[k] = counters[k] }
+  wrapped = masks.bitmask_x16(k => before[k] < some_sums[k])
+  for k in 0..lanes { after[k] = subtract(before[k], some_sums[k]) }
+  for k in 0..lanes { counters[k] = after[k] }
+  wrapped
 }
 
 // Returns the first rows of each word's column, and how many rows ahead to fetch them.

@@ -7,7 +7,7 @@ part proofs/index
 
 import parallel
 import ./columns { Columns, texts_per_row }
-import ./counters { minus_one, moved }
+import ./counters { is_down, is_listed, keeps_listed, minus_one, moved }
 import ./cuts as cutting { Cut, tail_of }
 import ./dictionary { WordId }
 import ./entries { Entries, Entry, Runs, Shelf }
@@ -227,13 +227,21 @@ pub spec fn Index.has_moved(
 
 // Subtracts, and lists the texts whose counters go below 0.
 pub fn Index.count_down(self, words: [WordId], edit counters: [u32], edit passed: List<u32>) {
+  claim keeps_listed(passed, old passed)
+  claim every text, counter in counters {
+    is_down(
+      counter,
+      (old counters)[text],
+      count_of_words(text_at(@texts, text), words),
+      is_listed(passed, text),
+    )
+  } by {
+    parts_add_up(self, words, text)
+  }
+
   @postings.prefetch(words)
   @columns.count_down(@with_columns(words), edit counters, edit passed)
-  @postings.each(words, (_, text, count) => {
-    before = counters[text]
-    counters[text] = before -% count
-    if before < count { passed.push(text) }
-  })
+  @postings.count_down(words, edit counters, edit passed)
 }
 
 // Adds a multiple of each count, of which the part in the postings is first cut down to `most`.

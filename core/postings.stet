@@ -1,7 +1,7 @@
 // For each word, a list of texts and how often each has it.
 part proofs/postings
 
-import ./counters { add_times, moved }
+import ./counters { add_times, is_down, is_listed, keeps_listed, moved, take_away }
 import ./dictionary { WordId }
 
 // Pairs of a text and a count come first, and then the texts that have the word once.
@@ -154,6 +154,89 @@ fn add_wide(wide: [Wide], factor: u32, edit counters: [u32]) {
     }
 
     counters[next.text] = add_times(counters[next.text], factor, next.count)
+  }
+}
+
+// Subtracts these words' counts, and lists the texts whose counters go below 0.
+pub inline fn Postings.count_down(
+  self,
+  words: [WordId],
+  edit counters: [u32],
+  edit passed: List<u32>,
+) {
+  claim keeps_listed(passed, old passed) and every text, counter in counters {
+    is_down(
+      counter,
+      (old counters)[text],
+      words.sum(word => @count(word, text)),
+      is_listed(passed, text),
+    )
+  }
+
+  lists = @lists[..]
+  @prefetch_first(words)
+  for at, word in words {
+    invariant keeps_listed(passed, old passed) and every text, counter in counters {
+      is_down(
+        counter,
+        (old counters)[text],
+        words[..at].sum(done => @count(done, text)),
+        is_listed(passed, text),
+      )
+    }
+
+    prefetch_ahead(lists, words, at)
+    list = lists[word]
+    take_pairs(list.items[..list.pairs_end], edit counters, edit passed)
+    take_singles(list.items[list.pairs_end..], edit counters, edit passed)
+    if list.has_wide { take_wide(@wide[word], edit counters, edit passed) }
+  }
+}
+
+inline fn take_pairs(pairs: [u16], edit counters: [u32], edit passed: List<u32>) {
+  claim keeps_listed(passed, old passed) and every text, counter in counters {
+    is_down(
+      counter,
+      (old counters)[text],
+      in_pairs(pairs, pairs.size / 2, text),
+      is_listed(passed, text),
+    )
+  }
+
+  for at in 0..pairs.size / 2 {
+    invariant keeps_listed(passed, old passed) and every text, counter in counters {
+      is_down(counter, (old counters)[text], in_pairs(pairs, at, text), is_listed(passed, text))
+    }
+
+    take_away(edit counters, pairs[2 * at], pairs[2 * at + 1], edit passed)
+  }
+}
+
+inline fn take_singles(texts: [u16], edit counters: [u32], edit passed: List<u32>) {
+  claim keeps_listed(passed, old passed) and every text, counter in counters {
+    is_down(counter, (old counters)[text], in_singles(texts, text), is_listed(passed, text))
+  }
+
+  for at, next in texts {
+    invariant keeps_listed(passed, old passed) and every text, counter in counters {
+      is_down(counter, (old counters)[text], in_singles(texts[..at], text), is_listed(passed, text))
+    }
+
+    take_away(edit counters, next, 1, edit passed)
+  }
+}
+
+fn take_wide(wide: [Wide], edit counters: [u32], edit passed: List<u32>) {
+  claim keeps_listed(passed, old passed) and every text, counter in counters {
+    is_down(counter, (old counters)[text], in_wide(wide, text), is_listed(passed, text))
+  }
+
+  for at, next in wide {
+    invariant keeps_listed(passed, old passed) and every text, counter in counters {
+      is_down(counter, (old counters)[text], in_wide(wide[..at], text), is_listed(passed, text))
+    }
+
+    take_away(edit counters, next.text, next.count, edit passed)
   }
 }
 
