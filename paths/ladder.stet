@@ -162,7 +162,7 @@ pub simd fn Ladder.join(self, library: Library, known: Memory, excluded: [u32]) 
   }
 
   for text in excluded { search.is_allowed[text] = false }
-  search.open_readable()
+  search.open_readable(proof_only(search.memory.unknown_in_each(library.shelf.texts)))
   search
 }
 

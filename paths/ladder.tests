@@ -1,4 +1,5 @@
 import random
+import ./closure { Rules }
 import ../tests/model { any_course }
 
 // In a course, each text depends on a few before it, so taking one out sets off a long cascade.
@@ -23,9 +24,12 @@ test "a search that joins a ladder ends as one that reads everything itself" (se
   today = Memory.new(word_count, vocabulary, usual_meetings)
   excluded = List.filled_by(rng.below(6), _ => u32(rng.below(texts.size)))
   words = List.filled_by(word_count, word => WordId(word))
-  expected = Search.new(library, today, vocabulary, threshold, excluded).read_toward(library, words)
+  rules: ProofOnly<Rules> =
+    proof_only(Rules { texts: library.shelf.texts, threshold, meetings: usual_meetings, excluded })
+  expected =
+    Search.new(library, today, vocabulary, threshold, excluded).read_toward(library, words, rules)
   joined = (ladder else panic("it was built")).join(library, today, excluded)
-  expect joined.read_toward(library, words).left == expected.left
+  expect joined.read_toward(library, words, rules).left == expected.left
 }
 
 test "a word is lost with the texts of the very round that taught it" {

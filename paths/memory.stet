@@ -2,7 +2,7 @@
 part proofs/memory
 
 import ../core/dictionary { WordId }
-import ../core/entries { Entry }
+import ../core/entries { Entry, Runs }
 import ../core/sums { count_in }
 import ../core/vocabulary { Vocabulary, is_set, push_words }
 
@@ -37,6 +37,24 @@ pub spec fn Memory.unknown_in(self, entries: [Entry]) -> Int {
   claim 0 <= result <= sums.total(entries)
 
   entries.sum(entry => if @needs(entry.word) > 0 { entry.count } else { 0 })
+}
+
+// Each text's unknown running words.
+pub spec fn Memory.unknown_in_each(self, texts: [Runs]) -> [Int] {
+  opaque
+
+  claim result.size == texts.size
+    and every text, runs in texts { result[text] == @unknown_in(runs.all()) }
+
+  texts.map(runs => @unknown_in(runs.all()))
+}
+
+pub spec fn Memory.knows_all_of(self, other: Memory) -> Bool {
+  every word: WordId { @needs(word) == 0 or other.needs(word) > 0 }
+}
+
+pub spec fn Memory.knows_same_as(self, other: Memory) -> Bool {
+  every word: WordId { (@needs(word) == 0) == (other.needs(word) == 0) }
 }
 
 // It knows what it did before, and also these words, which are each listed once.

@@ -3,6 +3,7 @@ import ../core/dictionary { WordId }
 import ../core/learners { Learner }
 import ../core/library { Library, TextId, WordCount }
 import ../core/threshold { Coverage, Threshold }
+import ./closure { Rules }
 import ./ladder { Ladder }
 import ./ladders { Ladders }
 import ./memory { Meetings, Memory }
@@ -72,7 +73,14 @@ fn find_order(
   unknown = library.shelf.entries(Int(goal)).filter(entry => not today.knows(entry.word))
   start = Search.new(library, today, learner.vocabulary, learner.threshold, excluded)
   shortcuts = ladders.find(learner.threshold, meetings)
-  eventual = explore(library, shortcuts, copy start, unknown.map(entry => entry.word), excluded)
+  eventual = explore(
+    library,
+    shortcuts,
+    copy start,
+    unknown.map(entry => entry.word),
+    excluded,
+    proof_only(Rules.of(Reader.of(library, learner, meetings), excluded)),
+  )
   if not library.coverage(goal, word => eventual.knows(word)).meets(learner.threshold) {
     return :stuck(eventual)
   }
@@ -90,6 +98,7 @@ fn explore(
   take search: Search,
   words: [WordId],
   excluded: [u32],
+  rules: ProofOnly<Rules>,
 ) -> Memory {
   // Reading soon teaches the rest of a seed that's nearly all known.
   first = shortcuts.find_last_where(
@@ -97,12 +106,12 @@ fn explore(
   )
   for ladder in shortcuts[(first else 0)..] {
     seed = ladder.missing_seed(search.memory)
-    known = search.read_toward(library, seed)
+    known = search.read_toward(library, seed, rules)
     if not seed.all(word => known.knows(word)) { return known }
     search = ladder.join(library, known, excluded)
   }
 
-  search.read_toward(library, words)
+  search.read_toward(library, words, rules)
 }
 
 fn find_gap(library: Library, memory: Memory, threshold: Threshold, goal: TextId) -> Gap {

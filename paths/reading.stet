@@ -45,6 +45,15 @@ pub spec fn Reader.can_read(self, done: [TextId], text: TextId) -> Bool {
   @threshold.is_met(@count_known(done, text), total(@entries(text)))
 }
 
+// No text comes twice, and each is readable after those before it.
+pub spec fn Reader.can_read_in_turn(self, order: [TextId]) -> Bool {
+  order.all_distinct(text => text) and every at, text in order { @can_read(order[..at], text) }
+}
+
+pub spec fn Reader.knows_no_more(self, done: [TextId], memory: Memory) -> Bool {
+  every word: WordId { memory.needs(word) == 0 or not @knows(done, word) }
+}
+
 pub spec fn Reader.remembers(self, done: [TextId], memory: Memory) -> Bool {
   every word: WordId {
     memory.needs(word)

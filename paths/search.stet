@@ -2,12 +2,19 @@
 //
 // Reading never makes a text harder, so no choice is a dead end. A goal can be reached in some
 // order exactly if it's readable after everything else that can be read, in any order.
+part proofs/search
+
 import masks
+import ../core/counters { is_down, is_listed, list_texts, minus_one, moved }
 import ../core/dictionary { WordId }
+import ../core/entries { Entry, Runs }
 import ../core/library { Library, TextId }
+import ../core/marks { has_mark, met_in }
+import ../core/sums { count_of_words, is_text, text_at, total }
 import ../core/threshold { Coverage, Threshold }
-import ../core/vocabulary { Vocabulary, each_bit }
-import ./memory { Memory }
+import ../core/vocabulary { Vocabulary }
+import ./closure { Rules }
+import ./memory { Memory, learning_lowers_each, same_words_count_alike }
 import ./sieve { Sieve }
 
 // Texts go by their numbers here, since they index many lists.
@@ -19,7 +26,35 @@ pub data Search {
   // readable, and can't wrap twice.
   countdown: List<u32>,
   is_allowed: List<Bool>,
-  opened: List<u32> = [],  // Each allowed text is put here once, when it becomes readable.
+  opened: List<u32> = [],      // Each allowed text is put here once, when it becomes readable.
+  done: ProofOnly<List<u32>>,  // A mark for each text that's been read.
+}
+
+// The search hasn't missed a text or a meeting.
+pub spec fn Search.follows(self, rules: Rules) -> Bool {
+  unknown = @memory.unknown_in_each(rules.texts)
+  @counts(rules, unknown) and @has_opened(rules, unknown, @done) and has_met(@memory, rules, @done)
+}
+
+pub spec fn Search.counts(self, rules: Rules, unknown: [Int]) -> Bool {
+  are_allowances(@allowance, rules.texts, rules.threshold)
+    and are_countdowns(@countdown, @allowance, unknown)
+}
+
+// Each text that's still to read is allowed, and is in `opened` if it's readable.
+pub spec fn Search.has_opened(self, rules: Rules, unknown: [Int], done: [u32]) -> Bool {
+  unknown.size <= min(@is_allowed.size, @allowance.size) and every text, count in unknown {
+    has_mark(done, text)
+      or is_listed(rules.excluded, text)
+      or (@is_allowed[text] and (count > @allowance[text] or is_listed(@opened, text)))
+  }
+}
+
+pub spec fn has_met(memory: Memory, rules: Rules, done: [u32]) -> Bool {
+  rules.texts.size <= done.size and every word: WordId {
+    memory.needs(word) == 0
+      or memory.needs(word) + met_in(rules.texts, done, word) <= rules.meetings
+  }
 }
 
 pub simd fn Search.new(
@@ -29,16 +64,83 @@ pub simd fn Search.new(
   threshold: Threshold,
   excluded: [u32],
 ) -> Search {
+  spec texts = library.shelf.texts
+
+  proved require library.is_numbered()
+  proved require every word: WordId {
+    memory.needs(word) == if vocabulary.holds(word) { 0 } else { memory.meetings }
+  }
+
+  claim result.follows(Rules { texts, threshold, meetings: memory.meetings, excluded })
+  claim identical(result.memory, memory), every mark in result.done { mark == 0 }
+
   var is_allowed = List.filled(library.texts.size, true)
-  for text in excluded { is_allowed[text] = false }
+  exclude(edit is_allowed, excluded)
   is_allowed.grow_to(library.index.counter_count(), false)
 
-  allowance = library.index.lengths().map(length => u32(length - threshold.words_needed(length)))
+  allowance = allowances(library, threshold)
   var countdown = library.index.count_unknown(vocabulary)
-  for text, edit count in countdown[..allowance.size] { count = count -% allowance[text] -% 1 }
-  var search = Search { memory, allowance, countdown, is_allowed }
-  search.open_readable()
+  spec unknown = countdown
+  prove every text, runs in texts { unknown[text] == memory.unknown_in(runs.all()) } by {
+    vocabulary_counts_alike(runs.all(), vocabulary, memory)
+  }
+
+  start_countdowns(edit countdown, allowance)
+  var search = Search {
+    memory,
+    allowance,
+    countdown,
+    is_allowed,
+    done: proof_only(texts.map(_ => u32(0))),
+  }
+
+  proof marks.no_marks_meet_nothing(texts, search.done)
+  prove are_countdowns(search.countdown, search.allowance, search.memory.unknown_in_each(texts))
+  search.open_readable(proof_only(search.memory.unknown_in_each(texts)))
   search
+}
+
+pub inline fn exclude(edit is_allowed: [Bool], excluded: [u32]) {
+  claim every text, is_now in is_allowed {
+    is_now == ((old is_allowed)[text] and not is_listed(excluded, text))
+  }
+
+  for at, next in excluded {
+    invariant every text, is_now in is_allowed {
+      is_now == ((old is_allowed)[text] and not is_listed(excluded[..at], text))
+    }
+
+    is_allowed[next] = false
+  }
+}
+
+inline fn allowances(library: Library, threshold: Threshold) -> List<u32> {
+  proved require library.is_numbered()
+  claim are_allowances(result, library.shelf.texts, threshold)
+
+  lengths = library.index.lengths()
+  prove library.index.cuts[0].has_texts(library.shelf.texts)
+  prove every text, runs in library.shelf.texts { lengths[text] == total(runs.all()) }
+  lengths.map(length => allowance_of(threshold, length))
+}
+
+inline fn allowance_of(threshold: Threshold, length: u32) -> u32 {
+  claim is_allowance(result, threshold, length)
+
+  u32(length - threshold.words_needed(length))
+}
+
+inline fn start_countdowns(edit counts: [u32], allowance: [u32]) {
+  require counts.size == allowance.size
+  claim every text, count in counts { count == countdown_for((old counts)[text], allowance[text]) }
+
+  for text, edit count in counts { count = start_countdown(count, allowance[text]) }
+}
+
+inline fn start_countdown(unknown: u32, allowance: u32) -> u32 {
+  claim result == countdown_for(unknown, allowance)
+
+  unknown -% allowance -% 1
 }
 
 // Takes in the library's newest text.
@@ -56,20 +158,50 @@ pub fn Search.add_text(edit self, library: Library, threshold: Threshold) {
   if @can_read(text) { @opened.push(text) }
 }
 
-pub simd fn Search.open_readable(edit self) {
+pub simd fn Search.open_readable(edit self, unknown: ProofOnly<List<Int>>) {
+  require @countdown.size % 64 == 0,
+    @allowance.size == @countdown.size,
+    @is_allowed.size == @countdown.size
+  proved require are_countdowns(@countdown, @allowance, unknown)
+  claim every text, count in unknown {
+    if @is_allowed[text] and 0 <= count <= @allowance[text] { is_listed(@opened, text) }
+  }
+
   for block in 0..@countdown.size / 64 {
+    invariant every text in 0..64 * block {
+      if @is_allowed[text] and has_wrapped(@countdown[text], @allowance[text]) {
+        is_listed(@opened, text)
+      }
+    }
+
     countdown = @countdown.chunk(block, 64)
     allowance = @allowance.chunk(block, 64)
     is_allowed = @is_allowed.chunk(block, 64)
-    readable = masks.bitmask_x64(k => ~countdown[k] <= allowance[k])
-    each_bit(
-      readable & masks.bitmask_x64(k => is_allowed[k]),
-      k => @opened.push(u32(64 * block + k)),
-    )
+    readable = masks.bitmask_x64(k => has_wrapped(countdown[k], allowance[k]))
+    allowed = masks.bitmask_x64(k => is_allowed[k])
+    prove every k in 0..64 {
+      has_bit(readable & allowed, k) == (has_bit(readable, k) and has_bit(allowed, k))
+    }
+
+    list_texts(edit @opened, readable & allowed, 64 * block)
+  }
+
+  prove every text, count in unknown {
+    if 0 <= count <= @allowance[text] { has_wrapped(@countdown[text], @allowance[text]) }
+  } by {
+    unfold countdown_for(count, @allowance[text])
   }
 }
 
-pub fn Search.unknown_in(self, text: u32) -> u32 { @countdown[text] +% @allowance[text] +% 1 }
+inline fn has_wrapped(countdown: u32, allowance: u32) -> Bool { ~countdown <= allowance }
+
+pub fn Search.unknown_in(self, text: u32) -> u32 {
+  claim every count: u32 {
+    if @countdown[text] == countdown_for(count, @allowance[text]) { result == count }
+  }
+
+  @countdown[text] +% @allowance[text] +% 1
+}
 
 pub fn Search.can_read(self, text: u32) -> Bool { @unknown_in(text) <= @allowance[text] }
 
@@ -77,32 +209,141 @@ pub fn Search.can_read(self, text: u32) -> Bool { @unknown_in(text) <= @allowanc
 pub fn Search.margin_of(self, text: u32) -> u32 { @allowance[text] - @unknown_in(text) }
 
 // Returns what's known after reading all that can be read, or as soon as it includes these words.
-pub fn Search.read_toward(take self, library: Library, wanted: [WordId]) -> Memory {
-  var sieve = Sieve.new(), learned = List<WordId>(), missing = wanted
-  while not @opened.is_empty() and not missing.is_empty() {
-    // The texts with much to learn go first, since they may be enough.
-    opened = @opened.take()
-    much = 2 * opened.sum(text => Int(@unknown_in(text))) / opened.size
-    texts = opened.filter(text => @unknown_in(text) > much)
-      + opened.filter(text => @unknown_in(text) <= much)
-    for at, text in texts {
-      missing = missing[(missing.find_where(word => not @memory.knows(word)) else return @memory)..]
-      library.shelf.prefetch_ahead(texts, at)
-      _ = sieve.sift(library.shelf.entries(text), @memory, @unknown_in(text))
-      @memory.meet(sieve.found(), edit learned)
-    }
+pub fn Search.read_toward(
+  take self,
+  library: Library,
+  wanted: [WordId],
+  rules: ProofOnly<Rules>,
+) -> Memory {
+  proved require library.is_numbered(), rules.texts == library.shelf.texts, @follows(rules)
+  claim result.knows_all_of(@memory)
+  claim rules.is_closed(result) or every word in wanted { result.needs(word) == 0 }
 
-    @learn(library, learned)
+  spec at_first = @memory
+  var sieve = Sieve.new(), learned = List<WordId>(), known: Size = 0
+  while not @opened.is_empty() and known < wanted.size {
+    invariant @follows(rules)
+      and @memory.knows_all_of(at_first)
+      and knows_first(@memory, wanted, known)
+
+    spec before = self
+    texts = @take_opened()
     learned.clear()
+    @read_texts(library, texts, wanted, edit known, edit sieve, edit learned, rules)
+    proof learning_lowers_each(before.memory, @memory, learned, rules.texts)
+    if known == wanted.size { return @memory }
+
+    prove @has_opened(rules, before.memory.unknown_in_each(rules.texts), @done)
+    spec counted = self
+    @learn(library, learned)
+    proof recounting_catches_up(counted, self, before.memory, learned, rules, @done)
   }
 
+  proof if @opened.is_empty() { finished_search_is_closed(self, rules) }
   @memory
+}
+
+// The texts with much to learn go first, since they may be enough.
+inline fn Search.take_opened(edit self) -> List<u32> {
+  claim counters.keeps_listed(result, old @opened)
+
+  opened = @opened.take()
+  much = 2 * opened.sum(text => Int(@unknown_in(text))) / opened.size
+  var first = List<u32>(), second = List<u32>()
+  for at, next in opened {
+    invariant counters.keeps_listed(first + second, opened[..at])
+
+    if @unknown_in(next) > much { first.push(next) } else { second.push(next) }
+  }
+
+  first + second
+}
+
+// Reads the texts, but stops once all the wanted words are known. `known` counts those from the
+// start.
+inline fn Search.read_texts(
+  edit self,
+  library: Library,
+  texts: [u32],
+  wanted: [WordId],
+  edit known: Size,
+  edit sieve: Sieve,
+  edit learned: List<WordId>,
+  rules: ProofOnly<Rules>,
+) {
+  proved require library.is_numbered(), rules.texts == library.shelf.texts, learned.is_empty()
+  proved require @counts(rules, @memory.unknown_in_each(rules.texts))
+  proved require has_met(@memory, rules, @done), knows_first(@memory, wanted, known)
+  claim has_met(@memory, rules, @done), knows_first(@memory, wanted, known)
+  claim @memory.has_learned(old @memory, learned)
+  claim known == wanted.size or are_marked(@done, old @done, texts)
+
+  for at, text in texts {
+    invariant has_met(@memory, rules, @done) and knows_first(@memory, wanted, known)
+    invariant @memory.has_learned(old @memory, learned)
+      and are_marked(@done, old @done, texts[..at])
+
+    while known < wanted.size and @memory.knows(wanted[known]) {
+      invariant knows_first(@memory, wanted, known)
+
+      known += 1
+    }
+
+    if known == wanted.size { return }
+    library.shelf.prefetch_ahead(texts, at)
+    proof learning_lowers_each(old @memory, @memory, learned, rules.texts)
+    @sift(library, text, edit sieve, proof_only((old @memory).unknown_in_each(rules.texts)))
+    @memory.meet(sieve.found(), edit learned)
+    proof marks.one_mark_changes(rules.texts, @done, @done.with_item_at(text, 1), text)
+    @done = proof_only(@done.with_item_at(text, 1))
+  }
+}
+
+// The marks that were there still are, and these texts have one too.
+pub spec fn are_marked(after: [u32], before: [u32], texts: [u32]) -> Bool {
+  after.size == before.size and every text: Int {
+    has_mark(after, text) == (has_mark(before, text) or is_listed(texts, text))
+  }
+}
+
+// Finds a text's unknown words. The countdown may still have some that have since been learned.
+pub inline fn Search.sift(
+  self,
+  library: Library,
+  text: u32,
+  edit sieve: Sieve,
+  counted: ProofOnly<List<Int>>,
+) {
+  spec texts = library.shelf.texts
+
+  proved require library.is_numbered(),
+    are_countdowns(@countdown, @allowance, counted),
+    counted.size == texts.size
+  proved require every other, runs in texts {
+    @memory.unknown_in(runs.all()) <= counted[other] <= total(runs.all())
+  }
+
+  claim text < texts.size and sieve.has_unknown(texts[text].all(), @memory)
+
+  entries = library.shelf.entries(text)
+  expected = @unknown_in(text)
+  prove is_text(texts[text]) and expected == u32(counted[text])
+  _ = sieve.sift(entries, @memory, expected)
 }
 
 // Counts again the texts that have these words, which the memory has just learned.
 pub fn Search.learn(edit self, library: Library, words: [WordId]) {
+  claim @has_recounted(old self, library.index.texts, words)
+
   if words.is_empty() { return }
   library.index.count_down(words, edit @countdown, edit @opened)
-  is_allowed = @is_allowed[..]
-  @opened.retain(text => is_allowed[text])
+  keep_allowed(edit @opened, @is_allowed)
+}
+
+inline fn keep_allowed(edit texts: List<u32>, is_allowed: [Bool]) {
+  claim every text, is_kept in is_allowed {
+    if is_kept and is_listed(old texts, text) { is_listed(texts, text) }
+  }
+
+  texts.retain(text => is_allowed[text])
 }

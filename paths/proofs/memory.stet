@@ -32,3 +32,22 @@ pub proof fn learning_lowers_counts(
   )
   prove every entry in entries { after.needs(entry.word) == 0 or before.needs(entry.word) > 0 }
 }
+
+pub proof fn learning_lowers_each(before: Memory, after: Memory, words: [WordId], texts: [Runs]) {
+  require after.has_learned(before, words)
+  claim after.knows_all_of(before)
+  claim every text, runs in texts {
+    before.unknown_in_each(texts)[text] - after.unknown_in_each(texts)[text]
+      == sums.count_of_words(runs.all(), words)
+      >= 0
+  } by {
+    learning_lowers_counts(before, after, words, runs.all())
+  }
+}
+
+pub proof fn same_words_count_alike(before: Memory, after: Memory, texts: [Runs]) {
+  require after.knows_same_as(before)
+  claim after.unknown_in_each(texts) == before.unknown_in_each(texts)
+
+  learning_lowers_each(before, after, [], texts)
+}

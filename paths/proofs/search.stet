@@ -1,0 +1,98 @@
+part of search
+
+// A text with any more unknown running words is too hard.
+spec fn is_allowance(allowance: Int, threshold: Threshold, length: Int) -> Bool {
+  not threshold.is_met(length - allowance - 1, length)
+}
+
+pub spec fn are_allowances(allowance: [u32], texts: [Runs], threshold: Threshold) -> Bool {
+  texts.size <= allowance.size
+    and every text, runs in texts { is_allowance(allowance[text], threshold, total(runs.all())) }
+}
+
+pub spec fn countdown_for(unknown: Int, allowance: Int) -> Int {
+  opaque
+  (unknown - allowance - 1).floor_mod(1 << 32)
+}
+
+pub spec fn are_countdowns(countdown: [u32], allowance: [u32], unknown: [Int]) -> Bool {
+  unknown.size <= min(countdown.size, allowance.size)
+    and every text, count in unknown { countdown[text] == countdown_for(count, allowance[text]) }
+}
+
+spec fn knows_first(memory: Memory, words: [WordId], count: Int) -> Bool {
+  count <= words.size and every at in 0..count { memory.needs(words[at]) == 0 }
+}
+
+pub spec fn Search.has_recounted(self, before: Search, texts: [Runs], words: [WordId]) -> Bool {
+  opaque
+  @countdown.size == before.countdown.size
+    and every text in 0..min(@countdown.size, @is_allowed.size) {
+      is_noted = is_listed(@opened, text) or not @is_allowed[text]
+      is_down(
+        @countdown[text],
+        before.countdown[text],
+        count_of_words(text_at(texts, text), words),
+        is_noted,
+      ) and (is_noted or not is_listed(before.opened, text))
+    }
+}
+
+pub proof fn countdowns_move(unknown: Int, allowance: Int, amount: Int) {
+  claim moved(countdown_for(unknown, allowance), minus_one, amount)
+    == countdown_for(unknown - amount, allowance)
+  claim moved(countdown_for(unknown, allowance), 1, amount)
+    == countdown_for(unknown + amount, allowance)
+  claim if 0 <= allowance < unknown < 1 << 32 {
+    countdown_for(unknown, allowance) == unknown - allowance - 1
+  }
+}
+
+proof fn vocabulary_counts_alike(entries: [Entry], vocabulary: Vocabulary, memory: Memory) {
+  require every word: WordId { (memory.needs(word) == 0) == vocabulary.holds(word) }
+  claim memory.unknown_in(entries) == total(entries) - sums.known_in(entries, vocabulary)
+}
+
+// `earlier` is the memory that the counts were last right for.
+pub proof fn recounting_catches_up(
+  before: Search,
+  after: Search,
+  earlier: Memory,
+  words: [WordId],
+  rules: Rules,
+  done: [u32],
+) {
+  spec was = earlier.unknown_in_each(rules.texts)
+  spec now = after.memory.unknown_in_each(rules.texts)
+
+  require every runs in rules.texts { is_text(runs) }
+  require before.counts(rules, was), before.has_opened(rules, was, done)
+  require after.memory.has_learned(earlier, words), after.has_recounted(before, rules.texts, words)
+  require after.allowance == before.allowance, after.is_allowed == before.is_allowed
+
+  claim after.counts(rules, now), after.has_opened(rules, now, done)
+
+  learning_lowers_each(earlier, after.memory, words, rules.texts)
+  unfold after.has_recounted(before, rules.texts, words)
+  prove every text, runs in rules.texts {
+    is_noted = is_listed(after.opened, text) or not after.is_allowed[text]
+    after.countdown[text] == countdown_for(now[text], after.allowance[text])
+      and (is_noted or not now[text] <= after.allowance[text] < was[text])
+      and (is_noted or not is_listed(before.opened, text))
+  } by {
+    countdowns_move(was[text], after.allowance[text], count_of_words(runs.all(), words))
+  }
+}
+
+proof fn finished_search_is_closed(search: Search, rules: Rules) {
+  require search.follows(rules), search.opened.is_empty()
+  claim rules.is_closed(search.memory)
+
+  prove every text, count in search.memory.unknown_in_each(rules.texts) {
+    if rules.is_open(search.memory, text) {
+      count <= search.allowance[text] and has_mark(search.done, text)
+    }
+  }
+
+  marks.fewer_marks_meet_less(rules.texts, rules.open_marks(search.memory), search.done)
+}
