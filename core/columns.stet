@@ -6,6 +6,7 @@ import masks
 import ./counters { add_times, is_down, is_listed, keeps_listed, list_texts, moved, subtract }
 import ./dictionary { WordId }
 import ./entries { Entries, Runs, Shelf }
+import ./marks { has_mark, marked_sum }
 import ./sums { count_in, is_merged, text_at }
 import ./vocabulary { each_bit }
 
@@ -186,6 +187,64 @@ pub inline fn Columns.each_marked(
         visit(u32(texts_per_row * row + text), (nibbles[text % lanes] >> (text / lanes * 4)) & 15)
       })
     }
+  }
+}
+
+// Adds up a word's counts in the marked texts.
+pub simd fn Columns.count_marked(self, word: WordId, marks: [u32]) -> Int {
+  require marks.size % texts_per_row == 0
+  claim result == marked_sum(marks, marks.size, text => @count(word, text))
+
+  if word >= @word_count { return 0 }
+  column = @column(word)[..marks.size / texts_per_row]
+  var total = 0
+  for row, nibbles in column {
+    invariant total == marked_sum(marks, texts_per_row * row, text => @count(word, text))
+
+    first = texts_per_row * row
+    some_marks = marks[first..first + texts_per_row]
+    prove every text in 0..texts_per_row { @count(word, first + text) == nibble_at(nibbles, text) }
+    proof row_adds_its_marked(self, word, marks, first, nibbles, texts_per_row)
+    total += count_row(nibbles, some_marks)
+  }
+
+  total
+}
+
+inline fn count_row(nibbles: Row, marks: [u32]) -> u32 {
+  require marks.size == texts_per_row
+  claim result == marked_in_row(nibbles, marks, texts_per_row)
+
+  var totals: Row = [0; lanes]
+  for nibble in 0..8 {
+    invariant every k in 0..lanes { totals[k] <= most_count * nibble }
+    invariant first_lanes(totals, lanes) == marked_in_row(nibbles, marks, lanes * nibble)
+
+    spec before = totals
+    add_marked(edit totals, nibbles, nibble, marks)
+    proof lanes_add_up(before, totals, nibbles, nibble, marks, lanes)
+  }
+
+  var total: u32 = 0
+  for k in 0..lanes {
+    invariant total == first_lanes(totals, k) <= 8 * most_count * k
+
+    total = total +% totals[k]
+  }
+
+  total
+}
+
+inline fn add_marked(edit totals: Row, nibbles: Row, nibble: Int, marks: [u32]) {
+  require 0 <= nibble < 8, marks.size == texts_per_row
+  proved require every k in 0..lanes { totals[k] <= 8 * most_count }
+  claim every k in 0..lanes {
+    totals[k] == (old totals)[k] + marked_nibble(nibbles, marks, lanes * nibble + k)
+  }
+
+  for k in 0..lanes {
+    count = (nibbles[k] >> (nibble * 4)) & 15
+    totals[k] = totals[k] +% if marks[lanes * nibble + k] != 0 { count } else { 0 }
   }
 }
 

@@ -11,6 +11,7 @@ import ./counters { is_down, is_listed, keeps_listed, minus_one, moved }
 import ./cuts as cutting { Cut, tail_of }
 import ./dictionary { WordId }
 import ./entries { Entries, Entry, Runs, Shelf }
+import ./marks { marked_sum, met_in }
 import ./postings { Postings }
 import ./sums { count_in, count_of_words, is_merged, text_at }
 import ./vocabulary { Vocabulary }
@@ -250,6 +251,19 @@ pub fn Index.add_weighted(self, words: [WordId], factor: u32, most: Int, edit co
   @postings.each(words, (_, text, count) => {
     counters[text] = counters[text] +% factor *% u32(min(Int(count), most))
   })
+}
+
+// Adds up each word's counts in the texts whose marks aren't 0.
+pub fn Index.count_marked(self, words: [WordId], marks: [u32]) -> List<Int> {
+  proved require marks.size >= @texts.size
+  claim result.size == words.size
+  claim every at, word in words { result[at] == met_in(@texts, marks, word) } by {
+    marked_parts_add_up(self, word, marks)
+  }
+
+  var totals = words.map(word => @columns.count_marked(word, marks))
+  @postings.count_marked(words, marks, edit totals)
+  totals
 }
 
 // Calls `visit(at, text, count)` for each text that has words[at], and whose mark is above that

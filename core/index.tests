@@ -42,4 +42,6 @@ test "the index has the plain counts, for a vocabulary or for one word" (seed: u
       expect found[at][text] == if marks[text] > at { count } else { 0 }
     }
   }
+
+  expect index.count_marked([0], marks) == [found[0].sum(count => Int(count))]
 }

@@ -51,3 +51,23 @@ pub proof fn one_mark_changes(texts: [Runs], before: [u32], after: [u32], change
     }
   }
 }
+
+pub proof fn one_amount_changes(
+  marks: [u32],
+  changed: Int,
+  before: fn(Int) -> Int,
+  after: fn(Int) -> Int,
+) {
+  require 0 <= changed < marks.size,
+    every text in 0..marks.size { text == changed or after(text) == before(text) }
+  claim marked_sum(marks, marks.size, after)
+    == marked_sum(marks, marks.size, before)
+      + if has_mark(marks, changed) { after(changed) - before(changed) } else { 0 }
+
+  sum_differs_at(
+    range_list(0, marks.size),
+    changed,
+    text => if has_mark(marks, text) { after(text) } else { 0 },
+    text => if has_mark(marks, text) { before(text) } else { 0 },
+  )
+}

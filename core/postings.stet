@@ -3,6 +3,7 @@ part proofs/postings
 
 import ./counters { add_times, is_down, is_listed, keeps_listed, moved, take_away }
 import ./dictionary { WordId }
+import ./marks { marked_sum, one_amount_changes }
 
 // Pairs of a text and a count come first, and then the texts that have the word once.
 type ShortList { items: List<u16> = [], pairs_end: u32 = 0, has_wide: Bool = false }
@@ -238,6 +239,95 @@ fn take_wide(wide: [Wide], edit counters: [u32], edit passed: List<u32>) {
 
     take_away(edit counters, next.text, next.count, edit passed)
   }
+}
+
+// Adds each word's counts in the marked texts to that word's total.
+pub fn Postings.count_marked(self, words: [WordId], marks: [u32], edit totals: [Int]) {
+  require totals.size == words.size
+  claim every at, word in words { totals[at] == (old totals)[at] + @marked_count(word, marks) }
+
+  @prefetch_first(words)
+  for next in 0..words.size {
+    invariant every at, word in words {
+      totals[at] == (old totals)[at] + if at < next { @marked_count(word, marks) } else { 0 }
+    }
+
+    prefetch_ahead(@lists, words, next)
+    totals[next] += @count_one_marked(words[next], marks)
+  }
+}
+
+pub spec fn Postings.marked_count(self, word: WordId, marks: [u32]) -> Int {
+  opaque
+  marked_sum(marks, marks.size, text => @count(word, text))
+}
+
+inline fn Postings.count_one_marked(self, word: WordId, marks: [u32]) -> Int {
+  claim result == @marked_count(word, marks)
+
+  list = @lists[word]
+  short = marked_pairs(list.items[..list.pairs_end], marks)
+    + marked_singles(list.items[list.pairs_end..], marks)
+  if list.has_wide { short + marked_wide(@wide[word], marks) } else { short }
+}
+
+inline fn marked_pairs(pairs: [u16], marks: [u32]) -> Int {
+  claim result == marked_sum(marks, marks.size, text => in_pairs(pairs, pairs.size / 2, text))
+
+  var total = 0
+  for at in 0..pairs.size / 2 {
+    invariant total == marked_sum(marks, marks.size, text => in_pairs(pairs, at, text))
+
+    total += if marks[pairs[2 * at]] != 0 { pairs[2 * at + 1] } else { 0 }
+    proof one_amount_changes(
+      marks,
+      pairs[2 * at],
+      text => in_pairs(pairs, at, text),
+      text => in_pairs(pairs, at + 1, text),
+    )
+  }
+
+  total
+}
+
+inline fn marked_singles(texts: [u16], marks: [u32]) -> Int {
+  claim result == marked_sum(marks, marks.size, text => in_singles(texts, text))
+
+  var total = 0
+  for at, next in texts {
+    invariant total == marked_sum(marks, marks.size, text => in_singles(texts[..at], text))
+
+    total += if marks[next] != 0 { 1 } else { 0 }
+    spec (before, after) = (texts[..at], texts[..at + 1])
+    proof one_amount_changes(
+      marks,
+      next,
+      text => in_singles(before, text),
+      text => in_singles(after, text),
+    )
+  }
+
+  total
+}
+
+inline fn marked_wide(wide: [Wide], marks: [u32]) -> Int {
+  claim result == marked_sum(marks, marks.size, text => in_wide(wide, text))
+
+  var total = 0
+  for at, next in wide {
+    invariant total == marked_sum(marks, marks.size, text => in_wide(wide[..at], text))
+
+    total += if marks[next.text] != 0 { next.count } else { 0 }
+    spec (before, after) = (wide[..at], wide[..at + 1])
+    proof one_amount_changes(
+      marks,
+      next.text,
+      text => in_wide(before, text),
+      text => in_wide(after, text),
+    )
+  }
+
+  total
 }
 
 pub inline fn Postings.prefetch(self, words: [WordId]) {

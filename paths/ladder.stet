@@ -146,11 +146,7 @@ pub simd fn Ladder.join(self, library: Library, known: Memory, excluded: [u32]) 
   lost = @take_out(library, known, excluded, edit rounds, edit search.memory)
 
   // A word that isn't known in time for its round may well be by the top.
-  var met = List.filled(lost.size, 0)
-  library.index.each_marked(lost, rounds, List.filled(lost.size, unread), (at, _, count) => {
-    met[at] += count
-  })
-
+  met = library.index.count_marked(lost, rounds)
   for at, word in lost {
     search.memory.set_meetings_left(word, max(usual_meetings - met[at], 0))
   }

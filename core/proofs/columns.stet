@@ -151,3 +151,68 @@ proof fn one_more_column(
   prove every text in 0..texts_per_row { nibble_at([u32(0); lanes], text) == 0 }
   prove every done in 0..word { 0 <= done * stride and done * stride + stride <= before.size }
 }
+
+spec fn marked_nibble(nibbles: Row, marks: [u32], text: Int) -> Int {
+  if has_mark(marks, text) { nibble_at(nibbles, text) } else { 0 }
+}
+
+spec fn marked_in_row(nibbles: Row, marks: [u32], end: Int) -> Int {
+  if end <= 0 {
+    0
+  } else {
+    marked_in_row(nibbles, marks, end - 1) + marked_nibble(nibbles, marks, end - 1)
+  }
+}
+
+spec fn first_lanes(row: Row, count: Int) -> Int {
+  claim if every k in 0..lanes { row[k] == 0 } { result == 0 }
+
+  if 0 < count <= lanes { first_lanes(row, count - 1) + row[count - 1] } else { 0 }
+}
+
+proof fn lanes_add_up(
+  before: Row,
+  after: Row,
+  nibbles: Row,
+  nibble: Int,
+  marks: [u32],
+  count: Int,
+) {
+  require 0 <= nibble < 8, 0 <= count <= lanes
+  require every k in 0..lanes {
+    after[k] == before[k] + marked_nibble(nibbles, marks, lanes * nibble + k)
+  }
+
+  decreases count
+  claim first_lanes(after, count) - first_lanes(before, count)
+    == marked_in_row(nibbles, marks, lanes * nibble + count)
+      - marked_in_row(nibbles, marks, lanes * nibble)
+
+  if count > 0 {
+    lanes_add_up(before, after, nibbles, nibble, marks, count - 1)
+  }
+}
+
+proof fn row_adds_its_marked(
+  all: Columns,
+  word: WordId,
+  marks: [u32],
+  first: Int,
+  nibbles: Row,
+  count: Int,
+) {
+  require 0 <= count <= texts_per_row, 0 <= first, first + texts_per_row <= marks.size
+  require every text in 0..texts_per_row {
+    all.count(word, first + text) == nibble_at(nibbles, text)
+  }
+
+  decreases count
+  claim marked_sum(marks, first + count, text => all.count(word, text))
+    == marked_sum(marks, first, text => all.count(word, text))
+      + marked_in_row(nibbles, marks[first..first + texts_per_row], count)
+
+  if count > 0 {
+    row_adds_its_marked(all, word, marks, first, nibbles, count - 1)
+    prove all.count(word, first + (count - 1)) == nibble_at(nibbles, count - 1)
+  }
+}

@@ -72,3 +72,20 @@ proof fn corrections_add_up(
     count_of_words(entries, known),
   )
 }
+
+proof fn marked_parts_add_up(index: Index, word: WordId, marks: [u32]) {
+  require index.texts.size <= marks.size <= 1 << 56
+  claim met_in(index.texts, marks, word)
+    == marked_sum(marks, marks.size, text => index.columns.count(word, text))
+      + index.postings.marked_count(word, marks)
+
+  prove every end in 0..=marks.size {
+    marked_sum(
+      marks,
+      min(end, index.texts.size),
+      text => count_in(text_at(index.texts, text), word),
+    )
+      == marked_sum(marks, end, text => index.columns.count(word, text))
+        + marked_sum(marks, end, text => index.postings.count(word, text))
+  }
+}
