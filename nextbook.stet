@@ -42,6 +42,7 @@ pub type School { library: catalog.Library, roster: people.Roster, ladders: Ladd
   claim every learner in @roster.learners {
     people.is_within(learner.vocabulary, @library.dictionary.words.size)
   }
+  claim @ladders.are_for(@library)
   claim every pub method except [add_text] { @counts() == (old self).counts() }
 
 // The claims speak of a school in the next few terms, which have spellings and no word numbers.
@@ -142,7 +143,7 @@ pub fn School.add_text(edit self, title: Str, counts: [(Str, Int)]) -> TextId fa
   claim @has_vocabularies_of(old self), @has_thresholds_of(old self)
 
   text = @library.add_text(title, counts)
-  @ladders.add_text(@library)
+  @ladders.add_text(@library, proof_only(old @library.shelf.texts))
   proof new_words_are_unknown(old self, self)
 
   // Nothing can be asked until there's a learner, so a library that's loaded first is indexed once.

@@ -121,6 +121,9 @@ pub fn Library.add_text(edit self, title: Str, counts: [(Str, Int)]) -> TextId f
 
   claim @keeps_numbers(old self)
   claim succeeds == is_valid(counts)
+  claim if succeeds {
+    @shelf.texts.last() is some(last) and @shelf.texts == old @shelf.texts + [last]
+  }
 
   length = checked_length(counts)
   listed = @entries_for_present(counts)

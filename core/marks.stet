@@ -71,3 +71,11 @@ pub proof fn one_amount_changes(
     text => if has_mark(marks, text) { before(text) } else { 0 },
   )
 }
+
+pub proof fn unmarked_text_adds_nothing(texts: [Runs], added: Runs, before: [u32], after: [u32]) {
+  require not has_mark(after, texts.size),
+    every text in 0..texts.size { has_mark(after, text) == has_mark(before, text) }
+  claim every word: WordId {
+    met_in(texts + [added], after, word) == met_in(texts, before, word)
+  }
+}

@@ -8,13 +8,19 @@
 // depended on them, each text that depended on those words, and so on. What's left can still be
 // read in the ladder's order, so the plan's search goes on from there, and ends where it would have
 // anyway.
+part proofs/ladder
+
+import ../core/counters { is_listed }
 import ../core/dictionary { WordId }
-import ../core/entries { Entry }
+import ../core/entries { Entry, Runs }
 import ../core/library { Library }
+import ../core/marks { has_mark, met_in }
+import ../core/sums { count_in, text_at }
 import ../core/threshold { Threshold }
 import ../core/vocabulary { Vocabulary }
-import ./memory { Memory, usual_meetings }
-import ./search { Search }
+import ./closure { Rules }
+import ./memory { Memory, same_words_count_alike, usual_meetings }
+import ./search { Search, are_marked, is_one_more, recounting_catches_up }
 import ./sieve { Sieve }
 
 const safe_risk = 12
@@ -27,10 +33,10 @@ const unread: u32 = 0
 const no_round = u32.max_value()
 
 pub type Ladder {
-  threshold: Threshold,
+  pub readonly threshold: Threshold,
   pub readonly seed_size: Size,
-  top: Search,  // As it is after the last round. Only the texts that are unread are allowed.
-  round: u32 = 0,
+  top: Search,  // As it is after the last round.
+  round: Round = 0,
   // For each text, the round that reads it, and how many more running words could be unknown then.
   text_rounds: List<u32>,
   margins: List<u32>,
@@ -39,10 +45,30 @@ pub type Ladder {
   meetings: List<u8>,
 }
 
+type Round = u32 where it != no_round
+
+// What a climb needs as it goes.
+type Climb {
+  // The words that have been met often enough, but don't count as known yet.
+  ripe: List<WordId> = [],
+  most_in_one_text: List<u8>,
+  sieve: Sieve = Sieve.new(),
+}
+
+// The ladder hasn't missed a text or a meeting. That its reading could really be done is only
+// tested.
+pub spec fn Ladder.has_texts(self, texts: [Runs]) -> Bool {
+  opaque
+  @is_partway(texts, [])
+}
+
 pub fn Ladder.new(library: Library, threshold: Threshold, seed_size: Size) -> Ladder {
+  require seed_size <= library.dictionary.word_count()
+  proved require library.is_numbered()
+  claim result.has_texts(library.shelf.texts), result.threshold == threshold
+
   word_count = library.dictionary.word_count()
-  var seed = Vocabulary.new()
-  seed.add_all(List.filled_by(seed_size, word => WordId(word)), word_count)
+  seed = first_words(seed_size, word_count)
   top = Search.new(library, Memory.new(word_count, seed, usual_meetings), seed, threshold, [])
   var ladder = Ladder {
     threshold,
@@ -54,8 +80,22 @@ pub fn Ladder.new(library: Library, threshold: Threshold, seed_size: Size) -> La
     top,
   }
 
+  proof marks.no_marks_meet_nothing(library.shelf.texts, ladder.text_rounds)
   ladder.climb(library)
   ladder
+}
+
+fn first_words(count: Size, word_count: Size) -> Vocabulary {
+  claim every word: WordId { result.holds(word) == (word < count) }
+
+  words = List.filled_by(count, word => WordId(word))
+  prove every word: WordId { words.has(word) == (word < count) } by {
+    prove word >= count or words[word] == word
+  }
+
+  var vocabulary = Vocabulary.new()
+  vocabulary.add_all(words, word_count)
+  vocabulary
 }
 
 pub fn Ladder.texts_read(self) -> Int { @text_rounds.count(round => round != unread) }
@@ -66,55 +106,166 @@ pub fn Ladder.untaught(self, end: Size) -> Int {
 }
 
 // Takes in the library's newest text.
-pub fn Ladder.add_text(edit self, library: Library) {
+pub fn Ladder.add_text(edit self, library: Library, earlier: ProofOnly<List<Runs>>) {
+  proved require library.is_numbered(),
+    is_one_more(library.shelf.texts, earlier),
+    @has_texts(earlier)
+  claim @has_texts(library.shelf.texts)
+
+  prove @is_partway(earlier, [])
   @text_rounds.grow_to(library.index.counter_count(), unread)
+  prove every text: Int {
+    has_mark(@text_rounds, text) == has_mark(old @text_rounds, text)
+  }
+
+  proof marks.unmarked_text_adds_nothing(
+    earlier,
+    library.shelf.texts[earlier.size],
+    old @text_rounds,
+    @text_rounds,
+  )
   @margins.push(0)
   @word_rounds.grow_to(library.dictionary.word_count(), no_round)
   @meetings.grow_to(library.dictionary.word_count(), 0)
-  @top.add_text(library, @threshold)
+  @top.add_text(
+    library,
+    @threshold,
+    proof_only(rules_for(earlier, @threshold)),
+    proof_only(@text_rounds),
+  )
   @climb(library)
 }
 
 // Reads all that can be read. Texts that are barely readable and words that are barely learned are
 // put off while there are others, so that little depends on any one text.
 fn Ladder.climb(edit self, library: Library) {
-  var sieve = Sieve.new(), ripe = List<WordId>()
-  var most_in_one_text = List.filled(@meetings.size, u8(0))
+  spec all = library.shelf.texts
+
+  proved require library.is_numbered(), @is_partway(all, [])
+  claim @has_texts(all)
+
+  var climb = Climb { most_in_one_text: List.filled(@meetings.size, u8(0)) }
   first_round = @round
-  while not (@top.opened.is_empty() and ripe.is_empty()) {
+  while not (@top.opened.is_empty() and climb.ripe.is_empty()) {
+    invariant @is_partway(all, climb.ripe)
+
     @round += 1
     is_hasty = @round - first_round > patience
-    risks = @top.opened.map(text => @risk_of(text))
-    most_risk = if ripe.is_empty() { max(2 * (risks.min() else 0), safe_risk) } else { safe_risk }
-    texts = take_where(edit @top.opened, (at, _) => is_hasty or risks[at] <= most_risk)
-    for at, text in texts {
-      library.shelf.prefetch_ahead(texts, at)
-      @text_rounds[text] = @round
-      @margins[text] = @top.margin_of(text)
-      @top.is_allowed[text] = false
-      _ = sieve.sift(library.shelf.entries(text), @top.memory, @top.unknown_in(text))
-      for entry in sieve.found() {
-        (before, count) = (@meetings[entry.word], u8(min(entry.count, 255)))
-        @meetings[entry.word] = before.saturating_add(count)
-        most_in_one_text[entry.word] = max(most_in_one_text[entry.word], count)
-        if before < usual_meetings <= @meetings[entry.word] { ripe.push(entry.word) }
-        @top.memory.set_meetings_left(
-          entry.word,
-          max(usual_meetings - Int(@meetings[entry.word]), 1),
-        )
-      }
+    texts = @take_safest(is_hasty, not climb.ripe.is_empty())
+    @read_texts(library, texts, edit climb)
+    prove @is_partway(all, climb.ripe)
+    @teach(library, texts.is_empty() or is_hasty, edit climb)
+  }
+}
+
+inline fn Ladder.take_safest(edit self, is_hasty: Bool, has_ripe_words: Bool) -> List<u32> {
+  claim every text: Int {
+    is_listed(old @top.opened, text) == (is_listed(@top.opened, text) or is_listed(result, text))
+  }
+
+  risks = @top.opened.map(text => @risk_of(text))
+  most_risk = if has_ripe_words { safe_risk } else { max(2 * (risks.min() else 0), safe_risk) }
+  take_chosen(edit @top.opened, risks.map(risk => is_hasty or risk <= most_risk))
+}
+
+inline fn Ladder.read_texts(edit self, library: Library, texts: [u32], edit climb: Climb) {
+  spec all = library.shelf.texts
+  spec unknown = (old @top.memory).unknown_in_each(all)
+
+  proved require library.is_numbered(), @round != unread
+  proved require @top.counts(rules_for(all, @threshold), unknown),
+    @has_words(climb.ripe),
+    @has_meetings(all)
+  claim @top.memory.unknown_in_each(all) == unknown, @has_words(climb.ripe), @has_meetings(all)
+  claim are_marked(@text_rounds, old @text_rounds, texts)
+
+  for at, text in texts {
+    invariant @top.memory.unknown_in_each(all) == unknown
+      and @has_words(climb.ripe)
+      and @has_meetings(all)
+    invariant are_marked(@text_rounds, old @text_rounds, texts[..at])
+
+    spec before = self
+    library.shelf.prefetch_ahead(texts, at)
+    @top.sift(library, text, edit climb.sieve, proof_only(unknown))
+    @meet(climb.sieve.found(), edit climb.most_in_one_text, edit climb.ripe)
+    @text_rounds[text] = @round
+    @margins[text] = @top.margin_of(text)
+    proof same_words_count_alike(before.top.memory, @top.memory, all)
+    proof marks.one_mark_changes(all, before.text_rounds, @text_rounds, text)
+  }
+}
+
+// Counts meetings with words that aren't known, and leaves them so.
+inline fn Ladder.meet(
+  edit self,
+  entries: [Entry],
+  edit most_in_one_text: [u8],
+  edit ripe: List<WordId>,
+) {
+  proved require @has_words(ripe), every entry in entries { @top.memory.needs(entry.word) > 0 }
+  claim @has_words(ripe), @top.memory.knows_same_as(old @top.memory)
+  claim every word: WordId {
+    @met(word) == min((old self).met(word) + count_in(entries, word), 255)
+  }
+
+  for at, entry in entries {
+    invariant @has_words(ripe) and @top.memory.knows_same_as(old @top.memory)
+    invariant every word: WordId {
+      @met(word) == min((old self).met(word) + count_in(entries[..at], word), 255)
     }
 
-    words = take_where(edit ripe, (_, word) => {
-      texts.is_empty() or is_hasty or @meetings[word] - most_in_one_text[word] > usual_meetings
-    })
+    (before, count) = (@meetings[entry.word], u8(min(entry.count, 255)))
+    after = before.saturating_add(count)
+    @meetings[entry.word] = after
+    most_in_one_text[entry.word] = max(most_in_one_text[entry.word], count)
+    if before < usual_meetings <= after { ripe.push(entry.word) }
+    @top.memory.set_meetings_left(entry.word, max(usual_meetings - Int(after), 1))
+  }
+}
 
-    for word in words {
-      @word_rounds[word] = @round
-      @top.memory.set_meetings_left(word, 0)
+// Has the ripe words count as known, or just those that don't depend on any one text.
+inline fn Ladder.teach(edit self, library: Library, takes_all: Bool, edit climb: Climb) {
+  spec all = library.shelf.texts
+
+  proved require library.is_numbered(), @is_partway(all, climb.ripe)
+  claim @is_partway(all, climb.ripe)
+
+  is_safe = climb.ripe.map(
+    word => takes_all or @meetings[word] - climb.most_in_one_text[word] > usual_meetings
+  )
+  words = take_chosen(edit climb.ripe, is_safe)
+  prove every word: WordId {
+    climb.ripe.count_of(word) + words.count_of(word) == (old climb.ripe).count_of(word)
+  }
+
+  set_rounds(edit @word_rounds, words, @round)
+  @top.memory.learn(words)
+  prove every word: WordId { words.has(word) == (words.count_of(word) > 0) }
+  prove @top.memory.has_learned(old @top.memory, words) and @has_words(climb.ripe)
+  spec counted = @top
+  @top.learn(library, words)
+  proof recounting_catches_up(
+    counted,
+    @top,
+    old @top.memory,
+    words,
+    rules_for(all, @threshold),
+    @text_rounds,
+  )
+}
+
+inline fn set_rounds(edit rounds: [u32], words: [WordId], round: u32) {
+  claim every word: WordId {
+    rounds.get(word) == if words.has(word) { round } else { (old rounds).get(word) }
+  }
+
+  for at, next in words {
+    invariant every word: WordId {
+      rounds.get(word) == if words[..at].has(word) { round } else { (old rounds).get(word) }
     }
 
-    @top.learn(library, words)
+    rounds[next] = round
   }
 }
 
@@ -124,10 +275,15 @@ fn Ladder.risk_of(self, text: u32) -> Int {
   (Int(@top.allowance[text]) + 40) / (Int(@top.margin_of(text)) + 1)
 }
 
-fn take_where(edit items: List<u32>, is_taken: fn(Int, u32) -> Bool) -> List<u32> {
+fn take_chosen(edit items: List<u32>, is_chosen: [Bool]) -> List<u32> {
+  claim is_permutation(items + result, old items)
+
+  all = items.take()
   var taken = List<u32>()
-  for at, item in items.take() {
-    if is_taken(at, item) { taken.push(item) } else { items.push(item) }
+  for at, item in all {
+    invariant is_permutation(items + taken, all[..at])
+
+    if is_chosen[at] { taken.push(item) } else { items.push(item) }
   }
 
   taken

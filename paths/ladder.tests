@@ -13,8 +13,9 @@ test "a search that joins a ladder ends as one that reads everything itself" (se
   built_at = rng.below(texts.size)
   for at, text in texts {
     repeats = rng.choice([1, 2, 3, 5, 100]) else 1
+    earlier = library.shelf.texts
     _ = library.add_text("text", text.map(word => (word[..], repeats)))
-    if edit ladder is some(built) { built.add_text(library) }
+    if edit ladder is some(built) { built.add_text(library, earlier) }
     if at == built_at { ladder = Ladder.new(library, threshold, 4) }
   }
 

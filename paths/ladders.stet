@@ -1,9 +1,11 @@
 // Keeps ladders for a school's usual thresholds. A plan without one only takes longer.
 import parallel
+import ../core/entries { Runs }
 import ../core/library { Library }
 import ../core/threshold { Threshold }
 import ./ladder { Ladder }
 import ./memory { Meetings, usual_meetings }
+import ./search { is_one_more }
 
 // A ladder takes about as long to make as a plan that has none, and a few bytes for each word.
 const most_thresholds = 8
@@ -17,9 +19,25 @@ type Family { threshold: Threshold, ladders: List<Ladder> }
 
 pub type Ladders { families: List<Family> = [], seen: Set<Int> = Set() }
 
+pub spec fn Ladders.are_for(self, library: Library) -> Bool {
+  @have_texts(library.shelf.texts) and (library.is_numbered() or @are_none())
+}
+
+pub spec fn Ladders.are_none(self) -> Bool { @families.is_empty() }
+
+pub spec fn Ladders.have_texts(self, texts: [Runs]) -> Bool {
+  every family in @families { all_have(family.ladders, texts, family.threshold) }
+}
+
+pub spec fn all_have(ladders: [Ladder], texts: [Runs], threshold: Threshold) -> Bool {
+  every ladder in ladders { ladder.has_texts(texts) and ladder.threshold == threshold }
+}
+
 pub fn Ladders.new() -> Ladders { Ladders {} }
 
 pub fn Ladders.find(self, threshold: Threshold, meetings: Meetings) -> [Ladder] {
+  claim meetings == usual_meetings or result.is_empty()
+
   if meetings != usual_meetings { return [] }
   family = @families.first_where(family => family.threshold == threshold) else return []
   family.ladders
@@ -27,6 +45,9 @@ pub fn Ladders.find(self, threshold: Threshold, meetings: Meetings) -> [Ladder] 
 
 // Notes that a learner was given this threshold. It gets its ladders the second time.
 pub fn Ladders.add_threshold(edit self, library: Library, threshold: Threshold) {
+  proved require library.is_numbered(), @are_for(library)
+  claim @are_for(library)
+
   if @families.size == most_thresholds or @families.any(family => family.threshold == threshold) {
     return
   }
@@ -35,21 +56,61 @@ pub fn Ladders.add_threshold(edit self, library: Library, threshold: Threshold) 
 }
 
 // Takes in the library's newest text.
-pub fn Ladders.add_text(edit self, library: Library) {
-  for edit family in @families {
-    for edit ladder in family.ladders { ladder.add_text(library) }
+pub fn Ladders.add_text(edit self, library: Library, earlier: ProofOnly<List<Runs>>) {
+  proved require library.is_numbered() or @are_none()
+  proved require is_one_more(library.shelf.texts, earlier), @have_texts(earlier)
+  claim @are_for(library)
+
+  for next in 0..@families.size {
+    invariant every at, family in @families {
+      if at < next {
+        all_have(family.ladders, library.shelf.texts, family.threshold)
+      } else {
+        all_have(family.ladders, earlier, family.threshold)
+      }
+    }
+
+    @families[next].add_text(library, earlier)
+  }
+}
+
+fn Family.add_text(edit self, library: Library, earlier: ProofOnly<List<Runs>>) {
+  proved require library.is_numbered(),
+    is_one_more(library.shelf.texts, earlier),
+    all_have(@ladders, earlier, @threshold)
+  claim all_have(@ladders, library.shelf.texts, @threshold)
+
+  for next in 0..@ladders.size {
+    invariant every at, ladder in @ladders {
+      ladder.threshold == @threshold
+        and if at < next {
+          ladder.has_texts(library.shelf.texts)
+        } else {
+          ladder.has_texts(earlier)
+        }
+    }
+
+    @ladders[next].add_text(library, earlier)
   }
 }
 
 pub fn Ladders.rebuild(edit self, library: Library) {
+  proved require library.is_numbered()
+  claim @are_for(library)
+
   @families = parallel.map(@families, family => Family.new(library, family.threshold))
 }
 
 // At a strict threshold, reading from a small seed soon runs out, which leaves much for a strong
 // learner's plan to do. So there's then another ladder, from a seed that the last one didn't reach.
 fn Family.new(library: Library, threshold: Threshold) -> Family {
+  proved require library.is_numbered()
+  claim all_have(result.ladders, library.shelf.texts, result.threshold)
+
   var ladders = List<Ladder>(), seed_size = smallest_seed(library, threshold)
   while ladders.size < most_for_a_threshold and seed_size <= library.dictionary.word_count() {
+    invariant all_have(ladders, library.shelf.texts, threshold)
+
     is_useful = ladders.last_items(1).all(last => {
       4 * last.texts_read() < 3 * library.texts.size and 10 * last.untaught(seed_size) > seed_size
     })

@@ -164,7 +164,7 @@ inline fn Memory.unknown_among(self, at: Size) -> u64 {
   both
 }
 
-fn Memory.learn(edit self, words: [WordId]) {
+pub fn Memory.learn(edit self, words: [WordId]) {
   claim every word: WordId {
     @needs(word) == if words.has(word) { 0 } else { (old self).needs(word) }
   }

@@ -14,7 +14,7 @@ import ../core/sums { count_of_words, is_text, text_at, total }
 import ../core/threshold { Coverage, Threshold }
 import ../core/vocabulary { Vocabulary }
 import ./closure { Rules }
-import ./memory { Memory, learning_lowers_each, same_words_count_alike }
+import ./memory { Memory, learning_lowers_each, same_words_count_alike, usual_meetings }
 import ./sieve { Sieve }
 
 // Texts go by their numbers here, since they index many lists.
@@ -32,8 +32,12 @@ pub data Search {
 
 // The search hasn't missed a text or a meeting.
 pub spec fn Search.follows(self, rules: Rules) -> Bool {
+  @is_up_to_date(rules, @done) and has_met(@memory, rules, @done)
+}
+
+pub spec fn Search.is_up_to_date(self, rules: Rules, done: [u32]) -> Bool {
   unknown = @memory.unknown_in_each(rules.texts)
-  @counts(rules, unknown) and @has_opened(rules, unknown, @done) and has_met(@memory, rules, @done)
+  @counts(rules, unknown) and @has_opened(rules, unknown, done)
 }
 
 pub spec fn Search.counts(self, rules: Rules, unknown: [Int]) -> Bool {
@@ -144,18 +148,47 @@ inline fn start_countdown(unknown: u32, allowance: u32) -> u32 {
 }
 
 // Takes in the library's newest text.
-pub fn Search.add_text(edit self, library: Library, threshold: Threshold) {
+pub fn Search.add_text(
+  edit self,
+  library: Library,
+  threshold: Threshold,
+  rules: ProofOnly<Rules>,
+  done: ProofOnly<List<u32>>,
+) {
+  spec texts = library.shelf.texts
+  spec next_rules = Rules { ..rules, texts }
+
+  proved require library.is_numbered(),
+    is_one_more(texts, rules.texts),
+    rules.threshold == threshold
+  proved require @memory.meetings == usual_meetings, @is_up_to_date(rules, done)
+  claim @is_up_to_date(next_rules, done)
+  claim every word: WordId { @memory.needs(word) == (old @memory).needs(word) }
+
   @memory.grow_to(library.dictionary.word_count())
+  proof same_words_count_alike(old @memory, @memory, rules.texts)
   @allowance.grow_to(library.index.counter_count(), 0)
   @countdown.grow_to(library.index.counter_count(), 0)
   @is_allowed.grow_to(library.index.counter_count(), false)
 
   text = u32(library.texts.size - 1)
-  Coverage { known, length } = library.coverage(TextId(text), word => @memory.knows(word))
-  @allowance[text] = u32(length - threshold.words_needed(length))
-  @countdown[text] = (length - known) -% @allowance[text] -% 1
+  unknown = count_unknown(library, TextId(text), @memory)
+  prove @memory.unknown_in_each(texts) == (old @memory).unknown_in_each(rules.texts) + [unknown]
+  @allowance[text] = allowance_of(threshold, library.texts[TextId(text)].length)
+  @countdown[text] = start_countdown(unknown, @allowance[text])
   @is_allowed[text] = true
-  if @can_read(text) { @opened.push(text) }
+  if unknown <= @allowance[text] { @opened.push(text) }
+}
+
+pub spec fn is_one_more(texts: [Runs], earlier: [Runs]) -> Bool {
+  texts.last() is some(last) and texts == earlier + [last]
+}
+
+pub fn count_unknown(library: Library, text: TextId, known: Memory) -> u32 {
+  claim Int(text) < library.texts.size
+    and result == known.unknown_in(library.shelf.texts[Int(text)].all())
+
+  library.shelf.entries(Int(text)).count_where(word => not known.knows(word))
 }
 
 pub simd fn Search.open_readable(edit self, unknown: ProofOnly<List<Int>>) {
