@@ -20,7 +20,9 @@ import ../core/threshold { Threshold }
 import ../core/vocabulary { Vocabulary }
 import ./closure { Rules }
 import ./memory { Memory, same_words_count_alike, usual_meetings }
-import ./search { Search, are_marked, is_one_more, recounting_catches_up }
+import ./search {
+  Search, are_countdowns, are_marked, exclude, has_met, is_one_more, recounting_catches_up,
+}
 import ./sieve { Sieve }
 
 const safe_risk = 12
@@ -297,25 +299,64 @@ pub fn Ladder.missing_seed(self, memory: Memory) -> List<WordId> {
 // Returns the search of someone who knows the seed, after they've read all of the ladder that
 // doesn't depend on the excluded texts.
 pub simd fn Ladder.join(self, library: Library, known: Memory, excluded: [u32]) -> Search {
+  spec all = library.shelf.texts
+  spec rules = Rules { texts: all, threshold: @threshold, meetings: usual_meetings, excluded }
+
+  proved require library.is_numbered(), @has_texts(all)
+  claim result.follows(rules), result.memory.knows_all_of(known)
+
+  prove @is_partway(all, [])
   var search = copy @top, rounds = copy @text_rounds
   search.memory.grow_to(library.dictionary.word_count())
   lost = @take_out(library, known, excluded, edit rounds, edit search.memory)
+  proof same_words_count_alike(@top.memory, search.memory, all)
 
   // A word that isn't known in time for its round may well be by the top.
-  met = library.index.count_marked(lost, rounds)
-  for at, word in lost {
-    search.memory.set_meetings_left(word, max(usual_meetings - met[at], 0))
-  }
-
-  library.index.add_to(lost.filter(word => not search.memory.knows(word)), edit search.countdown)
-  library.index.subtract_from(search.memory.learn_from(known), edit search.countdown)
+  spec before = search.memory
+  forgotten = meet_again(
+    edit search.memory,
+    lost,
+    library.index.count_marked(lost, rounds),
+    proof_only(all),
+    proof_only(rounds),
+  )
+  search.forget(library, forgotten, proof_only(before))
+  search.learn_from(library, known)
   for text, edit is_allowed in search.is_allowed[..library.texts.size] {
     is_allowed = rounds[text] == unread
   }
 
-  for text in excluded { search.is_allowed[text] = false }
-  search.open_readable(proof_only(search.memory.unknown_in_each(library.shelf.texts)))
+  exclude(edit search.is_allowed, excluded)
+  search.done = proof_only(rounds)
+  search.open_readable(proof_only(search.memory.unknown_in_each(all)))
   search
+}
+
+// Gives each lost word just the meetings that it has left, and returns those that are now unknown.
+inline fn meet_again(
+  edit memory: Memory,
+  lost: [WordId],
+  met: [Int],
+  texts: ProofOnly<List<Runs>>,
+  rounds: ProofOnly<List<u32>>,
+) -> List<WordId> {
+  proved require has_had(memory, texts, rounds, []),
+    every word: WordId { lost.count_of(word) <= Int(memory.needs(word) == 0) }
+  proved require met.size == lost.size
+    and every at, word in lost { met[at] == met_in(texts, rounds, word) }
+  claim has_had(memory, texts, rounds, []), (old memory).has_learned(memory, result)
+
+  var forgotten = List<WordId>()
+  for at, next in lost {
+    invariant has_had(memory, texts, rounds, []) and (old memory).has_learned(memory, forgotten)
+    invariant every word: WordId { lost[at..].count_of(word) <= Int(memory.needs(word) == 0) }
+
+    prove lost[at..] == [next] + lost[at + 1..]
+    memory.set_meetings_left(next, max(usual_meetings - met[at], 0))
+    if met[at] < usual_meetings { forgotten.push(next) }
+  }
+
+  forgotten
 }
 
 // Marks as unread the excluded texts and those that depend on them, and takes back their meetings
@@ -328,42 +369,113 @@ simd fn Ladder.take_out(
   edit rounds: [u32],
   edit memory: Memory,
 ) -> List<WordId> {
+  spec all = library.shelf.texts
+
+  proved require library.is_numbered(), @has_words([]), memory.knows_same_as(@top.memory)
+  proved require has_had(memory, all, rounds, [])
+  claim memory.knows_same_as(@top.memory), has_had(memory, all, rounds, [])
+  claim every word: WordId { result.count_of(word) <= Int(memory.needs(word) == 0) }
+
   var margins = copy @margins, meetings = copy @meetings, sieve = Sieve.new(), lost = List<WordId>()
-  var texts = excluded.filter(text => replace(edit rounds[text], unread) != unread)
+  var texts = unmark(edit rounds, excluded, proof_only(all))
   while not texts.is_empty() {
+    invariant memory.knows_same_as(@top.memory)
+      and @are_lost(lost, meetings)
+      and has_had(memory, all, rounds, texts)
+
     first_lost = lost.size
     for at, text in texts {
+      invariant memory.knows_same_as(@top.memory)
+        and @are_lost(lost, meetings)
+        and has_had(memory, all, rounds, texts[at..])
+
       if texts.get(at + 1) is some(later) { library.shelf.entries(later).prefetch_most() }
       _ = sieve.sift_all(library.shelf.entries(text), known)
-      for entry in sieve.found() { @word_rounds.prefetch(entry.word) }
-      for Entry { word, count } in sieve.found() {
-        if @word_rounds[word] == no_round {
-          memory.set_meetings_left(word, memory.meetings_left(word) + count)
-        } else if @word_rounds[word] >= @text_rounds[text] and meetings[word] >= usual_meetings {
-          meetings[word] = u8(max(Int(meetings[word]) - count, 0))
-          if meetings[word] < usual_meetings { lost.push(word) }
-        }
-      }
+      @take_back(sieve.found(), @text_rounds[text], edit memory, edit meetings, edit lost)
+      prove texts[at..] == [text] + texts[at + 1..]
     }
 
-    var users = List<(u32, u32)>()
-    words = lost[first_lost..]
-    library.index.each_marked(
-      words,
-      rounds,
-      words.map(word => @word_rounds[word]),
-      (_, text, count) => { users.push((text, count)) },
+    texts = unmark(
+      edit rounds,
+      @too_hard_without(library, lost[first_lost..], rounds, edit margins),
+      proof_only(all),
     )
-
-    texts.clear()
-    for (text, count) in users {
-      if count <= margins[text] {
-        margins[text] -= count
-      } else if replace(edit rounds[text], unread) != unread {
-        texts.push(text)
-      }
-    }
   }
 
   lost
+}
+
+// Takes back the meetings of a text that was read in this round.
+inline fn Ladder.take_back(
+  self,
+  entries: [Entry],
+  round: u32,
+  edit memory: Memory,
+  edit meetings: [u8],
+  edit lost: List<WordId>,
+) {
+  proved require @has_words([]), memory.knows_same_as(@top.memory), @are_lost(lost, meetings)
+  claim memory.knows_same_as(@top.memory), @are_lost(lost, meetings)
+  claim every word: WordId {
+    memory.needs(word) <= (old memory).needs(word) + count_in(entries, word)
+  }
+
+  for entry in entries { @word_rounds.prefetch(entry.word) }
+  for at, Entry { word, count } in entries {
+    invariant memory.knows_same_as(@top.memory) and @are_lost(lost, meetings)
+    invariant every other: WordId {
+      memory.needs(other) <= (old memory).needs(other) + count_in(entries[..at], other)
+    }
+
+    if @word_rounds[word] == no_round {
+      memory.set_meetings_left(word, memory.meetings_left(word) + count)
+    } else if @word_rounds[word] >= round and meetings[word] >= usual_meetings {
+      meetings[word] = u8(max(Int(meetings[word]) - count, 0))
+      if meetings[word] < usual_meetings { lost.push(word) }
+    }
+  }
+}
+
+// Takes these words out of the margins of the texts that relied on them, and returns the texts that
+// have no margin left. One may be listed more than once.
+simd fn Ladder.too_hard_without(
+  self,
+  library: Library,
+  words: [WordId],
+  rounds: [u32],
+  edit margins: [u32],
+) -> List<u32> {
+  var users = List<(u32, u32)>(), texts = List<u32>()
+  library.index.each_marked(
+    words,
+    rounds,
+    words.map(word => @word_rounds[word]),
+    (_, text, count) => { users.push((text, count)) },
+  )
+
+  for (text, count) in users {
+    if count <= margins[text] { margins[text] -= count } else { texts.push(text) }
+  }
+
+  texts
+}
+
+// Marks some texts as unread, and returns those that weren't.
+inline fn unmark(edit rounds: [u32], texts: [u32], all: ProofOnly<List<Runs>>) -> List<u32> {
+  claim every word: WordId {
+    met_with(all, rounds, result, word) == met_in(all, old rounds, word)
+  }
+
+  var changed = List<u32>()
+  for text in texts {
+    invariant every word: WordId {
+      met_with(all, rounds, changed, word) == met_in(all, old rounds, word)
+    }
+
+    spec before = rounds
+    if replace(edit rounds[text], unread) != unread { changed.push(text) }
+    proof marks.one_mark_changes(all, before, rounds, text)
+  }
+
+  changed
 }

@@ -373,6 +373,52 @@ pub fn Search.learn(edit self, library: Library, words: [WordId]) {
   keep_allowed(edit @opened, @is_allowed)
 }
 
+// Counts again the texts that have these words, which the memory knew before and now doesn't.
+pub fn Search.forget(edit self, library: Library, words: [WordId], before: ProofOnly<Memory>) {
+  spec texts = library.shelf.texts
+
+  proved require library.is_numbered(), before.has_learned(@memory, words)
+  proved require are_countdowns(@countdown, @allowance, before.unknown_in_each(texts))
+  claim are_countdowns(@countdown, @allowance, @memory.unknown_in_each(texts))
+
+  library.index.add_to(words, edit @countdown)
+  proof learning_lowers_each(@memory, before, words, texts)
+  prove every text, count in @memory.unknown_in_each(texts) {
+    @countdown[text] == countdown_for(count, @allowance[text])
+  } by {
+    countdowns_move(
+      before.unknown_in_each(texts)[text],
+      @allowance[text],
+      count_of_words(texts[text].all(), words),
+    )
+  }
+}
+
+// Learns all that another memory knows. It doesn't open the texts that become readable.
+pub fn Search.learn_from(edit self, library: Library, known: Memory) {
+  spec texts = library.shelf.texts
+
+  proved require library.is_numbered(),
+    are_countdowns(@countdown, @allowance, @memory.unknown_in_each(texts))
+  claim are_countdowns(@countdown, @allowance, @memory.unknown_in_each(texts))
+  claim every word: WordId {
+    @memory.needs(word) == if known.needs(word) == 0 { 0 } else { (old @memory).needs(word) }
+  }
+
+  words = @memory.learn_from(known)
+  library.index.subtract_from(words, edit @countdown)
+  proof learning_lowers_each(old @memory, @memory, words, texts)
+  prove every text, count in @memory.unknown_in_each(texts) {
+    @countdown[text] == countdown_for(count, @allowance[text])
+  } by {
+    countdowns_move(
+      (old @memory).unknown_in_each(texts)[text],
+      @allowance[text],
+      count_of_words(texts[text].all(), words),
+    )
+  }
+}
+
 inline fn keep_allowed(edit texts: List<u32>, is_allowed: [Bool]) {
   claim every text, is_kept in is_allowed {
     if is_kept and is_listed(old texts, text) { is_listed(texts, text) }

@@ -31,3 +31,24 @@ spec fn Ladder.has_meetings(self, texts: [Runs]) -> Bool {
       @top.memory.needs(word) == 0 or @met(word) >= min(met_in(texts, @text_rounds, word), 255)
     }
 }
+
+// How often a word is met in the texts that have a round, and in some more.
+spec fn met_with(texts: [Runs], rounds: [u32], more: [u32], word: WordId) -> Int {
+  met_in(texts, rounds, word) + more.sum(text => count_in(text_at(texts, text), word))
+}
+
+// The memory has had all those meetings. The pending texts' are still to be taken back.
+spec fn has_had(memory: Memory, texts: [Runs], rounds: [u32], pending: [u32]) -> Bool {
+  every word: WordId {
+    memory.needs(word) == 0
+      or memory.needs(word) + met_with(texts, rounds, pending, word) <= usual_meetings
+  }
+}
+
+// Each is listed once, and was known at the top but now has too few meetings.
+spec fn Ladder.are_lost(self, lost: [WordId], meetings: [u8]) -> Bool {
+  every word: WordId {
+    lost.count_of(word)
+      <= Int(@top.memory.needs(word) == 0 and (meetings.get(word) else 0) < usual_meetings)
+  }
+}
