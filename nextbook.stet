@@ -114,6 +114,20 @@ pub spec fn School.can_read_after(
     )
 }
 
+// A learner could read these texts in turn on the way to a goal.
+pub spec fn School.may_read(
+  self,
+  learner: LearnerId,
+  order: [TextId],
+  meetings: Int,
+  goal: TextId,
+  skip: [TextId],
+) -> Bool {
+  order.all_distinct(text => text) and every at, text in order {
+    text != goal and not skip.has(text) and @can_read_after(learner, order[..at], meetings, text)
+  }
+}
+
 pub spec fn School.has_vocabularies_of(self, other: School) -> Bool {
   every learner: LearnerId {
     every word: Text { @knows(learner, word) == other.knows(learner, word) }
@@ -346,7 +360,40 @@ pub fn School.plan(
     }
   }
 
+  // A goal is unreachable only if no reading gets there, and no reading teaches a missing word.
+  claim if result is :unreachable(gap) {
+    every order: List<TextId> {
+      if @may_read(learner, order, meetings, goal, skip) {
+        not @can_read_after(learner, order, meetings, goal)
+          and every item in gap.missing { not @knows_after(learner, order, meetings, item.word) }
+      }
+    }
+  }
+
+  // The missing words have the goal's counts. That reading would teach all its others is only
+  // tested.
+  claim if result is :unreachable(gap) {
+    @threshold(learner) is some(threshold)
+      and gap.adds_up(threshold)
+      and gap.coverage.length == catalog.length_of(@counts_of(goal))
+      and every item in gap.missing { item.count == @times_in(goal, item.word) }
+  }
+
   plan = planner.plan(@library, @ladders, @roster.learners[learner], goal, meetings, skip)
+  proof if plan is :unreachable(gap) {
+    gap_counts_agree(self, learner, gap, meetings, goal)
+    prove every order: List<TextId> {
+      if @may_read(learner, order, meetings, goal, skip) {
+        not @can_read_after(learner, order, meetings, goal)
+          and every item in gap.missing { not @knows_after(learner, order, meetings, item.word) }
+      }
+    } by {
+      readers_agree_along(self, learner, order, meetings)
+      prove @reader(learner, meetings).may_read(order, goal, skip)
+      gap_words_agree(self, learner, gap, order, meetings, goal)
+    }
+  }
+
   proof if plan is :path(steps) {
     readers_agree_along(self, learner, steps.map(step => step.text), meetings)
   }

@@ -225,8 +225,16 @@ pub inline fn Entries.count_where(self, is_counted: fn(WordId) -> Bool) -> u32 {
 pub fn Entries.count(self) -> Size { @singles.size + @pairs.size / 2 + @wide.size / 4 }
 
 pub fn Entries.filter(self, keep: fn(Entry) -> Bool) -> List<Entry> {
+  claim result == @runs().all().filter(keep)
+
   var kept = List<Entry>()
-  @each((_, entry) => if keep(entry) { kept.push(entry) })
+  @each((at, entry) => {
+    invariant kept == @runs().all()[..at].filter(keep)
+
+    prove entry == @runs().all()[at]
+    if keep(entry) { kept.push(entry) }
+  })
+
   kept
 }
 

@@ -1,16 +1,21 @@
 // Plans a learner's reading toward a hard text.
+part proofs/planner
+
+import ../core/counters { is_listed }
 import ../core/dictionary { WordId }
+import ../core/entries { Entry }
 import ../core/learners { Learner }
 import ../core/library { Library, TextId, WordCount }
+import ../core/sums { count_in, total }
 import ../core/threshold { Coverage, Threshold }
 import ./closure { Rules }
 import ./ladder { Ladder }
-import ./ladders { Ladders }
-import ./memory { Meetings, Memory }
+import ./ladders { Ladders, all_have }
+import ./memory { Meetings, Memory, usual_meetings }
 import ./prune
 import ./reading { Reader }
 import ./route
-import ./search { Search }
+import ./search { Search, count_unknown }
 import ./walk { Step }
 
 // A path ends with the goal, so it has just one step if the learner can read that today.
@@ -23,6 +28,44 @@ pub data Gap {
   words_to_teach: Size,  // Teaching this many from the start of `missing` makes the goal reachable.
 }
 
+// The missing words are the goal's, each once, and they're all that the coverage leaves out.
+pub spec fn is_gap_in(gap: Gap, library: Library, threshold: Threshold, goal: TextId) -> Bool {
+  entries = sums.text_at(library.shelf.texts, Int(goal))
+  gap.adds_up(threshold) and gap.coverage.length == total(entries) and every item in gap.missing {
+    any word: WordId {
+      library.dictionary.spells(word, item.word) and item.count == count_in(entries, word)
+    }
+  }
+}
+
+// No word is listed twice, the counts make up the length, and the words to teach are just enough.
+pub spec fn Gap.adds_up(self, threshold: Threshold) -> Bool {
+  @missing.all_distinct(item => item.word)
+    and @coverage.known + @missing.sum(item => item.count) == @coverage.length
+    and 0 < @words_to_teach <= @missing.size
+    and @is_closed_by(@missing[..@words_to_teach], threshold)
+    and not @is_closed_by(@missing[..@words_to_teach - 1], threshold)
+}
+
+pub spec fn Gap.is_closed_by(self, taught: [WordCount], threshold: Threshold) -> Bool {
+  threshold.is_met(@coverage.known + taught.sum(item => item.count), @coverage.length)
+}
+
+// After these texts, the goal is still too hard, and each missing word is still unknown.
+pub spec fn outlasts(
+  gap: Gap,
+  library: Library,
+  reader: Reader,
+  order: [TextId],
+  goal: TextId,
+) -> Bool {
+  not reader.can_read(order, goal) and every item in gap.missing {
+    any word: WordId {
+      library.dictionary.spells(word, item.word) and not reader.knows(order, word)
+    }
+  }
+}
+
 pub fn plan(
   library: Library,
   ladders: Ladders,
@@ -33,11 +76,18 @@ pub fn plan(
 ) -> Plan {
   spec reader = Reader.of(library, learner, meetings)
 
-  proved require library.is_numbered()
+  proved require library.is_numbered(), ladders.are_for(library)
   claim if result is :path(steps) {
     order = steps.map(step => step.text)
     walk.is_route(order, goal, skip) and every at, step in steps {
       walk.is_coverage(step.coverage, reader, order[..at], step.text)
+    }
+  }
+
+  claim if result is :unreachable(gap) { is_gap_in(gap, library, learner.threshold, goal) }
+  claim if result is :unreachable(gap) {
+    every order: List<TextId> {
+      if reader.may_read(order, goal, skip) { outlasts(gap, library, reader, order, goal) }
     }
   }
 
@@ -49,7 +99,16 @@ pub fn plan(
       prove steps.map(step => step.text) == order
       :path(steps)
     }
-    :stuck(eventual) => :unreachable(find_gap(library, eventual, learner.threshold, goal))
+    :stuck(eventual) => {
+      gap = find_gap(library, eventual, learner.threshold, goal)
+      prove every order: List<TextId> {
+        if reader.may_read(order, goal, skip) { outlasts(gap, library, reader, order, goal) }
+      } by {
+        closure.memory_bounds_coverage(reader, order, eventual, goal)
+      }
+
+      :unreachable(gap)
+    }
   }
 }
 
@@ -65,23 +124,37 @@ fn find_order(
   meetings: Meetings,
   skip: [TextId],
 ) -> Outcome {
-  excluded = (skip + [goal]).map(text => u32(Int(TextId.at(library.texts, Int(text)))))
-  if library.coverage(goal, word => today.knows(word)).meets(learner.threshold) {
-    return :found([goal])
+  spec reader = Reader.of(library, learner, meetings)
+
+  proved require library.is_numbered(), ladders.are_for(library)
+  proved require today.meetings == meetings, reader.remembers([], today)
+  claim if result is :stuck(eventual) {
+    not is_readable(reader.entries(goal), eventual, learner.threshold)
+      and every order: List<TextId> {
+        if reader.may_read(order, goal, skip) { reader.knows_no_more(order, eventual) }
+      }
   }
 
+  excluded = numbers_of(library, skip + [goal])
+  if can_read(library, today, learner.threshold, goal) { return :found([goal]) }
+
   unknown = library.shelf.entries(Int(goal)).filter(entry => not today.knows(entry.word))
+  words = unknown.map(entry => entry.word)
+  prove unknown == reader.entries(goal).filter(entry => today.needs(entry.word) > 0)
   start = Search.new(library, today, learner.vocabulary, learner.threshold, excluded)
   shortcuts = ladders.find(learner.threshold, meetings)
-  eventual = explore(
-    library,
-    shortcuts,
-    copy start,
-    unknown.map(entry => entry.word),
-    excluded,
-    proof_only(Rules.of(Reader.of(library, learner, meetings), excluded)),
-  )
-  if not library.coverage(goal, word => eventual.knows(word)).meets(learner.threshold) {
+  spec rules = Rules.of(reader, excluded)
+  eventual = explore(library, shortcuts, copy start, words, excluded, proof_only(rules))
+  if not can_read(library, eventual, learner.threshold, goal) {
+    prove eventual.unknown_in(reader.entries(goal)) > 0
+    proof some_word_is_missing(reader.entries(goal), today, eventual, words)
+    prove rules.is_closed(eventual)
+    prove every order: List<TextId> {
+      if reader.may_read(order, goal, skip) { reader.knows_no_more(order, eventual) }
+    } by {
+      closure.no_reading_goes_further(reader, excluded, eventual, order)
+    }
+
     return :stuck(eventual)
   }
 
@@ -89,6 +162,28 @@ fn find_order(
   wanted = unknown.filter(entry => eventual.knows(entry.word))
   chosen = route.choose(library, start, wanted, u32(Int(goal)), meetings)
   :found(prune.needed_texts(library, today, chosen).map(text => TextId(text)))
+}
+
+fn numbers_of(library: Library, texts: [TextId]) -> List<u32> {
+  claim every text: TextId { texts.has(text) or not is_listed(result, Int(text)) }
+
+  texts.map(text => u32(Int(TextId.at(library.texts, Int(text)))))
+}
+
+spec fn is_readable(entries: [Entry], memory: Memory, threshold: Threshold) -> Bool {
+  threshold.is_met(total(entries) - memory.unknown_in(entries), total(entries))
+}
+
+fn can_read(library: Library, memory: Memory, threshold: Threshold, text: TextId) -> Bool {
+  proved require library.is_numbered()
+  claim result == is_readable(sums.text_at(library.shelf.texts, Int(text)), memory, threshold)
+
+  coverage_of(library, memory, text).meets(threshold)
+}
+
+fn coverage_of(library: Library, memory: Memory, text: TextId) -> Coverage {
+  length = library.texts[text].length
+  Coverage { known: length - count_unknown(library, text, memory), length }
 }
 
 // Returns a memory that knows each of these words exactly if reading can teach it.
@@ -100,11 +195,23 @@ fn explore(
   excluded: [u32],
   rules: ProofOnly<Rules>,
 ) -> Memory {
+  proved require library.is_numbered(),
+    rules.texts == library.shelf.texts,
+    rules.excluded == excluded
+  proved require all_have(shortcuts, rules.texts, rules.threshold), search.follows(rules)
+  proved require rules.meetings == usual_meetings or shortcuts.is_empty()
+  claim result.knows_all_of(search.memory)
+  claim rules.is_closed(result) or every word in words { result.needs(word) == 0 }
+
+  spec today = search.memory
+
   // Reading soon teaches the rest of a seed that's nearly all known.
   first = shortcuts.find_last_where(
     ladder => 10 * ladder.missing_seed(search.memory).size < ladder.seed_size
   )
   for ladder in shortcuts[(first else 0)..] {
+    invariant search.follows(rules) and search.memory.knows_all_of(today)
+
     seed = ladder.missing_seed(search.memory)
     known = search.read_toward(library, seed, rules)
     if not seed.all(word => known.knows(word)) { return known }
@@ -115,13 +222,39 @@ fn explore(
 }
 
 fn find_gap(library: Library, memory: Memory, threshold: Threshold, goal: TextId) -> Gap {
-  coverage = library.coverage(goal, word => memory.knows(word))
-  missing = library.unknown_words(goal, word => memory.knows(word))
-  var shortfall = threshold.words_needed(coverage.length) - coverage.known, words_to_teach: Size = 0
-  while shortfall > 0 {
-    shortfall -= missing[words_to_teach].count
-    words_to_teach += 1
+  spec entries = sums.text_at(library.shelf.texts, Int(goal))
+
+  proved require library.is_numbered(), not is_readable(entries, memory, threshold)
+  claim is_gap_in(result, library, threshold, goal)
+  claim every item in result.missing {
+    any word: WordId {
+      library.dictionary.spells(word, item.word) and memory.needs(word) > 0
+    }
   }
 
-  Gap { coverage, missing, words_to_teach }
+  coverage = coverage_of(library, memory, goal)
+  unknown = library.shelf.entries(Int(goal)).filter(entry => not memory.knows(entry.word))
+  prove unknown == entries.filter(entry => memory.needs(entry.word) > 0)
+  proof unknown_entries_are_whole(entries, memory)
+  missing = library.spell(unknown)
+  shortfall = threshold.words_needed(coverage.length) - coverage.known
+  Gap { coverage, words_to_teach: count_to_make_up(missing, shortfall), missing }
+}
+
+// Returns how many of the words, from the start, it takes to make up some running words.
+fn count_to_make_up(words: [WordCount], shortfall: Int) -> Size {
+  proved require shortfall > 0
+  claim 0 < result <= words.size
+    and words[..result - 1].sum(item => item.count)
+      < shortfall
+      <= words[..result].sum(item => item.count)
+
+  var sum = 0, count: Size = 0
+  loop {
+    invariant count <= words.size and sum == words[..count].sum(item => item.count) < shortfall
+
+    sum += words[count].count
+    count += 1
+    if sum >= shortfall { return count }
+  }
 }

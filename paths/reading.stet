@@ -50,6 +50,10 @@ pub spec fn Reader.can_read_in_turn(self, order: [TextId]) -> Bool {
   order.all_distinct(text => text) and every at, text in order { @can_read(order[..at], text) }
 }
 
+pub spec fn Reader.may_read(self, order: [TextId], goal: TextId, skip: [TextId]) -> Bool {
+  @can_read_in_turn(order) and every text in order { text != goal and not skip.has(text) }
+}
+
 pub spec fn Reader.knows_no_more(self, done: [TextId], memory: Memory) -> Bool {
   every word: WordId { memory.needs(word) == 0 or not @knows(done, word) }
 }

@@ -136,3 +136,44 @@ proof fn readers_agree_along(
     readers_agree(school, learner, order[..at], meetings, text)
   }
 }
+
+proof fn gap_counts_agree(
+  school: School,
+  learner: LearnerId,
+  gap: Gap,
+  meetings: Meetings,
+  goal: TextId,
+) {
+  require Int(learner) < school.roster.learners.size
+  require planner.is_gap_in(gap, school.library, school.roster.learners[learner].threshold, goal)
+  claim gap.coverage.length == catalog.length_of(school.counts_of(goal))
+  claim every item in gap.missing { item.count == school.times_in(goal, item.word) }
+
+  readers_agree(school, learner, [], meetings, goal)
+  words = school.library.dictionary.words
+  prove every word: WordId {
+    if word < words.size {
+      sums.count_in(sums.text_at(school.library.shelf.texts, Int(goal)), word)
+        == school.times_in(goal, words[word])
+    }
+  } by {
+    one_word_agrees(school, goal, word)
+  }
+}
+
+proof fn gap_words_agree(
+  school: School,
+  learner: LearnerId,
+  gap: Gap,
+  order: [TextId],
+  meetings: Meetings,
+  goal: TextId,
+) {
+  require Int(learner) < school.roster.learners.size
+  require planner.outlasts(gap, school.library, school.reader(learner, meetings), order, goal)
+  claim not school.can_read_after(learner, order, meetings, goal)
+  claim every item in gap.missing { not school.knows_after(learner, order, meetings, item.word) }
+
+  readers_agree(school, learner, order, meetings, goal)
+  knowledge_agrees(school, learner, order, meetings)
+}
