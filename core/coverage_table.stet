@@ -120,6 +120,11 @@ fn CoverageTable.column(self, learner: LearnerId) -> read Column {
 pub fn CoverageTable.recommend(self, learner: LearnerId) -> List<Recommendation> {
   require @has_learner(learner)
   claim every item in result { @suits(learner, Int(item.text)) }
+  claim every item in result {
+    item.coverage.known == @known(learner, Int(item.text))
+      and item.coverage.length == @length(Int(item.text))
+  }
+
   claim every row: Int {
     if @suits(learner, row) { times_listed(result, row) == 1 }
   }
@@ -142,7 +147,7 @@ simd fn describe(
 ) -> List<Recommendation> {
   require base.size == lengths.size
   proved require base == column.unknown.base
-  claim lists_rows(result, ranked)
+  claim lists_rows(result, ranked), have_coverages(result, lengths, column.unknown.counts)
 
   simd512.enable()
   unknown = column.unknown.unpack(base)
@@ -155,7 +160,7 @@ inline fn describe_rows(
   most: [u32],
   total: [u32],
 ) -> List<Recommendation> {
-  claim lists_rows(result, ranked)
+  claim lists_rows(result, ranked), have_coverages(result, lengths, most)
 
   found = ranked.map(row => {
     coverage = Coverage { known: lengths[row] - most[row], length: lengths[row] }
@@ -171,6 +176,7 @@ inline fn describe_rows(
 pub fn CoverageTable.recommend_for_class(self, members: [LearnerId]) -> List<Recommendation> {
   require every member in members { @has_learner(member) }
   claim every item in result { @suits_all(members, Int(item.text)) }
+  claim every item in result { @has_least_coverage(item, members) }
   claim members.is_empty() or every row: Int {
     if @suits_all(members, row) { times_listed(result, row) == 1 }
   }
@@ -180,6 +186,10 @@ pub fn CoverageTable.recommend_for_class(self, members: [LearnerId]) -> List<Rec
   if members.is_empty() { return [] }
   strictest_first = @strictest_first(members)
   prove every row: Int { @suits_all(members, row) == @suits_all(strictest_first, row) }
+  prove every row: Int {
+    @most_unknown(members, row) == @most_unknown(strictest_first, row)
+  }
+
   prove strictest_first.has(members[0])
   if ranking.can_rank(@lengths.size, i128(strictest_first.size) * @longest) {
     @judge_all(strictest_first)
@@ -201,7 +211,7 @@ fn CoverageTable.strictest_first(self, members: [LearnerId]) -> List<LearnerId> 
 simd fn CoverageTable.judge_all(self, members: [LearnerId]) -> List<Recommendation> {
   proved require every member in members { @has_learner(member) }
   proved require @is_strictest_first(members), @longest < too_hard
-  claim @is_verdict(members, result)
+  claim @is_verdict(members, result), every item in result { @has_least_coverage(item, members) }
 
   simd512.enable()
   lengths = @lengths[..]
@@ -211,6 +221,10 @@ simd fn CoverageTable.judge_all(self, members: [LearnerId]) -> List<Recommendati
     invariant most.size == lengths.size and threshold == @threshold(members[max(at - 1, 0)])
     invariant every row in 0..@text_count {
       ranking.is_suitable(lengths, most, threshold, row) == @suits_all(members[..at], row)
+    }
+
+    invariant every row in 0..@text_count {
+      if @suits_all(members[..at], row) { most[row] == @most_unknown(members[..at], row) }
     }
 
     column = @column(member)
@@ -256,6 +270,10 @@ inline fn ease(
       == ranking.is_suitable(lengths, old most, threshold, row)
   }
 
+  claim every row, count in old most {
+    if ranking.is_suitable(lengths, old most, threshold, row) { most[row] == count }
+  }
+
   for row, edit count in most {
     count = if threshold.allows(count, lengths[row]) { count } else { too_hard }
   }
@@ -263,11 +281,12 @@ inline fn ease(
 
 // This is slower than judge_all, but works for any number of texts of any length.
 fn CoverageTable.judge_each(self, members: [LearnerId]) -> List<Recommendation> {
-  claim @is_verdict(members, result)
+  claim @is_verdict(members, result), every item in result { @has_least_coverage(item, members) }
 
   var found = List<Recommendation>()
   for row in 0..@text_count {
     invariant every item in found { @suits_all(members, Int(item.text)) }
+    invariant every item in found { @has_least_coverage(item, members) }
     invariant every other in 0..@text_count {
       times_listed(found, other) == Int(other < row and @suits_all(members, other))
     }
@@ -282,11 +301,13 @@ fn CoverageTable.judge_each(self, members: [LearnerId]) -> List<Recommendation> 
 // Returns none if the text is too hard for any of the members.
 fn CoverageTable.judge(self, text: TextId, members: [LearnerId]) -> Recommendation? {
   claim (result is not none) == @suits_all(members, Int(text))
-  claim if result is some(item) { item.text == text }
+  claim if result is some(item) { item.text == text and @has_least_coverage(item, members) }
 
   length = @lengths[Int(text)]
   var least_known = length, total_unknown = 0
-  for member in members {
+  for at, member in members {
+    invariant least_known == length - @most_unknown(members[..at], Int(text))
+
     coverage = @get(member, text)
     if not coverage.meets(@column(member).threshold) { return none }
     least_known = min(least_known, coverage.known)
@@ -325,6 +346,24 @@ pub spec fn CoverageTable.suits(self, learner: LearnerId, row: Int) -> Bool {
 
 pub spec fn CoverageTable.suits_all(self, members: [LearnerId], row: Int) -> Bool {
   every member in members { @suits(member, row) }
+}
+
+pub spec fn CoverageTable.has_least_coverage(
+  self,
+  item: Recommendation,
+  members: [LearnerId],
+) -> Bool {
+  row = Int(item.text)
+  item.coverage.length == @length(row)
+    and item.coverage.known == @length(row) - @most_unknown(members, row)
+}
+
+pub spec fn CoverageTable.most_unknown(self, members: [LearnerId], row: Int) -> Int {
+  claim result >= 0 and every member in members { @length(row) - @known(member, row) <= result }
+  claim result == 0 or any member in members { @length(row) - @known(member, row) == result }
+
+  last = members.last() else return 0
+  max(@most_unknown(members[..members.size - 1], row), @length(row) - @known(last, row))
 }
 
 pub spec fn times_listed(found: [Recommendation], row: Int) -> Int {

@@ -355,6 +355,9 @@ inline fn key_of(bytes: [u8]) -> SpellingKey {
 }
 
 inline fn SpellingKey.slot(self, probe: Int, slot_count: Size) -> Int {
+  proved require 0 <= probe < most_probes
+  claim never panics
+
   mixed = (@start ^ @middle.rotate_left(21)) +% (@end.rotate_left(43) ^ u64(@size_and_sample))
   home = Int((mixed *% 0x9e37_79b9_7f4a_7c15).mul_high(u64(slot_count)))
   if probe == 0 { home } else { (home + probe) & (slot_count - 1) }

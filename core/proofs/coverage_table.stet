@@ -59,3 +59,11 @@ proof fn first_cut_has_lengths(library: Library) {
     lengths_agree(library, row)
   }
 }
+
+spec fn have_coverages(found: [Recommendation], lengths: [u32], unknown: [u32]) -> Bool {
+  every item in found {
+    lengths.get(Int(item.text)) == item.coverage.length
+      and unknown.get(Int(item.text)) is some(count)
+      and count == item.coverage.length - item.coverage.known
+  }
+}
