@@ -208,11 +208,8 @@ pub fn School.add_learner(edit self, name: Str, known: [Str], threshold: Thresho
   }
 
   @catch_up()
-  spec before = self
   learner = @roster.add(name, threshold)
   @ladders.add_threshold(@library, threshold)
-  prove every word: Text { not @knows(learner, word) }
-  prove @has_vocabularies_of(before)
   @learn(learner, known)
   learner
 }
@@ -247,7 +244,6 @@ pub fn School.forget(edit self, learner: LearnerId, words: [Str]) {
   claim @has_forgotten(old self, learner, words)
 
   for at, word in words {
-    invariant identical(@library, old @library) and @has_thresholds_of(old self)
     invariant @has_forgotten(old self, learner, words[..at])
 
     if @library.dictionary.find(word) is some(id) {

@@ -45,7 +45,6 @@ pub fn count_known(shelf: Shelf, vocabularies: [[u64]], start: Cut, end: Cut) ->
     count_tile(shelf, zone, tile * tile_size)
   })
 
-  proof spare_texts_are_empty(zone)
   BlockTotals { tiles, known: proof_only(zone.known()) }
 }
 
@@ -143,9 +142,9 @@ fn count_tile(shelf: Shelf, zone: Zone, first: Size) -> Tile {
   digits = digits_needed(zone, first, shelf.text_count())
   var rows = List.filled(quad_count * digits.size, [u32(0); lanes])
   var totals: [Planes; lanes] = [[[0; lanes]; plane_count]; lanes], scratch = Scratch {}
-  prove are_clear(totals) by { empty_planes_hold_zero(totals[0], 0) }
   spec known = zone.known()
   for at, digit in digits {
+    // The earlier digits are in the rows, and the planes have what's left of their totals.
     invariant have_digits(rows, digits, at, known)
     invariant if at == digits.size or digits[at].place == 0 {
       are_clear(totals)
@@ -160,7 +159,6 @@ fn count_tile(shelf: Shelf, zone: Zone, first: Size) -> Tile {
     spec (earlier_totals, earlier_rows) = (totals, rows)
     move_digit(edit totals, digit.place, edit rows, digits.size, at)
     proof digit_is_moved(earlier_totals, totals, earlier_rows, rows, digits, at, known)
-    prove is_followed_well(digits, at, known)
   }
 
   Tile { digits, rows }
@@ -175,18 +173,10 @@ fn digits_needed(zone: Zone, first: Size, text_count: Size) -> List<Digit> {
 
   var digits = List<Digit>()
   for group in 0..tile_size / lanes {
-    invariant add_up(digits, zone.known(), first, first + lanes * group)
-    invariant every at in 0..digits.size { is_followed_well(digits, at, zone.known()) }
-    invariant digits.is_empty() or digits[0].place == 0
-
     first_text: Size = first + lanes * group
     count = digit_count(zone, first_text, text_count)
     spec earlier = digits
-    for place in 0..count {
-      invariant are_added(digits, earlier, first_text, place)
-
-      digits.push(Digit { first_text, place })
-    }
+    for place in 0..count { digits.push(Digit { first_text, place }) }
 
     proof digits_are_enough(earlier, digits, zone.known(), first, first_text, count)
   }
@@ -206,11 +196,6 @@ fn digit_count(zone: Zone, first_text: Size, text_count: Size) -> Int {
     }
 
     most = max(most, zone.running_words(text))
-  }
-
-  proof spare_texts_are_empty(zone)
-  prove every seat: Seat {
-    every k in 0..lanes { zone.known().by(seat, first_text + k) <= most }
   }
 
   Int(most > 0) + Int(most > 0xff) + Int(most > 0xffff) + Int(most > 0xff_ffff)
@@ -269,22 +254,11 @@ simd fn move_digit(
   }
 
   simd512.enable()
-  for k in 0..lanes {
-    invariant every other in 0..lanes {
-      if other < k {
-        is_turned(totals[other], (old totals)[other], place)
-      } else {
-        totals[other] == (old totals)[other]
-      }
-    }
-
-    turn_byte(edit totals[k], place)
-  }
+  for k in 0..lanes { turn_byte(edit totals[k], place) }
 
   spec turned = totals
   for bit in 0..8 {
     invariant are_emptied(totals, turned, 8 * place, 8 * place + bit)
-    invariant keep_other_rows(rows, old rows, stride, at, 0, lanes * bit)
     invariant every quad in 0..lanes * bit {
       every k in 0..lanes {
         row_at(rows, quad, stride, at)[k] == turned[k][8 * place + quad / lanes][quad % lanes]
@@ -301,17 +275,12 @@ inline fn turn_byte(edit planes: Planes, place: Int) {
 
   var byte = [[u32(0); lanes]; 8]
   for bit in 0..8 { byte[bit] = planes[8 * place + bit] }
-  spec taken = byte
-  prove every bit in 0..8 { taken[bit] == planes[8 * place + bit] }
   transpose_bytes(edit byte)
   prove every row in 0..8 {
     every lane in 0..lanes { has_bytes(byte[row][lane], planes, place, row, lane) }
-  } by {
-    bytes_are_gathered(planes, taken, byte, place, row, lane)
   }
 
   for bit in 0..8 { planes[8 * place + bit] = byte[bit] }
-  prove every bit in 0..8 { planes[8 * place + bit] == byte[bit] }
 }
 
 simd fn move_square(
@@ -335,19 +304,12 @@ simd fn move_square(
   var square = [[u32(0); lanes]; lanes]
   for text in 0..lanes {
     invariant every k in 0..text { square[k] == (old totals)[k][plane] }
-    invariant every k in 0..lanes {
-      every other in 0..plane_count {
-        totals[k][other]
-          == if k < text and other == plane { [u32(0); lanes] } else { (old totals)[k][other] }
-      }
-    }
 
     square[text] = replace(edit totals[text][plane], [0; lanes])
   }
 
   transposed = transpose_lanes(square)
   for lane in 0..lanes {
-    invariant keep_other_rows(rows, old rows, stride, at, first_quad, first_quad + lane)
     invariant every quad in first_quad..first_quad + lane {
       row_at(rows, quad, stride, at) == transposed[quad - first_quad]
     }
@@ -364,8 +326,6 @@ inline fn put_row(edit rows: [Row], quad: Size, stride: Size, at: Size, row: Row
       (other == quad and digit == at)
         or row_at(rows, other, stride, digit) == row_at(old rows, other, stride, digit)
     }
-  } by {
-    columns.rows_differ(quad, at, other, digit, stride)
   }
 
   rows[quad * stride + at] = row

@@ -118,8 +118,6 @@ inline fn Columns.put(edit self, word: WordId, text: Size, count: u32) {
           (old self).count(any_word, any_text)
         }
     }
-  } by {
-    rows_differ(word, text / texts_per_row, any_word, any_text / texts_per_row, @stride)
   }
 
   put_nibble(edit @rows[word * @stride + text / texts_per_row], text % texts_per_row, count)
@@ -151,10 +149,8 @@ fn Columns.make_room(edit self, row_count: Size) {
   for word in 0..@word_count {
     invariant is_widened(rows, stride, @rows, @stride, word)
 
-    spec before = rows
     rows.extend(@rows.chunk(word, @stride))
     rows.grow_by(stride - @stride, [u32(0); lanes])
-    proof one_more_column(before, rows, stride, @rows, @stride, word)
   }
 
   @stride = stride
@@ -199,11 +195,8 @@ pub simd fn Columns.count_marked(self, word: WordId, marks: [u32]) -> Int {
   column = @column(word)[..marks.size / texts_per_row]
   var total = 0
   for row, nibbles in column {
-    invariant total == marked_sum(marks, texts_per_row * row, text => @count(word, text))
-
     first = texts_per_row * row
     some_marks = marks[first..first + texts_per_row]
-    prove every text in 0..texts_per_row { @count(word, first + text) == nibble_at(nibbles, text) }
     proof row_adds_its_marked(self, word, marks, first, nibbles, texts_per_row)
     total += count_row(nibbles, some_marks)
   }
@@ -220,9 +213,7 @@ inline fn count_row(nibbles: Row, marks: [u32]) -> u32 {
     invariant every k in 0..lanes { totals[k] <= most_count * nibble }
     invariant first_lanes(totals, lanes) == marked_in_row(nibbles, marks, lanes * nibble)
 
-    spec before = totals
     add_marked(edit totals, nibbles, nibble, marks)
-    proof lanes_add_up(before, totals, nibbles, nibble, marks, lanes)
   }
 
   var total: u32 = 0
@@ -264,7 +255,6 @@ pub simd fn Columns.add_to(self, words: [WordId], factor: u32, edit counters: [u
 
     end = min(first + batch_size, words.size)
     @add_batch(words[first..end], factor, edit counters)
-    prove words[..end] == words[..first] + words[first..end]
     first = end
   }
 }
@@ -350,7 +340,6 @@ pub simd fn Columns.count_down(
 
     end = min(first + batch_size, words.size)
     @take_batch(words[first..end], edit counters, edit passed)
-    prove words[..end] == words[..first] + words[first..end]
     first = end
   }
 }
@@ -394,15 +383,6 @@ inline fn take_row(edit counters: [u32], first: Size, row_sums: RowSums, edit pa
   }
 
   for nibble in 0..8 {
-    invariant keeps_listed(passed, old passed) and every text, counter in counters {
-      is_down(
-        counter,
-        (old counters)[text],
-        if text < lanes * nibble { sum_at(row_sums, text) } else { 0 },
-        is_listed(passed, first + text),
-      )
-    }
-
     wrapped = take_sums(
       edit counters[lanes * nibble..lanes * nibble + lanes],
       sums_of_nibble(row_sums, nibble),

@@ -71,8 +71,6 @@ pub proof fn moves_add_up(counter: Int, factor: u32, first: Int, second: Int) {
   about moved(moved(counter, factor, first), factor, second)
   claim moved(moved(counter, factor, first), factor, second)
     == moved(counter, factor, first + second)
-
-  prove factor * (first + second) == factor * first + factor * second
 }
 
 pub proof fn zero_stays(counter: Int, factor: u32, amount: Int) {

@@ -35,7 +35,6 @@ pub fn count_all(
   blocks = ids.size.ceil_div(block_size)
   var finished = List<(LearnerId, Column)>()
   for at in 0..blocks {
-    invariant finished.size <= ids.size and (at < blocks or finished.size == ids.size)
     invariant are_columns(finished, library, roster)
       and every done, item in finished { item.0 == ids[done] }
 
@@ -59,7 +58,6 @@ fn by_level(roster: Roster, learners: [LearnerId]) -> List<LearnerId> {
   spec unsorted = levels
   levels.sort_by_int(((level, _)) => level)
   prove unsorted.map(item => item.1) == learners
-  proof permutation_map(levels, unsorted, item => item.1)
   levels.map(item => item.1)
 }
 
@@ -163,12 +161,5 @@ proof fn masks_leave_the_rest(
   claim moved(tail_of(entries, start), minus_one, masked)
     == left_to_count(entries, known, start, masks_end)
 
-  prove every entry in entries {
-    (start <= entry.word < end and is_set(known.bits, entry.word))
-      == (start <= entry.word < masks_end and known.holds(entry.word))
-  }
-
   prove tail_of(entries, start) - masked == left_to_count(entries, known, start, masks_end) >= 0
-  prove masked >= 0
-  counters.wraps_cancel(tail_of(entries, start), 0, masked)
 }

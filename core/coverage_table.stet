@@ -132,9 +132,6 @@ pub fn CoverageTable.recommend(self, learner: LearnerId) -> List<Recommendation>
   column = @column(learner)
   ranked = column.ranked else return @judge_each([learner])
   found = describe(ranked, column, @bases[column.base], @lengths)
-  prove every item in found { @suits(learner, Int(item.text)) } by {
-    prove times_listed(found, Int(item.text)) > 0
-  }
 
   found
 }
@@ -167,7 +164,6 @@ inline fn describe_rows(
     Recommendation { text: TextId(row), coverage, total_unknown: total[row] }
   })
 
-  proof same_rows(found, ranked)
   found
 }
 
@@ -186,11 +182,7 @@ pub fn CoverageTable.recommend_for_class(self, members: [LearnerId]) -> List<Rec
   if members.is_empty() { return [] }
   strictest_first = @strictest_first(members)
   prove every row: Int { @suits_all(members, row) == @suits_all(strictest_first, row) }
-  prove every row: Int {
-    @most_unknown(members, row) == @most_unknown(strictest_first, row)
-  }
 
-  prove strictest_first.has(members[0])
   if ranking.can_rank(@lengths.size, i128(strictest_first.size) * @longest) {
     @judge_all(strictest_first)
   } else {
@@ -233,24 +225,12 @@ simd fn CoverageTable.judge_all(self, members: [LearnerId]) -> List<Recommendati
       threshold = column.threshold
     }
 
-    // `can_rank` has shown that the totals fit.
-    spec before = most
     column.unknown.add_to(@bases[column.base], edit most, edit total)
-    prove every row in 0..@text_count {
-      ranking.is_suitable(lengths, most, threshold, row)
-        == (ranking.is_suitable(lengths, before, threshold, row) and @suits(member, row))
-    }
-
-    prove every row in 0..@text_count {
-      @suits_all(members[..at + 1], row) == (@suits_all(members[..at], row) and @suits(member, row))
-    }
   }
 
   found =
     describe_rows(ranking.rank(lengths, most, threshold, total, members.size), lengths, most, total)
-  prove every item in found { @suits_all(members, Int(item.text)) } by {
-    prove times_listed(found, Int(item.text)) > 0
-  }
+  prove every item in found { @suits_all(members, Int(item.text)) }
 
   found
 }
@@ -285,8 +265,6 @@ fn CoverageTable.judge_each(self, members: [LearnerId]) -> List<Recommendation> 
 
   var found = List<Recommendation>()
   for row in 0..@text_count {
-    invariant every item in found { @suits_all(members, Int(item.text)) }
-    invariant every item in found { @has_least_coverage(item, members) }
     invariant every other in 0..@text_count {
       times_listed(found, other) == Int(other < row and @suits_all(members, other))
     }
@@ -305,9 +283,7 @@ fn CoverageTable.judge(self, text: TextId, members: [LearnerId]) -> Recommendati
 
   length = @lengths[Int(text)]
   var least_known = length, total_unknown = 0
-  for at, member in members {
-    invariant least_known == length - @most_unknown(members[..at], Int(text))
-
+  for member in members {
     coverage = @get(member, text)
     if not coverage.meets(@column(member).threshold) { return none }
     least_known = min(least_known, coverage.known)

@@ -51,13 +51,6 @@ pub fn space_out(text_counts: [Int]) -> List<Cut> {
   var cuts = List<Cut>(), word: Size = 0
   end = text_counts.size.round_up(64)
   loop {
-    invariant word <= end
-    invariant if cuts.is_empty() {
-      word == 0
-    } else {
-      are_cuts(cuts, []) and cuts[cuts.size - 1].word <= word
-    }
-
     next = min((word + word / 6 + 1).round_up(64), end)
     text_count = text_counts.get((word + min(next, text_counts.size)) / 2) else 0
     cuts.push(Cut { word, tail: [], total: 0, text_count, places: [] })
@@ -86,10 +79,7 @@ pub fn add_texts(edit cuts: [Cut], shelf: Shelf, first: Size) {
 
   make_room(edit cuts, shelf.text_count().round_up(texts_per_row), proof_only(shelf.texts[..first]))
   for text in first..shelf.text_count() {
-    invariant are_cuts(cuts, shelf.texts[..text]) and shelf.texts.size <= cuts[0].tail.size
-
     add_text(edit cuts, text, shelf.entries(text), proof_only(shelf.texts[..text]))
-    prove shelf.texts[..text + 1] == shelf.texts[..text] + [shelf.texts[text]]
   }
 }
 
@@ -116,15 +106,6 @@ fn add_text(edit cuts: [Cut], text: Size, entries: Entries, earlier: ProofOnly<L
 
   var singles = entries.singles.size, pairs = entries.pairs.size / 2, in_pairs: u32 = 0
   for at in reverse 0..cuts.size {
-    invariant every other, cut in cuts {
-      cut.word == (old cuts)[other].word
-        and cut.tail.size == (old cuts)[0].tail.size
-        and if other < at { cut.has_texts(earlier) } else { cut.has_texts(earlier + [runs]) }
-    }
-
-    invariant 0 <= singles <= runs.singles.size
-      and 0 <= pairs <= runs.pairs.size
-      and in_pairs == sums.total(runs.pairs[pairs..])
     invariant at == 0
       or (are_from(runs.singles, singles, cuts[at - 1].word)
         and are_from(runs.pairs, pairs, cuts[at - 1].word))
@@ -163,16 +144,7 @@ inline fn split_singles(singles: [u16], end: Int, word: Size) -> Int {
   proved require is_ordered(run), are_from(run, end, word)
   claim splits(run, result, word), tail_of(run, word) == singles.size - result
 
-  prove every j in 0..singles.size {
-    every i in 0..j { singles[i] < singles[j] }
-  } by {
-    prove every at in 0..singles.size { run[at].word == singles[at] }
-  }
-
   count = singles[..end].partition_point(other => other < word)
-  prove every at in 0..end { (singles[at] < word) == (at < count) }
-  proof tail_is_the_rest(run, count, word)
-  proof sum_bounds(run[count..], entry => entry.count, 1, 1)
   count
 }
 
@@ -199,8 +171,6 @@ inline fn wide_tail(entries: Entries, word: Size) -> u32 {
 
   var tail: u32 = 0
   for at in 0..entries.wide.size / 4 {
-    invariant tail == tail_of(wide_in(entries.wide)[..at], word)
-
     entry = entries.wide_entry(at)
     if entry.word >= word { tail += entry.count }
   }
@@ -216,7 +186,4 @@ spec fn are_from(entries: [Entry], start: Int, word: Int) -> Bool {
 proof fn tail_is_the_rest(entries: [Entry], count: Int, word: Int) {
   require splits(entries, count, word)
   claim tail_of(entries, word) == sums.total(entries[count..])
-
-  prove tail_of(entries[..count], word) == 0
-  prove tail_of(entries[count..], word) == sums.total(entries[count..])
 }

@@ -100,7 +100,6 @@ pub fn Dictionary.find(self, spelling: Str) -> WordId? {
       }
 
       word = @lookup.slots[key.slot(probe, @lookup.slots.size)]
-      prove word == @lookup.probed(key, probe)
       if word == vacant {
         prove every at, other in @words { other != spelling } by {
           vacancy_ends_search(@lookup, at, key, other, probe)
@@ -133,9 +132,6 @@ pub fn Dictionary.find_or_add_all(edit self, spellings: [Str]) -> List<WordId> {
   for spelling in spellings.first_items(batch_size) { spelling.bytes.prefetch(0) }
   var first: Size = 0
   while first < spellings.size {
-    invariant (old @words).is_prefix_of(@words) and first <= words.size == spellings.size
-    invariant every at in 0..first { @spells(words[at], spellings[at]) }
-
     end = min(first + batch_size, spellings.size)
     @number_batch(spellings[first..], edit wanted, edit words[first..end])
     first = end
@@ -163,7 +159,6 @@ inline fn Dictionary.number_batch(
 
   if is_complete { return }
   for at in 0..batch.size {
-    invariant (old @words).is_prefix_of(@words)
     invariant every other, word in batch {
       (other >= at and word == vacant) or @spells(word, spellings[other])
     }
@@ -189,8 +184,6 @@ simd fn guess_words(
 
   var homes = [0; batch_size], is_complete = true
   for at in 0..words.size {
-    invariant every done in 0..at { wanted[done] == key_or(spellings[done], unmatched_key) }
-
     if spellings.get(at + batch_size) is some(later) { later.bytes.prefetch(0) }
     bytes = spellings[at].bytes
     key = if 1 <= bytes.size <= longest_keyed { key_of(bytes) } else { unmatched_key }
@@ -226,7 +219,6 @@ fn Dictionary.add(edit self, spelling: Str) -> WordId {
   append(edit @spellings, edit @starts, spelling, @words)
   @words = proof_only(@words + [spelling])
   @keys.push(if has_key(spelling) { key_of(spelling.bytes) } else { no_key })
-  prove @lookup.has_first(word, @keys, @words)
   if 3 * @keys.size <= @lookup.slots.size {
     @lookup.place(word, @keys, spelling, @words)
   } else {
@@ -250,7 +242,6 @@ pub fn Dictionary.renumber(edit self, order: [WordId]) {
   spec var words = List<Text>()
   for at, word in order {
     invariant are_spelled(words, spellings, starts) and words.size == at
-    invariant every done in 0..at { @spells(order[done], words[done]) }
 
     spelling = @spelling(word)
     append(edit spellings, edit starts, spelling, proof_only(words))
@@ -290,8 +281,6 @@ fn Lookup.new(
 
   var lookup = Lookup { slots: List.filled(slot_count, vacant) }
   for word in 0..keys.size {
-    invariant lookup.has_first(word, keys, words)
-
     lookup.place(WordId(word), keys, spellings[starts[word]..starts[word + 1]], words)
   }
 
@@ -313,8 +302,6 @@ fn Lookup.place(
   key = keys[word]
   if key != no_key {
     for probe in 0..most_probes {
-      invariant identical(self, old self) and @is_full(key, probe)
-
       slot = key.slot(probe, @slots.size)
       if @slots[slot] == vacant {
         @slots[slot] = word
@@ -329,9 +316,6 @@ fn Lookup.place(
   }
 
   @overflow[copy spelling] = word
-  prove every other in 0..word { @finds(other, keys[other], words[other]) } by {
-    still_found(old self, self, other, keys[other], words[other])
-  }
 }
 
 fn has_key(spelling: Str) -> Bool { 1 <= spelling.size <= longest_keyed }

@@ -79,7 +79,6 @@ pub fn Shelf.add(edit self, entries: [Entry]) {
   var wide = List<u16>(), singles_size = 0, pairs_size = 0
   for at, entry in entries {
     invariant 0 <= singles_size <= at and 0 <= pairs_size <= 2 * at and pairs_size % 2 == 0
-    invariant singles.size == entries.size and pairs.size == 2 * entries.size and wide.size % 4 == 0
     invariant singles_in(singles[..singles_size]) == Runs.of(entries[..at]).singles
     invariant pairs_in(pairs[..pairs_size]) == Runs.of(entries[..at]).pairs
     invariant wide_in(wide) == Runs.of(entries[..at]).wide
@@ -92,13 +91,9 @@ pub fn Shelf.add(edit self, entries: [Entry]) {
       continue
     }
 
-    proof one_more_pair(pairs[..pairs_size], u16(word), u16(count))
-    spec earlier_pairs = pairs[..pairs_size]
     singles[singles_size] = u16(word)
     pairs[pairs_size] = u16(word)
     pairs[pairs_size + 1] = u16(count)
-    prove pairs[..pairs_size] == earlier_pairs
-      and pairs[..pairs_size + 2] == earlier_pairs + [u16(word), u16(count)]
     singles_size += Int(count == 1)
     pairs_size += 2 * Int(count != 1)
   }
@@ -121,17 +116,6 @@ fn Shelf.push(edit self, entries: Entries) {
     pairs_size: u32(entries.pairs.size),
   }
 
-  prove every text, earlier in @spans { earlier.has(@items, @texts[text]) } by {
-    span_is_kept(earlier, old @items, @items, @texts[text])
-  }
-
-  prove span.has(@items, entries.runs()) by {
-    prove @items[start..start + span.singles_size] == entries.singles
-    prove @items[start + span.singles_size..start + span.singles_size + span.pairs_size]
-      == entries.pairs
-    prove @items[start + span.singles_size + span.pairs_size..span.end] == entries.wide
-  }
-
   @spans.push(span)
   @texts = proof_only(@texts + [entries.runs()])
 }
@@ -143,9 +127,7 @@ pub fn Shelf.refill(edit self, take parts: List<Shelf>) {
   @items.clear()
   @spans.clear()
   @texts = proof_only([])
-  for at, part in take parts {
-    invariant @texts == (old parts)[..at].flat_map(done => done.texts)
-
+  for part in take parts {
     spec earlier = @texts
     for text in 0..part.text_count() {
       invariant @texts == earlier + part.texts[..text]
@@ -215,7 +197,6 @@ pub inline fn Entries.count_where(self, is_counted: fn(WordId) -> Bool) -> u32 {
     invariant total
       == @runs().all()[..at].sum(done => if is_counted(done.word) { done.count } else { 0 })
 
-    prove entry == @runs().all()[at]
     total += if is_counted(entry.word) { entry.count } else { 0 }
   })
 

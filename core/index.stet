@@ -43,8 +43,6 @@ pub fn Index.new(text_counts: [Int], texts: Size) -> Index {
   var index = Index { cuts, columns: Columns.new(common), postings: Postings.new() }
   index.grow_to(text_counts.size)
   for rare in common..text_counts.size {
-    invariant has_the_rest(index.postings, [], common)
-
     if text_counts[rare] > 0 { index.postings.reserve(WordId(rare), text_counts[rare]) }
   }
 
@@ -74,7 +72,6 @@ pub fn Index.add_texts(edit self, shelf: Shelf, first: Size) {
   proved require every runs in shelf.texts { is_merged(runs) }
   claim @texts == shelf.texts
 
-  prove @texts == shelf.texts[..first]
   common = @columns.word_count
   edit by_column = @columns
   edit by_posting = @postings

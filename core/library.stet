@@ -103,11 +103,6 @@ pub fn Library.find_or_add_words(edit self, spellings: [Str]) -> List<WordId> {
     and every at, word in result { @dictionary.spells(word, spellings[at]) }
 
   words = @dictionary.find_or_add_all(spellings)
-  prove every text, listed in @listed {
-    are_numbers_for(listed, @given[text], @dictionary.words)
-  } by {
-    numbers_are_kept(listed, @given[text], old @dictionary.words, @dictionary.words)
-  }
 
   if @entries_when_numbered is not none { @index.grow_to(@dictionary.word_count()) }
   words
@@ -149,7 +144,6 @@ fn shelve(edit shelf: Shelf, listed: [Entry], should_merge: Bool) {
     proof sums.runs_keep_order(merged)
     shelf.add(merged)
   } else {
-    proof sums.runs_keep_counts(listed)
     shelf.add(listed)
   }
 }
@@ -169,7 +163,6 @@ pub fn Library.renumber(edit self) -> List<WordId> {
   text_counts = count_texts(@shelf, @dictionary.word_count())
   (order, numbers) = renumbering.by_falling_count(text_counts)
   @dictionary.renumber(order)
-  prove dictionary.is_renumbered(@dictionary.words, old @dictionary.words, numbers)
   renumbering.rewrite(edit @shelf, numbers)
   @listed = proof_only(@listed.map(listed => renumbering.renumbered(listed, numbers)))
   prove every text, listed in @listed {
@@ -215,10 +208,7 @@ fn checked_length(counts: [(Str, Int)]) -> u32 fails InvalidText {
   claim if succeeds { result == length_of(present(counts)) == length_of(counts) }
 
   var length: u32 = 0
-  for at, (word, count) in counts {
-    invariant length == length_of(counts[..at]) == length_of(present(counts[..at]))
-    invariant every item in counts[..at] { item.1 >= 0 }
-
+  for (word, count) in counts {
     if count < 0 { fail :negative_count(word) }
     if count > u32.max_value() - length { fail :too_long }
     length += u32(count)
@@ -249,8 +239,6 @@ fn Library.entries_for(edit self, counts: [(Str, Int)]) -> List<Entry> {
 
   words = @find_or_add_words(counts.map(((spelling, _)) => spelling))
   listed = List.filled_by(words.size, at => Entry { word: words[at], count: u32(counts[at].1) })
-  prove every at, entry in listed { entry.count == counts[at].1 }
-  prove every n in 0..=listed.size { sums.total(listed[..n]) == length_of(counts[..n]) }
   listed
 }
 
@@ -272,13 +260,6 @@ pub fn Library.spell(self, entries: [Entry]) -> List<WordCount> {
 
   var counts =
     entries.map(entry => WordCount { word: @dictionary.spelling(entry.word), count: entry.count })
-  prove every at, entry in entries {
-    @dictionary.spells(entry.word, counts[at].word) and entry.count == counts[at].count
-  }
-
-  prove every n in 0..=entries.size {
-    counts[..n].sum(item => item.count) == sums.total(entries[..n])
-  }
 
   prove if sums.has_no_repeats(entries) { counts.all_distinct(item => item.word) }
   counts.sort_by(item => (-item.count, item.word[..]))

@@ -35,7 +35,6 @@ pub simd fn PackedCounts.new(counts: [u32], base: [u32]) -> PackedCounts {
     offset = if distance <= 255 { u8(distance) } else { 0 }
   }
 
-  prove are_offsets(offsets, counts, base)
   outlier_count = offsets.count(offset => offset == 0)
   if 8 * outlier_count > 3 * counts.size {
     return PackedCounts { whole: counts, counts: proof_only(counts), base: proof_only(base) }
@@ -43,11 +42,7 @@ pub simd fn PackedCounts.new(counts: [u32], base: [u32]) -> PackedCounts {
 
   var outliers = List<Outlier>()
   outliers.reserve_exact(outlier_count)
-  for at in 0..offsets.size / 64 {
-    invariant are_outliers(outliers, offsets, counts, 64 * at)
-
-    add_outliers(edit outliers, offsets, counts, 64 * at)
-  }
+  for at in 0..offsets.size / 64 { add_outliers(edit outliers, offsets, counts, 64 * at) }
 
   PackedCounts { offsets, outliers, counts: proof_only(counts), base: proof_only(base) }
 }
@@ -65,17 +60,10 @@ inline fn add_outliers(edit outliers: List<Outlier>, offsets: [u8], counts: [u32
     invariant every k in 0..64 { has_bit(left, k) == (k >= from and offsets[first + k] == 0) }
 
     text = first + masks.first_set_bit(left)
-    prove every other in first + from..text { offsets[other] != 0 } by {
-      prove not has_bit(left, other - first)
-    }
 
     outliers.push(Outlier { text: u32(text), count: counts[text] })
     spec from = text - first + 1
     left = masks.clear_first_set_bit(left)
-  }
-
-  prove every other in first + from..first + 64 { offsets[other] != 0 } by {
-    prove not has_bit(left, other - first)
   }
 }
 

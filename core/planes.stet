@@ -74,7 +74,6 @@ pub simd fn add_masks(edit planes: Planes, plane: Int, width: Int, slots: [u32],
   var fours = planes[plane + 2], eights = planes[plane + 3]
   proof four_planes(planes, plane)
   for at in 0..slots.size / group_size {
-    invariant every lower in 0..plane { planes[lower] == (old planes)[lower] }
     invariant every seat: Seat {
       is_unless_over(
         three_bits(ones, twos, fours, seat)
@@ -86,20 +85,16 @@ pub simd fn add_masks(edit planes: Planes, plane: Int, width: Int, slots: [u32],
     }
 
     group = slots.chunk(at, group_size)
-    prove slots[..group_size * (at + 1)] == slots[..group_size * at] + group[..8] + group[8..]
     prove 1 << (width - plane) <= 16 * (1 << max(width - plane - 4, 0))
     first = add_eight(edit ones, edit twos, edit fours, group[..8], masks)
     second = add_eight(edit ones, edit twos, edit fours, group[8..], masks)
     ripple(edit planes, add_two(edit eights, first, second), plane + 4, width)
   }
 
-  spec rippled = planes
   planes[plane] = ones
   planes[plane + 1] = twos
   planes[plane + 2] = fours
   planes[plane + 3] = eights
-  proof four_planes(planes, plane)
-  proof lower_planes_are_ignored(planes, rippled, plane + 4)
 }
 
 // A total is as expected, unless that would take more than this many bits.
@@ -121,7 +116,6 @@ inline fn ripple(edit planes: Planes, first_carry: Row, start: Int, width: Int) 
 
   var carry = first_carry
   for plane in start..width {
-    invariant every lower in 0..min(start, plane_count) { planes[lower] == (old planes)[lower] }
     invariant every seat: Seat {
       total_from(planes, seat, start) + weight(bit_of(carry, seat), plane - start)
         == total_from(old planes, seat, start) + bit_of(first_carry, seat)

@@ -70,15 +70,10 @@ inline fn ShortList.add(edit self, text: u16, count: u16) {
 
   if count == 1 {
     @items.push(text)
-    prove @items[..@pairs_end] == (old @items)[..@pairs_end]
-    prove @items[@pairs_end..] == (old @items)[@pairs_end..] + [text]
   } else {
-    spec pairs = @items[..@pairs_end]
     put_at(edit @items, @pairs_end, text)
     put_at(edit @items, Int(@pairs_end) + 1, count)
     @pairs_end += 2
-    prove @items[..@pairs_end] == pairs + [text, count]
-    proof one_more_pair(pairs, text, count)
   }
 }
 
@@ -91,7 +86,6 @@ inline fn put_at(edit items: List<u16>, at: Size, item: u16) {
 
   items.push(item)
   items.swap(at, items.size - 1)
-  prove at == items.size - 1 or items[at + 1..] == (old items)[at + 1..] + [(old items)[at]]
 }
 
 // Adds a multiple of these words' counts to each text's counter.
@@ -248,10 +242,6 @@ pub fn Postings.count_marked(self, words: [WordId], marks: [u32], edit totals: [
 
   @prefetch_first(words)
   for next in 0..words.size {
-    invariant every at, word in words {
-      totals[at] == (old totals)[at] + if at < next { @marked_count(word, marks) } else { 0 }
-    }
-
     prefetch_ahead(@lists, words, next)
     totals[next] += @count_one_marked(words[next], marks)
   }

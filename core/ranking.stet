@@ -74,14 +74,11 @@ pub simd fn rank(
   simd512.enable()
   text_bits = max(lengths.size - 1, 511).bit_width()
   text_mask = u32((1 << text_bits) - 1)
-  prove 9 <= text_bits <= 16 and lengths.size <= 1 << text_bits
-  prove text_mask <= 0xffff
   top_level = F32((1 << (32 - text_bits)) - 1)
   scale = top_level * 10_000.0 / F32(members * (10_001 - threshold.basis_points))
 
   var keys = List.filled(lengths.size + 64, u32(0)), count: Size = 0
   for block in 0..lengths.size / 16 {
-    invariant count <= 16 * block and keys.size == lengths.size + 64
     invariant every text: u16 {
       keys_for(keys[..count], text_mask, text)
         == Int(text < 16 * block and is_suitable(lengths, judged, threshold, text))
@@ -93,14 +90,9 @@ pub simd fn rank(
     suitable = masks.bitmask_x16(
       k => (some_lengths[k] > 0) & threshold.allows(some_judged[k], some_lengths[k])
     )
-    prove every k in 0..16 {
-      has_bit(suitable, k) == is_suitable(lengths, judged, threshold, 16 * block + k)
-    }
 
     var row = [u32(0); 16]
     for k in 0..16 {
-      invariant every done in 0..k { (row[done] & text_mask) == 16 * block + done }
-
       share = F32(i32.wrap(some_unknown[k])) / F32(i32.wrap(some_lengths[k]))
       row[k] =
         key_of(low_bits_of(top_level - share * scale), u32.wrap(16 * block) +% u32(k), text_bits)
@@ -112,16 +104,11 @@ pub simd fn rank(
   spec unsorted = keys[..count]
   sorting.sort_u32s(edit keys[..count])
   var order = keys[..count].map(key => u16.wrap(key & text_mask))
-  prove is_permutation(keys[..count], unsorted)
   prove every text: u16 { order.count_of(text) == keys_for(unsorted, text_mask, text) } by {
     sorted_keys_count(unsorted, keys[..count], order, text_mask, text)
   }
 
-  spec rounded = order
   settle_ties(edit order, keys, text_mask, lengths, unknown)
-  prove every text: u16 { order.count_of(text) == rounded.count_of(text) } by {
-    permutation_count_of(order, rounded, text)
-  }
 
   order
 }
@@ -165,7 +152,6 @@ inline fn add_keys(
     }
 
     mask = u8.wrap(wanted >> (8 * half))
-    prove every k in 0..8 { has_bit(mask, k) == has_bit(wanted, 8 * half + k) }
     var eight = [u32(0); 8]
     for k in 0..8 { eight[k] = row[8 * half + k] }
     packed = pack(eight, mask, text_mask, proof_only(first + 8 * half))
@@ -197,7 +183,6 @@ inline fn pack(
     keys_for(packed[..mask.count_ones()], text_mask, text)
       == Int(0 <= text - first < 8 and has_bit(mask, text - first))
   } by {
-    only_bits_are_listed(positions, mask, text - first)
     keys_follow_positions(
       packed[..mask.count_ones()],
       positions[..mask.count_ones()],
@@ -229,12 +214,8 @@ inline fn settle_ties(
   count = order.size
   var settled = 0
   for first in 0..count by 64 {
-    invariant is_permutation(order, old order)
-
     near = keys[first..first + 65]
     each_bit(masks.bitmask_x64(k => (near[k] ^ near[k + 1]) <= text_mask), k => {
-      invariant is_permutation(order, old order)
-
       start = first + k
       if settled <= start < count - 1 {
         settled = start + 2

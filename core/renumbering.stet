@@ -27,25 +27,10 @@ pub fn by_falling_count(counts: [Int]) -> (List<WordId>, List<WordId>) {
   claim undoes(result.0, result.1), undoes(result.1, result.0)
 
   var order = List.filled_by(counts.size, word => WordId(word))
-  spec unsorted = order
   order.sort_by_int(word => -counts[word])
-  prove every word in order { word < order.size }
-  prove every j in 0..order.size {
-    every i in 0..j { order[i] != order[j] }
-  }
 
-  prove every word in 0..order.size { order.has(unsorted[word]) and unsorted[word] == word }
   var numbers = List.filled(order.size, WordId(0))
-  for number, word in order {
-    invariant numbers.size == order.size
-      and every done in 0..number { numbers[order[done]] == done }
-
-    numbers[word] = WordId(number)
-  }
-
-  prove every word, number in numbers { number < order.size and order[number] == word } by {
-    prove order.has(unsorted[word])
-  }
+  for number, word in order { numbers[word] = WordId(number) }
 
   (order, numbers)
 }
@@ -58,16 +43,6 @@ pub fn rewrite(edit shelf: Shelf, numbers: [WordId]) {
   parts = parallel.filled_by(count.ceil_div(part_size), part => {
     rewrite_part(shelf, part_size * part, min(part_size * (part + 1), count), numbers)
   })
-
-  prove every at, part in parts {
-    are_rewritten(
-      part.texts,
-      shelf.texts,
-      part_size * at,
-      min(part_size * (at + 1), count),
-      numbers,
-    )
-  }
 
   proof parts_join(parts, shelf.texts, numbers)
   shelf.refill(parts)
@@ -93,8 +68,6 @@ fn rewrite_part(shelf: Shelf, start: Size, end: Size, numbers: [WordId]) -> Shel
 
   var part = Shelf.new()
   for text in start..end {
-    invariant are_rewritten(part.texts, shelf.texts, start, text, numbers)
-
     entries = merged(pack_all(shelf.entries(text), numbers))
     prove is_rewritten(Runs.of(entries), shelf.texts[text], numbers) by {
       sums.runs_keep_counts(entries)
@@ -117,7 +90,6 @@ inline fn pack_all(entries: Entries, numbers: [WordId]) -> List<u64> {
     invariant listed.size == at <= expected.size
       and every done, item in listed { unpacked(item) == expected[done] }
 
-    prove entry == entries.runs().all()[at]
     listed.push(packed(Entry { ..entry, word: numbers[entry.word] }))
   })
 
@@ -129,19 +101,14 @@ pub fn merge(entries: [Entry]) -> List<Entry> {
   claim is_ordered(result), same_counts(result, entries)
 
   listed = entries.map(packed)
-  prove listed.map(item => unpacked(item)) == entries
   merged(listed)
 }
 
 fn merged(take listed: List<u64>) -> List<Entry> {
   claim is_ordered(result), same_counts(result, listed.map(item => unpacked(item)))
 
-  spec unsorted = listed
   sorting.sort_u64s(edit listed)
   spec all = listed.map(item => unpacked(item))
-  prove same_counts(all, unsorted.map(item => unpacked(item))) by {
-    permutation_map(listed, unsorted, item => unpacked(item))
-  }
 
   var entries = List<Entry>()
   entries.reserve(listed.size)
@@ -150,7 +117,6 @@ fn merged(take listed: List<u64>) -> List<Entry> {
     invariant at == listed.size or every done in entries { done.word <= all[at].word }
 
     entry = unpacked(item)
-    prove at + 1 == listed.size or entry.word <= all[at + 1].word
     if edit entries.last() is some(last) and last.word == entry.word {
       last.count += entry.count
     } else {
@@ -194,9 +160,5 @@ proof fn parts_join(parts: [Shelf], texts: [Runs], numbers: [WordId]) {
     numbers,
   )
 
-  if parts.size > 0 {
-    parts_join(parts[..parts.size - 1], texts, numbers)
-    prove parts.flat_map(part => part.texts)
-      == parts[..parts.size - 1].flat_map(part => part.texts) + parts[parts.size - 1].texts
-  }
+  if parts.size > 0 { parts_join(parts[..parts.size - 1], texts, numbers) }
 }

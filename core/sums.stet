@@ -75,7 +75,6 @@ proof fn same_sums_below(a: [Entry], b: [Entry], is_counted: fn(WordId) -> Bool,
   if end > 0 {
     same_sums_below(a, b, is_counted, end - 1)
     one_more_word(a, is_counted, WordId(end - 1))
-    one_more_word(b, is_counted, WordId(end - 1))
   }
 }
 
@@ -104,18 +103,7 @@ pub proof fn runs_keep_order(entries: [Entry]) {
   require is_ordered(entries)
   claim is_merged(Runs.of(entries))
 
-  runs_keep_entries(entries)
   permutation_distinct(Runs.of(entries).all(), entries, entry => entry.word)
-  prove is_ordered(Runs.of(entries).singles)
-  prove is_ordered(Runs.of(entries).pairs)
-}
-
-proof fn runs_keep_entries(entries: [Entry]) {
-  claim is_permutation(Runs.of(entries).all(), entries)
-
-  prove every entry: Entry {
-    Runs.of(entries).all().count_of(entry) == entries.count_of(entry)
-  }
 }
 
 pub proof fn word_is_new(entries: [Entry], at: Int) {
@@ -125,8 +113,6 @@ pub proof fn word_is_new(entries: [Entry], at: Int) {
     count_in(entries[..at + 1], word)
       == if word == entries[at].word { entries[at].count } else { count_in(entries[..at], word) }
   }
-
-  prove every entry in entries[..at] { entry.word != entries[at].word }
 }
 
 pub proof fn listed_words_add_up(entries: [Entry], words: [WordId], is_listed: fn(WordId) -> Bool) {
@@ -137,7 +123,6 @@ pub proof fn listed_words_add_up(entries: [Entry], words: [WordId], is_listed: f
   if entries.last() is some(last) {
     listed_words_add_up(entries[..entries.size - 1], words, is_listed)
     one_more_entry(entries[..entries.size - 1], last, words)
-    prove entries == entries[..entries.size - 1] + [last]
   }
 }
 

@@ -47,12 +47,6 @@ inline fn interleave(rows: [Row; lanes]) -> [Row; lanes] {
 
   var mixed = [[u32(0); lanes]; lanes]
   for row in 0..lanes {
-    invariant every done in 0..row {
-      every k in 0..lanes {
-        mixed[done][k] == rows[done / 2 + k % 2 * 8][done % 2 * 8 + k / 2]
-      }
-    }
-
     mixed[row] = zip(rows[row / 2], rows[row / 2 + 8], row % 2 * 8)
   }
 
@@ -81,9 +75,7 @@ pub inline fn transpose_words(edit rows: [Row]) {
   spec first = rows
   swap_corners(edit rows, 8, 0x00ff_00ff)
   proof swaps_combine(old rows, first, rows, 16, 8)
-  spec second = rows
   swap_within_bytes(edit rows)
-  proof swaps_combine(old rows, second, rows, 24, 7)
   proof swaps_transpose(old rows, rows, 32)
 }
 
@@ -103,9 +95,7 @@ inline fn swap_within_bytes(edit rows: [Row]) {
   spec first = rows
   swap_corners(edit rows, 2, 0x3333_3333)
   proof swaps_combine(old rows, first, rows, 4, 2)
-  spec second = rows
   swap_corners(edit rows, 1, 0x5555_5555)
-  proof swaps_combine(old rows, second, rows, 6, 1)
 }
 
 // Divides the bits into squares of twice `side`, and swaps two opposite quarters of each.
@@ -114,7 +104,6 @@ inline fn swap_corners(edit rows: [Row], side: Int, low_bits: u32) {
   proved require is_side(side, low_bits), rows.size == 64 or (rows.size == 8 and side <= 4)
   claim is_swapped(rows, old rows, side)
 
-  proof pairs_cover_rows(rows.size, side, low_bits)
   for pair in 0..rows.size / 2 {
     invariant every row in 0..rows.size {
       if pair_of(row, side) < pair {

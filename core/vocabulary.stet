@@ -50,7 +50,6 @@ pub fn Vocabulary.missing_before(self, end: Size) -> List<WordId> {
       missing.count_of(word) == Int(word < 64 * at and not @holds(word))
     }
 
-    prove every k in 0..64 { has_bit(~bits, k) == not has_bit(bits, k) }
     push_words(edit missing, ~bits, at)
   }
 
@@ -72,9 +71,6 @@ pub fn Vocabulary.words_from(self, start: Size) -> List<WordId> {
 
   var words = words_in(@bits, start / 64)
   rare = @rare[@rare.partition_point(word => word < start)..]
-  prove every word: WordId { rare.has(word) == (word >= start and @rare.has(word)) }
-  proof rising_has_no_repeats(words)
-  proof rising_has_no_repeats(rare)
   words.extend(rare)
   words
 }
@@ -90,13 +86,7 @@ pub fn Vocabulary.add_all(edit self, words: [WordId], word_count: Size) {
     return
   }
 
-  for at, added in words {
-    invariant every word: WordId {
-      @holds(word) == ((old self).holds(word) or words[..at].has(word))
-    }
-
-    @add(added)
-  }
+  for added in words { @add(added) }
 }
 
 inline fn Vocabulary.add(edit self, word: WordId) {
@@ -126,7 +116,6 @@ pub fn Vocabulary.all_bits(self, word_count: Size) -> List<u64> {
 
   var all = List.filled(word_count.ceil_div(64), u64(0))
   all[..@bits.size].copy_from(@bits)
-  prove every word: WordId { is_set(all, word) == is_set(@bits, word) }
   set_bits(edit all, @rare)
   all
 }
@@ -185,9 +174,6 @@ inline fn words_in(all: [u64], first: Size) -> List<WordId> {
   var words = List<WordId>()
   for at in first..all.size {
     invariant is_rising(words) and every word in words { word < 64 * at }
-    invariant every word: WordId {
-      words.count_of(word) == Int(64 * first <= word < 64 * at and is_set(all, word))
-    }
 
     push_words(edit words, all[at], at)
   }
@@ -210,7 +196,6 @@ pub inline fn push_words(edit words: List<WordId>, bits: u64, at: Size) {
   var left = bits
   spec var from = 0
   while left != 0 {
-    invariant 0 <= from <= 64
     invariant every k in 0..64 { has_bit(left, k) == (k >= from and has_bit(bits, k)) }
     invariant every word: WordId {
       words.count_of(word)
@@ -233,13 +218,7 @@ simd fn set_bits(edit all: [u64], words: [WordId]) {
     is_set(all, word) == (is_set(old all, word) or words.has(word))
   }
 
-  for at, added in words {
-    invariant every word: WordId {
-      is_set(all, word) == (is_set(old all, word) or words[..at].has(word))
-    }
-
-    set_bit(edit all, added)
-  }
+  for added in words { set_bit(edit all, added) }
 }
 
 inline fn set_bit(edit all: [u64], word: WordId) {
@@ -248,9 +227,6 @@ inline fn set_bit(edit all: [u64], word: WordId) {
   }
 
   bits = all[word / 64]
-  prove every k in 0..64 {
-    has_bit(bits | bit_of(word), k) == (has_bit(bits, k) or k == word % 64)
-  }
 
   all[word / 64] = bits | bit_of(word)
 }
@@ -261,9 +237,6 @@ inline fn clear_bit(edit all: [u64], word: WordId) {
   }
 
   bits = all[word / 64]
-  prove every k in 0..64 {
-    has_bit(bits & ~bit_of(word), k) == (has_bit(bits, k) and k != word % 64)
-  }
 
   all[word / 64] = bits & ~bit_of(word)
 }
@@ -282,11 +255,4 @@ spec fn is_rising(words: [WordId]) -> Bool {
   every j in 0..words.size {
     every i in 0..j { words[i] < words[j] }
   }
-}
-
-proof fn rising_has_no_repeats(words: [WordId]) {
-  require is_rising(words)
-  claim every word: WordId { words.count_of(word) == Int(words.has(word)) }
-
-  if words.size > 0 { rising_has_no_repeats(words[..words.size - 1]) }
 }

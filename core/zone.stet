@@ -80,10 +80,6 @@ fn fill_all(vocabularies: [[u64]], first_word: Size, edit masks: [Row]) {
   claim every slot, mask in masks { is_mask(mask, vocabularies, first_word + slot) }
 
   masks.parallel_chunks(512, (first, edit some_masks) => {
-    invariant every slot in 0..min(first, masks.size) {
-      is_mask(masks[slot], vocabularies, first_word + slot)
-    }
-
     fill_some(vocabularies, first_word + first, edit some_masks)
   })
 }
@@ -93,8 +89,6 @@ fn fill_some(vocabularies: [[u64]], first_word: Size, edit masks: [Row]) {
   claim every slot, mask in masks { is_mask(mask, vocabularies, first_word + slot) }
 
   for at in 0..masks.size / 64 {
-    invariant every slot in 0..64 * at { is_mask(masks[slot], vocabularies, first_word + slot) }
-
     fill_masks(vocabularies, first_word / 64 + at, edit masks[64 * at..64 * at + 64])
   }
 }
@@ -113,22 +107,14 @@ simd fn fill_masks(vocabularies: [[u64]], at: Size, edit masks: [Row]) {
     masks[32 + bit][lane] = u32(bits >> 32)
   }
 
-  spec seated = masks
   transposes.transpose_words(edit masks)
-  prove every slot, mask in masks {
-    every seat, bits in vocabularies { bit_of(mask, seat) == Int(is_set(bits, 64 * at + slot)) }
-  } by {
-    bit_reaches_its_mask(seated, masks, seat, bits.get(at) else 0, slot)
-  }
 }
 
 pub fn Zone.running_words(self, text: Size) -> u32 {
   spec entries = text_at(@texts, text)
 
   claim result == tail_of(entries, @start.word) - tail_of(entries, @end.word)
-  claim every seat: Seat { @known().by(seat, text) <= result } by {
-    masked_is_in_zone(entries, @masks, @start.word, @end.word, seat)
-  }
+  claim every seat: Seat { @known().by(seat, text) <= result }
 
   @start.tail[text] - @end.tail[text]
 }
@@ -150,7 +136,6 @@ inline fn Zone.runs(self, entries: Entries, text: Size) -> ([u16], [u16]) {
   (singles_end, pairs_end) = @end.place_in(entries, text)
   singles = entries.singles[singles_start..singles_end]
   pairs = entries.pairs[2 * pairs_start..2 * pairs_end]
-  prove singles_in(singles) == entries.runs().singles[singles_start..singles_end]
   prove pairs_in(pairs) == entries.runs().pairs[pairs_start..pairs_end]
   proof if @texts.get(text) == entries.runs() {
     only_the_zone_counts(
@@ -205,7 +190,6 @@ pub simd fn Zone.count_text(
   var slot_count: Size = 0, left_count: Size = 0
   @gather(entries, text, edit slots, edit slot_count, edit left, edit left_count)
   width = running_words.bit_width()
-  prove running_words < 1 << width
   for plane in 0..width {
     invariant slot_count <= slots.size and left_count <= left.size and every seat: Seat {
       total_from(planes, seat, 0) + scaled(
@@ -286,10 +270,8 @@ inline fn Zone.gather_wide(self, entries: Entries, edit left: [Entry], edit coun
 
     entry = entries.wide_entry(at)
     if @start.word <= entry.word < @end.word {
-      spec earlier = left[..count]
       left[count] = entry
       count += 1
-      prove left[..count] == earlier + [entry]
     }
   }
 }
@@ -316,16 +298,11 @@ inline fn Zone.take_low_bits(
         == bits_in(@masks, (old slots)[..old slot_count], seat) + @masked((old left)[..at], seat)
     }
 
-    spec (earlier_slots, earlier_left) = (slots[..slot_count], left[..kept])
     Entry { word, count } = left[at]
     slots[slot_count] = word - first_word
     slot_count += count % 2
     left[kept] = Entry { word, count: count / 2 }
     kept += Int(count > 1)
-    prove slots[..slot_count]
-      == if count % 2 == 1 { earlier_slots + [u32(word - first_word)] } else { earlier_slots }
-    prove left[..kept]
-      == if count > 1 { earlier_left + [Entry { word, count: count / 2 }] } else { earlier_left }
   }
 
   kept
@@ -340,7 +317,5 @@ inline fn Zone.pad(self, edit slots: [u32], count: Size) -> Size {
   slots[count..count + group_size].copy_from([u32(@masks.size - 1); group_size])
   end = count.round_up(group_size)
   prove slots[..end] == (old slots)[..count] + slots[count..end]
-  prove every slot in slots[count..end] { slot == @masks.size - 1 }
-  prove every seat: Seat { bits_in(@masks, slots[count..end], seat) == 0 }
   end
 }

@@ -60,11 +60,8 @@ pub proof fn no_reading_goes_further(
 
   if order.last() is some(last) {
     earlier = order[..order.size - 1]
-    prove every at in 0..earlier.size { earlier[..at] == order[..at] }
     no_reading_goes_further(reader, excluded, memory, earlier)
     memory_bounds_coverage(reader, earlier, memory, last)
-    prove reader.can_read(earlier, last)
-    prove every text in order { rules.is_open(memory, Int(text)) }
     each_text_counts_once(reader, order, rules.open_marks(memory))
   }
 }
@@ -73,10 +70,6 @@ pub proof fn memory_bounds_coverage(reader: Reader, done: [TextId], memory: Memo
   require reader.knows_no_more(done, memory)
   claim reader.count_known(done, text)
     <= total(reader.entries(text)) - memory.unknown_in(reader.entries(text))
-
-  prove every entry in reader.entries(text) {
-    memory.needs(entry.word) == 0 or not reader.knows(done, entry.word)
-  }
 }
 
 proof fn each_text_counts_once(reader: Reader, order: [TextId], marks: [u32]) {
@@ -89,7 +82,6 @@ proof fn each_text_counts_once(reader: Reader, order: [TextId], marks: [u32]) {
 
   if order.last() is some(last) {
     others = if Int(last) < marks.size { marks.with_item_at(Int(last), 0) } else { marks }
-    prove every text in order[..order.size - 1] { text != last }
     each_text_counts_once(reader, order[..order.size - 1], others)
     one_mark_changes(reader.texts, marks, others, Int(last))
   }

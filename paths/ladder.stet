@@ -91,9 +91,6 @@ fn first_words(count: Size, word_count: Size) -> Vocabulary {
   claim every word: WordId { result.holds(word) == (word < count) }
 
   words = List.filled_by(count, word => WordId(word))
-  prove every word: WordId { words.has(word) == (word < count) } by {
-    prove word >= count or words[word] == word
-  }
 
   var vocabulary = Vocabulary.new()
   vocabulary.add_all(words, word_count)
@@ -116,9 +113,6 @@ pub fn Ladder.add_text(edit self, library: Library, earlier: ProofOnly<List<Runs
 
   prove @is_partway(earlier, [])
   @text_rounds.grow_to(library.index.counter_count(), unread)
-  prove every text: Int {
-    has_mark(@text_rounds, text) == has_mark(old @text_rounds, text)
-  }
 
   proof marks.unmarked_text_adds_nothing(
     earlier,
@@ -155,7 +149,6 @@ fn Ladder.climb(edit self, library: Library) {
     is_hasty = @round - first_round > patience
     texts = @take_safest(is_hasty, not climb.ripe.is_empty())
     @read_texts(library, texts, edit climb)
-    prove @is_partway(all, climb.ripe)
     @teach(library, texts.is_empty() or is_hasty, edit climb)
   }
 }
@@ -211,12 +204,7 @@ inline fn Ladder.meet(
     @met(word) == min((old self).met(word) + count_in(entries, word), 255)
   }
 
-  for at, entry in entries {
-    invariant @has_words(ripe) and @top.memory.knows_same_as(old @top.memory)
-    invariant every word: WordId {
-      @met(word) == min((old self).met(word) + count_in(entries[..at], word), 255)
-    }
-
+  for entry in entries {
     (before, count) = (@meetings[entry.word], u8(min(entry.count, 255)))
     after = before.saturating_add(count)
     @meetings[entry.word] = after
@@ -237,14 +225,10 @@ inline fn Ladder.teach(edit self, library: Library, takes_all: Bool, edit climb:
     word => takes_all or @meetings[word] - climb.most_in_one_text[word] > usual_meetings
   )
   words = take_chosen(edit climb.ripe, is_safe)
-  prove every word: WordId {
-    climb.ripe.count_of(word) + words.count_of(word) == (old climb.ripe).count_of(word)
-  }
 
   set_rounds(edit @word_rounds, words, @round)
   @top.memory.learn(words)
   prove every word: WordId { words.has(word) == (words.count_of(word) > 0) }
-  prove @top.memory.has_learned(old @top.memory, words) and @has_words(climb.ripe)
   spec counted = @top
   @top.learn(library, words)
   proof recounting_catches_up(
@@ -262,13 +246,7 @@ inline fn set_rounds(edit rounds: [u32], words: [WordId], round: u32) {
     rounds.get(word) == if words.has(word) { round } else { (old rounds).get(word) }
   }
 
-  for at, next in words {
-    invariant every word: WordId {
-      rounds.get(word) == if words[..at].has(word) { round } else { (old rounds).get(word) }
-    }
-
-    rounds[next] = round
-  }
+  for next in words { rounds[next] = round }
 }
 
 // A text is at risk if its margin is small beside the words that it could lose. A longer text has
@@ -348,7 +326,6 @@ inline fn meet_again(
 
   var forgotten = List<WordId>()
   for at, next in lost {
-    invariant has_had(memory, texts, rounds, []) and (old memory).has_learned(memory, forgotten)
     invariant every word: WordId { lost[at..].count_of(word) <= Int(memory.needs(word) == 0) }
 
     prove lost[at..] == [next] + lost[at + 1..]
@@ -422,7 +399,6 @@ inline fn Ladder.take_back(
 
   for entry in entries { @word_rounds.prefetch(entry.word) }
   for at, Entry { word, count } in entries {
-    invariant memory.knows_same_as(@top.memory) and @are_lost(lost, meetings)
     invariant every other: WordId {
       memory.needs(other) <= (old memory).needs(other) + count_in(entries[..at], other)
     }
@@ -468,10 +444,6 @@ inline fn unmark(edit rounds: [u32], texts: [u32], all: ProofOnly<List<Runs>>) -
 
   var changed = List<u32>()
   for text in texts {
-    invariant every word: WordId {
-      met_with(all, rounds, changed, word) == met_in(all, old rounds, word)
-    }
-
     spec before = rounds
     if replace(edit rounds[text], unread) != unread { changed.push(text) }
     proof marks.one_mark_changes(all, before, rounds, text)

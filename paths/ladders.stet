@@ -61,17 +61,7 @@ pub fn Ladders.add_text(edit self, library: Library, earlier: ProofOnly<List<Run
   proved require is_one_more(library.shelf.texts, earlier), @have_texts(earlier)
   claim @are_for(library)
 
-  for next in 0..@families.size {
-    invariant every at, family in @families {
-      if at < next {
-        all_have(family.ladders, library.shelf.texts, family.threshold)
-      } else {
-        all_have(family.ladders, earlier, family.threshold)
-      }
-    }
-
-    @families[next].add_text(library, earlier)
-  }
+  for next in 0..@families.size { @families[next].add_text(library, earlier) }
 }
 
 fn Family.add_text(edit self, library: Library, earlier: ProofOnly<List<Runs>>) {
@@ -80,18 +70,7 @@ fn Family.add_text(edit self, library: Library, earlier: ProofOnly<List<Runs>>) 
     all_have(@ladders, earlier, @threshold)
   claim all_have(@ladders, library.shelf.texts, @threshold)
 
-  for next in 0..@ladders.size {
-    invariant every at, ladder in @ladders {
-      ladder.threshold == @threshold
-        and if at < next {
-          ladder.has_texts(library.shelf.texts)
-        } else {
-          ladder.has_texts(earlier)
-        }
-    }
-
-    @ladders[next].add_text(library, earlier)
-  }
+  for next in 0..@ladders.size { @ladders[next].add_text(library, earlier) }
 }
 
 pub fn Ladders.rebuild(edit self, library: Library) {
@@ -109,8 +88,6 @@ fn Family.new(library: Library, threshold: Threshold) -> Family {
 
   var ladders = List<Ladder>(), seed_size = smallest_seed(library, threshold)
   while ladders.size < most_for_a_threshold and seed_size <= library.dictionary.word_count() {
-    invariant all_have(ladders, library.shelf.texts, threshold)
-
     is_useful = ladders.last_items(1).all(last => {
       4 * last.texts_read() < 3 * library.texts.size and 10 * last.untaught(seed_size) > seed_size
     })

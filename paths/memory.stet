@@ -83,11 +83,6 @@ pub simd fn Memory.new(word_count: Size, vocabulary: Vocabulary, meetings: Meeti
       byte == if word < 64 * at and is_set(vocabulary.bits, word) { 0 } else { at_first }
     }
 
-    invariant every word: WordId {
-      is_marked(unknown_bits, word) == not (word < 64 * at and is_set(vocabulary.bits, word))
-    }
-
-    proof halves_have_its_bits(bits)
     unknown_bits[2 * at] = ~u32.wrap(bits)
     unknown_bits[2 * at + 1] = ~u32(bits >> 32)
     spread(bits, at_first, edit left[64 * at..64 * at + 64])
@@ -116,12 +111,8 @@ pub fn Memory.grow_to(edit self, word_count: Size) {
     every word: WordId { @needs(word) == (old self).needs(word) }
   }
 
-  prove every k in 0..32 { has_bit(u32.max_value(), k) }
   @left.grow_to(word_count.round_up(64), usual_meetings)
   @unknown_bits.grow_to(@left.size / 32 + 16, u32.max_value())
-  prove every word: WordId {
-    is_marked(@unknown_bits, word) == is_marked(old @unknown_bits, word)
-  }
 }
 
 // Learns all that another memory knows, and returns the words that are new.
@@ -140,9 +131,6 @@ pub fn Memory.learn_from(edit self, other: Memory) -> List<WordId> {
     }
 
     (ours, theirs) = (@unknown_among(at), other.unknown_among(at))
-    prove every k in 0..64 {
-      has_bit(ours & ~theirs, k) == (has_bit(ours, k) and not has_bit(theirs, k))
-    }
 
     push_words(edit learned, ours & ~theirs, at)
   }
@@ -157,9 +145,6 @@ inline fn Memory.unknown_among(self, at: Size) -> u64 {
 
   (low, high) = (@unknown_bits[2 * at], @unknown_bits[2 * at + 1])
   both = u64(low) | (u64(high) << 32)
-  prove every k in 0..64 {
-    has_bit(both, k) == if k < 32 { has_bit(low, k) } else { has_bit(high, k - 32) }
-  }
 
   both
 }
@@ -169,13 +154,7 @@ pub fn Memory.learn(edit self, words: [WordId]) {
     @needs(word) == if words.has(word) { 0 } else { (old self).needs(word) }
   }
 
-  for at, next in words {
-    invariant every word: WordId {
-      @needs(word) == if words[..at].has(word) { 0 } else { (old self).needs(word) }
-    }
-
-    @set_meetings_left(next, 0)
-  }
+  for next in words { @set_meetings_left(next, 0) }
 }
 
 pub fn Memory.knows(self, word: WordId) -> Bool {
@@ -242,17 +221,7 @@ inline fn count_meetings(
   }
 
   var count: Size = 0
-  for at, entry in entries {
-    invariant count <= learned.size and every number in exact { number >= many }
-    invariant every word: WordId {
-      has_met(
-        needed(bytes, exact, meetings, word),
-        needed(old bytes, old exact, meetings, word),
-        count_in(entries[..at], word),
-        learned[..count].count_of(word),
-      )
-    }
-
+  for entry in entries {
     left = load(bytes, exact, entry.word)
     store(edit bytes, edit exact, entry.word, max(left - entry.count, 0))
     spec earlier = learned[..count]
@@ -278,13 +247,7 @@ inline fn unmark_all(edit bits: [u32], words: [WordId]) {
     is_marked(bits, word) == (is_marked(old bits, word) and words.count_of(word) == 0)
   }
 
-  for at, next in words {
-    invariant every word: WordId {
-      is_marked(bits, word) == (is_marked(old bits, word) and words[..at].count_of(word) == 0)
-    }
-
-    mark(edit bits, next, false)
-  }
+  for next in words { mark(edit bits, next, false) }
 }
 
 inline fn mark(edit bits: [u32], word: WordId, is_unknown: Bool) {

@@ -96,7 +96,6 @@ pub fn plan(
     :found(order) => {
       walk.check_route(order, goal, skip, library.texts.size)
       steps = walk.describe(library, today, learner.threshold, order, proof_only(reader))
-      prove steps.map(step => step.text) == order
       :path(steps)
     }
     :stuck(eventual) => {
@@ -210,6 +209,7 @@ fn explore(
     ladder => 10 * ladder.missing_seed(search.memory).size < ladder.seed_size
   )
   for ladder in shortcuts[(first else 0)..] {
+    // Joining a ladder gives another search that has missed nothing.
     invariant search.follows(rules) and search.memory.knows_all_of(today)
 
     seed = ladder.missing_seed(search.memory)
@@ -251,8 +251,6 @@ fn count_to_make_up(words: [WordCount], shortfall: Int) -> Size {
 
   var sum = 0, count: Size = 0
   loop {
-    invariant count <= words.size and sum == words[..count].sum(item => item.count) < shortfall
-
     sum += words[count].count
     count += 1
     if sum >= shortfall { return count }

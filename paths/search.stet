@@ -99,7 +99,6 @@ pub simd fn Search.new(
   }
 
   proof marks.no_marks_meet_nothing(texts, search.done)
-  prove are_countdowns(search.countdown, search.allowance, search.memory.unknown_in_each(texts))
   search.open_readable(proof_only(search.memory.unknown_in_each(texts)))
   search
 }
@@ -109,13 +108,7 @@ pub inline fn exclude(edit is_allowed: [Bool], excluded: [u32]) {
     is_now == ((old is_allowed)[text] and not is_listed(excluded, text))
   }
 
-  for at, next in excluded {
-    invariant every text, is_now in is_allowed {
-      is_now == ((old is_allowed)[text] and not is_listed(excluded[..at], text))
-    }
-
-    is_allowed[next] = false
-  }
+  for next in excluded { is_allowed[next] = false }
 }
 
 inline fn allowances(library: Library, threshold: Threshold) -> List<u32> {
@@ -124,7 +117,6 @@ inline fn allowances(library: Library, threshold: Threshold) -> List<u32> {
 
   lengths = library.index.lengths()
   prove library.index.cuts[0].has_texts(library.shelf.texts)
-  prove every text, runs in library.shelf.texts { lengths[text] == total(runs.all()) }
   lengths.map(length => allowance_of(threshold, length))
 }
 
@@ -212,17 +204,8 @@ pub simd fn Search.open_readable(edit self, unknown: ProofOnly<List<Int>>) {
     is_allowed = @is_allowed.chunk(block, 64)
     readable = masks.bitmask_x64(k => has_wrapped(countdown[k], allowance[k]))
     allowed = masks.bitmask_x64(k => is_allowed[k])
-    prove every k in 0..64 {
-      has_bit(readable & allowed, k) == (has_bit(readable, k) and has_bit(allowed, k))
-    }
 
     list_texts(edit @opened, readable & allowed, 64 * block)
-  }
-
-  prove every text, count in unknown {
-    if 0 <= count <= @allowance[text] { has_wrapped(@countdown[text], @allowance[text]) }
-  } by {
-    unfold countdown_for(count, @allowance[text])
   }
 }
 
@@ -266,7 +249,6 @@ pub fn Search.read_toward(
     proof learning_lowers_each(before.memory, @memory, learned, rules.texts)
     if known == wanted.size { return @memory }
 
-    prove @has_opened(rules, before.memory.unknown_in_each(rules.texts), @done)
     spec counted = self
     @learn(library, learned)
     proof recounting_catches_up(counted, self, before.memory, learned, rules, @done)
@@ -312,10 +294,6 @@ inline fn Search.read_texts(
   claim known == wanted.size or are_marked(@done, old @done, texts)
 
   for at, text in texts {
-    invariant has_met(@memory, rules, @done) and knows_first(@memory, wanted, known)
-    invariant @memory.has_learned(old @memory, learned)
-      and are_marked(@done, old @done, texts[..at])
-
     while known < wanted.size and @memory.knows(wanted[known]) {
       invariant knows_first(@memory, wanted, known)
 
@@ -360,7 +338,6 @@ pub inline fn Search.sift(
 
   entries = library.shelf.entries(text)
   expected = @unknown_in(text)
-  prove is_text(texts[text]) and expected == u32(counted[text])
   _ = sieve.sift(entries, @memory, expected)
 }
 

@@ -57,8 +57,6 @@ pub simd fn Sieve.sift(edit self, entries: Entries, memory: Memory, expected: In
   var singles = entries.singles.size, pairs = entries.pairs.size / 2, size: Size = 0, found = 0
   take_wide(entries, memory, edit room, edit size, edit found)
   while found < expected and singles + pairs > 0 {
-    invariant 0 <= singles <= runs.singles.size and 0 <= pairs <= runs.pairs.size
-    invariant size <= room.size and found == total(room[..size])
     invariant not is_text(runs) or is_sifted(room[..size], runs, singles, pairs, bits)
 
     spec (earlier, singles_end, pairs_end) = (room[..size], singles, pairs)
@@ -96,7 +94,6 @@ inline fn take_wide(
 
   for at in 0..entries.wide.size / 4 {
     invariant size <= room.size and found == total(room[..size])
-    invariant room[..size] == marked(entries.runs().wide[..at], memory.unknown_bits)
 
     entry = entries.wide_entry(at)
     if not memory.knows(entry.word) { put(entry, edit room, edit size, edit found) }
@@ -178,12 +175,7 @@ inline fn last_unknown(items: [u16], end: Int, stride: Int, bits: [u32]) -> (Int
   var found: u64 = 0, start = end
   if end < 16 {
     for at in 0..end {
-      invariant every k in 0..64 {
-        has_bit(found, k) == (k < at and is_marked(bits, run[k].word))
-      }
-
       word = items[stride * at]
-      prove word == run[at].word
       found = with_bit_from(found, at, bits[word / 32], Int(word % 32))
     }
 
@@ -198,7 +190,7 @@ inline fn last_unknown(items: [u16], end: Int, stride: Int, bits: [u32]) -> (Int
     some_items = items[stride * start..][..16 * stride]
     var words = [u32(0); 16]
     for k in 0..16 { words[k] = some_items[stride * k] }
-    prove every k in 0..16 { words[k] == run[start + k].word } by { cases stride == 1 }
+    prove every k in 0..16 { words[k] == run[start + k].word }
     found = shift_in(found, unknown_in_row(words, some_items[0], some_items[15 * stride], bits))
   }
 

@@ -34,10 +34,7 @@ pub fn check_route(order: [TextId], goal: TextId, skip: [TextId], text_count: Si
 
   if order.last() != goal { panic("the path doesn't end with its goal") }
   var is_used = List.filled(text_count, false)
-  for at, next in order {
-    invariant order[..at].all_distinct(text => text)
-      and every text in order[..at] { is_used.get(Int(text)) == true }
-
+  for next in order {
     if replace(edit is_used[Int(next)], true) { panic("the path has a text twice") }
   }
 

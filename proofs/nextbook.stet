@@ -27,8 +27,6 @@ proof fn counts_agree(school: School, learner: LearnerId, vocabulary: Vocabulary
     == library.shelf.texts[text].all()
       .sum(entry => if vocabulary.holds(entry.word) { entry.count } else { 0 })
 
-  catalog.lengths_agree(library, text)
-  people.knows_by_number(vocabulary, library.dictionary.words)
   catalog.counts_by_spelling(
     library,
     text,
@@ -75,7 +73,6 @@ proof fn knowledge_agrees(school: School, learner: LearnerId, done: [TextId], me
         == school.knows_after(learner, done, meetings, words[word])
     }
   } by {
-    people.knows_by_number(school.roster.learners[learner].vocabulary, words)
     prove every text in done {
       sums.count_in(school.reader(learner, meetings).entries(text), word)
         == school.times_in(text, words[word])
@@ -120,8 +117,6 @@ proof fn readers_agree(
       word => reader.knows(done, word),
       word => school.knows_after(learner, done, meetings, word),
     )
-    prove reader.count_known(done, text) == school.count_known_after(learner, done, meetings, text)
-    prove sums.total(reader.entries(text)) == catalog.length_of(school.counts_of(text))
   }
 }
 
@@ -149,7 +144,6 @@ proof fn gap_counts_agree(
   claim gap.coverage.length == catalog.length_of(school.counts_of(goal))
   claim every item in gap.missing { item.count == school.times_in(goal, item.word) }
 
-  readers_agree(school, learner, [], meetings, goal)
   words = school.library.dictionary.words
   prove every word: WordId {
     if word < words.size {

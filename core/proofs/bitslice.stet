@@ -169,36 +169,6 @@ spec fn is_turned(after: Planes, before: Planes, place: Int) -> Bool {
     }
 }
 
-proof fn bytes_are_gathered(
-  planes: Planes,
-  taken: [Row],
-  turned: [Row],
-  place: Int,
-  row: Int,
-  lane: Int,
-) {
-  require 0 <= place < 4, 0 <= row < 8, 0 <= lane < lanes, taken.size == 8, turned.size == 8
-  require every bit in 0..8 { taken[bit] == planes[8 * place + bit] }
-  require transposes.is_transposed(turned, taken, 8)
-  claim has_bytes(turned[row][lane], planes, place, row, lane)
-
-  prove every bit in 0..32 {
-    has_bit(turned[row][lane], bit)
-      == has_bit(planes[8 * place + bit % 8][lane], bit - bit % 8 + row)
-  } by {
-    prove transposes.bit_at(turned, row, lane, bit)
-      == transposes.bit_at(taken, bit % 8, lane, bit - bit % 8 + row)
-  }
-}
-
-proof fn empty_planes_hold_zero(planes: Planes, plane: Int) {
-  require 0 <= plane, every other in 0..plane_count { planes[other] == [u32(0); lanes] }
-  decreases plane_count - plane
-  claim every seat: Seat { total_from(planes, seat, plane) == 0 }
-
-  if plane < plane_count { empty_planes_hold_zero(planes, plane + 1) }
-}
-
 proof fn digits_are_enough(
   earlier: [Digit],
   digits: [Digit],
@@ -218,9 +188,6 @@ proof fn digits_are_enough(
     }
   } by {
     low_bytes_add_up(earlier, digits, first, count, known.by(seat, text), text)
-    if 0 <= text - first < lanes {
-      prove above(known.by(seat, first + (text - first)), count) == 0
-    }
   }
 }
 
@@ -241,21 +208,15 @@ proof fn low_bytes_add_up(
   if count > 0 {
     low_bytes_add_up(earlier, digits[..digits.size - 1], first, count - 1, total, text)
     next_byte(total, count - 1)
-  } else {
-    prove digits == earlier
   }
 }
 
 proof fn next_byte(total: Int, place: Int) {
   require 0 <= place < 4, total >= 0
-  claim above(total, place) == digit_of(total, place) + 0x100 * above(total, place + 1) by {
-    cases place
-  }
+  claim above(total, place) == digit_of(total, place) + 0x100 * above(total, place + 1)
 
   claim in_place(above(total, place), place)
-      == in_place(digit_of(total, place), place) + in_place(above(total, place + 1), place + 1) by {
-    cases place
-  }
+    == in_place(digit_of(total, place), place) + in_place(above(total, place + 1), place + 1)
 }
 
 proof fn digit_is_moved(
@@ -326,26 +287,9 @@ proof fn byte_is_moved(
   claim if above(total, place + 1) == 0 { total_from(after, seat, 0) == 0 }
 
   start = 8 * place
-  prove every bit in 0..8 {
-    bit_of(before[start + bit], seat) == Int(has_bit(bytes, seat % 4 * 8 + bit))
-  }
 
   eight_planes(before, seat, start, bytes, seat % 4)
-  next_byte(total, place)
-  planes.lower_planes_are_ignored(before, after, start + 8)
-  prove total_from(before, seat, start) == above(total, place)
-  prove total_from(after, seat, start + 8) == above(total, place + 1)
   prove every plane in 0..start + 8 { bit_of(after[plane], seat) == 0 }
-  if above(total, place + 1) == 0 { no_bits_make_zero(after, seat, start + 8) }
-}
-
-proof fn no_bits_make_zero(planes: Planes, seat: Seat, plane: Int) {
-  require 0 <= plane <= plane_count, total_from(planes, seat, plane) == 0
-  require every lower in 0..plane { bit_of(planes[lower], seat) == 0 }
-  decreases plane
-  claim total_from(planes, seat, 0) == 0
-
-  if plane > 0 { no_bits_make_zero(planes, seat, plane - 1) }
 }
 
 spec fn eight_bits(bytes: u32, first: Int) -> Int {
@@ -369,6 +313,4 @@ proof fn eight_planes(planes: Planes, seat: Seat, start: Int, bytes: u32, byte: 
     == byte_of(bytes, byte) + 0x100 * total_from(planes, seat, start + 8)
 
   prove byte_of(bytes, byte) == eight_bits(bytes, byte * 8) by bits
-
-  unfold total_from(planes, seat, start) 8
 }

@@ -55,10 +55,6 @@ proof fn columns_add_up(
   prove every at, column in columns {
     count_at(column, row, text) == all.count(batch[at], texts_per_row * row + text)
   }
-
-  prove every n in 0..=batch.size {
-    column_sum(columns[..n], row, text) == all.sum(batch[..n], texts_per_row * row + text)
-  }
 }
 
 spec fn has_added(after: RowSums, before: RowSums, nibbles: Row) -> Bool {
@@ -129,29 +125,6 @@ spec fn is_widened(
   }
 }
 
-proof fn one_more_column(
-  before: [Row],
-  rows: [Row],
-  stride: Int,
-  narrow: [Row],
-  narrow_stride: Int,
-  word: Int,
-) {
-  require 0 <= word,
-    0 <= narrow_stride <= stride,
-    is_widened(before, stride, narrow, narrow_stride, word)
-  require rows.size == before.size + stride, before.is_prefix_of(rows)
-  require every row in 0..narrow_stride {
-    narrow.get(word * narrow_stride + row) == rows[before.size + row]
-  }
-
-  require every row in narrow_stride..stride { rows[before.size + row] == [u32(0); lanes] }
-  claim is_widened(rows, stride, narrow, narrow_stride, word + 1)
-
-  prove every text in 0..texts_per_row { nibble_at([u32(0); lanes], text) == 0 }
-  prove every done in 0..word { 0 <= done * stride and done * stride + stride <= before.size }
-}
-
 spec fn marked_nibble(nibbles: Row, marks: [u32], text: Int) -> Int {
   if has_mark(marks, text) { nibble_at(nibbles, text) } else { 0 }
 }
@@ -168,29 +141,6 @@ spec fn first_lanes(row: Row, count: Int) -> Int {
   claim if every k in 0..lanes { row[k] == 0 } { result == 0 }
 
   if 0 < count <= lanes { first_lanes(row, count - 1) + row[count - 1] } else { 0 }
-}
-
-proof fn lanes_add_up(
-  before: Row,
-  after: Row,
-  nibbles: Row,
-  nibble: Int,
-  marks: [u32],
-  count: Int,
-) {
-  require 0 <= nibble < 8, 0 <= count <= lanes
-  require every k in 0..lanes {
-    after[k] == before[k] + marked_nibble(nibbles, marks, lanes * nibble + k)
-  }
-
-  decreases count
-  claim first_lanes(after, count) - first_lanes(before, count)
-    == marked_in_row(nibbles, marks, lanes * nibble + count)
-      - marked_in_row(nibbles, marks, lanes * nibble)
-
-  if count > 0 {
-    lanes_add_up(before, after, nibbles, nibble, marks, count - 1)
-  }
 }
 
 proof fn row_adds_its_marked(
@@ -213,6 +163,5 @@ proof fn row_adds_its_marked(
 
   if count > 0 {
     row_adds_its_marked(all, word, marks, first, nibbles, count - 1)
-    prove all.count(word, first + (count - 1)) == nibble_at(nibbles, count - 1)
   }
 }

@@ -17,15 +17,6 @@ spec fn lists_rows(found: [Recommendation], rows: [u16]) -> Bool {
     and every row: u16 { times_listed(found, row) == rows.count_of(row) }
 }
 
-proof fn same_rows(found: [Recommendation], rows: [u16]) {
-  require found.size == rows.size, every at in 0..rows.size { Int(found[at].text) == rows[at] }
-  claim lists_rows(found, rows)
-
-  prove every row: u16 { times_listed(found, row) == rows.count_of(row) } by {
-    prove every n in 0..=rows.size { times_listed(found[..n], row) == rows[..n].count_of(row) }
-  }
-}
-
 spec fn are_lengths(lengths: [u32], text_count: Size, longest: u32) -> Bool {
   text_count <= lengths.size and every row in 0..lengths.size {
     lengths[row] <= longest and (lengths[row] > 0) == (row < text_count)
@@ -52,11 +43,8 @@ proof fn first_cut_has_lengths(library: Library) {
     lengths[row] == library.texts[row].length == sums.total(runs.all())
   }
 
-  prove library.index.cuts[0].has_texts(library.shelf.texts)
   prove every row, runs in library.shelf.texts {
     lengths[row] == library.texts[row].length == sums.total(runs.all())
-  } by {
-    lengths_agree(library, row)
   }
 }
 

@@ -86,12 +86,7 @@ proof fn key_has_every_byte(a: [u8], b: [u8]) {
   claim a == b
 
   size = a.size
-  if size < 4 {
-    key_has_sample(a)
-    key_has_sample(b)
-    prove every at in 0..size { a[at] == b[at] }
-    return
-  }
+  if size < 4 { return }
 
   prove a.load_le32(0) == b.load_le32(0), a.load_le32(size - 4) == b.load_le32(size - 4)
   same_four_bytes(a, b, 0)
@@ -100,8 +95,6 @@ proof fn key_has_every_byte(a: [u8], b: [u8]) {
     loads_same(a, min(4, size - 8), b, min(4, size - 8))
     loads_same(a, min(12, size - 8), b, min(12, size - 8))
   }
-
-  prove every at in 0..size { a[at] == b[at] }
 }
 
 proof fn same_four_bytes(a: [u8], b: [u8], start: Int) {
@@ -110,9 +103,6 @@ proof fn same_four_bytes(a: [u8], b: [u8], start: Int) {
     a.size == b.size <= longest_keyed,
     a.load_le32(start) == b.load_le32(start)
   claim every at in start..start + 4 { a[at] == b[at] }
-
-  loads_32(a, start)
-  loads_32(b, start)
 }
 
 proof fn vacancy_ends_search(

@@ -16,22 +16,6 @@ spec fn Span.has(self, items: [u16], runs: Runs) -> Bool {
     and every entry in runs.wide { is_wide(entry) }
 }
 
-proof fn span_is_kept(span: Span, items: [u16], more: [u16], runs: Runs) {
-  require span.has(items, runs), items.is_prefix_of(more)
-  claim span.has(more, runs)
-
-  pairs_start = span.start + span.singles_size
-  wide_start = pairs_start + span.pairs_size
-  prove more[span.start..pairs_start] == items[span.start..pairs_start]
-  prove more[pairs_start..wide_start] == items[pairs_start..wide_start]
-  prove more[wide_start..span.end] == items[wide_start..span.end]
-}
-
-proof fn one_more_pair(items: [u16], word: u16, count: u16) {
-  require items.size % 2 == 0
-  claim pairs_in(items + [word, count]) == pairs_in(items) + [Entry { word, count }]
-}
-
 proof fn one_more_wide(items: [u16], entry: Entry) {
   spec halves = [
     u16.wrap(entry.word),
@@ -43,7 +27,4 @@ proof fn one_more_wide(items: [u16], entry: Entry) {
   require items.size % 4 == 0
 
   claim wide_in(items + halves) == wide_in(items) + [entry]
-
-  prove join(u16.wrap(entry.word), u16(entry.word >> 16)) == entry.word
-  prove join(u16.wrap(entry.count), u16(entry.count >> 16)) == entry.count
 }

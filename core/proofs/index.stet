@@ -61,16 +61,10 @@ proof fn corrections_add_up(
 
   sums.listed_words_add_up(entries, missing, word => word < start and not vocabulary.holds(word))
   sums.listed_words_add_up(entries, known, word => word >= end and vocabulary.holds(word))
-  prove tail_of(entries, 0) == sums.total(entries)
   prove left_to_count(entries, vocabulary, start, end)
       + count_of_words(entries, missing)
       - count_of_words(entries, known)
     == sums.total(entries) - sums.known_in(entries, vocabulary)
-  counters.wraps_cancel(
-    left_to_count(entries, vocabulary, start, end),
-    count_of_words(entries, missing),
-    count_of_words(entries, known),
-  )
 }
 
 proof fn marked_parts_add_up(index: Index, word: WordId, marks: [u32]) {

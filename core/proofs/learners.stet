@@ -41,10 +41,6 @@ pub proof fn teaching_adds_words(
   claim every spelling: Text {
     knows(now, words, spelling) == (knows(was, words, spelling) or spellings.has(spelling))
   }
-
-  prove every at, spelling in spellings { knows(now, words, spelling) } by {
-    prove now.holds(taught[at])
-  }
 }
 
 pub proof fn forgetting_takes_one_word(

@@ -19,18 +19,7 @@ pub proof fn counts_by_spelling(
     == count_where(library.given[text], by_spelling)
 
   listed = library.listed[text]
-  given = library.given[text]
-  prove are_numbers_for(listed, given, library.dictionary.words)
-  prove is_shelved(listed, library.shelf.texts[text], library.texts[text].length)
   sums.same_sums(library.shelf.texts[text].all(), listed, by_number)
-  prove every at, entry in listed {
-    by_number(entry.word) == by_spelling(given[at].0) and entry.count == given[at].1
-  }
-
-  prove every n in 0..=listed.size {
-    listed[..n].sum(entry => if by_number(entry.word) { entry.count } else { 0 })
-      == given[..n].sum(item => if by_spelling(item.0) { item.1 } else { 0 })
-  }
 }
 
 pub proof fn lengths_agree(library: Library, text: Int) {
@@ -40,8 +29,6 @@ pub proof fn lengths_agree(library: Library, text: Int) {
     == sums.total(library.shelf.texts[text].all())
 
   counts_by_spelling(library, text, _ => true, _ => true)
-  prove is_shelved(library.listed[text], library.shelf.texts[text], library.texts[text].length)
-  sums.same_total(library.shelf.texts[text].all(), library.listed[text])
 }
 
 spec fn are_numbers_for(listed: [Entry], given: [(Text, Int)], words: [Text]) -> Bool {
@@ -54,11 +41,6 @@ spec fn are_numbers_for(listed: [Entry], given: [(Text, Int)], words: [Text]) ->
 spec fn is_shelved(listed: [Entry], runs: Runs, length: Int) -> Bool {
   opaque
   same_counts(runs.all(), listed) and sums.total(listed) == length
-}
-
-proof fn numbers_are_kept(listed: [Entry], given: [(Text, Int)], before: [Text], after: [Text]) {
-  require are_numbers_for(listed, given, before), before.is_prefix_of(after)
-  claim are_numbers_for(listed, given, after)
 }
 
 proof fn numbers_are_replaced(

@@ -23,9 +23,6 @@ proof fn full_adder(a: Row, b: Row, c: Row, sum: Row, carry: Row, seat: Seat) {
 proof fn half_adder(a: Row, b: Row, sum: Row, carry: Row, seat: Seat) {
   require every k in 0..lanes { sum[k] == a[k] ^ b[k] and carry[k] == a[k] & b[k] }
   claim bit_of(sum, seat) + 2 * bit_of(carry, seat) == bit_of(a, seat) + bit_of(b, seat)
-
-  k = seat / 4 % lanes
-  bits_add_up(a[k], b[k], 0, seat % 4 * 8 + seat / 4 / lanes)
 }
 
 proof fn bits_add_up(a: u32, b: u32, c: u32, bit: Int) {
@@ -47,8 +44,6 @@ proof fn eight_slots(masks: [Row], slots: [u32], seat: Seat) {
       + mask_bit(masks, slots[5], seat)
       + mask_bit(masks, slots[6], seat)
       + mask_bit(masks, slots[7], seat)
-
-  prove slots == [slots[0], slots[1], slots[2], slots[3], slots[4], slots[5], slots[6], slots[7]]
 }
 
 proof fn four_planes(planes: Planes, plane: Int) {
@@ -58,8 +53,6 @@ proof fn four_planes(planes: Planes, plane: Int) {
       == three_bits(planes[plane], planes[plane + 1], planes[plane + 2], seat)
         + 8 * bit_of(planes[plane + 3], seat)
         + 16 * total_from(planes, seat, plane + 4)
-  } by {
-    unfold total_from(planes, seat, plane) 4
   }
 }
 
@@ -79,10 +72,7 @@ pub proof fn changes_are_scaled(a: Planes, b: Planes, seat: Seat, start: Int, pl
   claim total_from(b, seat, start) - total_from(a, seat, start)
     == (total_from(b, seat, plane) - total_from(a, seat, plane)) * (1 << (plane - start))
 
-  if start < plane {
-    changes_are_scaled(a, b, seat, start + 1, plane)
-    prove 1 << (plane - start) == 2 * (1 << (plane - start - 1))
-  }
+  if start < plane { changes_are_scaled(a, b, seat, start + 1, plane) }
 }
 
 proof fn one_plane_changes(a: Planes, b: Planes, seat: Seat, start: Int, plane: Int) {
@@ -91,10 +81,4 @@ proof fn one_plane_changes(a: Planes, b: Planes, seat: Seat, start: Int, plane: 
   claim total_from(b, seat, start) - weight(bit_of(b[plane], seat), plane - start)
     == total_from(a, seat, start) - weight(bit_of(a[plane], seat), plane - start)
   claim 1 << (plane + 1 - start) == 2 * (1 << (plane - start))
-
-  lower_planes_are_ignored(a, b, plane + 1)
-  changes_are_scaled(a, b, seat, start, plane)
-  prove total_from(b, seat, plane) - total_from(a, seat, plane)
-    == bit_of(b[plane], seat) - bit_of(a[plane], seat)
-  cases bit_of(a[plane], seat) == 1, bit_of(b[plane], seat) == 1
 }

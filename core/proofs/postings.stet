@@ -18,15 +18,3 @@ spec fn in_singles(texts: [u16], text: Int) -> Int { texts.count(other => other 
 spec fn in_wide(wide: [Wide], text: Int) -> Int {
   wide.sum(item => if item.text == text { item.count } else { 0 })
 }
-
-proof fn one_more_pair(pairs: [u16], text: u16, count: u16) {
-  require pairs.size % 2 == 0
-  claim every other: Size {
-    in_pairs(pairs + [text, count], pairs.size / 2 + 1, other)
-      == in_pairs(pairs, pairs.size / 2, other) + if other == text { count } else { 0 }
-  } by {
-    prove every n in 0..=pairs.size / 2 {
-      in_pairs(pairs + [text, count], n, other) == in_pairs(pairs, n, other)
-    }
-  }
-}

@@ -26,15 +26,6 @@ spec fn times_listed(positions: [u32], bit: Int) -> Int {
   positions.count(position => (position & 7) == bit)
 }
 
-proof fn only_bits_are_listed(positions: [u32; 8], mask: u8, bit: Int) {
-  require lists_bits(positions, mask)
-  claim times_listed(positions[..mask.count_ones()], bit)
-    == Int(0 <= bit < 8 and has_bit(mask, bit))
-
-  unfold lists_bits(positions, mask)
-  if 0 <= bit < 8 { prove ((mask >> bit) & 1) == Int(has_bit(mask, bit)) }
-}
-
 proof fn keys_follow_positions(
   keys: [u32],
   positions: [u32],

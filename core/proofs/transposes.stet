@@ -54,18 +54,11 @@ spec fn are_halves_swapped(
   }
 }
 
-proof fn pairs_cover_rows(size: Int, side: Int, low_bits: u32) {
-  require is_side(side, low_bits), size == 64 or (size == 8 and side <= 4)
-  claim every row in 0..size { 0 <= pair_of(row, side) < size / 2 } by { cases side }
-}
-
 proof fn pair_has_two_rows(pair: Int, at: Int, side: Int, low_bits: u32) {
   require is_side(side, low_bits), 0 <= pair < 32, at == pair / side * 2 * side + pair % side
-  claim 0 <= at < 64 - side and (at & side) == 0 by { cases side }
+  claim 0 <= at < 64 - side and (at & side) == 0
   claim every row in 0..64 {
     (pair_of(row, side) == pair) == (row == at or row == at + side)
-  } by {
-    cases side
   }
 }
 
@@ -81,7 +74,6 @@ proof fn pair_is_swapped(rows: [Row], upper: Row, lower: Row, at: Int, side: Int
           == bit_at(rows, mixed(at + side, bit, side), lane, mixed(bit, at + side, side))
     }
   } by {
-    unfold are_halves_swapped(upper, lower, rows[at], rows[at + side], side, low_bits)
     one_digit_moves(at, bit, side, low_bits)
     halves_trade_bits(rows[at][lane], rows[at + side][lane], bit, side, low_bits)
   }
@@ -125,7 +117,6 @@ proof fn swaps_combine(a: [Row], b: [Row], c: [Row], first: Int, second: Int) {
     }
   } by {
     mixes_combine(row, bit, first, second)
-    unfold is_row_swapped(c[row], b, row, second)
     unfold is_row_swapped(b[mixed(row, bit, second)], a, mixed(row, bit, second), first)
   }
 }

@@ -42,24 +42,6 @@ spec fn is_seated(rows: [Row], seat: Seat, bits: u64) -> Bool {
   rows.size == 64 and rows[row][lane] == u32.wrap(bits) and rows[32 + row][lane] == bits >> 32
 }
 
-proof fn bit_reaches_its_mask(rows: [Row], masks: [Row], seat: Seat, bits: u64, slot: Int) {
-  require is_seated(rows, seat, bits),
-    masks.size == 64,
-    transposes.is_transposed(masks, rows, 32),
-    0 <= slot < 64
-  claim bit_of(masks[slot], seat) == Int(has_bit(bits, slot))
-
-  (bit, lane) = (seat % 4 * 8 + seat / 4 / lanes, seat / 4 % lanes)
-  prove transposes.bit_at(masks, slot, lane, bit)
-    == transposes.bit_at(rows, slot - slot % 32 + bit, lane, slot % 32)
-  prove has_bit(bits, slot)
-    == if slot < 32 {
-      has_bit(u32.wrap(bits), slot)
-    } else {
-      has_bit(bits >> 32, slot - 32)
-    } by bits
-}
-
 proof fn masks_count_bits(
   entries: [Entry],
   masks: [Row],
@@ -74,16 +56,6 @@ proof fn masks_count_bits(
   }
 
   claim masked(entries, masks, start, seat) == count_between(entries, bits, start, end)
-
-  prove every entry in entries {
-    (mask_bit(masks, entry.word - start, seat) == 1)
-      == (start <= entry.word < end and is_set(bits, entry.word))
-  }
-}
-
-proof fn masked_is_in_zone(entries: [Entry], masks: [Row], start: Int, end: Int, seat: Seat) {
-  require are_masks(masks, start, end)
-  claim masked(entries, masks, start, seat) <= tail_of(entries, start) - tail_of(entries, end)
 }
 
 proof fn only_the_zone_counts(
@@ -97,10 +69,6 @@ proof fn only_the_zone_counts(
   require are_masks(masks, start, end), splits(run, from, start), splits(run, to, end), from <= to
   claim every seat: Seat {
     masked(run[from..to], masks, start, seat) == masked(run, masks, start, seat)
-  } by {
-    prove run == run[..from] + run[from..to] + run[to..]
-    prove masked(run[..from], masks, start, seat) == 0
-    prove masked(run[to..], masks, start, seat) == 0
   }
 }
 
@@ -109,10 +77,6 @@ proof fn slots_count_singles(slots: [u32], run: [Entry], masks: [Row], start: In
     every at, entry in run { entry.count == 1 and slots[at] == entry.word - start }
   claim every seat: Seat {
     bits_in(masks, slots, seat) == masked(run, masks, start, seat)
-  } by {
-    prove every n in 0..=run.size {
-      bits_in(masks, slots[..n], seat) == masked(run[..n], masks, start, seat)
-    }
   }
 }
 
@@ -120,23 +84,6 @@ proof fn no_wide_entry_counts(runs: Runs, masks: [Row], start: Int, end: Int) {
   require are_masks(masks, start, end), every entry in runs.wide { is_wide(entry) }
   require end <= 0xffff, tail_of(runs.all(), start) - tail_of(runs.all(), end) <= 0xffff
   claim every seat: Seat { masked(runs.wide, masks, start, seat) == 0 }
-
-  no_count_exceeds_the_zone(runs.all(), start, end)
-  prove every entry in runs.wide { not start <= entry.word < end }
-}
-
-proof fn no_count_exceeds_the_zone(entries: [Entry], start: Int, end: Int) {
-  require start <= end
-  claim tail_of(entries, start) >= tail_of(entries, end)
-  claim every entry in entries {
-    if start <= entry.word < end {
-      entry.count <= tail_of(entries, start) - tail_of(entries, end)
-    }
-  }
-
-  if entries.size > 0 {
-    no_count_exceeds_the_zone(entries[..entries.size - 1], start, end)
-  }
 }
 
 // `added` masks go in at this plane, and `left` is still to add at the next.
@@ -163,11 +110,8 @@ proof fn plane_is_done(
 
   unit = 1 << plane
   high_part_fits(before, seat, plane)
-  prove scaled(added + 2 * left, plane) == added * unit + 2 * left * unit
-  prove scaled(left, plane + 1) == 2 * left * unit
   prove (total_from(before, seat, plane) + added) * unit < 1 << width
   prove 1 << width == (1 << (width - plane)) * unit
-  prove total_from(before, seat, plane) + added < 1 << (width - plane)
   changes_are_scaled(before, after, seat, 0, plane)
 }
 
@@ -176,9 +120,5 @@ proof fn high_part_fits(planes: Planes, seat: Seat, plane: Int) {
   decreases plane
   claim total_from(planes, seat, plane) * (1 << plane) <= total_from(planes, seat, 0)
 
-  if plane > 0 {
-    high_part_fits(planes, seat, plane - 1)
-    prove 1 << plane == 2 * (1 << (plane - 1))
-    prove 2 * total_from(planes, seat, plane) <= total_from(planes, seat, plane - 1)
-  }
+  if plane > 0 { high_part_fits(planes, seat, plane - 1) }
 }

@@ -10,11 +10,6 @@ spec fn has_met(after: Int, before: Int, met: Int, times_listed: Int) -> Bool {
   after == max(before - met, 0) and times_listed == Int(after == 0) - Int(before == 0)
 }
 
-proof fn halves_have_its_bits(bits: u64) {
-  claim every k in 0..32 { has_bit(~u32.wrap(bits), k) == not has_bit(bits, k) } by bits
-  claim every k in 0..32 { has_bit(~u32(bits >> 32), k) == not has_bit(bits, 32 + k) } by bits
-}
-
 pub proof fn learning_lowers_counts(
   before: Memory,
   after: Memory,
@@ -48,6 +43,4 @@ pub proof fn learning_lowers_each(before: Memory, after: Memory, words: [WordId]
 pub proof fn same_words_count_alike(before: Memory, after: Memory, texts: [Runs]) {
   require after.knows_same_as(before)
   claim after.unknown_in_each(texts) == before.unknown_in_each(texts)
-
-  learning_lowers_each(before, after, [], texts)
 }

@@ -10,7 +10,6 @@ proof fn unknown_entries_are_whole(entries: [Entry], memory: Memory) {
 
   if entries.size > 0 {
     unknown_entries_are_whole(entries[..entries.size - 1], memory)
-    sums.word_is_new(entries, entries.size - 1)
   }
 }
 
@@ -18,7 +17,4 @@ proof fn some_word_is_missing(entries: [Entry], today: Memory, later: Memory, wo
   require words == entries.filter(entry => today.needs(entry.word) > 0).map(entry => entry.word)
   require later.knows_all_of(today), later.unknown_in(entries) > 0
   claim any word in words { later.needs(word) > 0 }
-
-  prove any entry in entries { later.needs(entry.word) > 0 }
-  prove every entry in entries { later.needs(entry.word) == 0 or words.has(entry.word) }
 }

@@ -88,11 +88,5 @@ proof fn finished_search_is_closed(search: Search, rules: Rules) {
   require search.follows(rules), search.opened.is_empty()
   claim rules.is_closed(search.memory)
 
-  prove every text, count in search.memory.unknown_in_each(rules.texts) {
-    if rules.is_open(search.memory, text) {
-      count <= search.allowance[text] and has_mark(search.done, text)
-    }
-  }
-
   marks.fewer_marks_meet_less(rules.texts, rules.open_marks(search.memory), search.done)
 }

@@ -31,20 +31,11 @@ proof fn known_words_are_passed(
   require is_ordered(run), is_mask_of(mask, run, start, end, bits), start <= from <= to <= end
   require every k in from - start..to - start { not has_bit(mask, k) }
   claim marked(run[start..to], bits) == marked(run[start..from], bits)
-
-  prove every at in from..to { not is_marked(bits, run[at].word) } by {
-    prove not has_bit(mask, at - start)
-  }
-
-  prove marked(run[from..to], bits).is_empty()
-  prove run[start..to] == run[start..from] + run[from..to]
 }
 
 proof fn marked_in_parts(run: [Entry], middle: Int, end: Int, bits: [u32]) {
   require 0 <= middle <= end <= run.size
   claim marked(run[..end], bits) == marked(run[..middle], bits) + marked(run[middle..end], bits)
-
-  prove run[..end] == run[..middle] + run[middle..end]
 }
 
 proof fn nothing_is_left(found: [Entry], rest: [Entry], all: [Entry], memory: Memory) {
@@ -57,7 +48,6 @@ proof fn nothing_is_left(found: [Entry], rest: [Entry], all: [Entry], memory: Me
 
   sums.same_total(found + rest, marked(all, memory.unknown_bits))
   marked_are_unknown(all, memory)
-  prove total(rest) == 0
   prove every word: WordId { count_in(rest, word) == 0 }
 }
 
