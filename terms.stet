@@ -1,0 +1,101 @@
+// The terms that a school's claims use. They go by spellings, and not by word numbers.
+part of nextbook
+
+// This is each text's words and counts as they were given, without those whose count is 0.
+pub spec fn School.counts(self) -> [List<(Text, Int)>] { @library.given }
+
+pub spec fn School.knows(self, learner: LearnerId, word: Text) -> Bool {
+  @roster.learners.get(Int(learner)) is some(found)
+    and people.knows(found.vocabulary, @library.dictionary.words, word)
+}
+
+// This is none if there's no such learner.
+pub spec fn School.threshold(self, learner: LearnerId) -> Threshold? {
+  @roster.learners.get(Int(learner))?.threshold
+}
+
+// The word-by-word count of a text's running words that a learner knows.
+pub spec fn School.count_known(self, learner: LearnerId, counts: [(Text, Int)]) -> Int {
+  catalog.count_where(counts, word => @knows(learner, word))
+}
+
+pub spec fn School.can_read(self, learner: LearnerId, counts: [(Text, Int)]) -> Bool {
+  @threshold(learner) is some(threshold)
+    and threshold.is_met(@count_known(learner, counts), catalog.length_of(counts))
+}
+
+pub spec fn School.counts_of(self, text: TextId) -> [(Text, Int)] {
+  if Int(text) < @counts().size { @counts()[Int(text)] } else { [] }
+}
+
+pub spec fn School.times_in(self, text: TextId, word: Text) -> Int {
+  catalog.count_where(@counts_of(text), other => other == word)
+}
+
+// Whether a learner would know a word after reading some texts.
+pub spec fn School.knows_after(
+  self,
+  learner: LearnerId,
+  done: [TextId],
+  meetings: Int,
+  word: Text,
+) -> Bool {
+  @knows(learner, word) or done.sum(text => @times_in(text, word)) >= meetings
+}
+
+pub spec fn School.count_known_after(
+  self,
+  learner: LearnerId,
+  done: [TextId],
+  meetings: Int,
+  text: TextId,
+) -> Int {
+  opaque
+  catalog.count_where(@counts_of(text), word => @knows_after(learner, done, meetings, word))
+}
+
+pub spec fn School.can_read_after(
+  self,
+  learner: LearnerId,
+  done: [TextId],
+  meetings: Int,
+  text: TextId,
+) -> Bool {
+  @threshold(learner) is some(threshold)
+    and threshold.is_met(
+      @count_known_after(learner, done, meetings, text),
+      catalog.length_of(@counts_of(text)),
+    )
+}
+
+// A learner could read these texts in turn on the way to a goal.
+pub spec fn School.may_read(
+  self,
+  learner: LearnerId,
+  order: [TextId],
+  meetings: Int,
+  goal: TextId,
+  skip: [TextId],
+) -> Bool {
+  order.all_distinct(text => text) and every at, text in order {
+    text != goal and not skip.has(text) and @can_read_after(learner, order[..at], meetings, text)
+  }
+}
+
+pub spec fn School.has_vocabularies_of(self, other: School) -> Bool {
+  every learner: LearnerId {
+    every word: Text { @knows(learner, word) == other.knows(learner, word) }
+  }
+}
+
+pub spec fn School.has_thresholds_of(self, other: School) -> Bool {
+  every learner: LearnerId { @threshold(learner) == other.threshold(learner) }
+}
+
+pub spec fn School.has_forgotten(self, before: School, learner: LearnerId, words: [Text]) -> Bool {
+  every id: LearnerId {
+    every word: Text {
+      @knows(id, word) == (before.knows(id, word) and not (id == learner and words.has(word)))
+    }
+  }
+}
