@@ -8,7 +8,7 @@
 ## Rules that must always hold
 1. My coverage of a text is exactly what I'd get by counting its words one by one.
 2. I can read every text on my path, at my own threshold, with only the words that I know by then.
-3. A text that's recommended to my class suits every one of us, and no text that suits us all is left out.
+3. A text that's recommended to my class suits every one of us, and each text that suits us all is listed once.
 4. I'm told that a book is out of reach only if no order of reading gets me there, and then I'm told which words I'm missing.
 5. No text on my path is a waste of time: without it, I couldn't read one of the later ones.
 

@@ -60,21 +60,28 @@ A path is found whenever one exists, and none of its texts can be left out. It a
 - **Plans are quickest with the default `meetings`,** and for the first eight thresholds that are each given out twice. For those, the school keeps the reading that's open to nearly everyone ([paths/ladder.stet](paths/ladder.stet)). Other plans can take three times as long.
 - **A plan uses one core,** and only reads the school, so `parallel.map` can make several at once.
 
-Where learners of a like level differ, each word has a mask with one bit for each of 512 of them, and vector adders sum a text's counts for all at once ([core/bitslice.stet](core/bitslice.stet)). The words that they agree on come from stored sums ([core/index.stet](core/index.stet)).
+Where learners of a like level differ, each word has a mask with one bit for each of 512 of them, and vector adders sum a text's counts for all at once ([core/zone.stet](core/zone.stet)). The words that they agree on come from stored sums ([core/index.stet](core/index.stet)).
 
 ## What's proved, and what's tested
 
-**Proved:**
+The main claims are in [nextbook.stet](nextbook.stet) and [core/coverage_table.stet](core/coverage_table.stet). They go by the spellings and counts that you gave ([terms.stet](terms.stet)), and cover the vector code and every shortcut.
+
+**Proved,** after any series of changes to a school:
+- A school has just the texts, words and thresholds that it was given. A text is refused only for the reasons above, and then leaves the school as it was.
+- Coverage equals a word-by-word count, both from `coverage` and in every cell of a table.
 - Whether a count meets a threshold is decided exactly, with no rounding.
-- A text that's refused leaves the school as it was.
+- A recommended text suits the learner, or every member of the class. Every text that does so is listed once, unless the class is empty. The coverage that it shows is the learner's, or the class's lowest.
+- A goal is unreachable only if no order of reading gets there, without the skipped texts.
+- No such reading teaches any of its missing words. Each is listed once, with its count in the goal. Their counts and the gap's coverage make up the goal's length, and `words_to_teach` of them bring that coverage to the threshold, where one fewer wouldn't.
 
-**Checked on every call:** each text on a path meets the learner's threshold with only the words known by then. `plan` counts each step afresh, and would panic before it returned one that's too hard.
+The proofs are about calls that return. That a valid call doesn't panic or run forever is only tested.
 
-**Tested** against a slow model that reads a word at a time ([tests/model.tests](tests/model.tests)):
-- Coverage equals a word-by-word count. A script also compares a million pairs of the benchmark's tables with a scalar count.
-- A recommended text suits the learner, or every member of the class, and no text that does so is left out, unless the class is empty. That's proved only for the plain loop that takes over when there are over 65,536 texts, or very long ones.
-- Recommendations are in the right order, and have the right numbers.
-- Every step of a path is readable and needed.
-- A goal is unreachable only if every order of reading fails, and teaching the suggested words makes it reachable.
+**Checked on every call:** each text on a path meets the learner's threshold with only the words known by then, and the path ends with its goal, repeats no text and has no skipped one on the way. `plan` would panic before it returned any other path. The check is proved to use the word-by-word count, which is also the coverage that each step shows.
 
-Every kind of answer, down to which path is chosen, is also tested against a plain version with no index ([compare/plain.stet](compare/plain.stet)), on made-up schools of many shapes that change as they go.
+**Only tested,** against a slow model that reads a word at a time ([tests/model.tests](tests/model.tests)), with and without `skip` and ladders:
+- A reachable goal does get its path, and none of a path's texts can be left out.
+- The words that each step lists as learned.
+- No missing word is left out: reading really would teach all of the goal's other words. So that the gap's coverage can be reached, and that teaching the suggested words makes the goal reachable, are only tested too.
+- The order of recommendations, and their `total_unknown`.
+
+Every kind of answer, down to `unknown_words`, the order of the missing words and which path is chosen, is also tested against a plain version with no index ([compare/plain.stet](compare/plain.stet)), on made-up schools of many shapes that change as they go. The scripts in test/ run that comparison and the benchmark on the built package, both with this processor's widest vectors and without AVX-512. They don't run the code for arm64, or for x86-64 without AVX2, unless that's the processor at hand.
