@@ -63,17 +63,48 @@ fn by_level(roster: Roster, learners: [LearnerId]) -> List<LearnerId> {
 
 fn count_block(library: Library, roster: Roster, block: [LearnerId]) -> List<(LearnerId, Column)> {
   proved require library.is_numbered()
-  claim result.size == block.size and every at, item in result { item.0 == block[at] }
-  claim are_columns(result, library, roster)
+  claim are_columns_of(result, block, library, roster)
 
-  index = library.index
-  (first, last) = best_zone(index, roster, block)
-    else return parallel.map(block, id => { (id, count_alone(library, roster.learners[id])) })
+  if best_zone(library.index, roster, block) is some((first, last)) {
+    count_together(library, roster, block, library.index.cuts[first], library.index.cuts[last])
+  } else {
+    parallel.map(block, id => (id, count_alone(library, roster.learners[id])))
+  }
+}
 
-  start = index.cuts[first]
-  end = index.cuts[last]
+spec fn are_columns_of(
+  counted: [(LearnerId, Column)],
+  block: [LearnerId],
+  library: Library,
+  roster: Roster,
+) -> Bool {
+  counted.size == block.size and every at, id in block {
+    counted[at].0 == id
+      and Int(id) < roster.learners.size
+      and counted[at].1.is_for(roster.learners[id], library.index)
+  }
+}
+
+fn count_together(
+  library: Library,
+  roster: Roster,
+  block: [LearnerId],
+  start: Cut,
+  end: Cut,
+) -> List<(LearnerId, Column)> {
+  proved require library.is_numbered()
+  proved require start.has_texts(library.shelf.texts), end.has_texts(library.shelf.texts)
+  claim are_columns_of(result, block, library, roster)
+
   bit_sets = block.map(id => roster.learners[id].vocabulary.bits[..])
   totals = bitslice.count_known(library.shelf, bit_sets, start, end)
+
+  // Each learner's seat is their position in the block.
+  prove every seat, id in block {
+    Int(id) < roster.learners.size
+      and has_masks_of(totals, seat, roster.learners[id], library, start, end.word)
+  }
+
   parallel.filled_by(block.size, at => {
     (block[at], count_from_totals(library, roster.learners[block[at]], totals, at, start, end.word))
   })
@@ -85,6 +116,21 @@ fn count_alone(library: Library, learner: Learner) -> Column {
   Column.new(library, learner.threshold, library.index.count_unknown(learner.vocabulary))
 }
 
+spec fn has_masks_of(
+  totals: BlockTotals,
+  seat: Seat,
+  learner: Learner,
+  library: Library,
+  start: Cut,
+  end: Int,
+) -> Bool {
+  opaque
+  start.has_texts(library.index.texts) and every text, runs in library.index.texts {
+    totals.known.by(seat, text)
+      == count_between(runs.all(), learner.vocabulary.bits, start.word, end)
+  }
+}
+
 fn count_from_totals(
   library: Library,
   learner: Learner,
@@ -93,23 +139,21 @@ fn count_from_totals(
   start: Cut,
   end: Size,
 ) -> Column {
-  proved require start.has_texts(library.index.texts)
-  proved require every text, runs in library.index.texts {
-    totals.known.by(seat, text)
-      == count_between(runs.all(), learner.vocabulary.bits, start.word, end)
+  claim if has_masks_of(totals, seat, learner, library, start, end) {
+    result.is_for(learner, library.index)
   }
-
-  claim result.is_for(learner, library.index)
 
   var unknown = copy start.tail
   totals.subtract_from(seat, edit unknown)
 
   // The masks only have the words that are in the bit set.
   masks_end = (64 * learner.vocabulary.bits.size).clamp(start.word, end)
-  prove every text, runs in library.index.texts {
-    unknown[text] == left_to_count(runs.all(), learner.vocabulary, start.word, masks_end)
-  } by {
-    masks_leave_the_rest(runs.all(), learner.vocabulary, start.word, end, masks_end)
+  proof if has_masks_of(totals, seat, learner, library, start, end) {
+    prove every text, runs in library.index.texts {
+      unknown[text] == left_to_count(runs.all(), learner.vocabulary, start.word, masks_end)
+    } by {
+      masks_leave_the_rest(runs.all(), learner.vocabulary, start.word, end, masks_end)
+    }
   }
 
   library.index.finish_count(learner.vocabulary, start.word, masks_end, edit unknown)

@@ -141,21 +141,24 @@ pub fn Index.finish_count(
   end: Size,
   edit counters: [u32],
 ) {
-  proved require start <= end, @texts.size <= counters.size
-  proved require every text, runs in @texts {
-    counters[text] == left_to_count(runs.all(), vocabulary, start, end)
-  }
+  spec is_started = start <= end
+    and @texts.size <= (old counters).size
+    and every text, runs in @texts {
+      (old counters)[text] == left_to_count(runs.all(), vocabulary, start, end)
+    }
 
-  claim sums.are_unknown(counters, @texts, vocabulary)
+  claim if is_started { sums.are_unknown(counters, @texts, vocabulary) }
 
   missing = vocabulary.missing_before(start)
   known = vocabulary.words_from(end)
   @add_to(missing, edit counters)
   @subtract_from(known, edit counters)
-  prove every text, runs in @texts {
-    counters[text] == sums.total(runs.all()) - sums.known_in(runs.all(), vocabulary)
-  } by {
-    corrections_add_up(runs.all(), vocabulary, start, end, missing, known)
+  proof if is_started {
+    prove every text, runs in @texts {
+      counters[text] == sums.total(runs.all()) - sums.known_in(runs.all(), vocabulary)
+    } by {
+      corrections_add_up(runs.all(), vocabulary, start, end, missing, known)
+    }
   }
 }
 

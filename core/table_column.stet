@@ -37,6 +37,7 @@ pub fn Column.new(library: Library, threshold: Threshold, unknown: [u32]) -> Col
 }
 
 pub spec fn Column.is_for(self, learner: Learner, index: Index) -> Bool {
+  opaque
   @fits(index)
     and @threshold == learner.threshold
     and sums.are_unknown(@unknown.counts, index.texts, learner.vocabulary)
