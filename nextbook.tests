@@ -18,3 +18,14 @@ test "graded courses have ladders, long paths, and goals that one skipped text c
 
   expect with_ladders >= 30 and long_paths >= 10 and cut_off >= 4
 }
+
+// Counting is only quick if the words that most texts have come first.
+test "texts that come after the learners are indexed, however much the learners know" {
+  var school = School.new()
+  names = List.filled_by(100, at => "name{at}")
+  known = names.map(name => name[..])
+  ane = school.add_learner("Ane", known, Threshold.percent(95))
+  for _ in 0..each(0, 100) { school.learn(ane, known) }
+  for name in names[..each(3, 100)] { _ = school.add_text(name, [(name[..], 1), ("ur", 1)]) }
+  expect school.library.dictionary.find("ur") == 0
+}
