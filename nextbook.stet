@@ -44,9 +44,16 @@ pub type School { library: catalog.Library, roster: people.Roster, ladders: Ladd
   }
   claim @ladders.are_for(@library)
   claim every pub method except [add_text] { @counts() == (old self).counts() }
+  claim every pub method {
+    if (old self).is_indexed() { @is_indexed() }
+  }
+
+// Whatever order a school was filled in, its index has kept up with its texts.
+spec fn School.is_indexed(self) -> Bool { @roster.learners.is_empty() or @library.is_fresh() }
 
 pub fn School.new() -> School {
   claim result.counts().is_empty(), every learner: LearnerId { result.threshold(learner) is none }
+  claim result.is_indexed()
 
   School { library: catalog.Library.new(), roster: people.Roster {}, ladders: Ladders.new() }
 }
@@ -73,7 +80,7 @@ pub fn School.add_text(edit self, title: Str, counts: [(Str, Int)]) -> TextId fa
 }
 
 fn School.catch_up(edit self) {
-  claim @library.is_numbered(), @counts() == (old self).counts()
+  claim @library.is_numbered(), @library.is_fresh(), @counts() == (old self).counts()
   claim @has_vocabularies_of(old self), @has_thresholds_of(old self)
 
   if @library.should_renumber(@roster.words_taught) {

@@ -33,6 +33,7 @@ pub type Library {
   claim every text, listed in @listed {
     is_shelved(listed, @shelf.texts[text], @texts[text].length)
   }
+  claim @entry_count == @given.sum(counts => counts.size)
   claim every document in @texts { 0 < document.length <= @longest }
   claim @entries_when_numbered is none or every runs in @shelf.texts { is_merged(runs) }
   claim @entries_when_numbered is none or @index.texts == @shelf.texts
@@ -49,6 +50,12 @@ pub spec fn Library.is_numbered(self) -> Bool {
   }
 
   @entries_when_numbered is not none
+}
+
+// The numbers and the index were laid out for at least half of today's entries. Counts are right
+// with older ones too, but can take many times as long.
+pub spec fn Library.is_fresh(self) -> Bool {
+  @entries_when_numbered is some(then) and @given.sum(counts => counts.size) <= 2 * then
 }
 
 // Every word has the number that it had.
@@ -98,7 +105,7 @@ pub fn Library.coverage(self, text: TextId, is_known: fn(WordId) -> Bool) -> Cov
 }
 
 pub fn Library.find_or_add_words(edit self, spellings: [Str]) -> List<WordId> {
-  claim @keeps_numbers(old self), @given == old @given
+  claim @keeps_numbers(old self), @given == old @given, @is_fresh() == (old self).is_fresh()
   claim result.size == spellings.size
     and every at, word in result { @dictionary.spells(word, spellings[at]) }
 
@@ -157,7 +164,7 @@ pub fn Library.should_renumber(self, words_taught: Int) -> Bool {
 
 // Numbers the words by how many texts have them, and returns the new number for each old one.
 pub fn Library.renumber(edit self) -> List<WordId> {
-  claim @is_numbered(), @given == old @given
+  claim @is_numbered(), @is_fresh(), @given == old @given
   claim dictionary.is_renumbered(@dictionary.words, old @dictionary.words, result)
 
   text_counts = count_texts(@shelf, @dictionary.word_count())
