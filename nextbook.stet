@@ -83,7 +83,7 @@ fn School.catch_up(edit self) {
   claim @library.is_numbered(), @library.is_fresh(), @counts() == (old self).counts()
   claim @has_vocabularies_of(old self), @has_thresholds_of(old self)
 
-  if @library.should_renumber(@roster.words_taught) {
+  if @library.should_renumber() {
     numbers = @library.renumber()
     @roster.renumber(numbers)
     prove every at, learner in @roster.learners {

@@ -9,7 +9,7 @@ pub type LearnerId = index of Roster.learners
 
 pub data Learner { name: Text, threshold: Threshold, vocabulary: Vocabulary }
 
-pub data Roster { learners: List<Learner> = [], words_taught: Int = 0 }
+pub data Roster { learners: List<Learner> = [] }
 
 // Whether a learner knows a spelling. `words` has the spelling of each number.
 pub spec fn knows(vocabulary: Vocabulary, words: [Text], spelling: Text) -> Bool {
@@ -40,7 +40,6 @@ pub fn Roster.add(edit self, name: Str, threshold: Threshold) -> LearnerId {
 pub fn Roster.teach(edit self, learner: LearnerId, words: [WordId], word_count: Size) {
   if words.is_empty() { return }
   @learners[learner].vocabulary.add_all(words, word_count)
-  @words_taught += words.size
 }
 
 pub fn Roster.renumber(edit self, numbers: [WordId]) {

@@ -155,11 +155,10 @@ fn shelve(edit shelf: Shelf, listed: [Entry], should_merge: Bool) {
   }
 }
 
-// Renumbering rewrites every text and vocabulary, so it waits until the new texts are a good share
-// of all that. Its cost for each text that's added is then bounded.
-pub fn Library.should_renumber(self, words_taught: Int) -> Bool {
+// Renumbering rewrites every text and vocabulary, so it waits until the library has doubled.
+pub fn Library.should_renumber(self) -> Bool {
   earlier = @entries_when_numbered else return true
-  @entry_count - earlier > earlier + words_taught / 8
+  @entry_count - earlier > earlier
 }
 
 // Numbers the words by how many texts have them, and returns the new number for each old one.
