@@ -45,6 +45,7 @@ pub type Ladder {
   // For each word, the round after which it counts as known, and its meetings by then, up to 255.
   word_rounds: List<u32>,
   meetings: List<u8>,
+  most_in_one_text: List<u8>,  // The most of those meetings that any one text gave.
 }
 
 type Round = u32 where it != no_round
@@ -53,7 +54,6 @@ type Round = u32 where it != no_round
 type Climb {
   // The words that have been met often enough, but don't count as known yet.
   ripe: List<WordId> = [],
-  most_in_one_text: List<u8>,
   sieve: Sieve = Sieve.new(),
 }
 
@@ -79,6 +79,7 @@ pub fn Ladder.new(library: Library, threshold: Threshold, seed_size: Size) -> La
     margins: List.filled(library.texts.size, 0),
     word_rounds: List.filled_by(word_count, word => if word < seed_size { 0 } else { no_round }),
     meetings: List.filled(word_count, 0),
+    most_in_one_text: List.filled(word_count, 0),
     top,
   }
 
@@ -123,6 +124,7 @@ pub fn Ladder.add_text(edit self, library: Library, earlier: ProofOnly<List<Runs
   @margins.push(0)
   @word_rounds.grow_to(library.dictionary.word_count(), no_round)
   @meetings.grow_to(library.dictionary.word_count(), 0)
+  @most_in_one_text.grow_to(library.dictionary.word_count(), 0)
   @top.add_text(
     library,
     @threshold,
@@ -140,7 +142,7 @@ fn Ladder.climb(edit self, library: Library) {
   proved require library.is_numbered(), @is_partway(all, [])
   claim @has_texts(all)
 
-  var climb = Climb { most_in_one_text: List.filled(@meetings.size, u8(0)) }
+  var climb = Climb {}
   first_round = @round
   while not (@top.opened.is_empty() and climb.ripe.is_empty()) {
     invariant @is_partway(all, climb.ripe)
@@ -183,7 +185,7 @@ inline fn Ladder.read_texts(edit self, library: Library, texts: [u32], edit clim
     spec before = self
     library.shelf.prefetch_ahead(texts, at)
     @top.sift(library, text, edit climb.sieve, proof_only(unknown))
-    @meet(climb.sieve.found(), edit climb.most_in_one_text, edit climb.ripe)
+    @meet(climb.sieve.found(), edit climb.ripe)
     @text_rounds[text] = @round
     @margins[text] = @top.margin_of(text)
     proof same_words_count_alike(before.top.memory, @top.memory, all)
@@ -192,12 +194,7 @@ inline fn Ladder.read_texts(edit self, library: Library, texts: [u32], edit clim
 }
 
 // Counts meetings with words that aren't known, and leaves them so.
-inline fn Ladder.meet(
-  edit self,
-  entries: [Entry],
-  edit most_in_one_text: [u8],
-  edit ripe: List<WordId>,
-) {
+inline fn Ladder.meet(edit self, entries: [Entry], edit ripe: List<WordId>) {
   proved require @has_words(ripe), every entry in entries { @top.memory.needs(entry.word) > 0 }
   claim @has_words(ripe), @top.memory.knows_same_as(old @top.memory)
   claim every word: WordId {
@@ -208,7 +205,7 @@ inline fn Ladder.meet(
     (before, count) = (@meetings[entry.word], u8(min(entry.count, 255)))
     after = before.saturating_add(count)
     @meetings[entry.word] = after
-    most_in_one_text[entry.word] = max(most_in_one_text[entry.word], count)
+    @most_in_one_text[entry.word] = max(@most_in_one_text[entry.word], count)
     if before < usual_meetings <= after { ripe.push(entry.word) }
     @top.memory.set_meetings_left(entry.word, max(usual_meetings - Int(after), 1))
   }
@@ -221,9 +218,8 @@ inline fn Ladder.teach(edit self, library: Library, takes_all: Bool, edit climb:
   proved require library.is_numbered(), @is_partway(all, climb.ripe)
   claim @is_partway(all, climb.ripe)
 
-  is_safe = climb.ripe.map(
-    word => takes_all or @meetings[word] - climb.most_in_one_text[word] > usual_meetings
-  )
+  is_safe =
+    climb.ripe.map(word => takes_all or @meetings[word] - @most_in_one_text[word] > usual_meetings)
   words = take_chosen(edit climb.ripe, is_safe)
 
   set_rounds(edit @word_rounds, words, @round)
