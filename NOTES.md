@@ -1,6 +1,11 @@
 # Notes
 
 ## Open questions
+- **Should a new plan give credit for texts that have been read?** Today it doesn't. Say that two stories each have "su" five times, and the goal needs it. The path is both stories. After the first, a plan that skips it says that the goal is unreachable, though the second story would get there. The alternative is for `plan` to take the texts that have been read, and count their meetings.
+- **How short does a path have to be?** Today each step takes the text that teaches most of the goal for its length, however little the learner still needs. So someone who is one word short can be given a novel of 25,000 words, where a story of 300 would do. The alternative is to try several ways of choosing and keep the shortest, which makes plans slower.
+- **Should `words_to_teach` be the fewest that would do?** Today it's enough of the commonest missing words to close the gap directly. It can be nine where one rarer word would open a text that teaches those nine. Finding the fewest takes a search for each choice of words.
+- **Are "Baina" and "baina" one word, and the two Unicode forms of "andereño"?** Today they aren't, so a mismatch lowers coverage with no warning. The alternative is to normalize the Unicode form, and perhaps the case, which would merge names with ordinary words.
+- **Will one program hold several schools?** Today an id is only a number, so one from another school gives the answer for someone else, with no warning. The alternative is for ids to name their school, and be refused by any other.
 - **How often is "often enough"?** SPEC.md gives no number. The caller chooses, and the default is 10 meetings. They add up across the texts of a path, and a text is read only once.
 - **Which words are an unreachable goal's "missing words"?** We take them to be the goal's words that would still be unknown after all the reading that's open to the learner, since those are the ones that a teacher has to teach.
 - **Which suitable text is best?** We put first the one with the largest share of new words, since a text with none teaches nothing.

@@ -39,9 +39,11 @@ fn main() {
 | The table's `recommend(learner)`, `recommend_for_class(members)` | List every text that meets each member's own threshold, with the largest share of new words first. |
 | `plan(learner, goal, meetings: 10, skip: [])` | Returns a path that ends with the goal, or else the words that no reading would teach, and how many of them it's enough to teach. A word is known once it's been met `meetings` times in earlier texts of the path. The texts in `skip` aren't used. |
 
-Words are compared byte for byte, so give texts and vocabularies the same case and the same Unicode form (ñ has two). Use an id only with the school that gave it out. Asking a table about a learner or a text that it doesn't have is a panic.
+Words are compared byte for byte, so give texts and vocabularies the same case and the same Unicode form (ñ has two). Use an id only with the school that gave it out, since another school may take it for one of its own. Asking a table about a learner or a text that it doesn't have is a panic.
 
-A path is found whenever one exists, and none of its texts can be left out. It aims for few running words and not few texts. It's chosen greedily, so it may not be the shortest.
+A path is found whenever one exists, and none of its texts can be left out. It aims for few running words and not few texts. It's chosen greedily, so it can be far from the shortest: it may have a novel where one story would do. Likewise, teaching fewer words than `words_to_teach` may be enough, if they open up more reading.
+
+**Keep a path until the learner has finished it.** Each plan counts meetings from 0. If you plan again partway, and `skip` what's been read, the meetings in those texts are lost. The new path can then be much longer, or the goal unreachable.
 
 ## Speed
 
@@ -56,8 +58,8 @@ A path is found whenever one exists, and none of its texts can be left out. It a
 | A new table and recommendations for a learner, or a class | 0.12 ms, or 0.7 ms | 0.13 s |
 | Planning a path | 2.7 ms on average | 2.7 s |
 
-- **Add the texts before the learners, if you can.** The first `add_learner` indexes the library. After that each new text is indexed as it comes, and the whole library again whenever it has at least doubled.
-- **Plans are quickest with the default `meetings`,** and for the first eight thresholds that are each given out twice. For those, the school keeps the reading that's open to nearly everyone ([paths/ladder.stet](paths/ladder.stet)). Other plans can take three times as long.
+- **Add the texts before the learners, if you can.** The first `add_learner` indexes the library. After that each new text is indexed as it comes, and the whole library again whenever it has doubled.
+- **Plans are quickest with the default `meetings`,** and for the first eight thresholds that are each given out twice. For those, the school keeps the reading that's open to nearly everyone ([paths/ladder.stet](paths/ladder.stet)). Other plans can take several times as long, and seconds if `meetings` is in the tens of thousands.
 - **A plan uses one core,** and only reads the school, so `parallel.map` can make several at once.
 
 Where learners of a like level differ, each word has a mask with one bit for each of 512 of them, and vector adders sum a text's counts for all at once ([core/zone.stet](core/zone.stet)). The words that they agree on come from stored sums ([core/index.stet](core/index.stet)).
@@ -73,8 +75,9 @@ The main claims are in [nextbook.stet](nextbook.stet) and [core/coverage_table.s
 - A recommended text suits the learner, or every member of the class. Every text that does so is listed once, unless the class is empty. The coverage that it shows is the learner's, or the class's lowest.
 - A goal is unreachable only if no order of reading gets there, without the skipped texts.
 - No such reading teaches any of its missing words. Each is listed once, with its count in the goal. Their counts and the gap's coverage make up the goal's length, and `words_to_teach` of them bring that coverage to the threshold, where one fewer wouldn't.
+- Once there's a learner, the library is indexed again whenever it has doubled, whatever order the school was filled in.
 
-The proofs are about calls that return. That a valid call doesn't panic or run forever is only tested.
+The proofs are about calls that return. That a valid call doesn't panic or run forever is only tested. So are `texts`, `learners`, `title` and `name`, and that a small change takes little memory in a large school. No speed is proved.
 
 **Checked on every call:** each text on a path meets the learner's threshold with only the words known by then, and the path ends with its goal, repeats no text and has no skipped one on the way. `plan` would panic before it returned any other path. The check is proved to use the word-by-word count, which is also the coverage that each step shows.
 

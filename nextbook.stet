@@ -241,8 +241,8 @@ pub fn School.coverage_table(self, learners: [LearnerId]) -> CoverageTable {
 // Plans what a learner should read to be ready for a goal, or says which words are in the way.
 //
 // A word becomes known at the end of the text in which it's met for the `meetings`th time, counting
-// from the start of the path. No text is read twice. The texts in `skip`, such as those already
-// read or out on loan, aren't used on the way.
+// from the start of the path. No text is read twice. The texts in `skip`, such as those out on
+// loan, aren't used on the way, and give no meetings even if the learner has read them.
 pub fn School.plan(
   self,
   learner: LearnerId,
