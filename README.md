@@ -39,7 +39,7 @@ fn main() {
 | The table's `recommend(learner)`, `recommend_for_class(members)` | List every text that meets each member's own threshold, with the largest share of new words first. |
 | `plan(learner, goal, meetings: 10, skip: [])` | Returns a path that ends with the goal, or else the words that no reading would teach, and how many of them it's enough to teach. A word is known once it's been met `meetings` times in earlier texts of the path. The texts in `skip` aren't used. |
 
-Words are compared byte for byte, so give texts and vocabularies the same case and the same Unicode form (ñ has two). Use an id only with the school that gave it out, since another school may take it for one of its own. Asking a table about a learner or a text that it doesn't have is a panic.
+Words are compared byte for byte, so give texts and vocabularies the same case and the same Unicode form (ñ has two). A mismatch lowers coverage with no warning. Use an id only with the school that gave it out, since another school may take it for one of its own. Asking a table about a learner or a text that it doesn't have is a panic.
 
 A path is found whenever one exists, and none of its texts can be left out. It aims for few running words and not few texts. It's chosen greedily, so it can be far from the shortest: it may have a novel where one story would do. Likewise, teaching fewer words than `words_to_teach` may be enough, if they open up more reading.
 
