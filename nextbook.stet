@@ -249,6 +249,7 @@ pub fn School.plan(
   goal: TextId,
   meetings: Meetings = memory.usual_meetings,
   skip: [TextId] = [],
+  already_read: [TextId] = [],
 ) -> Plan {
   // A path ends with the goal, and each step meets the threshold with only the words that are known
   // by then. These two hold because every path is checked, and a bad one would be a panic.
@@ -282,7 +283,8 @@ pub fn School.plan(
       and every item in gap.missing { item.count == @times_in(goal, item.word) }
   }
 
-  plan = planner.plan(@library, @ladders, @roster.learners[learner], goal, meetings, skip)
+  unusable = skip + already_read
+  plan = planner.plan(@library, @ladders, @roster.learners[learner], goal, meetings, unusable)
   proof if plan is :unreachable(gap) {
     gap_counts_agree(self, learner, gap, meetings, goal)
     prove every order: List<TextId> {

@@ -1,4 +1,4 @@
-import nextbook { LearnerId, Percent, School, TextId, Threshold, WordCount }
+import nextbook { Coverage, LearnerId, Percent, School, Step, TextId, Threshold, WordCount }
 
 // Adds a text whose title is its running words.
 pub fn add_text(edit school: School, words: Str) -> TextId {
@@ -11,4 +11,8 @@ pub fn add_learner(edit school: School, known: Str, percent: Percent) -> Learner
 
 pub fn show(counts: [WordCount]) -> Text {
   counts.map(item => "{item.word}:{item.count}").join(" ")
+}
+
+pub fn step(text: TextId, known: u32, length: u32, take learned: List<Text> = []) -> Step {
+  Step { text, coverage: Coverage { known, length }, learned }
 }
