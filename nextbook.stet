@@ -16,7 +16,7 @@ import ./core/vocabulary { Vocabulary }
 import ./paths/ladders { Ladders }
 import ./paths/memory
 import ./paths/planner
-import ./paths/reading { Reader }
+import ./paths/reading { Reader, credited }
 import ./paths/walk
 
 pub type Recommendation = coverage_table.Recommendation
@@ -251,15 +251,20 @@ pub fn School.plan(
   skip: [TextId] = [],
   already_read: [TextId] = [],
 ) -> Plan {
+  spec earlier = credited(already_read, goal)
+
   // A path ends with the goal, and each step meets the threshold with only the words that are known
   // by then. These two hold because every path is checked, and a bad one would be a panic.
-  claim if result is :path(steps) { walk.is_route(steps.map(step => step.text), goal, skip) }
+  claim if result is :path(steps) {
+    walk.is_route(steps.map(step => step.text), goal, skip + already_read)
+  }
 
   claim if result is :path(steps) {
     order = steps.map(step => step.text)
     every at, step in steps {
-      @can_read_after(learner, order[..at], meetings, step.text)
-        and step.coverage.known == @count_known_after(learner, order[..at], meetings, step.text)
+      done = earlier + order[..at]
+      @can_read_after(learner, done, meetings, step.text)
+        and step.coverage.known == @count_known_after(learner, done, meetings, step.text)
         and step.coverage.length == catalog.length_of(@counts_of(step.text))
     }
   }
@@ -267,9 +272,10 @@ pub fn School.plan(
   // A goal is unreachable only if no reading gets there, and no reading teaches a missing word.
   claim if result is :unreachable(gap) {
     every order: List<TextId> {
-      if @may_read(learner, order, meetings, goal, skip) {
-        not @can_read_after(learner, order, meetings, goal)
-          and every item in gap.missing { not @knows_after(learner, order, meetings, item.word) }
+      if @may_read(learner, earlier, order, meetings, goal, skip) {
+        done = earlier + order
+        not @can_read_after(learner, done, meetings, goal)
+          and every item in gap.missing { not @knows_after(learner, done, meetings, item.word) }
       }
     }
   }
@@ -288,9 +294,10 @@ pub fn School.plan(
   proof if plan is :unreachable(gap) {
     gap_counts_agree(self, learner, gap, meetings, goal)
     prove every order: List<TextId> {
-      if @may_read(learner, order, meetings, goal, skip) {
-        not @can_read_after(learner, order, meetings, goal)
-          and every item in gap.missing { not @knows_after(learner, order, meetings, item.word) }
+      if @may_read(learner, earlier, order, meetings, goal, skip) {
+        done = earlier + order
+        not @can_read_after(learner, done, meetings, goal)
+          and every item in gap.missing { not @knows_after(learner, done, meetings, item.word) }
       }
     } by {
       readers_agree_along(self, learner, order, meetings)

@@ -68,17 +68,21 @@ pub spec fn School.can_read_after(
     )
 }
 
-// A learner could read these texts in turn on the way to a goal.
+// After the earlier texts, a learner could read these in turn on the way to a goal.
 pub spec fn School.may_read(
   self,
   learner: LearnerId,
+  earlier: [TextId],
   order: [TextId],
   meetings: Int,
   goal: TextId,
   skip: [TextId],
 ) -> Bool {
   order.all_distinct(text => text) and every at, text in order {
-    text != goal and not skip.has(text) and @can_read_after(learner, order[..at], meetings, text)
+    text != goal
+      and not skip.has(text)
+      and not earlier.has(text)
+      and @can_read_after(learner, earlier + order[..at], meetings, text)
   }
 }
 

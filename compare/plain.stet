@@ -4,7 +4,7 @@ import nextbook { Coverage, Gap, Plan, Recommendation, Step, TextId, WordCount }
 
 pub data Book { id: TextId, counts: Map<Text, Int>, length: Int }
 
-// `met` is how often each word has been met along a path.
+// `met` is how often each word has been met, in the texts already read and along a path.
 pub data Reader { known: Set<Text>, basis_points: Int, met: Map<Text, Int> = Map() }
 
 pub fn Book.new(id: TextId, listed: [(Str, Int)]) -> Book {
@@ -64,9 +64,22 @@ pub fn recommend(books: [Book], members: [Reader]) -> List<Recommendation> {
   found
 }
 
-pub fn plan(books: [Book], reader: Reader, goal: Book, meetings: Int, skip: [TextId]) -> Plan {
+pub fn plan(
+  books: [Book],
+  take reader: Reader,
+  goal: Book,
+  meetings: Int,
+  skip: [TextId],
+  already_read: [TextId],
+) -> Plan {
+  for book in books {
+    if book.id != goal.id and already_read.has(book.id) { _ = reader.read_book(book, meetings) }
+  }
+
   if reader.can_read(goal) { return :path(walk(books, reader, [Int(goal.id)], meetings)) }
-  others = books.map(book => book.id).filter(id => id != goal.id and not skip.has(id))
+  others = books
+    .map(book => book.id)
+    .filter(id => id != goal.id and not skip.has(id) and not already_read.has(id))
   allowed = others.map(id => Int(id))
   eventual = read_everything(books, reader, allowed, meetings)
   if not eventual.can_read(goal) { return :unreachable(find_gap(eventual, goal)) }

@@ -1,6 +1,6 @@
 // Takes a School and the plain version through the same made-up history, and panics if an answer
 // differs.
-import nextbook { LearnerId, School, Threshold }
+import nextbook { LearnerId, School, TextId, Threshold }
 import random { Rng }
 import ./plain { Book, Reader }
 
@@ -146,7 +146,26 @@ fn Trial.compare_plan(edit self) -> Int {
     panic("the unknown words differ")
   }
 
-  plan = @school.plan(learner, goal.id, meetings, skip)
-  if plan != plain.plan(@books, reader, goal, meetings, skip) { panic("a plan differs") }
-  if plan is :path(steps) { steps.size } else { 0 }
+  order = @compare_path(learner, goal, meetings, skip, [])
+
+  // The learner reads the start of the path, and perhaps other texts, of which some may repeat.
+  texts = @school.texts()
+  others = List.filled_by(@log_uniform(1, 40) - 1, _ => texts[@rng.below(texts.size)])
+  already_read = order[..@rng.below(order.size + 1)] + others
+  order.size + @compare_path(learner, goal, meetings, skip, already_read).size
+}
+
+// Returns the texts on the path, if there is one.
+fn Trial.compare_path(
+  self,
+  learner: LearnerId,
+  goal: Book,
+  meetings: Int,
+  skip: [TextId],
+  already_read: [TextId],
+) -> List<TextId> {
+  plan = @school.plan(learner, goal.id, meetings, skip, already_read)
+  expected = plain.plan(@books, @readers[Int(learner)], goal, meetings, skip, already_read)
+  if plan != expected { panic("a plan differs") }
+  if plan is :path(steps) { steps.map(step => step.text) } else { [] }
 }

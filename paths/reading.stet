@@ -8,6 +8,18 @@ import ../core/threshold { Threshold }
 import ../core/vocabulary { Vocabulary }
 import ./memory { Meetings, Memory }
 
+// The texts whose meetings a plan starts with: each that's listed as read, once, but not the goal.
+pub spec fn credited(already_read: [TextId], goal: TextId) -> [TextId] {
+  claim result.all_distinct(text => text)
+  claim every text: TextId {
+    result.has(text) == (already_read.has(text) and text != goal)
+  }
+
+  last = already_read.last() else return []
+  others = credited(already_read[..already_read.size - 1], goal)
+  if last == goal or others.has(last) { others } else { others + [last] }
+}
+
 pub spec data Reader {
   texts: List<Runs>,
   vocabulary: Vocabulary,

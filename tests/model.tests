@@ -3,7 +3,7 @@
 import nextbook { School, Threshold }
 import random { Rng }
 
-pub data Reader { known: Set<Text>, basis_points: Int }
+pub data Reader { known: Set<Text>, basis_points: Int, met: Map<Text, Int> = Map() }
 pub data World { texts: List<List<Text>>, readers: List<Reader> }
 
 pub fn Reader.count_known(self, text: [Text]) -> Int { text.count(word => @known.has(word)) }
@@ -14,10 +14,10 @@ pub fn Reader.can_read(self, text: [Text]) -> Bool {
 
 // Returns the reader as they'd be after reading these texts, a word at a time.
 pub fn Reader.after_reading(self, texts: [List<Text>], meetings: Int) -> Reader {
-  var later = copy self, met = Map<Text, Int>()
+  var later = copy self
   for word in texts.flatten() {
-    met.increment(word)
-    if met[word] >= meetings { later.known.add(word) }
+    later.met.increment(word)
+    if later.met[word] >= meetings { later.known.add(word) }
   }
 
   later

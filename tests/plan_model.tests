@@ -1,40 +1,63 @@
 // Compares plans with the model. In each world, the first reader aims for the last text.
 import nextbook { Coverage, Gap, Plan, Step }
 import random { Rng }
-import ./model { World, any_course, any_graded_course, any_world }
+import ./model { Reader, World, any_course, any_graded_course, any_world }
 
-fn plan_for(world: World, meetings: Int, skip: [Int], late: Size = 0) -> Plan {
+// The texts go by their positions.
+data Request { meetings: Int, skip: List<Int> = [], already_read: List<Int> = [] }
+
+fn plan_for(world: World, request: Request, late: Size = 0) -> Plan {
   school = world.school(late)
   texts = school.texts()
-  school.plan(school.learners()[0], texts[texts.size - 1], meetings, skip.map(at => texts[at]))
+  skip = request.skip.map(at => texts[at])
+  already_read = request.already_read.map(at => texts[at])
+  school.plan(school.learners()[0], texts[texts.size - 1], request.meetings, skip, already_read)
 }
 
-fn check_plan(world: World, meetings: Int, skip: [Int], late: Size) {
-  match plan_for(world, meetings, skip, late) {
-    :path(steps) => check_path(world, meetings, skip, steps)
-    :unreachable(gap) => check_gap(world, meetings, skip, gap)
+fn check_plan(world: World, request: Request, late: Size) {
+  match plan_for(world, request, late) {
+    :path(steps) => check_path(world, request, steps)
+    :unreachable(gap) => check_gap(world, request, gap)
   }
 }
 
-fn allowed_texts(world: World, skip: [Int]) -> List<List<Text>> {
-  others = List.filled_by(world.texts.size - 1, at => at)
-  others.filter(at => not skip.has(at)).map(at => world.texts[at])
+// Lists some of the texts other than the goal.
+fn texts_where(world: World, is_chosen: fn(Int) -> Bool) -> List<List<Text>> {
+  List.filled_by(world.texts.size - 1, at => at).filter(is_chosen).map(at => world.texts[at])
 }
 
-fn any_skip(edit rng: Rng, world: World) -> List<Int> {
+fn Request.allows(self, text: Int) -> Bool { not @skip.has(text) and not @already_read.has(text) }
+
+fn allowed_texts(world: World, request: Request) -> List<List<Text>> {
+  texts_where(world, at => request.allows(at))
+}
+
+fn reader_at_start(world: World, request: Request) -> Reader {
+  earlier = texts_where(world, at => request.already_read.has(at))
+  world.readers[0].after_reading(earlier, request.meetings)
+}
+
+fn any_texts(edit rng: Rng, world: World) -> List<Int> {
   List.filled_by(rng.below(4), _ => rng.below(world.texts.size))
 }
 
-fn check_path(world: World, meetings: Int, skip: [Int], steps: [Step]) {
+// The same texts are skipped with nothing read, and then with some texts read.
+fn any_requests(edit rng: Rng, world: World, meetings: Int) -> List<Request> {
+  skip = any_texts(edit rng, world)
+  [Request { meetings, skip }, Request { meetings, skip, already_read: any_texts(edit rng, world) }]
+}
+
+fn check_path(world: World, request: Request, steps: [Step]) {
   numbers = steps.map(step => Int(step.text))
   expect numbers.last() == world.texts.size - 1
   expect Set.of(numbers).size == steps.size
-  expect not numbers[..steps.size - 1].any(number => skip.has(number))
+  expect numbers[..steps.size - 1].all(number => request.allows(number))
 
+  (start, meetings) = (reader_at_start(world, request), request.meetings)
   texts = numbers.map(number => world.texts[number])
   for at, step in steps {
-    reader = world.readers[0].after_reading(texts[..at], meetings)
-    later = world.readers[0].after_reading(texts[..at + 1], meetings)
+    reader = start.after_reading(texts[..at], meetings)
+    later = start.after_reading(texts[..at + 1], meetings)
     expect reader.can_read(texts[at])
     expect step.coverage
       == Coverage { known: u32(reader.count_known(texts[at])), length: u32(texts[at].size) }
@@ -42,19 +65,15 @@ fn check_path(world: World, meetings: Int, skip: [Int], steps: [Step]) {
   }
 
   for left_out in 0..texts.size - 1 {
-    expect not world.readers[0].can_read_in_turn(
-      texts[..left_out] + texts[left_out + 1..],
-      meetings,
-    )
+    expect not start.can_read_in_turn(texts[..left_out] + texts[left_out + 1..], meetings)
   }
 }
 
-fn check_gap(world: World, meetings: Int, skip: [Int], gap: Gap) {
-  var unread = allowed_texts(world, skip), done = List<List<Text>>(), reader = copy world.readers[0]
+fn check_gap(world: World, request: Request, gap: Gap) {
+  var unread = allowed_texts(world, request), reader = reader_at_start(world, request)
   goal = world.texts[world.texts.size - 1]
   while unread.find_where(text => reader.can_read(text)) is some(at) {
-    done.push(unread.remove(at))
-    reader = world.readers[0].after_reading(done, meetings)
+    reader = reader.after_reading([unread.remove(at)], request.meetings)
   }
 
   expect not reader.can_read(goal)
@@ -69,7 +88,7 @@ fn check_gap(world: World, meetings: Int, skip: [Int], gap: Gap) {
 
   var taught = copy world
   taught.readers[0].known.extend(missing[..gap.words_to_teach])
-  expect plan_for(taught, meetings, skip) is :path(_)
+  expect plan_for(taught, request) is :path(_)
 }
 
 test "every step is readable and needed, and every gap has the right words" (seed: u64) {
@@ -79,32 +98,52 @@ test "every step is readable and needed, and every gap has the right words" (see
     any_world(edit rng, rng.between(1, 20), 1, 20),
   ] {
     meetings = rng.between(1, 5)
-    check_plan(world, meetings, [], 0)
-    check_plan(world, meetings, any_skip(edit rng, world), rng.below(world.texts.size + 1))
+    check_plan(world, Request { meetings }, 0)
+    for request in any_requests(edit rng, world, meetings) {
+      check_plan(world, request, rng.below(world.texts.size + 1))
+    }
   }
 }
 
-test "so it is with a ladder, when texts are skipped or were added after it was built" (seed: u64) {
+test "so it is with a ladder, when texts are skipped, read or added after it's built" (seed: u64) {
   var rng = random.new(seed)
   world = any_graded_course(edit rng, rng.between(4, 24))
   for _ in 0..6 {
-    check_plan(world, 10, any_skip(edit rng, world), rng.below(world.texts.size / 2))
+    for request in any_requests(edit rng, world, 10) {
+      check_plan(world, request, rng.below(world.texts.size / 2))
+    }
   }
 }
 
-fn check_every_order(world: World, meetings: Int, skip: [Int]) {
+fn check_every_order(world: World, request: Request) {
   goal = world.texts[world.texts.size - 1]
-  is_reachable = world.readers[0].can_reach(goal, [], allowed_texts(world, skip), meetings)
-  expect (plan_for(world, meetings, skip) is :path(_)) == is_reachable
+  start = reader_at_start(world, request)
+  is_reachable = start.can_reach(goal, [], allowed_texts(world, request), request.meetings)
+  expect (plan_for(world, request) is :path(_)) == is_reachable
 }
 
 test "a goal is unreachable only if no order of reading gets there" (seed: u64) {
   var rng = random.new(seed)
   world = any_course(edit rng, 6)
   meetings = rng.between(1, 4)
-  check_every_order(world, meetings, [])
-  check_every_order(world, meetings, any_skip(edit rng, world))
+  check_every_order(world, Request { meetings })
+  for request in any_requests(edit rng, world, meetings) { check_every_order(world, request) }
 
   graded = any_graded_course(edit rng, 6)
-  check_every_order(graded, 10, any_skip(edit rng, graded))
+  for request in any_requests(edit rng, graded, 10) { check_every_order(graded, request) }
+}
+
+test "a goal stays within reach, however often its learner stops to plan again" (seed: u64) {
+  var rng = random.new(seed)
+  for (world, meetings) in [
+    (any_course(edit rng, rng.between(1, 20)), rng.between(1, 5)),
+    (any_graded_course(edit rng, rng.between(4, 24)), 10),
+  ] {
+    var request = Request { meetings, skip: any_texts(edit rng, world) }
+    while plan_for(world, request) is :path(steps) and steps.size > 1 {
+      finished = steps[..rng.between(1, steps.size)]
+      request.already_read += finished.map(step => Int(step.text))
+      expect plan_for(world, request) is :path(_)
+    }
+  }
 }

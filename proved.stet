@@ -1,0 +1,59 @@
+// Rules that take more than one call to state.
+import ./nextbook { LearnerId, Meetings, School, TextId }
+import ./paths/reading { credited }
+
+// A learner who reads the first texts of a path, and plans again, still has the goal within reach.
+pub fn planning_again_keeps_the_goal(
+  school: School,
+  learner: LearnerId,
+  goal: TextId,
+  meetings: Meetings,
+  skip: [TextId],
+  already_read: [TextId],
+  count: Size,
+) -> Bool {
+  claim result
+
+  :path(steps) = school.plan(learner, goal, meetings, skip, already_read) else return true
+  order = steps.map(step => step.text)
+  finished = order.first_items(count)
+  now_read = already_read + finished
+
+  // The rest of the old path still leads there.
+  spec earlier = credited(already_read, goal)
+  spec done = min(count, order.size - 1)
+  spec rest = order[done..order.size - 1]
+  spec later = credited(now_read, goal)
+  prove every text in order[..order.size - 1] {
+    text != goal and not skip.has(text) and not already_read.has(text)
+  }
+
+  prove later == earlier + order[..done] by {
+    new_texts_are_credited(already_read, order[..done], goal)
+    prove finished == order[..done] or finished == order[..done] + [goal]
+  }
+
+  prove every at in 0..=rest.size {
+    school.can_read_after(learner, later + rest[..at], meetings, order[done + at])
+  } by {
+    prove later + rest[..at] == earlier + order[..done + at]
+    prove steps[done + at].text == order[done + at]
+  }
+
+  prove rest.all_distinct(text => text)
+  prove every at, text in rest { text == order[done + at] and not later.has(text) }
+  prove school.may_read(learner, later, rest, meetings, goal, skip)
+  prove rest[..rest.size] == rest and order[done + rest.size] == goal
+  prove school.can_read_after(learner, later + rest, meetings, goal)
+  school.plan(learner, goal, meetings, skip, now_read) is :path(_)
+}
+
+proof fn new_texts_are_credited(already_read: [TextId], added: [TextId], goal: TextId) {
+  require added.all_distinct(text => text)
+  require every text in added { text != goal and not already_read.has(text) }
+  claim credited(already_read + added, goal) == credited(already_read, goal) + added
+
+  if added.size > 0 {
+    new_texts_are_credited(already_read, added[..added.size - 1], goal)
+  }
+}
