@@ -37,13 +37,16 @@ fn main() {
 | `coverage_table(learners)` | Counts every text for those learners. The table is a snapshot, so make another after a change. |
 | The table's `get(learner, text)` | Returns the known running words, and the text's length. |
 | The table's `recommend(learner)`, `recommend_for_class(members)` | List every text that meets each member's own threshold, with the largest share of new words first. |
-| `plan(learner, goal, meetings: 10, skip: [])` | Returns a path that ends with the goal, or else the words that no reading would teach, and how many of them it's enough to teach. A word is known once it's been met `meetings` times in earlier texts of the path. The texts in `skip` aren't used. |
+| `plan(learner, goal, meetings: 10, skip: [], already_read: [])` | Returns a path that ends with the goal, or else the words that no reading would teach, and how many of them it's enough to teach. A word is known once it's been met `meetings` times in the texts already read and the earlier texts of the path. The texts in `skip` or `already_read` aren't used on the way. |
 
 Words are compared byte for byte, so give texts and vocabularies the same case and the same Unicode form (ñ has two). A mismatch lowers coverage with no warning. Use an id only with the school that gave it out, since another school may take it for one of its own. Asking a table about a learner or a text that it doesn't have is a panic.
 
 A path is found whenever one exists, and none of its texts can be left out. It aims for few running words and not few texts. It's chosen greedily, so it can be far from the shortest: it may have a novel where one story would do. Likewise, teaching fewer words than `words_to_teach` may be enough, if they open up more reading.
 
-**Keep a path until the learner has finished it.** Each plan counts meetings from 0. If you plan again partway, and `skip` what's been read, the meetings in those texts are lost. The new path can then be much longer, or the goal unreachable.
+**To plan again partway, list all that the learner has read in `already_read`.** The school doesn't remember it, and a text that's only in `skip` gives no meetings.
+- Each text that's been read gives its meetings once, however often it's listed, and even if it's also in `skip` or doesn't suit the learner. The goal gives none, and still ends the path.
+- A word that those texts have shown often enough is known from the start, so no step lists it as learned. An unreachable goal's missing words, coverage and words to teach allow for them too.
+- That only holds within the plan. To have such a word count in `coverage` or a table, pass it to `learn`.
 
 ## Speed
 
@@ -66,22 +69,23 @@ Where learners of a like level differ, each word has a mask with one bit for eac
 
 ## What's proved, and what's tested
 
-The main claims are in [nextbook.stet](nextbook.stet) and [core/coverage_table.stet](core/coverage_table.stet). They go by the spellings and counts that you gave ([terms.stet](terms.stet)), and cover the vector code and every shortcut.
+The main claims are in [nextbook.stet](nextbook.stet), [proved.stet](proved.stet) and [core/coverage_table.stet](core/coverage_table.stet). They go by the spellings and counts that you gave ([terms.stet](terms.stet)), and cover the vector code and every shortcut.
 
 **Proved,** after any series of changes to a school:
 - A school has just the texts, words and thresholds that it was given. A text is refused only for the reasons above, and then leaves the school as it was.
 - Coverage equals a word-by-word count, both from `coverage` and in every cell of a table.
 - Whether a count meets a threshold is decided exactly, with no rounding.
 - A recommended text suits the learner, or every member of the class. Every text that does so is listed once, unless the class is empty. The coverage that it shows is the learner's, or the class's lowest.
-- A goal is unreachable only if no order of reading gets there, without the skipped texts.
+- A goal is unreachable only if no order of reading gets there, starting from the meetings in the texts already read, and using neither those nor the skipped ones on the way.
 - No such reading teaches any of its missing words. Each is listed once, with its count in the goal. Their counts and the gap's coverage make up the goal's length, and `words_to_teach` of them bring that coverage to the threshold, where one fewer wouldn't.
+- If a learner reads the start of a path, and it's planned again with those texts added to `already_read` and nothing else changed, the goal isn't called unreachable.
 - Once there's a learner, the library is indexed again whenever it has doubled, whatever order the school was filled in.
 
 The proofs are about calls that return. That a valid call doesn't panic or run forever is only tested. So are `texts`, `learners`, `title` and `name`, and that a small change takes little memory in a large school. No speed is proved.
 
-**Checked on every call:** each text on a path meets the learner's threshold with only the words known by then, and the path ends with its goal, repeats no text and has no skipped one on the way. `plan` would panic before it returned any other path. The check is proved to use the word-by-word count, which is also the coverage that each step shows.
+**Checked on every call:** each text on a path meets the learner's threshold with only the words known by then, counting the texts already read. The path ends with its goal, repeats no text, and has none on the way that's skipped or already read. `plan` would panic before it returned any other path. The check is proved to use the word-by-word count, which is also the coverage that each step shows.
 
-**Only tested,** against a slow model that reads a word at a time ([tests/model.tests](tests/model.tests)), with and without `skip` and ladders:
+**Only tested,** against a slow model that reads a word at a time ([tests/model.tests](tests/model.tests)), with and without `skip`, `already_read` and ladders:
 - A reachable goal does get its path, and none of a path's texts can be left out.
 - The words that each step lists as learned.
 - No missing word is left out: reading really would teach all of the goal's other words. So that the gap's coverage can be reached, and that teaching the suggested words makes the goal reachable, are only tested too.

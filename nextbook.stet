@@ -240,9 +240,9 @@ pub fn School.coverage_table(self, learners: [LearnerId]) -> CoverageTable {
 
 // Plans what a learner should read to be ready for a goal, or says which words are in the way.
 //
-// A word becomes known at the end of the text in which it's met for the `meetings`th time, counting
-// from the start of the path. No text is read twice. The texts in `skip`, such as those out on
-// loan, aren't used on the way, and give no meetings even if the learner has read them.
+// A word becomes known at the end of the text in which it's met for the `meetings`th time. No text
+// is read twice. The texts in `skip`, such as those out on loan, aren't used on the way. Nor are
+// those in `already_read`, but each of them except the goal gives its meetings before the path.
 pub fn School.plan(
   self,
   learner: LearnerId,
@@ -289,10 +289,10 @@ pub fn School.plan(
       and every item in gap.missing { item.count == @times_in(goal, item.word) }
   }
 
-  unusable = skip + already_read
-  plan = planner.plan(@library, @ladders, @roster.learners[learner], goal, meetings, unusable)
+  plan =
+    planner.plan(@library, @ladders, @roster.learners[learner], goal, meetings, skip, already_read)
   proof if plan is :unreachable(gap) {
-    gap_counts_agree(self, learner, gap, meetings, goal)
+    gap_counts_agree(self, learner, gap, goal)
     prove every order: List<TextId> {
       if @may_read(learner, earlier, order, meetings, goal, skip) {
         done = earlier + order
@@ -300,14 +300,14 @@ pub fn School.plan(
           and every item in gap.missing { not @knows_after(learner, done, meetings, item.word) }
       }
     } by {
-      readers_agree_along(self, learner, order, meetings)
-      prove @reader(learner, meetings).may_read(order, goal, skip)
-      gap_words_agree(self, learner, gap, order, meetings, goal)
+      readers_agree_along(self, learner, earlier, order, meetings)
+      prove @reader(learner, meetings, earlier).may_read(order, goal, skip + already_read)
+      gap_words_agree(self, learner, gap, earlier, order, meetings, goal)
     }
   }
 
   proof if plan is :path(steps) {
-    readers_agree_along(self, learner, steps.map(step => step.text), meetings)
+    readers_agree_along(self, learner, earlier, steps.map(step => step.text), meetings)
   }
 
   plan

@@ -7,7 +7,7 @@ import ../core/marks { has_mark, met_in, one_mark_changes }
 import ../core/sums { total }
 import ../core/threshold { Threshold }
 import ./memory { Meetings, Memory }
-import ./reading { Reader }
+import ./reading { Reader, times_in }
 
 // What a search goes by.
 pub spec data Rules {
@@ -15,10 +15,22 @@ pub spec data Rules {
   threshold: Threshold,
   meetings: Meetings,
   excluded: List<u32>,
+  earlier: List<TextId> = [],  // The texts whose meetings the search starts with.
 }
 
 pub spec fn Rules.of(reader: Reader, excluded: [u32]) -> Rules {
-  Rules { texts: reader.texts, threshold: reader.threshold, meetings: reader.meetings, excluded }
+  Rules {
+    texts: reader.texts,
+    threshold: reader.threshold,
+    meetings: reader.meetings,
+    excluded,
+    earlier: reader.earlier,
+  }
+}
+
+// How often a word has to be met in the search's own reading.
+pub spec fn Rules.meetings_for(self, word: WordId) -> Int {
+  @meetings - times_in(@texts, @earlier, word)
 }
 
 pub spec fn Rules.is_open(self, memory: Memory, text: Int) -> Bool {
@@ -40,7 +52,7 @@ pub spec fn Rules.open_marks(self, memory: Memory) -> [u32] {
 pub spec fn Rules.is_closed(self, memory: Memory) -> Bool {
   opaque
   every word: WordId {
-    memory.needs(word) == 0 or met_in(@texts, @open_marks(memory), word) < @meetings
+    memory.needs(word) == 0 or met_in(@texts, @open_marks(memory), word) < @meetings_for(word)
   }
 }
 
@@ -77,7 +89,7 @@ proof fn each_text_counts_once(reader: Reader, order: [TextId], marks: [u32]) {
   require every text in order { Int(text) >= marks.size or has_mark(marks, Int(text)) }
   decreases order.size
   claim every word: WordId {
-    reader.times_met(order, word) <= met_in(reader.texts, marks, word)
+    times_in(reader.texts, order, word) <= met_in(reader.texts, marks, word)
   }
 
   if order.last() is some(last) {

@@ -9,11 +9,12 @@ import ../core/library { Library, TextId, WordCount }
 import ../core/sums { count_in, total }
 import ../core/threshold { Coverage, Threshold }
 import ./closure { Rules }
+import ./history
 import ./ladder { Ladder }
 import ./ladders { Ladders, all_have }
 import ./memory { Meetings, Memory, usual_meetings }
 import ./prune
-import ./reading { Reader }
+import ./reading { Reader, credited }
 import ./route
 import ./search { Search, count_unknown }
 import ./walk { Step }
@@ -73,13 +74,14 @@ pub fn plan(
   goal: TextId,
   meetings: Meetings,
   skip: [TextId],
+  already_read: [TextId],
 ) -> Plan {
-  spec reader = Reader.of(library, learner, meetings)
+  spec reader = Reader.of(library, learner, meetings, credited(already_read, goal))
 
   proved require library.is_numbered(), ladders.are_for(library)
   claim if result is :path(steps) {
     order = steps.map(step => step.text)
-    walk.is_route(order, goal, skip) and every at, step in steps {
+    walk.is_route(order, goal, skip + already_read) and every at, step in steps {
       walk.is_coverage(step.coverage, reader, order[..at], step.text)
     }
   }
@@ -87,21 +89,26 @@ pub fn plan(
   claim if result is :unreachable(gap) { is_gap_in(gap, library, learner.threshold, goal) }
   claim if result is :unreachable(gap) {
     every order: List<TextId> {
-      if reader.may_read(order, goal, skip) { outlasts(gap, library, reader, order, goal) }
+      if reader.may_read(order, goal, skip + already_read) {
+        outlasts(gap, library, reader, order, goal)
+      }
     }
   }
 
-  today = Memory.new(library.dictionary.word_count(), learner.vocabulary, meetings)
-  match find_order(library, ladders, learner, today, goal, meetings, skip) {
+  earlier = history.texts_to_credit(already_read, goal)
+  unusable = skip + already_read
+  var today = Memory.new(library.dictionary.word_count(), learner.vocabulary, meetings)
+  _ = history.recall(edit today, library, earlier)
+  match find_order(library, ladders, learner, today, goal, meetings, unusable, earlier) {
     :found(order) => {
-      walk.check_route(order, goal, skip, library.texts.size)
+      walk.check_route(order, goal, unusable, library.texts.size)
       steps = walk.describe(library, today, learner.threshold, order, proof_only(reader))
       :path(steps)
     }
     :stuck(eventual) => {
       gap = find_gap(library, eventual, learner.threshold, goal)
       prove every order: List<TextId> {
-        if reader.may_read(order, goal, skip) { outlasts(gap, library, reader, order, goal) }
+        if reader.may_read(order, goal, unusable) { outlasts(gap, library, reader, order, goal) }
       } by {
         closure.memory_bounds_coverage(reader, order, eventual, goal)
       }
@@ -122,11 +129,12 @@ fn find_order(
   goal: TextId,
   meetings: Meetings,
   skip: [TextId],
+  earlier: [TextId],
 ) -> Outcome {
-  spec reader = Reader.of(library, learner, meetings)
+  spec reader = Reader.of(library, learner, meetings, earlier)
 
   proved require library.is_numbered(), ladders.are_for(library)
-  proved require today.meetings == meetings, reader.remembers([], today)
+  proved require reader.remembers([], today)
   claim if result is :stuck(eventual) {
     not is_readable(reader.entries(goal), eventual, learner.threshold)
       and every order: List<TextId> {
@@ -140,10 +148,12 @@ fn find_order(
   unknown = library.shelf.entries(Int(goal)).filter(entry => not today.knows(entry.word))
   words = unknown.map(entry => entry.word)
   prove unknown == reader.entries(goal).filter(entry => today.needs(entry.word) > 0)
-  start = Search.new(library, today, learner.vocabulary, learner.threshold, excluded)
-  shortcuts = ladders.find(learner.threshold, meetings)
   spec rules = Rules.of(reader, excluded)
-  eventual = explore(library, shortcuts, copy start, words, excluded, proof_only(rules))
+  fresh = Memory.new(library.dictionary.word_count(), learner.vocabulary, meetings)
+  var start = Search.new(library, fresh, learner.vocabulary, learner.threshold, excluded)
+  start.recall(library, earlier, proof_only(rules))
+  shortcuts = ladders.find(learner.threshold, meetings)
+  eventual = explore(library, shortcuts, copy start, words, excluded, earlier, proof_only(rules))
   if not can_read(library, eventual, learner.threshold, goal) {
     prove eventual.unknown_in(reader.entries(goal)) > 0
     proof some_word_is_missing(reader.entries(goal), today, eventual, words)
@@ -192,11 +202,13 @@ fn explore(
   take search: Search,
   words: [WordId],
   excluded: [u32],
+  earlier: [TextId],
   rules: ProofOnly<Rules>,
 ) -> Memory {
   proved require library.is_numbered(),
     rules.texts == library.shelf.texts,
-    rules.excluded == excluded
+    rules.excluded == excluded,
+    rules.earlier == earlier
   proved require all_have(shortcuts, rules.texts, rules.threshold), search.follows(rules)
   proved require rules.meetings == usual_meetings or shortcuts.is_empty()
   claim result.knows_all_of(search.memory)
@@ -215,7 +227,10 @@ fn explore(
     seed = ladder.missing_seed(search.memory)
     known = search.read_toward(library, seed, rules)
     if not seed.all(word => known.knows(word)) { return known }
+
+    // A ladder has only its own meetings with the words that aren't known yet.
     search = ladder.join(library, known, excluded)
+    search.recall(library, earlier, rules)
   }
 
   search.read_toward(library, words, rules)

@@ -20,19 +20,33 @@ pub spec fn credited(already_read: [TextId], goal: TextId) -> [TextId] {
   if last == goal or others.has(last) { others } else { others + [last] }
 }
 
+// How often some of the texts have a word.
+pub spec fn times_in(texts: [Runs], chosen: [TextId], word: WordId) -> Int {
+  claim result >= 0
+
+  chosen.sum(text => count_in(text_at(texts, Int(text)), word))
+}
+
 pub spec data Reader {
   texts: List<Runs>,
   vocabulary: Vocabulary,
   threshold: Threshold,
   meetings: Meetings,
+  earlier: List<TextId>,  // These were read before the path.
 }
 
-pub spec fn Reader.of(library: Library, learner: Learner, meetings: Meetings) -> Reader {
+pub spec fn Reader.of(
+  library: Library,
+  learner: Learner,
+  meetings: Meetings,
+  earlier: [TextId],
+) -> Reader {
   Reader {
     texts: library.shelf.texts,
     vocabulary: learner.vocabulary,
     threshold: learner.threshold,
     meetings,
+    earlier,
   }
 }
 
@@ -41,7 +55,7 @@ pub spec fn Reader.entries(self, text: TextId) -> [Entry] { text_at(@texts, Int(
 pub spec fn Reader.times_met(self, done: [TextId], word: WordId) -> Int {
   claim result >= 0
 
-  done.sum(text => count_in(@entries(text), word))
+  times_in(@texts, @earlier, word) + times_in(@texts, done, word)
 }
 
 pub spec fn Reader.knows(self, done: [TextId], word: WordId) -> Bool {

@@ -14,7 +14,9 @@ import ../core/sums { count_of_words, is_text, text_at, total }
 import ../core/threshold { Coverage, Threshold }
 import ../core/vocabulary { Vocabulary }
 import ./closure { Rules }
+import ./history
 import ./memory { Memory, learning_lowers_each, same_words_count_alike, usual_meetings }
+import ./reading { times_in }
 import ./sieve { Sieve }
 
 // Texts go by their numbers here, since they index many lists.
@@ -57,7 +59,7 @@ pub spec fn Search.has_opened(self, rules: Rules, unknown: [Int], done: [u32]) -
 pub spec fn has_met(memory: Memory, rules: Rules, done: [u32]) -> Bool {
   rules.texts.size <= done.size and every word: WordId {
     memory.needs(word) == 0
-      or memory.needs(word) + met_in(rules.texts, done, word) <= rules.meetings
+      or memory.needs(word) + met_in(rules.texts, done, word) <= rules.meetings_for(word)
   }
 }
 
@@ -101,6 +103,21 @@ pub simd fn Search.new(
   proof marks.no_marks_meet_nothing(texts, search.done)
   search.open_readable(proof_only(search.memory.unknown_in_each(texts)))
   search
+}
+
+// Takes in the meetings of the texts that were read before the path.
+pub fn Search.recall(edit self, library: Library, earlier: [TextId], rules: ProofOnly<Rules>) {
+  proved require library.is_numbered(), rules.texts == library.shelf.texts, rules.earlier == earlier
+  proved require @follows(Rules { ..rules, earlier: [] })
+  claim @follows(rules), @memory.knows_all_of(old @memory)
+  claim every word: WordId {
+    @memory.needs(word) == max((old @memory).needs(word) - times_in(rules.texts, earlier, word), 0)
+  }
+
+  learned = history.recall(edit @memory, library, earlier)
+  spec counted = self
+  @learn(library, learned)
+  proof recounting_catches_up(counted, self, old @memory, learned, rules, @done)
 }
 
 pub inline fn exclude(edit is_allowed: [Bool], excluded: [u32]) {

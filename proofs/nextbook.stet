@@ -37,10 +37,10 @@ proof fn counts_agree(school: School, learner: LearnerId, vocabulary: Vocabulary
 
 // The planner's claims are about a Reader, who goes by word numbers. The next lemmas show that
 // going by spellings comes to the same.
-spec fn School.reader(self, learner: LearnerId, meetings: Meetings) -> Reader {
+spec fn School.reader(self, learner: LearnerId, meetings: Meetings, earlier: [TextId]) -> Reader {
   require Int(learner) < @roster.learners.size
 
-  Reader.of(@library, @roster.learners[learner], meetings)
+  Reader.of(@library, @roster.learners[learner], meetings, earlier)
 }
 
 proof fn one_word_agrees(school: School, text: TextId, word: WordId) {
@@ -62,60 +62,79 @@ proof fn one_word_agrees(school: School, text: TextId, word: WordId) {
   }
 }
 
-proof fn knowledge_agrees(school: School, learner: LearnerId, done: [TextId], meetings: Meetings) {
+proof fn meetings_agree(school: School, done: [TextId], word: WordId) {
+  spec texts = school.library.shelf.texts
+  spec words = school.library.dictionary.words
+
+  require word < words.size
+
+  claim reading.times_in(texts, done, word) == done.sum(text => school.times_in(text, words[word]))
+
+  prove every text in done {
+    sums.count_in(sums.text_at(texts, Int(text)), word) == school.times_in(text, words[word])
+  } by {
+    one_word_agrees(school, text, word)
+  }
+}
+
+proof fn knowledge_agrees(
+  school: School,
+  learner: LearnerId,
+  earlier: [TextId],
+  done: [TextId],
+  meetings: Meetings,
+) {
   spec words = school.library.dictionary.words
 
   require Int(learner) < school.roster.learners.size
 
   claim every word: WordId {
     if word < words.size {
-      school.reader(learner, meetings).knows(done, word)
-        == school.knows_after(learner, done, meetings, words[word])
+      school.reader(learner, meetings, earlier).knows(done, word)
+        == school.knows_after(learner, earlier + done, meetings, words[word])
     }
   } by {
-    prove every text in done {
-      sums.count_in(school.reader(learner, meetings).entries(text), word)
-        == school.times_in(text, words[word])
-    } by {
-      one_word_agrees(school, text, word)
-    }
+    meetings_agree(school, earlier, word)
+    meetings_agree(school, done, word)
   }
 }
 
 spec fn School.agrees_on(
   self,
   learner: LearnerId,
+  earlier: [TextId],
   done: [TextId],
   meetings: Meetings,
   text: TextId,
 ) -> Bool {
   require Int(learner) < @roster.learners.size
 
-  reader = @reader(learner, meetings)
-  reader.count_known(done, text) == @count_known_after(learner, done, meetings, text)
+  reader = @reader(learner, meetings, earlier)
+  reader.count_known(done, text) == @count_known_after(learner, earlier + done, meetings, text)
     and sums.total(reader.entries(text)) == catalog.length_of(@counts_of(text))
-    and reader.can_read(done, text) == @can_read_after(learner, done, meetings, text)
+    and reader.can_read(done, text) == @can_read_after(learner, earlier + done, meetings, text)
 }
 
 proof fn readers_agree(
   school: School,
   learner: LearnerId,
+  earlier: [TextId],
   done: [TextId],
   meetings: Meetings,
   text: TextId,
 ) {
   require Int(learner) < school.roster.learners.size
-  claim school.agrees_on(learner, done, meetings, text)
+  claim school.agrees_on(learner, earlier, done, meetings, text)
 
-  reader = school.reader(learner, meetings)
+  reader = school.reader(learner, meetings, earlier)
   if Int(text) < school.counts().size {
-    knowledge_agrees(school, learner, done, meetings)
+    knowledge_agrees(school, learner, earlier, done, meetings)
     catalog.lengths_agree(school.library, Int(text))
     catalog.counts_by_spelling(
       school.library,
       Int(text),
       word => reader.knows(done, word),
-      word => school.knows_after(learner, done, meetings, word),
+      word => school.knows_after(learner, earlier + done, meetings, word),
     )
   }
 }
@@ -123,22 +142,19 @@ proof fn readers_agree(
 proof fn readers_agree_along(
   school: School,
   learner: LearnerId,
+  earlier: [TextId],
   order: [TextId],
   meetings: Meetings,
 ) {
   require Int(learner) < school.roster.learners.size
-  claim every at, text in order { school.agrees_on(learner, order[..at], meetings, text) } by {
-    readers_agree(school, learner, order[..at], meetings, text)
+  claim every at, text in order {
+    school.agrees_on(learner, earlier, order[..at], meetings, text)
+  } by {
+    readers_agree(school, learner, earlier, order[..at], meetings, text)
   }
 }
 
-proof fn gap_counts_agree(
-  school: School,
-  learner: LearnerId,
-  gap: Gap,
-  meetings: Meetings,
-  goal: TextId,
-) {
+proof fn gap_counts_agree(school: School, learner: LearnerId, gap: Gap, goal: TextId) {
   require Int(learner) < school.roster.learners.size
   require planner.is_gap_in(gap, school.library, school.roster.learners[learner].threshold, goal)
   claim gap.coverage.length == catalog.length_of(school.counts_of(goal))
@@ -159,15 +175,24 @@ proof fn gap_words_agree(
   school: School,
   learner: LearnerId,
   gap: Gap,
+  earlier: [TextId],
   order: [TextId],
   meetings: Meetings,
   goal: TextId,
 ) {
   require Int(learner) < school.roster.learners.size
-  require planner.outlasts(gap, school.library, school.reader(learner, meetings), order, goal)
-  claim not school.can_read_after(learner, order, meetings, goal)
-  claim every item in gap.missing { not school.knows_after(learner, order, meetings, item.word) }
+  require planner.outlasts(
+    gap,
+    school.library,
+    school.reader(learner, meetings, earlier),
+    order,
+    goal,
+  )
+  claim not school.can_read_after(learner, earlier + order, meetings, goal)
+  claim every item in gap.missing {
+    not school.knows_after(learner, earlier + order, meetings, item.word)
+  }
 
-  readers_agree(school, learner, order, meetings, goal)
-  knowledge_agrees(school, learner, order, meetings)
+  readers_agree(school, learner, earlier, order, meetings, goal)
+  knowledge_agrees(school, learner, earlier, order, meetings)
 }
