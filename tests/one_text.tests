@@ -1,0 +1,37 @@
+// Plans for a learner whom one text would get to the goal.
+import nextbook { School, TextId }
+import ./helpers { add_learner, step }
+
+// Lists each of w1 to w100 with this count.
+fn add_hundred(edit school: School, others: [(Str, Int)], count: Int) -> TextId {
+  words = List.filled_by(100, at => "w{at + 1}")
+  school.add_text("text", others + words.map(word => (word[..], count)))
+}
+
+// The learner who knows only "izan" is one word short of the goal.
+fn add_novel_story_and_goal(edit school: School) -> (TextId, TextId, TextId) {
+  novel = add_hundred(edit school, [("izan", 24_000)], 10)
+  story = school.add_text("story", [("izan", 290), ("w1", 10)])
+  (novel, story, add_hundred(edit school, [("izan", 1899), ("x", 1)], 1))
+}
+
+test "a learner who's one word short gets a story and not a novel, unless the story is skipped" {
+  var school = School.new()
+  (novel, story, goal) = add_novel_story_and_goal(edit school)
+  ane = add_learner(edit school, "izan", 95)
+  expect school.plan(ane, goal) == :path([step(story, 290, 300, ["w1"]), step(goal, 1900, 2000)])
+
+  hundred = List.filled_by(100, at => "w{at + 1}").sorted()
+  expect school.plan(ane, goal, skip: [story])
+    == :path([step(novel, 24_000, 25_000, hundred), step(goal, 1999, 2000)])
+}
+
+test "a shorter text may do, after what's already been read" {
+  var school = School.new()
+  (_, _, goal) = add_novel_story_and_goal(edit school)
+  r = school.add_text("R", [("izan", 95), ("w2", 5)])
+  s = school.add_text("S", [("izan", 145), ("w2", 5)])
+  ane = add_learner(edit school, "izan", 95)
+  expect school.plan(ane, goal, already_read: [r])
+    == :path([step(s, 145, 150, ["w2"]), step(goal, 1900, 2000)])
+}
