@@ -269,6 +269,17 @@ pub fn School.plan(
     }
   }
 
+  // If one text would get the learner to the goal, the path has no more to read than those two.
+  claim if result is :path(steps) {
+    every text: TextId {
+      if @may_read(learner, earlier, [text], meetings, goal, skip)
+          and @can_read_after(learner, earlier + [text], meetings, goal) {
+        steps.sum(step => step.coverage.length)
+          <= catalog.length_of(@counts_of(text)) + catalog.length_of(@counts_of(goal))
+      }
+    }
+  }
+
   // A goal is unreachable only if no reading gets there, and no reading teaches a missing word.
   claim if result is :unreachable(gap) {
     every order: List<TextId> {

@@ -90,8 +90,16 @@ pub fn plan(
     if walk(books, reader, without, meetings).size == without.size { order = without }
   }
 
+  for at in allowed {
+    direct = [at, Int(goal.id)]
+    is_shorter = length_of(books, direct) < length_of(books, order)
+    if is_shorter and walk(books, reader, direct, meetings).size == 2 { order = direct }
+  }
+
   :path(walk(books, reader, order, meetings))
 }
+
+fn length_of(books: [Book], order: [Int]) -> Int { order.sum(at => books[at].length) }
 
 fn read_everything(
   books: [Book],

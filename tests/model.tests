@@ -119,3 +119,23 @@ pub fn any_graded_course(edit rng: Rng, text_count: Size) -> World {
 
   World { texts, readers }
 }
+
+// Makes a reader who lacks a few of the last text's words, and other texts that each show some of
+// them about often enough. A long one tends to teach more than is needed.
+pub fn any_near_goal(edit rng: Rng, text_count: Size, meetings: Int) -> World {
+  var texts = List.filled_by(text_count - 1, _ => {
+    share = rng.float()
+    var words = List<Text>()
+    for word in 0..8 {
+      if rng.chance(share) { words.grow_by(meetings + rng.between(-1, 1), "w{word}") }
+    }
+
+    words + List.filled(words.size + rng.between(1, 3 * meetings), "common")
+  })
+
+  var goal = List<Text>()
+  for word in 0..8 { goal.grow_by(rng.between(1, 3), "w{word}") }
+  texts.push(goal + List.filled(goal.size - rng.between(1, 8), "common"))
+  basis_points = rng.choice([5000, 5000, 6000]) else 0
+  World { texts, readers: [Reader { known: Set.of(["common"]), basis_points }] }
+}

@@ -1,7 +1,7 @@
 // Compares plans with the model. In each world, the first reader aims for the last text.
 import nextbook { Coverage, Gap, Plan, Step }
 import random { Rng }
-import ./model { Reader, World, any_course, any_graded_course, any_world }
+import ./model { Reader, World, any_course, any_graded_course, any_near_goal, any_world }
 
 // The texts go by their positions.
 data Request { meetings: Int, skip: List<Int> = [], already_read: List<Int> = [] }
@@ -67,6 +67,13 @@ fn check_path(world: World, request: Request, steps: [Step]) {
   for left_out in 0..texts.size - 1 {
     expect not start.can_read_in_turn(texts[..left_out] + texts[left_out + 1..], meetings)
   }
+
+  (on_the_way, goal) = (texts[..texts.size - 1], texts[texts.size - 1])
+  for text in allowed_texts(world, request) {
+    if start.can_read_in_turn([text, goal], meetings) {
+      expect on_the_way.flatten().size <= text.size
+    }
+  }
 }
 
 fn check_gap(world: World, request: Request, gap: Gap) {
@@ -113,6 +120,13 @@ test "so it is with a ladder, when texts are skipped, read or added after it's b
       check_plan(world, request, rng.below(world.texts.size / 2))
     }
   }
+}
+
+test "no path to a near goal is longer than one text that would do" (seed: u64) {
+  var rng = random.new(seed)
+  meetings = rng.choice([1, 2, 3, 10]) else 1
+  world = any_near_goal(edit rng, rng.between(2, 12), meetings)
+  for request in any_requests(edit rng, world, meetings) { check_plan(world, request, 0) }
 }
 
 fn check_every_order(world: World, request: Request) {
