@@ -1,7 +1,7 @@
 # Notes
 
 ## Open questions
-- **How short does a path have to be?** Today each step takes the text that teaches most of the goal for its length, however little the learner still needs. So someone who is one word short can be given a novel of 25,000 words, where a story of 300 would do. The alternative is to try several ways of choosing and keep the shortest, which makes plans slower.
+None.
 
 ## Rules that must always hold
 1. My coverage of a text is exactly what I'd get by counting its words one by one.
@@ -10,6 +10,7 @@
 4. I'm told that a book is out of reach only if no order of reading gets me there, and then I'm told which words I'm missing.
 5. No text on my path is a waste of time: without it, I couldn't read one of the later ones.
 6. If I read the start of my path and plan again with those texts added to what I've read, and nothing else has changed, my goal is still within reach.
+7. If one text that I can read now would get me to my goal, I'm never given more to read than that.
 
 ## Other rules
 - Coverage counts running words, and a text that's exactly on a threshold meets it.

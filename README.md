@@ -41,7 +41,9 @@ fn main() {
 
 Words are compared byte for byte, so give texts and vocabularies the same case and the same Unicode form (ñ has two). A mismatch lowers coverage with no warning. Use an id only with the school that gave it out, since another school may take it for one of its own. Asking a table about a learner or a text that it doesn't have is a panic.
 
-A path is found whenever one exists, and none of its texts can be left out. It aims for few running words and not few texts. It's chosen greedily, so it can be far from the shortest: it may have a novel where one story would do. Likewise, teaching fewer words than `words_to_teach` may be enough, if they open up more reading.
+A path is found whenever one exists, and none of its texts can be left out. It aims for few running words and not few texts. Teaching fewer words than `words_to_teach` may be enough, if they open up more reading.
+
+**If one text would do, the path is no longer than that.** Take the texts that the learner can read at the start, other than the goal and those skipped or already read. If any would alone make the goal readable, the path has no more running words before the goal than the shortest of them. A path is first chosen greedily, and is kept if it does that well. Otherwise the path is that text and then the goal, and a tie goes to the text added first. This only looks at single texts, so a path can still be far from the shortest: it may have a novel where two stories would do.
 
 **To plan again partway, list all that the learner has read in `already_read`.** The school doesn't remember it, and a text that's only in `skip` gives no meetings.
 - Each text that's been read gives its meetings once, however often it's listed, and even if it's also in `skip` or doesn't suit the learner. The goal gives none, and still ends the path.
@@ -78,6 +80,7 @@ The main claims are in [nextbook.stet](nextbook.stet), [proved.stet](proved.stet
 - A recommended text suits the learner, or every member of the class. Every text that does so is listed once, unless the class is empty. The coverage that it shows is the learner's, or the class's lowest.
 - A goal is unreachable only if no order of reading gets there, starting from the meetings in the texts already read, and using neither those nor the skipped ones on the way.
 - No such reading teaches any of its missing words. Each is listed once, with its count in the goal. Their counts and the gap's coverage make up the goal's length, and `words_to_teach` of them bring that coverage to the threshold, where one fewer wouldn't.
+- A path has no more running words before its goal than any one text that the learner may read at the start, and that would alone make the goal readable.
 - If a learner reads the start of a path, and it's planned again with those texts added to `already_read` and nothing else changed, the goal isn't called unreachable.
 - Once there's a learner, the library is indexed again whenever it has doubled, whatever order the school was filled in.
 
@@ -91,4 +94,4 @@ The proofs are about calls that return. That a valid call doesn't panic or run f
 - No missing word is left out: reading really would teach all of the goal's other words. So that the gap's coverage can be reached, and that teaching the suggested words makes the goal reachable, are only tested too.
 - The order of recommendations, and their `total_unknown`.
 
-Every kind of answer, down to `unknown_words`, the order of the missing words and which path is chosen, is also tested against a plain version with no index ([compare/plain.stet](compare/plain.stet)), on made-up schools of many shapes that change as they go. The scripts in test/ run that comparison and the benchmark on the built package, both with this processor's widest vectors and without AVX-512. They don't run the code for arm64, or for x86-64 without AVX2, unless that's the processor at hand.
+Every kind of answer, down to `unknown_words`, the order of the missing words and which path is chosen, with its ties, is also tested against a plain version with no index ([compare/plain.stet](compare/plain.stet)), on made-up schools of many shapes that change as they go. The scripts in test/ run that comparison and the benchmark on the built package, both with this processor's widest vectors and without AVX-512. They don't run the code for arm64, or for x86-64 without AVX2, unless that's the processor at hand.

@@ -319,6 +319,20 @@ pub fn School.plan(
 
   proof if plan is :path(steps) {
     readers_agree_along(self, learner, earlier, steps.map(step => step.text), meetings)
+    reader = @reader(learner, meetings, earlier)
+    prove steps.sum(step => step.coverage.length)
+      == steps.map(step => step.text).sum(text => sums.total(reader.entries(text)))
+    prove every text: TextId {
+      if @may_read(learner, earlier, [text], meetings, goal, skip)
+          and @can_read_after(learner, earlier + [text], meetings, goal) {
+        steps.sum(step => step.coverage.length)
+          <= catalog.length_of(@counts_of(text)) + catalog.length_of(@counts_of(goal))
+      }
+    } by {
+      readers_agree(self, learner, earlier, [], meetings, text)
+      readers_agree(self, learner, earlier, [text], meetings, goal)
+      prove reader.is_bridge(text, goal, skip + already_read)
+    }
   }
 
   plan

@@ -8,6 +8,7 @@ import ../core/learners { Learner }
 import ../core/library { Library, TextId, WordCount }
 import ../core/sums { count_in, total }
 import ../core/threshold { Coverage, Threshold }
+import ./bridge
 import ./closure { Rules }
 import ./history
 import ./ladder { Ladder }
@@ -16,7 +17,7 @@ import ./memory { Meetings, Memory, usual_meetings }
 import ./prune
 import ./reading { Reader, credited }
 import ./route
-import ./search { Search, count_unknown }
+import ./search { Search, are_countdowns, count_unknown }
 import ./walk { Step }
 
 // A path ends with the goal, so it has just one step if the learner can read that today.
@@ -86,6 +87,10 @@ pub fn plan(
     }
   }
 
+  claim if result is :path(steps) {
+    reader.is_short(steps.map(step => step.text), goal, skip + already_read)
+  }
+
   claim if result is :unreachable(gap) { is_gap_in(gap, library, learner.threshold, goal) }
   claim if result is :unreachable(gap) {
     every order: List<TextId> {
@@ -103,6 +108,7 @@ pub fn plan(
     :found(order) => {
       walk.check_route(order, goal, unusable, library.texts.size)
       steps = walk.describe(library, today, learner.threshold, order, proof_only(reader))
+      prove steps.map(step => step.text) == order
       :path(steps)
     }
     :stuck(eventual) => {
@@ -135,6 +141,7 @@ fn find_order(
 
   proved require library.is_numbered(), ladders.are_for(library)
   proved require reader.remembers([], today)
+  claim if result is :found(order) { reader.is_short(order, goal, skip) }
   claim if result is :stuck(eventual) {
     not is_readable(reader.entries(goal), eventual, learner.threshold)
       and every order: List<TextId> {
@@ -170,7 +177,83 @@ fn find_order(
   // There's no use in meeting a word that can't be met often enough.
   wanted = unknown.filter(entry => eventual.knows(entry.word))
   chosen = route.choose(library, start, wanted, u32(Int(goal)), meetings)
-  :found(prune.needed_texts(library, today, chosen).map(text => TextId(text)))
+  order = prune.needed_texts(library, today, chosen).map(text => TextId(text))
+  proof reading.memory_gives_coverage(reader, [], today, goal)
+  prove not reader.can_read([], goal)
+  prove reader.remembers([], start.memory)
+  proof readable_texts_are_open(reader, start, excluded)
+  :found(
+    shorten(library, order, start, learner.threshold, goal, proof_only(reader), proof_only(skip))
+  )
+}
+
+// A greedy order may teach far more than the goal needs. This replaces it if one text would do, and
+// is less to read.
+fn shorten(
+  library: Library,
+  take order: List<TextId>,
+  start: Search,
+  threshold: Threshold,
+  goal: TextId,
+  reader: ProofOnly<Reader>,
+  skip: ProofOnly<List<TextId>>,
+) -> List<TextId> {
+  spec texts = library.shelf.texts
+
+  proved require library.is_numbered(), reader.texts == texts, reader.threshold == threshold
+  proved require reader.remembers([], start.memory), not reader.can_read([], goal)
+  proved require are_countdowns(
+    start.countdown,
+    start.allowance,
+    start.memory.unknown_in_each(texts),
+  )
+  proved require every text: TextId {
+    if reader.is_bridge(text, goal, skip) and Int(text) < texts.size {
+      is_listed(start.opened, Int(text))
+    }
+  }
+
+  claim reader.is_short(result, goal, skip)
+
+  coverage = coverage_of(library, start.memory, goal)
+  shortfall = threshold.words_needed(coverage.length) - coverage.known
+  unknown = library.shelf.entries(Int(goal)).filter(entry => not start.memory.knows(entry.word))
+  prove unknown == reader.entries(goal).filter(entry => start.memory.needs(entry.word) > 0)
+  proof reading.memory_gives_coverage(reader, [], start.memory, goal)
+  prove coverage.length == total(reader.entries(goal))
+    and coverage.known == reader.count_known([], goal)
+  prove shortfall > 0
+  proof unknown_entries_are_whole(reader.entries(goal), start.memory)
+  prove every text: TextId {
+    if reader.is_bridge(text, goal, skip) {
+      bridge.taught_by(reader.entries(text), unknown, start.memory) >= shortfall
+        and Int(text) < texts.size
+    }
+  } by {
+    one_text_adds(reader, start.memory, text, goal, unknown)
+  }
+
+  on_the_way = length_of(library, order) - coverage.length
+  shorter = bridge.shortest(library, start, unknown, shortfall, on_the_way)
+  prove every text: TextId {
+    if reader.is_bridge(text, goal, skip) {
+      total(reader.entries(text))
+        >= if shorter is some(best) { total(sums.text_at(texts, best)) } else { on_the_way }
+    }
+  } by {
+    prove start.opened.has(u32(Int(text)))
+  }
+
+  if shorter is some(text) { [TextId(text), goal] } else { order }
+}
+
+fn length_of(library: Library, order: [TextId]) -> Int {
+  proved require library.is_numbered()
+  claim result == order.sum(text => total(sums.text_at(library.shelf.texts, Int(text))))
+
+  var length = 0
+  for text in order { length += library.texts[text].length }
+  length
 }
 
 fn numbers_of(library: Library, texts: [TextId]) -> List<u32> {

@@ -80,6 +80,20 @@ pub spec fn Reader.may_read(self, order: [TextId], goal: TextId, skip: [TextId])
   @can_read_in_turn(order) and every text in order { text != goal and not skip.has(text) }
 }
 
+// The text may be read now, and would alone make the goal readable.
+pub spec fn Reader.is_bridge(self, text: TextId, goal: TextId, skip: [TextId]) -> Bool {
+  text != goal and not skip.has(text) and @can_read([], text) and @can_read([text], goal)
+}
+
+// The order has no more running words than any bridge and the goal.
+pub spec fn Reader.is_short(self, order: [TextId], goal: TextId, skip: [TextId]) -> Bool {
+  every text: TextId {
+    if @is_bridge(text, goal, skip) {
+      order.sum(other => total(@entries(other))) <= total(@entries(text)) + total(@entries(goal))
+    }
+  }
+}
+
 pub spec fn Reader.knows_no_more(self, done: [TextId], memory: Memory) -> Bool {
   every word: WordId { memory.needs(word) == 0 or not @knows(done, word) }
 }

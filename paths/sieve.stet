@@ -22,11 +22,13 @@ pub fn Sieve.found(self) -> [Entry] {
 
 pub spec fn Sieve.listed(self) -> [Entry] { @room[..min(@size, @room.size)] }
 
-// It has the count of each unknown word, and nothing else.
+// It has each unknown word once, with its count, and nothing else.
 pub spec fn Sieve.has_unknown(self, entries: [Entry], memory: Memory) -> Bool {
-  (every entry in @listed() { memory.needs(entry.word) > 0 }) and every word: WordId {
-    count_in(@listed(), word) == if memory.needs(word) > 0 { count_in(entries, word) } else { 0 }
-  }
+  sums.has_no_repeats(@listed())
+    and (every entry in @listed() { memory.needs(entry.word) > 0 })
+    and every word: WordId {
+      count_in(@listed(), word) == if memory.needs(word) > 0 { count_in(entries, word) } else { 0 }
+    }
 }
 
 // Looks at every entry, and returns how many running words are unknown.

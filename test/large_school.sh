@@ -10,5 +10,5 @@ stet build bench/main.stet "$@" -o "$folder/bench"
 "$folder/bench" check > "$folder/report"
 cat "$folder/report"
 
-# This is the digest of all the answers that the package gave before it was tuned.
-grep -qx 'digest: fa3ffd9a0789a411' "$folder/report"
+# This is the digest of all the answers. Only a change to the rules should change it.
+grep -qx 'digest: 1090707bc6fe1724' "$folder/report"

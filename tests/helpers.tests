@@ -1,4 +1,4 @@
-import nextbook { Coverage, LearnerId, Percent, School, Step, TextId, Threshold, WordCount }
+import nextbook { Coverage, LearnerId, Percent, Plan, School, Step, TextId, Threshold, WordCount }
 
 // Adds a text whose title is its running words.
 pub fn add_text(edit school: School, words: Str) -> TextId {
@@ -11,6 +11,11 @@ pub fn add_learner(edit school: School, known: Str, percent: Percent) -> Learner
 
 pub fn show(counts: [WordCount]) -> Text {
   counts.map(item => "{item.word}:{item.count}").join(" ")
+}
+
+pub fn texts_on(plan: Plan) -> List<TextId> {
+  :path(steps) = plan else return []
+  steps.map(item => item.text)
 }
 
 pub fn step(text: TextId, known: u32, length: u32, take learned: List<Text> = []) -> Step {

@@ -1,6 +1,6 @@
 // Plans for a learner whom one text would get to the goal.
 import nextbook { School, TextId }
-import ./helpers { add_learner, step }
+import ./helpers { add_learner, step, texts_on }
 
 // Lists each of w1 to w100 with this count.
 fn add_hundred(edit school: School, others: [(Str, Int)], count: Int) -> TextId {
@@ -34,4 +34,29 @@ test "a shorter text may do, after what's already been read" {
   ane = add_learner(edit school, "izan", 95)
   expect school.plan(ane, goal, already_read: [r])
     == :path([step(s, 145, 150, ["w2"]), step(goal, 1900, 2000)])
+}
+
+test "of the shortest texts that would do, the first to be added is chosen" {
+  var school = School.new()
+  (_, _, goal) = add_novel_story_and_goal(edit school)
+  first = school.add_text("first", [("izan", 280), ("w2", 10), ("su", 9)])
+  _ = school.add_text("second", [("izan", 289), ("w3", 10)])
+  _ = school.add_text("too few", [("izan", 191), ("w4", 5), ("w5", 4)])
+  _ = school.add_text("too hard", [("izan", 189), ("w6", 10)])
+
+  // The first text only opens with this one's word, so the search comes to it after the others.
+  earlier = school.add_text("earlier", [("su", 10)])
+  ane = add_learner(edit school, "izan", 95)
+  expect school.plan(ane, goal, already_read: [earlier])
+    == :path([step(first, 289, 299, ["w2"]), step(goal, 1900, 2000)])
+}
+
+test "a path is kept unless the one text is shorter" {
+  var school = School.new()
+  extra = each(-1, 0, 1)
+  single = school.add_text("single", [("izan", 400 + extra), ("su", 10), ("ur", 10)])
+  halves = ["su", "ur"].map(word => school.add_text(word, [("izan", 200), (word, 10)]))
+  goal = school.add_text("goal", [("izan", 50), ("su", 30), ("ur", 20)])
+  ane = add_learner(edit school, "izan", 95)
+  expect texts_on(school.plan(ane, goal)) == (if extra < 0 { [single] } else { halves }) + [goal]
 }

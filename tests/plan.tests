@@ -1,10 +1,5 @@
-import nextbook { Coverage, Plan, School, Step, TextId }
-import ./helpers { add_learner, add_text, show }
-
-fn texts_on(plan: Plan) -> List<TextId> {
-  :path(steps) = plan else return []
-  steps.map(step => step.text)
-}
+import nextbook { Coverage, School, Step, TextId }
+import ./helpers { add_learner, add_text, show, texts_on }
 
 test "a text can be on the path without sharing a word with the goal" {
   var school = School.new()

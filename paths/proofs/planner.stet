@@ -18,3 +18,51 @@ proof fn some_word_is_missing(entries: [Entry], today: Memory, later: Memory, wo
   require later.knows_all_of(today), later.unknown_in(entries) > 0
   claim any word in words { later.needs(word) > 0 }
 }
+
+proof fn readable_texts_are_open(reader: Reader, start: Search, excluded: [u32]) {
+  require reader.remembers([], start.memory), start.follows(Rules.of(reader, excluded))
+  require every mark in start.done { mark == 0 }
+  claim every text: TextId {
+    if Int(text) < reader.texts.size and reader.can_read([], text) {
+      is_listed(excluded, Int(text)) or is_listed(start.opened, Int(text))
+    }
+  } by {
+    reading.memory_gives_coverage(reader, [], start.memory, text)
+    prove start.memory.unknown_in_each(reader.texts)[Int(text)] <= start.allowance[Int(text)]
+  }
+}
+
+proof fn one_text_adds(
+  reader: Reader,
+  memory: Memory,
+  text: TextId,
+  goal: TextId,
+  unknown: [Entry],
+) {
+  spec taught = bridge.taught_by(reader.entries(text), unknown, memory)
+
+  require reader.remembers([], memory)
+  require unknown == reader.entries(goal).filter(entry => memory.needs(entry.word) > 0)
+
+  claim reader.count_known([text], goal) == reader.count_known([], goal) + taught
+  claim Int(text) < reader.texts.size or taught == 0
+
+  reading.memory_gives_coverage(reader, [], memory, goal)
+  one_text_teaches(reader, memory, text, reader.entries(goal))
+  unfold reader.count_known([text], goal)
+}
+
+proof fn one_text_teaches(reader: Reader, memory: Memory, text: TextId, entries: [Entry]) {
+  spec unknown = entries.filter(entry => memory.needs(entry.word) > 0)
+
+  require reader.remembers([], memory)
+
+  claim entries.sum(entry => if reader.knows([text], entry.word) { entry.count } else { 0 })
+    == total(entries)
+      - memory.unknown_in(entries)
+      + bridge.taught_by(reader.entries(text), unknown, memory)
+
+  if entries.size > 0 {
+    one_text_teaches(reader, memory, text, entries[..entries.size - 1])
+  }
+}

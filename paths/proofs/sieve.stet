@@ -39,13 +39,15 @@ proof fn marked_in_parts(run: [Entry], middle: Int, end: Int, bits: [u32]) {
 }
 
 proof fn nothing_is_left(found: [Entry], rest: [Entry], all: [Entry], memory: Memory) {
-  require same_counts(found + rest, marked(all, memory.unknown_bits))
+  require is_permutation(found + rest, marked(all, memory.unknown_bits)), sums.has_no_repeats(all)
   require rest.is_empty() or total(found) >= memory.unknown_in(all)
-  claim total(found) == memory.unknown_in(all)
+  claim total(found) == memory.unknown_in(all), sums.has_no_repeats(found)
   claim every word: WordId {
     count_in(found, word) == if memory.needs(word) > 0 { count_in(all, word) } else { 0 }
   }
 
+  permutation_distinct(found + rest, marked(all, memory.unknown_bits), entry => entry.word)
+  prove same_counts(found + rest, marked(all, memory.unknown_bits))
   sums.same_total(found + rest, marked(all, memory.unknown_bits))
   marked_are_unknown(all, memory)
   prove every word: WordId { count_in(rest, word) == 0 }
@@ -67,7 +69,7 @@ spec fn is_sifted(found: [Entry], runs: Runs, singles: Int, pairs: Int, bits: [u
   0 <= singles <= runs.singles.size
     and 0 <= pairs <= runs.pairs.size
     and (every entry in found { is_marked(bits, entry.word) })
-    and same_counts(
+    and is_permutation(
       found + (marked(runs.singles[..singles], bits) + marked(runs.pairs[..pairs], bits)),
       marked(runs.all(), bits),
     )
@@ -104,5 +106,5 @@ proof fn more_is_sifted(
 }
 
 proof fn parts_can_move(a: [Entry], b: [Entry], c: [Entry], d: [Entry], e: [Entry]) {
-  claim same_counts(a + c + e + (b + d), a + ((b + c) + (d + e)))
+  claim is_permutation(a + c + e + (b + d), a + ((b + c) + (d + e)))
 }

@@ -1,0 +1,169 @@
+// Looks for a bridge, which is a text that the learner can read now, and that would alone make the
+// goal readable.
+part proofs/bridge
+
+import ../core/dictionary { WordId }
+import ../core/entries { Entry }
+import ../core/library { Library }
+import ../core/sums { count_in, count_of_words, has_no_repeats, text_at, total }
+import ./memory { Memory }
+import ./search { Search, are_countdowns }
+import ./sieve { Sieve }
+import ../core/counters
+
+// How many of the goal's unknown running words would be known after just this text.
+pub spec fn taught_by(text: [Entry], unknown: [Entry], memory: Memory) -> Int {
+  unknown.sum(entry => if memory.needs(entry.word) <= count_in(text, entry.word) {
+    entry.count
+  } else {
+    0
+  })
+}
+
+// Returns the shortest bridge, if it has fewer running words than `limit`. A tie goes to the text
+// that was added first. `shortfall` is how much of the goal's `unknown` entries it has to teach.
+pub fn shortest(
+  library: Library,
+  start: Search,
+  unknown: [Entry],
+  shortfall: Int,
+  limit: Int,
+) -> u32? {
+  spec texts = library.shelf.texts
+
+  proved require library.is_numbered(), has_no_repeats(unknown)
+  proved require every entry in unknown { start.memory.needs(entry.word) > 0 }
+  proved require are_countdowns(
+    start.countdown,
+    start.allowance,
+    start.memory.unknown_in_each(texts),
+  )
+  claim if result is some(best) { total(text_at(texts, best)) < limit }
+  claim every text in start.opened {
+    if text < texts.size and taught_by(text_at(texts, text), unknown, start.memory) >= shortfall {
+      total(text_at(texts, text))
+        >= if result is some(best) { total(text_at(texts, best)) } else { limit }
+    }
+  }
+
+  weights = weights_of(unknown, library.dictionary.word_count())
+  shown = count_shown(library, unknown)
+  fewest = fewest_meetings(unknown, start.memory, shortfall)
+  prove every text, runs in texts {
+    shown[text] >= fewest or taught_by(runs.all(), unknown, start.memory) < shortfall
+  }
+
+  lengths = library.index.lengths()
+  prove library.index.cuts[0].has_texts(texts)
+  prove every text, runs in texts { lengths[text] == total(runs.all()) }
+  likely = start.opened.filter(text => lengths[text] < limit and shown[text] >= fewest)
+  var best: u32? = none, sieve = Sieve.new()
+  for at, text in likely {
+    invariant if best is some(found) { found < texts.size and lengths[found] < limit }
+    invariant every other in likely[..at] {
+      if other < texts.size
+          and taught_by(text_at(texts, other), unknown, start.memory) >= shortfall {
+        best is some(found) and lengths[found] <= lengths[other]
+      }
+    }
+
+    if best is some(rival) and (lengths[rival], rival) < (lengths[text], text) { continue }
+    library.shelf.prefetch_ahead(likely, at)
+    start.sift(library, text, edit sieve, proof_only(start.memory.unknown_in_each(texts)))
+    taught = count_taught(sieve.found(), weights, start.memory, proof_only(unknown))
+    prove every entry in unknown {
+      count_in(sieve.listed(), entry.word) == count_in(text_at(texts, text), entry.word)
+    }
+
+    prove taught == taught_by(text_at(texts, text), unknown, start.memory)
+    if taught >= shortfall { best = text }
+  }
+
+  best
+}
+
+// Returns each word's count in the entries.
+fn weights_of(entries: [Entry], word_count: Size) -> List<u32> {
+  claim every word, weight in result { weight == count_in(entries, word) }
+
+  var weights = List.filled(word_count, u32(0))
+  for at, entry in entries {
+    invariant every word, weight in weights { weight == count_in(entries[..at], word) }
+
+    weights[entry.word] += entry.count
+  }
+
+  weights
+}
+
+// Returns how often each text has these words in all.
+fn count_shown(library: Library, unknown: [Entry]) -> List<u32> {
+  spec texts = library.shelf.texts
+
+  proved require library.is_numbered(), has_no_repeats(unknown)
+  claim texts.size <= result.size
+    and every text, runs in texts { result[text] == shown_by(runs.all(), unknown) }
+
+  var shown = List.filled(library.index.counter_count(), u32(0))
+  words = unknown.map(entry => entry.word)
+  library.index.add_to(words, edit shown)
+  prove library.index.cuts[0].has_texts(texts)
+  prove every text, runs in texts { shown[text] == shown_by(runs.all(), unknown) } by {
+    each_word_is_shown_once(runs.all(), unknown, words)
+    unfold counters.moved(0, 1, count_of_words(runs.all(), words))
+  }
+
+  shown
+}
+
+// A text that has the unknown words less often than this can't be a bridge. That rules out most
+// texts without looking at them.
+fn fewest_meetings(unknown: [Entry], memory: Memory, shortfall: Int) -> i128 {
+  claim every text: List<Entry> {
+    shown_by(text, unknown) >= result or taught_by(text, unknown, memory) < shortfall
+  }
+
+  var most_count = 1, least_left = Int.max_value()
+  for at, entry in unknown {
+    invariant most_count >= 1 and least_left >= 0
+    invariant every other in unknown[..at] {
+      other.count <= most_count and memory.needs(other.word) >= least_left
+    }
+
+    most_count = max(most_count, Int(entry.count))
+    least_left = min(least_left, memory.meetings_left(entry.word))
+  }
+
+  fewest_words = shortfall.ceil_div(most_count)
+  prove every text: List<Entry> {
+    shown_by(text, unknown) >= least_left * fewest_words
+      or taught_by(text, unknown, memory) < shortfall
+  } by {
+    teaching_takes_meetings(text, unknown, memory, most_count, least_left, fewest_words)
+  }
+
+  i128(least_left) * fewest_words
+}
+
+fn count_taught(
+  text: [Entry],
+  weights: [u32],
+  memory: Memory,
+  unknown: ProofOnly<List<Entry>>,
+) -> Int {
+  proved require has_no_repeats(text), every entry in unknown { memory.needs(entry.word) > 0 }
+  proved require every word, weight in weights { weight == count_in(unknown, word) }
+  claim result == taught_by(text, unknown, memory)
+
+  var taught = 0
+  for at, entry in text {
+    invariant taught == taught_by(text[..at], unknown, memory)
+
+    proof sums.word_is_new(text, at)
+    proof one_more_word_is_met(text[..at], entry, unknown, memory)
+    prove text[..at + 1] == text[..at] + [entry]
+    if memory.meetings_left(entry.word) <= entry.count { taught += weights[entry.word] }
+  }
+
+  taught
+}

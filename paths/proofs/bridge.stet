@@ -1,0 +1,64 @@
+part of bridge
+
+// How often a text has the unknown words in all.
+spec fn shown_by(text: [Entry], unknown: [Entry]) -> Int {
+  unknown.sum(entry => count_in(text, entry.word))
+}
+
+proof fn each_word_is_shown_once(text: [Entry], unknown: [Entry], words: [WordId]) {
+  require has_no_repeats(unknown), words == unknown.map(entry => entry.word)
+  claim count_of_words(text, words) == shown_by(text, unknown) <= total(text)
+
+  prove words.all_distinct(word => word)
+
+  sums.listed_words_add_up(text, words, word => words.has(word))
+}
+
+// Each word takes at least `least_left` meetings, and is worth at most `most_count`.
+proof fn teaching_takes_meetings(
+  text: [Entry],
+  unknown: [Entry],
+  memory: Memory,
+  most_count: Int,
+  least_left: Int,
+  words: Int,
+) {
+  require most_count >= 0, least_left >= 0
+  require every entry in unknown {
+    entry.count <= most_count and memory.needs(entry.word) >= least_left
+  }
+
+  decreases unknown.size
+  claim shown_by(text, unknown) >= least_left * words
+    or taught_by(text, unknown, memory) <= most_count * (words - 1)
+
+  if unknown.size > 0 {
+    teaching_takes_meetings(
+      text,
+      unknown[..unknown.size - 1],
+      memory,
+      most_count,
+      least_left,
+      words,
+    )
+    teaching_takes_meetings(
+      text,
+      unknown[..unknown.size - 1],
+      memory,
+      most_count,
+      least_left,
+      words - 1,
+    )
+  }
+}
+
+proof fn one_more_word_is_met(text: [Entry], added: Entry, unknown: [Entry], memory: Memory) {
+  require count_in(text, added.word) == 0, every entry in unknown { memory.needs(entry.word) > 0 }
+  claim taught_by(text + [added], unknown, memory)
+    == taught_by(text, unknown, memory)
+      + if memory.needs(added.word) <= added.count { count_in(unknown, added.word) } else { 0 }
+
+  if unknown.size > 0 {
+    one_more_word_is_met(text, added, unknown[..unknown.size - 1], memory)
+  }
+}
