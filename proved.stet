@@ -37,14 +37,14 @@ pub fn planning_again_keeps_the_goal(
     school.can_read_after(learner, later + rest[..at], meetings, order[done + at])
   } by {
     prove later + rest[..at] == earlier + order[..done + at]
-    prove steps[done + at].text == order[done + at]
   }
 
   prove rest.all_distinct(text => text)
   prove every at, text in rest { text == order[done + at] and not later.has(text) }
+
+  // An unreachable goal's claim rules out such an order.
   prove school.may_read(learner, later, rest, meetings, goal, skip)
-  prove rest[..rest.size] == rest and order[done + rest.size] == goal
-  prove school.can_read_after(learner, later + rest, meetings, goal)
+    and school.can_read_after(learner, later + rest, meetings, goal)
   school.plan(learner, goal, meetings, skip, now_read) is :path(_)
 }
 

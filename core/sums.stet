@@ -88,13 +88,6 @@ proof fn one_more_word(entries: [Entry], is_counted: fn(WordId) -> Bool, word: W
       + if is_counted(word) { count_in(entries, word) } else { 0 }
 }
 
-pub proof fn same_total(a: [Entry], b: [Entry]) {
-  require same_counts(a, b)
-  claim total(a) == total(b)
-
-  same_sums(a, b, _ => true)
-}
-
 pub proof fn runs_keep_counts(entries: [Entry]) {
   claim same_counts(Runs.of(entries).all(), entries)
 }

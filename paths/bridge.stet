@@ -2,6 +2,7 @@
 // goal readable.
 part proofs/bridge
 
+import ../core/counters
 import ../core/dictionary { WordId }
 import ../core/entries { Entry }
 import ../core/library { Library }
@@ -9,7 +10,6 @@ import ../core/sums { count_in, count_of_words, has_no_repeats, text_at, total }
 import ./memory { Memory }
 import ./search { Search, are_countdowns }
 import ./sieve { Sieve }
-import ../core/counters
 
 // How many of the goal's unknown running words would be known after just this text.
 pub spec fn taught_by(text: [Entry], unknown: [Entry], memory: Memory) -> Int {
@@ -87,12 +87,7 @@ fn weights_of(entries: [Entry], word_count: Size) -> List<u32> {
   claim every word, weight in result { weight == count_in(entries, word) }
 
   var weights = List.filled(word_count, u32(0))
-  for at, entry in entries {
-    invariant every word, weight in weights { weight == count_in(entries[..at], word) }
-
-    weights[entry.word] += entry.count
-  }
-
+  for entry in entries { weights[entry.word] += entry.count }
   weights
 }
 
@@ -107,7 +102,6 @@ fn count_shown(library: Library, unknown: [Entry]) -> List<u32> {
   var shown = List.filled(library.index.counter_count(), u32(0))
   words = unknown.map(entry => entry.word)
   library.index.add_to(words, edit shown)
-  prove library.index.cuts[0].has_texts(texts)
   prove every text, runs in texts { shown[text] == shown_by(runs.all(), unknown) } by {
     each_word_is_shown_once(runs.all(), unknown, words)
     unfold counters.moved(0, 1, count_of_words(runs.all(), words))
@@ -124,12 +118,7 @@ fn fewest_meetings(unknown: [Entry], memory: Memory, shortfall: Int) -> i128 {
   }
 
   var most_count = 1, least_left = Int.max_value()
-  for at, entry in unknown {
-    invariant most_count >= 1 and least_left >= 0
-    invariant every other in unknown[..at] {
-      other.count <= most_count and memory.needs(other.word) >= least_left
-    }
-
+  for entry in unknown {
     most_count = max(most_count, Int(entry.count))
     least_left = min(least_left, memory.meetings_left(entry.word))
   }
@@ -145,6 +134,7 @@ fn fewest_meetings(unknown: [Entry], memory: Memory, shortfall: Int) -> i128 {
   i128(least_left) * fewest_words
 }
 
+// Goes by the text's words and not the goal's, of which a novel has many more.
 fn count_taught(
   text: [Entry],
   weights: [u32],
@@ -159,9 +149,6 @@ fn count_taught(
   for at, entry in text {
     invariant taught == taught_by(text[..at], unknown, memory)
 
-    proof sums.word_is_new(text, at)
-    proof one_more_word_is_met(text[..at], entry, unknown, memory)
-    prove text[..at + 1] == text[..at] + [entry]
     if memory.meetings_left(entry.word) <= entry.count { taught += weights[entry.word] }
   }
 

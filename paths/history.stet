@@ -31,7 +31,6 @@ pub fn recall(edit memory: Memory, library: Library, earlier: [TextId]) -> List<
 
   var sieve = Sieve.new(), learned = List<WordId>()
   for at, text in earlier {
-    invariant memory.has_learned(old memory, learned)
     invariant every word: WordId {
       memory.needs(word) == max((old memory).needs(word) - times_in(texts, earlier[..at], word), 0)
     }

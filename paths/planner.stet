@@ -108,7 +108,6 @@ pub fn plan(
     :found(order) => {
       walk.check_route(order, goal, unusable, library.texts.size)
       steps = walk.describe(library, today, learner.threshold, order, proof_only(reader))
-      prove steps.map(step => step.text) == order
       :path(steps)
     }
     :stuck(eventual) => {

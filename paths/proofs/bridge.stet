@@ -9,8 +9,6 @@ proof fn each_word_is_shown_once(text: [Entry], unknown: [Entry], words: [WordId
   require has_no_repeats(unknown), words == unknown.map(entry => entry.word)
   claim count_of_words(text, words) == shown_by(text, unknown) <= total(text)
 
-  prove words.all_distinct(word => word)
-
   sums.listed_words_add_up(text, words, word => words.has(word))
 }
 
@@ -49,16 +47,5 @@ proof fn teaching_takes_meetings(
       least_left,
       words - 1,
     )
-  }
-}
-
-proof fn one_more_word_is_met(text: [Entry], added: Entry, unknown: [Entry], memory: Memory) {
-  require count_in(text, added.word) == 0, every entry in unknown { memory.needs(entry.word) > 0 }
-  claim taught_by(text + [added], unknown, memory)
-    == taught_by(text, unknown, memory)
-      + if memory.needs(added.word) <= added.count { count_in(unknown, added.word) } else { 0 }
-
-  if unknown.size > 0 {
-    one_more_word_is_met(text, added, unknown[..unknown.size - 1], memory)
   }
 }

@@ -28,7 +28,6 @@ proof fn readable_texts_are_open(reader: Reader, start: Search, excluded: [u32])
     }
   } by {
     reading.memory_gives_coverage(reader, [], start.memory, text)
-    prove start.memory.unknown_in_each(reader.texts)[Int(text)] <= start.allowance[Int(text)]
   }
 }
 
@@ -49,7 +48,6 @@ proof fn one_text_adds(
 
   reading.memory_gives_coverage(reader, [], memory, goal)
   one_text_teaches(reader, memory, text, reader.entries(goal))
-  unfold reader.count_known([text], goal)
 }
 
 proof fn one_text_teaches(reader: Reader, memory: Memory, text: TextId, entries: [Entry]) {

@@ -46,9 +46,6 @@ proof fn nothing_is_left(found: [Entry], rest: [Entry], all: [Entry], memory: Me
     count_in(found, word) == if memory.needs(word) > 0 { count_in(all, word) } else { 0 }
   }
 
-  permutation_distinct(found + rest, marked(all, memory.unknown_bits), entry => entry.word)
-  prove same_counts(found + rest, marked(all, memory.unknown_bits))
-  sums.same_total(found + rest, marked(all, memory.unknown_bits))
   marked_are_unknown(all, memory)
   prove every word: WordId { count_in(rest, word) == 0 }
 }
@@ -95,16 +92,4 @@ proof fn more_is_sifted(
   claim is_sifted(found, runs, singles, pairs, bits)
 
   marked_in_parts(runs.singles, singles, singles_end, bits)
-  marked_in_parts(runs.pairs, pairs, pairs_end, bits)
-  parts_can_move(
-    earlier,
-    marked(runs.singles[..singles], bits),
-    marked(runs.singles[singles..singles_end], bits),
-    marked(runs.pairs[..pairs], bits),
-    marked(runs.pairs[pairs..pairs_end], bits),
-  )
-}
-
-proof fn parts_can_move(a: [Entry], b: [Entry], c: [Entry], d: [Entry], e: [Entry]) {
-  claim is_permutation(a + c + e + (b + d), a + ((b + c) + (d + e)))
 }
