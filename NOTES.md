@@ -5,18 +5,22 @@ None.
 
 ## Rules that must always hold
 1. My coverage of a text is exactly what I'd get by counting its words one by one.
-2. I can read every text on my path, at my own threshold, with only the words that I know by then, counting what I've already read.
-3. A text that's recommended to my class suits every one of us, and each text that suits us all is listed once.
-4. I'm told that a book is out of reach only if no order of reading gets me there, and then I'm told which words I'm missing.
-5. No text on my path is a waste of time: without it, I couldn't read one of the later ones.
+2. I can read every text on my path, at my own threshold, with only its glossary and the words that I know by then, counting what I've already read.
+3. A text that's recommended to me or my class suits every one of us, with its glossary if we asked for one. Each text that suits us all, or whose glossary is within our limit, is listed once.
+4. I'm told that a book is out of reach only if no order of reading gets me there, with glossaries within my limit, and then I'm told which words I'm missing.
+5. No text on my path is a waste of time: without it, I couldn't read one of the later ones within my limit.
 6. If I read the start of my path and plan again with those texts added to what I've read, and nothing else has changed, my goal is still within reach.
-7. If one text that I can read now would get me to my goal, I'm never given more to read than that.
+7. If one text that I can read now would get me to my goal, both within my limit, I'm never given more to read than that.
+8. No glossary that comes with a recommendation or a step is over the limit that I gave, which is 0 unless I give one.
+9. My own glossary has no word that I know by then, and no shorter one would do.
+10. Allowing a longer glossary never takes away a recommendation, or puts my goal out of reach.
 
 ## Other rules
 - Coverage counts running words, and a text that's exactly on a threshold meets it.
 - A word whose count is 0 isn't in the text.
-- An empty class gets no recommendations, and a member who's listed twice counts once.
+- An empty class gets no recommendations and an empty sheet, and a member who's listed twice counts once.
 - Meetings add up across texts, and a text is read only once.
 - Texts that tie are recommended in the order that they were added.
 - The school keeps no reading history. Planning doesn't change a learner, a plan counts only the reading that it's told of, and a text that's been read is still recommended.
 - The goal is never used to prepare for itself, and it ends the path even if it's in `skip`.
+- A glossed word helps with that text alone, and asking for a glossary changes nothing in the school.
