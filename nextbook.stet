@@ -8,6 +8,7 @@ part terms, proofs/nextbook
 
 import ./core/coverage_table
 import ./core/dictionary { WordId }
+import ./core/glossary as glossing
 import ./core/learners as people
 import ./core/library as catalog
 import ./core/sums
@@ -203,6 +204,14 @@ pub fn School.coverage(self, learner: LearnerId, text: TextId) -> Coverage {
 pub fn School.unknown_words(self, learner: LearnerId, text: TextId) -> List<WordCount> {
   vocabulary = @roster.learners[learner].vocabulary
   @library.unknown_words(text, word => vocabulary.has(word))
+}
+
+// Lists the words to hand a learner with a text. They're the first of `unknown_words`, up to where
+// counting them as known meets the threshold, so there are none if the text suits the learner.
+pub fn School.glossary(self, learner: LearnerId, text: TextId) -> List<WordCount> {
+  reader = @roster.learners[learner]
+  unknown = @library.shelf.entries(Int(text)).filter(entry => not reader.vocabulary.has(entry.word))
+  glossing.choose(@library, unknown, @coverage(learner, text), reader.threshold)
 }
 
 // Counts how much of every text each of these learners can read. Pass `learners()` for the whole

@@ -250,24 +250,23 @@ fn Library.entries_for(edit self, counts: [(Str, Int)]) -> List<Entry> {
 
 // Lists a text's unknown words, commonest first. Ties are in the order of the words' bytes.
 pub fn Library.unknown_words(self, text: TextId, is_known: fn(WordId) -> Bool) -> List<WordCount> {
-  @spell(@shelf.entries(Int(text)).filter(entry => not is_known(entry.word)))
+  @spell(@rank(@shelf.entries(Int(text)).filter(entry => not is_known(entry.word))))
 }
 
-// Lists the entries by their spellings, in the order of `unknown_words`.
+// Puts entries in the order of `unknown_words`.
+pub fn Library.rank(self, entries: [Entry]) -> List<Entry> {
+  claim is_permutation(result, entries)
+
+  entries.sorted_by(entry => (-Int(entry.count), @dictionary.spelling(entry.word)))
+}
+
 pub fn Library.spell(self, entries: [Entry]) -> List<WordCount> {
-  claim every item in result {
-    any entry in entries {
-      @dictionary.spells(entry.word, item.word) and entry.count == item.count
-    }
+  claim result.size == entries.size and every at, item in result {
+    @dictionary.spells(entries[at].word, item.word) and entries[at].count == item.count
   }
 
   claim result.sum(item => item.count) == sums.total(entries)
   claim if sums.has_no_repeats(entries) { result.all_distinct(item => item.word) }
 
-  var counts =
-    entries.map(entry => WordCount { word: @dictionary.spelling(entry.word), count: entry.count })
-
-  prove if sums.has_no_repeats(entries) { counts.all_distinct(item => item.word) }
-  counts.sort_by(item => (-item.count, item.word[..]))
-  counts
+  entries.map(entry => WordCount { word: @dictionary.spelling(entry.word), count: entry.count })
 }

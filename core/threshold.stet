@@ -45,6 +45,11 @@ pub fn Coverage.meets(self, threshold: Threshold) -> Bool {
   @known >= threshold.words_needed(@length)
 }
 
+// Returns how many more running words it takes to meet the threshold. That's 0 or less if it's met.
+pub fn Coverage.shortfall(self, threshold: Threshold) -> Int {
+  threshold.words_needed(@length) - @known
+}
+
 Coverage is Shown {
   fn text(self) -> Text { "{@known} of {@length}" }
 }

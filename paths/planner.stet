@@ -4,6 +4,7 @@ part proofs/planner
 import ../core/counters { is_listed }
 import ../core/dictionary { WordId }
 import ../core/entries { Entry }
+import ../core/glossary
 import ../core/learners { Learner }
 import ../core/library { Library, TextId, WordCount }
 import ../core/sums { count_in, total }
@@ -215,7 +216,7 @@ fn shorten(
   claim reader.is_short(result, goal, skip)
 
   coverage = coverage_of(library, start.memory, goal)
-  shortfall = threshold.words_needed(coverage.length) - coverage.known
+  shortfall = coverage.shortfall(threshold)
   unknown = library.shelf.entries(Int(goal)).filter(entry => not start.memory.knows(entry.word))
   prove unknown == reader.entries(goal).filter(entry => start.memory.needs(entry.word) > 0)
   proof reading.memory_gives_coverage(reader, [], start.memory, goal)
@@ -333,23 +334,7 @@ fn find_gap(library: Library, memory: Memory, threshold: Threshold, goal: TextId
   unknown = library.shelf.entries(Int(goal)).filter(entry => not memory.knows(entry.word))
   prove unknown == entries.filter(entry => memory.needs(entry.word) > 0)
   proof unknown_entries_are_whole(entries, memory)
-  missing = library.spell(unknown)
-  shortfall = threshold.words_needed(coverage.length) - coverage.known
-  Gap { coverage, words_to_teach: count_to_make_up(missing, shortfall), missing }
-}
-
-// Returns how many of the words, from the start, it takes to make up some running words.
-fn count_to_make_up(words: [WordCount], shortfall: Int) -> Size {
-  proved require shortfall > 0
-  claim 0 < result <= words.size
-    and words[..result - 1].sum(item => item.count)
-      < shortfall
-      <= words[..result].sum(item => item.count)
-
-  var sum = 0, count: Size = 0
-  loop {
-    sum += words[count].count
-    count += 1
-    if sum >= shortfall { return count }
-  }
+  ranked = library.rank(unknown)
+  words_to_teach = glossary.count_to_make_up(ranked, coverage.shortfall(threshold))
+  Gap { coverage, missing: library.spell(ranked), words_to_teach }
 }

@@ -1,6 +1,6 @@
 // A slow and obvious school, written from SPEC.md. It keeps each text as its running words, and
 // only uses the package in `school`, to load the same data into the real thing.
-import nextbook { School, Threshold }
+import nextbook { School, Threshold, WordCount }
 import random { Rng }
 
 pub data Reader { known: Set<Text>, basis_points: Int, met: Map<Text, Int> = Map() }
@@ -10,6 +10,25 @@ pub fn Reader.count_known(self, text: [Text]) -> Int { text.count(word => @known
 
 pub fn Reader.can_read(self, text: [Text]) -> Bool {
   @count_known(text) * 10_000 >= @basis_points * text.size
+}
+
+// Returns the reader as they'd be if these words counted as known.
+pub fn Reader.given(self, glossary: [WordCount]) -> Reader {
+  Reader { ..self, known: @known.union(Set.of(glossary.map(item => item.word))) }
+}
+
+pub fn commonest_first(text: [Text]) -> List<WordCount> {
+  var counts = Map<Text, Int>()
+  for word in text { counts.increment(word) }
+  all = counts.map((word, count) => WordCount { word, count })
+  all.sorted_by(item => (-item.count, item.word[..]))
+}
+
+pub fn Reader.glossary(self, text: [Text]) -> List<WordCount> {
+  unknown = commonest_first(text.filter(word => not @known.has(word)))
+  var size = 0
+  while not @given(unknown[..size]).can_read(text) { size += 1 }
+  copy unknown[..size]
 }
 
 // Returns the reader as they'd be after reading these texts, a word at a time.
