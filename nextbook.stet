@@ -11,6 +11,7 @@ import ./core/dictionary { WordId }
 import ./core/glossary as glossing
 import ./core/learners as people
 import ./core/library as catalog
+import ./core/sheet { Sheet }
 import ./core/sums
 import ./core/threshold as shares
 import ./core/vocabulary { Vocabulary }
@@ -212,6 +213,12 @@ pub fn School.glossary(self, learner: LearnerId, text: TextId) -> List<WordCount
   reader = @roster.learners[learner]
   unknown = @library.shelf.entries(Int(text)).filter(entry => not reader.vocabulary.has(entry.word))
   glossing.choose(@library, unknown, @coverage(learner, text), reader.threshold)
+}
+
+// Lists each word of any member's glossary once, in the same order. A shorter sheet may exist.
+pub fn School.glossary_for_class(self, members: [LearnerId], text: TextId) -> List<WordCount> {
+  known = members.map(member => Int(@coverage(member, text).known))
+  @library.spell(Sheet.new(@library, text, @roster.select(members), known).entries)
 }
 
 // Counts how much of every text each of these learners can read. Pass `learners()` for the whole

@@ -27,6 +27,8 @@ pub fn Roster.ids(self) -> List<LearnerId> {
   List.filled_by(@learners.size, at => LearnerId.at(@learners, at))
 }
 
+pub fn Roster.select(self, ids: [LearnerId]) -> List<Learner> { ids.map(id => @learners[id]) }
+
 // Adds a learner who doesn't know any words yet.
 pub fn Roster.add(edit self, name: Str, threshold: Threshold) -> LearnerId {
   claim Int(result) == (old @learners).size == @learners.size - 1

@@ -31,6 +31,11 @@ pub fn Reader.glossary(self, text: [Text]) -> List<WordCount> {
   copy unknown[..size]
 }
 
+pub fn sheet_for(members: [Reader], text: [Text]) -> List<WordCount> {
+  glossaries = members.map(member => member.glossary(text))
+  commonest_first(text).filter(item => glossaries.any(glossary => glossary.has(item)))
+}
+
 // Returns the reader as they'd be after reading these texts, a word at a time.
 pub fn Reader.after_reading(self, texts: [List<Text>], meetings: Int) -> Reader {
   var later = copy self
