@@ -9,6 +9,7 @@ part terms, proofs/nextbook
 import ./core/coverage_table
 import ./core/dictionary { WordId }
 import ./core/glossary as glossing
+import ./core/glossed
 import ./core/learners as people
 import ./core/library as catalog
 import ./core/sheet { Sheet }
@@ -22,6 +23,8 @@ import ./paths/reading { Reader, credited }
 import ./paths/walk
 
 pub type Recommendation = coverage_table.Recommendation
+pub type GlossedRecommendation = glossed.GlossedRecommendation
+pub type GlossaryLimit = glossing.GlossaryLimit
 pub type Meetings = memory.Meetings
 pub type Plan = planner.Plan
 pub type Step = walk.Step
@@ -252,6 +255,26 @@ pub fn School.coverage_table(self, learners: [LearnerId]) -> CoverageTable {
   }
 
   counted
+}
+
+// Lists every text whose glossary has at most `limit` words. Shorter glossaries come first, and
+// those of one size are in the order of a table's `recommend`, so this begins with that list.
+pub fn School.recommend_with_glossary(
+  self,
+  learner: LearnerId,
+  limit: GlossaryLimit,
+) -> List<GlossedRecommendation> {
+  @recommend_for_class_with_glossary([learner], limit)
+}
+
+// The same for a class, whose shared sheet has to be within the limit. A member who's listed twice
+// counts once, and an empty class gets no texts.
+pub fn School.recommend_for_class_with_glossary(
+  self,
+  members: [LearnerId],
+  limit: GlossaryLimit,
+) -> List<GlossedRecommendation> {
+  glossed.recommend(@library, @roster, members, limit)
 }
 
 // Plans what a learner should read to be ready for a goal, or says which words are in the way.

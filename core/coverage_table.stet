@@ -294,7 +294,7 @@ fn CoverageTable.judge(self, text: TextId, members: [LearnerId]) -> Recommendati
 }
 
 // Compares the shares by cross-multiplying, which is exact.
-fn has_more_to_learn(a: Recommendation, b: Recommendation) -> Bool {
+pub fn has_more_to_learn(a: Recommendation, b: Recommendation) -> Bool {
   i128(a.total_unknown) * b.coverage.length > i128(b.total_unknown) * a.coverage.length
 }
 

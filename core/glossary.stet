@@ -3,6 +3,9 @@ import ./entries { Entry }
 import ./library { Library, WordCount }
 import ./threshold { Coverage, Threshold }
 
+// The most words that a glossary may have.
+pub type GlossaryLimit = Int where it >= 0
+
 // Returns one reader's glossary, given the text's unknown words and the coverage without them.
 pub fn choose(
   library: Library,
@@ -30,4 +33,12 @@ pub fn count_to_make_up(words: [Entry], shortfall: Int) -> Size {
     count += 1
     if sum >= shortfall { return count }
   }
+}
+
+// Returns the most running words that a glossary within the limit could make up.
+pub fn most_glossed(unknown: [Entry], limit: GlossaryLimit) -> Int {
+  if limit == 0 { return 0 }
+  var ranked = copy unknown
+  ranked.sort_by_int(entry => -Int(entry.count))
+  ranked.first_items(limit).sum(entry => Int(entry.count))
 }

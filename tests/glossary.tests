@@ -1,4 +1,4 @@
-import nextbook { Coverage, School, TextId, WordCount }
+import nextbook { Coverage, GlossedRecommendation, School, TextId, WordCount }
 import random
 import ./helpers { add_learner, add_text, show }
 import ./model { any_world, commonest_first, sheet_for }
@@ -71,4 +71,81 @@ test "a sheet is the model's, and every member can read its text with it" (seed:
     expect sheet == sheet_for(readers, words)
     expect readers.all(reader => reader.given(sheet).can_read(words))
   }
+}
+
+fn summary(school: School, found: [GlossedRecommendation]) -> List<Text> {
+  found.map(item => {
+    "{school.title(item.text)}, {item.coverage}, {item.glossed_coverage} [{show(item.glossary)}]"
+  })
+}
+
+test "each word that's allowed adds texts to the end of a learner's list" {
+  var school = School.new()
+  (t, _, _) = add_three_texts(edit school)
+  ane = add_learner(edit school, "izan", 95)
+  all: List<Text> = [
+    "V, 95 of 100, 95 of 100 []",
+    "U, 94 of 100, 97 of 100 [ke:3]",
+    "T, 85 of 100, 97 of 100 [su:8 ke:4]",
+  ]
+
+  (limit, count) = each((0, 1), (1, 2), (2, 3), (Int.max_value(), 3))
+  expect summary(school, school.recommend_with_glossary(ane, limit)) == all[..count]
+  expect school.coverage(ane, t) == Coverage { known: 85, length: 100 }
+}
+
+test "a class's limit is on its shared sheet" {
+  var school = School.new()
+  (t, _, _) = add_three_texts(edit school)
+  members = [add_learner(edit school, "izan", 95), add_learner(edit school, "izan su ke", 98)]
+  all: List<Text> = [
+    "V, 95 of 100, 95 of 100 []",
+    "U, 94 of 100, 100 of 100 [ke:3 ur:3]",
+    "T, 85 of 100, 99 of 100 [su:8 ke:4 ur:2]",
+  ]
+
+  (limit, count) = each((0, 1), (1, 1), (2, 2), (3, 3))
+  expect summary(school, school.recommend_for_class_with_glossary(members, limit)) == all[..count]
+  for member in members {
+    expect school.recommend_with_glossary(member, 2).any(item => item.text == t)
+  }
+}
+
+test "an empty class gets nothing, and nor does anyone in a school with no texts" {
+  var school = School.new(), empty = School.new()
+  _ = add_three_texts(edit school)
+  expect school.recommend_for_class_with_glossary([], 5) == []
+  ane = add_learner(edit empty, "izan", 95)
+  expect empty.recommend_with_glossary(ane, 5) == []
+}
+
+test "a class gets exactly the texts whose sheets are within its limit, in order" (seed: u64) {
+  var rng = random.new(seed)
+  world = any_world(edit rng, rng.below(30), 6, rng.between(1, 20))
+  school = world.school(rng.below(world.texts.size + 1))
+  members = List.filled_by(rng.between(1, 4), _ => school.learners()[rng.below(6)])
+  readers = Set.of(members).map(member => world.readers[Int(member)])
+
+  var all = school.texts().map(text => {
+    words = world.texts[Int(text)]
+    glossary = sheet_for(readers, words)
+    known = readers.map(reader => reader.count_known(words)).sorted()
+    glossed = readers.map(reader => reader.given(glossary).count_known(words)).sorted()
+    GlossedRecommendation {
+      text,
+      coverage: Coverage { known: u32(known[0]), length: u32(words.size) },
+      total_unknown: known.sum(count => words.size - count),
+      glossed_coverage: Coverage { known: u32(glossed[0]), length: u32(words.size) },
+      glossary,
+    }
+  })
+
+  all.sort_by(item => (item.glossary.size, -F64(item.total_unknown) / F64(item.coverage.length)))
+  for limit in [0, 1, 2, rng.below(20)] {
+    expect school.recommend_for_class_with_glossary(members, limit)
+      == all.filter(item => item.glossary.size <= limit)
+  }
+
+  expect school.recommend_for_class_with_glossary(members, 0).map(item => item.plain())
+    == school.coverage_table(members).recommend_for_class(members)
 }
