@@ -4,6 +4,7 @@
 // dropping earlier texts can only make that need greater.
 import ../core/entries { Entry }
 import ../core/library { Library }
+import ./margin { Margin }
 import ./memory { Memory }
 import ./route { Meeting, Pick }
 import ./sieve { Sieve }
@@ -22,8 +23,7 @@ type Pass {
   uses: List<Use> = [Use { count: 0, next: 0 }],
   // For each block of uses, its text. They're numbered from the path's end.
   owners: List<u32> = [0],
-  // For each kept text, how many more running words are known than its threshold needs.
-  margins: List<u32> = [],
+  margins: List<Margin> = [],  // For each kept text.
   lost: List<(u32, u32)> = [],
 }
 
@@ -48,7 +48,7 @@ pub fn needed_texts(library: Library, today: Memory, picks: [Pick]) -> List<u32>
   needed.reversed()
 }
 
-fn Pass.keep(edit self, unknown_today: [Entry], margin: u32) {
+fn Pass.keep(edit self, unknown_today: [Entry], take margin: Margin) {
   first = @uses.size.round_up(block_size)
   @uses.grow_to(first + unknown_today.size, Use { count: 0, next: 0 })
   @owners.grow_to(@uses.size.ceil_div(block_size), u32(@margins.size))
@@ -67,7 +67,7 @@ fn Pass.try_to_drop(edit self, meetings: [Meeting]) -> Bool {
   @lost.clear()
   for meeting in meetings {
     if @try_to_lose(meeting) { continue }
-    for (kept, count) in @lost { @margins[kept] += count }
+    for (kept, count) in @lost { @margins[kept].regain(count) }
     return false
   }
 
@@ -81,8 +81,7 @@ inline fn Pass.try_to_lose(edit self, meeting: Meeting) -> Bool {
     kept = @owners[position / block_size]
     Use { count, next } = @uses[position]
     if left <= meeting.count {
-      if @margins[kept] < count { return false }
-      @margins[kept] -= count
+      if not @margins[kept].try_to_lose(count) { return false }
       @lost.push((kept, count))
     }
 

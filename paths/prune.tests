@@ -7,7 +7,13 @@ import ../tests/model { Reader, any_world }
 test "what's left of any readable order is readable, and all needed" (seed: u64) {
   var rng = random.new(seed), library = Library.new(), texts = List<List<Text>>()
   meetings = rng.between(1, 4)
-  reader = Reader { known: Set.of(["w0", "w1", "w2"]), basis_points: 1000 * rng.between(5, 8) }
+  limit = each(0, 1, 2)
+  reader = Reader {
+    known: Set.of(["w0", "w1", "w2"]),
+    basis_points: 1000 * rng.between(5, 8),
+    glossary_limit: limit,
+  }
+
   for text in any_world(edit rng, 20, 0, 12).texts {
     if not reader.after_reading(texts, meetings).can_read(text) { continue }
     _ = library.add_text("text", text.map(word => (word[..], 1)))
@@ -22,8 +28,9 @@ test "what's left of any readable order is readable, and all needed" (seed: u64)
 
   var picks = List<Pick>(), memory = copy today, sieve = Sieve.new(), learned = List<u32>()
   for goal, document in library.texts {
-    known = document.length - sieve.sift_all(library.shelf.entries(goal), memory)
-    margin = u32(known - threshold.words_needed(document.length))
+    _ = sieve.sift_all(library.shelf.entries(goal), memory)
+    allowance = document.length - threshold.words_needed(document.length)
+    margin = Margin.new(allowance, sieve.found(), limit)
     met = route.meet_all(edit memory, sieve.found(), edit learned)
     picks.push(Pick { text: u32(goal), margin, meetings: met })
     path = needed_texts(library, today, picks).map(text => texts[text])

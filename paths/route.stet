@@ -7,6 +7,7 @@ import ../core/dictionary { WordId }
 import ../core/entries { Entry }
 import ../core/library { Library }
 import ./candidates { Candidate, Candidates }
+import ./margin { Margin }
 import ./memory { Meetings, Memory }
 import ./search { Search }
 import ./sieve { Sieve }
@@ -14,7 +15,7 @@ import ./worth { Worth }
 
 pub data Pick {
   text: u32,
-  margin: u32,              // How many more running words are known than the threshold needs.
+  margin: Margin,
   meetings: List<Meeting>,  // This has every unknown word, and may have others.
 }
 
@@ -71,13 +72,18 @@ pub fn choose(
     Span { start, size } = chooser.spans[text]
     learned.clear()
     met = meet_all(edit chooser.search.memory, chooser.unknown[start..][..size], edit learned)
-    picks.push(Pick { text, margin: chooser.search.margin_of(text), meetings: met })
+    picks.push(Pick { text, margin: Margin.plain(chooser.search.margin_of(text)), meetings: met })
     chooser.search.learn(library, learned)
     library.shelf.prefetch_ahead(chooser.search.opened, 0)
     chooser.worth.learn(library, learned)
   }
 
-  picks.push(Pick { text: goal, margin: chooser.search.margin_of(goal), meetings: [] })
+  picks.push(Pick {
+    text: goal,
+    margin: Margin.plain(chooser.search.margin_of(goal)),
+    meetings: [],
+  })
+
   picks
 }
 

@@ -38,7 +38,7 @@ test "a glossary is the model's, and no shorter choice of words would do" (seed:
     var choices: List<List<WordCount>> = [[]]
     for item in commonest_first(words) { choices += choices.map(choice => choice + [item]) }
     shorter = choices.filter(choice => choice.size < glossary.size)
-    expect not shorter.any(choice => reader.given(choice).can_read(words))
+    expect not shorter.any(choice => reader.given(choice).suits(words))
   }
 }
 
@@ -69,7 +69,7 @@ test "a sheet is the model's, and every member can read its text with it" (seed:
     words = world.texts[Int(text)]
     sheet = school.glossary_for_class(members, text)
     expect sheet == sheet_for(readers, words)
-    expect readers.all(reader => reader.given(sheet).can_read(words))
+    expect readers.all(reader => reader.given(sheet).suits(words))
   }
 }
 

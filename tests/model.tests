@@ -3,13 +3,23 @@
 import nextbook { School, Threshold, WordCount }
 import random { Rng }
 
-pub data Reader { known: Set<Text>, basis_points: Int, met: Map<Text, Int> = Map() }
+pub data Reader {
+  known: Set<Text>,
+  basis_points: Int,
+  met: Map<Text, Int> = Map(),
+  glossary_limit: Int = 0,
+}
+
 pub data World { texts: List<List<Text>>, readers: List<Reader> }
 
 pub fn Reader.count_known(self, text: [Text]) -> Int { text.count(word => @known.has(word)) }
 
-pub fn Reader.can_read(self, text: [Text]) -> Bool {
+pub fn Reader.suits(self, text: [Text]) -> Bool {
   @count_known(text) * 10_000 >= @basis_points * text.size
+}
+
+pub fn Reader.can_read(self, text: [Text]) -> Bool {
+  @suits(text) or (@glossary_limit > 0 and @glossary(text).size <= @glossary_limit)
 }
 
 // Returns the reader as they'd be if these words counted as known.
@@ -27,7 +37,7 @@ pub fn commonest_first(text: [Text]) -> List<WordCount> {
 pub fn Reader.glossary(self, text: [Text]) -> List<WordCount> {
   unknown = commonest_first(text.filter(word => not @known.has(word)))
   var size = 0
-  while not @given(unknown[..size]).can_read(text) { size += 1 }
+  while not @given(unknown[..size]).suits(text) { size += 1 }
   copy unknown[..size]
 }
 
