@@ -2,12 +2,13 @@
 //
 // Reading never makes a text harder, so no choice is a dead end. A goal can be reached in some
 // order exactly if it's readable after everything else that can be read, in any order.
-part proofs/search
+part glossaries, proofs/search
 
 import masks
 import ../core/counters { is_down, is_listed, list_texts, minus_one, moved }
 import ../core/dictionary { WordId }
 import ../core/entries { Entry, Runs }
+import ../core/glossary { GlossaryLimit }
 import ../core/library { Library, TextId }
 import ../core/marks { has_mark, met_in }
 import ../core/sums { count_of_words, is_text, text_at, total }
@@ -22,7 +23,9 @@ import ./sieve { Sieve }
 // Texts go by their numbers here, since they index many lists.
 pub data Search {
   memory: Memory,
-  // For each text, the unknown running words that the threshold allows.
+  threshold: Threshold,
+  glossary_limit: GlossaryLimit,
+  // For each text, the unknown running words that the threshold and a glossary allow.
   allowance: List<u32>,
   // For each text, one less than the running words left to learn. It wraps when the text becomes
   // readable, and can't wrap twice.
@@ -69,6 +72,7 @@ pub simd fn Search.new(
   vocabulary: Vocabulary,
   threshold: Threshold,
   excluded: [u32],
+  glossary_limit: GlossaryLimit = 0,
 ) -> Search {
   spec texts = library.shelf.texts
 
@@ -84,7 +88,8 @@ pub simd fn Search.new(
   exclude(edit is_allowed, excluded)
   is_allowed.grow_to(library.index.counter_count(), false)
 
-  allowance = allowances(library, threshold)
+  allowance =
+    allowances(library, if glossary_limit == 0 { threshold } else { Threshold.percent(0) })
   var countdown = library.index.count_unknown(vocabulary)
   spec unknown = countdown
   prove every text, runs in texts { unknown[text] == memory.unknown_in(runs.all()) } by {
@@ -94,6 +99,8 @@ pub simd fn Search.new(
   start_countdowns(edit countdown, allowance)
   var search = Search {
     memory,
+    threshold,
+    glossary_limit,
     allowance,
     countdown,
     is_allowed,
@@ -242,6 +249,7 @@ pub fn Search.can_read(self, text: u32) -> Bool { @unknown_in(text) <= @allowanc
 pub fn Search.margin_of(self, text: u32) -> u32 { @allowance[text] - @unknown_in(text) }
 
 // Returns what's known after reading all that can be read, or as soon as it includes these words.
+// The texts in `opened` have to have been confirmed.
 pub fn Search.read_toward(
   take self,
   library: Library,
@@ -269,6 +277,7 @@ pub fn Search.read_toward(
     spec counted = self
     @learn(library, learned)
     proof recounting_catches_up(counted, self, before.memory, learned, rules, @done)
+    @confirm_opened(library, edit sieve)
   }
 
   proof if @opened.is_empty() { finished_search_is_closed(self, rules) }
