@@ -282,6 +282,7 @@ pub fn School.recommend_for_class_with_glossary(
 // A word becomes known at the end of the text in which it's met for the `meetings`th time. No text
 // is read twice. The texts in `skip`, such as those out on loan, aren't used on the way. Nor are
 // those in `already_read`, but each of them except the goal gives its meetings before the path.
+// A text, including the goal, is readable if its glossary by then is within `glossary_limit`.
 pub fn School.plan(
   self,
   learner: LearnerId,
@@ -289,6 +290,7 @@ pub fn School.plan(
   meetings: Meetings = memory.usual_meetings,
   skip: [TextId] = [],
   already_read: [TextId] = [],
+  glossary_limit: GlossaryLimit = 0,
 ) -> Plan {
   spec earlier = credited(already_read, goal)
 
@@ -339,8 +341,16 @@ pub fn School.plan(
       and every item in gap.missing { item.count == @times_in(goal, item.word) }
   }
 
-  plan =
-    planner.plan(@library, @ladders, @roster.learners[learner], goal, meetings, skip, already_read)
+  plan = planner.plan(
+    @library,
+    @ladders,
+    @roster.learners[learner],
+    goal,
+    meetings,
+    skip,
+    already_read,
+    glossary_limit,
+  )
   proof if plan is :unreachable(gap) {
     gap_counts_agree(self, learner, gap, goal)
     prove every order: List<TextId> {

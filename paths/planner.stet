@@ -4,7 +4,7 @@ part proofs/planner
 import ../core/counters { is_listed }
 import ../core/dictionary { WordId }
 import ../core/entries { Entry }
-import ../core/glossary
+import ../core/glossary { GlossaryLimit }
 import ../core/learners { Learner }
 import ../core/library { Library, TextId, WordCount }
 import ../core/sums { count_in, total }
@@ -19,6 +19,7 @@ import ./prune
 import ./reading { Reader, credited }
 import ./route
 import ./search { Search, are_countdowns, count_unknown }
+import ./sieve { Sieve }
 import ./walk { Step }
 
 // A path ends with the goal, so it has just one step if the learner can read that today.
@@ -77,6 +78,7 @@ pub fn plan(
   meetings: Meetings,
   skip: [TextId],
   already_read: [TextId],
+  limit: GlossaryLimit,
 ) -> Plan {
   spec reader = Reader.of(library, learner, meetings, credited(already_read, goal))
 
@@ -105,14 +107,14 @@ pub fn plan(
   unusable = skip + already_read
   var today = Memory.new(library.dictionary.word_count(), learner.vocabulary, meetings)
   _ = history.recall(edit today, library, earlier)
-  match find_order(library, ladders, learner, today, goal, meetings, unusable, earlier) {
+  match find_order(library, ladders, learner, today, goal, meetings, unusable, earlier, limit) {
     :found(order) => {
       walk.check_route(order, goal, unusable, library.texts.size)
-      steps = walk.describe(library, today, learner.threshold, order, proof_only(reader))
+      steps = walk.describe(library, today, learner.threshold, limit, order, proof_only(reader))
       :path(steps)
     }
     :stuck(eventual) => {
-      gap = find_gap(library, eventual, learner.threshold, goal)
+      gap = find_gap(library, eventual, learner.threshold, limit, goal)
       prove every order: List<TextId> {
         if reader.may_read(order, goal, unusable) { outlasts(gap, library, reader, order, goal) }
       } by {
@@ -136,6 +138,7 @@ fn find_order(
   meetings: Meetings,
   skip: [TextId],
   earlier: [TextId],
+  limit: GlossaryLimit,
 ) -> Outcome {
   spec reader = Reader.of(library, learner, meetings, earlier)
 
@@ -150,18 +153,22 @@ fn find_order(
   }
 
   excluded = numbers_of(library, skip + [goal])
-  if can_read(library, today, learner.threshold, goal) { return :found([goal]) }
+  if can_read(library, today, learner.threshold, limit, goal) { return :found([goal]) }
 
   unknown = library.shelf.entries(Int(goal)).filter(entry => not today.knows(entry.word))
   words = unknown.map(entry => entry.word)
   prove unknown == reader.entries(goal).filter(entry => today.needs(entry.word) > 0)
   spec rules = Rules.of(reader, excluded)
   fresh = Memory.new(library.dictionary.word_count(), learner.vocabulary, meetings)
-  var start = Search.new(library, fresh, learner.vocabulary, learner.threshold, excluded)
+  var start = Search.new(library, fresh, learner.vocabulary, learner.threshold, excluded, limit)
   start.recall(library, earlier, proof_only(rules))
-  shortcuts = ladders.find(learner.threshold, meetings)
+  var sieve = Sieve.new()
+  start.confirm_opened(library, edit sieve)
+
+  // A ladder's search knows nothing of glossaries.
+  shortcuts = if limit == 0 { ladders.find(learner.threshold, meetings) } else { [] }
   eventual = explore(library, shortcuts, copy start, words, excluded, earlier, proof_only(rules))
-  if not can_read(library, eventual, learner.threshold, goal) {
+  if not can_read(library, eventual, learner.threshold, limit, goal) {
     prove eventual.unknown_in(reader.entries(goal)) > 0
     proof some_word_is_missing(reader.entries(goal), today, eventual, words)
     prove rules.is_closed(eventual)
@@ -266,11 +273,20 @@ spec fn is_readable(entries: [Entry], memory: Memory, threshold: Threshold) -> B
   threshold.is_met(total(entries) - memory.unknown_in(entries), total(entries))
 }
 
-fn can_read(library: Library, memory: Memory, threshold: Threshold, text: TextId) -> Bool {
+fn can_read(
+  library: Library,
+  memory: Memory,
+  threshold: Threshold,
+  limit: GlossaryLimit,
+  text: TextId,
+) -> Bool {
   proved require library.is_numbered()
   claim result == is_readable(sums.text_at(library.shelf.texts, Int(text)), memory, threshold)
 
-  coverage_of(library, memory, text).meets(threshold)
+  shortfall = coverage_of(library, memory, text).shortfall(threshold)
+  if limit == 0 { return shortfall <= 0 }
+  unknown = library.shelf.entries(Int(text)).filter(entry => not memory.knows(entry.word))
+  shortfall <= glossary.most_glossed(unknown, limit)
 }
 
 fn coverage_of(library: Library, memory: Memory, text: TextId) -> Coverage {
@@ -319,7 +335,13 @@ fn explore(
   search.read_toward(library, words, rules)
 }
 
-fn find_gap(library: Library, memory: Memory, threshold: Threshold, goal: TextId) -> Gap {
+fn find_gap(
+  library: Library,
+  memory: Memory,
+  threshold: Threshold,
+  limit: GlossaryLimit,
+  goal: TextId,
+) -> Gap {
   spec entries = sums.text_at(library.shelf.texts, Int(goal))
 
   proved require library.is_numbered(), not is_readable(entries, memory, threshold)
@@ -335,6 +357,6 @@ fn find_gap(library: Library, memory: Memory, threshold: Threshold, goal: TextId
   prove unknown == entries.filter(entry => memory.needs(entry.word) > 0)
   proof unknown_entries_are_whole(entries, memory)
   ranked = library.rank(unknown)
-  words_to_teach = glossary.count_to_make_up(ranked, coverage.shortfall(threshold))
+  words_to_teach = glossary.count_to_make_up(ranked, coverage.shortfall(threshold)) - limit
   Gap { coverage, missing: library.spell(ranked), words_to_teach }
 }

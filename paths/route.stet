@@ -64,27 +64,31 @@ pub fn choose(
   spans = List.filled(library.texts.size, Span { start: 0, size: 0 })
   var chooser = Chooser { search, worth: Worth.new(library, wanted, meetings), spans }
   var picks = List<Pick>(), learned = List<WordId>()
-  while not chooser.search.can_read(goal) {
+  while not chooser.search.confirm(library, goal, edit chooser.sieve) {
     chooser.admit(library)
     text = chooser.pop_best(library)
     chooser.prefetch_rivals(library)
 
     Span { start, size } = chooser.spans[text]
+    margin = chooser.measure(library, text)
     learned.clear()
     met = meet_all(edit chooser.search.memory, chooser.unknown[start..][..size], edit learned)
-    picks.push(Pick { text, margin: Margin.plain(chooser.search.margin_of(text)), meetings: met })
+    picks.push(Pick { text, margin, meetings: met })
     chooser.search.learn(library, learned)
+    chooser.search.confirm_opened(library, edit chooser.sieve)
     library.shelf.prefetch_ahead(chooser.search.opened, 0)
     chooser.worth.learn(library, learned)
   }
 
-  picks.push(Pick {
-    text: goal,
-    margin: Margin.plain(chooser.search.margin_of(goal)),
-    meetings: [],
-  })
+  picks.push(Pick { text: goal, margin: chooser.measure(library, goal), meetings: [] })
 
   picks
+}
+
+fn Chooser.measure(edit self, library: Library, text: u32) -> Margin {
+  if @search.glossary_limit == 0 { return Margin.plain(@search.margin_of(text)) }
+  _ = @sieve.sift(library.shelf.entries(text), @search.memory, @search.unknown_in(text))
+  Margin.new(@search.unglossed_allowance(library, text), @sieve.found(), @search.glossary_limit)
 }
 
 fn Chooser.prefetch_rivals(self, library: Library) {

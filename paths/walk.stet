@@ -1,7 +1,8 @@
 // Describes each step of a path. It counts each text afresh, and that count is proved, so no
 // mistake in choosing or pruning the path can hand a learner a text that's too hard.
 import ../core/dictionary { WordId }
-import ../core/library { Library, TextId }
+import ../core/glossary as glossing { GlossaryLimit }
+import ../core/library { Library, TextId, WordCount }
 import ../core/sums { total }
 import ../core/threshold { Coverage, Threshold }
 import ./memory { Memory }
@@ -10,8 +11,14 @@ import ./sieve { Sieve }
 
 pub data Step {
   text: TextId,
-  coverage: Coverage,   // This counts only the words that are known before the text is started.
+  coverage: Coverage,  // This counts only the words that are known before the text is started.
   learned: List<Text>,  // The words that become known by its end, in the order of their bytes.
+  glossary: List<WordCount> = [],  // It goes by the same words as the coverage.
+}
+
+// The coverage with the glossary counted as known.
+pub fn Step.glossed_coverage(self) -> Coverage {
+  Coverage { ..@coverage, known: u32(@coverage.known + @glossary.sum(item => item.count)) }
 }
 
 // It's what the reader knows of the text after the earlier ones, and that's enough.
@@ -45,6 +52,7 @@ pub fn describe(
   library: Library,
   take memory: Memory,
   threshold: Threshold,
+  limit: GlossaryLimit,
   order: [TextId],
   reader: ProofOnly<Reader>,
 ) -> List<Step> {
@@ -57,30 +65,27 @@ pub fn describe(
   var sieve = Sieve.new()
   var learned = List<WordId>()
   var starts: List<Int> = [0]
-  var coverages = List<Coverage>()
+  var steps = List<Step>()
   for at, text in order {
     invariant reader.remembers(order[..at], memory)
-    invariant coverages.size == at and every done, coverage in coverages {
-      is_coverage(coverage, reader, order[..done], order[done])
+    invariant steps.size == at and every done, step in steps {
+      step.text == order[done] and is_coverage(step.coverage, reader, order[..done], order[done])
     }
 
     if order.get(at + 1) is some(next) { library.shelf.entries(Int(next)).prefetch_most() }
     unknown = sieve.sift_all(library.shelf.entries(Int(text)), memory)
     length = library.texts[text].length
     coverage = Coverage { known: u32(length - unknown), length }
-    if not coverage.meets(threshold) { panic("a text on the path is too hard") }
+    glossary = glossing.choose(library, sieve.found(), coverage, threshold)
+    if glossary.size > limit { panic("a text on the path is too hard") }
     proof reading.memory_gives_coverage(reader, order[..at], memory, text)
-    coverages.push(coverage)
+    steps.push(Step { text, coverage, learned: [], glossary })
     memory.meet(sieve.found(), edit learned)
     starts.push(learned.size)
   }
 
   spellings = spell(library, learned, starts)
-  var steps = List<Step>()
-  for at, words in take spellings {
-    steps.push(Step { text: order[at], coverage: coverages[at], learned: words })
-  }
-
+  for at, words in take spellings { steps[at].learned = words }
   steps
 }
 

@@ -21,3 +21,14 @@ pub fn texts_on(plan: Plan) -> List<TextId> {
 pub fn step(text: TextId, known: u32, length: u32, take learned: List<Text> = []) -> Step {
   Step { text, coverage: Coverage { known, length }, learned }
 }
+
+// Describes each step of a path, or else the gap.
+pub fn summary_of(school: School, plan: Plan) -> List<Text> {
+  match plan {
+    :path(steps) => steps.map(item => {
+      coverages = "{item.coverage}, {item.glossed_coverage()}"
+      "{school.title(item.text)}, {coverages} [{show(item.glossary)}] [{item.learned.join(" ")}]"
+    })
+    :unreachable(gap) => ["{gap.coverage} [{show(gap.missing)}], teach {gap.words_to_teach}"]
+  }
+}

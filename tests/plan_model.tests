@@ -4,14 +4,26 @@ import random { Rng }
 import ./model { Reader, World, any_course, any_graded_course, any_near_goal, any_world }
 
 // The texts go by their positions.
-data Request { meetings: Int, skip: List<Int> = [], already_read: List<Int> = [] }
+data Request {
+  meetings: Int,
+  skip: List<Int> = [],
+  already_read: List<Int> = [],
+  glossary_limit: Int = 0,
+}
 
 fn plan_for(world: World, request: Request, late: Size = 0) -> Plan {
   school = world.school(late)
   texts = school.texts()
   skip = request.skip.map(at => texts[at])
   already_read = request.already_read.map(at => texts[at])
-  school.plan(school.learners()[0], texts[texts.size - 1], request.meetings, skip, already_read)
+  school.plan(
+    school.learners()[0],
+    texts[texts.size - 1],
+    request.meetings,
+    skip,
+    already_read,
+    request.glossary_limit,
+  )
 }
 
 fn check_plan(world: World, request: Request, late: Size) {
@@ -34,17 +46,23 @@ fn allowed_texts(world: World, request: Request) -> List<List<Text>> {
 
 fn reader_at_start(world: World, request: Request) -> Reader {
   earlier = texts_where(world, at => request.already_read.has(at))
-  world.readers[0].after_reading(earlier, request.meetings)
+  reader = Reader { ..world.readers[0], glossary_limit: request.glossary_limit }
+  reader.after_reading(earlier, request.meetings)
 }
 
 fn any_texts(edit rng: Rng, world: World) -> List<Int> {
   List.filled_by(rng.below(4), _ => rng.below(world.texts.size))
 }
 
-// The same texts are skipped with nothing read, and then with some texts read.
+// The same texts are skipped with nothing read, and then with some texts read. Each request is made
+// without glossaries, and with them.
 fn any_requests(edit rng: Rng, world: World, meetings: Int) -> List<Request> {
   skip = any_texts(edit rng, world)
-  [Request { meetings, skip }, Request { meetings, skip, already_read: any_texts(edit rng, world) }]
+  plain: List<Request> = [
+    Request { meetings, skip },
+    Request { meetings, skip, already_read: any_texts(edit rng, world) },
+  ]
+  plain + plain.map(request => Request { ..request, glossary_limit: rng.between(1, 3) })
 }
 
 fn check_path(world: World, request: Request, steps: [Step]) {
@@ -61,6 +79,10 @@ fn check_path(world: World, request: Request, steps: [Step]) {
     expect reader.can_read(texts[at])
     expect step.coverage
       == Coverage { known: u32(reader.count_known(texts[at])), length: u32(texts[at].size) }
+    expect step.glossary == reader.glossary(texts[at])
+    expect step.glossary.size <= request.glossary_limit
+    known = reader.given(step.glossary).count_known(texts[at])
+    expect step.glossed_coverage() == Coverage { ..step.coverage, known: u32(known) }
     expect step.learned == later.known.difference(reader.known).keys().sorted()
   }
 
@@ -70,7 +92,7 @@ fn check_path(world: World, request: Request, steps: [Step]) {
 
   (on_the_way, goal) = (texts[..texts.size - 1], texts[texts.size - 1])
   for text in allowed_texts(world, request) {
-    if start.can_read_in_turn([text, goal], meetings) {
+    if request.glossary_limit == 0 and start.can_read_in_turn([text, goal], meetings) {
       expect on_the_way.flatten().size <= text.size
     }
   }
@@ -92,6 +114,9 @@ fn check_gap(world: World, request: Request, gap: Gap) {
 
   reader.known.extend(missing[..gap.words_to_teach - 1])
   expect not reader.can_read(goal)
+
+  reader.known.add(missing[gap.words_to_teach - 1])
+  expect reader.can_read(goal)
 
   var taught = copy world
   taught.readers[0].known.extend(missing[..gap.words_to_teach])
@@ -153,11 +178,22 @@ test "a goal stays within reach, however often its learner stops to plan again" 
     (any_course(edit rng, rng.between(1, 20)), rng.between(1, 5)),
     (any_graded_course(edit rng, rng.between(4, 24)), 10),
   ] {
-    var request = Request { meetings, skip: any_texts(edit rng, world) }
+    var request = Request { meetings, skip: any_texts(edit rng, world), glossary_limit: each(0, 1) }
     while plan_for(world, request) is :path(steps) and steps.size > 1 {
       finished = steps[..rng.between(1, steps.size)]
       request.already_read += finished.map(step => Int(step.text))
       expect plan_for(world, request) is :path(_)
     }
   }
+}
+
+test "allowing a longer glossary never puts a goal out of reach" (seed: u64) {
+  var rng = random.new(seed)
+  world = any_course(edit rng, rng.between(1, 20))
+  request = Request { meetings: rng.between(1, 12), skip: any_texts(edit rng, world) }
+  are_reachable = [0, 1, 2, 3, 4, Int.max_value()].map(glossary_limit => {
+    plan_for(world, Request { ..request, glossary_limit }) is :path(_)
+  })
+
+  expect are_reachable.is_sorted() and are_reachable.last() == true
 }
