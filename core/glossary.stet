@@ -38,7 +38,13 @@ pub fn count_to_make_up(words: [Entry], shortfall: Int) -> Size {
 // Returns the most running words that a glossary within the limit could make up.
 pub fn most_glossed(unknown: [Entry], limit: GlossaryLimit) -> Int {
   if limit == 0 { return 0 }
-  var ranked = copy unknown
-  ranked.sort_by_int(entry => -Int(entry.count))
-  ranked.first_items(limit).sum(entry => Int(entry.count))
+  by_count(unknown).first_items(limit).sum(entry => Int(entry.count))
+}
+
+// Puts the commonest first. That's quicker than `Library.rank`, if the order of ties doesn't
+// matter.
+pub fn by_count(entries: [Entry]) -> List<Entry> {
+  var sorted = copy entries
+  sorted.sort_by_int(entry => -Int(entry.count))
+  sorted
 }

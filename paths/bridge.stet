@@ -5,6 +5,7 @@ part proofs/bridge
 import ../core/counters
 import ../core/dictionary { WordId }
 import ../core/entries { Entry }
+import ../core/glossary { GlossaryLimit }
 import ../core/library { Library }
 import ../core/sums { count_in, count_of_words, has_no_repeats, text_at, total }
 import ./memory { Memory }
@@ -21,7 +22,8 @@ pub spec fn taught_by(text: [Entry], unknown: [Entry], memory: Memory) -> Int {
 }
 
 // Returns the shortest bridge, if it has fewer running words than `limit`. A tie goes to the text
-// that was added first. `shortfall` is how much of the goal's `unknown` entries it has to teach.
+// that was added first. `shortfall` is how much of the goal's `unknown` entries it has to teach, or
+// leave to the goal's glossary.
 pub fn shortest(
   library: Library,
   start: Search,
@@ -46,11 +48,14 @@ pub fn shortest(
     }
   }
 
+  // The goal's glossary can't make up more after a text than it could before.
+  least = shortfall - glossary.most_glossed(unknown, start.glossary_limit)
+  ranked = if start.glossary_limit == 0 { List<Entry>() } else { glossary.by_count(unknown) }
   weights = weights_of(unknown, library.dictionary.word_count())
   shown = count_shown(library, unknown)
-  fewest = fewest_meetings(unknown, start.memory, shortfall)
+  fewest = fewest_meetings(unknown, start.memory, least)
   prove every text, runs in texts {
-    shown[text] >= fewest or taught_by(runs.all(), unknown, start.memory) < shortfall
+    shown[text] >= fewest or taught_by(runs.all(), unknown, start.memory) < least
   }
 
   lengths = library.index.lengths()
@@ -76,7 +81,9 @@ pub fn shortest(
     }
 
     prove taught == taught_by(text_at(texts, text), unknown, start.memory)
-    if taught >= shortfall { best = text }
+    if taught < least { continue }
+    glossed = count_glossed(ranked, sieve.found(), start.memory, start.glossary_limit)
+    if taught + glossed >= shortfall { best = text }
   }
 
   best
@@ -153,4 +160,24 @@ fn count_taught(
   }
 
   taught
+}
+
+// Returns the most that the goal's glossary could make up after a text. `ranked` has the goal's
+// unknown words, commonest first.
+fn count_glossed(ranked: [Entry], text: [Entry], memory: Memory, limit: GlossaryLimit) -> Int {
+  if limit == 0 { return 0 }
+  var learned = Set<WordId>()
+  for entry in text {
+    if memory.meetings_left(entry.word) <= entry.count { learned.add(entry.word) }
+  }
+
+  var glossed = 0, size = 0
+  for entry in ranked {
+    if size == limit { break }
+    if learned.has(entry.word) { continue }
+    glossed += entry.count
+    size += 1
+  }
+
+  glossed
 }

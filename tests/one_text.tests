@@ -1,6 +1,6 @@
 // Plans for a learner whom one text would get to the goal.
 import nextbook { School, TextId }
-import ./helpers { add_learner, step, texts_on }
+import ./helpers { add_learner, step, summary_of, texts_on }
 
 // Lists each of w1 to w100 with this count.
 fn add_hundred(edit school: School, others: [(Str, Int)], count: Int) -> TextId {
@@ -59,4 +59,30 @@ test "a path is kept unless the one text is shorter" {
   goal = school.add_text("goal", [("izan", 50), ("su", 30), ("ur", 20)])
   ane = add_learner(edit school, "izan", 95)
   expect texts_on(school.plan(ane, goal)) == (if extra < 0 { [single] } else { halves }) + [goal]
+}
+
+test "a story will do if it and the goal each have a glossary, and otherwise it takes the novel" {
+  var school = School.new()
+  novel = add_hundred(edit school, [("izan", 24_000)], 10)
+  _ = school.add_text("story", [("izan", 90), ("w1", 10)])
+  goal = add_hundred(edit school, [("izan", 1879), ("Miren", 20), ("x", 1)], 1)
+  ane = add_learner(edit school, "izan", 95)
+  expect summary_of(school, school.plan(ane, goal, glossary_limit: 1)) == [
+    "story, 90 of 100, 100 of 100 [w1:10] [w1]",
+    "text, 1880 of 2000, 1900 of 2000 [Miren:20] [Miren]",
+  ]
+
+  hundred = List.filled_by(100, at => "w{at + 1}").sorted()
+  expect school.plan(ane, goal, glossary_limit: 0)
+    == :path([step(novel, 24_000, 25_000, hundred), step(goal, 1979, 2000, ["Miren"])])
+}
+
+test "teaching a word of the goal's glossary is only worth the word that takes its place" {
+  var school = School.new()
+  _ = school.add_text("name", [("izan", 10), ("Miren", 10)])
+  two_words = school.add_text("two words", [("izan", 400), ("w1", 10), ("w2", 10)])
+  _ = add_hundred(edit school, [("izan", 19_000)], 10)
+  goal = add_hundred(edit school, [("izan", 1878), ("Miren", 20), ("x", 1), ("y", 1)], 1)
+  ane = add_learner(edit school, "izan", 95)
+  expect texts_on(school.plan(ane, goal, glossary_limit: 1)) == [two_words, goal]
 }

@@ -92,7 +92,7 @@ fn check_path(world: World, request: Request, steps: [Step]) {
 
   (on_the_way, goal) = (texts[..texts.size - 1], texts[texts.size - 1])
   for text in allowed_texts(world, request) {
-    if request.glossary_limit == 0 and start.can_read_in_turn([text, goal], meetings) {
+    if start.can_read_in_turn([text, goal], meetings) {
       expect on_the_way.flatten().size <= text.size
     }
   }
