@@ -1,11 +1,18 @@
 // The package's answers, worked out plainly from spellings. It has no index and no running totals,
 // and shares only the types of its answers with the package.
-import nextbook { Coverage, Gap, Plan, Recommendation, Step, TextId, WordCount }
+import nextbook {
+  Coverage, Gap, GlossedRecommendation, Plan, Recommendation, Step, TextId, WordCount,
+}
 
 pub data Book { id: TextId, counts: Map<Text, Int>, length: Int }
 
 // `met` is how often each word has been met, in the texts already read and along a path.
-pub data Reader { known: Set<Text>, basis_points: Int, met: Map<Text, Int> = Map() }
+pub data Reader {
+  known: Set<Text>,
+  basis_points: Int,
+  met: Map<Text, Int> = Map(),
+  glossary_limit: Int = 0,
+}
 
 pub fn Book.new(id: TextId, listed: [(Str, Int)]) -> Book {
   var counts = Map<Text, Int>()
@@ -25,8 +32,24 @@ pub fn Reader.coverage(self, book: Book) -> Coverage {
   Coverage { known: u32(known), length: u32(book.length) }
 }
 
+fn Reader.is_enough(self, known: Int, book: Book) -> Bool {
+  known * 10_000 >= @basis_points * book.length
+}
+
 fn Reader.can_read(self, book: Book) -> Bool {
-  Int(@coverage(book).known) * 10_000 >= @basis_points * book.length
+  @is_enough(@coverage(book).known, book)
+    or (@glossary_limit > 0 and @glossary(book).size <= @glossary_limit)
+}
+
+pub fn Reader.glossary(self, book: Book) -> List<WordCount> {
+  var known = Int(@coverage(book).known), glossary = List<WordCount>()
+  for item in @unknown_words(book) {
+    if @is_enough(known, book) { break }
+    known += item.count
+    glossary.push(item)
+  }
+
+  glossary
 }
 
 pub fn Reader.unknown_words(self, book: Book) -> List<WordCount> {
@@ -62,6 +85,35 @@ pub fn recommend(books: [Book], members: [Reader]) -> List<Recommendation> {
   })
 
   found
+}
+
+pub fn sheet(book: Book, members: [Reader]) -> List<WordCount> {
+  all = Set.of(members.flat_map(member => member.glossary(book))).keys()
+  all.sorted_by(item => (-item.count, item.word[..]))
+}
+
+pub fn recommend_with_glossary(
+  books: [Book],
+  members: [Reader],
+  limit: Int,
+) -> List<GlossedRecommendation> {
+  // Every text suits a threshold of 0, so this has them all in the usual order.
+  all = recommend(books, members.map(member => Reader { ..member, basis_points: 0 }))
+  var found = List<GlossedRecommendation>()
+  for Recommendation { text, coverage, total_unknown } in all {
+    book = books[Int(text)]
+    glossary = sheet(book, members)
+    if glossary.size > limit { continue }
+    known = members.map(member => {
+      member.coverage(book).known
+        + glossary.sum(item => if member.known.has(item.word) { 0 } else { item.count })
+    })
+
+    glossed_coverage = Coverage { ..coverage, known: u32(known.min() else continue) }
+    found.push(GlossedRecommendation { text, coverage, total_unknown, glossary, glossed_coverage })
+  }
+
+  found.sorted_by(item => item.glossary.size)
 }
 
 pub fn plan(
@@ -154,8 +206,13 @@ fn walk(books: [Book], today: Reader, order: [Int], meetings: Int) -> List<Step>
   for at in order {
     book = books[at]
     if not reader.can_read(book) { break }
-    coverage = reader.coverage(book)
-    steps.push(Step { text: book.id, coverage, learned: reader.read_book(book, meetings) })
+    (coverage, glossary) = (reader.coverage(book), reader.glossary(book))
+    steps.push(Step {
+      text: book.id,
+      coverage,
+      glossary,
+      learned: reader.read_book(book, meetings),
+    })
   }
 
   steps
@@ -165,7 +222,10 @@ fn find_gap(reader: Reader, goal: Book) -> Gap {
   coverage = reader.coverage(goal)
   missing = reader.unknown_words(goal)
   var known = Int(coverage.known), words_to_teach: Size = 0
-  while known * 10_000 < reader.basis_points * goal.length {
+  while not reader.is_enough(
+    known + missing[words_to_teach..].first_items(reader.glossary_limit).sum(item => item.count),
+    goal,
+  ) {
     known += missing[words_to_teach].count
     words_to_teach += 1
   }

@@ -34,7 +34,9 @@ pub fn run(shape: Shape, seed: u64) -> Int {
     learners = trial.school.learners()
     trial.compare_table(learners)
     trial.compare_table(trial.rng.sample(learners, 1 + term))
-    for _ in 0..shape.plans { steps += trial.compare_plan() }
+    trial.compare_glossaries()
+    for _ in 0..shape.plans { steps += trial.compare_plan(0) }
+    steps += trial.compare_plan(trial.log_uniform(1, shape.longest))
   }
 
   steps
@@ -136,7 +138,33 @@ fn Trial.compare_table(edit self, learners: [LearnerId]) {
   }
 }
 
-fn Trial.compare_plan(edit self) -> Int {
+fn Trial.compare_glossaries(edit self) {
+  members = @rng.sample(@school.learners(), @rng.between(1, 4))
+  readers = members.map(member => @readers[Int(member)])
+  for _ in 0..4 {
+    book = @books[@rng.below(@books.size)]
+    if @school.glossary(members[0], book.id) != readers[0].glossary(book) {
+      panic("a glossary differs")
+    }
+
+    if @school.glossary_for_class(members + members[..1], book.id) != plain.sheet(book, readers) {
+      panic("a sheet differs")
+    }
+  }
+
+  limit = @log_uniform(1, @shape.longest + 1) - 1
+  if @school.recommend_with_glossary(members[0], limit)
+      != plain.recommend_with_glossary(@books, readers[..1], limit) {
+    panic("a learner's recommendations with glossaries differ")
+  }
+
+  if @school.recommend_for_class_with_glossary(members + members[..1], limit)
+      != plain.recommend_with_glossary(@books, readers, limit) {
+    panic("a class's recommendations with glossaries differ")
+  }
+}
+
+fn Trial.compare_plan(edit self, glossary_limit: Int) -> Int {
   learner = @any_learner()
   meetings = if @rng.chance(0.6) { 10 } else { @log_uniform(1, 20 * @shape.most_count) }
   skip = @rng.sample(@school.texts(), @log_uniform(1, min(@books.size, 200)) - 1)
@@ -146,13 +174,13 @@ fn Trial.compare_plan(edit self) -> Int {
     panic("the unknown words differ")
   }
 
-  order = @compare_path(learner, goal, meetings, skip, [])
+  order = @compare_path(learner, goal, meetings, skip, [], glossary_limit)
 
   // The learner reads the start of the path, and perhaps other texts, of which some may repeat.
   texts = @school.texts()
   others = List.filled_by(@log_uniform(1, 40) - 1, _ => texts[@rng.below(texts.size)])
   already_read = order[..@rng.below(order.size + 1)] + others
-  order.size + @compare_path(learner, goal, meetings, skip, already_read).size
+  order.size + @compare_path(learner, goal, meetings, skip, already_read, glossary_limit).size
 }
 
 // Returns the texts on the path, if there is one.
@@ -163,9 +191,11 @@ fn Trial.compare_path(
   meetings: Int,
   skip: [TextId],
   already_read: [TextId],
+  glossary_limit: Int,
 ) -> List<TextId> {
-  plan = @school.plan(learner, goal.id, meetings, skip, already_read)
-  expected = plain.plan(@books, @readers[Int(learner)], goal, meetings, skip, already_read)
+  plan = @school.plan(learner, goal.id, meetings, skip, already_read, glossary_limit)
+  reader = Reader { ..@readers[Int(learner)], glossary_limit }
+  expected = plain.plan(@books, reader, goal, meetings, skip, already_read)
   if plan != expected { panic("a plan differs") }
   if plan is :path(steps) { steps.map(step => step.text) } else { [] }
 }
