@@ -141,13 +141,14 @@ fn Trial.compare_table(edit self, learners: [LearnerId]) {
 fn Trial.compare_glossaries(edit self) {
   members = @rng.sample(@school.learners(), @rng.between(1, 4))
   readers = members.map(member => @readers[Int(member)])
+  with_repeat = members + members[..1]
   for _ in 0..4 {
     book = @books[@rng.below(@books.size)]
     if @school.glossary(members[0], book.id) != readers[0].glossary(book) {
       panic("a glossary differs")
     }
 
-    if @school.glossary_for_class(members + members[..1], book.id) != plain.sheet(book, readers) {
+    if @school.glossary_for_class(with_repeat, book.id) != plain.sheet(book, readers) {
       panic("a sheet differs")
     }
   }
@@ -158,7 +159,7 @@ fn Trial.compare_glossaries(edit self) {
     panic("a learner's recommendations with glossaries differ")
   }
 
-  if @school.recommend_for_class_with_glossary(members + members[..1], limit)
+  if @school.recommend_for_class_with_glossary(with_repeat, limit)
       != plain.recommend_with_glossary(@books, readers, limit) {
     panic("a class's recommendations with glossaries differ")
   }
