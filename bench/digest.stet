@@ -1,5 +1,5 @@
 // Sums up answers in one number, so that two builds of the package can be compared.
-import nextbook { Coverage, Plan, Recommendation }
+import nextbook { Coverage, GlossedRecommendation, Plan, Recommendation, WordCount }
 
 pub data Digest { value: u64 = 0 }
 
@@ -10,6 +10,13 @@ fn Digest.add(edit self, number: Int) {
 fn Digest.add_word(edit self, word: Str) {
   @add(word.size)
   for byte in word.bytes { @add(byte) }
+}
+
+fn Digest.add_counts(edit self, counts: [WordCount]) {
+  for item in counts {
+    @add_word(item.word)
+    @add(item.count)
+  }
 }
 
 pub fn Digest.add_coverage(edit self, coverage: Coverage) {
@@ -27,6 +34,14 @@ pub fn Digest.add_recommendations(edit self, found: [Recommendation], most: Size
   }
 }
 
+pub fn Digest.add_glossed(edit self, found: [GlossedRecommendation], most: Size) {
+  @add_recommendations(found.map(item => item.plain()), most)
+  for item in found.first_items(most) {
+    @add_counts(item.glossary)
+    @add_coverage(item.glossed_coverage)
+  }
+}
+
 // Only the first `most` steps or missing words are looked at.
 pub fn Digest.add_plan(edit self, plan: Plan, most: Size) {
   match plan {
@@ -36,15 +51,13 @@ pub fn Digest.add_plan(edit self, plan: Plan, most: Size) {
         @add(Int(step.text))
         @add_coverage(step.coverage)
         for word in step.learned { @add_word(word) }
+        @add_counts(step.glossary)
       }
     }
     :unreachable(gap) => {
       @add_coverage(gap.coverage)
       @add(gap.words_to_teach)
-      for item in gap.missing.first_items(most) {
-        @add_word(item.word)
-        @add(item.count)
-      }
+      @add_counts(gap.missing.first_items(most))
     }
   }
 }

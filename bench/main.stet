@@ -1,5 +1,5 @@
-// Times ten weeks at a large school. Only the package's calls are timed, and not making up the
-// data.
+// Times ten weeks at a large school, and then some calls with glossaries. Only the package's calls
+// are timed, and not making up the data.
 //
 // With the argument `check`, the digest covers the whole of every answer and not just its start,
 // and part of each week's table is counted again a pair at a time.
@@ -55,6 +55,7 @@ fn main() {
   }
 
   term.report()
+  term.use_glossaries(classes)
 }
 
 // How many items of each answer go into the digest.
@@ -168,4 +169,31 @@ fn Term.report(self) {
     "{sizes.size} goals are reachable, and their paths' quartiles are {quartiles} texts"
   )
   Console.print("digest: {@digest.value.hex(16)}")
+}
+
+// The classes range from the weakest to the strongest, and one member of each aims for a novel.
+fn Term.use_glossaries(edit self, classes: [[LearnerId]]) {
+  chosen = List.filled_by(5, at => classes[(classes.size - 1) * at / 4])
+  novels = @school.texts().filter(text => @school.coverage(chosen[0][0], text).length >= 30_000)
+  var digest = Digest {}
+  for limit in [10, 100, 1000] {
+    var recommending = 0s, planning = 0s
+    for members in chosen {
+      goal = novels[@rng.below(novels.size)]
+      start = Clock.monotonic()
+      found = @school.recommend_for_class_with_glossary(members, limit)
+      middle = Clock.monotonic()
+      plan = @school.plan(members[0], goal, glossary_limit: limit)
+      planning = max(planning, Clock.monotonic() - middle)
+      recommending = max(recommending, middle - start)
+      digest.add_glossed(found, @items_read())
+      digest.add_plan(plan, @items_read())
+    }
+
+    Console.print(
+      "a limit of {limit}: at most {recommending.ms()} ms for a class, {planning.ms()} ms for a plan"
+    )
+  }
+
+  Console.print("digest with glossaries: {digest.value.hex(16)}")
 }

@@ -10,5 +10,6 @@ stet build bench/main.stet "$@" -o "$folder/bench"
 "$folder/bench" check > "$folder/report"
 cat "$folder/report"
 
-# This is the digest of all the answers. Only a change to the rules should change it.
+# These are the digests of all the answers. Only a change to the rules should change them.
 grep -qx 'digest: 1090707bc6fe1724' "$folder/report"
+grep -qx 'digest with glossaries: b0992c6955893c2e' "$folder/report"
