@@ -12,6 +12,7 @@ import ./core/glossary as glossing
 import ./core/glossed
 import ./core/learners as people
 import ./core/library as catalog
+import ./core/readable { is_own_glossary }
 import ./core/sheet { Sheet }
 import ./core/sums
 import ./core/threshold as shares
@@ -213,9 +214,31 @@ pub fn School.unknown_words(self, learner: LearnerId, text: TextId) -> List<Word
 // Lists the words to hand a learner with a text. They're the first of `unknown_words`, up to where
 // counting them as known meets the threshold, so there are none if the text suits the learner.
 pub fn School.glossary(self, learner: LearnerId, text: TextId) -> List<WordCount> {
-  reader = @roster.learners[learner]
-  unknown = @library.shelf.entries(Int(text)).filter(entry => not reader.vocabulary.has(entry.word))
-  glossing.choose(@library, unknown, @coverage(learner, text), reader.threshold)
+  claim @threshold(learner) is some(threshold)
+    and is_own_glossary(result, @counts_of(text), word => @knows(learner, word), threshold)
+
+  vocabulary = @roster.learners[learner].vocabulary
+  threshold = @roster.learners[learner].threshold
+  coverage = @coverage(learner, text)
+  proof counts_agree(self, learner, vocabulary, Int(text))
+  proof readable.filter_keeps_counts(
+    @library.shelf.texts[Int(text)].all(),
+    word => vocabulary.holds(word),
+  )
+  glossary = glossing.choose(@library, text, coverage, threshold, word => vocabulary.has(word))
+  prove readable.unknown_in(@library, Int(text), word => vocabulary.has(word))
+    == readable.unknown_in(@library, Int(text), word => vocabulary.holds(word))
+  prove coverage.length == sums.total(@library.shelf.texts[Int(text)].all())
+  proof people.knows_by_number(vocabulary, @library.dictionary.words)
+  proof readable.choice_is_own(
+    @library,
+    Int(text),
+    word => vocabulary.holds(word),
+    word => @knows(learner, word),
+    threshold,
+    glossary,
+  )
+  glossary
 }
 
 // Lists each word of any member's glossary once, in the same order. A shorter sheet may exist.

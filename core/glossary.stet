@@ -1,22 +1,40 @@
 // Chooses the words to hand out with a text.
+import ./commonest { is_falling, top }
+import ./dictionary { WordId }
 import ./entries { Entry }
-import ./library { Library, WordCount }
+import ./library { Library, TextId, WordCount }
+import ./readable
+import ./sums { has_no_repeats, total }
 import ./threshold { Coverage, Threshold }
 
 // The most words that a glossary may have.
 pub type GlossaryLimit = Int where it >= 0
 
-// Returns one reader's glossary, given the text's unknown words and the coverage without them.
+// Returns one reader's glossary for a text, given their coverage without it.
 pub fn choose(
   library: Library,
-  unknown: [Entry],
+  text: TextId,
   coverage: Coverage,
   threshold: Threshold,
+  is_known: fn(WordId) -> Bool,
 ) -> List<WordCount> {
+  spec all = readable.unknown_in(library, Int(text), is_known)
+
+  proved require library.is_numbered(), coverage.known == coverage.length - total(all)
+  claim readable.is_choice(result, library.dictionary, all, coverage.length, threshold)
+  claim threshold.is_met(coverage.known + top(all, result.size), coverage.length)
+
   shortfall = coverage.shortfall(threshold)
   if shortfall <= 0 { return [] }
+  unknown = library.shelf.entries(Int(text)).filter(entry => not is_known(entry.word))
+  prove unknown == all
+  proof readable.filter_keeps_counts(library.shelf.texts[Int(text)].all(), is_known)
   ranked = library.rank(unknown)
-  library.spell(ranked[..count_to_make_up(ranked, shortfall)])
+  size = count_to_make_up(ranked, shortfall)
+  proof commonest.any_order_gives_top(ranked, unknown, size)
+  proof commonest.any_order_gives_top(ranked, unknown, size - 1)
+  prove has_no_repeats(ranked[..size]) and every entry in ranked[..size] { all.has(entry) }
+  library.spell(ranked[..size])
 }
 
 // Returns how many of the words, from the start, it takes to make up some running words.
@@ -37,13 +55,19 @@ pub fn count_to_make_up(words: [Entry], shortfall: Int) -> Size {
 
 // Returns the most running words that a glossary within the limit could make up.
 pub fn most_glossed(unknown: [Entry], limit: GlossaryLimit) -> Int {
+  claim if has_no_repeats(unknown) { result == top(unknown, limit) }
+
   if limit == 0 { return 0 }
-  by_count(unknown).first_items(limit).sum(entry => Int(entry.count))
+  sorted = by_count(unknown)
+  proof if has_no_repeats(unknown) { commonest.any_order_gives_top(sorted, unknown, limit) }
+  sorted.first_items(limit).sum(entry => Int(entry.count))
 }
 
 // Puts the commonest first. That's quicker than `Library.rank`, if the order of ties doesn't
 // matter.
 pub fn by_count(entries: [Entry]) -> List<Entry> {
+  claim is_permutation(result, entries), is_falling(result)
+
   var sorted = copy entries
   sorted.sort_by_int(entry => -Int(entry.count))
   sorted

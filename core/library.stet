@@ -1,6 +1,7 @@
 // A school's texts, with each dictionary form replaced by a number.
 part proofs/library
 
+import ./commonest { is_falling }
 import ./dictionary { Dictionary, WordId }
 import ./entries { Entry, Runs, Shelf }
 import ./index { Index }
@@ -255,7 +256,7 @@ pub fn Library.unknown_words(self, text: TextId, is_known: fn(WordId) -> Bool) -
 
 // Puts entries in the order of `unknown_words`.
 pub fn Library.rank(self, entries: [Entry]) -> List<Entry> {
-  claim is_permutation(result, entries)
+  claim is_permutation(result, entries), is_falling(result)
 
   entries.sorted_by(entry => (-Int(entry.count), @dictionary.spelling(entry.word)))
 }

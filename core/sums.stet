@@ -64,17 +64,27 @@ pub proof fn same_sums(a: [Entry], b: [Entry], is_counted: fn(WordId) -> Bool) {
   claim a.sum(entry => if is_counted(entry.word) { entry.count } else { 0 })
     == b.sum(entry => if is_counted(entry.word) { entry.count } else { 0 })
 
-  same_sums_below(a, b, is_counted, 1 << 32)
+  smaller_sums(a, b, is_counted)
+  smaller_sums(b, a, is_counted)
 }
 
-proof fn same_sums_below(a: [Entry], b: [Entry], is_counted: fn(WordId) -> Bool, end: Int) {
-  require same_counts(a, b), 0 <= end <= 1 << 32
+pub proof fn smaller_sums(a: [Entry], b: [Entry], is_counted: fn(WordId) -> Bool) {
+  require every word: WordId { count_in(a, word) <= count_in(b, word) }
+  claim a.sum(entry => if is_counted(entry.word) { entry.count } else { 0 })
+    <= b.sum(entry => if is_counted(entry.word) { entry.count } else { 0 })
+
+  smaller_sums_below(a, b, is_counted, 1 << 32)
+}
+
+proof fn smaller_sums_below(a: [Entry], b: [Entry], is_counted: fn(WordId) -> Bool, end: Int) {
+  require 0 <= end <= 1 << 32, every word: WordId { count_in(a, word) <= count_in(b, word) }
   decreases end
-  claim sum_below(a, is_counted, end) == sum_below(b, is_counted, end)
+  claim sum_below(a, is_counted, end) <= sum_below(b, is_counted, end)
 
   if end > 0 {
-    same_sums_below(a, b, is_counted, end - 1)
+    smaller_sums_below(a, b, is_counted, end - 1)
     one_more_word(a, is_counted, WordId(end - 1))
+    one_more_word(b, is_counted, WordId(end - 1))
   }
 }
 
@@ -106,6 +116,13 @@ pub proof fn word_is_new(entries: [Entry], at: Int) {
     count_in(entries[..at + 1], word)
       == if word == entries[at].word { entries[at].count } else { count_in(entries[..at], word) }
   }
+}
+
+pub proof fn counts_are_whole(entries: [Entry]) {
+  require has_no_repeats(entries)
+  claim every entry in entries { entry.count == count_in(entries, entry.word) }
+
+  if entries.size > 0 { counts_are_whole(entries[..entries.size - 1]) }
 }
 
 pub proof fn listed_words_add_up(entries: [Entry], words: [WordId], is_listed: fn(WordId) -> Bool) {

@@ -76,7 +76,7 @@ pub fn describe(
     unknown = sieve.sift_all(library.shelf.entries(Int(text)), memory)
     length = library.texts[text].length
     coverage = Coverage { known: u32(length - unknown), length }
-    glossary = glossing.choose(library, sieve.found(), coverage, threshold)
+    glossary = glossing.choose(library, text, coverage, threshold, word => memory.knows(word))
     if glossary.size > limit { panic("a text on the path is too hard") }
     proof reading.memory_gives_coverage(reader, order[..at], memory, text)
     steps.push(Step { text, coverage, learned: [], glossary })
