@@ -12,8 +12,8 @@ import ./core/glossary as glossing
 import ./core/glossed
 import ./core/learners as people
 import ./core/library as catalog
-import ./core/readable { is_own_glossary }
-import ./core/sheet { Sheet }
+import ./core/readable { count_with, has_counts, is_own_glossary, words_of }
+import ./core/sheet
 import ./core/sums
 import ./core/threshold as shares
 import ./core/vocabulary { Vocabulary }
@@ -214,8 +214,7 @@ pub fn School.unknown_words(self, learner: LearnerId, text: TextId) -> List<Word
 // Lists the words to hand a learner with a text. They're the first of `unknown_words`, up to where
 // counting them as known meets the threshold, so there are none if the text suits the learner.
 pub fn School.glossary(self, learner: LearnerId, text: TextId) -> List<WordCount> {
-  claim @threshold(learner) is some(threshold)
-    and is_own_glossary(result, @counts_of(text), word => @knows(learner, word), threshold)
+  claim @is_glossary(result, learner, text)
 
   vocabulary = @roster.learners[learner].vocabulary
   threshold = @roster.learners[learner].threshold
@@ -243,8 +242,13 @@ pub fn School.glossary(self, learner: LearnerId, text: TextId) -> List<WordCount
 
 // Lists each word of any member's glossary once, in the same order. A shorter sheet may exist.
 pub fn School.glossary_for_class(self, members: [LearnerId], text: TextId) -> List<WordCount> {
-  known = members.map(member => Int(@coverage(member, text).known))
-  @library.spell(Sheet.new(@library, text, @roster.select(members), known).entries)
+  claim if members.is_empty() { result.is_empty() } else { @is_sheet(result, members, text) }
+
+  if members.is_empty() { return [] }
+  learners = @roster.select(people.once_each(members))
+  glossary = sheet.words_for(@library, learners, text)
+  proof sheets_agree(self, members, people.once_each(members), learners, text, glossary)
+  glossary
 }
 
 // Counts how much of every text each of these learners can read. Pass `learners()` for the whole
@@ -287,6 +291,20 @@ pub fn School.recommend_with_glossary(
   learner: LearnerId,
   limit: GlossaryLimit,
 ) -> List<GlossedRecommendation> {
+  claim every item in result {
+    item.glossary.size <= limit
+      and @is_glossary(item.glossary, learner, item.text)
+      and @has_least_coverages(item, [learner])
+  }
+
+  claim every text: TextId {
+    if Int(text) < @counts().size {
+      if @glossary_for_class([learner], text) returns words {
+        glossed.is_listed_if(words.size <= limit, result, text, words)
+      }
+    }
+  }
+
   @recommend_for_class_with_glossary([learner], limit)
 }
 
@@ -297,7 +315,32 @@ pub fn School.recommend_for_class_with_glossary(
   members: [LearnerId],
   limit: GlossaryLimit,
 ) -> List<GlossedRecommendation> {
-  glossed.recommend(@library, @roster, members, limit)
+  claim if members.is_empty() { result.is_empty() }
+  claim every item in result {
+    Int(item.text) < @counts().size
+      and item.glossary.size <= limit
+      and @is_sheet(item.glossary, members, item.text)
+      and @has_least_coverages(item, members)
+  }
+
+  claim every text: TextId {
+    if Int(text) < @counts().size and not members.is_empty() {
+      if @glossary_for_class(members, text) returns words {
+        glossed.is_listed_if(words.size <= limit, result, text, words)
+      }
+    }
+  }
+
+  if members.is_empty() { return [] }
+  ids = people.once_each(members)
+  found = glossed.recommend(@library, @roster, ids, limit)
+  prove every item in found {
+    @is_sheet(item.glossary, members, item.text) and @has_least_coverages(item, members)
+  } by {
+    recommendations_agree(self, members, ids, @roster.select(ids), item)
+  }
+
+  found
 }
 
 // Plans what a learner should read to be ready for a goal, or says which words are in the way.

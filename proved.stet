@@ -1,5 +1,5 @@
 // Rules that take more than one call to state.
-import ./nextbook { LearnerId, Meetings, School, TextId }
+import ./nextbook { GlossaryLimit, LearnerId, Meetings, School, TextId }
 import ./paths/reading { credited }
 
 // A learner who reads the first texts of a path, and plans again, still has the goal within reach.
@@ -56,4 +56,22 @@ proof fn new_texts_are_credited(already_read: [TextId], added: [TextId], goal: T
   if added.size > 0 {
     new_texts_are_credited(already_read, added[..added.size - 1], goal)
   }
+}
+
+// Allowing a longer glossary never takes away a recommendation. One learner is a class of one.
+pub fn longer_glossaries_keep_recommendations(
+  school: School,
+  members: [LearnerId],
+  text: TextId,
+  limit: GlossaryLimit,
+  longer: GlossaryLimit,
+) -> Bool {
+  require limit <= longer
+  claim result
+
+  few = school.recommend_for_class_with_glossary(members, limit)
+  if not few.any(item => item.text == text) { return true }
+  sheet = school.glossary_for_class(members, text)
+  more = school.recommend_for_class_with_glossary(members, longer)
+  more.any(item => item.text == text and item.glossary == sheet)
 }

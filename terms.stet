@@ -28,6 +28,67 @@ pub spec fn School.counts_of(self, text: TextId) -> [(Text, Int)] {
   if Int(text) < @counts().size { @counts()[Int(text)] } else { [] }
 }
 
+// It has no word that the learner knows, it's enough, and no shorter choice of words is.
+pub spec fn School.is_glossary(
+  self,
+  glossary: [WordCount],
+  learner: LearnerId,
+  text: TextId,
+) -> Bool {
+  @threshold(learner) is some(threshold)
+    and is_own_glossary(glossary, @counts_of(text), word => @knows(learner, word), threshold)
+}
+
+// The word-by-word count of a text's running words that are known or glossed.
+pub spec fn School.count_glossed(
+  self,
+  learner: LearnerId,
+  text: TextId,
+  glossary: [WordCount],
+) -> Int {
+  count_with(@counts_of(text), word => @knows(learner, word), words_of(glossary))
+}
+
+// Someone lacks each word, and it's enough for every member. A class of one has their own glossary.
+pub spec fn School.is_sheet(
+  self,
+  glossary: [WordCount],
+  members: [LearnerId],
+  text: TextId,
+) -> Bool {
+  has_counts(glossary, @counts_of(text))
+    and (every item in glossary {
+      any member in members { not @knows(member, item.word) }
+    })
+    and (every member in members {
+      @threshold(member) is some(threshold)
+        and threshold.is_met(
+          @count_glossed(member, text, glossary),
+          catalog.length_of(@counts_of(text)),
+        )
+    })
+    and (members.size != 1 or @is_glossary(glossary, members[0], text))
+}
+
+// Each coverage is the lowest word-by-word count of any member, without the glossary and with it.
+pub spec fn School.has_least_coverages(
+  self,
+  item: GlossedRecommendation,
+  members: [LearnerId],
+) -> Bool {
+  counts = @counts_of(item.text)
+  glossed.is_lowest(
+    item.coverage,
+    members.map(member => @count_known(member, counts)),
+    catalog.length_of(counts),
+  )
+    and glossed.is_lowest(
+      item.glossed_coverage,
+      members.map(member => @count_glossed(member, item.text, item.glossary)),
+      catalog.length_of(counts),
+    )
+}
+
 pub spec fn School.times_in(self, text: TextId, word: Text) -> Int {
   catalog.count_where(@counts_of(text), other => other == word)
 }

@@ -18,7 +18,17 @@ spec fn in_order(entries: [Entry]) -> [Entry] {
 
   claim is_permutation(result, entries), is_falling(result)
 
-  entries.sorted_by(entry => -Int(entry.count))
+  last = entries.last() else return []
+  inserted(in_order(entries[..entries.size - 1]), last)
+}
+
+spec fn inserted(entries: [Entry], added: Entry) -> [Entry] {
+  claim is_permutation(result, entries + [added])
+  claim if is_falling(entries) { is_falling(result) }
+
+  last = entries.last() else return [added]
+  if last.count >= added.count { return entries + [added] }
+  inserted(entries[..entries.size - 1], added) + [last]
 }
 
 // The running words of the `limit` commonest entries.

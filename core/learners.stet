@@ -27,7 +27,20 @@ pub fn Roster.ids(self) -> List<LearnerId> {
   List.filled_by(@learners.size, at => LearnerId.at(@learners, at))
 }
 
-pub fn Roster.select(self, ids: [LearnerId]) -> List<Learner> { ids.map(id => @learners[id]) }
+pub fn once_each(ids: [LearnerId]) -> List<LearnerId> {
+  claim every id: LearnerId { result.has(id) == ids.has(id) }
+  claim ids.size != 1 or result == ids
+
+  Set.of(ids).keys()
+}
+
+pub fn Roster.select(self, ids: [LearnerId]) -> List<Learner> {
+  claim result.size == ids.size and every at, id in ids {
+    Int(id) < @learners.size and identical(result[at], @learners[id])
+  }
+
+  ids.map(id => @learners[id])
+}
 
 // Adds a learner who doesn't know any words yet.
 pub fn Roster.add(edit self, name: Str, threshold: Threshold) -> LearnerId {

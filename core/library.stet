@@ -93,6 +93,8 @@ pub fn Library.new() -> Library {
 }
 
 pub fn Library.text_ids(self) -> List<TextId> {
+  claim result.size == @texts.size and every at, text in result { Int(text) == at }
+
   List.filled_by(@texts.size, at => TextId.at(@texts, at))
 }
 

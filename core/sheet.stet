@@ -1,48 +1,151 @@
 // The glossary that a class shares, which has each word of any member's own.
+part proofs/sheet
+
+import ./commonest { top }
 import ./entries { Entry }
-import ./learners { Learner }
-import ./library { Library, TextId }
+import ./learners { Learner, knows }
+import ./library { Library, TextId, WordCount, counts_by_spelling }
+import ./readable
+import ./sums { has_no_repeats, known_in, text_at, total }
+import ./vocabulary { Vocabulary }
 
 pub data Sheet {
   entries: List<Entry>,
   known: List<Int>,  // For each member, the running words that are known or on the sheet.
 }
 
+// Someone lacks each word, and it's enough for everyone. One member's is as short as can be.
+pub spec fn is_sheet(
+  glossary: [WordCount],
+  library: Library,
+  members: [Learner],
+  text: Int,
+) -> Bool {
+  opaque
+  entries = text_at(library.shelf.texts, text)
+  readable.is_taken_from(glossary, library.dictionary, entries)
+    and (every item in glossary {
+      any member in members {
+        not knows(member.vocabulary, library.dictionary.words, item.word)
+      }
+    })
+    and (every member in members {
+      member.threshold.is_met(known_with(glossary, library, member, text), total(entries))
+    })
+    and (members.size != 1
+      or readable.is_choice(
+        glossary,
+        library.dictionary,
+        unknown_to(members[0].vocabulary, entries),
+        total(entries),
+        members[0].threshold,
+      ))
+}
+
+pub spec fn known_with(glossary: [WordCount], library: Library, member: Learner, text: Int) -> Int {
+  known_in(text_at(library.shelf.texts, text), member.vocabulary) + glossary.sum(item => {
+    if knows(member.vocabulary, library.dictionary.words, item.word) { 0 } else { item.count }
+  })
+}
+
+pub spec fn unknown_to(vocabulary: Vocabulary, entries: [Entry]) -> [Entry] {
+  entries.filter(entry => not vocabulary.holds(entry.word))
+}
+
+pub spec fn are_known(known: [Int], members: [Learner], entries: [Entry]) -> Bool {
+  known == members.map(member => known_in(entries, member.vocabulary))
+}
+
+pub fn words_for(library: Library, members: [Learner], text: TextId) -> List<WordCount> {
+  proved require library.is_numbered()
+  claim Int(text) < library.texts.size
+  claim is_sheet(result, library, members, Int(text))
+
+  known =
+    members.map(member => Int(library.coverage(text, word => member.vocabulary.has(word)).known))
+  prove are_known(known, members, text_at(library.shelf.texts, Int(text)))
+  sheet = Sheet.new(library, text, members, known)
+  glossary = library.spell(sheet.entries)
+  proof spelling_gives_sheet(sheet, glossary, library, members, Int(text))
+  glossary
+}
+
 // `known` has the running words of the text that each member knows.
 //
 // All the members' glossaries take their words in one order, so one pass makes them all. Until a
 // member meets their threshold, the words that they gain from the sheet are just their own.
-pub fn Sheet.new(
-  library: Library,
-  text: TextId,
-  members: [Learner],
-  take known: List<Int>,
-) -> Sheet {
-  needed = members.map(member => member.threshold.words_needed(library.texts[text].length))
+pub fn Sheet.new(library: Library, text: TextId, members: [Learner], known: [Int]) -> Sheet {
+  spec all = text_at(library.shelf.texts, Int(text))
+
+  proved require library.is_numbered(), are_known(known, members, all)
+  claim Int(text) < library.texts.size, result.is_for(members, all)
+
+  length = library.texts[text].length
+  needed = members.map(member => member.threshold.words_needed(length))
+  prove length == total(all) and has_no_repeats(all)
+  prove are_needed(needed, members, total(all))
+
+  prove known.size == members.size
+    and every at, member in members { known[at] == known_in(all, member.vocabulary) }
   var sheet = Sheet { entries: [], known }
+  proof enough_is_met(known, needed, members, total(all))
   if sheet.is_enough(needed) { return sheet }
 
   wanted = library.shelf.entries(Int(text)).filter(entry => sheet.wants(entry, members, needed))
-  for entry in library.rank(wanted) {
-    if sheet.wants(entry, members, needed) { sheet.add(entry, members) }
+  prove wanted == all.filter(entry => is_wanted(entry, members, known, needed))
+  ranked = library.rank(wanted)
+  proof wanted_words_are_enough(ranked, all, members, known, needed)
+  for next, entry in ranked {
+    invariant sheet.has_counted(members, all)
+    invariant has_no_repeats(sheet.entries)
+      and every item in sheet.entries { ranked[..next].has(item) }
+    invariant every at, member in members {
+      sheet.known[at] >= needed[at]
+        or lacked(sheet.entries, member.vocabulary) == lacked(ranked[..next], member.vocabulary)
+    }
+
+    invariant members.size != 1 or (sheet.entries == ranked[..next] and sheet.known[0] < needed[0])
+
+    prove ranked[..next + 1] == ranked[..next] + [entry]
+    prove every item in sheet.entries { item.word != entry.word }
+    prove members.size != 1
+      or lacked(ranked[..next], members[0].vocabulary)
+        == top(unknown_to(members[0].vocabulary, all), next)
+    if sheet.wants(entry, members, needed) { sheet.add(entry, members, proof_only(all)) }
     if sheet.is_enough(needed) { break }
   }
 
+  prove every at in 0..members.size { sheet.known[at] >= needed[at] }
+  proof enough_is_met(sheet.known, needed, members, total(all))
   sheet
 }
 
 fn Sheet.is_enough(self, needed: [Int]) -> Bool {
+  proved require @known.size == needed.size
+  claim result == every at in 0..needed.size { @known[at] >= needed[at] }
+
   every at, count in needed { @known[at] >= count }
 }
 
 // Whether someone who's still short of their threshold lacks the word.
 fn Sheet.wants(self, entry: Entry, members: [Learner], needed: [Int]) -> Bool {
+  require @known.size == members.size, needed.size == members.size
+  claim result == is_wanted(entry, members, @known, needed)
+
   any at, member in members {
     @known[at] < needed[at] and not member.vocabulary.has(entry.word)
   }
 }
 
-fn Sheet.add(edit self, entry: Entry, members: [Learner]) {
+fn Sheet.add(edit self, entry: Entry, members: [Learner], all: ProofOnly<List<Entry>>) {
+  proved require @has_counted(members, all),
+    any member in members { not member.vocabulary.holds(entry.word) }
+  claim @entries == old @entries + [entry], @has_counted(members, all)
+  claim every at, member in members {
+    @known[at]
+      == (old @known)[at] + if member.vocabulary.holds(entry.word) { 0 } else { entry.count }
+  }
+
   @entries.push(entry)
   for at, member in members {
     if not member.vocabulary.has(entry.word) { @known[at] += entry.count }

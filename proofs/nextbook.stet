@@ -196,3 +196,159 @@ proof fn gap_words_agree(
   readers_agree(school, learner, earlier, order, meetings, goal)
   knowledge_agrees(school, learner, earlier, order, meetings)
 }
+
+// `ids` has each of the members, and `learners` has their records.
+spec fn School.are_selected(
+  self,
+  members: [LearnerId],
+  ids: [LearnerId],
+  learners: [people.Learner],
+) -> Bool {
+  (every id: LearnerId { ids.has(id) == members.has(id) })
+    and (members.size != 1 or ids == members)
+    and learners.size == ids.size
+    and every at, id in ids {
+      Int(id) < @roster.learners.size and identical(learners[at], @roster.learners[id])
+    }
+}
+
+proof fn glossed_counts_agree(
+  school: School,
+  learner: LearnerId,
+  text: TextId,
+  glossary: [WordCount],
+) {
+  spec member = school.roster.learners[learner]
+
+  require Int(learner) < school.roster.learners.size, Int(text) < school.counts().size
+  require has_counts(glossary, school.counts_of(text))
+
+  claim school.count_glossed(learner, text, glossary)
+    == sheet.known_with(glossary, school.library, member, Int(text))
+
+  counts_agree(school, learner, member.vocabulary, Int(text))
+  readable.counts_add(
+    glossary,
+    school.library.given[Int(text)],
+    word => school.knows(learner, word),
+  )
+}
+
+proof fn sheets_agree(
+  school: School,
+  members: [LearnerId],
+  ids: [LearnerId],
+  learners: [people.Learner],
+  text: TextId,
+  glossary: [WordCount],
+) {
+  spec library = school.library
+
+  require library.is_numbered(),
+    Int(text) < school.counts().size,
+    school.are_selected(members, ids, learners)
+  require sheet.is_sheet(glossary, library, learners, Int(text))
+
+  claim school.is_sheet(glossary, members, text)
+
+  unfold sheet.is_sheet(glossary, library, learners, Int(text))
+  readable.entries_have_counts(library, Int(text), glossary)
+  catalog.lengths_agree(library, Int(text))
+  prove every at, id in ids {
+    school.count_glossed(id, text, glossary)
+      == sheet.known_with(glossary, library, learners[at], Int(text))
+  } by {
+    glossed_counts_agree(school, id, text, glossary)
+  }
+
+  prove every id in ids {
+    school.threshold(id) is some(threshold)
+      and threshold.is_met(
+        school.count_glossed(id, text, glossary),
+        catalog.length_of(school.counts_of(text)),
+      )
+  }
+
+  prove every item in glossary {
+    any id in ids { not school.knows(id, item.word) }
+  }
+
+  if members.size == 1 {
+    (learner, vocabulary) = (members[0], learners[0].vocabulary)
+    people.knows_by_number(vocabulary, library.dictionary.words)
+    readable.choice_is_own(
+      library,
+      Int(text),
+      word => vocabulary.holds(word),
+      word => school.knows(learner, word),
+      learners[0].threshold,
+      glossary,
+    )
+  }
+}
+
+proof fn recommendations_agree(
+  school: School,
+  members: [LearnerId],
+  ids: [LearnerId],
+  learners: [people.Learner],
+  item: GlossedRecommendation,
+) {
+  spec library = school.library
+
+  require library.is_numbered(),
+    school.are_selected(members, ids, learners),
+    glossed.is_for(item, library, learners)
+
+  claim school.is_sheet(item.glossary, members, item.text),
+    school.has_least_coverages(item, members)
+
+  (text, counts) = (Int(item.text), school.counts_of(item.text))
+  sheets_agree(school, members, ids, learners, item.text, item.glossary)
+  catalog.lengths_agree(library, text)
+  prove every at, id in ids {
+    school.count_known(id, counts)
+        == sums.known_in(sums.text_at(library.shelf.texts, text), learners[at].vocabulary)
+      and school.count_glossed(id, item.text, item.glossary)
+        == sheet.known_with(item.glossary, library, learners[at], text)
+  } by {
+    counts_agree(school, id, learners[at].vocabulary, text)
+    glossed_counts_agree(school, id, item.text, item.glossary)
+  }
+
+  prove ids.map(id => school.count_known(id, counts)) == learners.map(
+    member => sums.known_in(sums.text_at(library.shelf.texts, text), member.vocabulary)
+  )
+  prove ids.map(id => school.count_glossed(id, item.text, item.glossary))
+    == learners.map(member => sheet.known_with(item.glossary, library, member, text))
+  same_members_same_lowest(
+    ids,
+    members,
+    item.coverage,
+    catalog.length_of(counts),
+    id => school.count_known(id, counts),
+  )
+  same_members_same_lowest(
+    ids,
+    members,
+    item.glossed_coverage,
+    catalog.length_of(counts),
+    id => school.count_glossed(id, item.text, item.glossary),
+  )
+}
+
+proof fn same_members_same_lowest(
+  ids: [LearnerId],
+  members: [LearnerId],
+  coverage: Coverage,
+  length: Int,
+  count: fn(LearnerId) -> Int,
+) {
+  require every id: LearnerId { ids.has(id) == members.has(id) }
+  require glossed.is_lowest(coverage, ids.map(id => count(id)), length)
+  claim glossed.is_lowest(coverage, members.map(id => count(id)), length)
+
+  prove every id in ids { coverage.known <= count(id) }
+  prove any id in ids { coverage.known == count(id) }
+  prove any id in members { coverage.known == count(id) }
+}

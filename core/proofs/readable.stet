@@ -115,7 +115,7 @@ spec fn spellings_of(words: [Text], numbers: [Int]) -> [Text] {
   numbers.filter(number => 0 <= number < words.size).map(number => words.get(number) else "")
 }
 
-proof fn no_spellings_beat_top(
+pub proof fn no_spellings_beat_top(
   library: Library,
   text: Int,
   by_number: fn(WordId) -> Bool,
