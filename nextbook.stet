@@ -12,7 +12,7 @@ import ./core/glossary as glossing
 import ./core/glossed
 import ./core/learners as people
 import ./core/library as catalog
-import ./core/readable { count_with, has_counts, is_own_glossary, words_of }
+import ./core/readable { count_with, has_counts, is_own_glossary, is_readable, words_of }
 import ./core/sheet
 import ./core/sums
 import ./core/threshold as shares
@@ -360,8 +360,9 @@ pub fn School.plan(
 ) -> Plan {
   spec earlier = credited(already_read, goal)
 
-  // A path ends with the goal, and each step meets the threshold with only the words that are known
-  // by then. These two hold because every path is checked, and a bad one would be a panic.
+  // A path ends with the goal, and each step meets the threshold with only its glossary and the
+  // words that are known by then. These two hold because every path is checked, and a bad one would
+  // be a panic.
   claim if result is :path(steps) {
     walk.is_route(steps.map(step => step.text), goal, skip + already_read)
   }
@@ -370,7 +371,9 @@ pub fn School.plan(
     order = steps.map(step => step.text)
     every at, step in steps {
       done = earlier + order[..at]
-      @can_read_after(learner, done, meetings, step.text)
+      @can_read_after(learner, done, meetings, glossary_limit, step.text)
+        and step.glossary.size <= glossary_limit
+        and @has_glossary_after(learner, done, meetings, step)
         and step.coverage.known == @count_known_after(learner, done, meetings, step.text)
         and step.coverage.length == catalog.length_of(@counts_of(step.text))
     }
@@ -379,8 +382,8 @@ pub fn School.plan(
   // If one text would get the learner to the goal, the path has no more to read than those two.
   claim if result is :path(steps) {
     every text: TextId {
-      if @may_read(learner, earlier, [text], meetings, goal, skip)
-          and @can_read_after(learner, earlier + [text], meetings, goal) {
+      if @may_read(learner, earlier, [text], meetings, glossary_limit, goal, skip)
+          and @can_read_after(learner, earlier + [text], meetings, glossary_limit, goal) {
         steps.sum(step => step.coverage.length)
           <= catalog.length_of(@counts_of(text)) + catalog.length_of(@counts_of(goal))
       }
@@ -390,9 +393,9 @@ pub fn School.plan(
   // A goal is unreachable only if no reading gets there, and no reading teaches a missing word.
   claim if result is :unreachable(gap) {
     every order: List<TextId> {
-      if @may_read(learner, earlier, order, meetings, goal, skip) {
+      if @may_read(learner, earlier, order, meetings, glossary_limit, goal, skip) {
         done = earlier + order
-        not @can_read_after(learner, done, meetings, goal)
+        not @can_read_after(learner, done, meetings, glossary_limit, goal)
           and every item in gap.missing { not @knows_after(learner, done, meetings, item.word) }
       }
     }
@@ -402,7 +405,7 @@ pub fn School.plan(
   // tested.
   claim if result is :unreachable(gap) {
     @threshold(learner) is some(threshold)
-      and gap.adds_up(threshold)
+      and gap.adds_up(threshold, glossary_limit)
       and gap.coverage.length == catalog.length_of(@counts_of(goal))
       and every item in gap.missing { item.count == @times_in(goal, item.word) }
   }
@@ -418,34 +421,50 @@ pub fn School.plan(
     glossary_limit,
   )
   proof if plan is :unreachable(gap) {
-    gap_counts_agree(self, learner, gap, goal)
+    gap_counts_agree(self, learner, gap, glossary_limit, goal)
     prove every order: List<TextId> {
-      if @may_read(learner, earlier, order, meetings, goal, skip) {
+      if @may_read(learner, earlier, order, meetings, glossary_limit, goal, skip) {
         done = earlier + order
-        not @can_read_after(learner, done, meetings, goal)
+        not @can_read_after(learner, done, meetings, glossary_limit, goal)
           and every item in gap.missing { not @knows_after(learner, done, meetings, item.word) }
       }
     } by {
-      readers_agree_along(self, learner, earlier, order, meetings)
-      prove @reader(learner, meetings, earlier).may_read(order, goal, skip + already_read)
-      gap_words_agree(self, learner, gap, earlier, order, meetings, goal)
+      readers_agree_along(self, learner, earlier, order, meetings, glossary_limit)
+      prove @reader(learner, meetings, earlier, glossary_limit)
+        .may_read(order, goal, skip + already_read)
+      gap_words_agree(self, learner, gap, earlier, order, meetings, glossary_limit, goal)
     }
   }
 
   proof if plan is :path(steps) {
-    readers_agree_along(self, learner, earlier, steps.map(step => step.text), meetings)
-    reader = @reader(learner, meetings, earlier)
+    readers_agree_along(
+      self,
+      learner,
+      earlier,
+      steps.map(step => step.text),
+      meetings,
+      glossary_limit,
+    )
+    reader = @reader(learner, meetings, earlier, glossary_limit)
+    order = steps.map(step => step.text)
+    prove every at, step in steps {
+      step.glossary.size <= glossary_limit
+        and @has_glossary_after(learner, earlier + order[..at], meetings, step)
+    } by {
+      glossaries_agree(self, learner, earlier, order[..at], meetings, glossary_limit, step, reader)
+    }
+
     prove steps.sum(step => step.coverage.length)
       == steps.map(step => step.text).sum(text => sums.total(reader.entries(text)))
     prove every text: TextId {
-      if @may_read(learner, earlier, [text], meetings, goal, skip)
-          and @can_read_after(learner, earlier + [text], meetings, goal) {
+      if @may_read(learner, earlier, [text], meetings, glossary_limit, goal, skip)
+          and @can_read_after(learner, earlier + [text], meetings, glossary_limit, goal) {
         steps.sum(step => step.coverage.length)
           <= catalog.length_of(@counts_of(text)) + catalog.length_of(@counts_of(goal))
       }
     } by {
-      readers_agree(self, learner, earlier, [], meetings, text)
-      readers_agree(self, learner, earlier, [text], meetings, goal)
+      readers_agree(self, learner, earlier, [], meetings, glossary_limit, text)
+      readers_agree(self, learner, earlier, [text], meetings, glossary_limit, goal)
       prove reader.is_bridge(text, goal, skip + already_read)
     }
   }

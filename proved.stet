@@ -10,11 +10,12 @@ pub fn planning_again_keeps_the_goal(
   meetings: Meetings,
   skip: [TextId],
   already_read: [TextId],
+  limit: GlossaryLimit,
   count: Size,
 ) -> Bool {
   claim result
 
-  :path(steps) = school.plan(learner, goal, meetings, skip, already_read) else return true
+  :path(steps) = school.plan(learner, goal, meetings, skip, already_read, limit) else return true
   order = steps.map(step => step.text)
   finished = order.first_items(count)
   now_read = already_read + finished
@@ -34,7 +35,7 @@ pub fn planning_again_keeps_the_goal(
   }
 
   prove every at in 0..=rest.size {
-    school.can_read_after(learner, later + rest[..at], meetings, order[done + at])
+    school.can_read_after(learner, later + rest[..at], meetings, limit, order[done + at])
   } by {
     prove later + rest[..at] == earlier + order[..done + at]
   }
@@ -43,9 +44,9 @@ pub fn planning_again_keeps_the_goal(
   prove every at, text in rest { text == order[done + at] and not later.has(text) }
 
   // An unreachable goal's claim rules out such an order.
-  prove school.may_read(learner, later, rest, meetings, goal, skip)
-    and school.can_read_after(learner, later + rest, meetings, goal)
-  school.plan(learner, goal, meetings, skip, now_read) is :path(_)
+  prove school.may_read(learner, later, rest, meetings, limit, goal, skip)
+    and school.can_read_after(learner, later + rest, meetings, limit, goal)
+  school.plan(learner, goal, meetings, skip, now_read, limit) is :path(_)
 }
 
 proof fn new_texts_are_credited(already_read: [TextId], added: [TextId], goal: TextId) {
@@ -74,4 +75,63 @@ pub fn longer_glossaries_keep_recommendations(
   sheet = school.glossary_for_class(members, text)
   more = school.recommend_for_class_with_glossary(members, longer)
   more.any(item => item.text == text and item.glossary == sheet)
+}
+
+// Allowing a longer glossary never puts a goal out of reach.
+pub fn longer_glossaries_keep_the_goal(
+  school: School,
+  learner: LearnerId,
+  goal: TextId,
+  meetings: Meetings,
+  skip: [TextId],
+  already_read: [TextId],
+  limit: GlossaryLimit,
+  longer: GlossaryLimit,
+) -> Bool {
+  require limit <= longer
+  claim result
+
+  :path(steps) = school.plan(learner, goal, meetings, skip, already_read, limit) else return true
+
+  // The same path still leads there.
+  spec order = steps.map(step => step.text)
+  spec earlier = credited(already_read, goal)
+  spec on_the_way = order[..order.size - 1]
+  prove every at in 0..=on_the_way.size {
+    school.can_read_after(learner, earlier + on_the_way[..at], meetings, longer, order[at])
+  } by {
+    prove on_the_way[..at] == order[..at]
+    prove school.can_read_after(learner, earlier + order[..at], meetings, limit, order[at])
+    longer_glossaries_will_do(
+      school,
+      learner,
+      earlier + order[..at],
+      meetings,
+      limit,
+      longer,
+      order[at],
+    )
+  }
+
+  prove every at, text in on_the_way {
+    text == order[at] and text != goal and not skip.has(text) and not already_read.has(text)
+  }
+
+  // An unreachable goal's claim rules out such an order.
+  prove school.may_read(learner, earlier, on_the_way, meetings, longer, goal, skip)
+    and school.can_read_after(learner, earlier + on_the_way, meetings, longer, goal)
+  school.plan(learner, goal, meetings, skip, already_read, longer) is :path(_)
+}
+
+proof fn longer_glossaries_will_do(
+  school: School,
+  learner: LearnerId,
+  done: [TextId],
+  meetings: Int,
+  limit: Int,
+  longer: Int,
+  text: TextId,
+) {
+  require limit <= longer, school.can_read_after(learner, done, meetings, limit, text)
+  claim school.can_read_after(learner, done, meetings, longer, text)
 }

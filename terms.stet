@@ -115,17 +115,45 @@ pub spec fn School.count_known_after(
   catalog.count_where(@counts_of(text), word => @knows_after(learner, done, meetings, word))
 }
 
+// Some choice of at most `limit` words would be glossary enough.
 pub spec fn School.can_read_after(
   self,
   learner: LearnerId,
   done: [TextId],
   meetings: Int,
+  limit: Int,
   text: TextId,
 ) -> Bool {
   @threshold(learner) is some(threshold)
-    and threshold.is_met(
-      @count_known_after(learner, done, meetings, text),
-      catalog.length_of(@counts_of(text)),
+    and is_readable(
+      @counts_of(text),
+      word => @knows_after(learner, done, meetings, word),
+      threshold,
+      limit,
+    )
+}
+
+// The step has the learner's own glossary by then, and the word-by-word count with it.
+pub spec fn School.has_glossary_after(
+  self,
+  learner: LearnerId,
+  done: [TextId],
+  meetings: Int,
+  step: Step,
+) -> Bool {
+  opaque
+  counts = @counts_of(step.text)
+  @threshold(learner) is some(threshold)
+    and is_own_glossary(
+      step.glossary,
+      counts,
+      word => @knows_after(learner, done, meetings, word),
+      threshold,
+    )
+    and step.coverage.known + step.glossary.sum(item => item.count) == count_with(
+      counts,
+      word => @knows_after(learner, done, meetings, word),
+      words_of(step.glossary),
     )
 }
 
@@ -136,6 +164,7 @@ pub spec fn School.may_read(
   earlier: [TextId],
   order: [TextId],
   meetings: Int,
+  limit: Int,
   goal: TextId,
   skip: [TextId],
 ) -> Bool {
@@ -143,7 +172,7 @@ pub spec fn School.may_read(
     text != goal
       and not skip.has(text)
       and not earlier.has(text)
-      and @can_read_after(learner, earlier + order[..at], meetings, text)
+      and @can_read_after(learner, earlier + order[..at], meetings, limit, text)
   }
 }
 

@@ -2,6 +2,7 @@
 // goal readable.
 part proofs/bridge
 
+import ../core/commonest { first, is_falling, top }
 import ../core/counters
 import ../core/dictionary { WordId }
 import ../core/entries { Entry }
@@ -19,6 +20,16 @@ pub spec fn taught_by(text: [Entry], unknown: [Entry], memory: Memory) -> Int {
   } else {
     0
   })
+}
+
+// The goal's words that would still be unknown after just this text.
+pub spec fn left_by(text: [Entry], unknown: [Entry], memory: Memory) -> [Entry] {
+  unknown.filter(entry => memory.needs(entry.word) > count_in(text, entry.word))
+}
+
+// What the text teaches, and the most that the goal's glossary could then make up.
+pub spec fn gained_by(text: [Entry], unknown: [Entry], memory: Memory, limit: Int) -> Int {
+  taught_by(text, unknown, memory) + top(left_by(text, unknown, memory), limit)
 }
 
 // Returns the shortest bridge, if it has fewer running words than `limit`. A tie goes to the text
@@ -42,7 +53,9 @@ pub fn shortest(
   )
   claim if result is some(best) { total(text_at(texts, best)) < limit }
   claim every text in start.opened {
-    if text < texts.size and taught_by(text_at(texts, text), unknown, start.memory) >= shortfall {
+    if text < texts.size
+        and gained_by(text_at(texts, text), unknown, start.memory, start.glossary_limit)
+          >= shortfall {
       total(text_at(texts, text))
         >= if result is some(best) { total(text_at(texts, best)) } else { limit }
     }
@@ -50,6 +63,13 @@ pub fn shortest(
 
   // The goal's glossary can't make up more after a text than it could before.
   least = shortfall - glossary.most_glossed(unknown, start.glossary_limit)
+  prove every runs in texts {
+    gained_by(runs.all(), unknown, start.memory, start.glossary_limit) < shortfall
+      or taught_by(runs.all(), unknown, start.memory) >= least
+  } by {
+    less_is_left(runs.all(), unknown, start.memory, start.glossary_limit)
+  }
+
   ranked = if start.glossary_limit == 0 { List<Entry>() } else { glossary.by_count(unknown) }
   weights = weights_of(unknown, library.dictionary.word_count())
   shown = count_shown(library, unknown)
@@ -67,7 +87,8 @@ pub fn shortest(
     invariant if best is some(found) { found < texts.size and lengths[found] < limit }
     invariant every other in likely[..at] {
       if other < texts.size
-          and taught_by(text_at(texts, other), unknown, start.memory) >= shortfall {
+          and gained_by(text_at(texts, other), unknown, start.memory, start.glossary_limit)
+            >= shortfall {
         best is some(found) and lengths[found] <= lengths[other]
       }
     }
@@ -82,7 +103,9 @@ pub fn shortest(
 
     prove taught == taught_by(text_at(texts, text), unknown, start.memory)
     if taught < least { continue }
-    glossed = count_glossed(ranked, sieve.found(), start.memory, start.glossary_limit)
+    glossed =
+      count_glossed(ranked, sieve.found(), start.memory, start.glossary_limit, proof_only(unknown))
+    proof same_counts_leave_alike(sieve.listed(), text_at(texts, text), unknown, start.memory)
     if taught + glossed >= shortfall { best = text }
   }
 
@@ -164,16 +187,43 @@ fn count_taught(
 
 // Returns the most that the goal's glossary could make up after a text. `ranked` has the goal's
 // unknown words, commonest first.
-fn count_glossed(ranked: [Entry], text: [Entry], memory: Memory, limit: GlossaryLimit) -> Int {
+fn count_glossed(
+  ranked: [Entry],
+  text: [Entry],
+  memory: Memory,
+  limit: GlossaryLimit,
+  unknown: ProofOnly<List<Entry>>,
+) -> Int {
+  proved require has_no_repeats(text),
+    has_no_repeats(unknown),
+    every entry in unknown { memory.needs(entry.word) > 0 }
+  proved require limit == 0 or (is_permutation(ranked, unknown) and is_falling(ranked))
+  claim result == top(left_by(text, unknown, memory), limit)
+
   if limit == 0 { return 0 }
   var learned = Set<WordId>()
-  for entry in text {
+  for at, entry in text {
+    invariant every word: WordId {
+      memory.needs(word) == 0
+        or learned.has(word) == (memory.needs(word) <= count_in(text[..at], word))
+    }
+
+    proof sums.word_is_new(text, at)
     if memory.meetings_left(entry.word) <= entry.count { learned.add(entry.word) }
   }
 
+  spec left = left_by(text, ranked, memory)
+  prove every entry in ranked { memory.needs(entry.word) > 0 }
+  proof what_is_left_is_ranked(text, ranked, unknown, memory, limit)
   var glossed = 0, size = 0
-  for entry in ranked {
+  for at, entry in ranked {
+    invariant size == left_by(text, ranked[..at], memory).size <= limit
+    invariant glossed == total(left_by(text, ranked[..at], memory))
+
+    prove left == left_by(text, ranked[..at], memory) + left_by(text, ranked[at..], memory)
     if size == limit { break }
+    prove left_by(text, ranked[..at + 1], memory)
+      == left_by(text, ranked[..at], memory) + if learned.has(entry.word) { [] } else { [entry] }
     if learned.has(entry.word) { continue }
     glossed += entry.count
     size += 1

@@ -1,12 +1,15 @@
 // Why a search that has run out of texts has learned all that any order of reading could teach.
+import ../core/commonest
 import ../core/counters { is_listed }
 import ../core/dictionary { WordId }
-import ../core/entries { Runs }
+import ../core/entries { Entry, Runs }
+import ../core/glossary { GlossaryLimit }
 import ../core/library { TextId }
 import ../core/marks { has_mark, met_in, one_mark_changes }
+import ../core/readable
 import ../core/sums { total }
 import ../core/threshold { Threshold }
-import ./memory { Meetings, Memory }
+import ./memory { Meetings, Memory, unknown_words_keep_counts }
 import ./reading { Reader, times_in }
 
 // What a search goes by.
@@ -16,6 +19,7 @@ pub spec data Rules {
   meetings: Meetings,
   excluded: List<u32>,
   earlier: List<TextId> = [],  // The texts whose meetings the search starts with.
+  glossary_limit: GlossaryLimit = 0,
 }
 
 pub spec fn Rules.of(reader: Reader, excluded: [u32]) -> Rules {
@@ -25,6 +29,7 @@ pub spec fn Rules.of(reader: Reader, excluded: [u32]) -> Rules {
     meetings: reader.meetings,
     excluded,
     earlier: reader.earlier,
+    glossary_limit: reader.glossary_limit,
   }
 }
 
@@ -33,10 +38,19 @@ pub spec fn Rules.meetings_for(self, word: WordId) -> Int {
   @meetings - times_in(@texts, @earlier, word)
 }
 
+pub spec fn is_readable(
+  entries: [Entry],
+  memory: Memory,
+  threshold: Threshold,
+  limit: Int,
+) -> Bool {
+  known = total(entries) - memory.unknown_in(entries)
+  threshold.is_met(known + memory.glossed_in(entries, limit), total(entries))
+}
+
 pub spec fn Rules.is_open(self, memory: Memory, text: Int) -> Bool {
-  entries = sums.text_at(@texts, text)
   not is_listed(@excluded, text)
-    and @threshold.is_met(total(entries) - memory.unknown_in(entries), total(entries))
+    and is_readable(sums.text_at(@texts, text), memory, @threshold, @glossary_limit)
 }
 
 pub spec fn Rules.open_marks(self, memory: Memory) -> [u32] {
@@ -64,6 +78,7 @@ pub proof fn no_reading_goes_further(
 ) {
   spec rules = Rules.of(reader, excluded)
 
+  require every runs in reader.texts { sums.is_text(runs) }
   require rules.is_closed(memory), reader.knows_no_more([], memory)
   require reader.can_read_in_turn(order), every text in order { not is_listed(excluded, Int(text)) }
 
@@ -79,9 +94,24 @@ pub proof fn no_reading_goes_further(
 }
 
 pub proof fn memory_bounds_coverage(reader: Reader, done: [TextId], memory: Memory, text: TextId) {
-  require reader.knows_no_more(done, memory)
-  claim reader.count_known(done, text)
-    <= total(reader.entries(text)) - memory.unknown_in(reader.entries(text))
+  spec entries = reader.entries(text)
+
+  require reader.knows_no_more(done, memory), sums.has_no_repeats(entries)
+
+  claim reader.count_known(done, text) + reader.count_glossed(done, text)
+    <= total(entries)
+      - memory.unknown_in(entries)
+      + memory.glossed_in(entries, reader.glossary_limit)
+
+  readable.filter_keeps_counts(entries, word => reader.knows(done, word))
+  unknown_words_keep_counts(memory, entries)
+  commonest.fewer_words_are_easier(
+    memory.unknown_of(entries),
+    reader.unknown(done, text),
+    reader.glossary_limit,
+  )
+  unfold reader.count_known(done, text)
+  unfold reader.count_glossed(done, text)
 }
 
 proof fn each_text_counts_once(reader: Reader, order: [TextId], marks: [u32]) {

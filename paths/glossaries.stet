@@ -6,9 +6,26 @@
 // readable.
 part of search
 
+// A text with more unknown running words than its allowance is too hard, even with a glossary.
+pub spec fn Search.allows_glossaries(self, texts: [Runs]) -> Bool {
+  @glossary_limit == 0
+    or (texts.size <= @allowance.size and every text, runs in texts {
+      has_room(@allowance[text], runs.all(), @memory, @threshold, @glossary_limit)
+    })
+}
+
 // Whether a text is readable. If it only seemed so, its countdown starts again.
 pub fn Search.confirm(edit self, library: Library, text: u32, edit sieve: Sieve) -> Bool {
-  spec counted = @memory.unknown_in_each(library.shelf.texts)
+  spec texts = library.shelf.texts
+  spec counted = (old @memory).unknown_in_each(texts)
+
+  claim @allowance.size == (old @allowance).size and every other, allowance in @allowance {
+    other == text or allowance == (old @allowance)[other]
+  }
+
+  claim if library.is_numbered() and (old self).is_counted(texts) {
+    @is_counted(texts) and (result or text >= texts.size or counted[text] > @allowance[text])
+  }
 
   if not @can_read(text) { return false }
   if @glossary_limit == 0 { return true }
@@ -17,9 +34,21 @@ pub fn Search.confirm(edit self, library: Library, text: u32, edit sieve: Sieve)
 
   // Each word of a glossary makes up at least one running word.
   if Int(unknown) - unglossed <= @glossary_limit { return true }
-  @sift(library, text, edit sieve, proof_only(counted))
+  _ = sieve.sift(library.shelf.entries(text), @memory, unknown)
   allowance = unglossed + glossary.most_glossed(sieve.found(), @glossary_limit)
   if unknown <= allowance { return true }
+
+  proof if library.is_numbered() and @is_counted(texts) {
+    prove unknown == counted[text] and sieve.has_unknown(texts[text].all(), @memory)
+    unknown_words_keep_counts(@memory, texts[text].all())
+    commonest.fewer_words_are_easier(
+      @memory.unknown_of(texts[text].all()),
+      sieve.listed(),
+      @glossary_limit,
+    )
+    prove is_allowance(allowance, @threshold, total(texts[text].all()))
+    prove has_room(allowance, texts[text].all(), @memory, @threshold, @glossary_limit)
+  }
 
   @allowance[text] = u32(allowance)
   @countdown[text] = start_countdown(unknown, u32(allowance))
@@ -28,15 +57,38 @@ pub fn Search.confirm(edit self, library: Library, text: u32, edit sieve: Sieve)
 
 // Leaves just the readable texts in `opened`. The others come back when their countdowns end.
 pub fn Search.confirm_opened(edit self, library: Library, edit sieve: Sieve) {
+  spec texts = library.shelf.texts
+  spec counted = (old @memory).unknown_in_each(texts)
+  spec is_sound = library.is_numbered() and (old self).is_counted(texts)
+
+  claim if is_sound {
+    @is_counted(texts) and every text, count in counted {
+      if count > (old @allowance)[text] or is_listed(old @opened, text) {
+        count > @allowance[text] or is_listed(@opened, text)
+      }
+    }
+  }
+
   if @glossary_limit == 0 { return }
-  texts = @opened.take()
-  for at, text in texts {
-    library.shelf.prefetch_ahead(texts, at)
-    if @confirm(library, text, edit sieve) { @opened.push(text) }
+  seeming = @opened.take()
+  for at, next in seeming {
+    invariant if is_sound {
+      @is_counted(texts) and every text, count in counted {
+        if count > (old @allowance)[text] or is_listed(seeming, text) {
+          count > @allowance[text] or is_listed(@opened, text) or is_listed(seeming[at..], text)
+        }
+      }
+    }
+
+    library.shelf.prefetch_ahead(seeming, at)
+    prove seeming[at..] == [next] + seeming[at + 1..]
+    if @confirm(library, next, edit sieve) { @opened.push(next) }
   }
 }
 
 // The unknown running words that the threshold allows outside a text's glossary.
 pub fn Search.unglossed_allowance(self, library: Library, text: u32) -> u32 {
+  claim text < library.texts.size and is_allowance(result, @threshold, library.texts[text].length)
+
   allowance_of(@threshold, library.texts[TextId(text)].length)
 }

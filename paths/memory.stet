@@ -1,6 +1,7 @@
 // What a learner would know partway along a reading path.
 part proofs/memory
 
+import ../core/commonest
 import ../core/dictionary { WordId }
 import ../core/entries { Entry, Runs }
 import ../core/sums { count_in }
@@ -37,6 +38,15 @@ pub spec fn Memory.unknown_in(self, entries: [Entry]) -> Int {
   claim 0 <= result <= sums.total(entries)
 
   entries.sum(entry => if @needs(entry.word) > 0 { entry.count } else { 0 })
+}
+
+pub spec fn Memory.unknown_of(self, entries: [Entry]) -> [Entry] {
+  entries.filter(entry => @needs(entry.word) > 0)
+}
+
+// The most running words that a glossary within the limit could make up.
+pub spec fn Memory.glossed_in(self, entries: [Entry], limit: Int) -> Int {
+  commonest.top(@unknown_of(entries), limit)
 }
 
 // Each text's unknown running words.

@@ -1,6 +1,7 @@
 // Plans a learner's reading toward a hard text.
 part proofs/planner
 
+import ../core/commonest
 import ../core/counters { is_listed }
 import ../core/dictionary { WordId }
 import ../core/entries { Entry }
@@ -10,15 +11,15 @@ import ../core/library { Library, TextId, WordCount }
 import ../core/sums { count_in, total }
 import ../core/threshold { Coverage, Threshold }
 import ./bridge
-import ./closure { Rules }
+import ./closure { Rules, is_readable }
 import ./history
 import ./ladder { Ladder }
 import ./ladders { Ladders, all_have }
-import ./memory { Meetings, Memory, usual_meetings }
+import ./memory { Meetings, Memory, unknown_words_keep_counts, usual_meetings }
 import ./prune
 import ./reading { Reader, credited }
 import ./route
-import ./search { Search, are_countdowns, count_unknown }
+import ./search { Search, are_countdowns, count_unknown, open_texts_are_listed }
 import ./sieve { Sieve }
 import ./walk { Step }
 
@@ -33,22 +34,31 @@ pub data Gap {
 }
 
 // The missing words are the goal's, each once, and they're all that the coverage leaves out.
-pub spec fn is_gap_in(gap: Gap, library: Library, threshold: Threshold, goal: TextId) -> Bool {
+pub spec fn is_gap_in(
+  gap: Gap,
+  library: Library,
+  threshold: Threshold,
+  limit: GlossaryLimit,
+  goal: TextId,
+) -> Bool {
   entries = sums.text_at(library.shelf.texts, Int(goal))
-  gap.adds_up(threshold) and gap.coverage.length == total(entries) and every item in gap.missing {
-    any word: WordId {
-      library.dictionary.spells(word, item.word) and item.count == count_in(entries, word)
+  gap.adds_up(threshold, limit)
+    and gap.coverage.length == total(entries)
+    and every item in gap.missing {
+      any word: WordId {
+        library.dictionary.spells(word, item.word) and item.count == count_in(entries, word)
+      }
     }
-  }
 }
 
-// No word is listed twice, the counts make up the length, and the words to teach are just enough.
-pub spec fn Gap.adds_up(self, threshold: Threshold) -> Bool {
+// No word is listed twice, the counts make up the length, and the words to teach are just enough,
+// with a glossary of the words that follow them.
+pub spec fn Gap.adds_up(self, threshold: Threshold, limit: GlossaryLimit) -> Bool {
   @missing.all_distinct(item => item.word)
     and @coverage.known + @missing.sum(item => item.count) == @coverage.length
-    and 0 < @words_to_teach <= @missing.size
-    and @is_closed_by(@missing[..@words_to_teach], threshold)
-    and not @is_closed_by(@missing[..@words_to_teach - 1], threshold)
+    and 0 < @words_to_teach <= @missing.size - limit
+    and @is_closed_by(@missing[..@words_to_teach + limit], threshold)
+    and not @is_closed_by(@missing[..@words_to_teach + limit - 1], threshold)
 }
 
 pub spec fn Gap.is_closed_by(self, taught: [WordCount], threshold: Threshold) -> Bool {
@@ -80,13 +90,14 @@ pub fn plan(
   already_read: [TextId],
   limit: GlossaryLimit,
 ) -> Plan {
-  spec reader = Reader.of(library, learner, meetings, credited(already_read, goal))
+  spec reader = Reader.of(library, learner, meetings, credited(already_read, goal), limit)
 
   proved require library.is_numbered(), ladders.are_for(library)
   claim if result is :path(steps) {
     order = steps.map(step => step.text)
     walk.is_route(order, goal, skip + already_read) and every at, step in steps {
       walk.is_coverage(step.coverage, reader, order[..at], step.text)
+        and walk.is_glossary(step.glossary, library.dictionary, reader, order[..at], step.text)
     }
   }
 
@@ -94,7 +105,7 @@ pub fn plan(
     reader.is_short(steps.map(step => step.text), goal, skip + already_read)
   }
 
-  claim if result is :unreachable(gap) { is_gap_in(gap, library, learner.threshold, goal) }
+  claim if result is :unreachable(gap) { is_gap_in(gap, library, learner.threshold, limit, goal) }
   claim if result is :unreachable(gap) {
     every order: List<TextId> {
       if reader.may_read(order, goal, skip + already_read) {
@@ -140,13 +151,13 @@ fn find_order(
   earlier: [TextId],
   limit: GlossaryLimit,
 ) -> Outcome {
-  spec reader = Reader.of(library, learner, meetings, earlier)
+  spec reader = Reader.of(library, learner, meetings, earlier, limit)
 
   proved require library.is_numbered(), ladders.are_for(library)
   proved require reader.remembers([], today)
   claim if result is :found(order) { reader.is_short(order, goal, skip) }
   claim if result is :stuck(eventual) {
-    not is_readable(reader.entries(goal), eventual, learner.threshold)
+    not is_readable(reader.entries(goal), eventual, learner.threshold, limit)
       and every order: List<TextId> {
         if reader.may_read(order, goal, skip) { reader.knows_no_more(order, eventual) }
       }
@@ -164,11 +175,13 @@ fn find_order(
   start.recall(library, earlier, proof_only(rules))
   var sieve = Sieve.new()
   start.confirm_opened(library, edit sieve)
+  prove start.follows(rules)
 
   // A ladder's search knows nothing of glossaries.
   shortcuts = if limit == 0 { ladders.find(learner.threshold, meetings) } else { [] }
   eventual = explore(library, shortcuts, copy start, words, excluded, earlier, proof_only(rules))
   if not can_read(library, eventual, learner.threshold, limit, goal) {
+    proof unknown_words_keep_counts(eventual, reader.entries(goal))
     prove eventual.unknown_in(reader.entries(goal)) > 0
     proof some_word_is_missing(reader.entries(goal), today, eventual, words)
     prove rules.is_closed(eventual)
@@ -207,7 +220,10 @@ fn shorten(
 ) -> List<TextId> {
   spec texts = library.shelf.texts
 
-  proved require library.is_numbered(), reader.texts == texts, reader.threshold == threshold
+  proved require library.is_numbered(),
+    reader.texts == texts,
+    reader.threshold == threshold,
+    reader.glossary_limit == start.glossary_limit
   proved require reader.remembers([], start.memory), not reader.can_read([], goal)
   proved require are_countdowns(
     start.countdown,
@@ -229,11 +245,13 @@ fn shorten(
   proof reading.memory_gives_coverage(reader, [], start.memory, goal)
   prove coverage.length == total(reader.entries(goal))
     and coverage.known == reader.count_known([], goal)
-  prove shortfall > 0
+  proof unknown_words_keep_counts(start.memory, reader.entries(goal))
+  prove shortfall > commonest.top(unknown, start.glossary_limit)
   proof unknown_entries_are_whole(reader.entries(goal), start.memory)
   prove every text: TextId {
     if reader.is_bridge(text, goal, skip) {
-      bridge.taught_by(reader.entries(text), unknown, start.memory) >= shortfall
+      bridge.gained_by(reader.entries(text), unknown, start.memory, start.glossary_limit)
+          >= shortfall
         and Int(text) < texts.size
     }
   } by {
@@ -269,10 +287,6 @@ fn numbers_of(library: Library, texts: [TextId]) -> List<u32> {
   texts.map(text => u32(Int(TextId.at(library.texts, Int(text)))))
 }
 
-spec fn is_readable(entries: [Entry], memory: Memory, threshold: Threshold) -> Bool {
-  threshold.is_met(total(entries) - memory.unknown_in(entries), total(entries))
-}
-
 fn can_read(
   library: Library,
   memory: Memory,
@@ -281,11 +295,14 @@ fn can_read(
   text: TextId,
 ) -> Bool {
   proved require library.is_numbered()
-  claim result == is_readable(sums.text_at(library.shelf.texts, Int(text)), memory, threshold)
+  claim result
+    == is_readable(sums.text_at(library.shelf.texts, Int(text)), memory, threshold, limit)
 
   shortfall = coverage_of(library, memory, text).shortfall(threshold)
   if limit == 0 { return shortfall <= 0 }
   unknown = library.shelf.entries(Int(text)).filter(entry => not memory.knows(entry.word))
+  prove unknown == memory.unknown_of(sums.text_at(library.shelf.texts, Int(text)))
+  proof unknown_words_keep_counts(memory, sums.text_at(library.shelf.texts, Int(text)))
   shortfall <= glossary.most_glossed(unknown, limit)
 }
 
@@ -309,7 +326,8 @@ fn explore(
     rules.excluded == excluded,
     rules.earlier == earlier
   proved require all_have(shortcuts, rules.texts, rules.threshold), search.follows(rules)
-  proved require rules.meetings == usual_meetings or shortcuts.is_empty()
+  proved require (rules.meetings == usual_meetings and rules.glossary_limit == 0)
+    or shortcuts.is_empty()
   claim result.knows_all_of(search.memory)
   claim rules.is_closed(result) or every word in words { result.needs(word) == 0 }
 
@@ -344,8 +362,8 @@ fn find_gap(
 ) -> Gap {
   spec entries = sums.text_at(library.shelf.texts, Int(goal))
 
-  proved require library.is_numbered(), not is_readable(entries, memory, threshold)
-  claim is_gap_in(result, library, threshold, goal)
+  proved require library.is_numbered(), not is_readable(entries, memory, threshold, limit)
+  claim is_gap_in(result, library, threshold, limit, goal)
   claim every item in result.missing {
     any word: WordId {
       library.dictionary.spells(word, item.word) and memory.needs(word) > 0
@@ -357,6 +375,18 @@ fn find_gap(
   prove unknown == entries.filter(entry => memory.needs(entry.word) > 0)
   proof unknown_entries_are_whole(entries, memory)
   ranked = library.rank(unknown)
-  words_to_teach = glossary.count_to_make_up(ranked, coverage.shortfall(threshold)) - limit
-  Gap { coverage, missing: library.spell(ranked), words_to_teach }
+  proof unknown_words_keep_counts(memory, entries)
+  to_gloss = glossary.count_to_make_up(ranked, coverage.shortfall(threshold))
+  proof commonest.any_order_gives_top(ranked, unknown, to_gloss)
+  proof if to_gloss <= limit { commonest.longer_makes_up_more(unknown, to_gloss, limit) }
+  missing = library.spell(ranked)
+  prove missing[..to_gloss].sum(item => item.count) == total(ranked[..to_gloss])
+  prove missing[..to_gloss - 1].sum(item => item.count) == total(ranked[..to_gloss - 1])
+  prove to_gloss > limit and missing.all_distinct(item => item.word)
+  prove coverage.length == total(entries)
+    and coverage.known + missing.sum(item => item.count) == coverage.length
+  prove every entry in ranked { entry.count == count_in(entries, entry.word) }
+  gap = Gap { coverage, missing, words_to_teach: to_gloss - limit }
+  prove gap.adds_up(threshold, limit)
+  gap
 }

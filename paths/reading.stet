@@ -1,6 +1,8 @@
 // What a learner knows after reading some texts, for claims.
+import ../core/commonest { top }
 import ../core/dictionary { WordId }
 import ../core/entries { Entry, Runs }
+import ../core/glossary { GlossaryLimit }
 import ../core/learners { Learner }
 import ../core/library { Library, TextId }
 import ../core/sums { count_in, text_at, total }
@@ -33,6 +35,7 @@ pub spec data Reader {
   threshold: Threshold,
   meetings: Meetings,
   earlier: List<TextId>,  // These were read before the path.
+  glossary_limit: GlossaryLimit,
 }
 
 pub spec fn Reader.of(
@@ -40,6 +43,7 @@ pub spec fn Reader.of(
   learner: Learner,
   meetings: Meetings,
   earlier: [TextId],
+  glossary_limit: GlossaryLimit,
 ) -> Reader {
   Reader {
     texts: library.shelf.texts,
@@ -47,6 +51,7 @@ pub spec fn Reader.of(
     threshold: learner.threshold,
     meetings,
     earlier,
+    glossary_limit,
   }
 }
 
@@ -67,8 +72,18 @@ pub spec fn Reader.count_known(self, done: [TextId], text: TextId) -> Int {
   @entries(text).sum(entry => if @knows(done, entry.word) { entry.count } else { 0 })
 }
 
+pub spec fn Reader.unknown(self, done: [TextId], text: TextId) -> [Entry] {
+  @entries(text).filter(entry => not @knows(done, entry.word))
+}
+
+// The most running words that a glossary within the limit could make up.
+pub spec fn Reader.count_glossed(self, done: [TextId], text: TextId) -> Int {
+  opaque
+  top(@unknown(done, text), @glossary_limit)
+}
+
 pub spec fn Reader.can_read(self, done: [TextId], text: TextId) -> Bool {
-  @threshold.is_met(@count_known(done, text), total(@entries(text)))
+  @threshold.is_met(@count_known(done, text) + @count_glossed(done, text), total(@entries(text)))
 }
 
 // No text comes twice, and each is readable after those before it.
@@ -109,8 +124,13 @@ pub proof fn memory_gives_coverage(reader: Reader, done: [TextId], memory: Memor
   require reader.remembers(done, memory)
   claim reader.count_known(done, text)
     == total(reader.entries(text)) - memory.unknown_in(reader.entries(text))
+  claim reader.unknown(done, text) == memory.unknown_of(reader.entries(text))
+  claim reader.count_glossed(done, text)
+    == memory.glossed_in(reader.entries(text), reader.glossary_limit)
 
   prove every entry in reader.entries(text) {
     reader.knows(done, entry.word) == (memory.needs(entry.word) == 0)
   }
+
+  prove reader.unknown(done, text) == memory.unknown_of(reader.entries(text))
 }

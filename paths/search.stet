@@ -5,6 +5,7 @@
 part glossaries, proofs/search
 
 import masks
+import ../core/commonest
 import ../core/counters { is_down, is_listed, list_texts, minus_one, moved }
 import ../core/dictionary { WordId }
 import ../core/entries { Entry, Runs }
@@ -16,7 +17,10 @@ import ../core/threshold { Coverage, Threshold }
 import ../core/vocabulary { Vocabulary }
 import ./closure { Rules }
 import ./history
-import ./memory { Memory, learning_lowers_each, same_words_count_alike, usual_meetings }
+import ./memory {
+  Memory, learning_shrinks_glossaries, unknown_words_keep_counts, learning_lowers_each,
+  same_words_count_alike, usual_meetings,
+}
 import ./reading { times_in }
 import ./sieve { Sieve }
 
@@ -37,7 +41,11 @@ pub data Search {
 
 // The search hasn't missed a text or a meeting.
 pub spec fn Search.follows(self, rules: Rules) -> Bool {
-  @is_up_to_date(rules, @done) and has_met(@memory, rules, @done)
+  @is_up_to_date(rules, @done)
+    and has_met(@memory, rules, @done)
+    and @threshold == rules.threshold
+    and @glossary_limit == rules.glossary_limit
+    and @allows_glossaries(rules.texts)
 }
 
 pub spec fn Search.is_up_to_date(self, rules: Rules, done: [u32]) -> Bool {
@@ -81,7 +89,14 @@ pub simd fn Search.new(
     memory.needs(word) == if vocabulary.holds(word) { 0 } else { memory.meetings }
   }
 
-  claim result.follows(Rules { texts, threshold, meetings: memory.meetings, excluded })
+  claim result.follows(Rules {
+    texts,
+    threshold,
+    meetings: memory.meetings,
+    excluded,
+    glossary_limit,
+  })
+
   claim identical(result.memory, memory), every mark in result.done { mark == 0 }
 
   var is_allowed = List.filled(library.texts.size, true)
@@ -90,6 +105,8 @@ pub simd fn Search.new(
 
   allowance =
     allowances(library, if glossary_limit == 0 { threshold } else { Threshold.percent(0) })
+  prove are_allowances(allowance, texts, threshold)
+  prove glossary_limit == 0 or every text, runs in texts { allowance[text] >= total(runs.all()) }
   var countdown = library.index.count_unknown(vocabulary)
   spec unknown = countdown
   prove every text, runs in texts { unknown[text] == memory.unknown_in(runs.all()) } by {
@@ -125,6 +142,7 @@ pub fn Search.recall(edit self, library: Library, earlier: [TextId], rules: Proo
   spec counted = self
   @learn(library, learned)
   proof recounting_catches_up(counted, self, old @memory, learned, rules, @done)
+  proof learning_keeps_allowances(old self, self, rules.texts)
 }
 
 pub inline fn exclude(edit is_allowed: [Bool], excluded: [u32]) {
@@ -277,6 +295,7 @@ pub fn Search.read_toward(
     spec counted = self
     @learn(library, learned)
     proof recounting_catches_up(counted, self, before.memory, learned, rules, @done)
+    proof learning_keeps_allowances(before, self, rules.texts)
     @confirm_opened(library, edit sieve)
   }
 

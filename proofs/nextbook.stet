@@ -37,10 +37,16 @@ proof fn counts_agree(school: School, learner: LearnerId, vocabulary: Vocabulary
 
 // The planner's claims are about a Reader, who goes by word numbers. The next lemmas show that
 // going by spellings comes to the same.
-spec fn School.reader(self, learner: LearnerId, meetings: Meetings, earlier: [TextId]) -> Reader {
+spec fn School.reader(
+  self,
+  learner: LearnerId,
+  meetings: Meetings,
+  earlier: [TextId],
+  limit: GlossaryLimit,
+) -> Reader {
   require Int(learner) < @roster.learners.size
 
-  Reader.of(@library, @roster.learners[learner], meetings, earlier)
+  Reader.of(@library, @roster.learners[learner], meetings, earlier, limit)
 }
 
 proof fn one_word_agrees(school: School, text: TextId, word: WordId) {
@@ -83,6 +89,7 @@ proof fn knowledge_agrees(
   earlier: [TextId],
   done: [TextId],
   meetings: Meetings,
+  limit: GlossaryLimit,
 ) {
   spec words = school.library.dictionary.words
 
@@ -90,7 +97,7 @@ proof fn knowledge_agrees(
 
   claim every word: WordId {
     if word < words.size {
-      school.reader(learner, meetings, earlier).knows(done, word)
+      school.reader(learner, meetings, earlier, limit).knows(done, word)
         == school.knows_after(learner, earlier + done, meetings, words[word])
     }
   } by {
@@ -105,14 +112,16 @@ spec fn School.agrees_on(
   earlier: [TextId],
   done: [TextId],
   meetings: Meetings,
+  limit: GlossaryLimit,
   text: TextId,
 ) -> Bool {
   require Int(learner) < @roster.learners.size
 
-  reader = @reader(learner, meetings, earlier)
+  reader = @reader(learner, meetings, earlier, limit)
   reader.count_known(done, text) == @count_known_after(learner, earlier + done, meetings, text)
     and sums.total(reader.entries(text)) == catalog.length_of(@counts_of(text))
-    and reader.can_read(done, text) == @can_read_after(learner, earlier + done, meetings, text)
+    and reader.can_read(done, text)
+      == @can_read_after(learner, earlier + done, meetings, limit, text)
 }
 
 proof fn readers_agree(
@@ -121,21 +130,105 @@ proof fn readers_agree(
   earlier: [TextId],
   done: [TextId],
   meetings: Meetings,
+  limit: GlossaryLimit,
   text: TextId,
 ) {
   require Int(learner) < school.roster.learners.size
-  claim school.agrees_on(learner, earlier, done, meetings, text)
+  claim school.agrees_on(learner, earlier, done, meetings, limit, text)
 
-  reader = school.reader(learner, meetings, earlier)
+  reader = school.reader(learner, meetings, earlier, limit)
+
+  // With these names, the closures below are the very ones that the terms use.
+  all_read = earlier + done
+  needed: Int = meetings
   if Int(text) < school.counts().size {
-    knowledge_agrees(school, learner, earlier, done, meetings)
+    knowledge_agrees(school, learner, earlier, done, meetings, limit)
     catalog.lengths_agree(school.library, Int(text))
     catalog.counts_by_spelling(
       school.library,
       Int(text),
       word => reader.knows(done, word),
-      word => school.knows_after(learner, earlier + done, meetings, word),
+      word => school.knows_after(learner, all_read, needed, word),
     )
+    unfold reader.count_known(done, text)
+    unfold school.count_known_after(learner, earlier + done, meetings, text)
+    prove reader.count_known(done, text)
+      == school.count_known_after(learner, earlier + done, meetings, text)
+    prove reader.unknown(done, text)
+      == readable.unknown_in(school.library, Int(text), word => reader.knows(done, word))
+    readable.top_decides(
+      school.library,
+      Int(text),
+      word => reader.knows(done, word),
+      word => school.knows_after(learner, all_read, needed, word),
+      reader.threshold,
+      limit,
+    )
+  } else {
+    readable.empty_text_is_readable(
+      word => school.knows_after(learner, all_read, needed, word),
+      reader.threshold,
+      limit,
+      readable.Choice { words: [] },
+    )
+  }
+
+  unfold reader.count_glossed(done, text)
+}
+
+proof fn glossaries_agree(
+  school: School,
+  learner: LearnerId,
+  earlier: [TextId],
+  done: [TextId],
+  meetings: Meetings,
+  limit: GlossaryLimit,
+  step: Step,
+  reader: Reader,
+) {
+  require Int(learner) < school.roster.learners.size
+  require identical(reader, school.reader(learner, meetings, earlier, limit))
+  require walk.is_coverage(step.coverage, reader, done, step.text)
+  require walk.is_glossary(step.glossary, school.library.dictionary, reader, done, step.text)
+
+  claim step.glossary.size <= limit,
+    school.has_glossary_after(learner, earlier + done, meetings, step)
+
+  all_read = earlier + done
+  needed: Int = meetings
+  unfold walk.is_glossary(step.glossary, school.library.dictionary, reader, done, step.text)
+  knowledge_agrees(school, learner, earlier, done, meetings, limit)
+  readers_agree(school, learner, earlier, done, meetings, limit, step.text)
+  readable.choice_is_own(
+    school.library,
+    Int(step.text),
+    word => reader.knows(done, word),
+    word => school.knows_after(learner, all_read, needed, word),
+    reader.threshold,
+    step.glossary,
+  )
+  unfold school.count_known_after(learner, earlier + done, meetings, step.text)
+  unfold school.has_glossary_after(learner, earlier + done, meetings, step)
+}
+
+// With a limit of 0, a text is readable exactly if the words that are known meet the threshold.
+pub proof fn no_glossary_is_plain_reading(
+  school: School,
+  learner: LearnerId,
+  done: [TextId],
+  meetings: Meetings,
+  text: TextId,
+) {
+  claim school.can_read_after(learner, done, meetings, 0, text)
+    == (school.threshold(learner) is some(threshold)
+      and threshold.is_met(
+        school.count_known_after(learner, done, meetings, text),
+        catalog.length_of(school.counts_of(text)),
+      ))
+
+  if Int(learner) < school.roster.learners.size {
+    readers_agree(school, learner, [], done, meetings, 0, text)
+    unfold school.reader(learner, meetings, [], 0).count_glossed(done, text)
   }
 }
 
@@ -145,18 +238,31 @@ proof fn readers_agree_along(
   earlier: [TextId],
   order: [TextId],
   meetings: Meetings,
+  limit: GlossaryLimit,
 ) {
   require Int(learner) < school.roster.learners.size
   claim every at, text in order {
-    school.agrees_on(learner, earlier, order[..at], meetings, text)
+    school.agrees_on(learner, earlier, order[..at], meetings, limit, text)
   } by {
-    readers_agree(school, learner, earlier, order[..at], meetings, text)
+    readers_agree(school, learner, earlier, order[..at], meetings, limit, text)
   }
 }
 
-proof fn gap_counts_agree(school: School, learner: LearnerId, gap: Gap, goal: TextId) {
+proof fn gap_counts_agree(
+  school: School,
+  learner: LearnerId,
+  gap: Gap,
+  limit: GlossaryLimit,
+  goal: TextId,
+) {
   require Int(learner) < school.roster.learners.size
-  require planner.is_gap_in(gap, school.library, school.roster.learners[learner].threshold, goal)
+  require planner.is_gap_in(
+    gap,
+    school.library,
+    school.roster.learners[learner].threshold,
+    limit,
+    goal,
+  )
   claim gap.coverage.length == catalog.length_of(school.counts_of(goal))
   claim every item in gap.missing { item.count == school.times_in(goal, item.word) }
 
@@ -178,23 +284,24 @@ proof fn gap_words_agree(
   earlier: [TextId],
   order: [TextId],
   meetings: Meetings,
+  limit: GlossaryLimit,
   goal: TextId,
 ) {
   require Int(learner) < school.roster.learners.size
   require planner.outlasts(
     gap,
     school.library,
-    school.reader(learner, meetings, earlier),
+    school.reader(learner, meetings, earlier, limit),
     order,
     goal,
   )
-  claim not school.can_read_after(learner, earlier + order, meetings, goal)
+  claim not school.can_read_after(learner, earlier + order, meetings, limit, goal)
   claim every item in gap.missing {
     not school.knows_after(learner, earlier + order, meetings, item.word)
   }
 
-  readers_agree(school, learner, earlier, order, meetings, goal)
-  knowledge_agrees(school, learner, earlier, order, meetings)
+  readers_agree(school, learner, earlier, order, meetings, limit, goal)
+  knowledge_agrees(school, learner, earlier, order, meetings, limit)
 }
 
 // `ids` has each of the members, and `learners` has their records.

@@ -49,3 +49,42 @@ proof fn teaching_takes_meetings(
     )
   }
 }
+
+proof fn less_is_left(text: [Entry], unknown: [Entry], memory: Memory, limit: Int) {
+  require has_no_repeats(unknown), limit >= 0
+  claim top(left_by(text, unknown, memory), limit) <= top(unknown, limit)
+
+  commonest.fewer_words_are_easier(left_by(text, unknown, memory), unknown, limit)
+}
+
+proof fn what_is_left_is_ranked(
+  text: [Entry],
+  ranked: [Entry],
+  unknown: [Entry],
+  memory: Memory,
+  limit: Int,
+) {
+  require has_no_repeats(unknown), is_permutation(ranked, unknown), is_falling(ranked), limit >= 0
+  claim total(first(left_by(text, ranked, memory), limit))
+    == top(left_by(text, unknown, memory), limit)
+
+  permutation_filter(
+    ranked,
+    unknown,
+    entry => memory.needs(entry.word) > count_in(text, entry.word),
+  )
+  commonest.any_order_gives_top(
+    left_by(text, ranked, memory),
+    left_by(text, unknown, memory),
+    limit,
+  )
+}
+
+proof fn same_counts_leave_alike(a: [Entry], b: [Entry], unknown: [Entry], memory: Memory) {
+  require every entry in unknown { count_in(a, entry.word) == count_in(b, entry.word) }
+  claim left_by(a, unknown, memory) == left_by(b, unknown, memory)
+
+  if unknown.size > 0 {
+    same_counts_leave_alike(a, b, unknown[..unknown.size - 1], memory)
+  }
+}

@@ -7,6 +7,8 @@ spec fn rules_for(texts: [Runs], threshold: Threshold) -> Rules {
 // This is true between the rounds of a climb.
 spec fn Ladder.is_partway(self, texts: [Runs], ripe: [WordId]) -> Bool {
   @top.memory.meetings == usual_meetings
+    and @top.threshold == @threshold
+    and @top.glossary_limit == 0
     and @top.is_up_to_date(rules_for(texts, @threshold), @text_rounds)
     and @has_words(ripe)
     and @has_meetings(texts)

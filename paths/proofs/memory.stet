@@ -44,3 +44,31 @@ pub proof fn same_words_count_alike(before: Memory, after: Memory, texts: [Runs]
   require after.knows_same_as(before)
   claim after.unknown_in_each(texts) == before.unknown_in_each(texts)
 }
+
+pub proof fn unknown_words_keep_counts(memory: Memory, entries: [Entry]) {
+  spec unknown = memory.unknown_of(entries)
+
+  claim if sums.has_no_repeats(entries) { sums.has_no_repeats(unknown) }
+  claim sums.total(unknown) == memory.unknown_in(entries)
+  claim every word: WordId {
+    count_in(unknown, word) == if memory.needs(word) > 0 { count_in(entries, word) } else { 0 }
+  }
+
+  if entries.size > 0 {
+    unknown_words_keep_counts(memory, entries[..entries.size - 1])
+  }
+}
+
+pub proof fn learning_shrinks_glossaries(
+  before: Memory,
+  after: Memory,
+  entries: [Entry],
+  limit: Int,
+) {
+  require after.knows_all_of(before), sums.has_no_repeats(entries), limit >= 0
+  claim after.glossed_in(entries, limit) <= before.glossed_in(entries, limit)
+
+  unknown_words_keep_counts(before, entries)
+  unknown_words_keep_counts(after, entries)
+  commonest.fewer_words_are_easier(after.unknown_of(entries), before.unknown_of(entries), limit)
+}

@@ -10,6 +10,75 @@ pub spec fn are_allowances(allowance: [u32], texts: [Runs], threshold: Threshold
     and every text, runs in texts { is_allowance(allowance[text], threshold, total(runs.all())) }
 }
 
+spec fn has_room(
+  allowance: Int,
+  entries: [Entry],
+  memory: Memory,
+  threshold: Threshold,
+  limit: Int,
+) -> Bool {
+  opaque
+  allowance >= total(entries)
+    or is_allowance(allowance - memory.glossed_in(entries, limit), threshold, total(entries))
+}
+
+pub spec fn Search.is_counted(self, texts: [Runs]) -> Bool {
+  are_allowances(@allowance, texts, @threshold)
+    and are_countdowns(@countdown, @allowance, @memory.unknown_in_each(texts))
+    and @allows_glossaries(texts)
+}
+
+proof fn learning_keeps_allowances(before: Search, after: Search, texts: [Runs]) {
+  require every runs in texts { is_text(runs) }
+  require before.allows_glossaries(texts), after.memory.knows_all_of(before.memory)
+  require after.allowance == before.allowance,
+    after.threshold == before.threshold,
+    after.glossary_limit == before.glossary_limit
+  claim after.allows_glossaries(texts)
+
+  if after.glossary_limit > 0 {
+    prove every text, runs in texts {
+      has_room(
+        after.allowance[text],
+        runs.all(),
+        after.memory,
+        after.threshold,
+        after.glossary_limit,
+      )
+    } by {
+      learning_shrinks_glossaries(before.memory, after.memory, runs.all(), after.glossary_limit)
+      prove has_room(
+        before.allowance[text],
+        runs.all(),
+        before.memory,
+        before.threshold,
+        before.glossary_limit,
+      )
+    }
+  }
+}
+
+pub proof fn open_texts_are_listed(search: Search, rules: Rules) {
+  require search.follows(rules)
+  claim every text in 0..rules.texts.size {
+    if rules.is_open(search.memory, text) {
+      has_mark(search.done, text) or is_listed(search.opened, text)
+    }
+  } by {
+    entries = rules.texts[text].all()
+    prove is_allowance(search.allowance[text], rules.threshold, total(entries))
+    prove rules.glossary_limit == 0
+      or has_room(
+        search.allowance[text],
+        entries,
+        search.memory,
+        rules.threshold,
+        rules.glossary_limit,
+      )
+    prove search.memory.unknown_in(entries) <= search.allowance[text]
+  }
+}
+
 pub spec fn countdown_for(unknown: Int, allowance: Int) -> Int {
   opaque
   (unknown - allowance - 1).floor_mod(1 << 32)
@@ -88,5 +157,6 @@ proof fn finished_search_is_closed(search: Search, rules: Rules) {
   require search.follows(rules), search.opened.is_empty()
   claim rules.is_closed(search.memory)
 
+  open_texts_are_listed(search, rules)
   marks.fewer_marks_meet_less(rules.texts, rules.open_marks(search.memory), search.done)
 }
