@@ -31,17 +31,11 @@ pub fn planning_again_keeps_the_goal(
 
   prove later == earlier + order[..done] by {
     new_texts_are_credited(already_read, order[..done], goal)
-    prove finished == order[..done] or finished == order[..done] + [goal]
   }
 
   prove every at in 0..=rest.size {
     school.can_read_after(learner, later + rest[..at], meetings, limit, order[done + at])
-  } by {
-    prove later + rest[..at] == earlier + order[..done + at]
   }
-
-  prove rest.all_distinct(text => text)
-  prove every at, text in rest { text == order[done + at] and not later.has(text) }
 
   // An unreachable goal's claim rules out such an order.
   prove school.may_read(learner, later, rest, meetings, limit, goal, skip)
@@ -99,39 +93,10 @@ pub fn longer_glossaries_keep_the_goal(
   spec on_the_way = order[..order.size - 1]
   prove every at in 0..=on_the_way.size {
     school.can_read_after(learner, earlier + on_the_way[..at], meetings, longer, order[at])
-  } by {
-    prove on_the_way[..at] == order[..at]
-    prove school.can_read_after(learner, earlier + order[..at], meetings, limit, order[at])
-    longer_glossaries_will_do(
-      school,
-      learner,
-      earlier + order[..at],
-      meetings,
-      limit,
-      longer,
-      order[at],
-    )
-  }
-
-  prove every at, text in on_the_way {
-    text == order[at] and text != goal and not skip.has(text) and not already_read.has(text)
   }
 
   // An unreachable goal's claim rules out such an order.
   prove school.may_read(learner, earlier, on_the_way, meetings, longer, goal, skip)
     and school.can_read_after(learner, earlier + on_the_way, meetings, longer, goal)
   school.plan(learner, goal, meetings, skip, already_read, longer) is :path(_)
-}
-
-proof fn longer_glossaries_will_do(
-  school: School,
-  learner: LearnerId,
-  done: [TextId],
-  meetings: Int,
-  limit: Int,
-  longer: Int,
-  text: TextId,
-) {
-  require limit <= longer, school.can_read_after(learner, done, meetings, limit, text)
-  claim school.can_read_after(learner, done, meetings, longer, text)
 }

@@ -53,7 +53,6 @@ pub proof fn no_words_beat_top(entries: [Entry], words: [Int], limit: Int) {
   claim count_among(entries, words) <= top(entries, limit)
 
   no_words_beat_first(in_order(entries), entries, words, limit)
-  unfold top(entries, limit)
 }
 
 pub proof fn top_words_make_top(entries: [Entry], limit: Int) {
@@ -62,7 +61,6 @@ pub proof fn top_words_make_top(entries: [Entry], limit: Int) {
   claim count_among(entries, top_words(entries, limit)) >= top(entries, limit)
 
   first_words_make_first(in_order(entries), entries, limit)
-  unfold top(entries, limit)
 }
 
 // It doesn't matter how ties are broken.
@@ -72,16 +70,12 @@ pub proof fn any_order_gives_top(ranked: [Entry], entries: [Entry], limit: Int) 
 
   first_words_make_first(ranked, entries, limit)
   no_words_beat_top(entries, first(ranked, limit).map(entry => Int(entry.word)), limit)
-  top_words_make_top(entries, limit)
   no_words_beat_first(ranked, entries, top_words(entries, limit), limit)
 }
 
 pub proof fn longer_makes_up_more(entries: [Entry], limit: Int, longer: Int) {
   require limit <= longer
   claim top(entries, limit) <= top(entries, longer)
-
-  unfold top(entries, limit)
-  unfold top(entries, longer)
 }
 
 // With fewer unknown words, a glossary makes up no more, and leaves no more over.
@@ -95,7 +89,6 @@ pub proof fn fewer_words_are_easier(fewer: [Entry], more: [Entry], limit: Int) {
   top_words_make_top(fewer, limit)
   no_words_beat_top(more, of_fewer, limit)
   sums.smaller_sums(fewer, more, word => of_fewer.has(Int(word)))
-  top_words_make_top(more, limit)
   no_words_beat_top(fewer, of_more, limit)
   sums.smaller_sums(fewer, more, word => not of_more.has(Int(word)))
   the_rest_is_left(fewer, of_more)
@@ -135,8 +128,5 @@ proof fn first_words_make_first(ranked: [Entry], entries: [Entry], limit: Int) {
 
   claim count_among(entries, words) >= total(chosen)
 
-  prove every at, entry in chosen { words[at] == entry.word and words.has(Int(entry.word)) }
   prove count_among(chosen, words) == total(chosen)
-  prove ranked == chosen + ranked[chosen.size..]
-  prove count_among(ranked, words) >= total(chosen)
 }

@@ -63,7 +63,6 @@ pub fn words_for(library: Library, members: [Learner], text: TextId) -> List<Wor
 
   known =
     members.map(member => Int(library.coverage(text, word => member.vocabulary.has(word)).known))
-  prove are_known(known, members, text_at(library.shelf.texts, Int(text)))
   sheet = Sheet.new(library, text, members, known)
   glossary = library.spell(sheet.entries)
   proof spelling_gives_sheet(sheet, glossary, library, members, Int(text))
@@ -83,16 +82,13 @@ pub fn Sheet.new(library: Library, text: TextId, members: [Learner], known: [Int
   length = library.texts[text].length
   needed = members.map(member => member.threshold.words_needed(length))
   prove length == total(all) and has_no_repeats(all)
-  prove are_needed(needed, members, total(all))
 
   prove known.size == members.size
     and every at, member in members { known[at] == known_in(all, member.vocabulary) }
   var sheet = Sheet { entries: [], known }
-  proof enough_is_met(known, needed, members, total(all))
   if sheet.is_enough(needed) { return sheet }
 
   wanted = library.shelf.entries(Int(text)).filter(entry => sheet.wants(entry, members, needed))
-  prove wanted == all.filter(entry => is_wanted(entry, members, known, needed))
   ranked = library.rank(wanted)
   proof wanted_words_are_enough(ranked, all, members, known, needed)
   for next, entry in ranked {

@@ -84,7 +84,6 @@ proof fn smaller_sums_below(a: [Entry], b: [Entry], is_counted: fn(WordId) -> Bo
   if end > 0 {
     smaller_sums_below(a, b, is_counted, end - 1)
     one_more_word(a, is_counted, WordId(end - 1))
-    one_more_word(b, is_counted, WordId(end - 1))
   }
 }
 

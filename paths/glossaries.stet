@@ -81,7 +81,6 @@ pub fn Search.confirm_opened(edit self, library: Library, edit sieve: Sieve) {
     }
 
     library.shelf.prefetch_ahead(seeming, at)
-    prove seeming[at..] == [next] + seeming[at + 1..]
     if @confirm(library, next, edit sieve) { @opened.push(next) }
   }
 }

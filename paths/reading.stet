@@ -131,6 +131,4 @@ pub proof fn memory_gives_coverage(reader: Reader, done: [TextId], memory: Memor
   prove every entry in reader.entries(text) {
     reader.knows(done, entry.word) == (memory.needs(entry.word) == 0)
   }
-
-  prove reader.unknown(done, text) == memory.unknown_of(reader.entries(text))
 }

@@ -105,8 +105,6 @@ pub simd fn Search.new(
 
   allowance =
     allowances(library, if glossary_limit == 0 { threshold } else { Threshold.percent(0) })
-  prove are_allowances(allowance, texts, threshold)
-  prove glossary_limit == 0 or every text, runs in texts { allowance[text] >= total(runs.all()) }
   var countdown = library.index.count_unknown(vocabulary)
   spec unknown = countdown
   prove every text, runs in texts { unknown[text] == memory.unknown_in(runs.all()) } by {

@@ -150,12 +150,8 @@ proof fn readers_agree(
       word => reader.knows(done, word),
       word => school.knows_after(learner, all_read, needed, word),
     )
-    unfold reader.count_known(done, text)
-    unfold school.count_known_after(learner, earlier + done, meetings, text)
     prove reader.count_known(done, text)
       == school.count_known_after(learner, earlier + done, meetings, text)
-    prove reader.unknown(done, text)
-      == readable.unknown_in(school.library, Int(text), word => reader.knows(done, word))
     readable.top_decides(
       school.library,
       Int(text),
@@ -164,16 +160,7 @@ proof fn readers_agree(
       reader.threshold,
       limit,
     )
-  } else {
-    readable.empty_text_is_readable(
-      word => school.knows_after(learner, all_read, needed, word),
-      reader.threshold,
-      limit,
-      readable.Choice { words: [] },
-    )
   }
-
-  unfold reader.count_glossed(done, text)
 }
 
 proof fn glossaries_agree(
@@ -196,7 +183,6 @@ proof fn glossaries_agree(
 
   all_read = earlier + done
   needed: Int = meetings
-  unfold walk.is_glossary(step.glossary, school.library.dictionary, reader, done, step.text)
   knowledge_agrees(school, learner, earlier, done, meetings, limit)
   readers_agree(school, learner, earlier, done, meetings, limit, step.text)
   readable.choice_is_own(
@@ -228,7 +214,6 @@ pub proof fn no_glossary_is_plain_reading(
 
   if Int(learner) < school.roster.learners.size {
     readers_agree(school, learner, [], done, meetings, 0, text)
-    unfold school.reader(learner, meetings, [], 0).count_glossed(done, text)
   }
 }
 
@@ -423,11 +408,6 @@ proof fn recommendations_agree(
     glossed_counts_agree(school, id, item.text, item.glossary)
   }
 
-  prove ids.map(id => school.count_known(id, counts)) == learners.map(
-    member => sums.known_in(sums.text_at(library.shelf.texts, text), member.vocabulary)
-  )
-  prove ids.map(id => school.count_glossed(id, item.text, item.glossary))
-    == learners.map(member => sheet.known_with(item.glossary, library, member, text))
   same_members_same_lowest(
     ids,
     members,
@@ -456,6 +436,5 @@ proof fn same_members_same_lowest(
   claim glossed.is_lowest(coverage, members.map(id => count(id)), length)
 
   prove every id in ids { coverage.known <= count(id) }
-  prove any id in ids { coverage.known == count(id) }
   prove any id in members { coverage.known == count(id) }
 }

@@ -86,28 +86,7 @@ pub proof fn top_decides(
   }
 
   if limit >= 0 {
-    best = Choice { words: spellings_of(library.dictionary.words, top_words(unknown, limit)) }
     top_spellings_make_top(library, text, by_number, by_spelling, limit)
-    one_choice_is_enough(library, text, by_spelling, threshold, limit, best)
-  }
-
-  unfold is_readable(counts, by_spelling, threshold, limit)
-}
-
-proof fn one_choice_is_enough(
-  library: Library,
-  text: Int,
-  is_known: fn(Text) -> Bool,
-  threshold: Threshold,
-  limit: Int,
-  choice: Choice,
-) {
-  spec counts = library.given[text]
-
-  require 0 <= text < library.given.size, choice.words.size <= limit
-
-  claim if threshold.is_met(count_with(counts, is_known, choice.words), length_of(counts)) {
-    is_readable(counts, is_known, threshold, limit)
   }
 }
 
@@ -120,8 +99,6 @@ pub proof fn empty_text_is_readable(
 ) {
   require choice.words.size <= limit
   claim is_readable([], is_known, threshold, limit)
-
-  prove threshold.is_met(count_with([], is_known, choice.words), length_of([]))
 }
 
 spec fn spellings_of(words: [Text], numbers: [Int]) -> [Text] {
@@ -149,7 +126,6 @@ pub proof fn no_spellings_beat_top(
 
   words = library.dictionary.words
   numbers = glossed.map(spelling => words.find_where(other => other == spelling) else -1)
-  prove every word, spelling in words { numbers.has(word) == glossed.has(spelling) }
   numbers_add(library, text, by_number, by_spelling, numbers, glossed)
   filter_keeps_counts(library.shelf.texts[text].all(), by_number)
   commonest.no_words_beat_top(unknown, numbers, limit)

@@ -69,11 +69,6 @@ proof fn wanted_words_are_enough(
       or known_in(all, member.vocabulary) + lacked(ranked, member.vocabulary) == total(all)
   } by {
     filter_keeps_lacked(all, members, known, needed, at)
-    permutation_sum(ranked, wanted, entry => if member.vocabulary.holds(entry.word) {
-      0
-    } else {
-      entry.count
-    })
   }
 
   claim if members.size == 1 and known[0] < needed[0] {
@@ -84,15 +79,9 @@ proof fn wanted_words_are_enough(
       }
   }
 
-  prove has_no_repeats(wanted)
-  permutation_distinct(ranked, wanted, entry => entry.word)
   if members.size == 1 and known[0] < needed[0] {
     vocabulary = members[0].vocabulary
-    prove every entry in all {
-      is_wanted(entry, members, known, needed) == not vocabulary.holds(entry.word)
-    }
 
-    prove wanted == unknown_to(vocabulary, all)
     prove every entry in ranked { not vocabulary.holds(entry.word) }
     prove every size in 0..ranked.size {
       lacked(ranked[..size], vocabulary) == top(wanted, size)
@@ -189,15 +178,8 @@ pub proof fn sheet_is_no_better(
 
   (vocabulary, words) = (member.vocabulary, library.dictionary.words)
   unfold is_sheet(glossary, library, members, text)
-  learners.knows_by_number(vocabulary, words)
   readable.entries_have_counts(library, text, glossary)
   readable.counts_add(glossary, library.given[text], word => knows(vocabulary, words, word))
-  counts_by_spelling(
-    library,
-    text,
-    word => vocabulary.holds(word),
-    word => knows(vocabulary, words, word),
-  )
   readable.no_spellings_beat_top(
     library,
     text,

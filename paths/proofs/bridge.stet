@@ -68,11 +68,6 @@ proof fn what_is_left_is_ranked(
   claim total(first(left_by(text, ranked, memory), limit))
     == top(left_by(text, unknown, memory), limit)
 
-  permutation_filter(
-    ranked,
-    unknown,
-    entry => memory.needs(entry.word) > count_in(text, entry.word),
-  )
   commonest.any_order_gives_top(
     left_by(text, ranked, memory),
     left_by(text, unknown, memory),

@@ -68,7 +68,5 @@ pub proof fn learning_shrinks_glossaries(
   require after.knows_all_of(before), sums.has_no_repeats(entries), limit >= 0
   claim after.glossed_in(entries, limit) <= before.glossed_in(entries, limit)
 
-  unknown_words_keep_counts(before, entries)
-  unknown_words_keep_counts(after, entries)
   commonest.fewer_words_are_easier(after.unknown_of(entries), before.unknown_of(entries), limit)
 }

@@ -47,13 +47,6 @@ proof fn learning_keeps_allowances(before: Search, after: Search, texts: [Runs])
       )
     } by {
       learning_shrinks_glossaries(before.memory, after.memory, runs.all(), after.glossary_limit)
-      prove has_room(
-        before.allowance[text],
-        runs.all(),
-        before.memory,
-        before.threshold,
-        before.glossary_limit,
-      )
     }
   }
 }
@@ -66,7 +59,6 @@ pub proof fn open_texts_are_listed(search: Search, rules: Rules) {
     }
   } by {
     entries = rules.texts[text].all()
-    prove is_allowance(search.allowance[text], rules.threshold, total(entries))
     prove rules.glossary_limit == 0
       or has_room(
         search.allowance[text],
@@ -75,7 +67,6 @@ pub proof fn open_texts_are_listed(search: Search, rules: Rules) {
         rules.threshold,
         rules.glossary_limit,
       )
-    prove search.memory.unknown_in(entries) <= search.allowance[text]
   }
 }
 
