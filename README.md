@@ -1,6 +1,6 @@
 # nextbook
 
-A Stet package that finds what each language learner can read next. Give it texts as counts of dictionary forms, and each learner's known words. It counts how much of every text every learner can read, recommends texts to one learner or a class, and plans a path of texts toward a hard book.
+A Stet package that finds what each language learner can read next. Give it texts as counts of dictionary forms, and each learner's known words. It counts how much of every text every learner can read, recommends texts to one learner or a class, and plans a path of texts toward a hard book. Both can allow for a short glossary that's handed out with each text.
 
 ## Using it
 
@@ -26,7 +26,7 @@ fn main() {
 }
 ```
 
-[demo/main.stet](demo/main.stet) also shows a class and an unreachable goal. Run it with `stet build demo/main.stet -o tmp/demo && tmp/demo`.
+[demo/main.stet](demo/main.stet) also shows a class, an unreachable goal and glossaries. Run it with `stet build demo/main.stet -o tmp/demo && tmp/demo`.
 
 | Call | What it does |
 |-|-|
@@ -37,7 +37,9 @@ fn main() {
 | `coverage_table(learners)` | Counts every text for those learners. The table is a snapshot, so make another after a change. |
 | The table's `get(learner, text)` | Returns the known running words, and the text's length. |
 | The table's `recommend(learner)`, `recommend_for_class(members)` | List every text that meets each member's own threshold, with the largest share of new words first. |
-| `plan(learner, goal, meetings: 10, skip: [], already_read: [])` | Returns a path that ends with the goal, or else the words that no reading would teach, and how many of them it's enough to teach. A word is known once it's been met `meetings` times in the texts already read and the earlier texts of the path. The texts in `skip` or `already_read` aren't used on the way. |
+| `glossary(learner, text)`, `glossary_for_class(members, text)` | List the words to hand out with a text. See [Glossaries](#glossaries). |
+| `recommend_with_glossary(learner, limit)`, `recommend_for_class_with_glossary(members, limit)` | List every text whose glossary has at most `limit` words, with the shortest glossaries first. |
+| `plan(learner, goal, meetings: 10, skip: [], already_read: [], glossary_limit: 0)` | Returns a path that ends with the goal, or else the words that no reading would teach, and how many of them it's enough to teach. A word is known once it's been met `meetings` times in the texts already read and the earlier texts of the path. The texts in `skip` or `already_read` aren't used on the way. |
 
 Words are compared byte for byte, so give texts and vocabularies the same case and the same Unicode form (ñ has two). A mismatch lowers coverage with no warning. Use an id only with the school that gave it out, since another school may take it for one of its own. Asking a table about a learner or a text that it doesn't have is a panic.
 
@@ -49,6 +51,36 @@ A path is found whenever one exists, and none of its texts can be left out. It a
 - Each text that's been read gives its meetings once, however often it's listed, and even if it's also in `skip` or doesn't suit the learner. The goal gives none, and still ends the path.
 - A word that those texts have shown often enough is known from the start, so no step lists it as learned. An unreachable goal's missing words, coverage and words to teach allow for them too.
 - That only holds within the plan. To have such a word count in `coverage` or a table, pass it to `learn`.
+
+## Glossaries
+
+```stet
+var school = School.new()
+_ = school.add_text("Sua", [("izan", 80), ("su", 10), ("ur", 10)])
+book = school.add_text("Kea", [("izan", 40), ("su", 25), ("ur", 20), ("ke", 15)])
+ane = school.add_learner("Ane", ["izan"], Threshold.percent(95))
+
+for item in school.glossary(ane, book) { Console.print("{item.word} {item.count}") }  // su 25, ur 20, ke 15
+
+for item in school.recommend_with_glossary(ane, 2) {
+  Console.print("{school.title(item.text)}: {item.coverage}, then {item.glossed_coverage}")
+}  // Sua: 80 of 100, then 100 of 100
+
+if school.plan(ane, book, glossary_limit: 2) is :path(steps) {
+  for step in steps {
+    words = step.glossary.map(item => item.word).join(" ")
+    Console.print("{school.title(step.text)} with {words}: {step.glossed_coverage()}")
+  }  // Sua with su ur: 100 of 100, Kea with ke: 100 of 100
+}
+```
+
+A glossary lists words with their counts in its text, commonest first, with ties in the order of their bytes. A glossed word helps with that text alone, and asking changes nothing in the school. Every `coverage` leaves glossed words out, and `glossed_coverage` counts them as known.
+
+- **A learner's glossary** takes the unknown words in that order, and stops as soon as they meet the threshold. It's empty if the text suits the learner already.
+- **A class shares one sheet,** which has each word of any member's glossary, once. **A shorter sheet may exist,** since a word that's there for one member may make another's unnecessary. An empty class has an empty sheet.
+- **Recommendations** with a limit come from the school and not from a table, which has no words. For a class, the limit is on the sheet, and each coverage is the lowest of any member. Texts whose glossaries are the same size are in a table's order, which leaves the glossary out, so the list begins with the table's.
+- **In a plan,** a text or the goal is readable if its glossary is within `glossary_limit`, going by the words known by then. Every rule above holds with that meaning. Meetings count whether or not a word is glossed, and a word is unknown again in the next text until it's been met often enough. A path aims for few running words, and not for few glossed ones.
+- **An unreachable goal's** missing words and coverage are what's left after all such reading, with nothing glossed. Teaching `words_to_teach` of them is just enough to bring the goal's glossary within the limit.
 
 ## Speed
 
@@ -66,6 +98,7 @@ A path is found whenever one exists, and none of its texts can be left out. It a
 - **Add the texts before the learners, if you can.** The first `add_learner` indexes the library. After that each new text is indexed as it comes, and the whole library again whenever it has doubled.
 - **Plans are quickest with the default `meetings`,** and for the first eight thresholds that are each given out twice. For those, the school keeps the reading that's open to nearly everyone ([paths/ladder.stet](paths/ladder.stet)). Other plans can take several times as long, and seconds if `meetings` is in the tens of thousands.
 - **A plan uses one core,** and only reads the school, so `parallel.map` can make several at once.
+- **Glossaries take longer.** The benchmark ends with some, on a machine where the ten weeks take 12 s and not 4.2. With a limit of 10 or 100, a class's recommendations took at most 0.1 s on four cores, and with 1,000, 0.6 s. A plan for a novel took at most 0.2 s there, and 0.4 s in other trials, since it uses no ladder.
 
 Where learners of a like level differ, each word has a mask with one bit for each of 512 of them, and vector adders sum a text's counts for all at once ([core/zone.stet](core/zone.stet)). The words that they agree on come from stored sums ([core/index.stet](core/index.stet)).
 
@@ -77,21 +110,26 @@ The main claims are in [nextbook.stet](nextbook.stet), [proved.stet](proved.stet
 - A school has just the texts, words and thresholds that it was given. A text is refused only for the reasons above, and then leaves the school as it was.
 - Coverage equals a word-by-word count, both from `coverage` and in every cell of a table.
 - Whether a count meets a threshold is decided exactly, with no rounding.
-- A recommended text suits the learner, or every member of the class. Every text that does so is listed once, unless the class is empty. The coverage that it shows is the learner's, or the class's lowest.
-- A goal is unreachable only if no order of reading gets there, starting from the meetings in the texts already read, and using neither those nor the skipped ones on the way.
-- No such reading teaches any of its missing words. Each is listed once, with its count in the goal. Their counts and the gap's coverage make up the goal's length, and `words_to_teach` of them bring that coverage to the threshold, where one fewer wouldn't.
+- A text that a table recommends suits the learner, or every member of the class. Every text that does so is listed once, unless the class is empty. The coverage that it shows is the learner's, or the class's lowest.
+- A learner's glossary has each word once, with its count, and none that the learner knows. It brings the text to the threshold, and no shorter choice of words would. That goes for `glossary`, for a learner's recommendations, and for each step of a path, with the words known by then.
+- A class's sheet has each word once, with its count, and none that every member knows. Every member can read the text with it.
+- With a limit, a text is recommended exactly if `glossary_for_class` gives it a sheet within that limit, unless the class is empty. It's listed once, with that sheet. Both of its coverages are word-by-word counts, and the class's lowest.
+- Allowing a longer glossary never takes away a recommendation, or has a reachable goal called unreachable.
+- A goal is unreachable only if no order of reading gets there, starting from the meetings in the texts already read, and using neither those nor the skipped ones on the way. Here and below, a text can be read if any choice of words within the limit would be glossary enough.
+- No such reading teaches any of its missing words. Each is listed once, with its count in the goal. Their counts and the gap's coverage make up the goal's length, and `words_to_teach` of them, with as many of the next as the limit allows, bring that coverage to the threshold, where one fewer wouldn't.
 - A path has no more running words before its goal than any one text that the learner may read at the start, and that would alone make the goal readable.
 - If a learner reads the start of a path, and it's planned again with those texts added to `already_read` and nothing else changed, the goal isn't called unreachable.
 - Once there's a learner, the library is indexed again whenever it has doubled, whatever order the school was filled in.
 
 The proofs are about calls that return. That a valid call doesn't panic or run forever is only tested. So are `texts`, `learners`, `title` and `name`, and that a small change takes little memory in a large school. No speed is proved.
 
-**Checked on every call:** each text on a path meets the learner's threshold with only the words known by then, counting the texts already read. The path ends with its goal, repeats no text, and has none on the way that's skipped or already read. `plan` would panic before it returned any other path. The check is proved to use the word-by-word count, which is also the coverage that each step shows.
+**Checked on every call:** each text on a path meets the learner's threshold with only its glossary and the words known by then, counting the texts already read, and that glossary is within the limit. The path ends with its goal, repeats no text, and has none on the way that's skipped or already read. `plan` would panic before it returned any other path. The check is proved to use the word-by-word count, which is also the coverage that each step shows, without its glossary and with it.
 
-**Only tested,** against a slow model that reads a word at a time ([tests/model.tests](tests/model.tests)), with and without `skip`, `already_read` and ladders:
+**Only tested,** against a slow model that reads a word at a time ([tests/model.tests](tests/model.tests)), with and without `skip`, `already_read`, glossaries and ladders:
 - A reachable goal does get its path, and none of a path's texts can be left out.
 - The words that each step lists as learned.
 - No missing word is left out: reading really would teach all of the goal's other words. So that the gap's coverage can be reached, and that teaching the suggested words makes the goal reachable, are only tested too.
 - The order of recommendations, and their `total_unknown`.
+- The order of a glossary's words, and which of several equally common words it takes. That a class's sheet has just the words of its members' own glossaries.
 
 Every kind of answer, down to `unknown_words`, the order of the missing words and which path is chosen, with its ties, is also tested against a plain version with no index ([compare/plain.stet](compare/plain.stet)), on made-up schools of many shapes that change as they go. The scripts in test/ run that comparison and the benchmark on the built package, both with this processor's widest vectors and without AVX-512. They don't run the code for arm64, or for x86-64 without AVX2, unless that's the processor at hand.

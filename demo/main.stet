@@ -1,5 +1,5 @@
 // A small school, with five texts and two learners.
-import nextbook { LearnerId, Recommendation, School, TextId, Threshold }
+import nextbook { GlossaryLimit, LearnerId, Recommendation, School, TextId, Threshold, WordCount }
 
 fn main() {
   var school = School.new()
@@ -25,18 +25,30 @@ fn main() {
 
   print_plan(school, ane, sea)
   print_plan(school, ane, whale)
+
+  Console.print("\nFor both, with up to two words on a sheet:")
+  for item in school.recommend_for_class_with_glossary([ane, jon], 2) {
+    Console.print("{school.title(item.text)}: {item.glossed_coverage}{handed_out(item.glossary)}")
+  }
+
+  print_plan(school, ane, whale, glossary_limit: 2)
 }
 
 fn titles(school: School, found: [Recommendation]) -> Text {
   found.map(item => school.title(item.text)).join(", ")
 }
 
-fn print_plan(school: School, learner: LearnerId, goal: TextId) {
+fn handed_out(glossary: [WordCount]) -> Text {
+  if glossary.is_empty() { "" } else { " (glossary: {glossary.map(item => item.word).join(", ")})" }
+}
+
+fn print_plan(school: School, learner: LearnerId, goal: TextId, glossary_limit: GlossaryLimit = 0) {
   Console.print("\n{school.name(learner)} wants to read {school.title(goal)}.")
-  match school.plan(learner, goal, meetings: 5) {
+  match school.plan(learner, goal, meetings: 5, glossary_limit: glossary_limit) {
     :path(steps) => for at, step in steps {
       learned = if step.learned.is_empty() { "nothing" } else { step.learned.join(", ") }
-      Console.print("{at + 1}. {school.title(step.text)}: knows {step.coverage}, learns {learned}")
+      knows = "{step.coverage}{handed_out(step.glossary)}"
+      Console.print("{at + 1}. {school.title(step.text)}: knows {knows}, learns {learned}")
     }
     :unreachable(gap) => {
       words = gap.missing.map(item => item.word)

@@ -25,5 +25,15 @@ test "the demo prints what was worked out by hand" {
     Reading only gets to 60 of 100. Missing: balea, ontzi, olatu
     It's enough to teach: balea, ontzi
 
+    For both, with up to two words on a sheet:
+    Herrian: 97 of 100
+    Mendira: 115 of 120 (glossary: mendi)
+    Nire etxea: 96 of 100 (glossary: handi)
+    Itsasoa: 196 of 200 (glossary: itsaso, mendi)
+
+    Ane wants to read Balea.
+    1. Mendira: knows 85 of 120 (glossary: mendi), learns itsaso, mendi
+    2. Balea: knows 60 of 100 (glossary: balea, ontzi), learns balea, ontzi
+
     """
 }
