@@ -98,7 +98,7 @@ A glossary lists words with their counts in its text, commonest first, with ties
 - **Add the texts before the learners, if you can.** The first `add_learner` indexes the library. After that each new text is indexed as it comes, and the whole library again whenever it has doubled.
 - **Plans are quickest with the default `meetings`,** and for the first eight thresholds that are each given out twice. For those, the school keeps the reading that's open to nearly everyone ([paths/ladder.stet](paths/ladder.stet)). Other plans can take several times as long, and seconds if `meetings` is in the tens of thousands.
 - **A plan uses one core,** and only reads the school, so `parallel.map` can make several at once.
-- **Glossaries take longer.** The benchmark ends with some, on a machine where the ten weeks take 12 s and not 4.2. With a limit of 10 or 100, a class's recommendations took at most 0.1 s on four cores, and with 1,000, 0.6 s. A plan for a novel took at most 0.2 s there, and 0.4 s in other trials, since it uses no ladder.
+- **Glossaries take longer.** The benchmark ends with some, on a machine where the ten weeks take 12 s and not 4.2. With a limit of 10 or 100, a class's recommendations took at most 0.1 s on four cores, and with 1,000, 0.6 s. A limit that lets in every text took 1.2 s for 30 beginners, or 3 s on one core, and a class of all 5,000 took 6 s with a limit of 100. A plan for a novel took at most 0.2 s there, and 0.4 s in other trials, since it uses no ladder.
 
 Where learners of a like level differ, each word has a mask with one bit for each of 512 of them, and vector adders sum a text's counts for all at once ([core/zone.stet](core/zone.stet)). The words that they agree on come from stored sums ([core/index.stet](core/index.stet)).
 
