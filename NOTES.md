@@ -1,7 +1,7 @@
 # Notes
 
 ## Open questions
-None.
+- **Which word goes, when two are each spare but a member needs one of them?** The ticket on spare words judges each against the rest of the full sheet, but leaving both off would break rule 3. So words go one at a time, each judged against what's still there. The ticket gives no order, so the sheet is gone through from its end: the rarer word goes, or of two equally common ones, the later by bytes. With izan 86, su 6, ke 4, ur 4, for one member who knows izan at 94% and another who also knows su and ke at 100%, su and ke are each spare, and the sheet is su, ur.
 
 ## Rules that must always hold
 1. My coverage of a text is exactly what I'd get by counting its words one by one.
@@ -14,6 +14,8 @@ None.
 8. No glossary that comes with a recommendation or a step is over the limit that I gave, which is 0 unless I give one.
 9. My own glossary has no word that I know by then, and no shorter one would do.
 10. Allowing a longer glossary never takes away a recommendation, or puts my goal out of reach.
+11. No word on my class's sheet is one that we could all do without.
+12. Every word on our sheet is in some member's own glossary.
 
 ## Other rules
 - Coverage counts running words, and a text that's exactly on a threshold meets it.
