@@ -240,7 +240,8 @@ pub fn School.glossary(self, learner: LearnerId, text: TextId) -> List<WordCount
   glossary
 }
 
-// Lists each word of any member's glossary once, in the same order. A shorter sheet may exist.
+// Lists the words of the members' glossaries once each, in the same order, and leaves off the spare
+// ones, starting from the end. A different choice of words may still be shorter.
 pub fn School.glossary_for_class(self, members: [LearnerId], text: TextId) -> List<WordCount> {
   claim if members.is_empty() { result.is_empty() } else { @is_sheet(result, members, text) }
 

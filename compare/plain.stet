@@ -1,5 +1,5 @@
-// The package's answers, worked out plainly from spellings. It has no index and no running totals,
-// and shares only the types of its answers with the package.
+// The package's answers, worked out plainly from spellings. It has no index, and shares only the
+// types of its answers with the package.
 import nextbook {
   Coverage, Gap, GlossedRecommendation, Plan, Recommendation, Step, TextId, WordCount,
 }
@@ -89,7 +89,22 @@ pub fn recommend(books: [Book], members: [Reader]) -> List<Recommendation> {
 
 pub fn sheet(book: Book, members: [Reader]) -> List<WordCount> {
   all = Set.of(members.flat_map(member => member.glossary(book))).keys()
-  all.sorted_by(item => (-item.count, item.word[..]))
+  var words = all.sorted_by(item => (-item.count, item.word[..]))
+  var known = members.map(member => member.coverage(book).known + member.count_unknown(words))
+  for at in reverse 0..words.size {
+    without =
+      List.filled_by(members.size, who => known[who] - members[who].count_unknown([words[at]]))
+    if every who, member in members { member.is_enough(without[who], book) } {
+      _ = words.remove(at)
+      known = without
+    }
+  }
+
+  words
+}
+
+fn Reader.count_unknown(self, words: [WordCount]) -> Int {
+  words.sum(item => if @known.has(item.word) { 0 } else { item.count })
 }
 
 pub fn recommend_with_glossary(
@@ -104,11 +119,7 @@ pub fn recommend_with_glossary(
     book = books[Int(text)]
     glossary = sheet(book, members)
     if glossary.size > limit { continue }
-    known = members.map(member => {
-      member.coverage(book).known
-        + glossary.sum(item => if member.known.has(item.word) { 0 } else { item.count })
-    })
-
+    known = members.map(member => member.coverage(book).known + member.count_unknown(glossary))
     glossed_coverage = Coverage { ..coverage, known: u32(known.min() else continue) }
     found.push(GlossedRecommendation { text, coverage, total_unknown, glossary, glossed_coverage })
   }

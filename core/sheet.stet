@@ -1,4 +1,4 @@
-// The glossary that a class shares, which has each word of any member's own.
+// The glossary that a class shares: the words of its members' own, without those that are spare.
 part proofs/sheet
 
 import ./commonest { top }
@@ -112,6 +112,7 @@ pub fn Sheet.new(library: Library, text: TextId, members: [Learner], known: [Int
   }
 
   prove every at in 0..members.size { sheet.known[at] >= needed[at] }
+  sheet.drop_spare_words(members, needed)
   proof enough_is_met(sheet.known, needed, members, total(all))
   sheet
 }
@@ -145,5 +146,31 @@ fn Sheet.add(edit self, entry: Entry, members: [Learner], all: ProofOnly<List<En
   @entries.push(entry)
   for at, member in members {
     if not member.vocabulary.has(entry.word) { @known[at] += entry.count }
+  }
+}
+
+// Two words may each be spare when a member needs one of them, so each is judged against the words
+// that are still there. The rarest go first, since they use up the least of what a member can
+// spare. Dropping a word never makes another spare, so one pass is enough.
+fn Sheet.drop_spare_words(edit self, members: [Learner], needed: [Int]) {
+  var kept = List<Entry>()
+  for entry in reverse @entries {
+    if is_spare(entry, members, @known, needed) {
+      for at, member in members {
+        if not member.vocabulary.has(entry.word) { @known[at] -= entry.count }
+      }
+    } else {
+      kept.push(entry)
+    }
+  }
+
+  kept.reverse()
+  @entries = kept
+}
+
+// Whether everyone would still meet their threshold without a word that's on the sheet.
+fn is_spare(entry: Entry, members: [Learner], known: [Int], needed: [Int]) -> Bool {
+  every at, member in members {
+    known[at] - entry.count >= needed[at] or member.vocabulary.has(entry.word)
   }
 }

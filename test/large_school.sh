@@ -12,4 +12,4 @@ cat "$folder/report"
 
 # These are the digests of all the answers. Only a change to the rules should change them.
 grep -qx 'digest: 1090707bc6fe1724' "$folder/report"
-grep -qx 'digest with glossaries: b0992c6955893c2e' "$folder/report"
+grep -qx 'digest with glossaries: ad39548df9af9c14' "$folder/report"

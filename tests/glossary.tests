@@ -1,7 +1,7 @@
 import nextbook { Coverage, GlossedRecommendation, School, TextId, WordCount }
 import random
 import ./helpers { add_learner, add_text, show }
-import ./model { any_world, commonest_first, sheet_for }
+import ./model { any_world, commonest_first, full_sheet, is_spare, sheet_for }
 
 fn add_three_texts(edit school: School) -> (TextId, TextId, TextId) {
   t = school.add_text("T", [("izan", 85), ("su", 8), ("ke", 4), ("ur", 2), ("lur", 1)])
@@ -42,21 +42,49 @@ test "a glossary is the model's, and no shorter choice of words would do" (seed:
   }
 }
 
-test "a class's sheet has each word of any member's glossary, once" {
+test "a class's sheet has the words of its members' glossaries that aren't spare" {
   var school = School.new()
   (t, u, v) = add_three_texts(edit school)
   members = [add_learner(edit school, "izan", 95), add_learner(edit school, "izan su ke", 98)]
-  expect show(school.glossary_for_class(members, t)) == "su:8 ke:4 ur:2"
-  expect show(school.glossary_for_class(members, u)) == "ke:3 ur:3"
+  expect show(school.glossary_for_class(members, t)) == "su:8 ur:2"
+  expect show(school.glossary_for_class(members, u)) == "ur:3"
   expect school.glossary_for_class(members, v) == []
   expect school.glossary_for_class([], t) == []
+
+  ane = members[0]
+  expect show(school.glossary(ane, t)) == "su:8 ke:4"
+  expect show(school.glossary_for_class([ane], t)) == "su:8 ke:4"
+  expect show(school.glossary_for_class([ane, ane], t)) == "su:8 ke:4"
 }
 
-test "a sheet keeps a member's word, even if another's word would do for both" {
+test "a sheet keeps each word that someone needs" {
+  var school = School.new()
+  w = school.add_text("W", [("izan", 80), ("su", 10), ("ur", 10)])
+  members = [add_learner(edit school, "izan", 95), add_learner(edit school, "izan su ke", 98)]
+  expect show(school.glossary_for_class(members, w)) == "su:10 ur:10"
+}
+
+test "a sheet loses a member's word, if another's word does for both" {
   var school = School.new()
   text = school.add_text("text", [("izan", 88), ("su", 7), ("ur", 5)])
   members = [add_learner(edit school, "izan", 93), add_learner(edit school, "izan su", 100)]
-  expect show(school.glossary_for_class(members, text)) == "su:7 ur:5"
+  expect show(school.glossary_for_class(members, text)) == "ur:5"
+}
+
+test "of two spare words that can't both go, the later one does" {
+  (su, ke, expected) = each((6, 4, "su:6 ur:4"), (4, 6, "ke:6 ur:4"), (5, 5, "ke:5 ur:4"))
+  var school = School.new()
+  text = school.add_text("text", [("izan", 86), ("su", su), ("ke", ke), ("ur", 4)])
+  var members = [add_learner(edit school, "izan", 94), add_learner(edit school, "izan su ke", 100)]
+  if each(false, true) { members.reverse() }
+  expect show(school.glossary_for_class(members, text)) == expected
+}
+
+test "no word is swapped for another, even if that would shorten the sheet" {
+  var school = School.new()
+  text = school.add_text("text", [("izan", 84), ("su", 6), ("ke", 6), ("ur", 4)])
+  members = [add_learner(edit school, "izan su", 94), add_learner(edit school, "izan ke", 94)]
+  expect show(school.glossary_for_class(members, text)) == "ke:6 su:6"  // ur would do for both.
 }
 
 test "a sheet is the model's, and every member can read its text with it" (seed: u64) {
@@ -70,6 +98,8 @@ test "a sheet is the model's, and every member can read its text with it" (seed:
     sheet = school.glossary_for_class(members, text)
     expect sheet == sheet_for(readers, words)
     expect readers.all(reader => reader.given(sheet).suits(words))
+    expect not sheet.any(item => is_spare(item, sheet, readers, words))
+    expect sheet == full_sheet(readers, words).filter(item => sheet.has(item))
   }
 }
 
@@ -100,15 +130,49 @@ test "a class's limit is on its shared sheet" {
   members = [add_learner(edit school, "izan", 95), add_learner(edit school, "izan su ke", 98)]
   all: List<Text> = [
     "V, 95 of 100, 95 of 100 []",
-    "U, 94 of 100, 100 of 100 [ke:3 ur:3]",
-    "T, 85 of 100, 99 of 100 [su:8 ke:4 ur:2]",
+    "U, 94 of 100, 97 of 100 [ur:3]",
+    "T, 85 of 100, 95 of 100 [su:8 ur:2]",
   ]
 
-  (limit, count) = each((0, 1), (1, 1), (2, 2), (3, 3))
+  (limit, count) = each((0, 1), (1, 2), (2, 3), (3, 3))
   expect summary(school, school.recommend_for_class_with_glossary(members, limit)) == all[..count]
   for member in members {
     expect school.recommend_with_glossary(member, 2).any(item => item.text == t)
   }
+}
+
+test "a text can be within each member's limit, and over the class's" {
+  var school = School.new()
+  _ = add_text(edit school, "su ur")
+  members = [add_learner(edit school, "su", 100), add_learner(edit school, "ur", 100)]
+  expect members.all(member => school.recommend_with_glossary(member, 1).size == 1)
+  expect school.recommend_for_class_with_glossary(members, 1) == []
+}
+
+test "a class's texts are in the order of their sheets without the spare words" {
+  var school = School.new()
+  _ = school.add_text("Y", [("izan", 97), ("lur", 3)])
+  _ = school.add_text("U", [("izan", 94), ("ur", 3), ("ke", 3)])
+  members = [add_learner(edit school, "izan", 95), add_learner(edit school, "izan su ke", 98)]
+  expect summary(school, school.recommend_for_class_with_glossary(members, 2))
+    == ["U, 94 of 100, 97 of 100 [ur:3]", "Y, 97 of 100, 100 of 100 [lur:3]"]
+}
+
+test "a sheet can lose all of one member's glossary, and come within the limit" {
+  var school = School.new()
+  x = school.add_text("X", [
+    ("izan", 180),
+    ("su", 5),
+    ("ke", 5),
+    ("ur", 4),
+    ("lur", 3),
+    ("hitz", 3),
+  ])
+  members = [add_learner(edit school, "izan", 95), add_learner(edit school, "izan su ke", 100)]
+  expect show(school.glossary_for_class(members, x)) == "ur:4 hitz:3 lur:3"
+  expect summary(school, school.recommend_for_class_with_glossary(members, 3))
+    == ["X, 180 of 200, 190 of 200 [ur:4 hitz:3 lur:3]"]
+  expect school.recommend_for_class_with_glossary(members, 2) == []
 }
 
 test "an empty class gets nothing, and nor does anyone in a school with no texts" {

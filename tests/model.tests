@@ -41,9 +41,24 @@ pub fn Reader.glossary(self, text: [Text]) -> List<WordCount> {
   copy unknown[..size]
 }
 
-pub fn sheet_for(members: [Reader], text: [Text]) -> List<WordCount> {
+// Returns each word of any member's glossary.
+pub fn full_sheet(members: [Reader], text: [Text]) -> List<WordCount> {
   glossaries = members.map(member => member.glossary(text))
   commonest_first(text).filter(item => glossaries.any(glossary => glossary.has(item)))
+}
+
+pub fn is_spare(item: WordCount, sheet: [WordCount], members: [Reader], text: [Text]) -> Bool {
+  rest = sheet.filter(other => other != item)
+  members.all(member => member.given(rest).suits(text))
+}
+
+// Strikes out the last spare word, until there's none.
+pub fn sheet_for(members: [Reader], text: [Text]) -> List<WordCount> {
+  var sheet = full_sheet(members, text)
+  loop {
+    last = sheet.find_last_where(item => is_spare(item, sheet, members, text)) else return sheet
+    _ = sheet.remove(last)
+  }
 }
 
 // Returns the reader as they'd be after reading these texts, a word at a time.
