@@ -49,7 +49,21 @@ pub spec fn School.count_glossed(
   count_with(@counts_of(text), word => @knows(learner, word), words_of(glossary))
 }
 
-// Someone lacks each word, and it's enough for every member. A class of one has their own glossary.
+pub spec fn School.is_enough_for(
+  self,
+  glossary: [WordCount],
+  learner: LearnerId,
+  text: TextId,
+) -> Bool {
+  @threshold(learner) is some(threshold)
+    and threshold.is_met(
+      @count_glossed(learner, text, glossary),
+      catalog.length_of(@counts_of(text)),
+    )
+}
+
+// Someone lacks each word. It's enough for every member, and wouldn't be with any word left off. A
+// class of one has their own glossary.
 pub spec fn School.is_sheet(
   self,
   glossary: [WordCount],
@@ -60,12 +74,9 @@ pub spec fn School.is_sheet(
     and (every item in glossary {
       any member in members { not @knows(member, item.word) }
     })
-    and (every member in members {
-      @threshold(member) is some(threshold)
-        and threshold.is_met(
-          @count_glossed(member, text, glossary),
-          catalog.length_of(@counts_of(text)),
-        )
+    and (every member in members { @is_enough_for(glossary, member, text) })
+    and (every at in 0..glossary.size {
+      any member in members { not @is_enough_for(glossary.without(at), member, text) }
     })
     and (members.size != 1 or @is_glossary(glossary, members[0], text))
 }

@@ -14,7 +14,8 @@ pub data Sheet {
   known: List<Int>,  // For each member, the running words that are known or on the sheet.
 }
 
-// Someone lacks each word, and it's enough for everyone. One member's is as short as can be.
+// Someone lacks each word, and would fall short without it. It's enough for everyone, and one
+// member's is as short as can be.
 pub spec fn is_sheet(
   glossary: [WordCount],
   library: Library,
@@ -27,6 +28,10 @@ pub spec fn is_sheet(
     and (every item in glossary {
       any member in members {
         not knows(member.vocabulary, library.dictionary.words, item.word)
+          and not member.threshold.is_met(
+            known_with(glossary, library, member, text) - item.count,
+            total(entries),
+          )
       }
     })
     and (every member in members {
@@ -112,8 +117,18 @@ pub fn Sheet.new(library: Library, text: TextId, members: [Learner], known: [Int
   }
 
   prove every at in 0..members.size { sheet.known[at] >= needed[at] }
-  sheet.drop_spare_words(members, needed)
+  spec full = sheet.entries
+  sheet.drop_spare_words(members, needed, proof_only(all))
   proof enough_is_met(sheet.known, needed, members, total(all))
+  proof needed_words_are_missed(sheet, needed, members, total(all))
+  proof if members.size == 1 {
+    commonest.longer_makes_up_more(
+      unknown_to(members[0].vocabulary, all),
+      sheet.entries.size - 1,
+      full.size - 1,
+    )
+  }
+
   sheet
 }
 
@@ -152,25 +167,64 @@ fn Sheet.add(edit self, entry: Entry, members: [Learner], all: ProofOnly<List<En
 // Two words may each be spare when a member needs one of them, so each is judged against the words
 // that are still there. The rarest go first, since they use up the least of what a member can
 // spare. Dropping a word never makes another spare, so one pass is enough.
-fn Sheet.drop_spare_words(edit self, members: [Learner], needed: [Int]) {
+fn Sheet.drop_spare_words(
+  edit self,
+  members: [Learner],
+  needed: [Int],
+  all: ProofOnly<List<Entry>>,
+) {
+  proved require @has_counted(members, all), has_no_repeats(@entries), has_enough(@known, needed)
+  claim @has_counted(members, all), has_no_repeats(@entries), has_enough(@known, needed)
+  claim @entries.size <= (old @entries).size, every entry in @entries { (old @entries).has(entry) }
+  claim every entry in @entries { is_needed(entry, members, @known, needed) }
+
   var kept = List<Entry>()
-  for entry in reverse @entries {
+  for left, entry in reverse @entries {
+    invariant has_enough(@known, needed) and every at, member in members {
+      @known[at]
+        == known_in(all, member.vocabulary)
+          + lacked(@entries[..left], member.vocabulary)
+          + lacked(kept, member.vocabulary)
+    }
+
+    invariant has_no_repeats(kept) and kept.size <= @entries.size - left
+    invariant every item in kept {
+      @entries[left..].has(item) and is_needed(item, members, @known, needed)
+    }
+
+    prove @entries[..left + 1] == @entries[..left] + [entry]
+    prove every item in kept { item.word != entry.word }
     if is_spare(entry, members, @known, needed) {
-      for at, member in members {
-        if not member.vocabulary.has(entry.word) { @known[at] -= entry.count }
-      }
+      take_away(edit @known, entry, members)
     } else {
       kept.push(entry)
     }
   }
 
+  spec backward = kept
   kept.reverse()
+  prove is_permutation(kept, backward)
+  proof permutation_distinct(kept, backward, entry => entry.word)
   @entries = kept
 }
 
 // Whether everyone would still meet their threshold without a word that's on the sheet.
 fn is_spare(entry: Entry, members: [Learner], known: [Int], needed: [Int]) -> Bool {
+  proved require known.size == members.size, needed.size == members.size
+  claim result == not is_needed(entry, members, known, needed)
+
   every at, member in members {
     known[at] - entry.count >= needed[at] or member.vocabulary.has(entry.word)
+  }
+}
+
+fn take_away(edit known: [Int], entry: Entry, members: [Learner]) {
+  proved require known.size == members.size
+  claim every at, member in members {
+    known[at] == (old known)[at] - if member.vocabulary.holds(entry.word) { 0 } else { entry.count }
+  }
+
+  for at, member in members {
+    if not member.vocabulary.has(entry.word) { known[at] -= entry.count }
   }
 }

@@ -326,6 +326,26 @@ proof fn glossed_counts_agree(
   )
 }
 
+proof fn one_word_is_left_off(
+  school: School,
+  learner: LearnerId,
+  text: TextId,
+  glossary: [WordCount],
+  at: Int,
+) {
+  require has_counts(glossary, school.counts_of(text)), 0 <= at < glossary.size
+  claim school.count_glossed(learner, text, glossary.without(at))
+    == school.count_glossed(learner, text, glossary)
+      - if school.knows(learner, glossary[at].word) { 0 } else { glossary[at].count }
+
+  readable.counts_add(glossary, school.counts_of(text), word => school.knows(learner, word))
+  readable.counts_add(
+    glossary.without(at),
+    school.counts_of(text),
+    word => school.knows(learner, word),
+  )
+}
+
 proof fn sheets_agree(
   school: School,
   members: [LearnerId],
@@ -363,6 +383,18 @@ proof fn sheets_agree(
 
   prove every item in glossary {
     any id in ids { not school.knows(id, item.word) }
+  }
+
+  prove every at in 0..glossary.size {
+    any id in ids { not school.is_enough_for(glossary.without(at), id, text) }
+  } by {
+    prove every id in ids {
+      school.count_glossed(id, text, glossary.without(at))
+        == school.count_glossed(id, text, glossary)
+          - if school.knows(id, glossary[at].word) { 0 } else { glossary[at].count }
+    } by {
+      one_word_is_left_off(school, id, text, glossary, at)
+    }
   }
 
   if members.size == 1 {

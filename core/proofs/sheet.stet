@@ -20,6 +20,7 @@ pub spec fn Sheet.is_for(self, members: [Learner], all: [Entry]) -> Bool {
     and has_no_repeats(@entries)
     and (every entry in @entries { all.has(entry) })
     and (every at, member in members { member.threshold.is_met(@known[at], total(all)) })
+    and @has_none_spare(members, total(all))
     and (members.size != 1
       or @entries.is_empty()
       or not members[0].threshold.is_met(
@@ -27,6 +28,15 @@ pub spec fn Sheet.is_for(self, members: [Learner], all: [Entry]) -> Bool {
           + top(unknown_to(members[0].vocabulary, all), @entries.size - 1),
         total(all),
       ))
+}
+
+spec fn Sheet.has_none_spare(self, members: [Learner], length: Int) -> Bool {
+  @known.size == members.size and every entry in @entries {
+    any at, member in members {
+      not member.vocabulary.holds(entry.word)
+        and not member.threshold.is_met(@known[at] - entry.count, length)
+    }
+  }
 }
 
 // Each is the fewest running words that meet that member's threshold.
@@ -43,6 +53,22 @@ proof fn enough_is_met(known: [Int], needed: [Int], members: [Learner], length: 
   claim every at, member in members {
     member.threshold.is_met(known[at], length) == (known[at] >= needed[at])
   }
+}
+
+spec fn has_enough(known: [Int], needed: [Int]) -> Bool {
+  known.size == needed.size and every at, count in needed { known[at] >= count }
+}
+
+spec fn is_needed(entry: Entry, members: [Learner], known: [Int], needed: [Int]) -> Bool {
+  any at in 0..min(members.size, min(known.size, needed.size)) {
+    known[at] - entry.count < needed[at] and not members[at].vocabulary.holds(entry.word)
+  }
+}
+
+proof fn needed_words_are_missed(sheet: Sheet, needed: [Int], members: [Learner], length: Int) {
+  require are_needed(needed, members, length), sheet.known.size == members.size
+  require every entry in sheet.entries { is_needed(entry, members, sheet.known, needed) }
+  claim sheet.has_none_spare(members, length)
 }
 
 spec fn is_wanted(entry: Entry, members: [Learner], known: [Int], needed: [Int]) -> Bool {
