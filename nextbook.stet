@@ -12,6 +12,7 @@ import ./core/glossary as glossing
 import ./core/glossed
 import ./core/learners as people
 import ./core/library as catalog
+import ./core/precedence
 import ./core/readable { count_with, has_counts, is_own_glossary, is_readable, words_of }
 import ./core/sheet
 import ./core/sums
@@ -214,7 +215,7 @@ pub fn School.unknown_words(self, learner: LearnerId, text: TextId) -> List<Word
 // Lists the words to hand a learner with a text. They're the first of `unknown_words`, up to where
 // counting them as known meets the threshold, so there are none if the text suits the learner.
 pub fn School.glossary(self, learner: LearnerId, text: TextId) -> List<WordCount> {
-  claim @is_glossary(result, learner, text)
+  claim @is_glossary(result, learner, text), @has_each_reached(result, learner, text)
 
   vocabulary = @roster.learners[learner].vocabulary
   threshold = @roster.learners[learner].threshold
@@ -237,6 +238,7 @@ pub fn School.glossary(self, learner: LearnerId, text: TextId) -> List<WordCount
     threshold,
     glossary,
   )
+  proof reached_words_agree(self, learner, text, glossary)
   glossary
 }
 
@@ -244,11 +246,25 @@ pub fn School.glossary(self, learner: LearnerId, text: TextId) -> List<WordCount
 // ones, starting from the end. A different choice of words may still be shorter.
 pub fn School.glossary_for_class(self, members: [LearnerId], text: TextId) -> List<WordCount> {
   claim if members.is_empty() { result.is_empty() } else { @is_sheet(result, members, text) }
+  claim every item in result {
+    any member in members {
+      if @glossary(member, text) returns own { own.has(item) }
+    }
+  }
 
   if members.is_empty() { return [] }
   learners = @roster.select(people.once_each(members))
   glossary = sheet.words_for(@library, learners, text)
   proof sheets_agree(self, members, people.once_each(members), learners, text, glossary)
+  proof members_reach_each_word(self, members, people.once_each(members), learners, text, glossary)
+  prove every item in glossary {
+    every member in members {
+      if @reaches(member, text, item) {
+        if @glossary(member, text) returns own { own.has(item) }
+      }
+    }
+  }
+
   glossary
 }
 

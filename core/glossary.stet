@@ -1,14 +1,31 @@
 // Chooses the words to hand out with a text.
 import ./commonest { is_falling, top }
-import ./dictionary { WordId }
+import ./dictionary { Dictionary, WordId }
 import ./entries { Entry }
 import ./library { Library, TextId, WordCount }
+import ./precedence { is_reached }
 import ./readable
 import ./sums { has_no_repeats, total }
 import ./threshold { Coverage, Threshold }
 
 // The most words that a glossary may have.
 pub type GlossaryLimit = Int where it >= 0
+
+pub spec fn has_each_reached(
+  glossary: [WordCount],
+  dictionary: Dictionary,
+  unknown: [Entry],
+  length: Int,
+  threshold: Threshold,
+) -> Bool {
+  every entry in unknown {
+    if is_reached(entry, unknown, dictionary.words, length, threshold) {
+      any item in glossary {
+        dictionary.spells(entry.word, item.word) and entry.count == item.count
+      }
+    }
+  }
+}
 
 // Returns one reader's glossary for a text, given their coverage without it.
 pub fn choose(
@@ -23,6 +40,7 @@ pub fn choose(
   proved require library.is_numbered(), coverage.known == coverage.length - total(all)
   claim readable.is_choice(result, library.dictionary, all, coverage.length, threshold)
   claim threshold.is_met(coverage.known + top(all, result.size), coverage.length)
+  claim has_each_reached(result, library.dictionary, all, coverage.length, threshold)
 
   shortfall = coverage.shortfall(threshold)
   if shortfall <= 0 { return [] }
@@ -34,6 +52,9 @@ pub fn choose(
   proof commonest.any_order_gives_top(ranked, unknown, size)
   proof commonest.any_order_gives_top(ranked, unknown, size - 1)
   prove has_no_repeats(ranked[..size]) and every entry in ranked[..size] { all.has(entry) }
+  proof precedence.reached_words_come_first(
+    ranked, all, library.dictionary.words, size, coverage.length, threshold,
+  )
   library.spell(ranked[..size])
 }
 

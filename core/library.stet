@@ -5,6 +5,7 @@ import ./commonest { is_falling }
 import ./dictionary { Dictionary, WordId }
 import ./entries { Entry, Runs, Shelf }
 import ./index { Index }
+import ./precedence { is_ranked }
 import ./renumbering
 import ./sums { is_merged, same_counts }
 import ./threshold { Coverage }
@@ -259,6 +260,7 @@ pub fn Library.unknown_words(self, text: TextId, is_known: fn(WordId) -> Bool) -
 // Puts entries in the order of `unknown_words`.
 pub fn Library.rank(self, entries: [Entry]) -> List<Entry> {
   claim is_permutation(result, entries), is_falling(result)
+  claim if sums.has_no_repeats(entries) { is_ranked(result, @dictionary.words) }
 
   entries.sorted_by(entry => (-Int(entry.count), @dictionary.spelling(entry.word)))
 }

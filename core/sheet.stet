@@ -5,6 +5,7 @@ import ./commonest { top }
 import ./entries { Entry }
 import ./learners { Learner, knows }
 import ./library { Library, TextId, WordCount, counts_by_spelling }
+import ./precedence { count_ahead, is_ahead, is_reached }
 import ./readable
 import ./sums { has_no_repeats, known_in, text_at, total }
 import ./vocabulary { Vocabulary }
@@ -47,6 +48,35 @@ pub spec fn is_sheet(
       ))
 }
 
+// Some member's own glossary gets as far as each word.
+pub spec fn is_from_members(
+  glossary: [WordCount],
+  library: Library,
+  members: [Learner],
+  text: Int,
+) -> Bool {
+  all = text_at(library.shelf.texts, text)
+  every item in glossary {
+    any entry in all {
+      library.dictionary.spells(entry.word, item.word)
+        and entry.count == item.count
+        and is_reached_by_any(entry, members, all, library.dictionary.words)
+    }
+  }
+}
+
+pub spec fn is_reached_by_any(
+  entry: Entry,
+  members: [Learner],
+  all: [Entry],
+  words: [Text],
+) -> Bool {
+  opaque
+  any member in members {
+    is_reached(entry, unknown_to(member.vocabulary, all), words, total(all), member.threshold)
+  }
+}
+
 pub spec fn known_with(glossary: [WordCount], library: Library, member: Learner, text: Int) -> Int {
   known_in(text_at(library.shelf.texts, text), member.vocabulary) + glossary.sum(item => {
     if knows(member.vocabulary, library.dictionary.words, item.word) { 0 } else { item.count }
@@ -64,7 +94,8 @@ pub spec fn are_known(known: [Int], members: [Learner], entries: [Entry]) -> Boo
 pub fn words_for(library: Library, members: [Learner], text: TextId) -> List<WordCount> {
   proved require library.is_numbered()
   claim Int(text) < library.texts.size
-  claim is_sheet(result, library, members, Int(text))
+  claim is_sheet(result, library, members, Int(text)),
+    is_from_members(result, library, members, Int(text))
 
   known =
     members.map(member => Int(library.coverage(text, word => member.vocabulary.has(word)).known))
@@ -83,6 +114,9 @@ pub fn Sheet.new(library: Library, text: TextId, members: [Learner], known: [Int
 
   proved require library.is_numbered(), are_known(known, members, all)
   claim Int(text) < library.texts.size, result.is_for(members, all)
+  claim every entry in result.entries {
+    is_reached_by_any(entry, members, all, library.dictionary.words)
+  }
 
   length = library.texts[text].length
   needed = members.map(member => member.threshold.words_needed(length))
@@ -105,6 +139,11 @@ pub fn Sheet.new(library: Library, text: TextId, members: [Learner], known: [Int
         or lacked(sheet.entries, member.vocabulary) == lacked(ranked[..next], member.vocabulary)
     }
 
+    invariant every item in sheet.entries {
+      is_reached_by_any(item, members, all, library.dictionary.words)
+    }
+
+    invariant every at in 0..members.size { known[at] <= sheet.known[at] }
     invariant members.size != 1 or (sheet.entries == ranked[..next] and sheet.known[0] < needed[0])
 
     prove ranked[..next + 1] == ranked[..next] + [entry]
@@ -112,7 +151,13 @@ pub fn Sheet.new(library: Library, text: TextId, members: [Learner], known: [Int
     prove members.size != 1
       or lacked(ranked[..next], members[0].vocabulary)
         == top(unknown_to(members[0].vocabulary, all), next)
-    if sheet.wants(entry, members, needed) { sheet.add(entry, members, proof_only(all)) }
+    if sheet.wants(entry, members, needed) {
+      proof wanted_word_is_reached(
+        ranked, next, all, members, known, sheet.known, needed, library.dictionary.words,
+      )
+      sheet.add(entry, members, proof_only(all))
+    }
+
     if sheet.is_enough(needed) { break }
   }
 

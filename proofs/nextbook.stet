@@ -304,6 +304,105 @@ spec fn School.are_selected(
     }
 }
 
+// The learner's own glossary gets as far as this word.
+spec fn School.reaches(self, learner: LearnerId, text: TextId, item: WordCount) -> Bool {
+  opaque
+  all = sums.text_at(@library.shelf.texts, Int(text))
+  @roster.learners.get(Int(learner)) is some(member) and any entry in all {
+    @library.dictionary.spells(entry.word, item.word)
+      and entry.count == item.count
+      and precedence.is_reached(
+        entry,
+        sheet.unknown_to(member.vocabulary, all),
+        @library.dictionary.words,
+        sums.total(all),
+        member.threshold,
+      )
+  }
+}
+
+spec fn School.has_each_reached(
+  self,
+  glossary: [WordCount],
+  learner: LearnerId,
+  text: TextId,
+) -> Bool {
+  every item: WordCount {
+    if @reaches(learner, text, item) { glossary.has(item) }
+  }
+}
+
+proof fn reached_words_agree(
+  school: School,
+  learner: LearnerId,
+  text: TextId,
+  glossary: [WordCount],
+) {
+  spec all = sums.text_at(school.library.shelf.texts, Int(text))
+  spec member = school.roster.learners[learner]
+
+  require Int(learner) < school.roster.learners.size
+  require glossing.has_each_reached(
+    glossary,
+    school.library.dictionary,
+    sheet.unknown_to(member.vocabulary, all),
+    sums.total(all),
+    member.threshold,
+  )
+
+  claim school.has_each_reached(glossary, learner, text)
+
+  prove every item: WordCount {
+    if school.reaches(learner, text, item) { glossary.has(item) }
+  } by {
+    unfold school.reaches(learner, text, item)
+  }
+}
+
+proof fn members_reach_each_word(
+  school: School,
+  members: [LearnerId],
+  ids: [LearnerId],
+  learners: [people.Learner],
+  text: TextId,
+  glossary: [WordCount],
+) {
+  require school.are_selected(members, ids, learners)
+  require sheet.is_from_members(glossary, school.library, learners, Int(text))
+  claim every item in glossary {
+    any member in members { school.reaches(member, text, item) }
+  }
+
+  all = sums.text_at(school.library.shelf.texts, Int(text))
+  words = school.library.dictionary.words
+  prove every item in glossary {
+    any id in ids { school.reaches(id, text, item) }
+  } by {
+    prove every entry in all {
+      if school.library.dictionary.spells(entry.word, item.word)
+          and entry.count == item.count
+          and sheet.is_reached_by_any(entry, learners, all, words) {
+        any id in ids { school.reaches(id, text, item) }
+      }
+    } by {
+      unfold sheet.is_reached_by_any(entry, learners, all, words)
+      prove every at, member in learners {
+        if precedence.is_reached(
+          entry,
+          sheet.unknown_to(member.vocabulary, all),
+          words,
+          sums.total(all),
+          member.threshold,
+        ) {
+          school.reaches(ids[at], text, item)
+        }
+      } by {
+        unfold school.reaches(ids[at], text, item)
+      }
+    }
+  }
+}
+
 proof fn glossed_counts_agree(
   school: School,
   learner: LearnerId,

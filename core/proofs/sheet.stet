@@ -136,6 +136,85 @@ proof fn filter_keeps_lacked(
   }
 }
 
+// `known` is from before the sheet was begun, and `now` from when it gets to `ranked[next]`.
+proof fn wanted_word_is_reached(
+  ranked: [Entry],
+  next: Int,
+  all: [Entry],
+  members: [Learner],
+  known: [Int],
+  now: [Int],
+  needed: [Int],
+  words: [Text],
+) {
+  spec wanted = all.filter(entry => is_wanted(entry, members, known, needed))
+
+  require known.size == now.size == members.size, are_needed(needed, members, total(all))
+  require is_permutation(ranked, wanted),
+    precedence.is_ranked(ranked, words),
+    0 <= next < ranked.size
+  require is_wanted(ranked[next], members, now, needed)
+  require every at, member in members {
+    known[at] <= now[at]
+      and (now[at] >= needed[at]
+        or now[at] == known_in(all, member.vocabulary) + lacked(ranked[..next], member.vocabulary))
+  }
+
+  claim is_reached_by_any(ranked[next], members, all, words)
+
+  entry = ranked[next]
+  precedence.earlier_words_are_ahead(ranked, words, next)
+  prove ranked == ranked[..next] + ranked[next..]
+  prove all.has(entry)
+  prove every at, member in members {
+    if now[at] < needed[at] and not member.vocabulary.holds(entry.word) {
+      is_reached(entry, unknown_to(member.vocabulary, all), words, total(all), member.threshold)
+    }
+  } by {
+    vocabulary = member.vocabulary
+    filter_keeps_ahead(all, members, known, needed, at, entry, words)
+    prove lacked_ahead(ranked[..next], vocabulary, entry, words)
+      == lacked(ranked[..next], vocabulary)
+    prove lacked_ahead(ranked[next..], vocabulary, entry, words) == 0
+    prove lacked_ahead(ranked, vocabulary, entry, words) == lacked(ranked[..next], vocabulary)
+    prove lacked_ahead(ranked, vocabulary, entry, words)
+      == lacked_ahead(wanted, vocabulary, entry, words)
+    readable.filter_keeps_counts(all, word => vocabulary.holds(word))
+    prove unknown_to(vocabulary, all).has(entry)
+  }
+
+  unfold is_reached_by_any(entry, members, all, words)
+}
+
+spec fn lacked_ahead(entries: [Entry], vocabulary: Vocabulary, entry: Entry, words: [Text]) -> Int {
+  entries.sum(other => if is_ahead(other, entry, words) and not vocabulary.holds(other.word) {
+    other.count
+  } else {
+    0
+  })
+}
+
+proof fn filter_keeps_ahead(
+  all: [Entry],
+  members: [Learner],
+  known: [Int],
+  needed: [Int],
+  at: Int,
+  entry: Entry,
+  words: [Text],
+) {
+  spec wanted = all.filter(other => is_wanted(other, members, known, needed))
+
+  require 0 <= at < members.size, known.size == needed.size == members.size, known[at] < needed[at]
+
+  claim lacked_ahead(wanted, members[at].vocabulary, entry, words)
+    == count_ahead(unknown_to(members[at].vocabulary, all), entry, words)
+
+  if all.size > 0 {
+    filter_keeps_ahead(all[..all.size - 1], members, known, needed, at, entry, words)
+  }
+}
+
 pub proof fn spelling_gives_sheet(
   sheet: Sheet,
   glossary: [WordCount],
