@@ -257,6 +257,8 @@ pub fn School.glossary_for_class(self, members: [LearnerId], text: TextId) -> Li
   glossary = sheet.words_for(@library, learners, text)
   proof sheets_agree(self, members, people.once_each(members), learners, text, glossary)
   proof members_reach_each_word(self, members, people.once_each(members), learners, text, glossary)
+
+  // A member's glossary has each word that it gets as far as.
   prove every item in glossary {
     every member in members {
       if @reaches(member, text, item) {

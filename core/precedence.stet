@@ -39,8 +39,6 @@ pub proof fn earlier_words_are_ahead(ranked: [Entry], words: [Text], at: Int) {
   require is_ranked(ranked, words), 0 <= at < ranked.size
   claim every other in ranked[..at] { is_ahead(other, ranked[at], words) }
   claim every other in ranked[at..] { not is_ahead(other, ranked[at], words) }
-
-  unfold is_ranked(ranked, words)
 }
 
 proof fn earlier_words_add_up(ranked: [Entry], entries: [Entry], words: [Text], at: Int) {
@@ -48,10 +46,6 @@ proof fn earlier_words_add_up(ranked: [Entry], entries: [Entry], words: [Text], 
   claim count_ahead(entries, ranked[at], words) == total(ranked[..at])
 
   earlier_words_are_ahead(ranked, words, at)
-  prove ranked == ranked[..at] + ranked[at..]
-  prove count_ahead(ranked[..at], ranked[at], words) == total(ranked[..at])
-  prove count_ahead(ranked[at..], ranked[at], words) == 0
-  prove count_ahead(ranked, ranked[at], words) == total(ranked[..at])
 }
 
 pub proof fn reached_words_come_first(
@@ -72,7 +66,5 @@ pub proof fn reached_words_come_first(
     count_ahead(unknown, ranked[at], words) >= total(ranked[..size])
   } by {
     earlier_words_add_up(ranked, unknown, words, at)
-    prove ranked[..at] == ranked[..size] + ranked[size..at]
-    prove total(ranked[..at]) == total(ranked[..size]) + total(ranked[size..at])
   }
 }

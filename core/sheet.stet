@@ -122,8 +122,6 @@ pub fn Sheet.new(library: Library, text: TextId, members: [Learner], known: [Int
   needed = members.map(member => member.threshold.words_needed(length))
   prove length == total(all) and has_no_repeats(all)
 
-  prove known.size == members.size
-    and every at, member in members { known[at] == known_in(all, member.vocabulary) }
   var sheet = Sheet { entries: [], known }
   if sheet.is_enough(needed) { return sheet }
 
@@ -232,12 +230,10 @@ fn Sheet.drop_spare_words(
           + lacked(kept, member.vocabulary)
     }
 
-    invariant has_no_repeats(kept) and kept.size <= @entries.size - left
     invariant every item in kept {
       @entries[left..].has(item) and is_needed(item, members, @known, needed)
     }
 
-    prove @entries[..left + 1] == @entries[..left] + [entry]
     prove every item in kept { item.word != entry.word }
     if is_spare(entry, members, @known, needed) {
       take_away(edit @known, entry, members)
@@ -246,10 +242,7 @@ fn Sheet.drop_spare_words(
     }
   }
 
-  spec backward = kept
   kept.reverse()
-  prove is_permutation(kept, backward)
-  proof permutation_distinct(kept, backward, entry => entry.word)
   @entries = kept
 }
 

@@ -385,7 +385,6 @@ proof fn members_reach_each_word(
         any id in ids { school.reaches(id, text, item) }
       }
     } by {
-      unfold sheet.is_reached_by_any(entry, learners, all, words)
       prove every at, member in learners {
         if precedence.is_reached(
           entry,
@@ -396,8 +395,6 @@ proof fn members_reach_each_word(
         ) {
           school.reaches(ids[at], text, item)
         }
-      } by {
-        unfold school.reaches(ids[at], text, item)
       }
     }
   }
@@ -437,7 +434,6 @@ proof fn one_word_is_left_off(
     == school.count_glossed(learner, text, glossary)
       - if school.knows(learner, glossary[at].word) { 0 } else { glossary[at].count }
 
-  readable.counts_add(glossary, school.counts_of(text), word => school.knows(learner, word))
   readable.counts_add(
     glossary.without(at),
     school.counts_of(text),

@@ -93,8 +93,6 @@ proof fn wanted_words_are_enough(
   claim every at, member in members {
     known[at] >= needed[at]
       or known_in(all, member.vocabulary) + lacked(ranked, member.vocabulary) == total(all)
-  } by {
-    filter_keeps_lacked(all, members, known, needed, at)
   }
 
   claim if members.size == 1 and known[0] < needed[0] {
@@ -114,25 +112,6 @@ proof fn wanted_words_are_enough(
     } by {
       commonest.any_order_gives_top(ranked, wanted, size)
     }
-  }
-}
-
-proof fn filter_keeps_lacked(
-  all: [Entry],
-  members: [Learner],
-  known: [Int],
-  needed: [Int],
-  at: Int,
-) {
-  spec wanted = all.filter(entry => is_wanted(entry, members, known, needed))
-
-  require 0 <= at < members.size, known.size == needed.size == members.size
-
-  claim known[at] >= needed[at]
-    or known_in(all, members[at].vocabulary) + lacked(wanted, members[at].vocabulary) == total(all)
-
-  if all.size > 0 {
-    filter_keeps_lacked(all[..all.size - 1], members, known, needed, at)
   }
 }
 
@@ -173,14 +152,11 @@ proof fn wanted_word_is_reached(
   } by {
     vocabulary = member.vocabulary
     filter_keeps_ahead(all, members, known, needed, at, entry, words)
-    prove lacked_ahead(ranked[..next], vocabulary, entry, words)
-      == lacked(ranked[..next], vocabulary)
     prove lacked_ahead(ranked[next..], vocabulary, entry, words) == 0
     prove lacked_ahead(ranked, vocabulary, entry, words) == lacked(ranked[..next], vocabulary)
     prove lacked_ahead(ranked, vocabulary, entry, words)
       == lacked_ahead(wanted, vocabulary, entry, words)
     readable.filter_keeps_counts(all, word => vocabulary.holds(word))
-    prove unknown_to(vocabulary, all).has(entry)
   }
 
   unfold is_reached_by_any(entry, members, all, words)
