@@ -77,7 +77,7 @@ if school.plan(ane, book, glossary_limit: 2) is :path(steps) {
 A glossary lists words with their counts in its text, commonest first, with ties in the order of their bytes. A glossed word helps with that text alone, and asking changes nothing in the school. Every `coverage` leaves glossed words out, and `glossed_coverage` counts them as known.
 
 - **A learner's glossary** takes the unknown words in that order, and stops as soon as they meet the threshold. It's empty if the text suits the learner already.
-- **A class shares one sheet,** which has each word of any member's glossary, once. **A shorter sheet may exist,** since a word that's there for one member may make another's unnecessary. An empty class has an empty sheet.
+- **A class shares one sheet,** which has the words of its members' glossaries, once each, without the spare ones. A word is spare if every member would still meet their own threshold with the rest of the sheet. Spare words are left off one at a time, from the end of the sheet, so if two are each spare but can't both go, the earlier one stays. **A different choice of words may still be shorter,** since no word is added or swapped for another. A class of one has that learner's glossary, and an empty class has an empty sheet.
 - **Recommendations** with a limit come from the school and not from a table, which has no words. For a class, the limit is on the sheet, and each coverage is the lowest of any member. Texts whose glossaries are the same size are in a table's order, which leaves the glossary out, so the list begins with the table's.
 - **In a plan,** a text or the goal is readable if its glossary is within `glossary_limit`, going by the words known by then. Every rule above holds with that meaning. Meetings count whether or not a word is glossed, and a word is unknown again in the next text until it's been met often enough. A path aims for few running words, and not for few glossed ones.
 - **An unreachable goal's** missing words and coverage are what's left after all such reading, with nothing glossed. Teaching `words_to_teach` of them is just enough to bring the goal's glossary within the limit.
@@ -98,7 +98,7 @@ A glossary lists words with their counts in its text, commonest first, with ties
 - **Add the texts before the learners, if you can.** The first `add_learner` indexes the library. After that each new text is indexed as it comes, and the whole library again whenever it has doubled.
 - **Plans are quickest with the default `meetings`,** and for the first eight thresholds that are each given out twice. For those, the school keeps the reading that's open to nearly everyone ([paths/ladder.stet](paths/ladder.stet)). Other plans can take several times as long, and seconds if `meetings` is in the tens of thousands.
 - **A plan uses one core,** and only reads the school, so `parallel.map` can make several at once.
-- **Glossaries take longer.** The benchmark ends with some, on a machine where the ten weeks take 12 s and not 4.2. With a limit of 10 or 100, a class's recommendations took at most 0.1 s on four cores, and with 1,000, 0.6 s. A limit that lets in every text took 1.2 s for 30 beginners, or 3 s on one core, and a class of all 5,000 took 6 s with a limit of 100. A plan for a novel took at most 0.2 s there, and 0.4 s in other trials, since it uses no ladder.
+- **Glossaries take longer.** The benchmark ends with some, on a machine where the ten weeks take 12 s and not 4.2. With a limit of 10 or 100, a class's recommendations took at most 0.1 s on four cores, and with 1,000, 0.6 s. A limit that lets in every text took 1.2 s for 30 beginners, or 3 s on one core, and a class of all 5,000 took 7.5 s with a limit of 100. A plan for a novel took at most 0.2 s there, and 0.4 s in other trials, since it uses no ladder.
 
 Where learners of a like level differ, each word has a mask with one bit for each of 512 of them, and vector adders sum a text's counts for all at once ([core/zone.stet](core/zone.stet)). The words that they agree on come from stored sums ([core/index.stet](core/index.stet)).
 
@@ -112,7 +112,7 @@ The main claims are in [nextbook.stet](nextbook.stet), [proved.stet](proved.stet
 - Whether a count meets a threshold is decided exactly, with no rounding.
 - A text that a table recommends suits the learner, or every member of the class. Every text that does so is listed once, unless the class is empty. The coverage that it shows is the learner's, or the class's lowest.
 - A learner's glossary has each word once, with its count, and none that the learner knows. It brings the text to the threshold, and no shorter choice of words would. That goes for `glossary`, for a learner's recommendations, and for each step of a path, with the words known by then.
-- A class's sheet has each word once, with its count, and none that every member knows. Every member can read the text with it.
+- A class's sheet has each word once, with its count, and none that every member knows. Every member can read the text with it, and with any one word left off, some member couldn't. Each of its words is in some member's own glossary.
 - With a limit, a text is recommended exactly if `glossary_for_class` gives it a sheet within that limit, unless the class is empty. It's listed once, with that sheet. Both of its coverages are word-by-word counts, and the class's lowest.
 - Allowing a longer glossary never takes away a recommendation, or has a reachable goal called unreachable.
 - A goal is unreachable only if no order of reading gets there, starting from the meetings in the texts already read, and using neither those nor the skipped ones on the way. Here and below, a text can be read if any choice of words within the limit would be glossary enough.
@@ -130,6 +130,6 @@ The proofs are about calls that return. That a valid call doesn't panic or run f
 - The words that each step lists as learned.
 - No missing word is left out: reading really would teach all of the goal's other words. So that the gap's coverage can be reached, and that teaching the suggested words makes the goal reachable, are only tested too.
 - The order of recommendations, and their `total_unknown`.
-- The order of a glossary's words, and which of several equally common words it takes. That a class's sheet has just the words of its members' own glossaries.
+- The order of a glossary's words, and which of several equally common words it takes. The order of a class's sheet, and which word it keeps when two spare ones can't both go.
 
 Every kind of answer, down to `unknown_words`, the order of the missing words and which path is chosen, with its ties, is also tested against a plain version with no index ([compare/plain.stet](compare/plain.stet)), on made-up schools of many shapes that change as they go. The scripts in test/ run that comparison and the benchmark on the built package, both with this processor's widest vectors and without AVX-512. They don't run the code for arm64, or for x86-64 without AVX2, unless that's the processor at hand.
