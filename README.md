@@ -95,7 +95,7 @@ A glossary lists words with their counts in its text, commonest first, with ties
 | A new table and recommendations for a learner, or a class | 0.12 ms, or 0.7 ms | 0.13 s |
 | Planning a path | 2.7 ms on average | 2.7 s |
 
-- **Add the texts before the learners, if you can.** The first `add_learner` indexes the library. After that each new text is indexed as it comes, and the whole library again whenever it has doubled.
+- **Add the texts before the learners, if you can.** The first `add_learner` indexes the library. After that each new text is indexed as it comes, and the whole library again whenever it has doubled. That goes by the words listed in `add_text`, and not by the number of texts.
 - **Plans are quickest with the default `meetings`,** and for the first eight thresholds that are each given out twice. For those, the school keeps the reading that's open to nearly everyone ([paths/ladder.stet](paths/ladder.stet)). Other plans can take several times as long, and seconds if `meetings` is in the tens of thousands.
 - **A plan uses one core,** and only reads the school, so `parallel.map` can make several at once.
 - **Glossaries take longer.** The benchmark ends with some, on a machine where the ten weeks take 12 s and not 4.2. With a limit of 10 or 100, a class's recommendations took at most 0.1 s on four cores, and with 1,000, 0.6 s. A limit that lets in every text took 1.2 s for 30 beginners, or 3 s on one core, and a class of all 5,000 took 7.5 s with a limit of 100. A plan for a novel took at most 0.2 s there, and 0.4 s in other trials, since it uses no ladder.
@@ -112,23 +112,24 @@ The main claims are in [nextbook.stet](nextbook.stet), [proved.stet](proved.stet
 - Whether a count meets a threshold is decided exactly, with no rounding.
 - A text that a table recommends suits the learner, or every member of the class. Every text that does so is listed once, unless the class is empty. The coverage that it shows is the learner's, or the class's lowest.
 - A learner's glossary has each word once, with its count, and none that the learner knows. It brings the text to the threshold, and no shorter choice of words would. That goes for `glossary`, for a learner's recommendations, and for each step of a path, with the words known by then.
-- A class's sheet has each word once, with its count, and none that every member knows. Every member can read the text with it, and with any one word left off, some member couldn't. Each of its words is in some member's own glossary.
-- With a limit, a text is recommended exactly if `glossary_for_class` gives it a sheet within that limit, unless the class is empty. It's listed once, with that sheet. Both of its coverages are word-by-word counts, and the class's lowest.
-- Allowing a longer glossary never takes away a recommendation, or has a reachable goal called unreachable.
-- A goal is unreachable only if no order of reading gets there, starting from the meetings in the texts already read, and using neither those nor the skipped ones on the way. Here and below, a text can be read if any choice of words within the limit would be glossary enough.
-- No such reading teaches any of its missing words. Each is listed once, with its count in the goal. Their counts and the gap's coverage make up the goal's length, and `words_to_teach` of them, with as many of the next as the limit allows, bring that coverage to the threshold, where one fewer wouldn't.
-- A path has no more running words before its goal than any one text that the learner may read at the start, and that would alone make the goal readable.
+- A class's sheet has each word once, with its count, and none that every member knows. Every member can read the text with it, and with any one word left off, some member couldn't. Each of its words is in some member's own glossary. It needn't be the shortest sheet.
+- With a limit, a text is recommended exactly if the sheet from `glossary_for_class` is within that limit, unless the class is empty. So a text can be left out though another choice of words would fit. Each text is listed once, with its sheet. Both of its coverages are word-by-word counts, and the class's lowest.
+- Allowing a longer glossary never takes away a recommendation, or puts a goal out of reach.
+- A goal is called unreachable only if no order of reading gets there. That reading starts with the meetings from the texts already read, and doesn't use those texts or the skipped ones. Here and below, a text can be read if any choice of words within the limit would be glossary enough.
+- No such reading teaches any of an unreachable goal's missing words. Each is listed once, with its count in the goal, and the coverage that comes with them counts all of the goal's other words.
+- Teaching the first `words_to_teach` missing words, and glossing the next ones up to the limit, brings that coverage to the threshold. With one word fewer, it falls short.
+- If one text that the learner may read at the start would alone make the goal readable, the path has no more running words before the goal than that text has.
 - If a learner reads the start of a path, and it's planned again with those texts added to `already_read` and nothing else changed, the goal isn't called unreachable.
-- Once there's a learner, the library is indexed again whenever it has doubled, whatever order the school was filled in.
+- Once there's a learner, the library is indexed again whenever the words listed in `add_text` have doubled. That's only about when it's indexed. The order in which a school is filled can still cost much time and memory ([REVIEWS.md](REVIEWS.md)).
 
-The proofs are about calls that return. That a valid call doesn't panic or run forever is only tested. So are `texts`, `learners`, `title` and `name`, and that a small change takes little memory in a large school. No speed is proved.
+The proofs are about calls that return. That a valid call doesn't panic or run forever is only tested. So are `texts`, `learners`, `title` and `name`. No speed or use of memory is proved. A test shows that a small change usually takes little memory, but not what the costliest one takes.
 
 **Checked on every call:** each text on a path meets the learner's threshold with only its glossary and the words known by then, counting the texts already read, and that glossary is within the limit. The path ends with its goal, repeats no text, and has none on the way that's skipped or already read. `plan` would panic before it returned any other path. The check is proved to use the word-by-word count, which is also the coverage that each step shows, without its glossary and with it.
 
 **Only tested,** against a slow model that reads a word at a time ([tests/model.tests](tests/model.tests)), with and without `skip`, `already_read`, glossaries and ladders:
-- A reachable goal does get its path, and none of a path's texts can be left out.
+- A reachable goal gets a path and not a panic, and none of a path's texts can be left out.
 - The words that each step lists as learned.
-- No missing word is left out: reading really would teach all of the goal's other words. So that the gap's coverage can be reached, and that teaching the suggested words makes the goal reachable, are only tested too.
+- No missing word is left out: reading really would teach all of the goal's other words. Two things rest on that: the learner can reach the coverage that's shown, and teaching the suggested words makes the goal reachable.
 - The order of recommendations, and their `total_unknown`.
 - The order of a glossary's words, and which of several equally common words it takes. The order of a class's sheet, and which word it keeps when two spare ones can't both go.
 
