@@ -39,3 +39,26 @@ README names each of these gaps, so they aren't bugs. I saw each, and each could
 5. **`words_to_teach` can ask for more than is needed.** Ben knows izan, at 80%. The goal is izan 40, su 25, ur 20, ke 15, and a story is izan 60, ke 20, su 10, ur 10. He's told to learn two words, su and ur. Teaching just ke opens the story, and so the goal. Is a number that's enough all that teachers want?
 
 NOTES.md's open question, on which spare word goes, still stands. Its example gives su, ur, as it says.
+
+## 2027-01-08, at d8091b0
+
+I found no new bug: no wrong answer, and no panic on a valid call. The code hasn't changed since the review above, so its bug and its questions stand.
+
+### What I tried
+I looked where that review didn't, from callers that aren't committed, on four cores.
+- **A judge that doesn't use compare/plain.stet,** written from NOTES.md, which tries every choice of glossary. It checked the plans in 300,000 small histories, and 103,000 of those plans had two texts or more before the goal. Texts were listed a running word at a time, some were added twice, and each came after a refused one.
+- **Ladders at full size.** One school had ladders and took in texts as it ran, and its twin had none and got its texts first. They gave the same 149,000 plans, with up to 10,000 texts, both natural ones and long graded courses. Each goal was planned up to 12 times, with the last path's texts skipped or read, and with up to 90% of the library skipped.
+- **Several calls at once, and old answers.** Plans, tables and class recommendations ran inside `parallel` loops. A table and a copy of a school kept their answers while the school grew and was indexed again.
+- **The code without vectors.** The comparison in compare/ passes in a `--dev` build. I didn't run the package on arm64, whose runtime isn't installed here. The demo builds for Wasm and JavaScript, but I didn't run those.
+- **Times in larger libraries.** With 100,000 texts, `meetings` from 1 to 100 and limits from 0 to 3,000, the slowest of 375 plans for novels took 2.1 s. With 500,000 sentences, a path of 38,000 took 0.7 s. Adding 5,000 learners before 65,000 texts took 5.7 s, against 2.8 s the other way round.
+
+### Slow, but not counted as bugs
+- Past 65,536 texts, a table's `recommend` is over 20 times slower. For 5,000 learners it took 0.26 s with 65,000 texts, and 6.1 s with 66,000. README doesn't mention that.
+- With 10,500 texts in one language, a learner, and then 9,500 texts in another, a table of 5,000 learners of the second took 3.7 s. With all the texts added first, it took 0.3 s.
+- Where README says that a huge `meetings` takes seconds, it can be 45 s. That was with 20,000 meetings and 50,000 texts, and with 10,000 meetings and 200,000 sentences, each with a glossary. I don't count those as real settings.
+
+### For the owner to decide
+Each follows the rules in README and NOTES.md, so they aren't bugs. I saw each, and each could hurt a user. In all three, Ben knows only izan, at 95%.
+1. **A plan counts a forgotten word as known, if it's in a text that's been read.** A story is izan 190, su 10, and the goal is izan 80, su 20. Ben reads the story, and su is passed to `learn` and later to `forget`. With the story in `already_read`, as README advises, his path is just the goal, at 100 of 100, while `coverage` says 80 of 100. Should `forget` cancel the earlier meetings?
+2. **A text that's added twice is read twice.** A story is izan 95, su 5, and the goal is izan 80, su 20, which is unreachable. Once the story is imported again, with the same title and counts, the path is the story, the story and the goal. It's also recommended twice, and with one copy in `already_read` he's sent to the other. Should a repeat be refused?
+3. **With a glossary, a path can prefer a text of which the learner knows nothing.** One text is ke 49, ur 40, su 10, another is izan 190, su 10, and the goal is izan 60 and su, a, b and c 10 times each. With a limit of 3, Ben is given the first, at 0 of 99 with every word glossed, though the second needs no glossary and teaches su too. Should a glossed text need some least coverage?
