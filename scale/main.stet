@@ -1,0 +1,42 @@
+// Checks what a school costs as it grows, at sizes that only the built package can reach. Each run
+// makes the one check that its arguments name, so that the peak of memory is that check's own. It
+// panics if the check fails.
+import nextbook { Coverage, School, Threshold }
+import ./usage
+
+fn main() {
+  match Env.args() {
+    ["sentences"] => add_sentences_after_novels()
+    else => panic("there's no such check")
+  }
+}
+
+fn add_sentences_after_novels() {
+  start = Clock.monotonic()
+  forms = List.filled_by(45_000, at => "w{at}")
+  var school = School.new()
+  novels = List.filled_by(300, novel => {
+    counts = List.filled_by(15_000, at => (forms[(150 * novel + at) % forms.size][..], 1))
+    school.add_text("novel {novel}", counts)
+  })
+
+  ane = school.add_learner("Ane", ["w0"], Threshold.percent(95))
+  sentence = forms[..20].map(form => (form[..], 1))
+  sentences = List.filled_by(200_000, at => school.add_text("sentence {at}", sentence))
+  if school.coverage(ane, novels[0]) != (Coverage { known: 1, length: 15_000 })
+      or school.coverage(ane, novels[1]) != (Coverage { known: 0, length: 15_000 })
+      or sentences.any(text => school.coverage(ane, text) != Coverage { known: 1, length: 20 }) {
+    panic("a count is wrong")
+  }
+
+  school.learn(ane, forms[1..19].map(form => form[..]))
+  found = school.coverage_table([ane]).recommend(ane)
+  if found.map(item => item.text) != sentences
+      or found.any(item => item.coverage != Coverage { known: 19, length: 20 }) {
+    panic("the recommendations are wrong")
+  }
+
+  peak = usage.peak_megabytes()
+  Console.print("sentences after novels: {peak} MB, {(Clock.monotonic() - start).ms()} ms")
+  if peak > 400 { panic("the sentences took too much memory") }
+}

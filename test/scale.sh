@@ -1,0 +1,8 @@
+#!/bin/sh
+# Checks the memory and time that large schools take. The program panics if a check fails.
+set -e
+folder=$(mktemp -d)
+trap 'rm -r "$folder"' EXIT
+
+stet build scale/main.stet -o "$folder/scale"
+"$folder/scale" sentences
