@@ -56,7 +56,9 @@ pub type School { library: catalog.Library, roster: people.Roster, ladders: Ladd
   }
 
 // Whatever order a school was filled in, its index has kept up with its texts.
-spec fn School.is_indexed(self) -> Bool { @roster.learners.is_empty() or @library.is_fresh() }
+spec fn School.is_indexed(self) -> Bool {
+  @roster.learners.is_empty() or (@library.is_fresh() and @library.is_compact())
+}
 
 pub fn School.new() -> School {
   claim result.counts().is_empty(), every learner: LearnerId { result.threshold(learner) is none }
@@ -87,7 +89,8 @@ pub fn School.add_text(edit self, title: Str, counts: [(Str, Int)]) -> TextId fa
 }
 
 fn School.catch_up(edit self) {
-  claim @library.is_numbered(), @library.is_fresh(), @counts() == (old self).counts()
+  claim @library.is_numbered(), @library.is_fresh(), @library.is_compact()
+  claim @counts() == (old self).counts()
   claim @has_vocabularies_of(old self), @has_thresholds_of(old self)
 
   if @library.should_renumber() {

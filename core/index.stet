@@ -55,6 +55,8 @@ pub fn Index.grow_to(edit self, word_count: Size) { @postings.grow_to(word_count
 // A list of counters has one for each text, and some spare ones that fill up the last row.
 pub fn Index.counter_count(self) -> Size { @cuts[0].tail.size }
 
+pub spec fn Index.column_count(self) -> Int { @columns.word_count }
+
 pub fn Index.lengths(self) -> [u32] { @cuts[0].tail }
 
 // Returns the position of the cut whose tail is the most like these counters.

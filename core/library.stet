@@ -60,6 +60,11 @@ pub spec fn Library.is_fresh(self) -> Bool {
   @entries_when_numbered is some(then) and @given.sum(counts => counts.size) <= 2 * then
 }
 
+// A column has a count for every text, so too many would take far more memory than the texts do.
+pub spec fn Library.is_compact(self) -> Bool {
+  @index.column_count() * @texts.size <= 16 * @given.sum(counts => counts.size)
+}
+
 // Every word has the number that it had.
 pub spec fn Library.keeps_numbers(self, before: Library) -> Bool {
   before.dictionary.words.is_prefix_of(@dictionary.words) and @is_numbered() == before.is_numbered()

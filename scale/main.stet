@@ -2,11 +2,22 @@
 // makes the one check that its arguments name, so that the peak of memory is that check's own. It
 // panics if the check fails.
 import nextbook { Coverage, School, Threshold }
+import ./history { Batch, Texts, any_history, school_of, with_texts_first }
 import ./usage
+
+// Each word is in one text in 22, which is just often enough to be thought common.
+const scattered_words: List<Batch> = [
+  :texts(Texts { count: 4000, language: :basque, length: 1500, spread: :even(32_000) }),
+  :learners(1, :basque),
+  :texts(Texts { count: 3900, language: :basque, length: 20 }),
+]
 
 fn main() {
   match Env.args() {
     ["sentences"] => add_sentences_after_novels()
+    ["memory"] => compare_memory("scattered words", scattered_words)
+    ["memory", seed] =>
+      compare_memory("history {seed}", any_history(seed.to_u64() else panic("that's no seed")))
     else => panic("there's no such check")
   }
 }
@@ -39,4 +50,14 @@ fn add_sentences_after_novels() {
   peak = usage.peak_megabytes()
   Console.print("sentences after novels: {peak} MB, {(Clock.monotonic() - start).ms()} ms")
   if peak > 400 { panic("the sentences took too much memory") }
+}
+
+// The second school can use the memory that the first has given back.
+fn compare_memory(name: Str, batches: [Batch]) {
+  _ = school_of(with_texts_first(batches))
+  first = usage.peak_megabytes()
+  _ = school_of(batches)
+  mixed = usage.peak_megabytes()
+  Console.print("{name}: {mixed} MB, and {first} MB with the texts first")
+  if mixed > 3 * first { panic("the late texts took many times the memory") }
 }

@@ -6,3 +6,5 @@ trap 'rm -r "$folder"' EXIT
 
 stet build scale/main.stet -o "$folder/scale"
 "$folder/scale" sentences
+"$folder/scale" memory
+for seed in $(seq 24); do "$folder/scale" memory "$seed"; done
