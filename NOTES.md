@@ -16,6 +16,7 @@
 10. Allowing a longer glossary never takes away a recommendation, or puts my goal out of reach.
 11. No word on my class's sheet is one that we could all do without.
 12. Every word on our sheet is in some member's own glossary.
+13. Adding texts after my learners never takes many times the memory that adding them first would.
 
 ## Other rules
 - Coverage counts running words, and a text that's exactly on a threshold meets it.

@@ -6,7 +6,7 @@ fn fast_totals(entries: [Entry], vocabularies: [List<u64>], word_count: Size) ->
   length = u32(entries.sum(entry => Int(entry.count)))
   var shelf = Shelf.new()
   shelf.add(entries)
-  var index = Index.new(List.filled(word_count, 1), 1)
+  var index = Index.new(List.filled(word_count, 1), 1, word_count)
   index.add_texts(shelf, 0)
   bit_sets = vocabularies.map(bits => bits[..])
   totals = count_known(shelf, bit_sets, index.cuts[0], index.cuts[index.cuts.size - 1])

@@ -19,6 +19,10 @@ import ./vocabulary { Vocabulary }
 // A column takes about as long to read as postings for one text in this many.
 const column_share = 24
 
+// The columns start with no more counts than this for each of the texts' entries. Natural texts
+// need about half as many.
+const counts_per_entry = 8
+
 // It takes about as long to start on a word as to read this many postings.
 const cost_of_a_word = 30
 
@@ -34,12 +38,13 @@ pub type Index {
   claim has_the_rest(@postings, @texts, @columns.word_count)
 
 // Makes an empty index that suits some texts, given how many of them have each word, in falling
-// order.
-pub fn Index.new(text_counts: [Int], texts: Size) -> Index {
-  claim result.texts.is_empty()
+// order, and how many entries they have.
+pub fn Index.new(text_counts: [Int], texts: Size, entries: Size) -> Index {
+  claim result.texts.is_empty(), result.column_count() * texts <= counts_per_entry * entries
 
   cuts = cutting.space_out(text_counts)
-  common = text_counts.partition_point(count => count >= max(16, texts / column_share))
+  affordable = text_counts.first_items(counts_per_entry * entries / max(texts, 1))
+  common = affordable.partition_point(count => count >= max(16, texts / column_share))
   var index = Index { cuts, columns: Columns.new(common), postings: Postings.new() }
   index.grow_to(text_counts.size)
   for rare in common..text_counts.size {
@@ -55,7 +60,7 @@ pub fn Index.grow_to(edit self, word_count: Size) { @postings.grow_to(word_count
 // A list of counters has one for each text, and some spare ones that fill up the last row.
 pub fn Index.counter_count(self) -> Size { @cuts[0].tail.size }
 
-pub spec fn Index.column_count(self) -> Int { @columns.word_count }
+pub fn Index.column_count(self) -> Size { @columns.word_count }
 
 pub fn Index.lengths(self) -> [u32] { @cuts[0].tail }
 

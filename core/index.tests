@@ -9,7 +9,8 @@ test "the index has the plain counts, for a vocabulary or for one word" (seed: u
     chosen.sorted().map(word => Entry { word, count: u32(rng.between(1, 1 << rng.below(20))) })
   })
 
-  var index = Index.new(List.filled_by(words, word => 1000 / (word + 1)), rng.below(texts.size + 1))
+  text_counts = List.filled_by(words, word => 1000 / (word + 1))
+  var index = Index.new(text_counts, rng.below(texts.size + 1), text_counts.sum())
   var shelf = Shelf.new()
   at_once = rng.below(texts.size + 1)
   for entries in texts[..at_once] { shelf.add(entries) }

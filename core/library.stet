@@ -10,6 +10,9 @@ import ./renumbering
 import ./sums { is_merged, same_counts }
 import ./threshold { Coverage }
 
+// This is enough above what the columns start with that they're seldom laid out again.
+const most_counts_per_entry = 12
+
 pub type TextId = index of Library.texts
 
 pub data Document { title: Text, length: u32 }
@@ -21,10 +24,10 @@ pub data WordCount { word: Text, count: Int }
 pub type Library {
   pub readonly texts: List<Document> = [],
   pub readonly shelf: Shelf = Shelf.new(),
-  pub readonly index: Index = Index.new([], 0),
+  pub readonly index: Index = Index.new([], 0, 0),
   pub readonly dictionary: Dictionary = Dictionary.new(),
   pub readonly longest: u32 = 0,
-  entry_count: Int = 0,
+  entry_count: Size = 0,
   entries_when_numbered: Int? = none,
   // Each text's spellings and counts as the caller gave them, and then with numbers for spellings.
   pub readonly given: ProofOnly<List<List<(Text, Int)>>> = proof_only([]),
@@ -62,7 +65,7 @@ pub spec fn Library.is_fresh(self) -> Bool {
 
 // A column has a count for every text, so too many would take far more memory than the texts do.
 pub spec fn Library.is_compact(self) -> Bool {
-  @index.column_count() * @texts.size <= 16 * @given.sum(counts => counts.size)
+  @index.column_count() * @texts.size <= 12 * @given.sum(counts => counts.size)
 }
 
 // Every word has the number that it had.
@@ -164,15 +167,17 @@ fn shelve(edit shelf: Shelf, listed: [Entry], should_merge: Bool) {
   }
 }
 
-// Renumbering rewrites every text and vocabulary, so it waits until the library has doubled.
+// Renumbering rewrites every text and vocabulary, so it waits until the library has doubled, or
+// until many short texts have made the columns too large.
 pub fn Library.should_renumber(self) -> Bool {
   earlier = @entries_when_numbered else return true
   @entry_count - earlier > earlier
+    or @index.column_count() * @texts.size > most_counts_per_entry * @entry_count
 }
 
 // Numbers the words by how many texts have them, and returns the new number for each old one.
 pub fn Library.renumber(edit self) -> List<WordId> {
-  claim @is_numbered(), @is_fresh(), @given == old @given
+  claim @is_numbered(), @is_fresh(), @is_compact(), @given == old @given
   claim dictionary.is_renumbered(@dictionary.words, old @dictionary.words, result)
 
   text_counts = count_texts(@shelf, @dictionary.word_count())
@@ -198,7 +203,7 @@ pub fn Library.renumber(edit self) -> List<WordId> {
     shelved_again((old @listed)[text], (old @shelf.texts)[text], runs, @texts[text].length, numbers)
   }
 
-  @index = Index.new(order.map(word => text_counts[word]), @texts.size)
+  @index = Index.new(order.map(word => text_counts[word]), @texts.size, @entry_count)
   @index.add_texts(@shelf, 0)
   @entries_when_numbered = @entry_count
   numbers
