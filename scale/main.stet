@@ -12,12 +12,20 @@ const scattered_words: List<Batch> = [
   :texts(Texts { count: 3900, language: :basque, length: 20 }),
 ]
 
+const second_language: List<Batch> = [
+  :texts(Texts { count: 10_500, language: :basque, length: 800 }),
+  :learners(1, :basque),
+  :texts(Texts { count: 9500, language: :spanish, length: 800 }),
+  :learners(5000, :spanish),
+]
+
 fn main() {
   match Env.args() {
     ["sentences"] => add_sentences_after_novels()
     ["memory"] => compare_memory("scattered words", scattered_words)
     ["memory", seed] =>
       compare_memory("history {seed}", any_history(seed.to_u64() else panic("that's no seed")))
+    ["table"] => compare_tables("a second language", second_language)
     else => panic("there's no such check")
   }
 }
@@ -60,4 +68,27 @@ fn compare_memory(name: Str, batches: [Batch]) {
   mixed = usage.peak_megabytes()
   Console.print("{name}: {mixed} MB, and {first} MB with the texts first")
   if mixed > 3 * first { panic("the late texts took many times the memory") }
+}
+
+fn compare_tables(name: Str, batches: [Batch]) {
+  (first, mixed) = (school_of(with_texts_first(batches)), school_of(batches))
+  learners = first.learners()
+  (first_time, mixed_time) = usage.time_both(
+    () => { _ = first.coverage_table(learners) },
+    () => { _ = mixed.coverage_table(learners) },
+  )
+
+  Console.print(
+    "{name}: a table in {mixed_time.ms()} ms, and {first_time.ms()} ms with the texts first"
+  )
+  if mixed_time > first_time * 3 { panic("the late texts made the table slow") }
+
+  (expected, counted) = (first.coverage_table(learners), mixed.coverage_table(learners))
+  texts = first.texts()
+  for learner in learners {
+    if counted.recommend(learner) != expected.recommend(learner)
+        or texts.any(text => counted.get(learner, text) != expected.get(learner, text)) {
+      panic("the order of adding changed an answer")
+    }
+  }
 }

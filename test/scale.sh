@@ -8,3 +8,4 @@ stet build scale/main.stet -o "$folder/scale"
 "$folder/scale" sentences
 "$folder/scale" memory
 for seed in $(seq 24); do "$folder/scale" memory "$seed"; done
+"$folder/scale" table
