@@ -23,11 +23,15 @@ fn main() {
   match Env.args() {
     ["sentences"] => add_sentences_after_novels()
     ["memory"] => compare_memory("scattered words", scattered_words)
-    ["memory", seed] =>
-      compare_memory("history {seed}", any_history(seed.to_u64() else panic("that's no seed")))
+    ["memory", seed] => compare_memory("history {seed}", history_for(seed))
     ["table"] => compare_tables("a second language", second_language)
+    ["table", seed] => compare_tables("history {seed}", history_for(seed))
     else => panic("there's no such check")
   }
+}
+
+fn history_for(seed: [u8]) -> List<Batch> {
+  any_history(seed.to_u64() else panic("that's no seed"))
 }
 
 fn add_sentences_after_novels() {

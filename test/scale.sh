@@ -7,5 +7,8 @@ trap 'rm -r "$folder"' EXIT
 stet build scale/main.stet -o "$folder/scale"
 "$folder/scale" sentences
 "$folder/scale" memory
-for seed in $(seq 24); do "$folder/scale" memory "$seed"; done
 "$folder/scale" table
+for seed in $(seq 24); do
+  "$folder/scale" memory "$seed"
+  "$folder/scale" table "$seed"
+done
