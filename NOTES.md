@@ -17,6 +17,7 @@
 11. No word on my class's sheet is one that we could all do without.
 12. Every word on our sheet is in some member's own glossary.
 13. Adding texts after my learners never takes many times the memory that adding them first would.
+14. The order in which I mix adding texts and adding learners changes no answer.
 
 ## Other rules
 - Coverage counts running words, and a text that's exactly on a threshold meets it.

@@ -3,6 +3,7 @@ part proofs/library
 
 import ./commonest { is_falling }
 import ./dictionary { Dictionary, WordId }
+import ./drift { Drift }
 import ./entries { Entry, Runs, Shelf }
 import ./index { Index }
 import ./precedence { is_ranked }
@@ -29,6 +30,7 @@ pub type Library {
   pub readonly longest: u32 = 0,
   entry_count: Size = 0,
   entries_when_numbered: Int? = none,
+  drift: Drift = Drift.new([]),
   // Each text's spellings and counts as the caller gave them, and then with numbers for spellings.
   pub readonly given: ProofOnly<List<List<(Text, Int)>>> = proof_only([]),
   listed: ProofOnly<List<List<Entry>>> = proof_only([]),
@@ -144,7 +146,11 @@ pub fn Library.add_text(edit self, title: Str, counts: [(Str, Int)]) -> TextId f
   @longest = max(@longest, length)
   @entry_count += listed.size
   shelve(edit @shelf, listed, @entries_when_numbered is not none)
-  if @entries_when_numbered is not none { @index.add_texts(@shelf, @texts.size) }
+  if @entries_when_numbered is not none {
+    @index.add_texts(@shelf, @texts.size)
+    @drift.add_text(@shelf.entries(@texts.size))
+  }
+
   @texts.push(Document { title, length })
   @given = proof_only(@given + [present(counts)])
   @listed = proof_only(@listed + [listed])
@@ -168,12 +174,17 @@ fn shelve(edit shelf: Shelf, listed: [Entry], should_merge: Bool) {
 }
 
 // Renumbering rewrites every text and vocabulary, so it waits until the library has doubled, or
-// until many short texts have made the columns too large.
+// until the newer texts have made the index too large or too slow.
 pub fn Library.should_renumber(self) -> Bool {
   earlier = @entries_when_numbered else return true
   @entry_count - earlier > earlier
     or @index.column_count() * @texts.size > most_counts_per_entry * @entry_count
+    or @drift.unexpected > @usual_cost()
 }
+
+// Each unexpected entry may be one more posting to read for each learner in a table. This is about
+// how many take as long as the rest of the work for that learner, or a little fewer.
+fn Library.usual_cost(self) -> Int { 10_000 + @texts.size + @entry_count / 128 }
 
 // Numbers the words by how many texts have them, and returns the new number for each old one.
 pub fn Library.renumber(edit self) -> List<WordId> {
@@ -203,7 +214,9 @@ pub fn Library.renumber(edit self) -> List<WordId> {
     shelved_again((old @listed)[text], (old @shelf.texts)[text], runs, @texts[text].length, numbers)
   }
 
-  @index = Index.new(order.map(word => text_counts[word]), @texts.size, @entry_count)
+  falling_counts = order.map(word => text_counts[word])
+  @drift = Drift.new(falling_counts)
+  @index = Index.new(falling_counts, @texts.size, @entry_count)
   @index.add_texts(@shelf, 0)
   @entries_when_numbered = @entry_count
   numbers

@@ -8,7 +8,9 @@ stet build scale/main.stet -o "$folder/scale"
 "$folder/scale" sentences
 "$folder/scale" memory
 "$folder/scale" table
-for seed in $(seq 24); do
+
+# The last few have a great many short texts, where a few new words are enough to slow a table.
+for seed in $(seq 24) 35 40 96 118; do
   "$folder/scale" memory "$seed"
   "$folder/scale" table "$seed"
 done
