@@ -12,7 +12,7 @@ import ./sums { is_merged, same_counts }
 import ./threshold { Coverage }
 
 // This is enough above what the columns start with that they're seldom laid out again.
-const most_counts_per_entry = 12
+const most_counts_per_entry = 10
 
 pub type TextId = index of Library.texts
 
@@ -67,7 +67,7 @@ pub spec fn Library.is_fresh(self) -> Bool {
 
 // A column has a count for every text, so too many would take far more memory than the texts do.
 pub spec fn Library.is_compact(self) -> Bool {
-  @index.column_count() * @texts.size <= 12 * @given.sum(counts => counts.size)
+  @index.column_count() * @texts.size <= 10 * @given.sum(counts => counts.size)
 }
 
 // Every word has the number that it had.

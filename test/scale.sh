@@ -9,8 +9,8 @@ stet build scale/main.stet -o "$folder/scale"
 "$folder/scale" memory
 "$folder/scale" table
 
-# The last few have a great many short texts, where a few new words are enough to slow a table.
-for seed in $(seq 24) 35 40 96 118; do
+# The last few were the costliest in a longer search.
+for seed in $(seq 24) 35 40 96 114 118; do
   "$folder/scale" memory "$seed"
   "$folder/scale" table "$seed"
 done
