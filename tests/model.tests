@@ -102,17 +102,18 @@ pub fn Reader.can_reach(
 pub fn World.school(self, late: Size = 0) -> School {
   var school = School.new()
   for text in @texts[..@texts.size - late] { add_words(edit school, text) }
-  for reader in @readers {
-    known = reader.known.keys()
-    threshold = Threshold { basis_points: reader.basis_points }
-    _ = school.add_learner("learner", known.map(word => word[..]), threshold)
-  }
-
+  for reader in @readers { add_reader(edit school, reader) }
   for text in @texts.last_items(late) { add_words(edit school, text) }
   school
 }
 
-fn add_words(edit school: School, text: [Text]) {
+pub fn add_reader(edit school: School, reader: Reader) {
+  known = reader.known.keys()
+  threshold = Threshold { basis_points: reader.basis_points }
+  _ = school.add_learner("learner", known.map(word => word[..]), threshold)
+}
+
+pub fn add_words(edit school: School, text: [Text]) {
   _ = school.add_text("text", text.map(word => (word[..], 1)))
 }
 
