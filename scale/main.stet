@@ -1,7 +1,7 @@
 // Checks what a school costs as it grows, at sizes that only the built package can reach. Each run
 // makes the one check that its arguments name, so that the peak of memory is that check's own. It
 // panics if the check fails.
-import nextbook { Coverage, School, Threshold }
+import nextbook { Coverage, Recommendation, School, Threshold }
 import ./history { Batch, Texts, any_history, school_of, with_texts_first }
 import ./usage
 
@@ -26,6 +26,7 @@ fn main() {
     ["memory", seed] => compare_memory("history {seed}", history_for(seed))
     ["table"] => compare_tables("a second language", second_language)
     ["table", seed] => compare_tables("history {seed}", history_for(seed))
+    ["recommend"] => compare_recommending(65_000, 66_000, 5000)
     else => panic("there's no such check")
   }
 }
@@ -95,4 +96,48 @@ fn compare_tables(name: Str, batches: [Batch]) {
       panic("the order of adding changed an answer")
     }
   }
+}
+
+// The larger library begins with the smaller one's texts.
+fn compare_recommending(fewer: Size, more: Size, learner_count: Size) {
+  (smaller, larger) = (sentence_school(fewer, learner_count), sentence_school(more, learner_count))
+  learners = smaller.learners()
+  classes = learners.chunks(20).list()
+  (before, after) = (smaller.coverage_table(learners), larger.coverage_table(learners))
+  check_growth(
+    "learners, from {fewer} texts to {more}",
+    usage.time_both(
+      () => for learner in learners { _ = before.recommend(learner) },
+      () => for learner in learners { _ = after.recommend(learner) },
+    ),
+  )
+
+  check_growth(
+    "classes, from {fewer} texts to {more}",
+    usage.time_both(
+      () => for members in classes { _ = before.recommend_for_class(members) },
+      () => for members in classes { _ = after.recommend_for_class(members) },
+    ),
+  )
+
+  if learners.any(id => among_first(fewer, after.recommend(id)) != before.recommend(id))
+      or classes.any(
+        ids => among_first(fewer, after.recommend_for_class(ids)) != before.recommend_for_class(ids)
+      ) {
+    panic("later texts changed the recommendations of earlier ones")
+  }
+}
+
+fn sentence_school(count: Size, learners: Size) -> School {
+  school_of([:texts(Texts { count, language: :basque, length: 30 }), :learners(learners, :basque)])
+}
+
+fn among_first(count: Size, found: [Recommendation]) -> List<Recommendation> {
+  found.filter(item => Int(item.text) < count)
+}
+
+fn check_growth(name: Str, times: (Duration, Duration)) {
+  (before, after) = times
+  Console.print("recommending to {name}: {before.ms()} ms, and then {after.ms()} ms")
+  if after > before * 2 { panic("a few more texts made recommending slow") }
 }
