@@ -129,6 +129,9 @@ pub fn CoverageTable.recommend(self, learner: LearnerId) -> List<Recommendation>
     if @suits(learner, row) { times_listed(result, row) == 1 }
   }
 
+  // However large the library is, this never takes the slow way.
+  claim CoverageTable.judge_each never called
+
   column = @column(learner)
   ranked = column.ranked else return @judge_each([learner])
   found = describe(ranked, column, @bases[column.base], @lengths)
@@ -178,6 +181,9 @@ pub fn CoverageTable.recommend_for_class(self, members: [LearnerId]) -> List<Rec
   }
 
   claim if members.is_empty() { result.is_empty() }
+
+  // However many texts there are, the slow way is only for totals that might not fit in 32 bits.
+  claim before CoverageTable.judge_each(_, judged) { judged.size * @longest >= 1 << 32 }
 
   if members.is_empty() { return [] }
   strictest_first = @strictest_first(members)

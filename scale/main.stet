@@ -27,6 +27,9 @@ fn main() {
     ["table"] => compare_tables("a second language", second_language)
     ["table", seed] => compare_tables("history {seed}", history_for(seed))
     ["recommend"] => compare_recommending(65_000, 66_000, 5000)
+    ["doublings"] => for bits in 16..=19 {
+      compare_recommending((1 << bits) - 500, (1 << bits) + 500, 200)
+    }
     else => panic("there's no such check")
   }
 }

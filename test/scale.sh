@@ -9,6 +9,7 @@ stet build scale/main.stet -o "$folder/scale"
 "$folder/scale" memory
 "$folder/scale" table
 "$folder/scale" recommend
+"$folder/scale" doublings
 
 # The last few were the costliest in a longer search.
 for seed in $(seq 24) 35 40 96 114 118; do
