@@ -275,7 +275,8 @@ pub fn School.glossary_for_class(self, members: [LearnerId], text: TextId) -> Li
 
 // Counts how much of every text each of these learners can read. Pass `learners()` for the whole
 // school. Learners are counted faster together than one at a time. The table usually takes a little
-// over a byte for each learner and text, and two more if the text suits them.
+// over a byte for each learner and text, and two more if the text suits them, or four in a library
+// of over 65,536 texts.
 pub fn School.coverage_table(self, learners: [LearnerId]) -> CoverageTable {
   claim every id: LearnerId { result.has_learner(id) == learners.has(id) }
   claim every id: TextId { result.has_text(id) == (Int(id) < @counts().size) }

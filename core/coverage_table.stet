@@ -133,29 +133,27 @@ pub fn CoverageTable.recommend(self, learner: LearnerId) -> List<Recommendation>
   claim CoverageTable.judge_each never called
 
   column = @column(learner)
-  ranked = column.ranked else return @judge_each([learner])
-  found = describe(ranked, column, @bases[column.base], @lengths)
+  found = describe(column, @bases[column.base], @lengths)
 
   found
 }
 
-simd fn describe(
-  ranked: [u16],
-  column: Column,
-  base: [u32],
-  lengths: [u32],
-) -> List<Recommendation> {
+simd fn describe(column: Column, base: [u32], lengths: [u32]) -> List<Recommendation> {
   require base.size == lengths.size
   proved require base == column.unknown.base
-  claim lists_rows(result, ranked), have_coverages(result, lengths, column.unknown.counts)
+  claim lists_rows(result, column.ranked.texts())
+  claim have_coverages(result, lengths, column.unknown.counts)
 
   simd512.enable()
   unknown = column.unknown.unpack(base)
-  describe_rows(ranked, lengths, unknown, unknown)
+  match column.ranked {
+    :narrow(rows) => describe_rows(rows.map(row => u32(row)), lengths, unknown, unknown)
+    :wide(rows) => describe_rows(rows, lengths, unknown, unknown)
+  }
 }
 
 inline fn describe_rows(
-  ranked: [u16],
+  ranked: [u32],
   lengths: [u32],
   most: [u32],
   total: [u32],
@@ -182,14 +180,14 @@ pub fn CoverageTable.recommend_for_class(self, members: [LearnerId]) -> List<Rec
 
   claim if members.is_empty() { result.is_empty() }
 
-  // However many texts there are, the slow way is only for totals that might not fit in 32 bits.
-  claim before CoverageTable.judge_each(_, judged) { judged.size * @longest >= 1 << 32 }
+  // However many texts there are, the slow way is only for totals that could fill 32 bits.
+  claim before CoverageTable.judge_each(_, judged) { judged.size * @longest >= 0xffff_ffff }
 
   if members.is_empty() { return [] }
   strictest_first = @strictest_first(members)
   prove every row: Int { @suits_all(members, row) == @suits_all(strictest_first, row) }
 
-  if ranking.can_rank(@lengths.size, i128(strictest_first.size) * @longest) {
+  if i128(strictest_first.size) * @longest < too_hard {
     @judge_all(strictest_first)
   } else {
     @judge_each(strictest_first)
@@ -265,7 +263,7 @@ inline fn ease(
   }
 }
 
-// This is slower than judge_all, but works for any number of texts of any length.
+// This is slower than judge_all, but works for any number of members, and texts of any length.
 fn CoverageTable.judge_each(self, members: [LearnerId]) -> List<Recommendation> {
   claim @is_verdict(members, result), every item in result { @has_least_coverage(item, members) }
 

@@ -2,7 +2,8 @@
 //
 // Each text gets a key of 32 bits, with its share rounded in the high bits and its number in the
 // low ones, and the keys are sorted as plain numbers. Rounding never reverses two shares, so only
-// texts whose rounded shares are the same have to be compared exactly.
+// texts whose rounded shares are the same have to be compared exactly. A larger library leaves
+// fewer bits for the share, so it has more of those.
 part proofs/ranking
 
 import masks
@@ -10,9 +11,6 @@ import cpu/simd512
 import sorted/numbers as sorting
 import ./threshold { Threshold }
 import ./vocabulary { each_bit }
-
-// An F32 holds every whole number up to this.
-const exact_in_a_float = 1 << 24
 
 // For each mask of eight lanes, the positions of its set bits.
 const set_positions: PositionLists = List.filled_by(256, mask => positions_in(mask))
@@ -47,12 +45,6 @@ fn check_positions(positions: [u32; 8], mask: u8) -> Bool {
   }
 }
 
-// Whether `rank` can be used for this many texts, whose lengths and unknown words are at most
-// `most`.
-pub fn can_rank(text_count: Size, most: i128) -> Bool {
-  text_count <= 1 << 16 and most <= exact_in_a_float
-}
-
 // Returns the numbers of the texts that meet the threshold by `judged`, ordered by `unknown`, which
 // is at most `members` times as much. The lists have room for a multiple of 16 texts, and a spare
 // one's length is 0.
@@ -62,12 +54,12 @@ pub simd fn rank(
   threshold: Threshold,
   unknown: [u32],
   members: Size,
-) -> List<u16> {
+) -> List<u32> {
   require judged.size == lengths.size, unknown.size == lengths.size
-  require lengths.size <= 1 << 16, lengths.size % 16 == 0
+  require lengths.size <= 1 << 32, lengths.size % 16 == 0
 
   // Each suitable text is listed once, and no other is. Their order is only tested.
-  claim every text: u16 {
+  claim every text: u32 {
     result.count_of(text) == Int(is_suitable(lengths, judged, threshold, text))
   }
 
@@ -79,7 +71,7 @@ pub simd fn rank(
 
   var keys = List.filled(lengths.size + 64, u32(0)), count: Size = 0
   for block in 0..lengths.size / 16 {
-    invariant every text: u16 {
+    invariant every text: u32 {
       keys_for(keys[..count], text_mask, text)
         == Int(text < 16 * block and is_suitable(lengths, judged, threshold, text))
     }
@@ -93,7 +85,8 @@ pub simd fn rank(
 
     var row = [u32(0); 16]
     for k in 0..16 {
-      share = F32(i32.wrap(some_unknown[k])) / F32(i32.wrap(some_lengths[k]))
+      // An F32 would round large counts before they're divided, which could reverse two shares.
+      share = F32(F64(some_unknown[k]) / F64(some_lengths[k]))
       row[k] =
         key_of(low_bits_of(top_level - share * scale), u32.wrap(16 * block) +% u32(k), text_bits)
     }
@@ -103,8 +96,8 @@ pub simd fn rank(
 
   spec unsorted = keys[..count]
   sorting.sort_u32s(edit keys[..count])
-  var order = keys[..count].map(key => u16.wrap(key & text_mask))
-  prove every text: u16 { order.count_of(text) == keys_for(unsorted, text_mask, text) } by {
+  var order = keys[..count].map(key => key & text_mask)
+  prove every text: u32 { order.count_of(text) == keys_for(unsorted, text_mask, text) } by {
     sorted_keys_count(unsorted, keys[..count], order, text_mask, text)
   }
 
@@ -120,10 +113,10 @@ pub spec fn is_suitable(lengths: [u32], unknown: [u32], threshold: Threshold, te
 }
 
 inline fn key_of(level: u32, text: u32, text_bits: Int) -> u32 {
-  require 0 <= text_bits <= 16
+  require 0 <= text_bits <= 32
   claim if text < 1 << text_bits { (result & u32((1 << text_bits) - 1)) == text } by bits
 
-  (level <<% text_bits) | text
+  (level *% u32.wrap(1 << text_bits)) | text
 }
 
 // Adds the keys of a row whose bits are set. They're for the texts from `first`.
@@ -138,14 +131,14 @@ inline fn add_keys(
   proved require count + 16 <= keys.size
   proved require every k in 0..16 { (row[k] & text_mask) == first + k }
   claim count <= old count + 16
-  claim every text: u16 {
+  claim every text: u32 {
     keys_for(keys[..count], text_mask, text)
       == keys_for((old keys)[..old count], text_mask, text) + Int(has_bit(wanted, text - first))
   }
 
   for half in 0..2 {
     invariant count <= old count + 8 * half
-    invariant every text: u16 {
+    invariant every text: u32 {
       keys_for(keys[..count], text_mask, text)
         == keys_for((old keys)[..old count], text_mask, text)
           + Int(text - first < 8 * half and has_bit(wanted, text - first))
@@ -170,7 +163,7 @@ inline fn pack(
   first: ProofOnly<Int>,
 ) -> [u32; 8] {
   proved require every k in 0..8 { (eight[k] & text_mask) == first + k }
-  claim every text: u16 {
+  claim every text: u32 {
     keys_for(result[..mask.count_ones()], text_mask, text)
       == Int(0 <= text - first < 8 and has_bit(mask, text - first))
   }
@@ -179,7 +172,7 @@ inline fn pack(
   var packed = [u32(0); 8]
   for k in 0..8 { packed[k] = eight[positions[k] & 7] }
   prove every k in 0..8 { (packed[k] & text_mask) == first + (positions[k] & 7) }
-  prove every text: u16 {
+  prove every text: u32 {
     keys_for(packed[..mask.count_ones()], text_mask, text)
       == Int(0 <= text - first < 8 and has_bit(mask, text - first))
   } by {
@@ -203,7 +196,7 @@ inline fn positions_of(lists: PositionLists, mask: u8) -> [u32; 8] {
 
 // Sorts each run of texts whose keys have the same rounded share.
 inline fn settle_ties(
-  edit order: [u16],
+  edit order: [u32],
   keys: [u32],
   text_mask: u32,
   lengths: [u32],
@@ -230,7 +223,7 @@ inline fn settle_ties(
 inline fn low_bits_of(level: F32) -> u32 { (level + 8_388_608.0).bits() }
 
 // The texts with equal shares are already in the order of their numbers, and stay so.
-inline fn sort_exactly(edit texts: [u16], lengths: [u32], unknown: [u32]) {
+inline fn sort_exactly(edit texts: [u32], lengths: [u32], unknown: [u32]) {
   claim is_permutation(texts, old texts)
 
   if texts.size > 8 {
@@ -248,6 +241,6 @@ inline fn sort_exactly(edit texts: [u16], lengths: [u32], unknown: [u32]) {
   }
 }
 
-fn has_more_to_learn(a: u16, b: u16, lengths: [u32], unknown: [u32]) -> Bool {
+fn has_more_to_learn(a: u32, b: u32, lengths: [u32], unknown: [u32]) -> Bool {
   u64(unknown[a]) * lengths[b] > u64(unknown[b]) * lengths[a]
 }

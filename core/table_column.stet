@@ -5,6 +5,7 @@ import ./library { Library }
 import ./packed_counts { PackedCounts }
 import ./ranking
 import ./sums
+import ./text_list { TextList }
 import ./threshold { Threshold }
 
 pub data Column {
@@ -12,7 +13,7 @@ pub data Column {
   base: Size,  // The position of the cut that the counts are packed against.
   unknown: PackedCounts,
   // The texts to recommend. They're put in order as the table is made, since that's on all cores.
-  ranked: List<u16>?,
+  ranked: TextList,
 }
 
 // `unknown` has the running words of each text that the learner doesn't know.
@@ -22,12 +23,7 @@ pub fn Column.new(library: Library, threshold: Threshold, unknown: [u32]) -> Col
 
   lengths = library.index.lengths()
   base = library.index.nearest_cut(unknown)
-  ranked = if ranking.can_rank(lengths.size, library.longest) {
-    ranking.rank(lengths, unknown, threshold, unknown, 1)
-  } else {
-    none
-  }
-
+  ranked = TextList.of(ranking.rank(lengths, unknown, threshold, unknown, 1))
   Column {
     threshold,
     base,
@@ -50,9 +46,8 @@ pub spec fn Column.fits(self, index: Index) -> Bool {
 }
 
 pub spec fn Column.is_ranked_by(self, lengths: [u32]) -> Bool {
-  ranked = @ranked else return true
-  lengths.size <= 1 << 16
-    and every text: u16 { ranked.count_of(text) == Int(@suits(lengths, text)) }
+  lengths.size <= 1 << 32
+    and every text: u32 { @ranked.texts().count_of(text) == Int(@suits(lengths, text)) }
 }
 
 pub spec fn Column.suits(self, lengths: [u32], text: Int) -> Bool {

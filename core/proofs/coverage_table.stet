@@ -12,9 +12,9 @@ spec fn CoverageTable.is_strictest_first(self, members: [LearnerId]) -> Bool {
   }
 }
 
-spec fn lists_rows(found: [Recommendation], rows: [u16]) -> Bool {
-  (every item in found { Int(item.text) < 1 << 16 })
-    and every row: u16 { times_listed(found, row) == rows.count_of(row) }
+spec fn lists_rows(found: [Recommendation], rows: [u32]) -> Bool {
+  (every item in found { Int(item.text) < 1 << 32 })
+    and every row: u32 { times_listed(found, row) == rows.count_of(row) }
 }
 
 spec fn are_lengths(lengths: [u32], text_count: Size, longest: u32) -> Bool {

@@ -4,12 +4,11 @@ spec fn keys_for(keys: [u32], text_mask: u32, text: Int) -> Int {
   keys.count(key => (key & text_mask) == text)
 }
 
-proof fn sorted_keys_count(unsorted: [u32], keys: [u32], order: [u16], text_mask: u32, text: u16) {
-  require is_permutation(keys, unsorted), text_mask <= 0xffff, order.size == keys.size
-  require every at in 0..keys.size { order[at] == u16.wrap(keys[at] & text_mask) }
+proof fn sorted_keys_count(unsorted: [u32], keys: [u32], order: [u32], text_mask: u32, text: u32) {
+  require is_permutation(keys, unsorted), order.size == keys.size
+  require every at in 0..keys.size { order[at] == keys[at] & text_mask }
   claim order.count_of(text) == keys_for(unsorted, text_mask, text)
 
-  prove every at in 0..keys.size { order[at] == keys[at] & text_mask }
   prove every n in 0..=keys.size {
     order[..n].count_of(text) == keys_for(keys[..n], text_mask, text)
   }
