@@ -14,6 +14,7 @@ import ./core/learners as people
 import ./core/library as catalog
 import ./core/precedence
 import ./core/readable { count_with, has_counts, is_own_glossary, is_readable, words_of }
+import ./core/repeats
 import ./core/sheet
 import ./core/sums
 import ./core/threshold as shares
@@ -50,7 +51,13 @@ pub type School { library: catalog.Library, roster: people.Roster, ladders: Ladd
     people.is_within(learner.vocabulary, @library.dictionary.words.size)
   }
   claim @ladders.are_for(@library)
-  claim every pub method except [add_text] { @counts() == (old self).counts() }
+  // No two texts have the same title and counts.
+  claim every text, counts in @counts() {
+    every earlier in 0..text { not @has_text(earlier, @titles()[text], counts) }
+  }
+  claim every pub method except [add_text] {
+    @counts() == (old self).counts() and @titles() == (old self).titles()
+  }
   claim every pub method {
     if (old self).is_indexed() { @is_indexed() }
   }

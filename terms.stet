@@ -4,6 +4,15 @@ part of nextbook
 // This is each text's words and counts as they were given, without those whose count is 0.
 pub spec fn School.counts(self) -> [List<(Text, Int)>] { @library.given }
 
+pub spec fn School.titles(self) -> [Text] { @library.texts.map(document => document.title) }
+
+// The text with this id has this title, byte for byte, and the same count of every word.
+pub spec fn School.has_text(self, text: Int, title: Text, counts: [(Text, Int)]) -> Bool {
+  0 <= text < @counts().size
+    and @titles()[text] == title
+    and repeats.are_same_counts(@counts()[text], counts)
+}
+
 pub spec fn School.knows(self, learner: LearnerId, word: Text) -> Bool {
   @roster.learners.get(Int(learner)) is some(found)
     and people.knows(found.vocabulary, @library.dictionary.words, word)
