@@ -18,6 +18,7 @@
 12. Every word on our sheet is in some member's own glossary.
 13. Adding texts after my learners never takes many times the memory that adding them first would.
 14. The order in which I mix adding texts and adding learners changes no answer.
+15. My school never has two texts with the same title and counts, and no other text is refused as a repeat.
 
 ## Other rules
 - Coverage counts running words, and a text that's exactly on a threshold meets it.

@@ -75,18 +75,27 @@ pub fn School.new() -> School {
 }
 
 // Adds a text, given how often each word appears in it. If a word is listed more than once, its
-// counts are added up. A text that's refused changes nothing.
+// counts are added up. It's refused as a repeat if the school has one with the same title and
+// counts. A text that's refused changes nothing.
 pub fn School.add_text(edit self, title: Str, counts: [(Str, Int)]) -> TextId fails InvalidText {
-  claim succeeds == catalog.is_valid(counts)
+  claim succeeds
+    == (catalog.is_valid(counts)
+      and every text: Int { not (old self).has_text(text, title, counts) })
+  claim if fails :repeat(text) {
+    catalog.is_valid(counts) and @has_text(Int(text), title, counts)
+  }
+
   claim if fails { identical(self, old self) }
   claim if succeeds {
     Int(result) == (old self).counts().size
       and @counts() == (old self).counts() + [catalog.present(counts)]
+      and @titles() == (old self).titles() + [title]
   }
 
   claim @has_vocabularies_of(old self), @has_thresholds_of(old self)
 
   text = @library.add_text(title, counts)
+  proof catalog.absent_words_add_nothing(counts)
   @ladders.add_text(@library, proof_only(old @library.shelf.texts))
   proof new_words_are_unknown(old self, self)
 

@@ -75,7 +75,7 @@ fn Trial.add_text(edit self) {
   }
 
   counts = listed.map(((word, count)) => (word[..], count))
-  @books.push(Book.new(@school.add_text("text", counts), counts))
+  @books.push(Book.new(@school.add_text("text {@books.size}", counts), counts))
 }
 
 fn Trial.add_learner(edit self) {

@@ -318,6 +318,23 @@ fn Lookup.place(
   @overflow[copy spelling] = word
 }
 
+// Unlike a word's number, this never changes.
+pub fn hash_of(spelling: Str) -> u32 {
+  claim never panics
+
+  bytes = spelling.bytes
+  var hash: u64 = 0
+  for start in 0..bytes.size by longest_keyed {
+    key = key_of(bytes[start..min(start + longest_keyed, bytes.size)])
+    hash =
+      stir(stir(hash ^ key.start) ^ key.middle) +% stir(stir(key.end) ^ u64(key.size_and_sample))
+  }
+
+  u32.wrap(hash)
+}
+
+fn stir(bits: u64) -> u64 { (bits *% 0x9e37_79b9_7f4a_7c15).rotate_left(32) }
+
 fn has_key(spelling: Str) -> Bool { 1 <= spelling.size <= longest_keyed }
 
 // A spelling that's too short for a load has that load read zeros instead.

@@ -8,6 +8,7 @@ import ./entries { Entry, Runs, Shelf }
 import ./index { Index }
 import ./precedence { is_ranked }
 import ./renumbering
+import ./repeats { Register, are_same_counts, fingerprint, times_in }
 import ./sums { is_merged, same_counts }
 import ./threshold { Coverage }
 
@@ -31,6 +32,7 @@ pub type Library {
   entry_count: Size = 0,
   entries_when_numbered: Int? = none,
   drift: Drift = Drift.new([]),
+  register: Register = Register.new(),
   // Each text's spellings and counts as the caller gave them, and then with numbers for spellings.
   pub readonly given: ProofOnly<List<List<(Text, Int)>>> = proof_only([]),
   listed: ProofOnly<List<List<Entry>>> = proof_only([]),
@@ -40,6 +42,7 @@ pub type Library {
   claim every text, listed in @listed {
     is_shelved(listed, @shelf.texts[text], @texts[text].length)
   }
+  claim are_fingerprints(@register.fingerprints, @texts, @given)
   claim @entry_count == @given.sum(counts => counts.size)
   claim every document in @texts { 0 < document.length <= @longest }
   claim @entries_when_numbered is none or every runs in @shelf.texts { is_merged(runs) }
@@ -70,6 +73,10 @@ pub spec fn Library.is_compact(self) -> Bool {
   @index.column_count() * @texts.size <= 10 * @given.sum(counts => counts.size)
 }
 
+pub spec fn Library.has_text(self, text: Int, title: Text, counts: [(Text, Int)]) -> Bool {
+  0 <= text < @given.size and @texts[text].title == title and are_same_counts(@given[text], counts)
+}
+
 // Every word has the number that it had.
 pub spec fn Library.keeps_numbers(self, before: Library) -> Bool {
   before.dictionary.words.is_prefix_of(@dictionary.words) and @is_numbered() == before.is_numbered()
@@ -85,7 +92,8 @@ pub spec fn count_where(counts: [(Text, Int)], is_counted: fn(Text) -> Bool) -> 
 pub spec fn length_of(counts: [(Text, Int)]) -> Int { counts.sum(item => item.1) }
 
 // An empty text is refused because it would meet every threshold, and be recommended to everyone.
-pub type InvalidText = empty | too_long | negative_count(Text)
+// A repeat comes with the id of the text that has the same title and counts.
+pub type InvalidText = empty | too_long | negative_count(Text) | repeat(TextId)
 
 InvalidText is Shown {
   fn text(self) -> Text {
@@ -93,6 +101,7 @@ InvalidText is Shown {
       :empty => "the text has no words"
       :too_long => "the text has more than 4,294,967,295 running words"
       :negative_count(word) => "the count of \"{word}\" is negative"
+      :repeat(text) => "the text has the same title and counts as text {Int(text)}"
     }
   }
 }
@@ -136,13 +145,24 @@ pub fn Library.add_text(edit self, title: Str, counts: [(Str, Int)]) -> TextId f
   }
 
   claim @keeps_numbers(old self)
-  claim succeeds == is_valid(counts)
+  claim succeeds
+    == (is_valid(counts) and every text: Int { not (old self).has_text(text, title, counts) })
+  claim if fails :repeat(text) { is_valid(counts) and @has_text(Int(text), title, counts) }
+  claim if succeeds {
+    @texts.last() is some(last) and last.title == title and @texts == old @texts + [last]
+  }
+
   claim if succeeds {
     @shelf.texts.last() is some(last) and @shelf.texts == old @shelf.texts + [last]
   }
 
   length = checked_length(counts)
+  key = repeats.fingerprint_of(title, counts)
+  if @find_text(title, counts, key) is some(text) { fail :repeat(text) }
+
+  proof absent_words_add_nothing(counts)
   listed = @entries_for_present(counts)
+  @register.add(@texts.size, key)
   @longest = max(@longest, length)
   @entry_count += listed.size
   shelve(edit @shelf, listed, @entries_when_numbered is not none)
@@ -155,6 +175,46 @@ pub fn Library.add_text(edit self, title: Str, counts: [(Str, Int)]) -> TextId f
   @given = proof_only(@given + [present(counts)])
   @listed = proof_only(@listed + [listed])
   TextId.at(@texts, @texts.size - 1)
+}
+
+fn Library.find_text(self, title: Str, counts: [(Str, Int)], key: u64) -> TextId? {
+  proved require key == fingerprint(title, counts)
+  claim if result is some(text) {
+    @has_text(Int(text), title, counts)
+  } else {
+    every text: Int { not @has_text(text, title, counts) }
+  }
+
+  prove every text, given in @given {
+    if @has_text(text, title, counts) { @register.fingerprints[text] == key }
+  } by {
+    repeats.same_counts_weigh_the_same(given, counts)
+  }
+
+  candidates = @register.find(key)
+  for at, text in candidates {
+    invariant every earlier in candidates[..at] { not @has_text(earlier, title, counts) }
+
+    id = TextId.at(@texts, text)
+    if @texts[id].title == title and repeats.have_same_counts(@counts_of(text), counts) {
+      return id
+    }
+  }
+
+  none
+}
+
+fn Library.counts_of(self, text: Size) -> List<(Str, Int)> {
+  claim text < @given.size and are_same_counts(result, @given[text])
+
+  all = @shelf.entries(text).filter(_ => true)
+  counts = all.map(entry => (@dictionary.spelling(entry.word), Int(entry.count)))
+  prove all == @shelf.texts[text].all()
+  prove every word: Text { times_in(counts, word) == times_in(@given[text], word) } by {
+    spelled_counts_agree(self, text, counts, word)
+  }
+
+  counts
 }
 
 fn shelve(edit shelf: Shelf, listed: [Entry], should_merge: Bool) {

@@ -14,7 +14,7 @@ test "a search that joins a ladder ends as one that reads everything itself" (se
   for at, text in texts {
     repeats = rng.choice([1, 2, 3, 5, 100]) else 1
     earlier = library.shelf.texts
-    _ = library.add_text("text", text.map(word => (word[..], repeats)))
+    _ = library.add_text("text {library.texts.size}", text.map(word => (word[..], repeats)))
     if edit ladder is some(built) { built.add_text(library, earlier) }
     if at == built_at { ladder = Ladder.new(library, threshold, 4) }
   }
@@ -35,7 +35,10 @@ test "a search that joins a ladder ends as one that reads everything itself" (se
 
 test "a word is lost with the texts of the very round that taught it" {
   var library = Library.new(), vocabulary = Vocabulary.new()
-  for _ in 0..2 { _ = library.add_text("text", [("ur", 1000), ("su", 11)]) }
+  for _ in 0..2 {
+    _ = library.add_text("text {library.texts.size}", [("ur", 1000), ("su", 11)])
+  }
+
   _ = library.renumber()
   vocabulary.add_all([0], 2)
   today = Memory.new(2, vocabulary, usual_meetings)

@@ -16,7 +16,7 @@ test "what's left of any readable order is readable, and all needed" (seed: u64)
 
   for text in any_world(edit rng, 20, 0, 12).texts {
     if not reader.after_reading(texts, meetings).can_read(text) { continue }
-    _ = library.add_text("text", text.map(word => (word[..], 1)))
+    _ = library.add_text("text {library.texts.size}", text.map(word => (word[..], 1)))
     texts.push(text)
   }
 

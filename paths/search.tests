@@ -7,7 +7,7 @@ test "a search with glossaries learns just what reading would teach" (seed: u64)
   (meetings, limit) = (rng.between(1, 6), rng.between(1, 3))
   var reader = Reader { ..world.readers[0], basis_points: 9000, glossary_limit: limit }
   for text in world.texts {
-    _ = library.add_text("text", text.map(word => (word[..], 1)))
+    _ = library.add_text("text {library.texts.size}", text.map(word => (word[..], 1)))
   }
 
   _ = library.renumber()

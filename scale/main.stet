@@ -22,6 +22,7 @@ const second_language: List<Batch> = [
 fn main() {
   match Env.args() {
     ["sentences"] => add_sentences_after_novels()
+    ["repeats"] => import_twice()
     ["memory"] => compare_memory("scattered words", scattered_words)
     ["memory", seed] => compare_memory("history {seed}", history_for(seed))
     ["table"] => compare_tables("a second language", second_language)
@@ -143,4 +144,24 @@ fn check_growth(name: Str, times: (Duration, Duration)) {
   (before, after) = times
   Console.print("recommending to {name}: {before.ms()} ms, and then {after.ms()} ms")
   if after > before * 2 { panic("a few more texts made recommending slow") }
+}
+
+fn import_twice() {
+  var school = School.new()
+  words = List.filled_by(200_000, at => "w{at}")
+  start = usage.processor_time()
+  ids = words.map(word => school.add_text("Esaldia", [("izan", 19), (word[..], 1)]))
+  middle = usage.processor_time()
+  for at, word in words {
+    _ = school.add_text("Esaldia", [("izan", 19), (word[..], 1)]) catch refusal {
+      if refusal != :repeat(ids[at]) { panic("a repeat was refused for the wrong reason") }
+      continue
+    }
+
+    panic("a repeat was accepted")
+  }
+
+  (first, again) = (middle - start, usage.processor_time() - middle)
+  Console.print("texts with one title: added in {first.ms()} ms, and refused in {again.ms()} ms")
+  if max(first, again) > 2s { panic("looking for repeats is slow") }
 }

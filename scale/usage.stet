@@ -23,7 +23,7 @@ fn time(job: fn()) -> Duration {
   processor_time() - start
 }
 
-fn processor_time() -> Duration {
+pub fn processor_time() -> Duration {
   :ok(user, system, _) = Process.resource_usage() else panic("the system gave no usage")
   1us * (user + system)
 }

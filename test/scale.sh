@@ -6,7 +6,7 @@ folder=$(mktemp -d)
 trap 'rm -r "$folder"' EXIT
 
 stet build scale/main.stet -o "$folder/scale"
-for check in sentences memory table recommend; do "$folder/scale" "$check"; done
+for check in sentences repeats memory table recommend; do "$folder/scale" "$check"; done
 
 # On one core, the figures don't depend on how the runtime hands memory to its threads.
 export STET_CORES=1

@@ -2,7 +2,9 @@
 import nextbook { Coverage, Gap, School, TextId, WordCount }
 import ./helpers { add_learner, step }
 
-fn add_story(edit school: School) -> TextId { school.add_text("story", [("izan", 95), ("su", 5)]) }
+fn add_story(edit school: School) -> TextId {
+  school.add_text("story {school.texts().size}", [("izan", 95), ("su", 5)])
+}
 
 fn add_goal(edit school: School) -> TextId { school.add_text("goal", [("izan", 60), ("su", 40)]) }
 

@@ -9,7 +9,7 @@ test "adding a text doesn't take a byte for each word of the dictionary" {
   names = List.filled_by(20_000, at => "name{at}")
   _ = school.add_text("names", names.map(name => (name[..], 1)))
   for _ in 0..2 { _ = add_learner(edit school, "ur", 95) }
-  _ = add_text(edit school, "ur")
+  _ = add_text(edit school, "ur ur")
   expect sim.bytes_allocated(() => { _ = add_text(edit school, "ur") }) < names.size
 }
 

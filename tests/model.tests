@@ -114,7 +114,7 @@ pub fn add_reader(edit school: School, reader: Reader) {
 }
 
 pub fn add_words(edit school: School, text: [Text]) {
-  _ = school.add_text("text", text.map(word => (word[..], 1)))
+  _ = school.add_text("text {school.texts().size}", text.map(word => (word[..], 1)))
 }
 
 // Words with low numbers are commoner, both in texts and in vocabularies.
