@@ -1,7 +1,7 @@
 # Notes
 
 ## Open questions
-- **Which word goes, when two are each spare but a member needs one of them?** The ticket on spare words judges each against the rest of the full sheet, but leaving both off would break rule 3. So words go one at a time, each judged against what's still there. The ticket gives no order, so the sheet is gone through from its end: the rarer word goes, or of two equally common ones, the later by bytes. With izan 86, su 6, ke 4, ur 4, for one member who knows izan at 94% and another who also knows su and ke at 100%, su and ke are each spare, and the sheet is su, ur.
+None.
 
 ## Rules that must always hold
 1. My coverage of a text is exactly what I'd get by counting its words one by one.
