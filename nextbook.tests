@@ -1,12 +1,13 @@
 import random
-import ./tests/model { any_graded_course }
+import ./tests/loading { school_of }
+import ./tests/worlds { any_graded_course }
 
 // tests/plan_model.tests counts on this, but can't see inside a school.
 test "graded courses have ladders, long paths, and goals that one skipped text cuts off" {
   var with_ladders = 0, long_paths = 0, cut_off = 0
   for seed in 0..40 {
     var rng = random.new(u64(seed))
-    school = any_graded_course(edit rng, 16).school()
+    school = school_of(any_graded_course(edit rng, 16))
     (learner, goal) = (school.learners()[0], school.texts()[15])
     ladders = school.ladders.find(school.roster.learners[learner].threshold, 10)
     with_ladders += Int(ladders.any(ladder => ladder.texts_read() >= 4))

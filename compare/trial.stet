@@ -74,6 +74,7 @@ fn Trial.add_text(edit self) {
     listed.push((spelling(rank), @log_uniform(1, @shape.most_count + 1) - 1))
   }
 
+  // Two texts may have the same counts, and their titles keep the later from being a repeat.
   counts = listed.map(((word, count)) => (word[..], count))
   @books.push(Book.new(@school.add_text("text {@books.size}", counts), counts))
 }

@@ -1,6 +1,6 @@
 import random
 import ./closure { Rules }
-import ../tests/model { any_course }
+import ../tests/worlds { any_course }
 
 // In a course, each text depends on a few before it, so taking one out sets off a long cascade.
 test "a search that joins a ladder ends as one that reads everything itself" (seed: u64) {

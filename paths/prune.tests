@@ -2,7 +2,8 @@
 import random
 import ../core/threshold { Threshold }
 import ../core/vocabulary { Vocabulary }
-import ../tests/model { Reader, any_world }
+import ../tests/model { Reader }
+import ../tests/worlds { any_world }
 
 test "what's left of any readable order is readable, and all needed" (seed: u64) {
   var rng = random.new(seed), library = Library.new(), texts = List<List<Text>>()

@@ -1,5 +1,6 @@
 import random
-import ../tests/model { Reader, any_course, any_world }
+import ../tests/model { Reader }
+import ../tests/worlds { any_course, any_world }
 
 test "a search with glossaries learns just what reading would teach" (seed: u64) {
   var rng = random.new(seed), library = Library.new(), vocabulary = Vocabulary.new()

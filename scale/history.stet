@@ -23,6 +23,7 @@ pub fn school_of(batches: [Batch]) -> School {
       :texts(texts) => {
         forms = forms_of(texts.language)
         for _ in 0..texts.count {
+          // Each text has its own title, so that none is refused as a repeat.
           _ = school.add_text("text {added}", any_text(edit for_texts, forms, texts))
           added += 1
         }

@@ -1,10 +1,8 @@
 // Plans for a learner who has already read some texts.
 import nextbook { Coverage, Gap, School, TextId, WordCount }
-import ./helpers { add_learner, step }
+import ./helpers { add_learner, add_numbered, step }
 
-fn add_story(edit school: School) -> TextId {
-  school.add_text("story {school.texts().size}", [("izan", 95), ("su", 5)])
-}
+fn add_story(edit school: School) -> TextId { add_numbered(edit school, [("izan", 95), ("su", 5)]) }
 
 fn add_goal(edit school: School) -> TextId { school.add_text("goal", [("izan", 60), ("su", 40)]) }
 

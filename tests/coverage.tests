@@ -1,11 +1,12 @@
 import nextbook { Coverage, School }
 import random
 import ./helpers { add_learner, add_text }
-import ./model { World, any_world }
+import ./loading { school_of }
+import ./worlds { World, any_world }
 
 // Checks a table of the learners who have these numbers.
 fn check_table(world: World, numbers: [Int]) {
-  school = world.school()
+  school = school_of(world)
   learners = school.learners()
   counted = school.coverage_table(numbers.map(number => learners[number]))
   for text in school.texts() {

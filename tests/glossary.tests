@@ -1,7 +1,9 @@
 import nextbook { Coverage, GlossedRecommendation, School, TextId, WordCount }
 import random
 import ./helpers { add_learner, add_text, show }
-import ./model { any_world, commonest_first, full_sheet, is_spare, sheet_for }
+import ./loading { school_of }
+import ./model { commonest_first, full_sheet, is_spare, sheet_for }
+import ./worlds { any_world }
 
 fn add_three_texts(edit school: School) -> (TextId, TextId, TextId) {
   t = school.add_text("T", [("izan", 85), ("su", 8), ("ke", 4), ("ur", 2), ("lur", 1)])
@@ -29,7 +31,7 @@ test "ties go by bytes, and a word that's listed twice has one count" {
 test "a glossary is the model's, and no shorter choice of words would do" (seed: u64) {
   var rng = random.new(seed)
   world = any_world(edit rng, 3, 1, rng.between(1, 12))
-  (school, reader) = (world.school(rng.below(4)), world.readers[0])
+  (school, reader) = (school_of(world, rng.below(4)), world.readers[0])
   for text in school.texts() {
     words = world.texts[Int(text)]
     glossary = school.glossary(school.learners()[0], text)
@@ -90,7 +92,7 @@ test "no word is swapped for another, even if that would shorten the sheet" {
 test "a sheet is the model's, and every member can read its text with it" (seed: u64) {
   var rng = random.new(seed)
   world = any_world(edit rng, 5, 6, rng.between(1, 30))
-  school = world.school(rng.below(6))
+  school = school_of(world, rng.below(6))
   members = List.filled_by(rng.below(6), _ => school.learners()[rng.below(6)])
   readers = members.map(member => world.readers[Int(member)])
   for text in school.texts() {
@@ -186,7 +188,7 @@ test "an empty class gets nothing, and nor does anyone in a school with no texts
 test "a class gets exactly the texts whose sheets are within its limit, in order" (seed: u64) {
   var rng = random.new(seed)
   world = any_world(edit rng, rng.below(30), 6, rng.between(1, 20))
-  school = world.school(rng.below(world.texts.size + 1))
+  school = school_of(world, rng.below(world.texts.size + 1))
   members = List.filled_by(rng.between(1, 4), _ => school.learners()[rng.below(6)])
   readers = Set.of(members).map(member => world.readers[Int(member)])
 

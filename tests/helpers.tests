@@ -5,6 +5,11 @@ pub fn add_text(edit school: School, words: Str) -> TextId {
   school.add_text(words, words.words().map(word => (word, 1)))
 }
 
+// Adds a text whose title has its id, so that it's never refused as a repeat, whatever its counts.
+pub fn add_numbered(edit school: School, counts: [(Str, Int)]) -> TextId {
+  school.add_text("text {school.texts().size}", counts)
+}
+
 pub fn add_learner(edit school: School, known: Str, percent: Percent) -> LearnerId {
   school.add_learner("learner", known.words().list(), Threshold.percent(percent))
 }

@@ -1,6 +1,7 @@
-import nextbook { School, Threshold }
+import nextbook { School }
 import random { Rng }
-import ./model { World, any_graded_course, any_world }
+import ./loading { add_reader, add_words, school_of }
+import ./worlds { World, any_graded_course, any_world }
 
 // Adds the texts in their order and the learners in theirs, but mixes the two at random.
 fn mixed_school(edit rng: Rng, world: World) -> School {
@@ -9,9 +10,9 @@ fn mixed_school(edit rng: Rng, world: World) -> School {
   rng.shuffle(edit turns)
   for is_text in turns {
     if is_text {
-      model.add_words(edit school, world.texts[school.texts().size])
+      add_words(edit school, world.texts[school.texts().size])
     } else {
-      model.add_reader(edit school, world.readers[school.learners().size])
+      add_reader(edit school, world.readers[school.learners().size])
     }
   }
 
@@ -26,7 +27,7 @@ test "the order of adding texts and learners changes no answer" (seed: u64, is_g
     any_world(edit rng, rng.between(1, 20), 4, rng.between(1, 40))
   }
 
-  (first, mixed) = (world.school(), mixed_school(edit rng, world))
+  (first, mixed) = (school_of(world), mixed_school(edit rng, world))
   learners = first.learners()
   (expected, counted) = (first.coverage_table(learners), mixed.coverage_table(learners))
   limit = rng.below(3)

@@ -1,5 +1,5 @@
 import nextbook { Coverage, School, Step, TextId }
-import ./helpers { add_learner, add_text, show, texts_on }
+import ./helpers { add_learner, add_numbered, add_text, show, texts_on }
 
 test "a text can be on the path without sharing a word with the goal" {
   var school = School.new()
@@ -87,10 +87,7 @@ test "meetings are counted exactly on both sides of what a byte holds" {
   var school = School.new()
   goal = add_text(edit school, "su")
   second = each(1, 254, 255, 256)
-  for count in [300, second] {
-    _ = school.add_text("{school.texts().size}", [("ur", 1000), ("su", count)])
-  }
-
+  for count in [300, second] { _ = add_numbered(edit school, [("ur", 1000), ("su", count)]) }
   ane = add_learner(edit school, "ur", 50)
   expect texts_on(school.plan(ane, goal, meetings: 300 + second)).size == 3
   expect school.plan(ane, goal, meetings: 301 + second) is :unreachable(_)
@@ -102,7 +99,7 @@ test "the best text is chosen even if its value is a multiple of 2 to the 32" {
   _ = school.add_text("long", [("ur", 1 << 20), ("su", 1 << 16), ("lur", 1 << 22)])
   short = school.add_text("short", [("ur", 1 << 16), ("su", 1 << 16)])
   for _ in 0..2 {
-    _ = school.add_text("half {school.texts().size}", [("ur", 1 << 20), ("su", 1 << 15)])
+    _ = add_numbered(edit school, [("ur", 1 << 20), ("su", 1 << 15)])
   }
 
   ane = add_learner(edit school, "ur", 10)

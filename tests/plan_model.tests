@@ -1,7 +1,9 @@
 // Compares plans with the model. In each world, the first reader aims for the last text.
 import nextbook { Coverage, Gap, Plan, Step }
 import random { Rng }
-import ./model { Reader, World, any_course, any_graded_course, any_near_goal, any_world }
+import ./loading { school_of }
+import ./model { Reader }
+import ./worlds { World, any_course, any_graded_course, any_near_goal, any_world }
 
 // The texts go by their positions.
 data Request {
@@ -12,7 +14,7 @@ data Request {
 }
 
 fn plan_for(world: World, request: Request, late: Size = 0) -> Plan {
-  school = world.school(late)
+  school = school_of(world, late)
   texts = school.texts()
   skip = request.skip.map(at => texts[at])
   already_read = request.already_read.map(at => texts[at])

@@ -1,7 +1,8 @@
 import nextbook { Coverage, Recommendation, School, TextId, Threshold }
 import random
 import ./helpers { add_learner, add_text }
-import ./model { any_world }
+import ./loading { school_of }
+import ./worlds { any_world }
 
 fn ids(found: [Recommendation]) -> List<TextId> { found.map(item => item.text) }
 
@@ -35,7 +36,7 @@ test "a class is judged member by member, and not by its shared words or its ave
 test "a class gets exactly the texts that suit every member, in order" (seed: u64) {
   var rng = random.new(seed)
   world = any_world(edit rng, rng.below(30), 6, rng.between(1, 20))
-  school = world.school()
+  school = school_of(world)
   members = List.filled_by(rng.between(1, 4), _ => school.learners()[rng.below(6)])
   readers = Set.of(members).map(member => world.readers[Int(member)])
 
