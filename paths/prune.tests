@@ -1,12 +1,12 @@
 // The planner's own orders seldom leave a close call, so these are wasteful ones.
 import random
 import ../core/threshold { Threshold }
-import ../core/vocabulary { Vocabulary }
 import ../tests/model { Reader }
 import ../tests/worlds { any_world }
+import ./libraries { library_of, vocabulary_of }
 
 test "what's left of any readable order is readable, and all needed" (seed: u64) {
-  var rng = random.new(seed), library = Library.new(), texts = List<List<Text>>()
+  var rng = random.new(seed), texts = List<List<Text>>()
   meetings = rng.between(1, 4)
   limit = each(0, 1, 2)
   reader = Reader {
@@ -16,14 +16,11 @@ test "what's left of any readable order is readable, and all needed" (seed: u64)
   }
 
   for text in any_world(edit rng, 20, 0, 12).texts {
-    if not reader.after_reading(texts, meetings).can_read(text) { continue }
-    _ = library.add_text("text {library.texts.size}", text.map(word => (word[..], 1)))
-    texts.push(text)
+    if reader.after_reading(texts, meetings).can_read(text) { texts.push(text) }
   }
 
-  _ = library.renumber()
-  var vocabulary = Vocabulary.new()
-  vocabulary.add_all(library.find_or_add_words(["w0", "w1", "w2"]), library.dictionary.word_count())
+  var library = library_of(texts)
+  vocabulary = vocabulary_of(edit library, reader.known.keys())
   today = Memory.new(library.dictionary.word_count(), vocabulary, meetings)
   threshold = Threshold { basis_points: reader.basis_points }
 

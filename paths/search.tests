@@ -1,21 +1,16 @@
 import random
 import ../tests/model { Reader }
 import ../tests/worlds { any_course, any_world }
+import ./libraries { library_of, vocabulary_of }
 
 test "a search with glossaries learns just what reading would teach" (seed: u64) {
-  var rng = random.new(seed), library = Library.new(), vocabulary = Vocabulary.new()
+  var rng = random.new(seed)
   world = if each(true, false) { any_course(edit rng, 20) } else { any_world(edit rng, 20, 1, 30) }
   (meetings, limit) = (rng.between(1, 6), rng.between(1, 3))
   var reader = Reader { ..world.readers[0], basis_points: 9000, glossary_limit: limit }
-  for text in world.texts {
-    _ = library.add_text("text {library.texts.size}", text.map(word => (word[..], 1)))
-  }
-
-  _ = library.renumber()
-  known = reader.known.keys()
-  numbers = library.find_or_add_words(known.map(word => word[..]))
+  var library = library_of(world.texts)
+  vocabulary = vocabulary_of(edit library, reader.known.keys())
   word_count = library.dictionary.word_count()
-  vocabulary.add_all(numbers, word_count)
 
   var unread = copy world.texts
   while unread.find_where(text => reader.can_read(text)) is some(at) {
