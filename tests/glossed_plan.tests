@@ -1,5 +1,4 @@
-// Plans with a limit on the glossary. A step's summary has its coverage without and with its
-// glossary, then that glossary, and then the words that it teaches.
+// Plans with a limit on the glossary.
 import nextbook { School }
 import ./helpers { add_learner, summary_of, texts_on }
 

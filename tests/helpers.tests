@@ -1,4 +1,4 @@
-import nextbook { Coverage, LearnerId, Percent, Plan, School, Step, TextId, Threshold, WordCount }
+import nextbook { LearnerId, Percent, Plan, School, TextId, Threshold, WordCount }
 
 // Adds a text whose title is its running words.
 pub fn add_text(edit school: School, words: Str) -> TextId {
@@ -23,17 +23,21 @@ pub fn texts_on(plan: Plan) -> List<TextId> {
   steps.map(item => item.text)
 }
 
-pub fn step(text: TextId, known: u32, length: u32, take learned: List<Text> = []) -> Step {
-  Step { text, coverage: Coverage { known, length }, learned }
-}
-
-// Describes each step of a path, or else the gap.
+// Spells out all of a plan. A step has its text's title, its coverage without and with its
+// glossary, that glossary, and the words that it teaches. A gap has its coverage, its missing words
+// and how many of them to teach.
 pub fn summary_of(school: School, plan: Plan) -> List<Text> {
   match plan {
     :path(steps) => steps.map(item => {
       coverages = "{item.coverage}, {item.glossed_coverage()}"
-      "{school.title(item.text)}, {coverages} [{show(item.glossary)}] [{item.learned.join(" ")}]"
+      "{name_of(school, item.text)}, {coverages} [{show(item.glossary)}] [{item.learned.join(" ")}]"
     })
     :unreachable(gap) => ["{gap.coverage} [{show(gap.missing)}], teach {gap.words_to_teach}"]
   }
+}
+
+// A title says as much as an id, so long as no other text has it.
+fn name_of(school: School, text: TextId) -> Str {
+  expect school.texts().count(other => school.title(other) == school.title(text)) == 1
+  school.title(text)
 }

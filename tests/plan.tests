@@ -1,17 +1,17 @@
-import nextbook { Coverage, School, Step, TextId }
-import ./helpers { add_learner, add_numbered, add_text, show, texts_on }
+import nextbook { School, TextId }
+import ./helpers { add_learner, add_numbered, add_text, summary_of, texts_on }
 
 test "a text can be on the path without sharing a word with the goal" {
   var school = School.new()
   goal = add_text(edit school, "lur")
-  second = add_text(edit school, "su su lur lur")
-  first = add_text(edit school, "ur ur su su")
+  _ = add_text(edit school, "su su lur lur")
+  _ = add_text(edit school, "ur ur su su")
   ane = add_learner(edit school, "ur", 50)
-  expect school.plan(ane, goal, meetings: 2) == :path([
-    Step { text: first, coverage: Coverage { known: 2, length: 4 }, learned: ["su"] },
-    Step { text: second, coverage: Coverage { known: 2, length: 4 }, learned: ["lur"] },
-    Step { text: goal, coverage: Coverage { known: 1, length: 1 }, learned: [] },
-  ])
+  expect summary_of(school, school.plan(ane, goal, meetings: 2)) == [
+    "ur ur su su, 2 of 4, 2 of 4 [] [su]",
+    "su su lur lur, 2 of 4, 2 of 4 [] [lur]",
+    "lur, 1 of 1, 1 of 1 [] []",
+  ]
 }
 
 test "meetings add up across texts, but no text is read twice" {
@@ -77,10 +77,8 @@ test "the missing words leave out those that reading would teach" {
   _ = add_text(edit school, "ur ur ur ur su")
   goal = add_text(edit school, "ur su su lur lur lur haize haize izar elur")
   ane = add_learner(edit school, "ur", 80)
-  :unreachable(gap) = school.plan(ane, goal, meetings: 1) else panic("it's out of reach")
-  expect gap.coverage == Coverage { known: 3, length: 10 }
-  expect show(gap.missing) == "lur:3 haize:2 elur:1 izar:1"
-  expect gap.words_to_teach == 2
+  expect summary_of(school, school.plan(ane, goal, meetings: 1))
+    == ["3 of 10 [lur:3 haize:2 elur:1 izar:1], teach 2"]
 }
 
 test "meetings are counted exactly on both sides of what a byte holds" {
