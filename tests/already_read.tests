@@ -51,3 +51,17 @@ test "a goal that's listed as read still ends the path, and gives its meetings t
   expect summary_of(school, school.plan(ane, goal, already_read: [goal, a]))
     == ["goal, 95 of 100, 95 of 100 [] [su]"]
 }
+
+test "a text that's been read gives its meetings even with a word that's been forgotten" {
+  var school = School.new()
+  story = school.add_text("story", [("izan", 190), ("su", 10)])
+  goal = school.add_text("goal", [("izan", 80), ("su", 20)])
+  ben = add_learner(edit school, "izan", 95)
+  school.learn(ben, ["su"])
+  school.forget(ben, ["su"])
+  expect school.coverage(ben, goal) == Coverage { known: 80, length: 100 }
+  expect summary_of(school, school.plan(ben, goal, already_read: [story]))
+    == ["goal, 100 of 100, 100 of 100 [] []"]
+  expect summary_of(school, school.plan(ben, goal))
+    == ["story, 190 of 200, 190 of 200 [] [su]", "goal, 100 of 100, 100 of 100 [] []"]
+}

@@ -177,6 +177,22 @@ test "a sheet can lose all of one member's glossary, and come within the limit" 
   expect school.recommend_for_class_with_glossary(members, 2) == []
 }
 
+test "a class can lose a recommendation when a member learns a word" {
+  var school = School.new()
+  t = school.add_text("T", [("izan", 87), ("su", 5), ("ke", 5), ("ur", 3)])
+  (ane, ben) = (add_learner(edit school, "izan su", 95), add_learner(edit school, "izan ke", 95))
+  kepa = add_learner(edit school, "izan su ke", 100)
+  members = [ane, ben, kepa]
+  expect show(school.glossary_for_class(members, t)) == "ur:3"
+  found = school.recommend_for_class_with_glossary(members, 1)
+  expect summary(school, found) == ["T, 92 of 100, 95 of 100 [ur:3]"]
+  expect found[0].total_unknown == 19
+
+  school.learn(kepa, ["ur"])
+  expect show(school.glossary_for_class(members, t)) == "ke:5 su:5"
+  expect school.recommend_for_class_with_glossary(members, 1) == []
+}
+
 test "an empty class gets nothing, and nor does anyone in a school with no texts" {
   var school = School.new(), empty = School.new()
   _ = add_three_texts(edit school)

@@ -61,3 +61,16 @@ test "texts of the greatest length can be glossed" {
   expect texts_on(school.plan(ane, goal, glossary_limit: 1)) == [second, first, goal]
   expect school.plan(ane, goal, skip: [second], glossary_limit: 1) is :unreachable(_)
 }
+
+test "a text that's all glossary comes before a longer one that needs none" {
+  var school = School.new()
+  a = school.add_text("A", [("ke", 49), ("ur", 40), ("su", 10)])
+  _ = school.add_text("B", [("izan", 190), ("su", 10)])
+  goal = school.add_text("goal", [("izan", 60), ("su", 10), ("a", 10), ("b", 10), ("c", 10)])
+  ben = add_learner(edit school, "izan", 95)
+  last = "goal, 70 of 100, 100 of 100 [a:10 b:10 c:10] [a b c]"
+  expect summary_of(school, school.plan(ben, goal, glossary_limit: 3))
+    == ["A, 0 of 99, 99 of 99 [ke:49 ur:40 su:10] [ke su ur]", last]
+  expect summary_of(school, school.plan(ben, goal, skip: [a], glossary_limit: 3))
+    == ["B, 190 of 200, 190 of 200 [] [su]", last]
+}

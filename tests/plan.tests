@@ -81,6 +81,18 @@ test "the missing words leave out those that reading would teach" {
     == ["3 of 10 [lur:3 haize:2 elur:1 izar:1], teach 2"]
 }
 
+test "fewer words than those to teach can be enough, if they open up more reading" {
+  var school = School.new()
+  goal = school.add_text("goal", [("izan", 40), ("su", 25), ("ur", 20), ("ke", 15)])
+  _ = school.add_text("story", [("izan", 60), ("ke", 20), ("su", 10), ("ur", 10)])
+  ben = add_learner(edit school, "izan", 80)
+  expect summary_of(school, school.plan(ben, goal)) == ["40 of 100 [su:25 ur:20 ke:15], teach 2"]
+
+  school.learn(ben, ["ke"])
+  expect summary_of(school, school.plan(ben, goal))
+    == ["story, 80 of 100, 80 of 100 [] [su ur]", "goal, 100 of 100, 100 of 100 [] []"]
+}
+
 test "meetings are counted exactly on both sides of what a byte holds" {
   var school = School.new()
   goal = add_text(edit school, "su")

@@ -38,3 +38,22 @@ test "another title, or any other count, makes another text" {
   expect Int(school.add_text("Sua", [("izan", 190), ("su", 10)])) == 3
   expect Int(school.add_text("Sua", [("izan", 5), ("su", 95)])) == 4
 }
+
+// These two have the same fingerprint.
+test "a title isn't taken for a word" {
+  var school = School.new()
+  (su, ur) = (school.add_text("su", [("ur", 1)]), school.add_text("ur", [("su", 1)]))
+  expect school.add_text("su", [("ur", 1)]) fails :repeat(su)
+  expect school.add_text("ur", [("su", 1)]) fails :repeat(ur)
+}
+
+test "texts of the greatest length are told apart by one running word" {
+  var school = School.new()
+  first = school.add_text("Luzea", [("izan", 4_294_967_294), ("su", 1)])
+  second = school.add_text("Luzea", [("izan", 4_294_967_293), ("su", 2)])
+  _ = add_learner(edit school, "izan", 95)
+  expect school.add_text("Luzea", [("su", 1), ("izan", 4_294_967_293), ("izan", 1)]) fails :repeat(
+    first
+  )
+  expect school.add_text("Luzea", [("su", 2), ("izan", 4_294_967_293)]) fails :repeat(second)
+}

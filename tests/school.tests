@@ -37,3 +37,31 @@ test "a text with impossible counts is refused" {
   expect school.add_text("", [("ur", 1), ("su", Int.max_value())]) fails :too_long
   expect Int(school.add_text("", [("ur", 0xffff_fffe), ("ur", 1)])) == 0
 }
+
+fn refusal_of(edit school: School, counts: [(Str, Int)]) -> Text {
+  _ = school.add_text("Sua", counts) catch refusal { return "{refusal}" }
+  "accepted"
+}
+
+test "a refusal prints its reason, which is the first fault in the listing" {
+  var school = School.new()
+  expect refusal_of(edit school, []) == "the text has no words"
+  expect refusal_of(edit school, [("ur", 4_294_967_295), ("su", 1), ("ke", -1)])
+    == "the text has more than 4,294,967,295 running words"
+  expect refusal_of(edit school, [("ke", -1), ("ur", 4_294_967_295), ("su", 1)])
+    == "the count of \"ke\" is negative"
+  expect refusal_of(edit school, [("su", 1)]) == "accepted"
+  expect refusal_of(edit school, [("su", 1)]) == "the text has the same title and counts as text 0"
+}
+
+test "the two Unicode forms of a word are different words" {
+  var school = School.new()
+  text = school.add_text("text", [("izan", 90), ("\u{f1}abar", 10)])
+  ben = add_learner(edit school, "izan n\u{303}abar", 95)
+  expect school.coverage(ben, text) == Coverage { known: 90, length: 100 }
+  expect school.coverage_table([ben]).recommend(ben) == []
+
+  school.learn(ben, ["\u{f1}abar"])
+  expect school.coverage_table([ben]).recommend(ben).map(item => (item.text, item.coverage))
+    == [(text, Coverage { known: 100, length: 100 })]
+}
