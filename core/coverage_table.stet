@@ -171,7 +171,7 @@ inline fn describe_rows(
 // Lists every text that meets each member's own threshold, ordered by the members' mean share of
 // new words. A member who's listed twice counts once, and an empty class gets no texts.
 pub fn CoverageTable.recommend_for_class(self, members: [LearnerId]) -> List<Recommendation> {
-  require every member in members { @has_learner(member) }
+  claim every member in members { @has_learner(member) }
   claim every item in result { @suits_all(members, Int(item.text)) }
   claim every item in result { @has_least_coverage(item, members) }
   claim members.is_empty() or every row: Int {
@@ -183,6 +183,8 @@ pub fn CoverageTable.recommend_for_class(self, members: [LearnerId]) -> List<Rec
   // However many texts there are, the slow way is only for totals that could fill 32 bits.
   claim before CoverageTable.judge_each(_, judged) { judged.size * @longest >= 0xffff_ffff }
 
+  // As a `require`, this would give most callers a slow-guard warning.
+  if not members.all(member => @has_learner(member)) { panic("a member isn't in the table") }
   if members.is_empty() { return [] }
   strictest_first = @strictest_first(members)
   prove every row: Int { @suits_all(members, row) == @suits_all(strictest_first, row) }

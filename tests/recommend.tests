@@ -1,5 +1,7 @@
 import nextbook { Coverage, Recommendation, School, TextId, Threshold }
 import random
+import sim
+import tasks
 import ./helpers { add_learner, add_text }
 import ./loading { school_of }
 import ./worlds { any_world }
@@ -31,6 +33,15 @@ test "a class is judged member by member, and not by its shared words or its ave
   expect counted.recommend_for_class(members)
     == [Recommendation { text: half_each, coverage, total_unknown: 2 }]
   expect counted.recommend_for_class([]) == []
+}
+
+test "a member whom the table doesn't have is a panic, even if no text suits the others" {
+  var school = School.new()
+  _ = add_text(edit school, "ur")
+  (ane, jon) = (add_learner(edit school, each("ur", ""), 95), add_learner(edit school, "ur", 95))
+  counted = school.coverage_table([ane])
+  sim.allow_panics(1)
+  expect tasks.isolated(() => counted.recommend_for_class([ane, jon])) fails tasks.StopReport { .. }
 }
 
 test "a class gets exactly the texts that suit every member, in order" (seed: u64) {
