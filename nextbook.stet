@@ -19,6 +19,7 @@ import ./core/sheet
 import ./core/sums
 import ./core/threshold as shares
 import ./core/vocabulary { Vocabulary }
+import ./core/word_lists
 import ./paths/ladders { Ladders }
 import ./paths/memory
 import ./paths/planner
@@ -34,7 +35,7 @@ pub type Step = walk.Step
 pub type Gap = planner.Gap
 
 pub type TextId = catalog.TextId
-pub type WordCount = catalog.WordCount
+pub type WordCount = word_lists.WordCount
 pub type InvalidText = catalog.InvalidText
 pub type LearnerId = people.LearnerId
 pub type Threshold = shares.Threshold
@@ -225,10 +226,12 @@ pub fn School.coverage(self, learner: LearnerId, text: TextId) -> Coverage {
   coverage
 }
 
-// Lists the words of a text that a learner doesn't know today, commonest first.
+// Lists the words of a text that a learner doesn't know today, commonest first. Ties are in the
+// order of the words' bytes.
 pub fn School.unknown_words(self, learner: LearnerId, text: TextId) -> List<WordCount> {
   vocabulary = @roster.learners[learner].vocabulary
-  @library.unknown_words(text, word => vocabulary.has(word))
+  unknown = @library.shelf.entries(Int(text)).filter(entry => not vocabulary.has(entry.word))
+  word_lists.spell(@library.dictionary, word_lists.rank(@library.dictionary, unknown))
 }
 
 // Lists the words to hand a learner with a text. They're the first of `unknown_words`, up to where

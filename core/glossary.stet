@@ -2,11 +2,12 @@
 import ./commonest { is_falling, top }
 import ./dictionary { Dictionary, WordId }
 import ./entries { Entry }
-import ./library { Library, TextId, WordCount }
+import ./library { Library, TextId }
 import ./precedence { is_reached }
 import ./readable
 import ./sums { has_no_repeats, total }
 import ./threshold { Coverage, Threshold }
+import ./word_lists { WordCount }
 
 // The most words that a glossary may have.
 pub type GlossaryLimit = Int where it >= 0
@@ -47,7 +48,7 @@ pub fn choose(
   unknown = library.shelf.entries(Int(text)).filter(entry => not is_known(entry.word))
   prove unknown == all
   proof readable.filter_keeps_counts(library.shelf.texts[Int(text)].all(), is_known)
-  ranked = library.rank(unknown)
+  ranked = word_lists.rank(library.dictionary, unknown)
   size = count_to_make_up(ranked, shortfall)
   proof commonest.any_order_gives_top(ranked, unknown, size)
   proof commonest.any_order_gives_top(ranked, unknown, size - 1)
@@ -55,7 +56,7 @@ pub fn choose(
   proof precedence.reached_words_come_first(
     ranked, all, library.dictionary.words, size, coverage.length, threshold,
   )
-  library.spell(ranked[..size])
+  word_lists.spell(library.dictionary, ranked[..size])
 }
 
 // Returns how many of the words, from the start, it takes to make up some running words.
@@ -84,7 +85,7 @@ pub fn most_glossed(unknown: [Entry], limit: GlossaryLimit) -> Int {
   sorted.first_items(limit).sum(entry => Int(entry.count))
 }
 
-// Puts the commonest first. That's quicker than `Library.rank`, if the order of ties doesn't
+// Puts the commonest first. That's quicker than `word_lists.rank`, if the order of ties doesn't
 // matter.
 pub fn by_count(entries: [Entry]) -> List<Entry> {
   claim is_permutation(result, entries), is_falling(result)

@@ -4,10 +4,11 @@ import ./commonest { top }
 import ./coverage_table { CoverageTable, Recommendation, has_more_to_learn }
 import ./glossary { GlossaryLimit }
 import ./learners { Learner, LearnerId, Roster }
-import ./library { Library, TextId, WordCount }
+import ./library { Library, TextId }
 import ./sheet as sheets { Sheet }
 import ./sums { has_no_repeats, known_in, text_at, total }
 import ./threshold { Coverage }
+import ./word_lists { WordCount }
 
 // The first three fields are those of a Recommendation, and leave the glossary out.
 pub data GlossedRecommendation {
@@ -151,7 +152,7 @@ fn judge(
   sheet = Sheet.new(library, text, members, known)
   if sheet.entries.size > limit { return :over_the_limit }
   length = library.texts[text].length
-  handed_out = library.spell(sheet.entries)
+  handed_out = word_lists.spell(library.dictionary, sheet.entries)
   proof sheets.spelling_gives_sheet(sheet, handed_out, library, members, Int(text))
   prove sheet.known
     == members.map(member => sheets.known_with(handed_out, library, member, Int(text)))

@@ -1,12 +1,10 @@
 // A school's texts, with each dictionary form replaced by a number.
 part proofs/library
 
-import ./commonest { is_falling }
 import ./dictionary { Dictionary, WordId }
 import ./drift { Drift }
 import ./entries { Entry, Runs, Shelf }
 import ./index { Index }
-import ./precedence { is_ranked }
 import ./renumbering
 import ./repeats { Register, are_same_counts, fingerprint, times_in }
 import ./sums { is_merged, same_counts }
@@ -18,8 +16,6 @@ const most_counts_per_entry = 10
 pub type TextId = index of Library.texts
 
 pub data Document { title: Text, length: u32 }
-
-pub data WordCount { word: Text, count: Int }
 
 // Counting is fastest when common words have low numbers. So texts are only stored as they come,
 // until `renumber` is first called, and nothing can be counted before that.
@@ -333,28 +329,4 @@ fn Library.entries_for(edit self, counts: [(Str, Int)]) -> List<Entry> {
   words = @find_or_add_words(counts.map(((spelling, _)) => spelling))
   listed = List.filled_by(words.size, at => Entry { word: words[at], count: u32(counts[at].1) })
   listed
-}
-
-// Lists a text's unknown words, commonest first. Ties are in the order of the words' bytes.
-pub fn Library.unknown_words(self, text: TextId, is_known: fn(WordId) -> Bool) -> List<WordCount> {
-  @spell(@rank(@shelf.entries(Int(text)).filter(entry => not is_known(entry.word))))
-}
-
-// Puts entries in the order of `unknown_words`.
-pub fn Library.rank(self, entries: [Entry]) -> List<Entry> {
-  claim is_permutation(result, entries), is_falling(result)
-  claim if sums.has_no_repeats(entries) { is_ranked(result, @dictionary.words) }
-
-  entries.sorted_by(entry => (-Int(entry.count), @dictionary.spelling(entry.word)))
-}
-
-pub fn Library.spell(self, entries: [Entry]) -> List<WordCount> {
-  claim result.size == entries.size and every at, item in result {
-    @dictionary.spells(entries[at].word, item.word) and entries[at].count == item.count
-  }
-
-  claim result.sum(item => item.count) == sums.total(entries)
-  claim if sums.has_no_repeats(entries) { result.all_distinct(item => item.word) }
-
-  entries.map(entry => WordCount { word: @dictionary.spelling(entry.word), count: entry.count })
 }

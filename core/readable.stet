@@ -5,9 +5,10 @@ part proofs/readable
 import ./commonest { count_among, top, top_words }
 import ./dictionary { Dictionary, WordId }
 import ./entries { Entry }
-import ./library { Library, WordCount, count_where, counts_by_spelling, length_of, lengths_agree }
+import ./library { Library, count_where, counts_by_spelling, length_of, lengths_agree }
 import ./sums { count_in, has_no_repeats, text_at, total }
 import ./threshold { Threshold }
+import ./word_lists { WordCount }
 
 pub spec fn count_with(counts: [(Text, Int)], is_known: fn(Text) -> Bool, glossed: [Text]) -> Int {
   count_where(counts, word => is_known(word) or glossed.has(word))

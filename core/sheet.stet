@@ -4,11 +4,12 @@ part proofs/sheet
 import ./commonest { top }
 import ./entries { Entry }
 import ./learners { Learner, knows }
-import ./library { Library, TextId, WordCount, counts_by_spelling }
+import ./library { Library, TextId, counts_by_spelling }
 import ./precedence { count_ahead, is_ahead, is_reached }
 import ./readable
 import ./sums { has_no_repeats, known_in, text_at, total }
 import ./vocabulary { Vocabulary }
+import ./word_lists { WordCount }
 
 pub data Sheet {
   entries: List<Entry>,
@@ -100,7 +101,7 @@ pub fn words_for(library: Library, members: [Learner], text: TextId) -> List<Wor
   known =
     members.map(member => Int(library.coverage(text, word => member.vocabulary.has(word)).known))
   sheet = Sheet.new(library, text, members, known)
-  glossary = library.spell(sheet.entries)
+  glossary = word_lists.spell(library.dictionary, sheet.entries)
   proof spelling_gives_sheet(sheet, glossary, library, members, Int(text))
   glossary
 }
@@ -126,7 +127,7 @@ pub fn Sheet.new(library: Library, text: TextId, members: [Learner], known: [Int
   if sheet.is_enough(needed) { return sheet }
 
   wanted = library.shelf.entries(Int(text)).filter(entry => sheet.wants(entry, members, needed))
-  ranked = library.rank(wanted)
+  ranked = word_lists.rank(library.dictionary, wanted)
   proof wanted_words_are_enough(ranked, all, members, known, needed)
   for next, entry in ranked {
     invariant sheet.has_counted(members, all)

@@ -7,9 +7,10 @@ import ../core/dictionary { WordId }
 import ../core/entries { Entry }
 import ../core/glossary { GlossaryLimit }
 import ../core/learners { Learner }
-import ../core/library { Library, TextId, WordCount }
+import ../core/library { Library, TextId }
 import ../core/sums { count_in, total }
 import ../core/threshold { Coverage, Threshold }
+import ../core/word_lists { WordCount }
 import ./bridge
 import ./closure { Rules, is_readable }
 import ./history
@@ -374,12 +375,12 @@ fn find_gap(
   unknown = library.shelf.entries(Int(goal)).filter(entry => not memory.knows(entry.word))
   prove unknown == entries.filter(entry => memory.needs(entry.word) > 0)
   proof unknown_entries_are_whole(entries, memory)
-  ranked = library.rank(unknown)
+  ranked = word_lists.rank(library.dictionary, unknown)
   proof unknown_words_keep_counts(memory, entries)
   to_gloss = glossary.count_to_make_up(ranked, coverage.shortfall(threshold))
   proof commonest.any_order_gives_top(ranked, unknown, to_gloss)
   proof if to_gloss <= limit { commonest.longer_makes_up_more(unknown, to_gloss, limit) }
-  missing = library.spell(ranked)
+  missing = word_lists.spell(library.dictionary, ranked)
   prove missing[..to_gloss].sum(item => item.count) == total(ranked[..to_gloss])
   prove missing[..to_gloss - 1].sum(item => item.count) == total(ranked[..to_gloss - 1])
   prove to_gloss > limit and missing.all_distinct(item => item.word)

@@ -3,10 +3,11 @@
 import ../core/commonest
 import ../core/dictionary { Dictionary, WordId }
 import ../core/glossary as glossing { GlossaryLimit }
-import ../core/library { Library, TextId, WordCount }
+import ../core/library { Library, TextId }
 import ../core/readable
 import ../core/sums { total }
 import ../core/threshold { Coverage, Threshold }
+import ../core/word_lists { WordCount }
 import ./memory { Memory, unknown_words_keep_counts }
 import ./reading { Reader }
 import ./sieve { Sieve }
