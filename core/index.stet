@@ -19,10 +19,6 @@ import ./vocabulary { Vocabulary }
 // A column takes about as long to read as postings for one text in this many.
 const column_share = 24
 
-// The columns start with no more counts than this for each of the texts' entries. Natural texts
-// need about half as many.
-const counts_per_entry = 8
-
 // It takes about as long to start on a word as to read this many postings.
 const cost_of_a_word = 30
 
@@ -38,12 +34,12 @@ pub type Index {
   claim has_the_rest(@postings, @texts, @columns.word_count)
 
 // Makes an empty index that suits some texts, given how many of them have each word, in falling
-// order, and how many entries they have.
-pub fn Index.new(text_counts: [Int], texts: Size, entries: Size) -> Index {
-  claim result.texts.is_empty(), result.column_count() * texts <= counts_per_entry * entries
+// order.
+pub fn Index.new(text_counts: [Int], texts: Size, most_columns: Size) -> Index {
+  claim result.texts.is_empty(), result.column_count() <= most_columns
 
   cuts = cutting.space_out(text_counts)
-  affordable = text_counts.first_items(counts_per_entry * entries / max(texts, 1))
+  affordable = text_counts.first_items(most_columns)
   common = affordable.partition_point(count => count >= max(16, texts / column_share))
   var index = Index { cuts, columns: Columns.new(common), postings: Postings.new() }
   index.grow_to(text_counts.size)

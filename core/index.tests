@@ -1,5 +1,6 @@
 import random
 import ./entries { Entry, Shelf }
+import ./upkeep
 
 test "the index has the plain counts, for a vocabulary or for one word" (seed: u64) {
   var rng = random.new(seed)
@@ -10,7 +11,9 @@ test "the index has the plain counts, for a vocabulary or for one word" (seed: u
   })
 
   text_counts = List.filled_by(words, word => 1000 / (word + 1))
-  var index = Index.new(text_counts, rng.below(texts.size + 1), text_counts.sum())
+  expected_texts = rng.below(texts.size + 1)
+  most_columns = upkeep.affordable_columns(expected_texts, text_counts.sum())
+  var index = Index.new(text_counts, expected_texts, most_columns)
   var shelf = Shelf.new()
   at_once = rng.below(texts.size + 1)
   for entries in texts[..at_once] { shelf.add(entries) }

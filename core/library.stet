@@ -2,16 +2,13 @@
 part proofs/library
 
 import ./dictionary { Dictionary, WordId }
-import ./drift { Drift }
 import ./entries { Entry, Runs, Shelf }
 import ./index { Index }
 import ./renumbering
 import ./repeats { Register, are_same_counts, fingerprint, times_in }
 import ./sums { is_merged, same_counts }
 import ./threshold { Coverage }
-
-// This is enough above what the columns start with that they're seldom laid out again.
-const most_counts_per_entry = 10
+import ./upkeep { Drift }
 
 pub type TextId = index of Library.texts
 
@@ -26,8 +23,8 @@ pub type Library {
   pub readonly dictionary: Dictionary = Dictionary.new(),
   pub readonly longest: u32 = 0,
   entry_count: Size = 0,
-  entries_when_numbered: Int? = none,
-  drift: Drift = Drift.new([]),
+  has_been_numbered: Bool = false,
+  drift: Drift = Drift.new([], 0),
   register: Register = Register.new(),
   // Each text's spellings and counts as the caller gave them, and then with numbers for spellings.
   pub readonly given: ProofOnly<List<List<(Text, Int)>>> = proof_only([]),
@@ -41,8 +38,8 @@ pub type Library {
   claim are_fingerprints(@register.fingerprints, @texts, @given)
   claim @entry_count == @given.sum(counts => counts.size)
   claim every document in @texts { 0 < document.length <= @longest }
-  claim @entries_when_numbered is none or every runs in @shelf.texts { is_merged(runs) }
-  claim @entries_when_numbered is none or @index.texts == @shelf.texts
+  claim not @has_been_numbered or every runs in @shelf.texts { is_merged(runs) }
+  claim not @has_been_numbered or @index.texts == @shelf.texts
 
 pub spec fn Library.is_numbered(self) -> Bool {
   claim if result {
@@ -55,13 +52,13 @@ pub spec fn Library.is_numbered(self) -> Bool {
     }
   }
 
-  @entries_when_numbered is not none
+  @has_been_numbered
 }
 
 // The numbers and the index were laid out for at least half of today's entries. Counts are right
 // with older ones too, but can take many times as long.
 pub spec fn Library.is_fresh(self) -> Bool {
-  @entries_when_numbered is some(then) and @given.sum(counts => counts.size) <= 2 * then
+  @has_been_numbered and @given.sum(counts => counts.size) <= 2 * @drift.first_entries
 }
 
 // A column has a count for every text, so too many would take far more memory than the texts do.
@@ -130,7 +127,7 @@ pub fn Library.find_or_add_words(edit self, spellings: [Str]) -> List<WordId> {
 
   words = @dictionary.find_or_add_all(spellings)
 
-  if @entries_when_numbered is not none { @index.grow_to(@dictionary.word_count()) }
+  if @has_been_numbered { @index.grow_to(@dictionary.word_count()) }
   words
 }
 
@@ -161,8 +158,8 @@ pub fn Library.add_text(edit self, title: Str, counts: [(Str, Int)]) -> TextId f
   @register.add(@texts.size, key)
   @longest = max(@longest, length)
   @entry_count += listed.size
-  shelve(edit @shelf, listed, @entries_when_numbered is not none)
-  if @entries_when_numbered is not none {
+  shelve(edit @shelf, listed, @has_been_numbered)
+  if @has_been_numbered {
     @index.add_texts(@shelf, @texts.size)
     @drift.add_text(@shelf.entries(@texts.size))
   }
@@ -229,18 +226,9 @@ fn shelve(edit shelf: Shelf, listed: [Entry], should_merge: Bool) {
   }
 }
 
-// Renumbering rewrites every text and vocabulary, so it waits until the library has doubled, or
-// until the newer texts have made the index too large or too slow.
 pub fn Library.should_renumber(self) -> Bool {
-  earlier = @entries_when_numbered else return true
-  @entry_count - earlier > earlier
-    or @index.column_count() * @texts.size > most_counts_per_entry * @entry_count
-    or @drift.unexpected > @usual_cost()
+  not @has_been_numbered or @drift.is_too_far(@texts.size, @entry_count, @index.column_count())
 }
-
-// Each unexpected entry may be one more posting to read for each learner in a table. This is about
-// how many take as long as the rest of the work for that learner, or a little fewer.
-fn Library.usual_cost(self) -> Int { 10_000 + @texts.size + @entry_count / 128 }
 
 // Numbers the words by how many texts have them, and returns the new number for each old one.
 pub fn Library.renumber(edit self) -> List<WordId> {
@@ -271,10 +259,11 @@ pub fn Library.renumber(edit self) -> List<WordId> {
   }
 
   falling_counts = order.map(word => text_counts[word])
-  @drift = Drift.new(falling_counts)
-  @index = Index.new(falling_counts, @texts.size, @entry_count)
+  @drift = Drift.new(falling_counts, @entry_count)
+  most_columns = upkeep.affordable_columns(@texts.size, @entry_count)
+  @index = Index.new(falling_counts, @texts.size, most_columns)
   @index.add_texts(@shelf, 0)
-  @entries_when_numbered = @entry_count
+  @has_been_numbered = true
   numbers
 }
 
