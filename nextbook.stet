@@ -12,9 +12,9 @@ import ./core/glossary as glossing
 import ./core/glossed
 import ./core/learners as people
 import ./core/library as catalog
+import ./core/listing
 import ./core/precedence
 import ./core/readable { count_with, has_counts, is_own_glossary, is_readable, words_of }
-import ./core/repeats
 import ./core/sheet
 import ./core/sums
 import ./core/threshold as shares
@@ -80,23 +80,23 @@ pub fn School.new() -> School {
 // counts. A text that's refused changes nothing.
 pub fn School.add_text(edit self, title: Str, counts: [(Str, Int)]) -> TextId fails InvalidText {
   claim succeeds
-    == (catalog.is_valid(counts)
+    == (listing.is_valid(counts)
       and every text: Int { not (old self).has_text(text, title, counts) })
   claim if fails :repeat(text) {
-    catalog.is_valid(counts) and @has_text(Int(text), title, counts)
+    listing.is_valid(counts) and @has_text(Int(text), title, counts)
   }
 
   claim if fails { identical(self, old self) }
   claim if succeeds {
     Int(result) == (old self).counts().size
-      and @counts() == (old self).counts() + [catalog.present(counts)]
+      and @counts() == (old self).counts() + [listing.present(counts)]
       and @titles() == (old self).titles() + [title]
   }
 
   claim @has_vocabularies_of(old self), @has_thresholds_of(old self)
 
   text = @library.add_text(title, counts)
-  proof catalog.absent_words_add_nothing(counts)
+  proof listing.absent_words_add_nothing(counts)
   @ladders.add_text(@library, proof_only(old @library.shelf.texts))
   proof new_words_are_unknown(old self, self)
 
@@ -218,7 +218,7 @@ pub fn School.name(self, learner: LearnerId) -> Str { @roster.learners[learner].
 pub fn School.coverage(self, learner: LearnerId, text: TextId) -> Coverage {
   claim @counts().get(Int(text)) is some(counts)
     and result.known == @count_known(learner, counts)
-    and result.length == catalog.length_of(counts)
+    and result.length == listing.length_of(counts)
 
   vocabulary = @roster.learners[learner].vocabulary
   coverage = @library.coverage(text, word => vocabulary.has(word))
@@ -302,7 +302,7 @@ pub fn School.coverage_table(self, learners: [LearnerId]) -> CoverageTable {
   claim every learner in learners {
     every row, counts in @counts() {
       result.known(learner, row) == @count_known(learner, counts)
-        and result.length(row) == catalog.length_of(counts)
+        and result.length(row) == listing.length_of(counts)
     }
   }
 
@@ -317,7 +317,7 @@ pub fn School.coverage_table(self, learners: [LearnerId]) -> CoverageTable {
   prove every learner in learners {
     every row, counts in @counts() {
       counted.known(learner, row) == @count_known(learner, counts)
-        and counted.length(row) == catalog.length_of(counts)
+        and counted.length(row) == listing.length_of(counts)
     }
   } by {
     counts_agree(self, learner, @roster.learners[learner].vocabulary, row)
@@ -417,7 +417,7 @@ pub fn School.plan(
         and step.glossary.size <= glossary_limit
         and @has_glossary_after(learner, done, meetings, step)
         and step.coverage.known == @count_known_after(learner, done, meetings, step.text)
-        and step.coverage.length == catalog.length_of(@counts_of(step.text))
+        and step.coverage.length == listing.length_of(@counts_of(step.text))
     }
   }
 
@@ -427,7 +427,7 @@ pub fn School.plan(
       if @may_read(learner, earlier, [text], meetings, glossary_limit, goal, skip)
           and @can_read_after(learner, earlier + [text], meetings, glossary_limit, goal) {
         steps.sum(step => step.coverage.length)
-          <= catalog.length_of(@counts_of(text)) + catalog.length_of(@counts_of(goal))
+          <= listing.length_of(@counts_of(text)) + listing.length_of(@counts_of(goal))
       }
     }
   }
@@ -448,7 +448,7 @@ pub fn School.plan(
   claim if result is :unreachable(gap) {
     @threshold(learner) is some(threshold)
       and gap.adds_up(threshold, glossary_limit)
-      and gap.coverage.length == catalog.length_of(@counts_of(goal))
+      and gap.coverage.length == listing.length_of(@counts_of(goal))
       and every item in gap.missing { item.count == @times_in(goal, item.word) }
   }
 
@@ -502,7 +502,7 @@ pub fn School.plan(
       if @may_read(learner, earlier, [text], meetings, glossary_limit, goal, skip)
           and @can_read_after(learner, earlier + [text], meetings, glossary_limit, goal) {
         steps.sum(step => step.coverage.length)
-          <= catalog.length_of(@counts_of(text)) + catalog.length_of(@counts_of(goal))
+          <= listing.length_of(@counts_of(text)) + listing.length_of(@counts_of(goal))
       }
     } by {
       readers_agree(self, learner, earlier, [], meetings, glossary_limit, text)

@@ -10,7 +10,7 @@ pub spec fn School.titles(self) -> [Text] { @library.texts.map(document => docum
 pub spec fn School.has_text(self, text: Int, title: Text, counts: [(Text, Int)]) -> Bool {
   0 <= text < @counts().size
     and @titles()[text] == title
-    and repeats.are_same_counts(@counts()[text], counts)
+    and listing.are_same_counts(@counts()[text], counts)
 }
 
 pub spec fn School.knows(self, learner: LearnerId, word: Text) -> Bool {
@@ -25,12 +25,12 @@ pub spec fn School.threshold(self, learner: LearnerId) -> Threshold? {
 
 // The word-by-word count of a text's running words that a learner knows.
 pub spec fn School.count_known(self, learner: LearnerId, counts: [(Text, Int)]) -> Int {
-  catalog.count_where(counts, word => @knows(learner, word))
+  listing.count_where(counts, word => @knows(learner, word))
 }
 
 pub spec fn School.can_read(self, learner: LearnerId, counts: [(Text, Int)]) -> Bool {
   @threshold(learner) is some(threshold)
-    and threshold.is_met(@count_known(learner, counts), catalog.length_of(counts))
+    and threshold.is_met(@count_known(learner, counts), listing.length_of(counts))
 }
 
 pub spec fn School.counts_of(self, text: TextId) -> [(Text, Int)] {
@@ -67,7 +67,7 @@ pub spec fn School.is_enough_for(
   @threshold(learner) is some(threshold)
     and threshold.is_met(
       @count_glossed(learner, text, glossary),
-      catalog.length_of(@counts_of(text)),
+      listing.length_of(@counts_of(text)),
     )
 }
 
@@ -100,17 +100,17 @@ pub spec fn School.has_least_coverages(
   glossed.is_lowest(
     item.coverage,
     members.map(member => @count_known(member, counts)),
-    catalog.length_of(counts),
+    listing.length_of(counts),
   )
     and glossed.is_lowest(
       item.glossed_coverage,
       members.map(member => @count_glossed(member, item.text, item.glossary)),
-      catalog.length_of(counts),
+      listing.length_of(counts),
     )
 }
 
 pub spec fn School.times_in(self, text: TextId, word: Text) -> Int {
-  catalog.count_where(@counts_of(text), other => other == word)
+  listing.count_where(@counts_of(text), other => other == word)
 }
 
 // Whether a learner would know a word after reading some texts.
@@ -132,7 +132,7 @@ pub spec fn School.count_known_after(
   text: TextId,
 ) -> Int {
   opaque
-  catalog.count_where(@counts_of(text), word => @knows_after(learner, done, meetings, word))
+  listing.count_where(@counts_of(text), word => @knows_after(learner, done, meetings, word))
 }
 
 // Some choice of at most `limit` words would be glossary enough.

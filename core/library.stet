@@ -4,8 +4,9 @@ part proofs/library
 import ./dictionary { Dictionary, WordId }
 import ./entries { Entry, Runs, Shelf }
 import ./index { Index }
+import ./listing { are_same_counts, count_of_spelling, count_where, is_valid, length_of, present }
 import ./renumbering
-import ./repeats { Register, are_same_counts, fingerprint, times_in }
+import ./repeats { Register, fingerprint }
 import ./sums { is_merged, same_counts }
 import ./threshold { Coverage }
 import ./upkeep { Drift }
@@ -74,15 +75,6 @@ pub spec fn Library.has_text(self, text: Int, title: Text, counts: [(Text, Int)]
 pub spec fn Library.keeps_numbers(self, before: Library) -> Bool {
   before.dictionary.words.is_prefix_of(@dictionary.words) and @is_numbered() == before.is_numbered()
 }
-
-// A word whose count is 0 isn't in the text.
-pub spec fn present(counts: [(Text, Int)]) -> [(Text, Int)] { counts.filter(item => item.1 > 0) }
-
-pub spec fn count_where(counts: [(Text, Int)], is_counted: fn(Text) -> Bool) -> Int {
-  counts.sum(item => if is_counted(item.0) { item.1 } else { 0 })
-}
-
-pub spec fn length_of(counts: [(Text, Int)]) -> Int { counts.sum(item => item.1) }
 
 // An empty text is refused because it would meet every threshold, and be recommended to everyone.
 // A repeat comes with the id of the text that has the same title and counts.
@@ -153,7 +145,8 @@ pub fn Library.add_text(edit self, title: Str, counts: [(Str, Int)]) -> TextId f
   key = repeats.fingerprint_of(title, counts)
   if @find_text(title, counts, key) is some(text) { fail :repeat(text) }
 
-  proof absent_words_add_nothing(counts)
+  proof listing.absent_words_add_nothing(counts)
+  proof repeats.same_counts_weigh_the_same(present(counts), counts)
   listed = @entries_for_present(counts)
   @register.add(@texts.size, key)
   @longest = max(@longest, length)
@@ -203,7 +196,9 @@ fn Library.counts_of(self, text: Size) -> List<(Str, Int)> {
   all = @shelf.entries(text).filter(_ => true)
   counts = all.map(entry => (@dictionary.spelling(entry.word), Int(entry.count)))
   prove all == @shelf.texts[text].all()
-  prove every word: Text { times_in(counts, word) == times_in(@given[text], word) } by {
+  prove every word: Text {
+    count_of_spelling(counts, word) == count_of_spelling(@given[text], word)
+  } by {
     spelled_counts_agree(self, text, counts, word)
   }
 
@@ -275,10 +270,6 @@ fn count_texts(shelf: Shelf, word_count: Size) -> List<Int> {
   }
 
   text_counts
-}
-
-pub spec fn is_valid(counts: [(Text, Int)]) -> Bool {
-  (every item in counts { item.1 >= 0 }) and 0 < length_of(counts) <= 0xffff_ffff
 }
 
 fn checked_length(counts: [(Str, Int)]) -> u32 fails InvalidText {

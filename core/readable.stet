@@ -5,7 +5,8 @@ part proofs/readable
 import ./commonest { count_among, top, top_words }
 import ./dictionary { Dictionary, WordId }
 import ./entries { Entry }
-import ./library { Library, count_where, counts_by_spelling, length_of, lengths_agree }
+import ./library { Library, counts_by_spelling, lengths_agree }
+import ./listing { count_where, length_of }
 import ./sums { count_in, has_no_repeats, text_at, total }
 import ./threshold { Threshold }
 import ./word_lists { WordCount }

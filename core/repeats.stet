@@ -1,35 +1,31 @@
 // Tells when a text is one that a library already has.
 import ./dictionary { hash_of }
-import ./library { count_where }
-
-pub spec fn times_in(counts: [(Text, Int)], word: Text) -> Int {
-  count_where(counts, other => other == word)
-}
-
-// The order doesn't matter, a word that's listed twice is added up, and a count of 0 adds nothing.
-pub spec fn are_same_counts(a: [(Text, Int)], b: [(Text, Int)]) -> Bool {
-  every word: Text { times_in(a, word) == times_in(b, word) }
-}
+import ./listing { are_same_counts, count_of_spelling }
 
 pub fn have_same_counts(a: [(Str, Int)], b: [(Str, Int)]) -> Bool {
   claim result == are_same_counts(a, b)
 
   var surplus = Map<Text, Int>()
   for at, (word, count) in a {
-    invariant every other: Text { (surplus.get(other) else 0) == times_in(a[..at], other) }
+    invariant every other: Text {
+      (surplus.get(other) else 0) == count_of_spelling(a[..at], other)
+    }
 
     surplus.get_or_insert(word, 0) += count
   }
 
   for at, (word, count) in b {
     invariant every other: Text {
-      (surplus.get(other) else 0) == times_in(a, other) - times_in(b[..at], other)
+      (surplus.get(other) else 0) == count_of_spelling(a, other) - count_of_spelling(b[..at], other)
     }
 
     surplus.get_or_insert(word, 0) -= count
   }
 
-  prove every word, count in surplus { count == times_in(a, word) - times_in(b, word) }
+  prove every word, count in surplus {
+    count == count_of_spelling(a, word) - count_of_spelling(b, word)
+  }
+
   surplus.all((_, count) => count == 0)
 }
 
@@ -77,10 +73,11 @@ spec fn without(counts: [(Text, Int)], word: Text) -> [(Text, Int)] {
 }
 
 proof fn one_word_is_taken_out(counts: [(Text, Int)], word: Text) {
-  claim weight(counts) == weight(without(counts, word)) + times_in(counts, word) * word_weight(word)
+  claim weight(counts)
+    == weight(without(counts, word)) + count_of_spelling(counts, word) * word_weight(word)
   claim every other: Text {
-    times_in(without(counts, word), other)
-      == if other == word { 0 } else { times_in(counts, other) }
+    count_of_spelling(without(counts, word), other)
+      == if other == word { 0 } else { count_of_spelling(counts, other) }
   }
 
   if counts.size > 0 { one_word_is_taken_out(counts[..counts.size - 1], word) }

@@ -22,7 +22,7 @@ proof fn counts_agree(school: School, learner: LearnerId, vocabulary: Vocabulary
   require Int(learner) < school.roster.learners.size, 0 <= text < library.given.size
   require identical(vocabulary, school.roster.learners[learner].vocabulary)
 
-  claim library.texts[text].length == catalog.length_of(library.given[text])
+  claim library.texts[text].length == listing.length_of(library.given[text])
   claim school.count_known(learner, library.given[text])
     == library.shelf.texts[text].all()
       .sum(entry => if vocabulary.holds(entry.word) { entry.count } else { 0 })
@@ -119,7 +119,7 @@ spec fn School.agrees_on(
 
   reader = @reader(learner, meetings, earlier, limit)
   reader.count_known(done, text) == @count_known_after(learner, earlier + done, meetings, text)
-    and sums.total(reader.entries(text)) == catalog.length_of(@counts_of(text))
+    and sums.total(reader.entries(text)) == listing.length_of(@counts_of(text))
     and reader.can_read(done, text)
       == @can_read_after(learner, earlier + done, meetings, limit, text)
 }
@@ -209,7 +209,7 @@ pub proof fn no_glossary_is_plain_reading(
     == (school.threshold(learner) is some(threshold)
       and threshold.is_met(
         school.count_known_after(learner, done, meetings, text),
-        catalog.length_of(school.counts_of(text)),
+        listing.length_of(school.counts_of(text)),
       ))
 
   if Int(learner) < school.roster.learners.size {
@@ -248,7 +248,7 @@ proof fn gap_counts_agree(
     limit,
     goal,
   )
-  claim gap.coverage.length == catalog.length_of(school.counts_of(goal))
+  claim gap.coverage.length == listing.length_of(school.counts_of(goal))
   claim every item in gap.missing { item.count == school.times_in(goal, item.word) }
 
   words = school.library.dictionary.words
@@ -472,7 +472,7 @@ proof fn sheets_agree(
     school.threshold(id) is some(threshold)
       and threshold.is_met(
         school.count_glossed(id, text, glossary),
-        catalog.length_of(school.counts_of(text)),
+        listing.length_of(school.counts_of(text)),
       )
   }
 
@@ -539,14 +539,14 @@ proof fn recommendations_agree(
     ids,
     members,
     item.coverage,
-    catalog.length_of(counts),
+    listing.length_of(counts),
     id => school.count_known(id, counts),
   )
   same_members_same_lowest(
     ids,
     members,
     item.glossed_coverage,
-    catalog.length_of(counts),
+    listing.length_of(counts),
     id => school.count_glossed(id, item.text, item.glossary),
   )
 }

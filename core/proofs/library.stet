@@ -61,21 +61,13 @@ proof fn shelved_again(listed: [Entry], before: Runs, after: Runs, length: Int, 
   renumbering.renumbering_keeps_counts(before.all(), listed, numbers)
 }
 
-pub proof fn absent_words_add_nothing(counts: [(Text, Int)]) {
-  require every item in counts { item.1 >= 0 }
-  claim are_same_counts(present(counts), counts)
-  claim repeats.weight(present(counts)) == repeats.weight(counts)
-
-  if counts.size > 0 { absent_words_add_nothing(counts[..counts.size - 1]) }
-}
-
 proof fn spelled_counts_agree(library: Library, text: Int, counts: [(Text, Int)], word: Text) {
   spec words = library.dictionary.words
 
   require 0 <= text < library.given.size
   require are_numbers_for(library.shelf.texts[text].all(), counts, words)
 
-  claim times_in(counts, word) == times_in(library.given[text], word)
+  claim count_of_spelling(counts, word) == count_of_spelling(library.given[text], word)
 
   counts_by_spelling(library, text, number => words.get(number) == word, other => other == word)
 }
