@@ -10,11 +10,13 @@ import ./core/coverage_table
 import ./core/dictionary { WordId }
 import ./core/glossary as glossing
 import ./core/glossed
+import ./core/intake
 import ./core/learners as people
 import ./core/library as catalog
 import ./core/listing
 import ./core/precedence
 import ./core/readable { count_with, has_counts, is_own_glossary, is_readable, words_of }
+import ./core/repeats { Register }
 import ./core/sheet
 import ./core/sums
 import ./core/threshold as shares
@@ -36,7 +38,7 @@ pub type Gap = planner.Gap
 
 pub type TextId = catalog.TextId
 pub type WordCount = word_lists.WordCount
-pub type InvalidText = catalog.InvalidText
+pub type InvalidText = intake.InvalidText
 pub type LearnerId = people.LearnerId
 pub type Threshold = shares.Threshold
 pub type Percent = shares.Percent
@@ -46,11 +48,17 @@ pub type CoverageTable = coverage_table.CoverageTable
 
 // Texts and learners, which can be added in any order. Each kind of id counts up from 0, and only
 // means something to the school that gave it out.
-pub type School { library: catalog.Library, roster: people.Roster, ladders: Ladders }
+pub type School {
+  library: catalog.Library,
+  register: Register,
+  roster: people.Roster,
+  ladders: Ladders,
+}
   claim @roster.learners.is_empty() or @library.is_numbered()
   claim every learner in @roster.learners {
     people.is_within(learner.vocabulary, @library.dictionary.words.size)
   }
+  claim @register.is_for(@library)
   claim @ladders.are_for(@library)
   // No two texts have the same title and counts.
   claim every text, counts in @counts() {
@@ -72,7 +80,12 @@ pub fn School.new() -> School {
   claim result.counts().is_empty(), every learner: LearnerId { result.threshold(learner) is none }
   claim result.is_indexed()
 
-  School { library: catalog.Library.new(), roster: people.Roster {}, ladders: Ladders.new() }
+  School {
+    library: catalog.Library.new(),
+    register: Register.new(),
+    roster: people.Roster {},
+    ladders: Ladders.new(),
+  }
 }
 
 // Adds a text, given how often each word appears in it. If a word is listed more than once, its
@@ -95,7 +108,7 @@ pub fn School.add_text(edit self, title: Str, counts: [(Str, Int)]) -> TextId fa
 
   claim @has_vocabularies_of(old self), @has_thresholds_of(old self)
 
-  text = @library.add_text(title, counts)
+  text = intake.add_text(edit @library, edit @register, title, counts)
   proof listing.absent_words_add_nothing(counts)
   @ladders.add_text(@library, proof_only(old @library.shelf.texts))
   proof new_words_are_unknown(old self, self)

@@ -205,6 +205,20 @@ pub inline fn Entries.count_where(self, is_counted: fn(WordId) -> Bool) -> u32 {
 
 pub fn Entries.count(self) -> Size { @singles.size + @pairs.size / 2 + @wide.size / 4 }
 
+pub fn Entries.list(self) -> List<Entry> {
+  claim result == @runs().all()
+
+  var listed = List<Entry>()
+  @each((at, entry) => {
+    invariant listed == @runs().all()[..at]
+
+    prove entry == @runs().all()[at]
+    listed.push(entry)
+  })
+
+  listed
+}
+
 pub fn Entries.filter(self, keep: fn(Entry) -> Bool) -> List<Entry> {
   claim result == @runs().all().filter(keep)
 

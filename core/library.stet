@@ -1,4 +1,4 @@
-// A school's texts, with each dictionary form replaced by a number.
+// Stores a school's texts, with each dictionary form replaced by a number, and keeps their index.
 part proofs/library
 
 import ./dictionary { Dictionary, WordId }
@@ -6,7 +6,6 @@ import ./entries { Entry, Runs, Shelf }
 import ./index { Index }
 import ./listing { are_same_counts, count_of_spelling, count_where, is_valid, length_of, present }
 import ./renumbering
-import ./repeats { Register, fingerprint }
 import ./sums { is_merged, same_counts }
 import ./threshold { Coverage }
 import ./upkeep { Drift }
@@ -26,7 +25,6 @@ pub type Library {
   entry_count: Size = 0,
   has_been_numbered: Bool = false,
   drift: Drift = Drift.new([], 0),
-  register: Register = Register.new(),
   // Each text's spellings and counts as the caller gave them, and then with numbers for spellings.
   pub readonly given: ProofOnly<List<List<(Text, Int)>>> = proof_only([]),
   listed: ProofOnly<List<List<Entry>>> = proof_only([]),
@@ -36,7 +34,6 @@ pub type Library {
   claim every text, listed in @listed {
     is_shelved(listed, @shelf.texts[text], @texts[text].length)
   }
-  claim are_fingerprints(@register.fingerprints, @texts, @given)
   claim @entry_count == @given.sum(counts => counts.size)
   claim every document in @texts { 0 < document.length <= @longest }
   claim not @has_been_numbered or every runs in @shelf.texts { is_merged(runs) }
@@ -67,28 +64,9 @@ pub spec fn Library.is_compact(self) -> Bool {
   @index.column_count() * @texts.size <= 10 * @given.sum(counts => counts.size)
 }
 
-pub spec fn Library.has_text(self, text: Int, title: Text, counts: [(Text, Int)]) -> Bool {
-  0 <= text < @given.size and @texts[text].title == title and are_same_counts(@given[text], counts)
-}
-
 // Every word has the number that it had.
 pub spec fn Library.keeps_numbers(self, before: Library) -> Bool {
   before.dictionary.words.is_prefix_of(@dictionary.words) and @is_numbered() == before.is_numbered()
-}
-
-// An empty text is refused because it would meet every threshold, and be recommended to everyone.
-// A repeat comes with the id of the text that has the same title and counts.
-pub type InvalidText = empty | too_long | negative_count(Text) | repeat(TextId)
-
-InvalidText is Shown {
-  fn text(self) -> Text {
-    match self {
-      :empty => "the text has no words"
-      :too_long => "the text has more than 4,294,967,295 running words"
-      :negative_count(word) => "the count of \"{word}\" is negative"
-      :repeat(text) => "the text has the same title and counts as text {Int(text)}"
-    }
-  }
 }
 
 pub fn Library.new() -> Library {
@@ -123,32 +101,15 @@ pub fn Library.find_or_add_words(edit self, spellings: [Str]) -> List<WordId> {
   words
 }
 
-pub fn Library.add_text(edit self, title: Str, counts: [(Str, Int)]) -> TextId fails InvalidText {
-  claim if fails { identical(self, old self) }
-  claim if succeeds {
-    Int(result) == (old @given).size and @given == old @given + [present(counts)]
-  }
-
+// Stores a text, whose counts have to be valid and add up to `length`.
+pub fn Library.add_text(edit self, title: Str, counts: [(Str, Int)], length: u32) -> TextId {
+  proved require is_valid(counts), length == length_of(present(counts))
+  claim Int(result) == (old @given).size and @given == old @given + [present(counts)]
   claim @keeps_numbers(old self)
-  claim succeeds
-    == (is_valid(counts) and every text: Int { not (old self).has_text(text, title, counts) })
-  claim if fails :repeat(text) { is_valid(counts) and @has_text(Int(text), title, counts) }
-  claim if succeeds {
-    @texts.last() is some(last) and last.title == title and @texts == old @texts + [last]
-  }
+  claim @texts.last() is some(last) and last.title == title and @texts == old @texts + [last]
+  claim @shelf.texts.last() is some(last) and @shelf.texts == old @shelf.texts + [last]
 
-  claim if succeeds {
-    @shelf.texts.last() is some(last) and @shelf.texts == old @shelf.texts + [last]
-  }
-
-  length = checked_length(counts)
-  key = repeats.fingerprint_of(title, counts)
-  if @find_text(title, counts, key) is some(text) { fail :repeat(text) }
-
-  proof listing.absent_words_add_nothing(counts)
-  proof repeats.same_counts_weigh_the_same(present(counts), counts)
   listed = @entries_for_present(counts)
-  @register.add(@texts.size, key)
   @longest = max(@longest, length)
   @entry_count += listed.size
   shelve(edit @shelf, listed, @has_been_numbered)
@@ -163,39 +124,12 @@ pub fn Library.add_text(edit self, title: Str, counts: [(Str, Int)]) -> TextId f
   TextId.at(@texts, @texts.size - 1)
 }
 
-fn Library.find_text(self, title: Str, counts: [(Str, Int)], key: u64) -> TextId? {
-  proved require key == fingerprint(title, counts)
-  claim if result is some(text) {
-    @has_text(Int(text), title, counts)
-  } else {
-    every text: Int { not @has_text(text, title, counts) }
-  }
-
-  prove every text, given in @given {
-    if @has_text(text, title, counts) { @register.fingerprints[text] == key }
-  } by {
-    repeats.same_counts_weigh_the_same(given, counts)
-  }
-
-  candidates = @register.find(key)
-  for at, text in candidates {
-    invariant every earlier in candidates[..at] { not @has_text(earlier, title, counts) }
-
-    id = TextId.at(@texts, text)
-    if @texts[id].title == title and repeats.have_same_counts(@counts_of(text), counts) {
-      return id
-    }
-  }
-
-  none
-}
-
-fn Library.counts_of(self, text: Size) -> List<(Str, Int)> {
+// Lists a stored text by its spellings again, in no particular order.
+pub fn Library.counts_of(self, text: Size) -> List<(Str, Int)> {
   claim text < @given.size and are_same_counts(result, @given[text])
 
-  all = @shelf.entries(text).filter(_ => true)
+  all = @shelf.entries(text).list()
   counts = all.map(entry => (@dictionary.spelling(entry.word), Int(entry.count)))
-  prove all == @shelf.texts[text].all()
   prove every word: Text {
     count_of_spelling(counts, word) == count_of_spelling(@given[text], word)
   } by {
@@ -270,21 +204,6 @@ fn count_texts(shelf: Shelf, word_count: Size) -> List<Int> {
   }
 
   text_counts
-}
-
-fn checked_length(counts: [(Str, Int)]) -> u32 fails InvalidText {
-  claim succeeds == is_valid(counts)
-  claim if succeeds { result == length_of(present(counts)) == length_of(counts) }
-
-  var length: u32 = 0
-  for (word, count) in counts {
-    if count < 0 { fail :negative_count(word) }
-    if count > u32.max_value() - length { fail :too_long }
-    length += u32(count)
-  }
-
-  if length == 0 { fail :empty }
-  length
 }
 
 fn is_present(listed: (Str, Int)) -> Bool { listed.1 > 0 }

@@ -1,8 +1,82 @@
 // Tells when a text is one that a library already has.
+part proofs/repeats
+
 import ./dictionary { hash_of }
+import ./library { Document, Library, TextId }
 import ./listing { are_same_counts, count_of_spelling }
 
-pub fn have_same_counts(a: [(Str, Int)], b: [(Str, Int)]) -> Bool {
+// Finds a library's texts by their fingerprints.
+pub type Register {
+  texts: Map<u64, List<Int>> = Map(),
+  pub readonly fingerprints: ProofOnly<List<u64>> = proof_only([]),
+}
+  claim every text, key in @fingerprints { @texts.get(key) is some(found) and found.has(text) }
+
+pub spec fn Register.is_for(self, library: Library) -> Bool {
+  are_fingerprints(@fingerprints, library.texts, library.given)
+}
+
+pub spec fn are_fingerprints(keys: [u64], texts: [Document], given: [List<(Text, Int)>]) -> Bool {
+  opaque
+  keys.size == texts.size == given.size
+    and every text, counts in given { keys[text] == fingerprint(texts[text].title, counts) }
+}
+
+pub spec fn has_text(library: Library, text: Int, title: Text, counts: [(Text, Int)]) -> Bool {
+  0 <= text < library.given.size
+    and library.texts[text].title == title
+    and are_same_counts(library.given[text], counts)
+}
+
+pub fn Register.new() -> Register {
+  claim result.fingerprints.is_empty()
+
+  Register {}
+}
+
+pub fn Register.add(edit self, text: Size, key: u64) {
+  proved require text == @fingerprints.size
+  claim @fingerprints == old @fingerprints + [key]
+
+  @texts.get_or_insert(key, []).push(text)
+  @fingerprints = proof_only(@fingerprints + [key])
+}
+
+// Returns the library's text with this title and these counts, whose fingerprint is `key`.
+pub fn Register.find(
+  self,
+  library: Library,
+  title: Str,
+  counts: [(Str, Int)],
+  key: u64,
+) -> TextId? {
+  proved require @is_for(library), key == fingerprint(title, counts)
+  claim if result is some(text) {
+    has_text(library, Int(text), title, counts)
+  } else {
+    every text: Int { not has_text(library, text, title, counts) }
+  }
+
+  prove every text, given in library.given {
+    if has_text(library, text, title, counts) { @fingerprints[text] == key }
+  } by {
+    same_counts_weigh_the_same(given, counts)
+  }
+
+  candidates = @texts.get(key) else return none
+  for at, text in candidates {
+    invariant every earlier in candidates[..at] { not has_text(library, earlier, title, counts) }
+
+    id = TextId.at(library.texts, text)
+    if library.texts[id].title == title and have_same_counts(library.counts_of(text), counts) {
+      return id
+    }
+  }
+
+  none
+}
+
+fn have_same_counts(a: [(Str, Int)], b: [(Str, Int)]) -> Bool {
   claim result == are_same_counts(a, b)
 
   var surplus = Map<Text, Int>()
@@ -54,59 +128,4 @@ pub fn fingerprint_of(title: Str, counts: [(Str, Int)]) -> u64 {
   }
 
   total
-}
-
-pub proof fn same_counts_weigh_the_same(a: [(Text, Int)], b: [(Text, Int)]) {
-  require are_same_counts(a, b)
-  decreases a.size + b.size
-  claim weight(a) == weight(b)
-
-  if (a.last() else b.last()) is some((word, _)) {
-    one_word_is_taken_out(a, word)
-    one_word_is_taken_out(b, word)
-    same_counts_weigh_the_same(without(a, word), without(b, word))
-  }
-}
-
-spec fn without(counts: [(Text, Int)], word: Text) -> [(Text, Int)] {
-  counts.filter(item => item.0 != word)
-}
-
-proof fn one_word_is_taken_out(counts: [(Text, Int)], word: Text) {
-  claim weight(counts)
-    == weight(without(counts, word)) + count_of_spelling(counts, word) * word_weight(word)
-  claim every other: Text {
-    count_of_spelling(without(counts, word), other)
-      == if other == word { 0 } else { count_of_spelling(counts, other) }
-  }
-
-  if counts.size > 0 { one_word_is_taken_out(counts[..counts.size - 1], word) }
-}
-
-// Finds texts by their fingerprints.
-pub type Register {
-  texts: Map<u64, List<Int>> = Map(),
-  pub readonly fingerprints: ProofOnly<List<u64>> = proof_only([]),
-}
-  claim every text, key in @fingerprints { @texts.get(key) is some(found) and found.has(text) }
-
-pub fn Register.new() -> Register {
-  claim result.fingerprints.is_empty()
-
-  Register {}
-}
-
-pub fn Register.add(edit self, text: Size, key: u64) {
-  proved require text == @fingerprints.size
-  claim @fingerprints == old @fingerprints + [key]
-
-  @texts.get_or_insert(key, []).push(text)
-  @fingerprints = proof_only(@fingerprints + [key])
-}
-
-pub fn Register.find(self, key: u64) -> [Int] {
-  claim every text, other in @fingerprints { other != key or result.has(text) }
-
-  found = @texts.get(key) else return []
-  found
 }

@@ -10,10 +10,9 @@ pub fn library_of(texts: [List<Text>]) -> Library {
   library
 }
 
-// Adds a text that has each of these running words this many times. Its title has its id, so that
-// it's never refused as a repeat.
+// Adds a text that has each of these running words this many times.
 pub fn add_words(edit library: Library, words: [Text], times: Int = 1) {
-  _ = library.add_text("text {library.texts.size}", words.map(word => (word[..], times)))
+  _ = library.add_text("text", words.map(word => (word[..], times)), u32(words.size * times))
 }
 
 // The library gets a number for each of the words that it doesn't have yet.

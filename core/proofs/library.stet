@@ -71,9 +71,3 @@ proof fn spelled_counts_agree(library: Library, text: Int, counts: [(Text, Int)]
 
   counts_by_spelling(library, text, number => words.get(number) == word, other => other == word)
 }
-
-spec fn are_fingerprints(keys: [u64], texts: [Document], given: [List<(Text, Int)>]) -> Bool {
-  opaque
-  keys.size == texts.size == given.size
-    and every text, counts in given { keys[text] == fingerprint(texts[text].title, counts) }
-}
