@@ -32,15 +32,15 @@ pub spec fn gained_by(text: [Entry], unknown: [Entry], memory: Memory, limit: In
   taught_by(text, unknown, memory) + top(left_by(text, unknown, memory), limit)
 }
 
-// Returns the shortest bridge, if it has fewer running words than `limit`. A tie goes to the text
-// that was added first. `shortfall` is how much of the goal's `unknown` entries it has to teach, or
-// leave to the goal's glossary.
+// Returns the shortest bridge, if it has fewer running words than `length_to_beat`. A tie goes to
+// the text that was added first. `shortfall` is how much of the goal's `unknown` entries it has to
+// teach, or leave to the goal's glossary. The search's texts have to have been confirmed.
 pub fn shortest(
   library: Library,
   start: Search,
   unknown: [Entry],
   shortfall: Int,
-  limit: Int,
+  length_to_beat: Int,
 ) -> u32? {
   spec texts = library.shelf.texts
 
@@ -51,13 +51,13 @@ pub fn shortest(
     start.allowance,
     start.memory.unknown_in_each(texts),
   )
-  claim if result is some(best) { total(text_at(texts, best)) < limit }
-  claim every text in start.opened {
+  claim if result is some(best) { total(text_at(texts, best)) < length_to_beat }
+  claim every text in start.seem_readable {
     if text < texts.size
         and gained_by(text_at(texts, text), unknown, start.memory, start.glossary_limit)
           >= shortfall {
       total(text_at(texts, text))
-        >= if result is some(best) { total(text_at(texts, best)) } else { limit }
+        >= if result is some(best) { total(text_at(texts, best)) } else { length_to_beat }
     }
   }
 
@@ -81,10 +81,11 @@ pub fn shortest(
   lengths = library.index.lengths()
   prove library.index.cuts[0].has_texts(texts)
   prove every text, runs in texts { lengths[text] == total(runs.all()) }
-  likely = start.opened.filter(text => lengths[text] < limit and shown[text] >= fewest)
+  likely =
+    start.seem_readable.filter(text => lengths[text] < length_to_beat and shown[text] >= fewest)
   var best: u32? = none, sieve = Sieve.new()
   for at, text in likely {
-    invariant if best is some(found) { found < texts.size and lengths[found] < limit }
+    invariant if best is some(found) { found < texts.size and lengths[found] < length_to_beat }
     invariant every other in likely[..at] {
       if other < texts.size
           and gained_by(text_at(texts, other), unknown, start.memory, start.glossary_limit)

@@ -14,6 +14,8 @@ pub spec fn Search.allows_glossaries(self, texts: [Runs]) -> Bool {
     })
 }
 
+fn Search.seems_readable(self, text: u32) -> Bool { @unknown_in(text) <= @allowance[text] }
+
 // Whether a text is readable. If it only seemed so, its countdown starts again.
 pub fn Search.confirm(edit self, library: Library, text: u32, edit sieve: Sieve) -> Bool {
   spec texts = library.shelf.texts
@@ -27,7 +29,7 @@ pub fn Search.confirm(edit self, library: Library, text: u32, edit sieve: Sieve)
     @is_counted(texts) and (result or text >= texts.size or counted[text] > @allowance[text])
   }
 
-  if not @can_read(text) { return false }
+  if not @seems_readable(text) { return false }
   if @glossary_limit == 0 { return true }
   unknown = @unknown_in(text)
   unglossed = @unglossed_allowance(library, text)
@@ -55,33 +57,36 @@ pub fn Search.confirm(edit self, library: Library, text: u32, edit sieve: Sieve)
   false
 }
 
-// Leaves just the readable texts in `opened`. The others come back when their countdowns end.
-pub fn Search.confirm_opened(edit self, library: Library, edit sieve: Sieve) {
+// Leaves just the readable texts in `seem_readable`. The others come back when their countdowns
+// end.
+pub fn Search.confirm_all(edit self, library: Library, edit sieve: Sieve) {
   spec texts = library.shelf.texts
   spec counted = (old @memory).unknown_in_each(texts)
   spec is_sound = library.is_numbered() and (old self).is_counted(texts)
 
   claim if is_sound {
     @is_counted(texts) and every text, count in counted {
-      if count > (old @allowance)[text] or is_listed(old @opened, text) {
-        count > @allowance[text] or is_listed(@opened, text)
+      if count > (old @allowance)[text] or is_listed(old @seem_readable, text) {
+        count > @allowance[text] or is_listed(@seem_readable, text)
       }
     }
   }
 
   if @glossary_limit == 0 { return }
-  seeming = @opened.take()
+  seeming = @seem_readable.take()
   for at, next in seeming {
     invariant if is_sound {
       @is_counted(texts) and every text, count in counted {
         if count > (old @allowance)[text] or is_listed(seeming, text) {
-          count > @allowance[text] or is_listed(@opened, text) or is_listed(seeming[at..], text)
+          count > @allowance[text]
+            or is_listed(@seem_readable, text)
+            or is_listed(seeming[at..], text)
         }
       }
     }
 
     library.shelf.prefetch_ahead(seeming, at)
-    if @confirm(library, next, edit sieve) { @opened.push(next) }
+    if @confirm(library, next, edit sieve) { @seem_readable.push(next) }
   }
 }
 

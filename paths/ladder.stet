@@ -144,7 +144,7 @@ fn Ladder.climb(edit self, library: Library) {
 
   var climb = Climb {}
   first_round = @round
-  while not (@top.opened.is_empty() and climb.ripe.is_empty()) {
+  while not (@top.seem_readable.is_empty() and climb.ripe.is_empty()) {
     invariant @is_partway(all, climb.ripe)
 
     @round += 1
@@ -157,12 +157,13 @@ fn Ladder.climb(edit self, library: Library) {
 
 inline fn Ladder.take_safest(edit self, is_hasty: Bool, has_ripe_words: Bool) -> List<u32> {
   claim every text: Int {
-    is_listed(old @top.opened, text) == (is_listed(@top.opened, text) or is_listed(result, text))
+    is_listed(old @top.seem_readable, text)
+      == (is_listed(@top.seem_readable, text) or is_listed(result, text))
   }
 
-  risks = @top.opened.map(text => @risk_of(text))
+  risks = @top.seem_readable.map(text => @risk_of(text))
   most_risk = if has_ripe_words { safe_risk } else { max(2 * (risks.min() else 0), safe_risk) }
-  take_chosen(edit @top.opened, risks.map(risk => is_hasty or risk <= most_risk))
+  take_chosen(edit @top.seem_readable, risks.map(risk => is_hasty or risk <= most_risk))
 }
 
 inline fn Ladder.read_texts(edit self, library: Library, texts: [u32], edit climb: Climb) {
@@ -302,7 +303,7 @@ pub simd fn Ladder.join(self, library: Library, known: Memory, excluded: [u32]) 
 
   exclude(edit search.is_allowed, excluded)
   search.done = proof_only(rounds)
-  search.open_readable(proof_only(search.memory.unknown_in_each(all)))
+  search.list_wrapped(proof_only(search.memory.unknown_in_each(all)))
   search
 }
 

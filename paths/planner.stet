@@ -175,7 +175,7 @@ fn find_order(
   var start = Search.new(library, fresh, learner.vocabulary, learner.threshold, excluded, limit)
   start.recall(library, earlier, proof_only(rules))
   var sieve = Sieve.new()
-  start.confirm_opened(library, edit sieve)
+  start.confirm_all(library, edit sieve)
   prove start.follows(rules)
 
   // A ladder's search knows nothing of glossaries.
@@ -233,7 +233,7 @@ fn shorten(
   )
   proved require every text: TextId {
     if reader.is_bridge(text, goal, skip) and Int(text) < texts.size {
-      is_listed(start.opened, Int(text))
+      is_listed(start.seem_readable, Int(text))
     }
   }
 
@@ -267,7 +267,7 @@ fn shorten(
         >= if shorter is some(best) { total(sums.text_at(texts, best)) } else { on_the_way }
     }
   } by {
-    prove start.opened.has(u32(Int(text)))
+    prove start.seem_readable.has(u32(Int(text)))
   }
 
   if shorter is some(text) { [TextId(text), goal] } else { order }

@@ -53,7 +53,8 @@ type Chooser {
 }
 
 // Returns texts that can be read in turn, ending with the goal. `wanted` has the goal's unknown
-// words that reading can teach, and they have to be enough.
+// words that reading can teach, and they have to be enough. The search's texts have to have been
+// confirmed.
 pub fn choose(
   library: Library,
   take search: Search,
@@ -75,8 +76,8 @@ pub fn choose(
     met = meet_all(edit chooser.search.memory, chooser.unknown[start..][..size], edit learned)
     picks.push(Pick { text, margin, meetings: met })
     chooser.search.learn(library, learned)
-    chooser.search.confirm_opened(library, edit chooser.sieve)
-    library.shelf.prefetch_ahead(chooser.search.opened, 0)
+    chooser.search.confirm_all(library, edit chooser.sieve)
+    library.shelf.prefetch_ahead(chooser.search.seem_readable, 0)
     chooser.worth.learn(library, learned)
   }
 
@@ -108,10 +109,10 @@ inline fn Chooser.estimate(self, library: Library, text: u32) -> Candidate {
   }
 }
 
-// Makes candidates of the texts that have become readable.
+// Makes candidates of the texts that have been confirmed as readable.
 fn Chooser.admit(edit self, library: Library) {
   var helpful = List<Candidate>()
-  for text in @search.opened {
+  for text in @search.seem_readable {
     if @worth.bound(text) > 0.0 {
       helpful.push(@estimate(library, text))
     } else {
@@ -120,7 +121,7 @@ fn Chooser.admit(edit self, library: Library) {
   }
 
   @helpful.add_all(helpful)
-  @search.opened.clear()
+  @search.seem_readable.clear()
 }
 
 fn Chooser.pop_best(edit self, library: Library) -> u32 {

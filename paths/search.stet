@@ -29,13 +29,15 @@ pub data Search {
   memory: Memory,
   threshold: Threshold,
   glossary_limit: GlossaryLimit,
-  // For each text, the unknown running words that the threshold and a glossary allow.
+  // For each text, the unknown running words that the threshold and a glossary may allow.
   allowance: List<u32>,
-  // For each text, one less than the running words left to learn. It wraps when the text becomes
-  // readable, and can't wrap twice.
+  // For each text, one less than the running words left to learn. It wraps when the text comes to
+  // seem readable, and starts again if `confirm` finds that it isn't.
   countdown: List<u32>,
   is_allowed: List<Bool>,
-  opened: List<u32> = [],      // Each allowed text is put here once, when it becomes readable.
+  // An allowed text is put here each time that its countdown wraps. With no glossary it's then
+  // readable, and otherwise `confirm_all` has to decide.
+  seem_readable: List<u32> = [],
   done: ProofOnly<List<u32>>,  // A mark for each text that's been read.
 }
 
@@ -50,7 +52,7 @@ pub spec fn Search.follows(self, rules: Rules) -> Bool {
 
 pub spec fn Search.is_up_to_date(self, rules: Rules, done: [u32]) -> Bool {
   unknown = @memory.unknown_in_each(rules.texts)
-  @counts(rules, unknown) and @has_opened(rules, unknown, done)
+  @counts(rules, unknown) and @has_listed(rules, unknown, done)
 }
 
 pub spec fn Search.counts(self, rules: Rules, unknown: [Int]) -> Bool {
@@ -58,12 +60,12 @@ pub spec fn Search.counts(self, rules: Rules, unknown: [Int]) -> Bool {
     and are_countdowns(@countdown, @allowance, unknown)
 }
 
-// Each text that's still to read is allowed, and is in `opened` if it's readable.
-pub spec fn Search.has_opened(self, rules: Rules, unknown: [Int], done: [u32]) -> Bool {
+// Each text that's still to read is allowed, and is in `seem_readable` if it's readable.
+pub spec fn Search.has_listed(self, rules: Rules, unknown: [Int], done: [u32]) -> Bool {
   unknown.size <= min(@is_allowed.size, @allowance.size) and every text, count in unknown {
     has_mark(done, text)
       or is_listed(rules.excluded, text)
-      or (@is_allowed[text] and (count > @allowance[text] or is_listed(@opened, text)))
+      or (@is_allowed[text] and (count > @allowance[text] or is_listed(@seem_readable, text)))
   }
 }
 
@@ -123,7 +125,7 @@ pub simd fn Search.new(
   }
 
   proof marks.no_marks_meet_nothing(texts, search.done)
-  search.open_readable(proof_only(search.memory.unknown_in_each(texts)))
+  search.list_wrapped(proof_only(search.memory.unknown_in_each(texts)))
   search
 }
 
@@ -209,7 +211,7 @@ pub fn Search.add_text(
   @allowance[text] = allowance_of(threshold, library.texts[TextId(text)].length)
   @countdown[text] = start_countdown(unknown, @allowance[text])
   @is_allowed[text] = true
-  if unknown <= @allowance[text] { @opened.push(text) }
+  if unknown <= @allowance[text] { @seem_readable.push(text) }
 }
 
 pub spec fn is_one_more(texts: [Runs], earlier: [Runs]) -> Bool {
@@ -223,19 +225,20 @@ pub fn count_unknown(library: Library, text: TextId, known: Memory) -> u32 {
   library.shelf.entries(Int(text)).count_where(word => not known.knows(word))
 }
 
-pub simd fn Search.open_readable(edit self, unknown: ProofOnly<List<Int>>) {
+// Adds each allowed text whose countdown has wrapped to `seem_readable`.
+pub simd fn Search.list_wrapped(edit self, unknown: ProofOnly<List<Int>>) {
   require @countdown.size % 64 == 0,
     @allowance.size == @countdown.size,
     @is_allowed.size == @countdown.size
   proved require are_countdowns(@countdown, @allowance, unknown)
   claim every text, count in unknown {
-    if @is_allowed[text] and 0 <= count <= @allowance[text] { is_listed(@opened, text) }
+    if @is_allowed[text] and 0 <= count <= @allowance[text] { is_listed(@seem_readable, text) }
   }
 
   for block in 0..@countdown.size / 64 {
     invariant every text in 0..64 * block {
       if @is_allowed[text] and has_wrapped(@countdown[text], @allowance[text]) {
-        is_listed(@opened, text)
+        is_listed(@seem_readable, text)
       }
     }
 
@@ -245,7 +248,7 @@ pub simd fn Search.open_readable(edit self, unknown: ProofOnly<List<Int>>) {
     readable = masks.bitmask_x64(k => has_wrapped(countdown[k], allowance[k]))
     allowed = masks.bitmask_x64(k => is_allowed[k])
 
-    list_texts(edit @opened, readable & allowed, 64 * block)
+    list_texts(edit @seem_readable, readable & allowed, 64 * block)
   }
 }
 
@@ -259,13 +262,11 @@ pub fn Search.unknown_in(self, text: u32) -> u32 {
   @countdown[text] +% @allowance[text] +% 1
 }
 
-pub fn Search.can_read(self, text: u32) -> Bool { @unknown_in(text) <= @allowance[text] }
-
 // How many more of a readable text's running words could be unknown.
 pub fn Search.margin_of(self, text: u32) -> u32 { @allowance[text] - @unknown_in(text) }
 
 // Returns what's known after reading all that can be read, or as soon as it includes these words.
-// The texts in `opened` have to have been confirmed.
+// The texts in `seem_readable` have to have been confirmed.
 pub fn Search.read_toward(
   take self,
   library: Library,
@@ -278,13 +279,13 @@ pub fn Search.read_toward(
 
   spec at_first = @memory
   var sieve = Sieve.new(), learned = List<WordId>(), known: Size = 0
-  while not @opened.is_empty() and known < wanted.size {
+  while not @seem_readable.is_empty() and known < wanted.size {
     invariant @follows(rules)
       and @memory.knows_all_of(at_first)
       and knows_first(@memory, wanted, known)
 
     spec before = self
-    texts = @take_opened()
+    texts = @take_confirmed()
     learned.clear()
     @read_texts(library, texts, wanted, edit known, edit sieve, edit learned, rules)
     proof learning_lowers_each(before.memory, @memory, learned, rules.texts)
@@ -294,22 +295,22 @@ pub fn Search.read_toward(
     @learn(library, learned)
     proof recounting_catches_up(counted, self, before.memory, learned, rules, @done)
     proof learning_keeps_allowances(before, self, rules.texts)
-    @confirm_opened(library, edit sieve)
+    @confirm_all(library, edit sieve)
   }
 
-  proof if @opened.is_empty() { finished_search_is_closed(self, rules) }
+  proof if @seem_readable.is_empty() { finished_search_is_closed(self, rules) }
   @memory
 }
 
 // The texts with much to learn go first, since they may be enough.
-inline fn Search.take_opened(edit self) -> List<u32> {
-  claim counters.keeps_listed(result, old @opened)
+inline fn Search.take_confirmed(edit self) -> List<u32> {
+  claim counters.keeps_listed(result, old @seem_readable)
 
-  opened = @opened.take()
-  much = 2 * opened.sum(text => Int(@unknown_in(text))) / opened.size
+  texts = @seem_readable.take()
+  much = 2 * texts.sum(text => Int(@unknown_in(text))) / texts.size
   var first = List<u32>(), second = List<u32>()
-  for at, next in opened {
-    invariant counters.keeps_listed(first + second, opened[..at])
+  for at, next in texts {
+    invariant counters.keeps_listed(first + second, texts[..at])
 
     if @unknown_in(next) > much { first.push(next) } else { second.push(next) }
   }
@@ -389,8 +390,8 @@ pub fn Search.learn(edit self, library: Library, words: [WordId]) {
   claim @has_recounted(old self, library.index.texts, words)
 
   if words.is_empty() { return }
-  library.index.count_down(words, edit @countdown, edit @opened)
-  keep_allowed(edit @opened, @is_allowed)
+  library.index.count_down(words, edit @countdown, edit @seem_readable)
+  keep_allowed(edit @seem_readable, @is_allowed)
 }
 
 // Counts again the texts that have these words, which the memory knew before and now doesn't.
@@ -414,7 +415,7 @@ pub fn Search.forget(edit self, library: Library, words: [WordId], before: Proof
   }
 }
 
-// Learns all that another memory knows. It doesn't open the texts that become readable.
+// Learns all that another memory knows. It doesn't list the texts that become readable.
 pub fn Search.learn_from(edit self, library: Library, known: Memory) {
   spec texts = library.shelf.texts
 

@@ -20,7 +20,7 @@ test "a search with glossaries learns just what reading would teach" (seed: u64)
   threshold = Threshold.percent(90)
   today = Memory.new(word_count, vocabulary, meetings)
   var search = Search.new(library, today, vocabulary, threshold, [], limit), sieve = Sieve.new()
-  search.confirm_opened(library, edit sieve)
+  search.confirm_all(library, edit sieve)
   words = List.filled_by(word_count, word => WordId(word))
   rules: ProofOnly<Rules> =
     proof_only(Rules { texts: library.shelf.texts, threshold, meetings, excluded: [] })

@@ -24,7 +24,7 @@ proof fn readable_texts_are_open(reader: Reader, start: Search, excluded: [u32])
   require every mark in start.done { mark == 0 }
   claim every text: TextId {
     if Int(text) < reader.texts.size and reader.can_read([], text) {
-      is_listed(excluded, Int(text)) or is_listed(start.opened, Int(text))
+      is_listed(excluded, Int(text)) or is_listed(start.seem_readable, Int(text))
     }
   } by {
     reading.memory_gives_coverage(reader, [], start.memory, text)

@@ -55,7 +55,7 @@ pub proof fn open_texts_are_listed(search: Search, rules: Rules) {
   require search.follows(rules)
   claim every text in 0..rules.texts.size {
     if rules.is_open(search.memory, text) {
-      has_mark(search.done, text) or is_listed(search.opened, text)
+      has_mark(search.done, text) or is_listed(search.seem_readable, text)
     }
   } by {
     entries = rules.texts[text].all()
@@ -88,13 +88,13 @@ pub spec fn Search.has_recounted(self, before: Search, texts: [Runs], words: [Wo
   opaque
   @countdown.size == before.countdown.size
     and every text in 0..min(@countdown.size, @is_allowed.size) {
-      is_noted = is_listed(@opened, text) or not @is_allowed[text]
+      is_noted = is_listed(@seem_readable, text) or not @is_allowed[text]
       is_down(
         @countdown[text],
         before.countdown[text],
         count_of_words(text_at(texts, text), words),
         is_noted,
-      ) and (is_noted or not is_listed(before.opened, text))
+      ) and (is_noted or not is_listed(before.seem_readable, text))
     }
 }
 
@@ -126,26 +126,26 @@ pub proof fn recounting_catches_up(
   spec now = after.memory.unknown_in_each(rules.texts)
 
   require every runs in rules.texts { is_text(runs) }
-  require before.counts(rules, was), before.has_opened(rules, was, done)
+  require before.counts(rules, was), before.has_listed(rules, was, done)
   require after.memory.has_learned(earlier, words), after.has_recounted(before, rules.texts, words)
   require after.allowance == before.allowance, after.is_allowed == before.is_allowed
 
-  claim after.counts(rules, now), after.has_opened(rules, now, done)
+  claim after.counts(rules, now), after.has_listed(rules, now, done)
 
   learning_lowers_each(earlier, after.memory, words, rules.texts)
   unfold after.has_recounted(before, rules.texts, words)
   prove every text, runs in rules.texts {
-    is_noted = is_listed(after.opened, text) or not after.is_allowed[text]
+    is_noted = is_listed(after.seem_readable, text) or not after.is_allowed[text]
     after.countdown[text] == countdown_for(now[text], after.allowance[text])
       and (is_noted or not now[text] <= after.allowance[text] < was[text])
-      and (is_noted or not is_listed(before.opened, text))
+      and (is_noted or not is_listed(before.seem_readable, text))
   } by {
     countdowns_move(was[text], after.allowance[text], count_of_words(runs.all(), words))
   }
 }
 
 proof fn finished_search_is_closed(search: Search, rules: Rules) {
-  require search.follows(rules), search.opened.is_empty()
+  require search.follows(rules), search.seem_readable.is_empty()
   claim rules.is_closed(search.memory)
 
   open_texts_are_listed(search, rules)
