@@ -9,7 +9,7 @@ test "graded courses have ladders, long paths, and goals that one skipped text c
     var rng = random.new(u64(seed))
     school = school_of(any_graded_course(edit rng, 16))
     (learner, goal) = (school.learners()[0], school.texts()[15])
-    ladders = school.ladders.find(school.roster.learners[learner].threshold, 10)
+    ladders = school.ladders.find(school.roster.learners[learner].threshold, 10, 0)
     with_ladders += Int(ladders.any(ladder => ladder.texts_read() >= 4))
     if school.plan(learner, goal) is :path(steps) and steps.size >= 3 {
       long_paths += 1

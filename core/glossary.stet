@@ -79,18 +79,21 @@ pub fn count_to_make_up(words: [Entry], shortfall: Int) -> Size {
 pub fn most_glossed(unknown: [Entry], limit: GlossaryLimit) -> Int {
   claim if has_no_repeats(unknown) { result == top(unknown, limit) }
 
-  if limit == 0 { return 0 }
-  sorted = by_count(unknown)
-  proof if has_no_repeats(unknown) { commonest.any_order_gives_top(sorted, unknown, limit) }
-  sorted.first_items(limit).sum(entry => Int(entry.count))
+  words = contenders(unknown, limit)
+  proof if has_no_repeats(unknown) and limit > 0 {
+    commonest.any_order_gives_top(words, unknown, limit)
+  }
+
+  words.first_items(limit).sum(entry => Int(entry.count))
 }
 
-// Puts the commonest first. That's quicker than `word_lists.rank`, if the order of ties doesn't
-// matter.
-pub fn by_count(entries: [Entry]) -> List<Entry> {
-  claim is_permutation(result, entries), is_falling(result)
+// Lists the words that a glossary within the limit chooses from, commonest first. That's quicker
+// than `word_lists.rank`, if the order of ties doesn't matter.
+pub fn contenders(unknown: [Entry], limit: GlossaryLimit) -> List<Entry> {
+  claim is_falling(result), limit == 0 or is_permutation(result, unknown)
 
-  var sorted = copy entries
+  if limit == 0 { return [] }
+  var sorted = copy unknown
   sorted.sort_by_int(entry => -Int(entry.count))
   sorted
 }

@@ -70,7 +70,7 @@ pub fn shortest(
     less_is_left(runs.all(), unknown, start.memory, start.glossary_limit)
   }
 
-  ranked = if start.glossary_limit == 0 { List<Entry>() } else { glossary.by_count(unknown) }
+  ranked = glossary.contenders(unknown, start.glossary_limit)
   weights = weights_of(unknown, library.dictionary.word_count())
   shown = count_shown(library, unknown)
   fewest = fewest_meetings(unknown, start.memory, least)
@@ -104,10 +104,14 @@ pub fn shortest(
 
     prove taught == taught_by(text_at(texts, text), unknown, start.memory)
     if taught < least { continue }
-    glossed =
-      count_glossed(ranked, sieve.found(), start.memory, start.glossary_limit, proof_only(unknown))
-    proof same_counts_leave_alike(sieve.listed(), text_at(texts, text), unknown, start.memory)
-    if taught + glossed >= shortfall { best = text }
+    if taught < shortfall {
+      limit = start.glossary_limit
+      glossed = count_glossed(ranked, sieve.found(), start.memory, limit, proof_only(unknown))
+      proof same_counts_leave_alike(sieve.listed(), text_at(texts, text), unknown, start.memory)
+      if taught + glossed < shortfall { continue }
+    }
+
+    best = text
   }
 
   best
@@ -198,10 +202,9 @@ fn count_glossed(
   proved require has_no_repeats(text),
     has_no_repeats(unknown),
     every entry in unknown { memory.needs(entry.word) > 0 }
-  proved require limit == 0 or (is_permutation(ranked, unknown) and is_falling(ranked))
+  proved require is_permutation(ranked, unknown), is_falling(ranked)
   claim result == top(left_by(text, unknown, memory), limit)
 
-  if limit == 0 { return 0 }
   var learned = Set<WordId>()
   for at, entry in text {
     invariant every word: WordId {

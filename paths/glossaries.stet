@@ -1,9 +1,9 @@
-// Has a search allow for glossaries.
+// Has a search allow for glossaries. All that differs between a search with them and one without is
+// in this file.
 //
-// A text's allowance then includes the most that its glossary could make up. That only falls as
-// words are learned, so an old allowance is never too small, and no readable text is missed. It
-// starts as the text's whole length, and is only brought up to date when it makes the text seem
-// readable.
+// With glossaries, a text's allowance includes the most that its glossary could make up. That only
+// falls as words are learned, so an old allowance is never too small, and no readable text is
+// missed. It's only brought up to date when it makes the text seem readable.
 part of search
 
 // A text with more unknown running words than its allowance is too hard, even with a glossary.
@@ -12,6 +12,22 @@ pub spec fn Search.allows_glossaries(self, texts: [Runs]) -> Bool {
     or (texts.size <= @allowance.size and every text, runs in texts {
       has_room(@allowance[text], runs.all(), @memory, @threshold, @glossary_limit)
     })
+}
+
+// With glossaries, each allowance starts as the text's whole length, since nothing is known yet
+// about its glossary. So every text seems readable until it's first confirmed.
+inline fn first_allowances(
+  library: Library,
+  threshold: Threshold,
+  limit: GlossaryLimit,
+) -> List<u32> {
+  proved require library.is_numbered()
+  claim are_allowances(result, library.shelf.texts, threshold)
+  claim limit == 0 or every text, runs in library.shelf.texts { result[text] == total(runs.all()) }
+
+  lengths = library.index.lengths()
+  prove library.index.cuts[0].has_texts(library.shelf.texts)
+  if limit == 0 { lengths.map(length => allowance_of(threshold, length)) } else { copy lengths }
 }
 
 fn Search.seems_readable(self, text: u32) -> Bool { @unknown_in(text) <= @allowance[text] }
@@ -90,8 +106,15 @@ pub fn Search.confirm_all(edit self, library: Library, edit sieve: Sieve) {
   }
 }
 
+// How much more of a readable text could be unknown.
+pub fn Search.margin_of(self, library: Library, text: u32, edit sieve: Sieve) -> Margin {
+  if @glossary_limit == 0 { return Margin.plain(@spare_in(text)) }
+  _ = sieve.sift(library.shelf.entries(text), @memory, @unknown_in(text))
+  Margin.new(@unglossed_allowance(library, text), sieve.found(), @glossary_limit)
+}
+
 // The unknown running words that the threshold allows outside a text's glossary.
-pub fn Search.unglossed_allowance(self, library: Library, text: u32) -> u32 {
+fn Search.unglossed_allowance(self, library: Library, text: u32) -> u32 {
   claim text < library.texts.size and is_allowance(result, @threshold, library.texts[text].length)
 
   allowance_of(@threshold, library.texts[TextId(text)].length)

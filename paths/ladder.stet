@@ -188,7 +188,7 @@ inline fn Ladder.read_texts(edit self, library: Library, texts: [u32], edit clim
     @top.sift(library, text, edit climb.sieve, proof_only(unknown))
     @meet(climb.sieve.found(), edit climb.ripe)
     @text_rounds[text] = @round
-    @margins[text] = @top.margin_of(text)
+    @margins[text] = @top.spare_in(text)
     proof same_words_count_alike(before.top.memory, @top.memory, all)
     proof marks.one_mark_changes(all, before.text_rounds, @text_rounds, text)
   }
@@ -249,7 +249,7 @@ inline fn set_rounds(edit rounds: [u32], words: [WordId], round: u32) {
 // A text is at risk if its margin is small beside the words that it could lose. A longer text has
 // more of those, but even a short one may repeat a word many times.
 fn Ladder.risk_of(self, text: u32) -> Int {
-  (Int(@top.allowance[text]) + 40) / (Int(@top.margin_of(text)) + 1)
+  (Int(@top.allowance[text]) + 40) / (Int(@top.spare_in(text)) + 1)
 }
 
 fn take_chosen(edit items: List<u32>, is_chosen: [Bool]) -> List<u32> {

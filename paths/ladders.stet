@@ -1,6 +1,7 @@
 // Keeps ladders for a school's usual thresholds. A plan without one only takes longer.
 import parallel
 import ../core/entries { Runs }
+import ../core/glossary { GlossaryLimit }
 import ../core/library { Library }
 import ../core/threshold { Threshold }
 import ./ladder { Ladder }
@@ -35,10 +36,16 @@ pub spec fn all_have(ladders: [Ladder], texts: [Runs], threshold: Threshold) -> 
 
 pub fn Ladders.new() -> Ladders { Ladders {} }
 
-pub fn Ladders.find(self, threshold: Threshold, meetings: Meetings) -> [Ladder] {
-  claim meetings == usual_meetings or result.is_empty()
+// A ladder's reading has the usual meetings and no glossaries, so other plans get none.
+pub fn Ladders.find(
+  self,
+  threshold: Threshold,
+  meetings: Meetings,
+  limit: GlossaryLimit,
+) -> [Ladder] {
+  claim (meetings == usual_meetings and limit == 0) or result.is_empty()
 
-  if meetings != usual_meetings { return [] }
+  if meetings != usual_meetings or limit > 0 { return [] }
   family = @families.first_where(family => family.threshold == threshold) else return []
   family.ladders
 }

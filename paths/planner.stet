@@ -178,8 +178,7 @@ fn find_order(
   start.confirm_all(library, edit sieve)
   prove start.follows(rules)
 
-  // A ladder's search knows nothing of glossaries.
-  shortcuts = if limit == 0 { ladders.find(learner.threshold, meetings) } else { [] }
+  shortcuts = ladders.find(learner.threshold, meetings, limit)
   eventual = explore(library, shortcuts, copy start, words, excluded, earlier, proof_only(rules))
   if not can_read(library, eventual, learner.threshold, limit, goal) {
     proof unknown_words_keep_counts(eventual, reader.entries(goal))

@@ -71,7 +71,7 @@ pub fn choose(
     chooser.prefetch_rivals(library)
 
     Span { start, size } = chooser.spans[text]
-    margin = chooser.measure(library, text)
+    margin = chooser.search.margin_of(library, text, edit chooser.sieve)
     learned.clear()
     met = meet_all(edit chooser.search.memory, chooser.unknown[start..][..size], edit learned)
     picks.push(Pick { text, margin, meetings: met })
@@ -81,15 +81,9 @@ pub fn choose(
     chooser.worth.learn(library, learned)
   }
 
-  picks.push(Pick { text: goal, margin: chooser.measure(library, goal), meetings: [] })
-
+  margin = chooser.search.margin_of(library, goal, edit chooser.sieve)
+  picks.push(Pick { text: goal, margin, meetings: [] })
   picks
-}
-
-fn Chooser.measure(edit self, library: Library, text: u32) -> Margin {
-  if @search.glossary_limit == 0 { return Margin.plain(@search.margin_of(text)) }
-  _ = @sieve.sift(library.shelf.entries(text), @search.memory, @search.unknown_in(text))
-  Margin.new(@search.unglossed_allowance(library, text), @sieve.found(), @search.glossary_limit)
 }
 
 fn Chooser.prefetch_rivals(self, library: Library) {

@@ -17,6 +17,7 @@ import ../core/threshold { Coverage, Threshold }
 import ../core/vocabulary { Vocabulary }
 import ./closure { Rules }
 import ./history
+import ./margin { Margin }
 import ./memory {
   Memory, learning_shrinks_glossaries, unknown_words_keep_counts, learning_lowers_each,
   same_words_count_alike, usual_meetings,
@@ -105,8 +106,7 @@ pub simd fn Search.new(
   exclude(edit is_allowed, excluded)
   is_allowed.grow_to(library.index.counter_count(), false)
 
-  allowance =
-    allowances(library, if glossary_limit == 0 { threshold } else { Threshold.percent(0) })
+  allowance = first_allowances(library, threshold, glossary_limit)
   var countdown = library.index.count_unknown(vocabulary)
   spec unknown = countdown
   prove every text, runs in texts { unknown[text] == memory.unknown_in(runs.all()) } by {
@@ -151,15 +151,6 @@ pub inline fn exclude(edit is_allowed: [Bool], excluded: [u32]) {
   }
 
   for next in excluded { is_allowed[next] = false }
-}
-
-inline fn allowances(library: Library, threshold: Threshold) -> List<u32> {
-  proved require library.is_numbered()
-  claim are_allowances(result, library.shelf.texts, threshold)
-
-  lengths = library.index.lengths()
-  prove library.index.cuts[0].has_texts(library.shelf.texts)
-  lengths.map(length => allowance_of(threshold, length))
 }
 
 inline fn allowance_of(threshold: Threshold, length: u32) -> u32 {
@@ -262,8 +253,8 @@ pub fn Search.unknown_in(self, text: u32) -> u32 {
   @countdown[text] +% @allowance[text] +% 1
 }
 
-// How many more of a readable text's running words could be unknown.
-pub fn Search.margin_of(self, text: u32) -> u32 { @allowance[text] - @unknown_in(text) }
+// How many more of a readable text's running words could be unknown, in a search with no glossary.
+pub fn Search.spare_in(self, text: u32) -> u32 { @allowance[text] - @unknown_in(text) }
 
 // Returns what's known after reading all that can be read, or as soon as it includes these words.
 // The texts in `seem_readable` have to have been confirmed.
