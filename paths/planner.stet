@@ -16,12 +16,13 @@ import ./closure { Rules, is_readable }
 import ./history
 import ./ladder { Ladder }
 import ./ladders { Ladders, all_have }
-import ./memory { Meetings, Memory, unknown_words_keep_counts, usual_meetings }
+import ./memory { Meetings, Memory, usual_meetings }
 import ./prune
 import ./reading { Reader, credited }
 import ./route
-import ./search { Search, are_countdowns, count_unknown, open_texts_are_listed }
+import ./search { Search, are_countdowns, open_texts_are_listed }
 import ./sieve { Sieve }
+import ./standing { Standing }
 import ./walk { Step }
 
 // A path ends with the goal, so it has just one step if the learner can read that today.
@@ -125,21 +126,11 @@ pub fn plan(
       steps = walk.describe(library, today, learner.threshold, limit, order, proof_only(reader))
       :path(steps)
     }
-    :stuck(eventual) => {
-      gap = find_gap(library, eventual, learner.threshold, limit, goal)
-      prove every order: List<TextId> {
-        if reader.may_read(order, goal, unusable) { outlasts(gap, library, reader, order, goal) }
-      } by {
-        closure.memory_bounds_coverage(reader, order, eventual, goal)
-      }
-
-      :unreachable(gap)
-    }
+    :stuck(gap) => :unreachable(gap)
   }
 }
 
-// If no order gets to the goal, this has what's known after all the reading that's open.
-type Outcome = found(List<TextId>) | stuck(Memory)
+type Outcome = found(List<TextId>) | stuck(Gap)
 
 fn find_order(
   library: Library,
@@ -157,19 +148,18 @@ fn find_order(
   proved require library.is_numbered(), ladders.are_for(library)
   proved require reader.remembers([], today)
   claim if result is :found(order) { reader.is_short(order, goal, skip) }
-  claim if result is :stuck(eventual) {
-    not is_readable(reader.entries(goal), eventual, learner.threshold, limit)
-      and every order: List<TextId> {
-        if reader.may_read(order, goal, skip) { reader.knows_no_more(order, eventual) }
-      }
+  claim if result is :stuck(gap) { is_gap_in(gap, library, learner.threshold, limit, goal) }
+  claim if result is :stuck(gap) {
+    every order: List<TextId> {
+      if reader.may_read(order, goal, skip) { outlasts(gap, library, reader, order, goal) }
+    }
   }
 
   excluded = numbers_of(library, skip + [goal])
-  if can_read(library, today, learner.threshold, limit, goal) { return :found([goal]) }
+  at_first = Standing.new(library, goal, today)
+  if at_first.can_read(learner.threshold, limit) { return :found([goal]) }
 
-  unknown = library.shelf.entries(Int(goal)).filter(entry => not today.knows(entry.word))
-  words = unknown.map(entry => entry.word)
-  prove unknown == reader.entries(goal).filter(entry => today.needs(entry.word) > 0)
+  words = at_first.unknown.map(entry => entry.word)
   spec rules = Rules.of(reader, excluded)
   fresh = Memory.new(library.dictionary.word_count(), learner.vocabulary, meetings)
   var start = Search.new(library, fresh, learner.vocabulary, learner.threshold, excluded, limit)
@@ -180,31 +170,38 @@ fn find_order(
 
   shortcuts = ladders.find(learner.threshold, meetings, limit)
   eventual = explore(library, shortcuts, copy start, words, excluded, earlier, proof_only(rules))
-  if not can_read(library, eventual, learner.threshold, limit, goal) {
-    proof unknown_words_keep_counts(eventual, reader.entries(goal))
+  at_last = Standing.new(library, goal, eventual)
+  if not at_last.can_read(learner.threshold, limit) {
+    gap = find_gap(
+      library,
+      at_last,
+      learner.threshold,
+      limit,
+      proof_only(goal),
+      proof_only(eventual),
+    )
     prove eventual.unknown_in(reader.entries(goal)) > 0
     proof some_word_is_missing(reader.entries(goal), today, eventual, words)
     prove rules.is_closed(eventual)
     prove every order: List<TextId> {
-      if reader.may_read(order, goal, skip) { reader.knows_no_more(order, eventual) }
+      if reader.may_read(order, goal, skip) { outlasts(gap, library, reader, order, goal) }
     } by {
       closure.no_reading_goes_further(reader, excluded, eventual, order)
+      closure.memory_bounds_coverage(reader, order, eventual, goal)
     }
 
-    return :stuck(eventual)
+    return :stuck(gap)
   }
 
   // There's no use in meeting a word that can't be met often enough.
-  wanted = unknown.filter(entry => eventual.knows(entry.word))
+  wanted = at_first.unknown.filter(entry => eventual.knows(entry.word))
   chosen = route.choose(library, start, wanted, u32(Int(goal)), meetings)
   order = prune.needed_texts(library, today, chosen).map(text => TextId(text))
   proof reading.memory_gives_coverage(reader, [], today, goal)
   prove not reader.can_read([], goal)
   prove reader.remembers([], start.memory)
   proof readable_texts_are_open(reader, start, excluded)
-  :found(
-    shorten(library, order, start, learner.threshold, goal, proof_only(reader), proof_only(skip))
-  )
+  :found(shorten(library, order, start, goal, at_first, proof_only(reader), proof_only(skip)))
 }
 
 // A greedy order may teach far more than the goal needs. This replaces it if one text would do, and
@@ -213,8 +210,8 @@ fn shorten(
   library: Library,
   take order: List<TextId>,
   start: Search,
-  threshold: Threshold,
   goal: TextId,
+  standing: Standing,
   reader: ProofOnly<Reader>,
   skip: ProofOnly<List<TextId>>,
 ) -> List<TextId> {
@@ -222,9 +219,10 @@ fn shorten(
 
   proved require library.is_numbered(),
     reader.texts == texts,
-    reader.threshold == threshold,
+    reader.threshold == start.threshold,
     reader.glossary_limit == start.glossary_limit
   proved require reader.remembers([], start.memory), not reader.can_read([], goal)
+  proved require standing.is_for(reader.entries(goal), start.memory)
   proved require are_countdowns(
     start.countdown,
     start.allowance,
@@ -238,16 +236,12 @@ fn shorten(
 
   claim reader.is_short(result, goal, skip)
 
-  coverage = coverage_of(library, start.memory, goal)
-  shortfall = coverage.shortfall(threshold)
-  unknown = library.shelf.entries(Int(goal)).filter(entry => not start.memory.knows(entry.word))
-  prove unknown == reader.entries(goal).filter(entry => start.memory.needs(entry.word) > 0)
+  Standing { coverage, unknown } = standing
+  shortfall = coverage.shortfall(start.threshold)
   proof reading.memory_gives_coverage(reader, [], start.memory, goal)
   prove coverage.length == total(reader.entries(goal))
     and coverage.known == reader.count_known([], goal)
-  proof unknown_words_keep_counts(start.memory, reader.entries(goal))
   prove shortfall > commonest.top(unknown, start.glossary_limit)
-  proof unknown_entries_are_whole(reader.entries(goal), start.memory)
   prove every text: TextId {
     if reader.is_bridge(text, goal, skip) {
       bridge.gained_by(reader.entries(text), unknown, start.memory, start.glossary_limit)
@@ -285,30 +279,6 @@ fn numbers_of(library: Library, texts: [TextId]) -> List<u32> {
   claim every text: TextId { texts.has(text) or not is_listed(result, Int(text)) }
 
   texts.map(text => u32(Int(TextId.at(library.texts, Int(text)))))
-}
-
-fn can_read(
-  library: Library,
-  memory: Memory,
-  threshold: Threshold,
-  limit: GlossaryLimit,
-  text: TextId,
-) -> Bool {
-  proved require library.is_numbered()
-  claim result
-    == is_readable(sums.text_at(library.shelf.texts, Int(text)), memory, threshold, limit)
-
-  shortfall = coverage_of(library, memory, text).shortfall(threshold)
-  if limit == 0 { return shortfall <= 0 }
-  unknown = library.shelf.entries(Int(text)).filter(entry => not memory.knows(entry.word))
-  prove unknown == memory.unknown_of(sums.text_at(library.shelf.texts, Int(text)))
-  proof unknown_words_keep_counts(memory, sums.text_at(library.shelf.texts, Int(text)))
-  shortfall <= glossary.most_glossed(unknown, limit)
-}
-
-fn coverage_of(library: Library, memory: Memory, text: TextId) -> Coverage {
-  length = library.texts[text].length
-  Coverage { known: length - count_unknown(library, text, memory), length }
 }
 
 // Returns a memory that knows each of these words exactly if reading can teach it.
@@ -355,14 +325,16 @@ fn explore(
 
 fn find_gap(
   library: Library,
-  memory: Memory,
+  standing: Standing,
   threshold: Threshold,
   limit: GlossaryLimit,
-  goal: TextId,
+  goal: ProofOnly<TextId>,
+  memory: ProofOnly<Memory>,
 ) -> Gap {
   spec entries = sums.text_at(library.shelf.texts, Int(goal))
 
-  proved require library.is_numbered(), not is_readable(entries, memory, threshold, limit)
+  proved require library.is_numbered(), standing.is_for(entries, memory)
+  proved require not is_readable(entries, memory, threshold, limit)
   claim is_gap_in(result, library, threshold, limit, goal)
   claim every item in result.missing {
     any word: WordId {
@@ -370,12 +342,9 @@ fn find_gap(
     }
   }
 
-  coverage = coverage_of(library, memory, goal)
-  unknown = library.shelf.entries(Int(goal)).filter(entry => not memory.knows(entry.word))
-  prove unknown == entries.filter(entry => memory.needs(entry.word) > 0)
-  proof unknown_entries_are_whole(entries, memory)
+  Standing { coverage, unknown } = standing
+  proof sums.counts_are_whole(entries)
   ranked = word_lists.rank(library.dictionary, unknown)
-  proof unknown_words_keep_counts(memory, entries)
   to_gloss = glossary.count_to_make_up(ranked, coverage.shortfall(threshold))
   proof commonest.any_order_gives_top(ranked, unknown, to_gloss)
   proof if to_gloss <= limit { commonest.longer_makes_up_more(unknown, to_gloss, limit) }

@@ -209,7 +209,7 @@ pub spec fn is_one_more(texts: [Runs], earlier: [Runs]) -> Bool {
   texts.last() is some(last) and texts == earlier + [last]
 }
 
-pub fn count_unknown(library: Library, text: TextId, known: Memory) -> u32 {
+fn count_unknown(library: Library, text: TextId, known: Memory) -> u32 {
   claim Int(text) < library.texts.size
     and result == known.unknown_in(library.shelf.texts[Int(text)].all())
 
