@@ -22,6 +22,7 @@ import ./core/sums
 import ./core/threshold as shares
 import ./core/vocabulary { Vocabulary }
 import ./core/word_lists
+import ./paths/gaps
 import ./paths/ladders { Ladders }
 import ./paths/memory
 import ./paths/planner
@@ -34,7 +35,7 @@ pub type GlossaryLimit = glossing.GlossaryLimit
 pub type Meetings = memory.Meetings
 pub type Plan = planner.Plan
 pub type Step = walk.Step
-pub type Gap = planner.Gap
+pub type Gap = gaps.Gap
 
 pub type TextId = catalog.TextId
 pub type WordCount = word_lists.WordCount

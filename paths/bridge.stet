@@ -3,15 +3,17 @@
 part proofs/bridge
 
 import ../core/commonest { first, is_falling, top }
-import ../core/counters
+import ../core/counters { is_listed }
 import ../core/dictionary { WordId }
 import ../core/entries { Entry }
 import ../core/glossary { GlossaryLimit }
-import ../core/library { Library }
+import ../core/library { Library, TextId }
 import ../core/sums { count_in, count_of_words, has_no_repeats, text_at, total }
 import ./memory { Memory }
+import ./reading { Reader }
 import ./search { Search, are_countdowns }
 import ./sieve { Sieve }
+import ./standing { Standing }
 
 // How many of the goal's unknown running words would be known after just this text.
 pub spec fn taught_by(text: [Entry], unknown: [Entry], memory: Memory) -> Int {
@@ -32,10 +34,80 @@ pub spec fn gained_by(text: [Entry], unknown: [Entry], memory: Memory, limit: In
   taught_by(text, unknown, memory) + top(left_by(text, unknown, memory), limit)
 }
 
+// A greedy order may teach far more than the goal needs. This replaces it if one text would do, and
+// is less to read. The search's texts have to have been confirmed.
+pub fn shorten(
+  library: Library,
+  take order: List<TextId>,
+  start: Search,
+  goal: TextId,
+  standing: Standing,
+  reader: ProofOnly<Reader>,
+  skip: ProofOnly<List<TextId>>,
+) -> List<TextId> {
+  spec texts = library.shelf.texts
+
+  proved require library.is_numbered(),
+    reader.texts == texts,
+    reader.threshold == start.threshold,
+    reader.glossary_limit == start.glossary_limit
+  proved require reader.remembers([], start.memory), not reader.can_read([], goal)
+  proved require standing.is_for(reader.entries(goal), start.memory)
+  proved require are_countdowns(
+    start.countdown,
+    start.allowance,
+    start.memory.unknown_in_each(texts),
+  )
+  proved require every text: TextId {
+    if reader.is_bridge(text, goal, skip) and Int(text) < texts.size {
+      is_listed(start.seem_readable, Int(text))
+    }
+  }
+
+  claim reader.is_short(result, goal, skip)
+
+  Standing { coverage, unknown } = standing
+  shortfall = coverage.shortfall(start.threshold)
+  proof reading.memory_gives_coverage(reader, [], start.memory, goal)
+  prove coverage.length == total(reader.entries(goal))
+    and coverage.known == reader.count_known([], goal)
+  prove shortfall > commonest.top(unknown, start.glossary_limit)
+  prove every text: TextId {
+    if reader.is_bridge(text, goal, skip) {
+      gained_by(reader.entries(text), unknown, start.memory, start.glossary_limit) >= shortfall
+        and Int(text) < texts.size
+    }
+  } by {
+    one_text_adds(reader, start.memory, text, goal, unknown)
+  }
+
+  on_the_way = length_of(library, order) - coverage.length
+  shorter = shortest(library, start, unknown, shortfall, on_the_way)
+  prove every text: TextId {
+    if reader.is_bridge(text, goal, skip) {
+      total(reader.entries(text))
+        >= if shorter is some(best) { total(sums.text_at(texts, best)) } else { on_the_way }
+    }
+  } by {
+    prove start.seem_readable.has(u32(Int(text)))
+  }
+
+  if shorter is some(text) { [TextId(text), goal] } else { order }
+}
+
+fn length_of(library: Library, order: [TextId]) -> Int {
+  proved require library.is_numbered()
+  claim result == order.sum(text => total(sums.text_at(library.shelf.texts, Int(text))))
+
+  var length = 0
+  for text in order { length += library.texts[text].length }
+  length
+}
+
 // Returns the shortest bridge, if it has fewer running words than `length_to_beat`. A tie goes to
 // the text that was added first. `shortfall` is how much of the goal's `unknown` entries it has to
-// teach, or leave to the goal's glossary. The search's texts have to have been confirmed.
-pub fn shortest(
+// teach, or leave to the goal's glossary.
+fn shortest(
   library: Library,
   start: Search,
   unknown: [Entry],

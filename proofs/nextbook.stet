@@ -241,7 +241,7 @@ proof fn gap_counts_agree(
   goal: TextId,
 ) {
   require Int(learner) < school.roster.learners.size
-  require planner.is_gap_in(
+  require gaps.is_gap_in(
     gap,
     school.library,
     school.roster.learners[learner].threshold,
@@ -273,7 +273,7 @@ proof fn gap_words_agree(
   goal: TextId,
 ) {
   require Int(learner) < school.roster.learners.size
-  require planner.outlasts(
+  require gaps.outlasts(
     gap,
     school.library,
     school.reader(learner, meetings, earlier, limit),
