@@ -27,6 +27,7 @@ import ./paths/ladders { Ladders }
 import ./paths/memory
 import ./paths/planner
 import ./paths/reading { Reader, credited }
+import ./paths/request { Request }
 import ./paths/walk
 
 pub type Recommendation = coverage_table.Recommendation
@@ -466,9 +467,8 @@ pub fn School.plan(
       and every item in gap.missing { item.count == @times_in(goal, item.word) }
   }
 
-  plan = planner.plan(
+  request = Request.new(
     @library,
-    @ladders,
     @roster.learners[learner],
     goal,
     meetings,
@@ -476,6 +476,7 @@ pub fn School.plan(
     already_read,
     glossary_limit,
   )
+  plan = planner.plan(@library, @ladders, request)
   proof if plan is :unreachable(gap) {
     gap_counts_agree(self, learner, gap, glossary_limit, goal)
     prove every order: List<TextId> {

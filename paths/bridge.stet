@@ -11,6 +11,7 @@ import ../core/library { Library, TextId }
 import ../core/sums { count_in, count_of_words, has_no_repeats, text_at, total }
 import ./memory { Memory }
 import ./reading { Reader }
+import ./request { Request }
 import ./search { Search, are_countdowns }
 import ./sieve { Sieve }
 import ./standing { Standing }
@@ -38,34 +39,33 @@ pub spec fn gained_by(text: [Entry], unknown: [Entry], memory: Memory, limit: In
 // is less to read. The search's texts have to have been confirmed.
 pub fn shorten(
   library: Library,
+  request: Request,
   take order: List<TextId>,
   start: Search,
-  goal: TextId,
   standing: Standing,
-  reader: ProofOnly<Reader>,
-  skip: ProofOnly<List<TextId>>,
 ) -> List<TextId> {
   spec texts = library.shelf.texts
+  spec reader = request.reader(library)
 
   proved require library.is_numbered(),
-    reader.texts == texts,
     reader.threshold == start.threshold,
     reader.glossary_limit == start.glossary_limit
-  proved require reader.remembers([], start.memory), not reader.can_read([], goal)
-  proved require standing.is_for(reader.entries(goal), start.memory)
+  proved require reader.remembers([], start.memory), not reader.can_read([], request.goal)
+  proved require standing.is_for(reader.entries(request.goal), start.memory)
   proved require are_countdowns(
     start.countdown,
     start.allowance,
     start.memory.unknown_in_each(texts),
   )
   proved require every text: TextId {
-    if reader.is_bridge(text, goal, skip) and Int(text) < texts.size {
+    if reader.is_bridge(text, request.goal, request.unusable) and Int(text) < texts.size {
       is_listed(start.seem_readable, Int(text))
     }
   }
 
-  claim reader.is_short(result, goal, skip)
+  claim reader.is_short(result, request.goal, request.unusable)
 
+  goal = request.goal
   Standing { coverage, unknown } = standing
   shortfall = coverage.shortfall(start.threshold)
   proof reading.memory_gives_coverage(reader, [], start.memory, goal)
@@ -73,7 +73,7 @@ pub fn shorten(
     and coverage.known == reader.count_known([], goal)
   prove shortfall > commonest.top(unknown, start.glossary_limit)
   prove every text: TextId {
-    if reader.is_bridge(text, goal, skip) {
+    if reader.is_bridge(text, goal, request.unusable) {
       gained_by(reader.entries(text), unknown, start.memory, start.glossary_limit) >= shortfall
         and Int(text) < texts.size
     }
@@ -84,7 +84,7 @@ pub fn shorten(
   on_the_way = length_of(library, order) - coverage.length
   shorter = shortest(library, start, unknown, shortfall, on_the_way)
   prove every text: TextId {
-    if reader.is_bridge(text, goal, skip) {
+    if reader.is_bridge(text, goal, request.unusable) {
       total(reader.entries(text))
         >= if shorter is some(best) { total(sums.text_at(texts, best)) } else { on_the_way }
     }

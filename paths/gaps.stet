@@ -9,6 +9,7 @@ import ../core/word_lists { WordCount }
 import ./closure { is_readable }
 import ./memory { Memory }
 import ./reading { Reader }
+import ./request { Request }
 import ./standing { Standing }
 
 // What would still keep a learner from the goal after all the reading that's open to them.
@@ -68,23 +69,22 @@ pub spec fn outlasts(
 // `standing` is with the goal, after all the reading that's open.
 pub fn find(
   library: Library,
+  request: Request,
   standing: Standing,
-  threshold: Threshold,
-  limit: GlossaryLimit,
-  goal: ProofOnly<TextId>,
   memory: ProofOnly<Memory>,
 ) -> Gap {
-  spec entries = sums.text_at(library.shelf.texts, Int(goal))
+  spec entries = sums.text_at(library.shelf.texts, Int(request.goal))
 
   proved require library.is_numbered(), standing.is_for(entries, memory)
-  proved require not is_readable(entries, memory, threshold, limit)
-  claim is_gap_in(result, library, threshold, limit, goal)
+  proved require not is_readable(entries, memory, request.learner.threshold, request.glossary_limit)
+  claim is_gap_in(result, library, request.learner.threshold, request.glossary_limit, request.goal)
   claim every item in result.missing {
     any word: WordId {
       library.dictionary.spells(word, item.word) and memory.needs(word) > 0
     }
   }
 
+  (threshold, limit) = (request.learner.threshold, request.glossary_limit)
   Standing { coverage, unknown } = standing
   proof sums.counts_are_whole(entries)
   ranked = word_lists.rank(library.dictionary, unknown)

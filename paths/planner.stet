@@ -4,17 +4,16 @@ part proofs/planner
 import ../core/counters { is_listed }
 import ../core/dictionary { WordId }
 import ../core/entries { Entry }
-import ../core/glossary { GlossaryLimit }
-import ../core/learners { Learner }
 import ../core/library { Library, TextId }
 import ./bridge
 import ./closure { Rules }
 import ./gaps { Gap, is_gap_in, outlasts }
 import ./history
 import ./ladders { Ladders }
-import ./memory { Meetings, Memory }
+import ./memory { Memory }
 import ./prune
-import ./reading { Reader, credited }
+import ./reading { Reader }
+import ./request { Request }
 import ./route
 import ./search { Search, open_texts_are_listed }
 import ./shortcut
@@ -25,110 +24,83 @@ import ./walk { Step }
 // A path ends with the goal, so it has just one step if the learner can read that today.
 pub type Plan = path(List<Step>) | unreachable(Gap)
 
-pub fn plan(
-  library: Library,
-  ladders: Ladders,
-  learner: Learner,
-  goal: TextId,
-  meetings: Meetings,
-  skip: [TextId],
-  already_read: [TextId],
-  limit: GlossaryLimit,
-) -> Plan {
-  spec reader = Reader.of(library, learner, meetings, credited(already_read, goal), limit)
+pub fn plan(library: Library, ladders: Ladders, request: Request) -> Plan {
+  spec reader = request.reader(library)
 
   proved require library.is_numbered(), ladders.are_for(library)
   claim if result is :path(steps) {
     order = steps.map(step => step.text)
-    walk.is_route(order, goal, skip + already_read) and every at, step in steps {
+    walk.is_route(order, request.goal, request.unusable) and every at, step in steps {
       walk.is_coverage(step.coverage, reader, order[..at], step.text)
         and walk.is_glossary(step.glossary, library.dictionary, reader, order[..at], step.text)
     }
   }
 
   claim if result is :path(steps) {
-    reader.is_short(steps.map(step => step.text), goal, skip + already_read)
+    reader.is_short(steps.map(step => step.text), request.goal, request.unusable)
   }
 
-  claim if result is :unreachable(gap) { is_gap_in(gap, library, learner.threshold, limit, goal) }
-  claim if result is :unreachable(gap) {
-    every order: List<TextId> {
-      if reader.may_read(order, goal, skip + already_read) {
-        outlasts(gap, library, reader, order, goal)
-      }
-    }
-  }
+  claim if result is :unreachable(gap) { is_final(gap, library, request) }
 
-  earlier = history.texts_to_credit(already_read, goal)
-  unusable = skip + already_read
+  Request { learner, goal, meetings, glossary_limit, .. } = request
   var today = Memory.new(library.dictionary.word_count(), learner.vocabulary, meetings)
-  _ = history.recall(edit today, library, earlier)
-  match find_order(library, ladders, learner, today, goal, meetings, unusable, earlier, limit) {
+  _ = history.recall(edit today, library, request.earlier)
+  match find_order(library, ladders, request, today) {
     :found(order) => {
-      walk.check_route(order, goal, unusable, library.texts.size)
-      steps = walk.describe(library, today, learner.threshold, limit, order, proof_only(reader))
+      walk.check_route(order, goal, request.unusable, library.texts.size)
+      steps =
+        walk.describe(library, today, learner.threshold, glossary_limit, order, proof_only(reader))
       :path(steps)
     }
     :stuck(gap) => :unreachable(gap)
   }
 }
 
+// The gap is the goal's, and no reading that the request allows would narrow it.
+pub spec fn is_final(gap: Gap, library: Library, request: Request) -> Bool {
+  reader = request.reader(library)
+  is_gap_in(gap, library, request.learner.threshold, request.glossary_limit, request.goal)
+    and every order: List<TextId> {
+      if reader.may_read(order, request.goal, request.unusable) {
+        outlasts(gap, library, reader, order, request.goal)
+      }
+    }
+}
+
 type Outcome = found(List<TextId>) | stuck(Gap)
 
-fn find_order(
-  library: Library,
-  ladders: Ladders,
-  learner: Learner,
-  today: Memory,
-  goal: TextId,
-  meetings: Meetings,
-  skip: [TextId],
-  earlier: [TextId],
-  limit: GlossaryLimit,
-) -> Outcome {
-  spec reader = Reader.of(library, learner, meetings, earlier, limit)
+fn find_order(library: Library, ladders: Ladders, request: Request, today: Memory) -> Outcome {
+  spec reader = request.reader(library)
 
-  proved require library.is_numbered(), ladders.are_for(library)
-  proved require reader.remembers([], today)
-  claim if result is :found(order) { reader.is_short(order, goal, skip) }
-  claim if result is :stuck(gap) { is_gap_in(gap, library, learner.threshold, limit, goal) }
-  claim if result is :stuck(gap) {
-    every order: List<TextId> {
-      if reader.may_read(order, goal, skip) { outlasts(gap, library, reader, order, goal) }
-    }
-  }
+  proved require library.is_numbered(), ladders.are_for(library), reader.remembers([], today)
+  claim if result is :found(order) { reader.is_short(order, request.goal, request.unusable) }
+  claim if result is :stuck(gap) { is_final(gap, library, request) }
 
-  excluded = numbers_of(library, skip + [goal])
+  Request { learner, goal, meetings, glossary_limit, excluded, .. } = request
   at_first = Standing.new(library, goal, today)
-  if at_first.can_read(learner.threshold, limit) { return :found([goal]) }
+  if at_first.can_read(learner.threshold, glossary_limit) { return :found([goal]) }
 
-  words = at_first.unknown.map(entry => entry.word)
-  spec rules = Rules.of(reader, excluded)
+  spec rules = request.rules(library)
   fresh = Memory.new(library.dictionary.word_count(), learner.vocabulary, meetings)
-  var start = Search.new(library, fresh, learner.vocabulary, learner.threshold, excluded, limit)
-  start.recall(library, earlier, proof_only(rules))
+  var start =
+    Search.new(library, fresh, learner.vocabulary, learner.threshold, excluded, glossary_limit)
+  start.recall(library, request.earlier, proof_only(rules))
   var sieve = Sieve.new()
   start.confirm_all(library, edit sieve)
   prove start.follows(rules)
 
-  shortcuts = ladders.find(learner.threshold, meetings, limit)
-  eventual =
-    shortcut.explore(library, shortcuts, copy start, words, excluded, earlier, proof_only(rules))
+  words = at_first.unknown.map(entry => entry.word)
+  eventual = shortcut.explore(library, ladders, request, copy start, words)
   at_last = Standing.new(library, goal, eventual)
-  if not at_last.can_read(learner.threshold, limit) {
-    gap = gaps.find(
-      library,
-      at_last,
-      learner.threshold,
-      limit,
-      proof_only(goal),
-      proof_only(eventual),
-    )
+  if not at_last.can_read(learner.threshold, glossary_limit) {
+    gap = gaps.find(library, request, at_last, proof_only(eventual))
     prove eventual.unknown_in(reader.entries(goal)) > 0
     proof some_word_is_missing(reader.entries(goal), today, eventual, words)
     prove rules.is_closed(eventual)
     prove every order: List<TextId> {
-      if reader.may_read(order, goal, skip) { outlasts(gap, library, reader, order, goal) }
+      if reader.may_read(order, goal, request.unusable) {
+        outlasts(gap, library, reader, order, goal)
+      }
     } by {
       closure.no_reading_goes_further(reader, excluded, eventual, order)
       closure.memory_bounds_coverage(reader, order, eventual, goal)
@@ -145,13 +117,5 @@ fn find_order(
   prove not reader.can_read([], goal)
   prove reader.remembers([], start.memory)
   proof readable_texts_are_open(reader, start, excluded)
-  :found(
-    bridge.shorten(library, order, start, goal, at_first, proof_only(reader), proof_only(skip))
-  )
-}
-
-fn numbers_of(library: Library, texts: [TextId]) -> List<u32> {
-  claim every text: TextId { texts.has(text) or not is_listed(result, Int(text)) }
-
-  texts.map(text => u32(Int(TextId.at(library.texts, Int(text)))))
+  :found(bridge.shorten(library, request, order, start, at_first))
 }
