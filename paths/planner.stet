@@ -4,6 +4,7 @@ part proofs/planner
 import ../core/counters { is_listed }
 import ../core/dictionary { WordId }
 import ../core/entries { Entry }
+import ../core/learners { Learner }
 import ../core/library { Library, TextId }
 import ./bridge
 import ./closure { Rules }
@@ -44,8 +45,8 @@ pub fn plan(library: Library, ladders: Ladders, request: Request) -> Plan {
 
   Request { learner, goal, meetings, glossary_limit, .. } = request
   var today = Memory.new(library.dictionary.word_count(), learner.vocabulary, meetings)
-  _ = history.recall(edit today, library, request.earlier)
-  match find_order(library, ladders, request, today) {
+  recalled = history.recall(edit today, library, request.earlier)
+  match find_order(library, ladders, request, today, recalled) {
     :found(order) => {
       walk.check_route(order, goal, request.unusable, library.texts.size)
       steps =
@@ -69,22 +70,28 @@ pub spec fn is_final(gap: Gap, library: Library, request: Request) -> Bool {
 
 type Outcome = found(List<TextId>) | stuck(Gap)
 
-fn find_order(library: Library, ladders: Ladders, request: Request, today: Memory) -> Outcome {
+// `recalled` has the words that `today` knows from earlier reading, and not from the vocabulary.
+fn find_order(
+  library: Library,
+  ladders: Ladders,
+  request: Request,
+  today: Memory,
+  recalled: [WordId],
+) -> Outcome {
   spec reader = request.reader(library)
 
   proved require library.is_numbered(), ladders.are_for(library), reader.remembers([], today)
+  proved require search.knows_besides(today, request.learner.vocabulary, recalled)
   claim if result is :found(order) { reader.is_short(order, request.goal, request.unusable) }
   claim if result is :stuck(gap) { is_final(gap, library, request) }
 
   Request { learner, goal, meetings, glossary_limit, excluded, .. } = request
+  Learner { vocabulary, threshold, .. } = learner
   at_first = Standing.new(library, goal, today)
-  if at_first.can_read(learner.threshold, glossary_limit) { return :found([goal]) }
+  if at_first.can_read(threshold, glossary_limit) { return :found([goal]) }
 
   spec rules = request.rules(library)
-  fresh = Memory.new(library.dictionary.word_count(), learner.vocabulary, meetings)
-  var start =
-    Search.new(library, fresh, learner.vocabulary, learner.threshold, excluded, glossary_limit)
-  start.recall(library, request.earlier, proof_only(rules))
+  var start = Search.new(library, today, vocabulary, threshold, excluded, glossary_limit, recalled)
   var sieve = Sieve.new()
   start.confirm_all(library, edit sieve)
   prove start.follows(rules)
@@ -92,7 +99,7 @@ fn find_order(library: Library, ladders: Ladders, request: Request, today: Memor
   words = at_first.unknown.map(entry => entry.word)
   eventual = shortcut.explore(library, ladders, request, copy start, words)
   at_last = Standing.new(library, goal, eventual)
-  if not at_last.can_read(learner.threshold, glossary_limit) {
+  if not at_last.can_read(threshold, glossary_limit) {
     gap = gaps.find(library, request, at_last, proof_only(eventual))
     prove eventual.unknown_in(reader.entries(goal)) > 0
     proof some_word_is_missing(reader.entries(goal), today, eventual, words)

@@ -77,6 +77,14 @@ pub spec fn has_met(memory: Memory, rules: Rules, done: [u32]) -> Bool {
   }
 }
 
+// The memory knows the vocabulary, and each of these other words, which are listed once.
+pub spec fn knows_besides(memory: Memory, vocabulary: Vocabulary, words: [WordId]) -> Bool {
+  every word: WordId {
+    words.count_of(word) == Int(memory.needs(word) == 0) - Int(vocabulary.holds(word))
+  }
+}
+
+// The index counts by a vocabulary, so `recalled` has to list the memory's other known words.
 pub simd fn Search.new(
   library: Library,
   take memory: Memory,
@@ -84,22 +92,19 @@ pub simd fn Search.new(
   threshold: Threshold,
   excluded: [u32],
   glossary_limit: GlossaryLimit = 0,
+  recalled: [WordId] = [],
 ) -> Search {
   spec texts = library.shelf.texts
 
-  proved require library.is_numbered()
-  proved require every word: WordId {
-    memory.needs(word) == if vocabulary.holds(word) { 0 } else { memory.meetings }
-  }
+  proved require library.is_numbered(), knows_besides(memory, vocabulary, recalled)
+  claim result.threshold == threshold, result.glossary_limit == glossary_limit
+  claim result.is_up_to_date(
+    Rules { texts, threshold, meetings: memory.meetings, excluded },
+    result.done,
+  )
 
-  claim result.follows(Rules {
-    texts,
-    threshold,
-    meetings: memory.meetings,
-    excluded,
-    glossary_limit,
-  })
-
+  claim result.allows_glossaries(texts), result.done.size == texts.size
+  claim every word: WordId { met_in(texts, result.done, word) == 0 }
   claim identical(result.memory, memory), every mark in result.done { mark == 0 }
 
   var is_allowed = List.filled(library.texts.size, true)
@@ -108,9 +113,12 @@ pub simd fn Search.new(
 
   allowance = first_allowances(library, threshold, glossary_limit)
   var countdown = library.index.count_unknown(vocabulary)
+  spec by_vocabulary = countdown
+  library.index.subtract_from(recalled, edit countdown)
   spec unknown = countdown
   prove every text, runs in texts { unknown[text] == memory.unknown_in(runs.all()) } by {
-    vocabulary_counts_alike(runs.all(), vocabulary, memory)
+    vocabulary_counts_alike(runs.all(), vocabulary, recalled, memory)
+    unfold moved(by_vocabulary[text], minus_one, count_of_words(runs.all(), recalled))
   }
 
   start_countdowns(edit countdown, allowance)
@@ -129,7 +137,7 @@ pub simd fn Search.new(
   search
 }
 
-// Takes in the meetings of the texts that were read before the path.
+// Takes in the meetings of the texts that were read before the path, which a ladder doesn't have.
 pub fn Search.recall(edit self, library: Library, earlier: [TextId], rules: ProofOnly<Rules>) {
   proved require library.is_numbered(), rules.texts == library.shelf.texts, rules.earlier == earlier
   proved require @follows(Rules { ..rules, earlier: [] })

@@ -108,9 +108,24 @@ pub proof fn countdowns_move(unknown: Int, allowance: Int, amount: Int) {
   }
 }
 
-proof fn vocabulary_counts_alike(entries: [Entry], vocabulary: Vocabulary, memory: Memory) {
-  require every word: WordId { (memory.needs(word) == 0) == vocabulary.holds(word) }
-  claim memory.unknown_in(entries) == total(entries) - sums.known_in(entries, vocabulary)
+proof fn vocabulary_counts_alike(
+  entries: [Entry],
+  vocabulary: Vocabulary,
+  recalled: [WordId],
+  memory: Memory,
+) {
+  require knows_besides(memory, vocabulary, recalled)
+  claim memory.unknown_in(entries)
+    == total(entries) - sums.known_in(entries, vocabulary) - count_of_words(entries, recalled)
+
+  sums.listed_words_add_up(
+    entries,
+    recalled,
+    word => memory.needs(word) == 0 and not vocabulary.holds(word),
+  )
+  prove every entry in entries {
+    memory.needs(entry.word) == 0 or not vocabulary.holds(entry.word)
+  }
 }
 
 // `earlier` is the memory that the counts were last right for.
