@@ -133,9 +133,7 @@ pub fn CoverageTable.recommend(self, learner: LearnerId) -> List<Recommendation>
   claim CoverageTable.judge_each never called
 
   column = @column(learner)
-  found = describe(column, @bases[column.base], @lengths)
-
-  found
+  describe(column, @bases[column.base], @lengths)
 }
 
 simd fn describe(column: Column, base: [u32], lengths: [u32]) -> List<Recommendation> {
@@ -160,12 +158,10 @@ inline fn describe_rows(
 ) -> List<Recommendation> {
   claim lists_rows(result, ranked), have_coverages(result, lengths, most)
 
-  found = ranked.map(row => {
+  ranked.map(row => {
     coverage = Coverage { known: lengths[row] - most[row], length: lengths[row] }
     Recommendation { text: TextId(row), coverage, total_unknown: total[row] }
   })
-
-  found
 }
 
 // Lists every text that meets each member's own threshold, ordered by the members' mean share of

@@ -172,10 +172,6 @@ pub inline fn Entries.wide_entry(self, at: Size) -> Entry {
   }
 }
 
-pub inline fn Entries.each_wide(self, visit: fn(Entry)) {
-  for at in 0..@wide.size / 4 { visit(@wide_entry(at)) }
-}
-
 fn join(low: u16, high: u16) -> u32 { u32(low) | (u32(high) << 16) }
 
 // Calls `visit(position, entry)` for each entry. A proof uses the position to say which are done.

@@ -226,6 +226,5 @@ fn Library.entries_for(edit self, counts: [(Str, Int)]) -> List<Entry> {
   claim are_numbers_for(result, counts, @dictionary.words), sums.total(result) == length_of(counts)
 
   words = @find_or_add_words(counts.map(((spelling, _)) => spelling))
-  listed = List.filled_by(words.size, at => Entry { word: words[at], count: u32(counts[at].1) })
-  listed
+  List.filled_by(words.size, at => Entry { word: words[at], count: u32(counts[at].1) })
 }

@@ -10,7 +10,7 @@ import ../core/readable
 import ../core/sums { total }
 import ../core/threshold { Threshold }
 import ./memory { Meetings, Memory, unknown_words_keep_counts }
-import ./reading { Reader, times_in }
+import ./reading { Reader, count_in_texts }
 
 // What a search goes by.
 pub spec data Rules {
@@ -35,10 +35,10 @@ pub spec fn Rules.of(reader: Reader, excluded: [u32]) -> Rules {
 
 // How often a word has to be met in the search's own reading.
 pub spec fn Rules.meetings_for(self, word: WordId) -> Int {
-  @meetings - times_in(@texts, @earlier, word)
+  @meetings - count_in_texts(@texts, @earlier, word)
 }
 
-pub spec fn is_readable(
+pub spec fn knows_enough(
   entries: [Entry],
   memory: Memory,
   threshold: Threshold,
@@ -50,7 +50,7 @@ pub spec fn is_readable(
 
 pub spec fn Rules.is_open(self, memory: Memory, text: Int) -> Bool {
   not is_listed(@excluded, text)
-    and is_readable(sums.text_at(@texts, text), memory, @threshold, @glossary_limit)
+    and knows_enough(sums.text_at(@texts, text), memory, @threshold, @glossary_limit)
 }
 
 pub spec fn Rules.open_marks(self, memory: Memory) -> [u32] {
@@ -119,7 +119,7 @@ proof fn each_text_counts_once(reader: Reader, order: [TextId], marks: [u32]) {
   require every text in order { Int(text) >= marks.size or has_mark(marks, Int(text)) }
   decreases order.size
   claim every word: WordId {
-    times_in(reader.texts, order, word) <= met_in(reader.texts, marks, word)
+    count_in_texts(reader.texts, order, word) <= met_in(reader.texts, marks, word)
   }
 
   if order.last() is some(last) {

@@ -6,7 +6,7 @@ import ../core/library { Library, TextId }
 import ../core/sums { count_in, total }
 import ../core/threshold { Coverage, Threshold }
 import ../core/word_lists { WordCount }
-import ./closure { is_readable }
+import ./closure { knows_enough }
 import ./memory { Memory }
 import ./reading { Reader }
 import ./request { Request }
@@ -76,7 +76,9 @@ pub fn find(
   spec entries = sums.text_at(library.shelf.texts, Int(request.goal))
 
   proved require library.is_numbered(), standing.is_for(entries, memory)
-  proved require not is_readable(entries, memory, request.learner.threshold, request.glossary_limit)
+  proved require not knows_enough(
+    entries, memory, request.learner.threshold, request.glossary_limit,
+  )
   claim is_gap_in(result, library, request.learner.threshold, request.glossary_limit, request.goal)
   claim every item in result.missing {
     any word: WordId {

@@ -2,7 +2,7 @@
 import ../core/dictionary { WordId }
 import ../core/library { Library, TextId }
 import ./memory { Memory }
-import ./reading { credited, times_in }
+import ./reading { credited, count_in_texts }
 import ./sieve { Sieve }
 
 pub fn texts_to_credit(already_read: [TextId], goal: TextId) -> List<TextId> {
@@ -26,13 +26,14 @@ pub fn recall(edit memory: Memory, library: Library, earlier: [TextId]) -> List<
   proved require library.is_numbered()
   claim memory.has_learned(old memory, result)
   claim every word: WordId {
-    memory.needs(word) == max((old memory).needs(word) - times_in(texts, earlier, word), 0)
+    memory.needs(word) == max((old memory).needs(word) - count_in_texts(texts, earlier, word), 0)
   }
 
   var sieve = Sieve.new(), learned = List<WordId>()
   for at, text in earlier {
     invariant every word: WordId {
-      memory.needs(word) == max((old memory).needs(word) - times_in(texts, earlier[..at], word), 0)
+      memory.needs(word)
+        == max((old memory).needs(word) - count_in_texts(texts, earlier[..at], word), 0)
     }
 
     _ = sieve.sift_all(library.shelf.entries(Int(text)), memory)

@@ -154,9 +154,7 @@ inline fn Memory.unknown_among(self, at: Size) -> u64 {
   claim every k in 0..64 { has_bit(result, k) == is_marked(@unknown_bits, 64 * at + k) }
 
   (low, high) = (@unknown_bits[2 * at], @unknown_bits[2 * at + 1])
-  both = u64(low) | (u64(high) << 32)
-
-  both
+  u64(low) | (u64(high) << 32)
 }
 
 pub fn Memory.learn(edit self, words: [WordId]) {

@@ -23,7 +23,7 @@ pub spec fn credited(already_read: [TextId], goal: TextId) -> [TextId] {
 }
 
 // How often some of the texts have a word.
-pub spec fn times_in(texts: [Runs], chosen: [TextId], word: WordId) -> Int {
+pub spec fn count_in_texts(texts: [Runs], chosen: [TextId], word: WordId) -> Int {
   claim result >= 0
 
   chosen.sum(text => count_in(text_at(texts, Int(text)), word))
@@ -60,7 +60,7 @@ pub spec fn Reader.entries(self, text: TextId) -> [Entry] { text_at(@texts, Int(
 pub spec fn Reader.times_met(self, done: [TextId], word: WordId) -> Int {
   claim result >= 0
 
-  times_in(@texts, @earlier, word) + times_in(@texts, done, word)
+  count_in_texts(@texts, @earlier, word) + count_in_texts(@texts, done, word)
 }
 
 pub spec fn Reader.knows(self, done: [TextId], word: WordId) -> Bool {

@@ -22,7 +22,7 @@ import ./memory {
   Memory, learning_shrinks_glossaries, unknown_words_keep_counts, learning_lowers_each,
   same_words_count_alike, usual_meetings,
 }
-import ./reading { times_in }
+import ./reading { count_in_texts }
 import ./sieve { Sieve }
 
 // Texts go by their numbers here, since they index many lists.
@@ -143,7 +143,8 @@ pub fn Search.recall(edit self, library: Library, earlier: [TextId], rules: Proo
   proved require @follows(Rules { ..rules, earlier: [] })
   claim @follows(rules), @memory.knows_all_of(old @memory)
   claim every word: WordId {
-    @memory.needs(word) == max((old @memory).needs(word) - times_in(rules.texts, earlier, word), 0)
+    @memory.needs(word)
+      == max((old @memory).needs(word) - count_in_texts(rules.texts, earlier, word), 0)
   }
 
   learned = history.recall(edit @memory, library, earlier)

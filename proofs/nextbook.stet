@@ -74,7 +74,8 @@ proof fn meetings_agree(school: School, done: [TextId], word: WordId) {
 
   require word < words.size
 
-  claim reading.times_in(texts, done, word) == done.sum(text => school.times_in(text, words[word]))
+  claim reading.count_in_texts(texts, done, word)
+    == done.sum(text => school.times_in(text, words[word]))
 
   prove every text in done {
     sums.count_in(sums.text_at(texts, Int(text)), word) == school.times_in(text, words[word])
