@@ -77,8 +77,3 @@ pub proof fn zero_stays(counter: Int, factor: u32, amount: Int) {
   about moved(counter, factor, amount)
   claim if amount == 0 and 0 <= counter < 1 << 32 { moved(counter, factor, amount) == counter }
 }
-
-pub proof fn wraps_cancel(counter: Int, added: Int, taken: Int) {
-  require 0 <= counter + added - taken < 1 << 32
-  claim moved(moved(counter, 1, added), minus_one, taken) == counter + added - taken
-}

@@ -144,8 +144,7 @@ inline fn split_singles(singles: [u16], end: Int, word: Size) -> Int {
   proved require is_ordered(run), are_from(run, end, word)
   claim splits(run, result, word), tail_of(run, word) == singles.size - result
 
-  count = singles[..end].partition_point(other => other < word)
-  count
+  singles[..end].partition_point(other => other < word)
 }
 
 // Moves `end` back over the pairs that don't come before the word, and adds up their counts.

@@ -97,12 +97,6 @@ proof fn nibble_is_put(item: u32, nibble: Int, count: u32) {
   } by bits
 }
 
-pub proof fn rows_differ(word: Int, row: Int, other_word: Int, other_row: Int, stride: Int) {
-  claim if 0 <= row < stride and 0 <= other_row < stride and word != other_word {
-    word * stride + row != other_word * stride + other_row
-  }
-}
-
 // The first `word_count` columns of `narrow`, each with empty rows after it.
 spec fn is_widened(
   rows: [Row],

@@ -56,14 +56,6 @@ proof fn four_planes(planes: Planes, plane: Int) {
   }
 }
 
-pub proof fn lower_planes_are_ignored(a: Planes, b: Planes, plane: Int) {
-  require 0 <= plane, every higher in plane..plane_count { a[higher] == b[higher] }
-  decreases plane_count - plane
-  claim every seat: Seat { total_from(a, seat, plane) == total_from(b, seat, plane) }
-
-  if plane < plane_count { lower_planes_are_ignored(a, b, plane + 1) }
-}
-
 // A change from one plane up counts double for each plane below it.
 pub proof fn changes_are_scaled(a: Planes, b: Planes, seat: Seat, start: Int, plane: Int) {
   require 0 <= start <= plane <= plane_count

@@ -90,17 +90,6 @@ pub proof fn top_decides(
   }
 }
 
-// An id that the school never gave out stands for a text with no words.
-pub proof fn empty_text_is_readable(
-  is_known: fn(Text) -> Bool,
-  threshold: Threshold,
-  limit: Int,
-  choice: Choice,
-) {
-  require choice.words.size <= limit
-  claim is_readable([], is_known, threshold, limit)
-}
-
 spec fn spellings_of(words: [Text], numbers: [Int]) -> [Text] {
   numbers.filter(number => 0 <= number < words.size).map(number => words.get(number) else "")
 }
