@@ -87,6 +87,9 @@ fn find_order(
 
   Request { learner, goal, meetings, glossary_limit, excluded, .. } = request
   Learner { vocabulary, threshold, .. } = learner
+
+  // If the goal needs no glossary, counting its words is enough, and quicker than picking them out.
+  if library.coverage(goal, word => today.knows(word)).meets(threshold) { return :found([goal]) }
   at_first = Standing.new(library, goal, today)
   if at_first.can_read(threshold, glossary_limit) { return :found([goal]) }
 
