@@ -310,10 +310,6 @@ simd fn move_square(
 
   transposed = transpose_lanes(square)
   for lane in 0..lanes {
-    invariant every quad in first_quad..first_quad + lane {
-      row_at(rows, quad, stride, at) == transposed[quad - first_quad]
-    }
-
     put_row(edit rows, first_quad + lane, stride, at, transposed[lane])
   }
 }

@@ -13,7 +13,7 @@ import ./learners { Learner, LearnerId, Roster }
 import ./library { Library }
 import ./planes { Seat, block_size }
 import ./table_column { Column }
-import ./vocabulary { Vocabulary, is_set }
+import ./vocabulary { Vocabulary }
 import ./zone { count_between }
 
 // What a zone costs, as the number of postings that take as long to read.

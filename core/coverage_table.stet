@@ -4,7 +4,7 @@ part proofs/coverage_table
 import cpu/simd512
 import ./counting
 import ./learners { LearnerId, Roster }
-import ./library { Library, TextId, lengths_agree }
+import ./library { Library, TextId }
 import ./ranking
 import ./sums
 import ./table_column { Column }

@@ -208,7 +208,6 @@ pub fn Entries.list(self) -> List<Entry> {
   @each((at, entry) => {
     invariant listed == @runs().all()[..at]
 
-    prove entry == @runs().all()[at]
     listed.push(entry)
   })
 

@@ -56,8 +56,6 @@ pub fn add_text(
   key = repeats.fingerprint_of(title, counts)
   if register.find(library, title, counts, key) is some(text) { fail :repeat(text) }
 
-  proof listing.absent_words_add_nothing(counts)
-  proof repeats.same_counts_weigh_the_same(present(counts), counts)
   register.add(library.texts.size, key)
   library.add_text(title, counts, length)
 }

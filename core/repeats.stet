@@ -121,11 +121,7 @@ pub fn fingerprint_of(title: Str, counts: [(Str, Int)]) -> u64 {
   claim result == fingerprint(title, counts)
 
   var total = u64(hash_of(title))
-  for at, (word, count) in counts {
-    invariant total == word_weight(title) + weight(counts[..at])
-
-    total += u64(count) * hash_of(word)
-  }
+  for (word, count) in counts { total += u64(count) * hash_of(word) }
 
   total
 }

@@ -4,7 +4,7 @@ part proofs/sheet
 import ./commonest { top }
 import ./entries { Entry }
 import ./learners { Learner, knows }
-import ./library { Library, TextId, counts_by_spelling }
+import ./library { Library, TextId }
 import ./precedence { count_ahead, is_ahead, is_reached }
 import ./readable
 import ./sums { has_no_repeats, known_in, text_at, total }

@@ -18,7 +18,5 @@ pub simd fn TextList.of(take texts: List<u32>) -> TextList {
   if highest > u16.max_value() { return :wide(texts) }
   narrow = texts.map(text => u16.wrap(text))
   prove every text in texts { text <= highest }
-  prove every at, text in texts { narrow[at] == text }
-  prove narrow.map(text => u32(text)) == texts
   :narrow(narrow)
 }

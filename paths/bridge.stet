@@ -71,7 +71,6 @@ pub fn shorten(
   proof reading.memory_gives_coverage(reader, [], start.memory, goal)
   prove coverage.length == total(reader.entries(goal))
     and coverage.known == reader.count_known([], goal)
-  prove shortfall > commonest.top(unknown, start.glossary_limit)
   prove every text: TextId {
     if reader.is_bridge(text, goal, request.unusable) {
       gained_by(reader.entries(text), unknown, start.memory, start.glossary_limit) >= shortfall

@@ -14,15 +14,13 @@ import ../core/counters { is_listed }
 import ../core/dictionary { WordId }
 import ../core/entries { Entry, Runs }
 import ../core/library { Library }
-import ../core/marks { has_mark, met_in }
+import ../core/marks { met_in }
 import ../core/sums { count_in, text_at }
 import ../core/threshold { Threshold }
 import ../core/vocabulary { Vocabulary }
 import ./closure { Rules }
 import ./memory { Memory, same_words_count_alike, usual_meetings }
-import ./search {
-  Search, are_countdowns, are_marked, exclude, has_met, is_one_more, recounting_catches_up,
-}
+import ./search { Search, are_marked, exclude, is_one_more, recounting_catches_up }
 import ./sieve { Sieve }
 
 const safe_risk = 12

@@ -13,7 +13,7 @@ import ../core/glossary { GlossaryLimit }
 import ../core/library { Library, TextId }
 import ../core/marks { has_mark, met_in }
 import ../core/sums { count_of_words, is_text, text_at, total }
-import ../core/threshold { Coverage, Threshold }
+import ../core/threshold { Threshold }
 import ../core/vocabulary { Vocabulary }
 import ./closure { Rules }
 import ./history
@@ -338,11 +338,7 @@ inline fn Search.read_texts(
   claim known == wanted.size or are_marked(@done, old @done, texts)
 
   for at, text in texts {
-    while known < wanted.size and @memory.knows(wanted[known]) {
-      invariant knows_first(@memory, wanted, known)
-
-      known += 1
-    }
+    while known < wanted.size and @memory.knows(wanted[known]) { known += 1 }
 
     if known == wanted.size { return }
     library.shelf.prefetch_ahead(texts, at)

@@ -6,7 +6,7 @@ import cpu/simd
 import cpu/simd512
 import ../core/dictionary { WordId }
 import ../core/entries { Entries, Entry, Runs, pairs_in, singles_in }
-import ../core/sums { count_in, is_ordered, is_text, same_counts, total }
+import ../core/sums { count_in, is_ordered, is_text, total }
 import ./memory { Memory, is_marked }
 
 // What was found in the last text, and room for more.

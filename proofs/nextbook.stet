@@ -195,7 +195,6 @@ proof fn glossaries_agree(
     step.glossary,
   )
   unfold school.count_known_after(learner, earlier + done, meetings, step.text)
-  unfold school.has_glossary_after(learner, earlier + done, meetings, step)
 }
 
 // With a limit of 0, a text is readable exactly if the words that are known meet the threshold.

@@ -289,7 +289,6 @@ proof fn byte_is_moved(
   start = 8 * place
 
   eight_planes(before, seat, start, bytes, seat % 4)
-  prove every plane in 0..start + 8 { bit_of(after[plane], seat) == 0 }
 }
 
 spec fn eight_bits(bytes: u32, first: Int) -> Int {

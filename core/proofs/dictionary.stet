@@ -88,7 +88,6 @@ proof fn key_has_every_byte(a: [u8], b: [u8]) {
   size = a.size
   if size < 4 { return }
 
-  prove a.load_le32(0) == b.load_le32(0), a.load_le32(size - 4) == b.load_le32(size - 4)
   same_four_bytes(a, b, 0)
   same_four_bytes(a, b, size - 4)
   if size >= 8 {

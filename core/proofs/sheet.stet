@@ -158,8 +158,6 @@ proof fn wanted_word_is_reached(
       == lacked_ahead(wanted, vocabulary, entry, words)
     readable.filter_keeps_counts(all, word => vocabulary.holds(word))
   }
-
-  unfold is_reached_by_any(entry, members, all, words)
 }
 
 spec fn lacked_ahead(entries: [Entry], vocabulary: Vocabulary, entry: Entry, words: [Text]) -> Int {

@@ -57,16 +57,6 @@ pub proof fn open_texts_are_listed(search: Search, rules: Rules) {
     if rules.is_open(search.memory, text) {
       has_mark(search.done, text) or is_listed(search.seem_readable, text)
     }
-  } by {
-    entries = rules.texts[text].all()
-    prove rules.glossary_limit == 0
-      or has_room(
-        search.allowance[text],
-        entries,
-        search.memory,
-        rules.threshold,
-        rules.glossary_limit,
-      )
   }
 }
 
@@ -123,9 +113,6 @@ proof fn vocabulary_counts_alike(
     recalled,
     word => memory.needs(word) == 0 and not vocabulary.holds(word),
   )
-  prove every entry in entries {
-    memory.needs(entry.word) == 0 or not vocabulary.holds(entry.word)
-  }
 }
 
 // `earlier` is the memory that the counts were last right for.
