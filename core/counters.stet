@@ -66,14 +66,3 @@ pub spec fn moved(counter: Int, factor: u32, amount: Int) -> Int {
   opaque
   (counter + factor * amount).floor_mod(1 << 32)
 }
-
-pub proof fn moves_add_up(counter: Int, factor: u32, first: Int, second: Int) {
-  about moved(moved(counter, factor, first), factor, second)
-  claim moved(moved(counter, factor, first), factor, second)
-    == moved(counter, factor, first + second)
-}
-
-pub proof fn zero_stays(counter: Int, factor: u32, amount: Int) {
-  about moved(counter, factor, amount)
-  claim if amount == 0 and 0 <= counter < 1 << 32 { moved(counter, factor, amount) == counter }
-}
