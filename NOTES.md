@@ -15,7 +15,16 @@
 
 ## Other rules
 - A text that's exactly on a threshold meets it.
-- A word whose count is 0 isn't in the text.
-- An empty class gets no recommendations, and a member who's listed twice counts once.
-- Texts that tie are recommended in the order that they were added, and a text that's been read is still recommended.
-- The goal is never used to prepare for itself, and it ends the path even if it's in `skip`.
+- A word that's listed twice in a text has its counts added up, and one whose count is 0 isn't in the text. A repeat is one however its words are listed.
+- A text is refused for the first fault in its listing, and as a repeat only if it has none.
+- An empty class gets no recommendations and an empty sheet, and a member who's listed twice counts once. A class of one has that learner's glossary.
+- A class's coverage is the lowest of any member, with its sheet or without.
+- Texts that tie are recommended in the order that they were added. Those whose glossaries are the same size are in a table's order, which leaves the glossary out. A text that's been read is still recommended.
+- Words that are equally common in a text are listed in the order of their bytes. A learner's glossary takes the unknown words from the commonest, and stops as soon as they meet the threshold.
+- A sheet starts with the words of its members' glossaries, and loses its spare ones one at a time from the end. So if two are each spare but can't both go, the earlier one stays.
+- Meetings count whether or not a word is glossed, and it's unknown again in the next text until it's been met often enough.
+- Each text in `already_read` gives its meetings once, however often it's listed, and even if it's also in `skip` or doesn't suit the learner. One that's only in `skip` gives none. A word that's been met often enough there is known from the start, so no step lists it as learned.
+- The goal is never used to prepare for itself, and it ends the path even if it's in `skip` or `already_read`.
+- A path is chosen greedily, and is replaced by one text and the goal only if that's less to read. Of the shortest such texts, the one that was added first is chosen.
+- An unreachable goal's coverage and missing words are what's left after all the reading that's open, with nothing glossed. Teaching the first `words_to_teach` of them is just enough to bring its glossary within the limit.
+- Planning, and asking for a glossary, change nothing in the school.
